@@ -1,0 +1,121 @@
+// Points and straight lines on a sheet. All arithmetic is exact, so there is no tolerance to tune.
+
+import json { Json }
+
+// x grows to the right, and y grows upward.
+pub data Point { x: i32, y: i32 }
+pub Point is Ordered
+
+// In JSON, a point is [x, y].
+pub Point is StandIn {
+  fn stand_in(self) -> (i32, i32) { (@x, @y) }
+  fn from_stand_in(take pair: (i32, i32)) -> Point? { Point { x: pair.0, y: pair.1 } }
+}
+
+pub Point is Shown {
+  fn text(self) -> LogLine { "[{@x}, {@y}]" }
+}
+
+// In degrees, counterclockwise.
+pub type Rotation = Int where it is 0 | 90 | 180 | 270, "must be 0, 90, 180 or 270"
+
+// Where a point of a symbol lands when the symbol is mirrored left to right, then rotated, and then
+// moved to `origin`. Returns none if that's beyond the range of coordinates.
+pub fn place(offset: Point, origin: Point, rotation: Rotation, is_mirrored: Bool) -> Point? {
+  x = if is_mirrored { -Int(offset.x) } else { Int(offset.x) }
+  y = Int(offset.y)
+  (right, up) = match rotation {
+    0 => (x, y)
+    90 => (-y, x)
+    180 => (-x, -y)
+    else => (y, -x)
+  }
+
+  Point { x: try i32.of(origin.x + right), y: try i32.of(origin.y + up) }
+}
+
+// Placing a symbol never puts two of its pins on one spot.
+pub proof fn pins_stay_apart(
+  a: Point,
+  b: Point,
+  origin: Point,
+  rotation: Rotation,
+  is_mirrored: Bool,
+) {
+  claim if a != b and place(a, origin, rotation, is_mirrored) is some(placed) {
+    place(b, origin, rotation, is_mirrored) != placed
+  }
+}
+
+// A straight line of some length. `start` is its left end, or its lower end if it's vertical, so
+// the points along it are in ascending order.
+pub data Segment { start: Point, end: Point } where start < end
+
+// Returns none if the two points are the same.
+pub fn Segment.between(a: Point, b: Point) -> Segment? {
+  if a == b { none } else { Segment { start: min(a, b), end: max(a, b) } }
+}
+
+pub fn Segment.has(self, point: Point) -> Bool {
+  (run, rise) = @span()
+  @start <= point <= @end
+    and i128(run) * (Int(point.y) - @start.y) == i128(rise) * (Int(point.x) - @start.x)
+}
+
+fn Segment.span(self) -> (Int, Int) { (Int(@end.x) - @start.x, Int(@end.y) - @start.y) }
+
+// A key that's the same for all the segments of one endless line.
+fn Segment.line(self) -> (Int, Int, i128) {
+  (run, rise) = @span()
+  divisor = run.gcd(rise)
+  (step_x, step_y) = (run / divisor, rise / divisor)
+  (step_x, step_y, i128(step_x) * @start.y - i128(step_y) * @start.x)
+}
+
+// Merges the segments that overlap or continue each other into the lines that a reader would see.
+// After that, it doesn't matter where an export happened to cut a line.
+pub fn merge_straight_runs(segments: [Segment]) -> List<Segment> {
+  var runs = List<Segment>()
+  for _, on_line in segments.group_by(segment => segment.line()) {
+    in_order = on_line.sorted_by(segment => segment.start)
+    var run = in_order[0]
+    for segment in in_order[1..] {
+      if segment.start <= run.end {
+        run = Segment { start: run.start, end: max(run.end, segment.end) }
+      } else {
+        runs.push(run)
+        run = segment
+      }
+    }
+
+    runs.push(run)
+  }
+
+  runs
+}
+
+// Finds the points that lie on a segment, without trying them all.
+pub type PointIndex { by_column: List<Point>, by_row: List<Point> }
+
+pub fn PointIndex.new(points: [Point]) -> PointIndex {
+  PointIndex { by_column: points.sorted(), by_row: points.sorted_by(point => row_order(point)) }
+}
+
+pub fn PointIndex.points_on(self, segment: Segment) -> List<Point> {
+  // In either order, a segment's points come between its ends. For a vertical segment nothing else
+  // does by column, and for a horizontal one nothing else does by row.
+  columns = between_ends(@by_column, segment, point => (point.x, point.y))
+  rows = between_ends(@by_row, segment, point => row_order(point))
+  candidates = if columns.size <= rows.size { columns } else { rows }
+  candidates.filter(point => segment.has(point))
+}
+
+fn row_order(point: Point) -> (i32, i32) { (point.y, point.x) }
+
+fn between_ends(sorted: [Point], segment: Segment, key: fn(Point) -> (i32, i32)) -> [Point] {
+  low = min(key(segment.start), key(segment.end))
+  high = max(key(segment.start), key(segment.end))
+  from = sorted.partition_point(point => key(point) < low)
+  to = sorted.partition_point(point => key(point) <= high)
+  sorted[from..to]
+}
