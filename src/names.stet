@@ -1,0 +1,109 @@
+// Chooses names that the layout tool accepts, and can tell apart.
+
+pub type Name = Text where not it.is_empty(), "can't be empty"
+pub type MaxLength = Int where it >= 1, "must be 1 or more"
+
+// The name that a part or a group would like. One that a person drew has first pick, ahead of one
+// that this program made up.
+pub data Wish { name: Name, is_drawn: Bool }
+
+pub data OutOfNames { wish: Text, max_length: Int }
+
+pub OutOfNames is Shown {
+  fn text(self) -> LogLine { "--max-name {@max_length} leaves no free name for {@wish}" }
+}
+
+fn is_allowed(byte: u8) -> Bool {
+  byte is 'A'..='Z' | 'a'..='z' | '0'..='9' | '_' | '+' | '-' | '.'
+}
+
+fn is_acceptable(name: Str, max_length: MaxLength) -> Bool {
+  1 <= name.size <= max_length and name.bytes.all(byte => is_allowed(byte))
+}
+
+// Returns a name for each wish. If two ask for the same one, the earlier gets it.
+pub fn assign(wishes: [Wish], max_length: MaxLength) -> List<Text> {
+  claim if succeeds { result.size == wishes.size }
+
+  // No two names are the same, even to a tool that ignores case.
+  claim if succeeds {
+    every i, name in result {
+      every j in 0..i { name.lower_ascii() != result[j].lower_ascii() }
+    }
+  }
+
+  // Every name fits.
+  claim if succeeds {
+    every name in result { is_acceptable(name, max_length) }
+  }
+
+  // Each name that's spoken for, in lower case, with the position of the wish that has it.
+  var owners = Map<Text, Size>()
+  for at, wish in wishes {
+    if wish.is_drawn and is_acceptable(wish.name, max_length) {
+      _ = owners.get_or_insert(wish.name.lower_ascii(), at)
+    }
+  }
+
+  var names = List<Text>(), counters = Counters()
+  for at, wish in wishes {
+    invariant names.size == at
+    invariant every i, name in names { owners.get(name.lower_ascii()) == i }
+    invariant every name in names { is_acceptable(name, max_length) }
+
+    if is_acceptable(wish.name, max_length) and owners.get(wish.name.lower_ascii()) == at {
+      names.push(wish.name)
+    } else {
+      name = free_name(wish.name, max_length, owners, edit counters)
+      owners[name.lower_ascii()] = at
+      names.push(name)
+    }
+  }
+
+  names
+}
+
+// The next number to try, for each stem and count of digits. Without it, thousands of names that
+// shorten to one stem would each search from 2.
+type Counters = Map<(Text, Int), Int>
+
+// Shortens a name to fit. If that's taken, it shortens it further to make room for _2, _3 and so
+// on.
+fn free_name(
+  wish: Name,
+  max_length: MaxLength,
+  owners: Map<Text, Size>,
+  edit counters: Counters,
+) -> Text {
+  claim if succeeds {
+    is_acceptable(result, max_length) and not owners.has(result.lower_ascii())
+  }
+
+  cleaned = with_allowed_characters(wish)
+  shortened = cleaned.first_bytes(max_length)
+  if not owners.has(shortened.lower_ascii()) { return shortened }
+
+  for digits in 1..max_length - 1 {
+    stem = cleaned.first_bytes(max_length - 1 - digits)
+    edit next = counters.get_or_insert((stem.lower_ascii(), digits), max(2, 10.pow(digits - 1)))
+    while "{next}".size == digits {
+      name = "{stem}_{next}"
+      next += 1
+      if not owners.has(name.lower_ascii()) { return name }
+    }
+  }
+
+  fail OutOfNames { wish, max_length }
+}
+
+// Replaces each character that isn't allowed with an underscore.
+fn with_allowed_characters(name: Name) -> Text {
+  claim result.size >= 1 and result.bytes.all(byte => is_allowed(byte))
+
+  var cleaned = ""
+  for char in name.chars {
+    cleaned.push(if u8.of(Int(char)) is some(byte) and is_allowed(byte) { byte } else { '_' })
+  }
+
+  cleaned
+}
