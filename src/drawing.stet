@@ -1,0 +1,31 @@
+// The export that the command reads. README.md describes it for those who write one.
+
+import json { Json }
+import ./geometry { Point, Rotation }
+import ./names { Name }
+
+pub data Drawing { top: Name, symbols: Map<Name, Symbol> = Map(), sheets: Map<Name, Sheet> }
+pub Drawing is Json
+
+// Where the tip of each pin is, by its number, measured from the symbol's origin.
+pub data Symbol { pins: Map<Name, Point> }
+
+pub data Sheet {
+  parts: Map<Name, Part> = Map(),  // by reference, such as R1
+  wires: List<Line> = [],
+  junctions: List<Point> = [],
+}
+
+pub type Line = (Point, Point)
+
+pub data Part {
+  symbol: Name,
+  at: Point,
+  rotation: Rotation = 0,
+  mirror: Bool = false,
+  value: Text? = none,
+  footprint: Text? = none,
+}
+
+// Reading is strict, since a misspelled field or a repeated name would silently lose connections.
+pub fn parse(source: [u8]) -> Drawing { json.decode_strict<Drawing>(source) }

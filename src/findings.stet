@@ -1,0 +1,40 @@
+// What the command has to say about a drawing: problems that stop it, and warnings that don't.
+
+import json { Json }
+import ./geometry { Point }
+
+// Something that leaves the connections undefined, so that no list is written.
+pub type Problem =
+  | unknown_top(sheet: Text)
+  | unknown_symbol(sheet: Text, part: Text, symbol: Text)
+  | pin_out_of_range(sheet: Text, part: Text)
+
+pub Problem is Shown {
+  fn text(self) -> LogLine {
+    match self {
+      :unknown_top(sheet) => "the top sheet {sheet} isn't defined"
+      :unknown_symbol(sheet, part, symbol) =>
+        "sheet {sheet}: part {part} uses the symbol {symbol}, which isn't defined"
+      :pin_out_of_range(sheet, part) =>
+        "sheet {sheet}: part {part} has a pin beyond the range of coordinates"
+    }
+  }
+}
+
+pub table WarningKind | message: LogLine {
+  dangling_wire       | "a wire's end touches nothing"
+  empty_line          | "a line has no length, and is ignored"
+  doubtful_crossing   | "wires cross with no dot, so what ends here joins neither of them"
+}
+
+// A warning is about a sheet as it's drawn, so it's given once however often the sheet is used.
+pub data Warning { kind: WarningKind, sheet: Text, at: Point? = none, name: Text? = none }
+pub Warning is Json
+
+pub Warning is Shown {
+  fn text(self) -> LogLine {
+    place: LogLine = if @at is some(point) { "sheet {@sheet} at {point}" } else { "sheet {@sheet}" }
+    name = @name else return "{place}: {@kind.message}"
+    "{place}: {@kind.message}: {name}"
+  }
+}
