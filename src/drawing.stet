@@ -14,6 +14,7 @@ pub data Sheet {
   parts: Map<Name, Part> = Map(),  // by reference, such as R1
   wires: List<Line> = [],
   junctions: List<Point> = [],
+  subsheets: Map<SubsheetName, Subsheet> = Map(),
 }
 
 pub type Line = (Point, Point)
@@ -26,6 +27,10 @@ pub data Part {
   value: Text? = none,
   footprint: Text? = none,
 }
+
+// One use of another sheet. Its name becomes a step of the copy's path, such as /left/filter.
+pub data Subsheet { sheet: Name }
+pub type SubsheetName = Name where not it.has('/'), "can't have a slash"
 
 // Reading is strict, since a misspelled field or a repeated name would silently lose connections.
 pub fn parse(source: [u8]) -> Drawing { json.decode_strict<Drawing>(source) }

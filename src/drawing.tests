@@ -13,6 +13,7 @@ test "what can't be read exactly is refused" {
     `{"junctions": [[2147483648, 0]]}`,
     `{"wires": [[[0, 0], [1, 0], [1, 1]]]}`,
     `{"parts": {"R1": {"symbol": "R", "at": [0, 0], "rotation": 45}}}`,
+    `{"subsheets": {"a/b": {"sheet": "main"}}}`,
     `{"parts": {"": ` + part + "}}",
     `{"parts": {"R1": ` + part + `, "R1": ` + part + "}}",
   )

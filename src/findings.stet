@@ -6,6 +6,9 @@ import ./geometry { Point }
 // Something that leaves the connections undefined, so that no list is written.
 pub type Problem =
   | unknown_top(sheet: Text)
+  | unknown_sheet(sheet: Text, subsheet: Text, wanted: Text)
+  | contains_itself(sheet: Text)
+  | too_large
   | unknown_symbol(sheet: Text, part: Text, symbol: Text)
   | pin_out_of_range(sheet: Text, part: Text)
 
@@ -13,6 +16,10 @@ pub Problem is Shown {
   fn text(self) -> LogLine {
     match self {
       :unknown_top(sheet) => "the top sheet {sheet} isn't defined"
+      :unknown_sheet(sheet, subsheet, wanted) =>
+        "sheet {sheet}: subsheet {subsheet} uses the sheet {wanted}, which isn't defined"
+      :contains_itself(sheet) => "sheet {sheet} contains itself"
+      :too_large => "with its subsheets expanded, the board has over 4 billion connection points"
       :unknown_symbol(sheet, part, symbol) =>
         "sheet {sheet}: part {part} uses the symbol {symbol}, which isn't defined"
       :pin_out_of_range(sheet, part) =>
