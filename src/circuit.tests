@@ -1,7 +1,7 @@
-// Reads a sheet whose only symbol, R, has pin 1 to the left of its origin and pin 2 to the right.
+import ./sample
+
 fn circuit(sheet: Str) -> Circuit {
-  symbols = `"symbols": {"R": {"pins": {"1": [-1, 0], "2": [1, 0]}}}`
-  source = drawing.parse(`{"top": "main", ` + symbols + `, "sheets": {"main": ` + sheet + "}}")
+  source = sample.with_sheets(`"main": ` + sheet)
   Circuit.of("main", source.sheets["main"], source.symbols)
 }
 

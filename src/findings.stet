@@ -32,6 +32,7 @@ pub table WarningKind | message: LogLine {
   dangling_wire       | "a wire's end touches nothing"
   empty_line          | "a line has no length, and is ignored"
   doubtful_crossing   | "wires cross with no dot, so what ends here joins neither of them"
+  unused_sheet        | "nothing uses this sheet, so its parts are left out"
 }
 
 // A warning is about a sheet as it's drawn, so it's given once however often the sheet is used.

@@ -13,8 +13,8 @@ const divider = `
 const divider_list = `
   {
     "parts": [
-      {"name":"R1","reference":"R1","symbol":"R","value":"10k","footprint":"0603"},
-      {"name":"R_2","reference":"R#2","symbol":"R"}
+      {"name":"R1","path":"/","reference":"R1","symbol":"R","value":"10k","footprint":"0603"},
+      {"name":"R_2","path":"/","reference":"R#2","symbol":"R"}
     ],
     "groups": [
       {"name":"N_R1_2","pins":[{"part":"R1","pin":"2"},{"part":"R_2","pin":"1"}]}
@@ -24,7 +24,7 @@ const divider_list = `
       {"part":"R_2","pin":"2"}
     ],
     "renamed": [
-      {"kind":"part","from":"R#2","to":"R_2"}
+      {"kind":"part","path":"/","from":"R#2","to":"R_2"}
     ],
     "warnings": [
       {"kind":"dangling_wire","sheet":"main","at":[9,0]}
@@ -35,7 +35,7 @@ const divider_list = `
 
 const divider_report = `
   warning: sheet main at [9, 0]: a wire's end touches nothing
-  renamed part "R#2" to R_2
+  renamed part "R#2" in / to R_2
   2 parts, 1 group, 2 unconnected pins
 
   `

@@ -1,0 +1,44 @@
+// Puts the copies of all the sheets together, under the names that they were drawn with.
+
+import ./circuit { Circuit }
+import ./drawing { Drawing }
+import ./findings { Warning }
+import ./hierarchy
+import ./names { Name }
+
+pub data Board { parts: List<Part>, pins: List<Pin>, warnings: List<Warning> }
+
+// `path` is the copy of the sheet that the part is on.
+pub data Part { path: Text, reference: Name, drawn: drawing.Part }
+
+// `part` is a position in Board.parts. Connected pins have the same `net`.
+pub data Pin { part: Size, number: Text, net: Size }
+
+pub fn Board.of(source: Drawing) -> Board {
+  circuits = source.sheets.map((name, sheet) => Circuit.of(name, sheet, source.symbols))
+  tree = hierarchy.expand(source, circuits.map(each => each.node_count))
+
+  var parts = List<Part>(), pins = List<Pin>()
+  for instance in tree.instances {
+    for pin in circuits[instance.sheet].pins {
+      net = instance.first_node + pin.node
+      pins.push(Pin { part: parts.size + pin.part, number: pin.number, net })
+    }
+
+    for reference, drawn in source.sheets.value_at(instance.sheet).parts {
+      parts.push(Part { path: instance.path, reference, drawn })
+    }
+  }
+
+  used = Set.of(tree.instances.map(instance => instance.sheet))
+  var warnings = List<Warning>()
+  for sheet, each in circuits {
+    if used.has(sheet) {
+      warnings.extend(each.warnings)
+    } else {
+      warnings.push(Warning { kind: :unused_sheet, sheet: source.sheets.key_at(sheet) })
+    }
+  }
+
+  Board { parts, pins, warnings }
+}

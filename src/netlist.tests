@@ -1,0 +1,50 @@
+import ./sample
+
+fn convert(sheets: Str, max_length: MaxLength = 32) -> Netlist {
+  Netlist.of(sample.with_sheets(sheets), max_length)
+}
+
+// Each group as its name and pins, such as "VCC: R1.1 R2.1".
+fn Netlist.summary(self) -> List<Text> {
+  @groups.map(group => "{group.name}: {group.pins.map(pin => "{pin.part}.{pin.pin}").join(" ")}")
+}
+
+fn Netlist.renames(self) -> List<Text> { @renamed.map(rename => "{rename}") }
+fn Netlist.messages(self) -> List<Text> { @warnings.map(warning => "{warning}") }
+
+const stereo = `
+  "main": {
+    "parts": {"R1": {"symbol": "R", "at": [0, 0]}},
+    "subsheets": {"left": {"sheet": "amp"}, "right": {"sheet": "amp"}, "dc": {"sheet": "power"}}},
+  "amp": {
+    "parts": {"R1": {"symbol": "R", "at": [0, 0]}, "R2": {"symbol": "R", "at": [2, 0]}},
+    "wires": [[[3, 0], [5, 0]]]},
+  "power": {"parts": {"R9": {"symbol": "R", "at": [0, 0]}}},
+  "spare": {"parts": {"R9": {"symbol": "R", "at": [0, 0]}}}
+  `
+
+test "each copy has its own parts and groups, and only repeated parts are renamed" {
+  list = convert(stereo)
+  expect list.parts.map(part => part.name)
+    == ["R1", "R1_left", "R2_left", "R1_right", "R2_right", "R9"]
+  expect list.summary()
+    == ["N_R1_left_2: R1_left.2 R2_left.1", "N_R1_right_2: R1_right.2 R2_right.1"]
+  expect list.unconnected.size == 8
+  expect list.renames() == [
+    "renamed part R1 in /left to R1_left",
+    "renamed part R2 in /left to R2_left",
+    "renamed part R1 in /right to R1_right",
+    "renamed part R2 in /right to R2_right",
+  ]
+}
+
+test "shortened names stay apart" {
+  expect convert(stereo, 3).summary() == ["N_R: R1_.2 R2_.1", "N_2: R_2.2 R_3.1"]
+}
+
+test "a sheet's warnings are given once, and an unused sheet is reported" {
+  expect convert(stereo).messages() == [
+    "sheet amp at [5, 0]: a wire's end touches nothing",
+    "sheet spare: nothing uses this sheet, so its parts are left out",
+  ]
+}
