@@ -3,7 +3,8 @@
 import ./circuit { Circuit }
 import ./drawing { Drawing }
 import ./findings { Warning }
-import ./hierarchy
+import ./hierarchy { Instance }
+import ./links { Link }
 import ./names { Name }
 
 pub data Board { parts: List<Part>, pins: List<Pin>, warnings: List<Warning> }
@@ -17,11 +18,12 @@ pub data Pin { part: Size, number: Text, net: Size }
 pub fn Board.of(source: Drawing) -> Board {
   circuits = source.sheets.map((name, sheet) => Circuit.of(name, sheet, source.symbols))
   tree = hierarchy.expand(source, circuits.map(each => each.node_count))
+  nets = links.roots(tree.node_count, links_between_copies(tree.instances, circuits))
 
   var parts = List<Part>(), pins = List<Pin>()
   for instance in tree.instances {
     for pin in circuits[instance.sheet].pins {
-      net = instance.first_node + pin.node
+      net = nets[instance.first_node + pin.node]
       pins.push(Pin { part: parts.size + pin.part, number: pin.number, net })
     }
 
@@ -41,4 +43,25 @@ pub fn Board.of(source: Drawing) -> Board {
   }
 
   Board { parts, pins, warnings }
+}
+
+// Only globals and ports lead out of a copy. Local names were settled within each sheet.
+fn links_between_copies(instances: [Instance], circuits: [Circuit]) -> List<Link> {
+  var joins = List<Link>(), globals = Map<Name, Size>()
+  for instance in instances {
+    signals = circuits[instance.sheet].signals
+    for name, node in signals.globals {
+      here = instance.first_node + node
+      joins.push(Link { a: globals.get_or_insert(name, here), b: here })
+    }
+
+    parent = instance.parent else continue
+    above = instances[parent.instance]
+    for name, outer in circuits[above.sheet].signals.subsheet_pins[parent.subsheet] {
+      inner = signals.ports.get(name) else continue
+      joins.push(Link { a: above.first_node + outer, b: instance.first_node + inner })
+    }
+  }
+
+  joins
 }

@@ -3,11 +3,13 @@
 import ./drawing { Line, Sheet, Symbol }
 import ./findings { Problem, Warning, WarningKind }
 import ./geometry { Point, Segment }
+import ./links
 import ./names { Name }
+import ./signals { Signals }
 import ./wiring
 
 // Things that are connected within the sheet have the same node, which is below `node_count`.
-pub data Circuit { node_count: Size, pins: List<Pin>, warnings: List<Warning> }
+pub data Circuit { node_count: Size, pins: List<Pin>, signals: Signals, warnings: List<Warning> }
 
 // `part` is a position among the sheet's parts.
 pub data Pin { part: Size, number: Text, node: Size }
@@ -16,15 +18,26 @@ type PlacedPin { part: Size, number: Text, at: Point }
 
 pub fn Circuit.of(name: Str, sheet: Sheet, symbols: Map<Name, Symbol>) -> Circuit {
   placed = place_pins(name, sheet, symbols)
-  wires = wiring.trace(segments(sheet.wires), sheet.junctions, placed.map(pin => pin.at))
-  pins = placed.map(pin => Pin { part: pin.part, number: pin.number, node: wires.piece_at(pin.at) })
+  tags = signals.tags_of(sheet)
+  terminals = placed.map(pin => pin.at) + tags.map(tag => tag.at)
+  wires = wiring.trace(segments(sheet.wires), sheet.junctions, terminals)
+  labeling = signals.follow(tags, sheet.subsheets.size, wires)
+  roots = links.roots(labeling.node_count, labeling.joins)
+
+  // Every copy of the sheet pays for its nodes, so only those with a pin or a name are numbered.
+  var nodes = Map<Size, ()>()
+  named = labeling.signals.renumbered(node => nodes.position_or_insert(roots[node], ()))
+  pins = placed.map(pin => {
+    node = nodes.position_or_insert(roots[wires.piece_at(pin.at)], ())
+    Pin { part: pin.part, number: pin.number, node }
+  })
 
   empty_lines = sheet.wires.filter_map(((from, to)) => if from == to { from } else { none })
   warnings = warn(name, :dangling_wire, wires.loose_ends())
     + warn(name, :doubtful_crossing, wires.doubtful_crossings())
     + warn(name, :empty_line, empty_lines)
 
-  Circuit { node_count: wires.piece_limit(), pins, warnings }
+  Circuit { node_count: nodes.size, pins, signals: named, warnings }
 }
 
 fn place_pins(name: Str, sheet: Sheet, symbols: Map<Name, Symbol>) -> List<PlacedPin> {

@@ -14,6 +14,7 @@ pub data Sheet {
   parts: Map<Name, Part> = Map(),  // by reference, such as R1
   wires: List<Line> = [],
   junctions: List<Point> = [],
+  labels: List<Label> = [],
   subsheets: Map<SubsheetName, Subsheet> = Map(),
 }
 
@@ -28,8 +29,16 @@ pub data Part {
   footprint: Text? = none,
 }
 
+pub data Label { text: Name, at: Point, scope: Scope = :local }
+
+pub type Scope =
+  | local   // connects within one copy of the sheet
+  | port    // the same, and also to the subsheet's pin on the sheet above
+  | global  // connects everywhere
+
 // One use of another sheet. Its name becomes a step of the copy's path, such as /left/filter.
-pub data Subsheet { sheet: Name }
+// Each pin connects to the port of that name inside.
+pub data Subsheet { sheet: Name, pins: Map<Name, Point> = Map() }
 pub type SubsheetName = Name where not it.has('/'), "can't have a slash"
 
 // Reading is strict, since a misspelled field or a repeated name would silently lose connections.

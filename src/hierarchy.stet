@@ -8,9 +8,13 @@ import ./links
 // One copy of a sheet. `sheet` is a position among the drawing's sheets.
 pub data Instance {
   sheet: Size,
-  path: Text,        // such as /left/filter, or / for the top sheet
+  path: Text,  // such as /left/filter, or / for the top sheet
+  parent: Parent?,
   first_node: Size,  // The copy's nodes are numbered from here, and are its own.
 }
+
+// The copy that another is placed on, and which of that sheet's subsheets it is.
+pub data Parent { instance: Size, subsheet: Size }
 
 pub data Hierarchy { instances: List<Instance>, node_count: Size }
 
@@ -20,14 +24,15 @@ pub fn expand(source: Drawing, node_counts: [Size]) -> Hierarchy {
   children = child_sheets(source)
   check_finite(source, children, node_counts, top)
 
-  var instances: List<Instance> = [Instance { sheet: top, path: "/", first_node: 0 }]
+  var instances: List<Instance> = [Instance { sheet: top, path: "/", parent: none, first_node: 0 }]
   var node_count = node_counts[top], next = 0
   while next < instances.size {
-    parent = instances[next]
-    for position, sheet in children[parent.sheet] {
-      name = source.sheets.value_at(parent.sheet).subsheets.key_at(position)
-      path = "{parent.path.trim_suffix("/")}/{name}"
-      instances.push(Instance { sheet, path, first_node: node_count })
+    above = instances[next]
+    for position, sheet in children[above.sheet] {
+      name = source.sheets.value_at(above.sheet).subsheets.key_at(position)
+      path = "{above.path.trim_suffix("/")}/{name}"
+      parent = Parent { instance: next, subsheet: position }
+      instances.push(Instance { sheet, path, parent, first_node: node_count })
       node_count += node_counts[sheet]
     }
 
