@@ -7,13 +7,16 @@ import ./hierarchy { Instance }
 import ./links { Link }
 import ./names { Name }
 
-pub data Board { parts: List<Part>, pins: List<Pin>, warnings: List<Warning> }
+pub data Board { parts: List<Part>, pins: List<Pin>, labels: List<Label>, warnings: List<Warning> }
 
 // `path` is the copy of the sheet that the part is on.
 pub data Part { path: Text, reference: Name, drawn: drawing.Part }
 
 // `part` is a position in Board.parts. Connected pins have the same `net`.
 pub data Pin { part: Size, number: Text, net: Size }
+
+// A global label has no path.
+pub data Label { text: Name, path: Text?, net: Size }
 
 pub fn Board.of(source: Drawing) -> Board {
   circuits = source.sheets.map((name, sheet) => Circuit.of(name, sheet, source.symbols))
@@ -42,8 +45,28 @@ pub fn Board.of(source: Drawing) -> Board {
     }
   }
 
-  Board { parts, pins, warnings }
+  Board { parts, pins, labels: ranked_labels(tree.instances, circuits, nets), warnings }
 }
+
+// The labels in order of their right to name a net: globals, and then each copy's from the top
+// down. Within those it goes by text, so that redrawing a sheet doesn't rename its nets.
+fn ranked_labels(instances: [Instance], circuits: [Circuit], nets: [Size]) -> List<Label> {
+  var globals = Map<Name, Size>(), locals = List<Label>()
+  for instance in instances {
+    signals = circuits[instance.sheet].signals
+    for text, node in signals.globals { globals[text] = nets[instance.first_node + node] }
+
+    here = signals.locals.map((text, node) => {
+      Label { text, path: instance.path, net: nets[instance.first_node + node] }
+    })
+
+    locals.append(by_text(here))
+  }
+
+  by_text(globals.map((text, net) => Label { text, path: none, net })) + locals
+}
+
+fn by_text(labels: [Label]) -> List<Label> { labels.sorted_by(label => label.text[..]) }
 
 // Only globals and ports lead out of a copy. Local names were settled within each sheet.
 fn links_between_copies(instances: [Instance], circuits: [Circuit]) -> List<Link> {

@@ -17,11 +17,11 @@ const divider_list = `
       {"name":"R_2","path":"/","reference":"R#2","symbol":"R"}
     ],
     "groups": [
-      {"name":"N_R1_2","pins":[{"part":"R1","pin":"2"},{"part":"R_2","pin":"1"}]}
+      {"name":"N_R1_2","labels":[],"pins":[{"part":"R1","pin":"2"},{"part":"R_2","pin":"1"}]}
     ],
     "unconnected": [
-      {"part":"R1","pin":"1"},
-      {"part":"R_2","pin":"2"}
+      {"part":"R1","pin":"1","labels":[]},
+      {"part":"R_2","pin":"2","labels":[]}
     ],
     "renamed": [
       {"kind":"part","path":"/","from":"R#2","to":"R_2"}

@@ -10,7 +10,7 @@ import ./names { MaxLength, Name, Wish }
 pub data Netlist {
   parts: List<Part>,
   groups: List<Group>,
-  unconnected: List<Pin>,
+  unconnected: List<UnconnectedPin>,
   renamed: List<Rename>,
   warnings: List<Warning>,
 }
@@ -25,13 +25,21 @@ pub data Part is Json {
   footprint: Text?,
 }
 
-pub data Group is Json { name: Text, pins: List<Pin> }
+// The first label is the one that the group is named after.
+pub data Group is Json { name: Text, labels: List<Label>, pins: List<Pin> }
 pub data Pin is Json { part: Text, pin: Text }
-pub data Rename is Json { kind: NameKind, path: Text, from: Text, to: Text }
+pub data UnconnectedPin is Json { part: Text, pin: Text, labels: List<Label> }
+
+// A global label has no path, here or in a Rename.
+pub data Label { text: Name, path: Text? }
+pub data Rename is Json { kind: NameKind, path: Text?, from: Text, to: Text }
 pub type NameKind = part | group
 
 pub Rename is Shown {
-  fn text(self) -> LogLine { "renamed {@kind.name} {@from} in {@path} to {@to}" }
+  fn text(self) -> LogLine {
+    path = @path else return "renamed {@kind.name} {@from} to {@to}"
+    "renamed {@kind.name} {@from} in {path} to {@to}"
+  }
 }
 
 pub fn Netlist.of(source: Drawing, max_length: MaxLength) -> Netlist {
@@ -39,24 +47,46 @@ pub fn Netlist.of(source: Drawing, max_length: MaxLength) -> Netlist {
   parts = name_parts(whole.parts, max_length)
   pins = whole.pins.map(pin => Pin { part: parts[pin.part].name, pin: pin.number })
 
-  grouping = groups.group_pins(whole.pins.map(pin => pin.net))
-  group_wishes = grouping.groups.map(members => wish_after_pin(pins[members[0]]))
-  var named = List<Group>()
-  for at, name in names.assign(group_wishes, max_length) {
-    named.push(Group { name, pins: grouping.groups[at].map(pin => pins[pin]) })
-  }
+  labels = whole.labels.group_by(label => label.net)
+  var grouping = groups.group_pins(whole.pins.map(pin => pin.net))
+
+  // The groups follow their best labels' order, with the unlabeled ones last.
+  grouping.groups.sort_by(members => labels.position(whole.pins[members[0]].net) else labels.size)
+  unnamed = grouping.groups.map(members => {
+    Group {
+      name: "",
+      labels: labels_on(whole.pins[members[0]].net, labels),
+      pins: members.map(pin => pins[pin]),
+    }
+  })
+
+  named = name_groups(unnamed, max_length)
+
+  unconnected = grouping.unconnected.map(at => {
+    UnconnectedPin {
+      part: pins[at].part,
+      pin: pins[at].pin,
+      labels: labels_on(whole.pins[at].net, labels),
+    }
+  })
 
   Netlist {
     parts,
     groups: named,
-    unconnected: grouping.unconnected.map(pin => pins[pin]),
-    renamed: parts.filter_map(part => rename(:part, part.path, part.reference, part.name)),
+    unconnected,
+    renamed: renames(parts, named),
     warnings: whole.warnings,
   }
 }
 
+fn labels_on(net: Size, by_net: Map<Size, List<board.Label>>) -> List<Label> {
+  labels = by_net.get(net) else return []
+  labels.map(label => Label { text: label.text, path: label.path })
+}
+
 fn name_parts(parts: [board.Part], max_length: MaxLength) -> List<Part> {
-  chosen = names.assign(wishes(parts.map(part => (part.reference, part.path))), max_length)
+  uses = count_uses(parts.map(part => part.reference))
+  chosen = names.assign(parts.map(part => wish_for(part.reference, part.path, uses)), max_length)
   List.filled_by(parts.size, at => {
     board.Part { path, reference, drawn } = parts[at]
     Part {
@@ -70,25 +100,65 @@ fn name_parts(parts: [board.Part], max_length: MaxLength) -> List<Part> {
   })
 }
 
-// Takes drawn names with their paths. One that occurs more than once asks for its path too, so R1
-// in /left/filter becomes R1_left_filter. The path goes last, as shortening cuts from the end.
-fn wishes(drawn: [(Name, Text)]) -> List<Wish> {
-  var uses = Map<Text, Int>()
-  for (name, _) in drawn { uses.increment(name) }
-
-  drawn.map(((name, path)) => {
-    if uses[name] == 1 or path == "/" {
-      Wish { name, is_drawn: true }
+fn name_groups(take unnamed: List<Group>, max_length: MaxLength) -> List<Group> {
+  uses = count_uses(unnamed.filter_map(group => group.labels.first()?.text))
+  wishes = unnamed.map(group => {
+    if group.labels.first() is some(label) {
+      wish_for(label.text, label.path, uses)
     } else {
-      Wish { name: name + path.replace("/", "_"), is_drawn: false }
+      Wish { name: "N_{group.pins[0].part}_{group.pins[0].pin}", is_drawn: false }
     }
   })
+
+  for at, name in names.assign(wishes, max_length) { unnamed[at].name = name }
+
+  unnamed
 }
 
-fn wish_after_pin(pin: Pin) -> Wish { Wish { name: "N_{pin.part}_{pin.pin}", is_drawn: false } }
+fn count_uses(drawn: [Name]) -> Map<Text, Int> {
+  var uses = Map<Text, Int>()
+  for name in drawn { uses.increment(name) }
 
-fn rename(kind: NameKind, path: Str, from: Str, to: Str) -> Rename? {
-  if from == to { none } else { Rename { kind, path, from, to } }
+  uses
+}
+
+// A name that's wanted more than once gets its path too, so R1 in /left/filter becomes
+// R1_left_filter. The path goes last, since shortening cuts from the end.
+fn wish_for(name: Name, path: Str?, uses: Map<Text, Int>) -> Wish {
+  if uses[name] > 1 and path is some(below) and below != "/" {
+    Wish { name: name + below.replace("/", "_"), is_drawn: false }
+  } else {
+    Wish { name, is_drawn: true }
+  }
+}
+
+fn renames(parts: [Part], named: [Group]) -> List<Rename> {
+  // Every name that isn't the drawn one is reported.
+  claim every part in parts {
+    part.name == part.reference
+      or result.has(Rename { kind: :part, path: part.path, from: part.reference, to: part.name })
+  }
+
+  claim every group in named {
+    if group.labels.first() is some(label) and group.name != label.text {
+      result.has(Rename { kind: :group, path: label.path, from: label.text, to: group.name })
+    }
+  }
+
+  var changed = List<Rename>()
+  for part in parts {
+    if part.name != part.reference {
+      changed.push(Rename { kind: :part, path: part.path, from: part.reference, to: part.name })
+    }
+  }
+
+  for group in named {
+    if group.labels.first() is some(label) and group.name != label.text {
+      changed.push(Rename { kind: :group, path: label.path, from: label.text, to: group.name })
+    }
+  }
+
+  changed
 }
 
 // Writes JSON with a line for each entry, so that it can be searched and compared by lines.

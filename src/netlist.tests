@@ -48,3 +48,45 @@ test "a sheet's warnings are given once, and an unused sheet is reported" {
     "sheet spare: nothing uses this sheet, so its parts are left out",
   ]
 }
+
+const labeled = `
+  "main": {
+    "parts": {"R1": {"symbol": "R", "at": [0, 0]}, "R2": {"symbol": "R", "at": [2, 0]}},
+    "labels": [
+      {"text": "VCC", "at": [1, 0]},
+      {"text": "Z_AUDIO", "at": [-1, 0]},
+      {"text": "SPARE", "at": [3, 0]}],
+    "subsheets": {"a": {"sheet": "amp", "pins": {"IN": [-1, 0]}}, "b": {"sheet": "amp"}}},
+  "amp": {
+    "parts": {"R3": {"symbol": "R", "at": [0, 0]}, "R4": {"symbol": "R", "at": [2, 0]}},
+    "labels": [
+      {"text": "IN", "at": [-1, 0], "scope": "port"},
+      {"text": "FB", "at": [1, 0]},
+      {"text": "A", "at": [3, 0]},
+      {"text": "VCC", "at": [3, 0], "scope": "global"}]}
+  `
+
+test "a group is named after a global label, or else the one nearest the top" {
+  list = convert(labeled)
+  expect list.summary() == [
+    "VCC: R4_a.2 R4_b.2",
+    "VCC_2: R1.2 R2.1",
+    "Z_AUDIO: R1.1 R3_a.1",
+    "FB_a: R3_a.2 R4_a.1",
+    "FB_b: R3_b.2 R4_b.1",
+  ]
+  expect list.groups[2].labels
+    == [Label { text: "Z_AUDIO", path: "/" }, Label { text: "IN", path: "/a" }]
+  expect list.renames()[4..] == [
+    "renamed group VCC in / to VCC_2",
+    "renamed group FB in /a to FB_a",
+    "renamed group FB in /b to FB_b",
+  ]
+}
+
+test "a pin that's alone on its label is unconnected, and the label is kept" {
+  expect convert(labeled).unconnected == [
+    UnconnectedPin { part: "R2", pin: "2", labels: [Label { text: "SPARE", path: "/" }] },
+    UnconnectedPin { part: "R3_b", pin: "1", labels: [Label { text: "IN", path: "/b" }] },
+  ]
+}
