@@ -1,0 +1,33 @@
+// Reads the names of numbered bundles, such as D[0..7].
+
+import ./names { Name }
+
+pub data MalformedBundle {}
+
+pub data Bundle { prefix: Name, first: u16, last: u16 }
+
+// Returns none for an ordinary name. One with ".." after a bracket is meant as a bundle, so if it
+// isn't one, that's a failure: as an ordinary name it would quietly connect nothing.
+pub fn parse(text: Str) -> Bundle? {
+  (before, some(rest)) = text.cut('[') else return none
+  (first, some(tail)) = rest.cut_text("..") else return none
+  last = tail.strip_suffix("]") else fail MalformedBundle {}
+  if before.is_empty() { fail MalformedBundle {} }
+
+  Bundle { prefix: before, first: member_number(first), last: member_number(last) }
+}
+
+// Leading zeros are refused, as they leave it open whether D[00..15] has D0 or D00.
+fn member_number(digits: Str) -> u16 {
+  number = digits.parse_digits(10) else fail MalformedBundle {}
+  if "{number}" != digits { fail MalformedBundle {} }
+
+  u16.of(number) else fail MalformedBundle {}
+}
+
+// The members' names, in the order that's written.
+pub fn Bundle.members(self) -> List<Name> {
+  step = if @first <= @last { 1 } else { -1 }
+  width = (Int(@last) - @first).abs() + 1
+  List.filled_by(width, position => "{@prefix}{@first + step * position}")
+}
