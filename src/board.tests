@@ -1,3 +1,4 @@
+import ./findings { Problem }
 import ./sample
 
 fn board_of(sheets: Str) -> Board { Board.of(sample.with_sheets(sheets)) }
@@ -57,4 +58,40 @@ test "a signal passes through a sheet that has no parts" {
     `)
   expect result.connections() == ["/R1.2 /a/b/R1.1"]
   expect result.warnings.is_empty()
+}
+
+// R1 taps D0 and D1 from a bus, which runs to a subsheet's pin. Inside, R1 has A4 and A5.
+fn bus_into(pin: Str) -> Board {
+  sheets = `
+    "main": {
+      "parts": {"R1": {"symbol": "R", "at": [2, 3]}},
+      "buses": [[[0, 0], [9, 0]]],
+      "wires": [[[1, 3], [1, 0]], [[3, 3], [3, 0]]],
+      "labels": [
+        {"text": "D[0..1]", "at": [0, 0]}, {"text": "D0", "at": [1, 2]}, {"text": "D1", "at": [3, 2]}],
+      "subsheets": {"a": {"sheet": "chip", "pins": {"PIN": [9, 0]}}}},
+    "chip": {
+      "parts": {"R1": {"symbol": "R", "at": [2, 3]}},
+      "buses": [[[0, 0], [3, 0]]],
+      "wires": [[[1, 3], [1, 0]], [[3, 3], [3, 0]]],
+      "labels": [
+        {"text": "A[4..5]", "at": [0, 0], "scope": "port"},
+        {"text": "A4", "at": [1, 2]}, {"text": "A5", "at": [3, 2]}]}
+    `
+  board_of(sheets.replace("PIN", pin))
+}
+
+test "a bus joins its bundles position by position, and its taps stay apart" {
+  expect bus_into("A[4..5]").connections() == ["/R1.1 /a/R1.1", "/R1.2 /a/R1.2"]
+  expect bus_into("A[5..4]").connections() == ["/R1.1 /a/R1.2", "/R1.2 /a/R1.1"]
+  expect bus_into("A[4..5]").warnings.is_empty()
+}
+
+test "bundles that don't line up are refused" {
+  expect bus_into("A[4..6]") fails Problem.unequal_widths("main", "D[0..1]", "A[4..6]")
+  expect bus_into("A[4..]") fails Problem.malformed_bundle("main", "A[4..]")
+
+  reversed =
+    `"main": {"labels": [{"text": "D[0..1]", "at": [0, 0]}, {"text": "D[1..0]", "at": [0, 0]}]}`
+  expect board_of(reversed) fails Problem.crossed_members("main", "D1")
 }

@@ -18,10 +18,17 @@ type PlacedPin { part: Size, number: Text, at: Point }
 
 pub fn Circuit.of(name: Str, sheet: Sheet, symbols: Map<Name, Symbol>) -> Circuit {
   placed = place_pins(name, sheet, symbols)
-  tags = signals.tags_of(sheet)
-  terminals = placed.map(pin => pin.at) + tags.map(tag => tag.at)
-  wires = wiring.trace(segments(sheet.wires), sheet.junctions, terminals)
-  labeling = signals.follow(tags, sheet.subsheets.size, wires)
+  tags = signals.tags_of(name, sheet)
+  wire_tags = tags.filter(tag => tag.bundle is none).map(tag => tag.at)
+  bus_tags = tags.filter(tag => tag.bundle is not none).map(tag => tag.at)
+  wires =
+    wiring.trace(segments(sheet.wires), sheet.junctions, placed.map(pin => pin.at) + wire_tags)
+
+  // A wire may end on a bus, to tap it. Only the wire's label says which member it is.
+  wire_ends = wires.loose_ends()
+  buses = wiring.trace(segments(sheet.buses), sheet.junctions, bus_tags + wire_ends)
+
+  labeling = signals.follow(name, sheet, tags, wires, buses)
   roots = links.roots(labeling.node_count, labeling.joins)
 
   // Every copy of the sheet pays for its nodes, so only those with a pin or a name are numbered.
@@ -32,9 +39,11 @@ pub fn Circuit.of(name: Str, sheet: Sheet, symbols: Map<Name, Symbol>) -> Circui
     Pin { part: pin.part, number: pin.number, node }
   })
 
-  empty_lines = sheet.wires.filter_map(((from, to)) => if from == to { from } else { none })
-  warnings = warn(name, :dangling_wire, wires.loose_ends())
-    + warn(name, :doubtful_crossing, wires.doubtful_crossings())
+  empty_lines =
+    (sheet.wires + sheet.buses).filter_map(((from, to)) => if from == to { from } else { none })
+  warnings = warn(name, :dangling_wire, wire_ends.filter(end => not buses.has_line_at(end)))
+    + warn(name, :dangling_bus, buses.loose_ends())
+    + warn(name, :doubtful_crossing, wires.doubtful_crossings() + buses.doubtful_crossings())
     + warn(name, :empty_line, empty_lines)
 
   Circuit { node_count: nodes.size, pins, signals: named, warnings }

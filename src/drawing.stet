@@ -13,6 +13,7 @@ pub data Symbol { pins: Map<Name, Point> }
 pub data Sheet {
   parts: Map<Name, Part> = Map(),  // by reference, such as R1
   wires: List<Line> = [],
+  buses: List<Line> = [],  // lines that carry a bundle
   junctions: List<Point> = [],
   labels: List<Label> = [],
   subsheets: Map<SubsheetName, Subsheet> = Map(),

@@ -11,6 +11,9 @@ pub type Problem =
   | too_large
   | unknown_symbol(sheet: Text, part: Text, symbol: Text)
   | pin_out_of_range(sheet: Text, part: Text)
+  | malformed_bundle(sheet: Text, text: Text)
+  | unequal_widths(sheet: Text, one: Text, other: Text)
+  | crossed_members(sheet: Text, member: Text)
 
 pub Problem is Shown {
   fn text(self) -> LogLine {
@@ -24,14 +27,21 @@ pub Problem is Shown {
         "sheet {sheet}: part {part} uses the symbol {symbol}, which isn't defined"
       :pin_out_of_range(sheet, part) =>
         "sheet {sheet}: part {part} has a pin beyond the range of coordinates"
+      :malformed_bundle(sheet, text) =>
+        "sheet {sheet}: {text} isn't a bundle such as D[0..7], with plain numbers up to 65535"
+      :unequal_widths(sheet, one, other) =>
+        "sheet {sheet}: {one} and {other} are on one bus, but differ in width"
+      :crossed_members(sheet, member) =>
+        "sheet {sheet}: two labels on one bus put {member} in different positions"
     }
   }
 }
 
 pub table WarningKind | message: LogLine {
   dangling_wire       | "a wire's end touches nothing"
+  dangling_bus        | "a bus's end touches nothing"
   empty_line          | "a line has no length, and is ignored"
-  doubtful_crossing   | "wires cross with no dot, so what ends here joins neither of them"
+  doubtful_crossing   | "lines cross with no dot, so what ends here joins neither of them"
   unused_sheet        | "nothing uses this sheet, so its parts are left out"
 }
 
