@@ -5,8 +5,8 @@ import ./findings { Problem, Warning, WarningKind }
 import ./geometry { Point, Segment }
 import ./links
 import ./names { Name }
-import ./signals { Signals }
-import ./wiring
+import ./signals { Labeling, Signals, Tag }
+import ./wiring { Wiring }
 
 // Things that are connected within the sheet have the same node, which is below `node_count`.
 pub data Circuit { node_count: Size, pins: List<Pin>, signals: Signals, warnings: List<Warning> }
@@ -16,38 +16,49 @@ pub data Pin { part: Size, number: Text, node: Size }
 
 type PlacedPin { part: Size, number: Text, at: Point }
 
+// A sheet with its connections worked out. `roots` has the root of each of the labeling's nodes.
+type Traced {
+  name: Text,
+  pins: List<PlacedPin>,
+  tags: List<Tag>,
+  wires: Wiring,
+  buses: Wiring,
+  labeling: Labeling,
+  roots: List<Size>,
+}
+
 pub fn Circuit.of(name: Str, sheet: Sheet, symbols: Map<Name, Symbol>) -> Circuit {
-  placed = place_pins(name, sheet, symbols)
-  tags = signals.tags_of(name, sheet)
-  wire_tags = tags.filter(tag => tag.bundle is none).map(tag => tag.at)
-  bus_tags = tags.filter(tag => tag.bundle is not none).map(tag => tag.at)
-  wires =
-    wiring.trace(segments(sheet.wires), sheet.junctions, placed.map(pin => pin.at) + wire_tags)
-
-  // A wire may end on a bus, to tap it. Only the wire's label says which member it is.
-  wire_ends = wires.loose_ends()
-  buses = wiring.trace(segments(sheet.buses), sheet.junctions, bus_tags + wire_ends)
-
-  labeling = signals.follow(name, sheet, tags, wires, buses)
-  roots = links.roots(labeling.node_count, labeling.joins)
+  traced = trace_sheet(name, sheet, symbols)
 
   // Every copy of the sheet pays for its nodes, so only those with a pin or a name are numbered.
   var nodes = Map<Size, ()>()
-  named = labeling.signals.renumbered(node => nodes.position_or_insert(roots[node], ()))
-  pins = placed.map(pin => {
-    node = nodes.position_or_insert(roots[wires.piece_at(pin.at)], ())
+  named =
+    traced.labeling.signals.renumbered(node => nodes.position_or_insert(traced.roots[node], ()))
+  pins = traced.pins.map(pin => {
+    node = nodes.position_or_insert(traced.root_at(pin.at), ())
     Pin { part: pin.part, number: pin.number, node }
   })
 
-  empty_lines =
-    (sheet.wires + sheet.buses).filter_map(((from, to)) => if from == to { from } else { none })
-  warnings = warn(name, :dangling_wire, wire_ends.filter(end => not buses.has_line_at(end)))
-    + warn(name, :dangling_bus, buses.loose_ends())
-    + warn(name, :doubtful_crossing, wires.doubtful_crossings() + buses.doubtful_crossings())
-    + warn(name, :empty_line, empty_lines)
-
+  warnings = traced.line_warnings(sheet) + traced.tap_warnings() + traced.label_warnings()
   Circuit { node_count: nodes.size, pins, signals: named, warnings }
 }
+
+fn trace_sheet(name: Str, sheet: Sheet, symbols: Map<Name, Symbol>) -> Traced {
+  pins = place_pins(name, sheet, symbols)
+  tags = signals.tags_of(name, sheet)
+  wire_tags = tags.filter(tag => tag.bundle is none).map(tag => tag.at)
+  bus_tags = tags.filter(tag => tag.bundle is not none).map(tag => tag.at)
+  wires = wiring.trace(segments(sheet.wires), sheet.junctions, pins.map(pin => pin.at) + wire_tags)
+
+  // A wire may end on a bus, to tap it. Only the wire's label says which member it is.
+  buses = wiring.trace(segments(sheet.buses), sheet.junctions, bus_tags + wires.loose_ends())
+
+  labeling = signals.follow(name, sheet, tags, wires, buses)
+  roots = links.roots(labeling.node_count, labeling.joins)
+  Traced { name, pins, tags, wires, buses, labeling, roots }
+}
+
+fn Traced.root_at(self, point: Point) -> Size { @roots[@wires.piece_at(point)] }
 
 fn place_pins(name: Str, sheet: Sheet, symbols: Map<Name, Symbol>) -> List<PlacedPin> {
   var placed = List<PlacedPin>()
@@ -69,6 +80,51 @@ fn segments(lines: [Line]) -> List<Segment> {
   lines.filter_map(((from, to)) => Segment.between(from, to))
 }
 
-fn warn(sheet: Str, kind: WarningKind, points: [Point]) -> List<Warning> {
-  points.map(at => Warning { kind, sheet, at })
+fn Traced.line_warnings(self, sheet: Sheet) -> List<Warning> {
+  empty_lines = (sheet.wires + sheet.buses).filter(((from, to)) => from == to)
+  @warn(:dangling_wire, @wires.loose_ends().filter(end => not @buses.has_line_at(end)))
+    + @warn(:dangling_bus, @buses.loose_ends())
+    + @warn(:doubtful_crossing, @wires.doubtful_crossings() + @buses.doubtful_crossings())
+    + @warn(:empty_line, empty_lines.map(line => line.0))
+}
+
+// A wire that ends on a bus looks connected, but isn't unless it carries one of the bus's members.
+fn Traced.tap_warnings(self) -> List<Warning> {
+  var carried = Set<(Size, Size)>()
+  for piece, bus in @labeling.named_buses {
+    for root in @roots[bus.first_node..bus.first_node + bus.width] { carried.add((piece, root)) }
+  }
+
+  taps = @wires.loose_ends().filter(end => @buses.has_line_at(end))
+  @warn(:unknown_tap, taps.filter(end => not carried.has((@buses.piece_at(end), @root_at(end)))))
+}
+
+fn Traced.label_warnings(self) -> List<Warning> {
+  // Where a label can sit with no line, and whether it has to be a bundle's.
+  var seats = Set.of(@pins.map(pin => (pin.at, false)))
+  for tag in @tags {
+    if tag.role is :subsheet_pin(_) { seats.add((tag.at, tag.bundle is not none)) }
+  }
+
+  var warnings = List<Warning>()
+  for tag in @tags {
+    is_bundle = tag.bundle is not none
+    lines = if is_bundle { @buses } else { @wires }
+    if not seats.has((tag.at, is_bundle)) and not lines.has_line_at(tag.at) {
+      warnings.push(Warning { kind: :loose_label, sheet: @name, at: tag.at, name: tag.text })
+    }
+  }
+
+  // Some tools join these, so a drawing that comes from one may count on it.
+  for name, global in @labeling.signals.globals {
+    if @labeling.signals.locals.get(name) is some(local) and @roots[local] != @roots[global] {
+      warnings.push(Warning { kind: :local_and_global, sheet: @name, name })
+    }
+  }
+
+  warnings
+}
+
+fn Traced.warn(self, kind: WarningKind, points: [Point]) -> List<Warning> {
+  points.map(at => Warning { kind, sheet: @name, at })
 }

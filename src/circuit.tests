@@ -48,3 +48,45 @@ test "a part that can't be placed is refused" {
     `{"parts": {"R1": {"symbol": "R", "at": [2147483647, 0]}}}`
   ) fails Problem.pin_out_of_range("main", "R1")
 }
+
+test "a tap is reported unless it carries a member of its bus" {
+  result = circuit(`
+    {"buses": [[[0, 0], [9, 0]]],
+      "wires": [[[1, 3], [1, 0]], [[2, 3], [2, 0]], [[3, 3], [3, 0]]],
+      "labels": [
+        {"text": "D[0..1]", "at": [0, 0]}, {"text": "D1", "at": [1, 3]}, {"text": "D2", "at": [2, 3]}]}
+    `)
+  expect result.messages() == [
+    "sheet main at [3, 3]: a wire's end touches nothing",
+    "sheet main at [9, 0]: a bus's end touches nothing",
+    "sheet main at [2, 0]: a wire ends on a bus, but has no label of one of its members",
+    "sheet main at [3, 0]: a wire ends on a bus, but has no label of one of its members",
+  ]
+}
+
+test "a label is reported if it misses, or is a bundle's on a wire" {
+  result = circuit(`
+    {"parts": {"R1": {"symbol": "R", "at": [0, 0]}},
+      "wires": [[[1, 0], [5, 0]]],
+      "subsheets": {"a": {"sheet": "amp", "pins": {"IN": [5, 0], "Q[0..1]": [7, 7], "NC": [8, 8]}}},
+      "labels": [
+        {"text": "ON_PIN", "at": [-1, 0]}, {"text": "ON_WIRE", "at": [2, 0]},
+        {"text": "B[0..1]", "at": [7, 7]},
+        {"text": "MISSED", "at": [2, 1]}, {"text": "D[0..1]", "at": [3, 0]}]}
+    `)
+  expect result.messages() == [
+    "sheet main at [2, 1]: a label has nothing of its kind to name: MISSED",
+    `sheet main at [3, 0]: a label has nothing of its kind to name: "D[0..1]"`,
+  ]
+}
+
+test "a local label with a global's name is reported, unless they're wired together" {
+  result = circuit(`
+    {"parts": {"R1": {"symbol": "R", "at": [0, 0]}},
+      "labels": [
+        {"text": "A", "at": [-1, 0]}, {"text": "A", "at": [-1, 0], "scope": "global"},
+        {"text": "B", "at": [-1, 0]}, {"text": "B", "at": [1, 0], "scope": "global"}]}
+    `)
+  expect result.messages()
+    == ["sheet main: a local label isn't wired to the global one of the same name: B"]
+}

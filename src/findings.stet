@@ -42,6 +42,9 @@ pub table WarningKind | message: LogLine {
   dangling_bus        | "a bus's end touches nothing"
   empty_line          | "a line has no length, and is ignored"
   doubtful_crossing   | "lines cross with no dot, so what ends here joins neither of them"
+  unknown_tap         | "a wire ends on a bus, but has no label of one of its members"
+  loose_label         | "a label has nothing of its kind to name"
+  local_and_global    | "a local label isn't wired to the global one of the same name"
   unused_sheet        | "nothing uses this sheet, so its parts are left out"
 }
 
