@@ -2,7 +2,7 @@
 
 import ./circuit { Circuit }
 import ./drawing { Drawing }
-import ./findings { Warning }
+import ./findings { Warning, WarningKind }
 import ./hierarchy { Instance }
 import ./links { Link }
 import ./names { Name }
@@ -35,17 +35,9 @@ pub fn Board.of(source: Drawing) -> Board {
     }
   }
 
-  used = Set.of(tree.instances.map(instance => instance.sheet))
-  var warnings = List<Warning>()
-  for sheet, each in circuits {
-    if used.has(sheet) {
-      warnings.extend(each.warnings)
-    } else {
-      warnings.push(Warning { kind: :unused_sheet, sheet: source.sheets.key_at(sheet) })
-    }
-  }
-
-  Board { parts, pins, labels: ranked_labels(tree.instances, circuits, nets), warnings }
+  labels = ranked_labels(tree.instances, circuits, nets)
+  warnings = sheet_warnings(source, tree.instances, circuits) + joined_globals(labels)
+  Board { parts, pins, labels, warnings }
 }
 
 // The labels in order of their right to name a net: globals, and then each copy's from the top
@@ -87,4 +79,57 @@ fn links_between_copies(instances: [Instance], circuits: [Circuit]) -> List<Link
   }
 
   joins
+}
+
+fn sheet_warnings(source: Drawing, instances: [Instance], circuits: [Circuit]) -> List<Warning> {
+  used = Set.of(instances.map(instance => instance.sheet))
+  var warnings = List<Warning>()
+  for sheet, each in circuits {
+    if used.has(sheet) {
+      warnings.extend(each.warnings)
+      warnings.append(unmatched_pins_and_ports(source, sheet, circuits))
+    } else {
+      warnings.push(Warning { kind: :unused_sheet, sheet: source.sheets.key_at(sheet) })
+    }
+  }
+
+  warnings
+}
+
+fn unmatched_pins_and_ports(source: Drawing, sheet: Size, circuits: [Circuit]) -> List<Warning> {
+  sheet_name = source.sheets.key_at(sheet)
+  subsheets = source.sheets.value_at(sheet).subsheets
+  var warnings = List<Warning>()
+  for position, pins in circuits[sheet].signals.subsheet_pins {
+    inside = source.sheets.position(subsheets.value_at(position).sheet)
+      else panic("expanding the hierarchy found every sheet")
+    ports = circuits[inside].signals.ports
+    unmatched = pins.keys()
+        .filter(name => not ports.has(name))
+        .map(name => (WarningKind.pin_without_port, name))
+      + ports.keys()
+        .filter(name => not pins.has(name))
+        .map(name => (WarningKind.port_without_pin, name))
+    for (kind, name) in unmatched {
+      warnings.push(Warning {
+        kind,
+        sheet: sheet_name,
+        name: "{subsheets.key_at(position)}/{name}",
+      })
+    }
+  }
+
+  warnings
+}
+
+// Two global names on one net are often a short, such as VCC to GND.
+fn joined_globals(labels: [Label]) -> List<Warning> {
+  by_net = labels.filter(label => label.path is none).group_by(label => label.net)
+  by_net.values().filter(globals => globals.size > 1).map(globals => {
+    Warning {
+      kind: :joined_globals,
+      sheet: none,
+      name: globals.map(label => label.text).join(", "),
+    }
+  })
 }

@@ -95,3 +95,25 @@ test "bundles that don't line up are refused" {
     `"main": {"labels": [{"text": "D[0..1]", "at": [0, 0]}, {"text": "D[1..0]", "at": [0, 0]}]}`
   expect board_of(reversed) fails Problem.crossed_members("main", "D1")
 }
+
+fn Board.messages(self) -> List<Text> { @warnings.map(warning => "{warning}") }
+
+test "pins and ports that don't match are reported, member by member" {
+  expect bus_into("A[5..6]").messages() == [
+    "sheet main: a subsheet's pin has no port inside: a/A6",
+    "sheet main: a subsheet has no pin for a port inside: a/A4",
+  ]
+}
+
+test "global labels that meet through a subsheet are reported" {
+  result = board_of(`
+    "main": {
+      "labels": [{"text": "VCC", "at": [0, 0], "scope": "global"}],
+      "subsheets": {"a": {"sheet": "short", "pins": {"P": [0, 0]}}}},
+    "short": {
+      "wires": [[[0, 0], [1, 0]]],
+      "labels": [
+        {"text": "P", "at": [0, 0], "scope": "port"}, {"text": "GND", "at": [1, 0], "scope": "global"}]}
+    `)
+  expect result.messages() == [`board: different global labels are connected: "GND, VCC"`]
+}

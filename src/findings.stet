@@ -45,16 +45,25 @@ pub table WarningKind | message: LogLine {
   unknown_tap         | "a wire ends on a bus, but has no label of one of its members"
   loose_label         | "a label has nothing of its kind to name"
   local_and_global    | "a local label isn't wired to the global one of the same name"
+  pin_without_port    | "a subsheet's pin has no port inside"
+  port_without_pin    | "a subsheet has no pin for a port inside"
+  joined_globals      | "different global labels are connected"
   unused_sheet        | "nothing uses this sheet, so its parts are left out"
 }
 
 // A warning is about a sheet as it's drawn, so it's given once however often the sheet is used.
-pub data Warning { kind: WarningKind, sheet: Text, at: Point? = none, name: Text? = none }
+// One with no sheet is about the whole board.
+pub data Warning { kind: WarningKind, sheet: Text?, at: Point? = none, name: Text? = none }
 pub Warning is Json
 
 pub Warning is Shown {
   fn text(self) -> LogLine {
-    place: LogLine = if @at is some(point) { "sheet {@sheet} at {point}" } else { "sheet {@sheet}" }
+    place: LogLine = match (@sheet, @at) {
+      (some(sheet), some(point)) => "sheet {sheet} at {point}"
+      (some(sheet), none) => "sheet {sheet}"
+      (none, _) => "board"
+    }
+
     name = @name else return "{place}: {@kind.message}"
     "{place}: {@kind.message}: {name}"
   }
