@@ -1,0 +1,150 @@
+// A slow, plain account of what README.md says is connected. It walks every line a step at a time,
+// in every copy, and shares no code with the program.
+
+import ./drawing { Drawing, Line, Part, Sheet }
+import ./geometry { Point }
+
+// The model knows lines in these directions only.
+pub const directions: List<(i32, i32)> = [(1, 0), (0, 1), (1, 1), (1, -1), (2, 1)]
+
+// A bundle is always two wide.
+pub table members(text: Str) -> List<Text> {
+  "D[0..1]" => ["D0", "D1"]
+  "D[1..0]" => ["D1", "D0"]
+  "E[1..0]" => ["E1", "E0"]
+  else      => []
+}
+
+// Everything that can be connected has a text as its key. A pin's is like "/a R1 2".
+pub type Model { neighbors: Map<Text, List<Text>> = Map(), pub pins: List<Text> = [] }
+
+pub fn Model.of(source: Drawing) -> Model {
+  var model = Model {}
+  model.add_copy(source, source.sheets[source.top], "/")
+  model
+}
+
+pub fn Model.pins_connected_to(self, pin: Text) -> List<Text> {
+  var seen = Set.of([pin]), waiting: List<Text> = [pin]
+  while waiting.pop() is some(key) {
+    for next in @neighbors[key] {
+      if not seen.has(next) { waiting.push(next) }
+      seen.add(next)
+    }
+  }
+
+  @pins.filter(other => seen.has(other)).sorted()
+}
+
+fn Model.join(edit self, a: Text, b: Text) {
+  @neighbors.get_or_insert(a, []).push(b)
+  @neighbors.get_or_insert(b, []).push(a)
+}
+
+fn Model.add_copy(edit self, source: Drawing, sheet: Sheet, path: Str) {
+  @add_lines("{path} wire", sheet.wires, sheet.junctions)
+  for strand in 0..2 {
+    @add_lines("{path} strand {strand}", sheet.buses, sheet.junctions)
+  }
+
+  for reference, part in sheet.parts {
+    for number, offset in source.symbols[part.symbol].pins {
+      @pins.push("{path} {reference} {number}")
+      @join("{path} {reference} {number}", "{path} wire {tip(part, offset)}")
+    }
+  }
+
+  for label in sheet.labels {
+    scope = if label.scope == :global { "global" } else { "{path} local" }
+    @add_name(path, label.at, label.text, scope)
+    if label.scope == :port { @add_name(path, label.at, label.text, "{path} port") }
+  }
+
+  for name, subsheet in sheet.subsheets {
+    inner = if path == "/" { "/{name}" } else { "{path}/{name}" }
+    for text, at in subsheet.pins { @add_name(path, at, text, "{inner} port") }
+    @add_copy(source, source.sheets[subsheet.sheet], inner)
+  }
+}
+
+fn Model.add_name(edit self, path: Str, at: Point, text: Str, scope: Str) {
+  if members(text).is_empty() { @join("{path} wire {at}", "{scope} {text}") }
+  for strand, member in members(text) { @join("{path} strand {strand} {at}", "{scope} {member}") }
+}
+
+fn Model.add_lines(edit self, layer: Str, lines: [Line], dots: [Point]) {
+  steps = steps_of(lines)
+  for step in steps {
+    for point in [step.0, step.1] {
+      if is_joined(step, point, steps, dots) { @join("{layer} {step}", "{layer} {point}") }
+    }
+
+    if steps.has(onward(step)) { @join("{layer} {step}", "{layer} {onward(step)}") }
+  }
+}
+
+// The places where a wire ends and touches no other wire, bus, pin or wire's label.
+pub fn dangling_ends(source: Drawing, sheet: Sheet) -> Set<Point> {
+  var occupied = Set<Point>()
+  for _, part in sheet.parts {
+    for _, offset in source.symbols[part.symbol].pins { occupied.add(tip(part, offset)) }
+  }
+
+  for label in sheet.labels {
+    if members(label.text).is_empty() { occupied.add(label.at) }
+  }
+
+  for _, subsheet in sheet.subsheets {
+    for text, at in subsheet.pins {
+      if members(text).is_empty() { occupied.add(at) }
+    }
+  }
+
+  ends = steps_of(sheet.wires).flat_map(step => [step.0, step.1])
+  Set.of(ends.filter(end => {
+    arms(sheet.wires, sheet.junctions, end) == 1
+      and arms(sheet.buses, sheet.junctions, end) == 0
+      and not occupied.has(end)
+  }))
+}
+
+fn arms(lines: [Line], dots: [Point], point: Point) -> Int {
+  steps = steps_of(lines)
+  steps.count(step => (step.0 == point or step.1 == point) and is_joined(step, point, steps, dots))
+}
+
+// A step is connected to its own end, unless it's part of a crossing there that has no dot.
+fn is_joined(step: Line, end: Point, steps: [Line], dots: [Point]) -> Bool {
+  through = steps.filter(other => other.1 == end and steps.has(onward(other)))
+  dots.has(end)
+    or through.size < 2
+    or not through.any(other => step == other or step == onward(other))
+}
+
+fn onward(step: Line) -> Line {
+  (step.1, Point { x: 2 * step.1.x - step.0.x, y: 2 * step.1.y - step.0.y })
+}
+
+// Cuts lines into their smallest steps, each listed once.
+fn steps_of(lines: [Line]) -> List<Line> {
+  var steps = List<Line>()
+  for (a, b) in lines {
+    for (from, to) in [(a, b), (b, a)] {
+      for (dx, dy) in directions {
+        walk = List.filled_by(9, n => Point { x: from.x + dx * i32(n), y: from.y + dy * i32(n) })
+        length = walk.find(to) else continue
+        for n in 0..length { steps.push_unique((walk[n], walk[n + 1])) }
+      }
+    }
+  }
+
+  steps
+}
+
+fn tip(part: Part, offset: Point) -> Point {
+  var point = offset
+  if part.mirror { point.x = -point.x }
+  for _ in 0..part.rotation / 90 { point = Point { x: -point.y, y: point.x } }
+
+  Point { x: part.at.x + point.x, y: part.at.y + point.y }
+}

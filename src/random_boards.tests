@@ -1,0 +1,129 @@
+// Compares what the program writes with the model, on crowded random drawings.
+
+import json { Json }
+import random { Rng }
+import ./drawing { Drawing, Label, Line, Part, Scope, Sheet, Subsheet, Symbol }
+import ./findings { Warning }
+import ./geometry { Point }
+import ./model { Model }
+import ./names { Name }
+import ./netlist { Netlist }
+
+fn pick(edit rng: Rng, texts: [Str]) -> Text { texts[rng.below(texts.size)] }
+
+// The grid is small, so that things often touch.
+fn random_point(edit rng: Rng) -> Point { Point { x: i32(rng.below(5)), y: i32(rng.below(5)) } }
+
+fn random_line(edit rng: Rng) -> Line {
+  from = random_point(edit rng)
+  (dx, dy) = model.directions[rng.below(model.directions.size)]
+  length = i32(rng.between(-4, 4))
+  (from, Point { x: from.x + dx * length, y: from.y + dy * length })
+}
+
+fn random_sheet(edit rng: Rng, inner_sheets: [Str]) -> Sheet {
+  var sheet = Sheet {}
+  for _ in 0..rng.below(14) { sheet.wires.push(random_line(edit rng)) }
+  for _ in 0..rng.below(8) { sheet.buses.push(random_line(edit rng)) }
+  for _ in 0..rng.below(4) { sheet.junctions.push(random_point(edit rng)) }
+
+  for _ in 0..4 {
+    sheet.parts[pick(edit rng, ["R1", "r1", "R1_a", "R_2", "R 2", "U1", "U100000"])] = Part {
+      symbol: "Q",
+      at: random_point(edit rng),
+      rotation: 90 * rng.below(4),
+      mirror: rng.chance(0.5),
+    }
+  }
+
+  for _ in 0..rng.below(9) {
+    text =
+      pick(edit rng, ["LONG_NAME_1", "LONG_NAME_2", "D0", "D1", "d1", "E0", "D[0..1]", "E[1..0]"])
+    sheet.labels.push(Label { text, at: random_point(edit rng), scope: Scope.all[rng.below(3)] })
+  }
+
+  if inner_sheets.is_empty() { return sheet }
+
+  for name in ["a", "b"] {
+    var subsheet = Subsheet { sheet: pick(edit rng, inner_sheets) }
+    for _ in 0..3 {
+      text = pick(edit rng, ["LONG_NAME_1", "D0", "D[0..1]", "D[1..0]", "E[1..0]"])
+      subsheet.pins[text] = random_point(edit rng)
+    }
+
+    sheet.subsheets[name] = subsheet
+  }
+
+  sheet
+}
+
+fn random_drawing(seed: u64) -> Drawing {
+  var rng = random.new(seed), source = Drawing { top: "top", sheets: Map() }
+  pins: Map<Name, Point> = Map.of_pairs([("1", Point { x: -1, y: 0 }), ("2", Point { x: 1, y: 1 })])
+  source.symbols["Q"] = Symbol { pins }
+  source.sheets["top"] = random_sheet(edit rng, ["middle", "leaf"])
+  source.sheets["middle"] = random_sheet(edit rng, ["leaf"])
+  source.sheets["leaf"] = random_sheet(edit rng, [])
+  source
+}
+
+// What the layout tool would read back.
+data Written is Json {
+  parts: List<netlist.Part>,
+  groups: List<netlist.Group>,
+  unconnected: List<netlist.UnconnectedPin>,
+  renamed: List<netlist.Rename>,
+  warnings: List<Warning>,
+}
+
+type Length = Int where 4 <= it <= 16
+
+fn convert(source: Drawing, max_length: Length) -> Written {
+  json.decode_strict<Written>(Netlist.of(drawing.parse(json.encode(source)), max_length).to_json())
+}
+
+fn Written.model_key(self, name: Str, pin: Str) -> Text {
+  part = @parts.first_where(each => each.name == name) else panic("a pin's part is listed")
+  "{part.path} {part.reference} {pin}"
+}
+
+test "every pin is listed once, with just the pins that the model connects it to" (
+  seed: u64,
+  max_length: Length,
+) {
+  source = random_drawing(seed)
+  (written, expected) = (convert(source, max_length), Model.of(source))
+  grouped = written.groups.map(group => group.pins.map(pin => written.model_key(pin.part, pin.pin)))
+  alone = written.unconnected.map(pin => written.model_key(pin.part, pin.pin))
+
+  expect (grouped.flat_map(pins => pins) + alone).sorted() == expected.pins.sorted()
+  for pins in grouped {
+    expect pins.size >= 2 and pins.sorted() == expected.pins_connected_to(pins[0])
+  }
+
+  for pin in alone { expect expected.pins_connected_to(pin) == [pin] }
+}
+
+test "the written names are short and distinct, and each change is reported" (
+  seed: u64,
+  max_length: Length,
+) {
+  written = convert(random_drawing(seed), max_length)
+  for given in [written.parts.map(part => part.name), written.groups.map(group => group.name)] {
+    expect given.all(name => name.size <= max_length)
+    expect Set.of(given.map(name => name.upper_ascii())).size == given.size
+  }
+
+  drawn_and_given = written.parts.map(part => (part.reference, part.name))
+    + written.groups.filter_map(group => ("{try group.labels.first()?.text}", group.name))
+  expect written.renamed.map(rename => (rename.from, rename.to))
+    == drawn_and_given.filter(((drawn, given)) => drawn != given)
+}
+
+test "the dangling wires are those that the model finds" (seed: u64) {
+  source = random_drawing(seed)
+  reported = convert(source, 16).warnings
+    .filter(warning => warning.kind == :dangling_wire and warning.sheet == "top")
+    .filter_map(warning => warning.at)
+  expect Set.of(reported) == model.dangling_ends(source, source.sheets["top"])
+}
