@@ -1,0 +1,52 @@
+#!/usr/bin/env python3
+"""Runs the built program on boards far larger than real ones, and checks what it writes."""
+import json
+import os
+import subprocess
+import time
+
+
+def convert(title, sheets, *options):
+    symbols = {"R": {"pins": {"1": [-1, 0], "2": [1, 0]}}}
+    drawing = json.dumps({"top": "main", "symbols": symbols, "sheets": sheets}).encode()
+    start = time.monotonic()
+    command = [os.environ["PROGRAM"], "-", "--quiet", *options]
+    output = subprocess.run(command, input=drawing, stdout=subprocess.PIPE, check=True).stdout
+    print(f"{title} took {time.monotonic() - start:.1f} s")
+    return json.loads(output)
+
+
+def chain(count):
+    """A row of resistors, each wired to the next."""
+    return {
+        "parts": {f"R{n}": {"symbol": "R", "at": [4 * n, 0]} for n in range(count)},
+        "wires": [[[4 * n + 1, 0], [4 * n + 3, 0]] for n in range(count - 1)],
+    }
+
+
+def counts(result):
+    return [len(result[section]) for section in ["parts", "groups", "unconnected", "warnings"]]
+
+
+result = convert("100,000 parts on one sheet", {"main": chain(100_000)})
+assert counts(result) == [100_000, 99_999, 2, 0], counts(result)
+
+# Every label shortens to the same stem, and so does every repeated part.
+channel = chain(101)
+channel["labels"] = [{"text": f"A_LONG_LOCAL_NAME_{n}", "at": [4 * n + 1, 0]} for n in range(100)]
+main = {"subsheets": {f"channel{n}": {"sheet": "channel"} for n in range(1000)}}
+result = convert("1,000 copies of a sheet", {"main": main, "channel": channel}, "--max-name", "8")
+assert counts(result) == [101_000, 100_000, 2000, 0], counts(result)
+for section in ["parts", "groups"]:
+    names = {entry["name"].lower() for entry in result[section]}
+    assert len(names) == len(result[section]) and max(map(len, names)) <= 8
+
+sheets = {f"s{n}": {**chain(2), "subsheets": {"a": {"sheet": f"s{n + 1}"}}} for n in range(2000)}
+sheets.update({"main": {"subsheets": {"a": {"sheet": "s0"}}}, "s2000": {}})
+result = convert("2,000 levels of subsheets", sheets)
+assert counts(result) == [4000, 2000, 4000, 0], counts(result)
+
+lines = range(1, 20_001)
+grid = [[[0, n], [20_001, n]] for n in lines] + [[[n, 0], [n, 20_001]] for n in lines]
+result = convert("400 million crossings", {"main": {"wires": grid}})
+assert counts(result) == [0, 0, 0, 80_000], counts(result)
