@@ -7,6 +7,11 @@
   crossing. Nor does a pin or a label that lies on a wire.
 - **Are four wire ends that form a cross a crossing?** Here they are, as that's how they look. With
   no dot, each line goes straight on, and the place is reported.
+- **Should a local label join a global one of the same text on its sheet?** Some tools do that. Here
+  it doesn't, as it would connect the copies of a subsheet, and the sheet gets a warning.
+- **Does the export split one package into gates, such as U1A and U1B?** The spec doesn't say so,
+  and there's no support for it. A reference can appear once on a sheet, and the same reference on
+  another sheet is another part.
 - **Which names does the other tool accept?** Here: up to 32 characters (an option changes that),
   from ASCII letters, digits and `_ + - .`, with no two that differ only in case.
 
@@ -17,3 +22,21 @@
 4. A local label never connects separate copies of a subsheet.
 5. No two groups and no two parts get the same name, however much names are shortened.
 6. No name changes and no wire dangles without my being told.
+
+## Other rules
+- A drawing is refused if a sheet contains itself, a sheet or a symbol isn't defined, a subsheet's
+  name has a slash, or a pin lands outside the range of coordinates. That includes unused sheets.
+- A drawing is refused if bundles on one bus differ in width, or if two labels on one bus put the
+  same member in different positions, as `D[0..7]` and `D[7..0]` would.
+- A bundle's numbers run from 0 to 65535, with no leading zeros. A name with `..` after a `[` has to
+  be a bundle. `D[3]` and `D[0:7]` are ordinary names.
+- A board is refused if it would expand to more than 2^32 copies and connection points. Below that,
+  memory is the only limit: a million parts take about 2 GB.
+- A sheet's warnings are given once, however many copies it has. An unused sheet gets only the
+  warning that it's unused.
+- A port on the top sheet is just a local label.
+- A drawn name that's acceptable is never lost to a made-up or shortened one. Between two drawn
+  names, a global label wins, and then the one nearer the top sheet.
+- Among a group's labels of equal rank, the first in byte order names it.
+- Pin numbers, values and footprints are written as drawn. A part and a group may share a name.
+- A refused drawing leaves the `--out` file alone, and `--out` can't be the drawing's own file.

@@ -1,3 +1,90 @@
 # flatnet
 
-Turns a circuit drawing of several sheets into one flat list of parts and connected pins.
+Turns a circuit drawing of several sheets into one flat list of parts and groups of connected pins,
+for another layout tool. It finds connections from the geometry, expands bundles such as `D[0..7]`,
+follows labels through their scopes, and gives each copy of a reused subsheet its own parts.
+
+    stet build                                    # writes tmp/main
+    tmp/main examples/stereo.json                 # prints the list
+    tmp/main examples/stereo.json --max-name 8 --out tmp/list.json
+
+[examples/stereo.json](examples/stereo.json) uses most of the format, and
+[examples/stereo.list.json](examples/stereo.list.json) is its list. Give `-` to read standard input.
+`--max-name` is the longest name that the layout tool accepts, 32 by default. Warnings and changed
+names are in the list, and also go to standard error unless you pass `--quiet`.
+
+It exits with 0 if it wrote the list, even with warnings, 1 if it refused the drawing, 2 for a wrong
+command line or a file that it can't read, and 3 if it couldn't write.
+
+## The drawing
+A JSON object. An unknown field or a repeated key is refused. A point is `[x, y]`, in whole numbers
+of any unit that fit in 32 bits, with y growing upward.
+
+| Field | Holds |
+|-|-|
+| `top` | The name of the top sheet. For several side by side, make them subsheets of an empty one. |
+| `symbols` | By name, `{"pins": {"1": [-10, 0]}}`: each pin's tip, from the symbol's origin. |
+| `sheets` | By name, objects with any of the fields below. |
+
+| A sheet's field | Holds |
+|-|-|
+| `parts` | By reference, `{"symbol": "R", "at": [0, 0]}`, and optionally `value`, `footprint`, `mirror` (true flips left and right) and `rotation` (0, 90, 180 or 270, counterclockwise, after mirroring). |
+| `wires`, `buses` | Straight lines at any angle, each as its two ends: `[[0, 0], [20, 0]]`. |
+| `junctions` | The points that have a dot. |
+| `labels` | `{"text": "CLK", "at": [5, 0]}`, and optionally `scope`: `local` (the default), `port` or `global`. Export a power symbol as a global label. |
+| `subsheets` | By name, `{"sheet": "amp", "pins": {"IN": [40, 10]}}`, with points on this sheet. |
+
+## What's connected
+- **Geometry.** Wires, pins and labels that touch are connected, so a corner or a T needs no dot.
+  But wires that cross join only at a dot. Without one, each goes straight on, and whatever ends on
+  the crossing joins neither. Buses follow the same rules, apart from wires.
+- **Labels.** A local label connects to others of its text in the same copy of the sheet. A port is
+  a local label that also connects to the subsheet's pin of that name, on the sheet above. A global
+  label connects to the global labels of its text everywhere. Case matters.
+- **Bundles.** A label or a subsheet's pin such as `D[0..7]` or `D[7..0]` goes on a bus, and stands
+  for the names D0 to D7 in its scope. Bundles on one bus are joined position by position, in the
+  order written. To tap a bus, label a wire with a member's name, in the same scope.
+
+## The list
+| Section | Has an entry for |
+|-|-|
+| `parts` | Each part of each copy: its new `name`, the copy's `path`, and what was drawn. |
+| `groups` | Each set of two or more connected `pins`, with its `name` and all its `labels`. A global label has no `path`. |
+| `unconnected` | Each pin that reaches no other pin, with any `labels` on it. |
+| `renamed` | Each part or labeled group whose name isn't the drawn one. |
+| `warnings` | Each of the kinds below, with its `sheet`, its point `at` and its `name` where it has them. |
+
+A group is named after a global label, or else the label nearest the top sheet, or else its first
+pin, as in `N_R1_2`. A name that's wanted more than once gets its path, so R1 in /left becomes
+`R1_left`. Characters other than ASCII letters, digits and `_ + - .` become `_`, and a long name is
+cut. If that name is taken, in upper or lower case, it gets a number, as in `SENS_2`.
+
+| Warning | Means |
+|-|-|
+| `dangling_wire`, `dangling_bus` | A line's end touches nothing. |
+| `doubtful_crossing` | Something ends on a crossing that has no dot. |
+| `unknown_tap` | A wire ends on a bus, but carries none of its members. |
+| `loose_label` | A label is on no wire or pin, or a bundle's label is on no bus or bundle's pin. |
+| `local_and_global` | A sheet has a local and a global label of one text, and doesn't join them. |
+| `joined_globals` | Different global labels are connected, which may be a short. |
+| `pin_without_port`, `port_without_pin` | A subsheet's pins and the ports inside it don't match. |
+| `empty_line`, `unused_sheet` | A line with no length, or a sheet that nothing uses, was left out. |
+
+## What's proved, and what's tested
+Proved, for every input:
+- Given each pin's net, every pin is put in exactly one group or listed as unconnected. A group is a
+  whole net, and an unconnected pin is alone on its net.
+- Given the links that were found, no link is lost and nothing is joined without a chain of them.
+- At a point with no dot, at most one of the lines found to pass through it is joined to it.
+- Mirroring, rotating and moving a symbol never puts two of its separate pins on one spot.
+- The names chosen for the groups all differ, even ignoring case, fit the length and use only the
+  allowed characters. So do those chosen for the parts. If no such name is free, the drawing is
+  refused; that this happens only for very short limits is tested.
+- Every part whose name isn't its reference is listed as renamed, and so is every group whose name
+  isn't its first label.
+
+Only tested: finding the links (which lines touch, bundles, scopes, and that local labels stay
+inside their copy), the warnings, and carrying the groups and names into the JSON. Besides examples,
+the written list is compared with an independent model on crowded random drawings, and the built
+program is run on boards of 100,000 parts. Indexes and arithmetic that aren't proved safe are checked
+at run time.

@@ -56,6 +56,16 @@ test "the list goes to standard output, and the report to standard error" with s
   })
 }
 
+const example: [u8] = embed "../examples/stereo.json"
+const example_list: [u8] = embed "../examples/stereo.list.json"
+
+test "the README's example gives the list that's kept beside it" with scenarios {
+  with_tool(() => {
+    result = run_command("- --quiet", input: example)
+    expect result.exit_code == 0 and result.stdout.bytes == example_list
+  })
+}
+
 test "--out saves the list" with scenarios {
   with_tool(() => {
     expect run_command("in.json -q --out old.json") == CommandResult {}
