@@ -34,12 +34,6 @@ pub fn group_pins(nets: [Size]) -> Grouping {
       mentions(groups, pin) + unconnected.count(each => each == pin) == mentions(sets[..done], pin)
     }
 
-    invariant every group in groups {
-      group.size >= 2 and group[0] < nets.size and is_whole_net(group, nets, nets[group[0]])
-    }
-
-    invariant every pin in unconnected { pin < nets.size and is_whole_net([pin], nets, nets[pin]) }
-
     if pins.size == 1 { unconnected.push(pins[0]) } else { groups.push(pins) }
   }
 

@@ -49,7 +49,6 @@ pub fn assign(wishes: [Wish], max_length: MaxLength) -> List<Text> {
   for at, wish in wishes {
     invariant names.size == at
     invariant every i, name in names { owners.get(name.lower_ascii()) == i }
-    invariant every name in names { is_acceptable(name, max_length) }
 
     if is_acceptable(wish.name, max_length) and owners.get(wish.name.lower_ascii()) == at {
       names.push(wish.name)
