@@ -78,8 +78,8 @@ Proved, for every input:
 - At a point with no dot, at most one of the lines found to pass through it is joined to it.
 - Mirroring, rotating and moving a symbol never puts two of its separate pins on one spot.
 - The names chosen for the groups all differ, even ignoring case, fit the length and use only the
-  allowed characters. So do those chosen for the parts. If no such name is free, the drawing is
-  refused; that this happens only for very short limits is tested.
+  allowed characters. So do those chosen for the parts. The drawing is refused if the limit
+  leaves no room for a number that a name needs. That it isn't refused otherwise is only tested.
 - Every part whose name isn't its reference is listed as renamed, and so is every group whose name
   isn't its first label.
 

@@ -21,6 +21,13 @@ fn is_acceptable(name: Str, max_length: MaxLength) -> Bool {
   1 <= name.size <= max_length and name.bytes.all(byte => is_allowed(byte))
 }
 
+// The same rule for the claims, kept apart so that a slip above can't change what's proved.
+spec fn fits_layout_tool(name: [u8], max_length: Int) -> Bool {
+  name.size > 0 and name.size <= max_length and every byte in name {
+    byte.is_letter() or byte.is_digit() or byte == '_' or byte == '+' or byte == '-' or byte == '.'
+  }
+}
+
 // Returns a name for each wish. If two ask for the same one, the earlier gets it.
 pub fn assign(wishes: [Wish], max_length: MaxLength) -> List<Text> {
   claim if succeeds { result.size == wishes.size }
@@ -34,7 +41,7 @@ pub fn assign(wishes: [Wish], max_length: MaxLength) -> List<Text> {
 
   // Every name fits.
   claim if succeeds {
-    every name in result { is_acceptable(name, max_length) }
+    every name in result { fits_layout_tool(name, max_length) }
   }
 
   // Each name that's spoken for, in lower case, with the position of the wish that has it.
