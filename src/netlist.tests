@@ -90,3 +90,85 @@ test "a pin that's alone on its label is unconnected, and the label is kept" {
     UnconnectedPin { part: "R3_b", pin: "1", labels: [Label { text: "IN", path: "/b" }] },
   ]
 }
+
+// Labels as a text, such as "OUT in /amp, VCC".
+fn listed(labels: [Label]) -> Text {
+  labels
+    .map(label => if label.path is some(path) { "{label.text} in {path}" } else { "{label.text}" })
+    .join(", ")
+}
+
+test "labels equally far from the top go by text, whichever subsheet is listed first" {
+  amp = `"amp": {"sheet": "amp", "pins": {"OUT": [0, 0]}}`
+  adc = `"adc": {"sheet": "adc", "pins": {"AIN": [5, 0]}}`
+  sheets = `
+    "main": {"wires": [[[0, 0], [5, 0]]], "subsheets": {BOTH}},
+    "amp": {
+      "parts": {"R1": {"symbol": "R", "at": [0, 0]}},
+      "labels": [{"text": "OUT", "at": [1, 0], "scope": "port"}]},
+    "adc": {
+      "parts": {"R2": {"symbol": "R", "at": [0, 0]}},
+      "labels": [{"text": "AIN", "at": [-1, 0], "scope": "port"}]}
+    `
+  list = convert(sheets.replace("BOTH", "{amp}, {adc}"))
+  expect list.summary() == ["AIN: R1.2 R2.1"]
+  expect listed(list.groups[0].labels) == "AIN in /adc, OUT in /amp"
+  expect convert(sheets.replace("BOTH", "{adc}, {amp}")).summary() == ["AIN: R2.1 R1.2"]
+}
+
+test "labels of one text go by path, while parts and pins stay in the export's order" {
+  list = convert(`
+    "main": {
+      "wires": [[[0, 0], [5, 0]]],
+      "subsheets": {
+        "right": {"sheet": "load", "pins": {"~EN": [5, 0]}},
+        "left": {"sheet": "load", "pins": {"~EN": [0, 0]}}}},
+    "load": {
+      "parts": {"R1": {"symbol": "R", "at": [0, 0]}},
+      "labels": [{"text": "~EN", "at": [-1, 0], "scope": "port"}]}
+    `)
+  expect list.summary() == ["_EN: R1_right.1 R1_left.1"]
+  expect listed(list.groups[0].labels) == "~EN in /left, ~EN in /right"
+  expect list.renames() == [
+    "renamed part R1 in /right to R1_right",
+    "renamed part R1 in /left to R1_left",
+    `renamed group "~EN" in /left to _EN`,
+  ]
+}
+
+test "groups follow their first labels, and the earlier gets a name that both want" {
+  sheets = `
+    "main": {"subsheets": {"b": {"sheet": "ch"}, "a": {"sheet": "ch"}}},
+    "ch": {
+      "parts": {"R1": {"symbol": "R", "at": [0, 0]}, "R2": {"symbol": "R", "at": [0, 2]}},
+      "wires": [[[-1, 0], [-1, 2]], [[1, 0], [1, 2]]],
+      "labels": [{"text": "SENSE", "at": [1, 1]}, {"text": "FB", "at": [-1, 1]}]}
+    `
+  expect convert(sheets, 5).summary() == [
+    "FB_a: R1_a.1 R2_a.1",
+    "FB_b: R1_b.1 R2_b.1",
+    "SENSE: R1_a.2 R2_a.2",
+    "SEN_2: R1_b.2 R2_b.2",
+  ]
+}
+
+test "an unconnected pin's labels go by steps from the top, and then by text" {
+  list = convert(`
+    "main": {
+      "wires": [[[0, 0], [5, 0]]],
+      "subsheets": {
+        "a": {"sheet": "outer", "pins": {"Z": [0, 0]}},
+        "b": {"sheet": "spare", "pins": {"M": [5, 0]}}}},
+    "outer": {
+      "labels": [{"text": "Z", "at": [0, 0], "scope": "port"}],
+      "subsheets": {"in": {"sheet": "inner", "pins": {"A": [0, 0]}}}},
+    "spare": {
+      "wires": [[[0, 0], [1, 0]]],
+      "labels": [{"text": "M", "at": [0, 0], "scope": "port"}, {"text": "m", "at": [1, 0]}]},
+    "inner": {
+      "parts": {"R1": {"symbol": "R", "at": [0, 0]}},
+      "labels": [{"text": "A", "at": [-1, 0], "scope": "port"}]}
+    `)
+  expect list.unconnected.map(pin => listed(pin.labels))
+    == ["M in /b, Z in /a, m in /b, A in /a/in", ""]
+}
