@@ -1,5 +1,5 @@
-// A slow, plain account of what README.md says is connected. It walks every line a step at a time,
-// in every copy, and shares no code with the program.
+// A slow, plain account of what README.md says is connected, and by which labels. It walks every
+// line a step at a time, in every copy, and shares no code with the program.
 
 import ./drawing { Drawing, Line, Part, Sheet }
 import ./geometry { Point }
@@ -16,7 +16,27 @@ pub table members(text: Str) -> List<Text> {
 }
 
 // Everything that can be connected has a text as its key. A pin's is like "/a R1 2".
-pub type Model { neighbors: Map<Text, List<Text>> = Map(), pub pins: List<Text> = [] }
+pub type Model {
+  neighbors: Map<Text, List<Text>> = Map(),
+  labels: Map<Text, Label> = Map(),
+  pub pins: List<Text> = [],
+}
+
+// A label's text and its copy's path, which a global label doesn't have.
+pub type Label = (Text, Text?)
+
+// Whether one label comes ahead of another.
+pub fn precedes(one: Label, other: Label) -> Bool {
+  (some(path), some(other_path)) = (one.1, other.1) else {
+    return one.1 is none and (other.1 is not none or one.0.bytes < other.0.bytes)
+  }
+
+  if steps_to(path) != steps_to(other_path) { return steps_to(path) < steps_to(other_path) }
+  if one.0 != other.0 { return one.0.bytes < other.0.bytes }
+  path.bytes < other_path.bytes
+}
+
+fn steps_to(path: Str) -> Int { path.split('/').filter(name => not name.is_empty()).size }
 
 pub fn Model.of(source: Drawing) -> Model {
   var model = Model {}
@@ -25,7 +45,18 @@ pub fn Model.of(source: Drawing) -> Model {
 }
 
 pub fn Model.pins_connected_to(self, pin: Text) -> List<Text> {
-  var seen = Set.of([pin]), waiting: List<Text> = [pin]
+  seen = @reached_from(pin)
+  @pins.filter(other => seen.has(other)).sorted()
+}
+
+pub fn Model.labels_on(self, pin: Text) -> List<Label> {
+  var labels = @reached_from(pin).keys().filter_map(key => @labels.get(key))
+  labels.sort_with((one, other) => precedes(one, other))
+  labels
+}
+
+fn Model.reached_from(self, start: Text) -> Set<Text> {
+  var seen = Set.of([start]), waiting: List<Text> = [start]
   while waiting.pop() is some(key) {
     for next in @neighbors[key] {
       if not seen.has(next) { waiting.push(next) }
@@ -33,7 +64,7 @@ pub fn Model.pins_connected_to(self, pin: Text) -> List<Text> {
     }
   }
 
-  @pins.filter(other => seen.has(other)).sorted()
+  seen
 }
 
 fn Model.join(edit self, a: Text, b: Text) {
@@ -58,6 +89,9 @@ fn Model.add_copy(edit self, source: Drawing, sheet: Sheet, path: Str) {
     scope = if label.scope == :global { "global" } else { "{path} local" }
     @add_name(path, label.at, label.text, scope)
     if label.scope == :port { @add_name(path, label.at, label.text, "{path} port") }
+    for text in if members(label.text).is_empty() { [label.text] } else { members(label.text) } {
+      @labels["{scope} {text}"] = (text, if label.scope == :global { none } else { path })
+    }
   }
 
   for name, subsheet in sheet.subsheets {

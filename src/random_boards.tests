@@ -44,7 +44,10 @@ fn random_sheet(edit rng: Rng, inner_sheets: [Str]) -> Sheet {
 
   if inner_sheets.is_empty() { return sheet }
 
-  for name in ["a", "b"] {
+  // In byte order /a is ahead of /a-b, but /a/b is behind /a-b/b.
+  var subsheet_names = ["a", "a-b", "b"]
+  rng.shuffle(edit subsheet_names)
+  for name in subsheet_names[..2] {
     var subsheet = Subsheet { sheet: pick(edit rng, inner_sheets) }
     for _ in 0..3 {
       text = pick(edit rng, ["LONG_NAME_1", "D0", "D[0..1]", "D[1..0]", "E[1..0]"])
@@ -118,6 +121,52 @@ test "the written names are short and distinct, and each change is reported" (
     + written.groups.filter_map(group => ("{try group.labels.first()?.text}", group.name))
   expect written.renamed.map(rename => (rename.from, rename.to))
     == drawn_and_given.filter(((drawn, given)) => drawn != given)
+}
+
+fn model_labels(labels: [netlist.Label]) -> List<model.Label> {
+  labels.map(label => ("{label.text}", label.path))
+}
+
+test "labels and groups are listed in the model's order" (seed: u64) {
+  source = random_drawing(seed)
+  (written, expected) = (convert(source, 16), Model.of(source))
+  for pin in written.unconnected {
+    expect model_labels(pin.labels) == expected.labels_on(written.model_key(pin.part, pin.pin))
+  }
+
+  for at, group in written.groups {
+    (labels, pin) = (model_labels(group.labels), group.pins[0])
+    expect labels == expected.labels_on(written.model_key(pin.part, pin.pin))
+    if at > 0 and labels.first() is some(label) {
+      expect model_labels(written.groups[at - 1].labels).first() is some(earlier)
+        and model.precedes(earlier, label)
+    }
+  }
+}
+
+// Each labeled group's name, with the pins that it names.
+fn Written.labeled_groups(self) -> List<(Text, List<Text>)> {
+  @groups.filter(group => not group.labels.is_empty()).map(group => {
+    (group.name, group.pins.map(pin => @model_key(pin.part, pin.pin)).sorted())
+  })
+}
+
+test "listing subsheets in another order renames no labeled group" (
+  seed: u64,
+  max_length: Length,
+  is_reversed: [Bool; 2],
+) {
+  source = random_drawing(seed)
+  var reordered = copy source
+  for at, name in ["top", "middle"] {
+    if is_reversed[at] {
+      entries = source.sheets[name].subsheets.map((key, subsheet) => (key, subsheet))
+      reordered.sheets[name].subsheets = Map.of_pairs(entries.reversed())
+    }
+  }
+
+  expect convert(reordered, max_length).labeled_groups()
+    == convert(source, max_length).labeled_groups()
 }
 
 test "the dangling wires are those that the model finds" (seed: u64) {
