@@ -22,6 +22,7 @@
 4. A local label never connects separate copies of a subsheet.
 5. No two groups and no two parts get the same name, however much names are shortened.
 6. No name changes and no wire dangles without my being told.
+7. Listing a sheet's subsheets in another order never changes the name of a labeled group.
 
 ## Other rules
 - A drawing is refused if a sheet contains itself, a sheet or a symbol isn't defined, a subsheet's
@@ -35,8 +36,9 @@
 - A sheet's warnings are given once, however many copies it has. An unused sheet gets only the
   warning that it's unused.
 - A port on the top sheet is just a local label.
-- A drawn name that's acceptable is never lost to a made-up or shortened one. Between two drawn
-  names, a global label wins, and then the one nearer the top sheet.
-- Among a group's labels of equal rank, the first in byte order names it.
+- A drawn name that's acceptable is never lost to a made-up or shortened one. Where two groups or
+  two parts have an equal claim to one name, the one that's listed earlier gets it.
+- Parts and pins are listed level by level, in the export's order. So another order can change a
+  part's number, as in `R1_2`, and the name of an unlabeled group.
 - Pin numbers, values and footprints are written as drawn. A part and a group may share a name.
 - A refused drawing leaves the `--out` file alone, and `--out` can't be the drawing's own file.

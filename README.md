@@ -54,10 +54,15 @@ of any unit that fit in 32 bits, with y growing upward.
 | `renamed` | Each part or labeled group whose name isn't the drawn one. |
 | `warnings` | Each of the kinds below, with its `sheet`, its point `at` and its `name` where it has them. |
 
-A group is named after a global label, or else the label nearest the top sheet, or else its first
-pin, as in `N_R1_2`. A name that's wanted more than once gets its path, so R1 in /left becomes
-`R1_left`. Characters other than ASCII letters, digits and `_ + - .` become `_`, and a long name is
-cut. If that name is taken, in upper or lower case, it gets a number, as in `SENS_2`.
+Labels have one order, wherever they're drawn: global labels first, and the rest by their number of
+steps from the top sheet, fewest first; then by text, and then by path, both in byte order. Every
+`labels` list is in that order. Labeled groups are listed in the order of their first labels, with
+the unlabeled ones after them.
+
+A group is named after its first label, or else its first pin, as in `N_R1_2`. A name that's wanted
+more than once gets its path, so R1 in /left becomes `R1_left`. Characters other than ASCII letters,
+digits and `_ + - .` become `_`, and a long name is cut. If that name is taken, in upper or lower
+case, it gets a number, as in `SENS_2`.
 
 | Warning | Means |
 |-|-|
@@ -84,7 +89,7 @@ Proved, for every input:
   isn't its first label.
 
 Only tested: finding the links (which lines touch, bundles, scopes, and that local labels stay
-inside their copy), the warnings, and carrying the groups and names into the JSON. Besides examples,
-the written list is compared with an independent model on crowded random drawings, and the built
-program is run on boards of 100,000 parts. Indexes and arithmetic that aren't proved safe are checked
-at run time.
+inside their copy), the order of labels and groups, that reordering subsheets renames no labeled
+group, the warnings, and carrying the groups and names into the JSON. Besides examples, the written
+list is compared with an independent model on crowded random drawings, and the built program is run
+on boards of 100,000 parts. Indexes and arithmetic that aren't proved safe are checked at run time.

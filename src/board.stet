@@ -40,17 +40,19 @@ pub fn Board.of(source: Drawing) -> Board {
   Board { parts, pins, labels, warnings }
 }
 
-// The labels in order of their right to name a net: globals, and then each copy's from the top
-// down. Within those it goes by text, so that redrawing a sheet doesn't rename its nets.
+// The labels in order of their right to name a net: globals, and then each level's from the top
+// down. Within those it goes by text and then by path, so the export's order never decides.
 fn ranked_labels(instances: [Instance], circuits: [Circuit], nets: [Size]) -> List<Label> {
   var globals = Map<Name, Size>(), locals = List<Label>()
-  for instance in instances {
-    signals = circuits[instance.sheet].signals
-    for text, node in signals.globals { globals[text] = nets[instance.first_node + node] }
-
-    here = signals.locals.map((text, node) => {
-      Label { text, path: instance.path, net: nets[instance.first_node + node] }
-    })
+  for level in instances.chunks_by(instance => instance.depth) {
+    var here = List<Label>()
+    for instance in level.sorted_by(each => each.path[..]) {
+      signals = circuits[instance.sheet].signals
+      for text, node in signals.globals { globals[text] = nets[instance.first_node + node] }
+      for text, node in signals.locals {
+        here.push(Label { text, path: instance.path, net: nets[instance.first_node + node] })
+      }
+    }
 
     locals.append(by_text(here))
   }
@@ -58,7 +60,11 @@ fn ranked_labels(instances: [Instance], circuits: [Circuit], nets: [Size]) -> Li
   by_text(globals.map((text, net) => Label { text, path: none, net })) + locals
 }
 
-fn by_text(labels: [Label]) -> List<Label> { labels.sorted_by(label => label.text[..]) }
+// Labels of one text stay in the order that they came in.
+fn by_text(take labels: List<Label>) -> List<Label> {
+  labels.sort_by(label => label.text[..])
+  labels
+}
 
 // Only globals and ports lead out of a copy. Local names were settled within each sheet.
 fn links_between_copies(instances: [Instance], circuits: [Circuit]) -> List<Link> {

@@ -8,7 +8,8 @@ import ./links
 // One copy of a sheet. `sheet` is a position among the drawing's sheets.
 pub data Instance {
   sheet: Size,
-  path: Text,  // such as /left/filter, or / for the top sheet
+  path: Text,   // such as /left/filter, or / for the top sheet
+  depth: Size,  // the number of steps from the top sheet
   parent: Parent?,
   first_node: Size,  // The copy's nodes are numbered from here, and are its own.
 }
@@ -24,7 +25,9 @@ pub fn expand(source: Drawing, node_counts: [Size]) -> Hierarchy {
   children = child_sheets(source)
   check_finite(source, children, node_counts, top)
 
-  var instances: List<Instance> = [Instance { sheet: top, path: "/", parent: none, first_node: 0 }]
+  var instances: List<Instance> = [
+    Instance { sheet: top, path: "/", depth: 0, parent: none, first_node: 0 },
+  ]
   var node_count = node_counts[top], next = 0
   while next < instances.size {
     above = instances[next]
@@ -32,7 +35,14 @@ pub fn expand(source: Drawing, node_counts: [Size]) -> Hierarchy {
       name = source.sheets.value_at(above.sheet).subsheets.key_at(position)
       path = "{above.path.trim_suffix("/")}/{name}"
       parent = Parent { instance: next, subsheet: position }
-      instances.push(Instance { sheet, path, parent, first_node: node_count })
+      instances.push(Instance {
+        sheet,
+        path,
+        depth: above.depth + 1,
+        parent,
+        first_node: node_count,
+      })
+
       node_count += node_counts[sheet]
     }
 

@@ -27,9 +27,8 @@ pub type Label = (Text, Text?)
 
 // Whether one label comes ahead of another.
 pub fn precedes(one: Label, other: Label) -> Bool {
-  (some(path), some(other_path)) = (one.1, other.1) else {
-    return one.1 is none and (other.1 is not none or one.0.bytes < other.0.bytes)
-  }
+  (some(path), some(other_path)) = (one.1, other.1)
+    else return one.1 is none and (other.1 is not none or one.0.bytes < other.0.bytes)
 
   if steps_to(path) != steps_to(other_path) { return steps_to(path) < steps_to(other_path) }
   if one.0 != other.0 { return one.0.bytes < other.0.bytes }
