@@ -90,3 +90,59 @@ test "a local label with a global's name is reported, unless they're wired toget
   expect result.messages()
     == ["sheet main: a local label isn't wired to the global one of the same name: B"]
 }
+
+test "a wrong tap is reported, wherever on the wire its label sits" {
+  sheet = `
+    {"parts": {"R1": {"symbol": "R", "at": [0, 0]}},
+      "wires": [[[1, 0], [3, 0]]],
+      "buses": [[[3, -2], [3, 5]]],
+      "labels": [
+        {"text": "D[0..7]", "at": [3, -2]}, {"text": "D[0..7]", "at": [3, 5]},
+        {"text": "D9", "at": PLACE}]}
+    `
+  expect circuit(sheet.replace("PLACE", each("[1, 0]", "[2, 0]", "[3, 0]"))).messages()
+    == ["sheet main at [3, 0]: a wire ends on a bus, but has no label of one of its members"]
+}
+
+test "a bus may stop at a labeled tap, and any of a tap's labels may be the member" {
+  result = circuit(`
+    {"parts": {"R1": {"symbol": "R", "at": [0, 0]}, "R2": {"symbol": "R", "at": [0, 2]}},
+      "wires": [[[1, 0], [3, 0]], [[1, 2], [3, 2]]],
+      "buses": [[[3, 0], [3, 5]]],
+      "labels": [
+        {"text": "D[0..7]", "at": [3, 5]}, {"text": "D0", "at": [3, 0]},
+        {"text": "STROBE", "at": [3, 2]}, {"text": "D0", "at": [2, 2]}]}
+    `)
+  nodes = result.pins.map(pin => pin.node)
+  expect nodes[1] == nodes[3] and Set.of(nodes).size == 3
+  expect result.messages() == []
+}
+
+test "a labeled end on buses that cross with no dot is doubtful, and doesn't dangle" {
+  result = circuit(`
+    {"parts": {"R1": {"symbol": "R", "at": [0, 0]}},
+      "wires": [[[1, 0], [3, 2]]],
+      "buses": [[[3, 0], [3, 4]], [[2, 2], [4, 2]]],
+      "labels": [
+        {"text": "D[0..1]", "at": [3, 0]}, {"text": "D[0..1]", "at": [3, 4]},
+        {"text": "E[0..1]", "at": [2, 2]}, {"text": "E[0..1]", "at": [4, 2]},
+        {"text": "D0", "at": [3, 2]}]}
+    `)
+  expect result.messages()
+    == ["sheet main at [3, 2]: lines cross with no dot, so what ends here joins neither of them"]
+}
+
+test "a labeled end that meets a pin, a subsheet's pin or another wire isn't a tap" {
+  result = circuit(`
+    {"parts": {"R1": {"symbol": "R", "at": [0, 0]}},
+      "wires": [[[1, 0], [1, 2]], [[3, 0], [3, 2]], [[5, 0], [5, 2]], [[5, 0], [7, 2]]],
+      "buses": [[[0, 0], [9, 0]]],
+      "subsheets": {"a": {"sheet": "amp", "pins": {"IN": [3, 0]}}},
+      "labels": [
+        {"text": "D[0..1]", "at": [0, 0]}, {"text": "D[0..1]", "at": [9, 0]},
+        {"text": "A", "at": [1, 0]}, {"text": "A", "at": [1, 2]},
+        {"text": "B", "at": [3, 0]}, {"text": "B", "at": [3, 2]},
+        {"text": "C", "at": [5, 0]}, {"text": "C", "at": [5, 2]}, {"text": "C", "at": [7, 2]}]}
+    `)
+  expect result.messages() == []
+}
