@@ -1,4 +1,4 @@
-// A slow, plain account of what README.md says is connected, and by which labels. It walks every
+// A slow, plain account of what README.md says of connections, labels and warnings. It walks every
 // line a step at a time, in every copy, and shares no code with the program.
 
 import ./drawing { Drawing, Line, Part, Sheet }
@@ -72,6 +72,17 @@ fn Model.join(edit self, a: Text, b: Text) {
 }
 
 fn Model.add_copy(edit self, source: Drawing, sheet: Sheet, path: Str) {
+  @add_sheet(source, sheet, path)
+  for name, subsheet in sheet.subsheets {
+    @add_copy(source, source.sheets[subsheet.sheet], inner_path(path, name))
+  }
+}
+
+fn inner_path(path: Str, name: Str) -> Text {
+  if path == "/" { "/{name}" } else { "{path}/{name}" }
+}
+
+fn Model.add_sheet(edit self, source: Drawing, sheet: Sheet, path: Str) {
   @add_lines("{path} wire", sheet.wires, sheet.junctions)
   for strand in 0..2 {
     @add_lines("{path} strand {strand}", sheet.buses, sheet.junctions)
@@ -94,9 +105,7 @@ fn Model.add_copy(edit self, source: Drawing, sheet: Sheet, path: Str) {
   }
 
   for name, subsheet in sheet.subsheets {
-    inner = if path == "/" { "/{name}" } else { "{path}/{name}" }
-    for text, at in subsheet.pins { @add_name(path, at, text, "{inner} port") }
-    @add_copy(source, source.sheets[subsheet.sheet], inner)
+    for text, at in subsheet.pins { @add_name(path, at, text, "{inner_path(path, name)} port") }
   }
 }
 
@@ -118,27 +127,80 @@ fn Model.add_lines(edit self, layer: Str, lines: [Line], dots: [Point]) {
 
 // The places where a wire ends and touches no other wire, bus, pin or wire's label.
 pub fn dangling_ends(source: Drawing, sheet: Sheet) -> Set<Point> {
-  var occupied = Set<Point>()
-  for _, part in sheet.parts {
-    for _, offset in source.symbols[part.symbol].pins { occupied.add(tip(part, offset)) }
-  }
-
-  for label in sheet.labels {
-    if members(label.text).is_empty() { occupied.add(label.at) }
-  }
-
-  for _, subsheet in sheet.subsheets {
-    for text, at in subsheet.pins {
-      if members(text).is_empty() { occupied.add(at) }
-    }
-  }
-
-  ends = steps_of(sheet.wires).flat_map(step => [step.0, step.1])
-  Set.of(ends.filter(end => {
-    arms(sheet.wires, sheet.junctions, end) == 1
-      and arms(sheet.buses, sheet.junctions, end) == 0
-      and not occupied.has(end)
+  Set.of(free_ends(source, sheet).filter(end => {
+    arms(sheet.buses, sheet.junctions, end) == 0 and not labels_for(:wire, sheet).has(end)
   }))
+}
+
+// The places where a wire ends on a bus, and nothing on the sheet connects it to that bus.
+pub fn unknown_taps(source: Drawing, sheet: Sheet) -> Set<Point> {
+  var alone = Model {}
+  alone.add_sheet(source, sheet, "/")
+  Set.of(free_ends(source, sheet).filter(end => {
+    arms(sheet.buses, sheet.junctions, end) > 0
+      and not alone.reached_from("/ wire {end}")
+        .has_any(Set.of([0, 1].map(strand => "/ strand {strand} {end}")))
+  }))
+}
+
+pub fn dangling_buses(source: Drawing, sheet: Sheet) -> Set<Point> {
+  met = on_buses(source, sheet)
+  Set.of(lone_ends(sheet.buses, sheet.junctions).filter(end => not met.has(end)))
+}
+
+pub fn doubtful_crossings(source: Drawing, sheet: Sheet) -> Set<Point> {
+  on_wires = tips(source, sheet) + subsheet_pins_for(:wire, sheet) + labels_for(:wire, sheet)
+  Set.of(
+    bare_crossings(sheet.wires, sheet.junctions, on_wires)
+      + bare_crossings(sheet.buses, sheet.junctions, on_buses(source, sheet))
+  )
+}
+
+// The ends of wires that meet no other wire and no pin. Labels have no say in this.
+fn free_ends(source: Drawing, sheet: Sheet) -> List<Point> {
+  pins = tips(source, sheet) + subsheet_pins_for(:wire, sheet)
+  lone_ends(sheet.wires, sheet.junctions).filter(end => not pins.has(end))
+}
+
+// Everything that a bus can meet, other than a bus.
+fn on_buses(source: Drawing, sheet: Sheet) -> List<Point> {
+  free_ends(source, sheet) + subsheet_pins_for(:bus, sheet) + labels_for(:bus, sheet)
+}
+
+type Layer = wire | bus
+
+fn layer_of(text: Str) -> Layer {
+  if members(text).is_empty() { :wire } else { :bus }
+}
+
+fn labels_for(layer: Layer, sheet: Sheet) -> List<Point> {
+  sheet.labels.filter(label => layer_of(label.text) == layer).map(label => label.at)
+}
+
+fn subsheet_pins_for(layer: Layer, sheet: Sheet) -> List<Point> {
+  sheet.subsheets.values().flat_map(subsheet => {
+    subsheet.pins.filter_map((text, at) => if layer_of(text) == layer { at } else { none })
+  })
+}
+
+fn tips(source: Drawing, sheet: Sheet) -> List<Point> {
+  sheet.parts.values().flat_map(part => {
+    source.symbols[part.symbol].pins.map((_, offset) => tip(part, offset))
+  })
+}
+
+fn lone_ends(lines: [Line], dots: [Point]) -> List<Point> {
+  ends_of(lines).filter(end => arms(lines, dots, end) == 1)
+}
+
+// The crossings with no dot that have a line's end on them, or one of `others`.
+fn bare_crossings(lines: [Line], dots: [Point], others: List<Point>) -> List<Point> {
+  steps = steps_of(lines)
+  (ends_of(lines) + others).filter(point => not dots.has(point) and through(point, steps).size >= 2)
+}
+
+fn ends_of(lines: [Line]) -> List<Point> {
+  lines.filter(line => line.0 != line.1).flat_map(line => [line.0, line.1])
 }
 
 fn arms(lines: [Line], dots: [Point], point: Point) -> Int {
@@ -148,10 +210,15 @@ fn arms(lines: [Line], dots: [Point], point: Point) -> Int {
 
 // A step is connected to its own end, unless it's part of a crossing there that has no dot.
 fn is_joined(step: Line, end: Point, steps: [Line], dots: [Point]) -> Bool {
-  through = steps.filter(other => other.1 == end and steps.has(onward(other)))
+  passing = through(end, steps)
   dots.has(end)
-    or through.size < 2
-    or not through.any(other => step == other or step == onward(other))
+    or passing.size < 2
+    or not passing.any(other => step == other or step == onward(other))
+}
+
+// The steps that arrive at a point and go straight on.
+fn through(point: Point, steps: [Line]) -> List<Line> {
+  steps.filter(step => step.1 == point and steps.has(onward(step)))
 }
 
 fn onward(step: Line) -> Line {

@@ -3,7 +3,7 @@
 import json { Json }
 import random { Rng }
 import ./drawing { Drawing, Label, Line, Part, Scope, Sheet, Subsheet, Symbol }
-import ./findings { Warning }
+import ./findings { Warning, WarningKind }
 import ./geometry { Point }
 import ./model { Model }
 import ./names { Name }
@@ -169,10 +169,41 @@ test "listing subsheets in another order renames no labeled group" (
     == convert(source, max_length).labeled_groups()
 }
 
+fn Written.places(self, kind: WarningKind) -> Set<Point> {
+  Set.of(
+    @warnings
+      .filter(warning => warning.kind == kind and warning.sheet == "top")
+      .filter_map(warning => warning.at)
+  )
+}
+
 test "the dangling wires are those that the model finds" (seed: u64) {
   source = random_drawing(seed)
-  reported = convert(source, 16).warnings
-    .filter(warning => warning.kind == :dangling_wire and warning.sheet == "top")
-    .filter_map(warning => warning.at)
-  expect Set.of(reported) == model.dangling_ends(source, source.sheets["top"])
+  expect convert(source, 16).places(:dangling_wire)
+    == model.dangling_ends(source, source.sheets["top"])
+}
+
+// One sheet, with a label on about half of its wires' ends.
+fn sheet_with_labeled_ends(seed: u64) -> Drawing {
+  var source = random_drawing(seed), rng = random.new(~seed)
+  source.sheets["middle"] = Sheet {}
+  source.sheets["leaf"] = Sheet {}
+  edit top = source.sheets["top"]
+  for end in top.wires.flat_map(wire => [wire.0, wire.1]) {
+    if rng.chance(0.5) {
+      text = pick(edit rng, ["D0", "D1", "D9", "E0"])
+      top.labels.push(Label { text, at: end, scope: Scope.all[rng.below(3)] })
+    }
+  }
+
+  source
+}
+
+test "taps, dangling ends and doubtful crossings are those that the model finds" (seed: u64) {
+  source = sheet_with_labeled_ends(seed)
+  (written, top) = (convert(source, 16), source.sheets["top"])
+  expect written.places(:unknown_tap) == model.unknown_taps(source, top)
+  expect written.places(:dangling_bus) == model.dangling_buses(source, top)
+  expect written.places(:dangling_wire) == model.dangling_ends(source, top)
+  expect written.places(:doubtful_crossing) == model.doubtful_crossings(source, top)
 }
