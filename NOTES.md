@@ -23,6 +23,7 @@
 5. No two groups and no two parts get the same name, however much names are shortened.
 6. No name changes and no wire dangles without my being told.
 7. Listing a sheet's subsheets in another order never changes the name of a labeled group.
+8. A tap that carries no member of its bus is reported, wherever on the wire its label sits.
 
 ## Other rules
 - A drawing is refused if a sheet contains itself, a sheet or a symbol isn't defined, a subsheet's
@@ -35,6 +36,10 @@
   memory is the only limit: a million parts take about 2 GB.
 - A sheet's warnings are given once, however many copies it has. An unused sheet gets only the
   warning that it's unused.
+- A label on a wire's end keeps it from dangling, but has no say in whether it ends on a bus. If it
+  does, it's checked as a tap, a bus may stop there, and a crossing of buses with no dot is reported.
+- A bundle's label or a subsheet's bundle pin belongs to the bus, so a wire that ends on the bus
+  there is still a tap.
 - A port on the top sheet is just a local label.
 - A drawn name that's acceptable is never lost to a made-up or shortened one. Where two groups or
   two parts have an equal claim to one name, the one that's listed earlier gets it.

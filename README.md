@@ -43,7 +43,8 @@ of any unit that fit in 32 bits, with y growing upward.
   label connects to the global labels of its text everywhere. Case matters.
 - **Bundles.** A label or a subsheet's pin such as `D[0..7]` or `D[7..0]` goes on a bus, and stands
   for the names D0 to D7 in its scope. Bundles on one bus are joined position by position, in the
-  order written. To tap a bus, label a wire with a member's name, in the same scope.
+  order written. To tap a bus, label a wire with a member's name, in the same scope. The label
+  can sit anywhere on the wire, even where it meets the bus.
 
 ## The list
 | Section | Has an entry for |
@@ -68,7 +69,7 @@ case, it gets a number, as in `SENS_2`.
 |-|-|
 | `dangling_wire`, `dangling_bus` | A line's end touches nothing. |
 | `doubtful_crossing` | Something ends on a crossing that has no dot. |
-| `unknown_tap` | A wire ends on a bus, but carries none of its members. |
+| `unknown_tap` | A wire ends on a bus, but carries none of its members, by any of its labels. An end that meets a pin, a subsheet's pin or another wire isn't a tap. |
 | `loose_label` | A label is on no wire or pin, or a bundle's label is on no bus or bundle's pin. |
 | `local_and_global` | A sheet has a local and a global label of one text, and doesn't join them. |
 | `joined_globals` | Different global labels are connected, which may be a short. |

@@ -46,12 +46,12 @@ pub fn Circuit.of(name: Str, sheet: Sheet, symbols: Map<Name, Symbol>) -> Circui
 fn trace_sheet(name: Str, sheet: Sheet, symbols: Map<Name, Symbol>) -> Traced {
   pins = place_pins(name, sheet, symbols)
   tags = signals.tags_of(name, sheet)
-  wire_tags = tags.filter(tag => tag.bundle is none).map(tag => tag.at)
-  bus_tags = tags.filter(tag => tag.bundle is not none).map(tag => tag.at)
-  wires = wiring.trace(segments(sheet.wires), sheet.junctions, pins.map(pin => pin.at) + wire_tags)
+  wire_tags = tags.filter(tag => tag.bundle is none)
+  wires = trace_lines(sheet.wires, sheet.junctions, wire_tags, pins.map(pin => pin.at))
 
-  // A wire may end on a bus, to tap it. Only the wire's label says which member it is.
-  buses = wiring.trace(segments(sheet.buses), sheet.junctions, bus_tags + wires.loose_ends())
+  // A wire's free end may be on a bus, to tap it. Only the wire's labels say which member it is.
+  bus_tags = tags.filter(tag => tag.bundle is not none)
+  buses = trace_lines(sheet.buses, sheet.junctions, bus_tags, wires.free_ends())
 
   labeling = signals.follow(name, sheet, tags, wires, buses)
   roots = links.roots(labeling.node_count, labeling.joins)
@@ -76,8 +76,12 @@ fn place_pins(name: Str, sheet: Sheet, symbols: Map<Name, Symbol>) -> List<Place
   placed
 }
 
-fn segments(lines: [Line]) -> List<Segment> {
-  lines.filter_map(((from, to)) => Segment.between(from, to))
+// A subsheet's pin is one more terminal, but a label only names the line that it's on.
+fn trace_lines(lines: [Line], dots: [Point], tags: [Tag], terminals: List<Point>) -> Wiring {
+  segments = lines.filter_map(((from, to)) => Segment.between(from, to))
+  subsheet_pins = tags.filter(tag => tag.role is :subsheet_pin(_)).map(tag => tag.at)
+  labels = tags.filter(tag => tag.role is :label(_)).map(tag => tag.at)
+  wiring.trace(segments, dots, terminals + subsheet_pins, labels)
 }
 
 fn Traced.line_warnings(self, sheet: Sheet) -> List<Warning> {
@@ -95,7 +99,7 @@ fn Traced.tap_warnings(self) -> List<Warning> {
     for root in @roots[bus.first_node..bus.first_node + bus.width] { carried.add((piece, root)) }
   }
 
-  taps = @wires.loose_ends().filter(end => @buses.has_line_at(end))
+  taps = @wires.free_ends().filter(end => @buses.has_line_at(end))
   @warn(:unknown_tap, taps.filter(end => not carried.has((@buses.piece_at(end), @root_at(end)))))
 }
 

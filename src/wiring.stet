@@ -3,16 +3,21 @@
 import ./geometry { Point, PointIndex, Segment }
 import ./links { Link }
 
-// A point where something could connect: a line's end, a dot, or a terminal such as a pin or a
-// label. It has the straight runs that end there and those that pass through, by their numbers.
+// A point where something could connect: a line's end, a dot, a label, or a terminal such as a pin.
+// It has the straight runs that end there and those that pass through, by their numbers.
 type Spot {
   has_dot: Bool = false,
   has_terminal: Bool = false,
+  has_label: Bool = false,
   ending: List<Size> = [],
   passing: List<Size> = [],
 }
 
 fn Spot.is_bare_crossing(self) -> Bool { not @has_dot and @passing.size >= 2 }
+
+fn Spot.is_free_end(self) -> Bool {
+  @ending.size == 1 and @joined_runs().size == 1 and not @has_terminal
+}
 
 // The runs that are connected to this spot, and so to each other.
 fn Spot.joined_runs(self) -> List<Size> {
@@ -27,10 +32,15 @@ fn Spot.joined_runs(self) -> List<Size> {
   if @is_bare_crossing() { @ending } else { @ending + @passing }
 }
 
-// A piece is a set of connected lines and terminals. `pieces` numbers the piece of each spot.
+// A piece is a set of connected lines, terminals and labels. `pieces` numbers each spot's piece.
 pub type Wiring { spots: Map<Point, Spot>, pieces: List<Size> }
 
-pub fn trace(segments: [Segment], dots: [Point], terminals: [Point]) -> Wiring {
+pub fn trace(
+  segments: [Segment],
+  dots: [Point],
+  terminals: [Point],
+  labels: [Point] = [],
+) -> Wiring {
   var spots = Map<Point, Spot>()
   for segment in segments {
     spots[segment.start] = Spot {}
@@ -39,6 +49,7 @@ pub fn trace(segments: [Segment], dots: [Point], terminals: [Point]) -> Wiring {
 
   for dot in dots { spots.get_or_insert(dot, Spot {}).has_dot = true }
   for terminal in terminals { spots.get_or_insert(terminal, Spot {}).has_terminal = true }
+  for label in labels { spots.get_or_insert(label, Spot {}).has_label = true }
 
   runs = geometry.merge_straight_runs(segments)
   index = PointIndex(spots.keys())
@@ -68,25 +79,24 @@ pub fn trace(segments: [Segment], dots: [Point], terminals: [Point]) -> Wiring {
 // Every piece's number is below this.
 pub fn Wiring.piece_limit(self) -> Size { @pieces.size }
 
-// Returns the piece that a terminal or a line's end is part of.
+// Returns the piece that a terminal, a label or a line's end is part of.
 pub fn Wiring.piece_at(self, point: Point) -> Size {
   @pieces[@spots.position(point) else panic("the point was given to trace")]
 }
 
-// Whether any line is connected to this terminal.
-pub fn Wiring.has_line_at(self, terminal: Point) -> Bool {
-  not @spots[terminal].joined_runs().is_empty()
-}
+// Whether any line is connected to the terminal or the label at this point.
+pub fn Wiring.has_line_at(self, point: Point) -> Bool { not @spots[point].joined_runs().is_empty() }
 
-// The places where a line ends and meets no other line and no terminal.
+// The places where a line ends and meets no other line and no terminal. A label may be there.
+pub fn Wiring.free_ends(self) -> List<Point> { @points_where(spot => spot.is_free_end()) }
+
+// The free ends that have no label either.
 pub fn Wiring.loose_ends(self) -> List<Point> {
-  @points_where(spot => {
-    spot.ending.size == 1 and spot.joined_runs().size == 1 and not spot.has_terminal
-  })
+  @points_where(spot => spot.is_free_end() and not spot.has_label)
 }
 
-// The crossings that have no dot, but do have a terminal or the end of a segment. Whoever drew one
-// may have meant it to connect.
+// The crossings that have no dot, but do have a terminal, a label or the end of a segment. Whoever
+// drew one may have meant it to connect.
 pub fn Wiring.doubtful_crossings(self) -> List<Point> {
   @points_where(spot => spot.is_bare_crossing())
 }

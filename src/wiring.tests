@@ -41,3 +41,9 @@ test "an end is loose even if it has a dot or is drawn twice" {
   expect trace([line(0, 0, 4, 0), line(1, 0, 4, 0)], [at(4, 0)], [at(0, 0)]).loose_ends()
     == [at(4, 0)]
 }
+
+test "a labeled end is free but not loose, and one with a terminal is neither" {
+  wiring = trace([line(0, 0, 4, 0), line(0, 2, 4, 2)], [], [at(0, 0)], [at(0, 0), at(0, 2)])
+  expect wiring.free_ends() == [at(0, 2), at(4, 0), at(4, 2)]
+  expect wiring.loose_ends() == [at(4, 0), at(4, 2)]
+}
