@@ -50,3 +50,15 @@ lines = range(1, 20_001)
 grid = [[[0, n], [20_001, n]] for n in lines] + [[[n, 0], [n, 20_001]] for n in lines]
 result = convert("400 million crossings", {"main": {"wires": grid}})
 assert counts(result) == [0, 0, 0, 80_000], counts(result)
+
+# Each tap is labeled at both ends, and two in ten name no member. The bus stops at the last.
+taps = range(1, 100_001)
+main = {
+    "buses": [[[0, 0], [100_000, 0]]],
+    "wires": [[[n, 0], [n, 3]] for n in taps],
+    "labels": [{"text": "D[0..7]", "at": [0, 0]}]
+    + [{"text": f"D{n % 10}", "at": [n, y]} for n in taps for y in [0, 3]],
+}
+result = convert("100,000 labeled taps", {"main": main})
+wrong = [{"kind": "unknown_tap", "sheet": "main", "at": [n, 0]} for n in taps if n % 10 >= 8]
+assert result["warnings"] == wrong, counts(result)
