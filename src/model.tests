@@ -1,8 +1,10 @@
 // A slow, plain account of what README.md says of connections, labels and warnings. It walks every
 // line a step at a time, in every copy, and shares no code with the program.
 
-import ./drawing { Drawing, Line, Part, Sheet }
+import ./drawing { Drawing, Line, Part, Scope, Sheet }
+import ./findings { Warning, WarningKind }
 import ./geometry { Point }
+import ./names { Name }
 
 // The model knows lines in these directions only.
 pub const directions: List<(i32, i32)> = [(1, 0), (0, 1), (1, 1), (1, -1), (2, 1)]
@@ -13,6 +15,11 @@ pub table members(text: Str) -> List<Text> {
   "D[1..0]" => ["D1", "D0"]
   "E[1..0]" => ["E1", "E0"]
   else      => []
+}
+
+// The names that a label or a subsheet's pin stands for.
+fn names_in(text: Str) -> List<Text> {
+  if members(text).is_empty() { [text] } else { members(text) }
 }
 
 // Everything that can be connected has a text as its key. A pin's is like "/a R1 2".
@@ -99,7 +106,7 @@ fn Model.add_sheet(edit self, source: Drawing, sheet: Sheet, path: Str) {
     scope = if label.scope == :global { "global" } else { "{path} local" }
     @add_name(path, label.at, label.text, scope)
     if label.scope == :port { @add_name(path, label.at, label.text, "{path} port") }
-    for text in if members(label.text).is_empty() { [label.text] } else { members(label.text) } {
+    for text in names_in(label.text) {
       @labels["{scope} {text}"] = (text, if label.scope == :global { none } else { path })
     }
   }
@@ -125,46 +132,112 @@ fn Model.add_lines(edit self, layer: Str, lines: [Line], dots: [Point]) {
   }
 }
 
-// The places where a wire ends and touches no other wire, bus, pin or wire's label.
-pub fn dangling_ends(source: Drawing, sheet: Sheet) -> Set<Point> {
-  Set.of(free_ends(source, sheet).filter(end => {
-    arms(sheet.buses, sheet.junctions, end) == 0 and not labels_for(:wire, sheet).has(end)
-  }))
+// Every warning that the drawing should get, in no particular order.
+pub fn warnings(source: Drawing) -> List<Warning> {
+  used = sheets_inside(source, source.top).union(Set.of([source.top]))
+  var found = Model.of(source).joined_globals()
+  for name, sheet in source.sheets {
+    if used.has(name) {
+      found += line_warnings(source, name, sheet) + name_warnings(source, name, sheet)
+    } else {
+      found.push(Warning { kind: :unused_sheet, sheet: name })
+    }
+  }
+
+  found
 }
 
-// The places where a wire ends on a bus, and nothing on the sheet connects it to that bus.
-pub fn unknown_taps(source: Drawing, sheet: Sheet) -> Set<Point> {
-  var alone = Model {}
-  alone.add_sheet(source, sheet, "/")
-  Set.of(free_ends(source, sheet).filter(end => {
-    arms(sheet.buses, sheet.junctions, end) > 0
-      and not alone.reached_from("/ wire {end}")
-        .has_any(Set.of([0, 1].map(strand => "/ strand {strand} {end}")))
-  }))
+// The sheets that one uses, at any depth.
+fn sheets_inside(source: Drawing, outer: Name) -> Set<Name> {
+  var inside = Set<Name>()
+  for _ in 0..source.sheets.size {
+    for name, sheet in source.sheets {
+      if name == outer or inside.has(name) {
+        inside.extend(sheet.subsheets.map((_, subsheet) => subsheet.sheet))
+      }
+    }
+  }
+
+  inside
 }
 
-pub fn dangling_buses(source: Drawing, sheet: Sheet) -> Set<Point> {
-  met = on_buses(source, sheet)
-  Set.of(lone_ends(sheet.buses, sheet.junctions).filter(end => not met.has(end)))
+fn Model.joined_globals(self) -> List<Warning> {
+  globals = @labels.filter_map((key, label) => if label.1 is none { key } else { none })
+  nets = globals.map(key => @labels_on(key).filter(label => label.1 is none).map(label => label.0))
+  Set.of(nets).keys().filter(texts => texts.size > 1).map(texts => {
+    Warning { kind: :joined_globals, sheet: none, name: texts.join(", ") }
+  })
 }
 
-pub fn doubtful_crossings(source: Drawing, sheet: Sheet) -> Set<Point> {
-  on_wires = tips(source, sheet) + subsheet_pins_for(:wire, sheet) + labels_for(:wire, sheet)
-  Set.of(
-    bare_crossings(sheet.wires, sheet.junctions, on_wires)
-      + bare_crossings(sheet.buses, sheet.junctions, on_buses(source, sheet))
-  )
+fn line_warnings(source: Drawing, name: Str, sheet: Sheet) -> List<Warning> {
+  (free, bus_steps) = (free_ends(source, sheet), steps_of(sheet.buses))
+  taps = free.filter(end => arms(bus_steps, sheet.junctions, end) > 0)
+  on_wires = seats_for(:wire, source, sheet) + labels_for(:wire, sheet)
+  on_buses = free + seats_for(:bus, source, sheet) + labels_for(:bus, sheet)
+  alone = Model.of_one_sheet(source, sheet)
+  places: List<(WarningKind, List<Point>)> = [
+    (:dangling_wire, free.filter(end => not taps.has(end) and not on_wires.has(end))),
+    (:dangling_bus, lone_ends(sheet.buses, sheet.junctions).filter(end => not on_buses.has(end))),
+    (:doubtful_crossing, bare_crossings(sheet.wires, sheet.junctions, on_wires)),
+    (:doubtful_crossing, bare_crossings(sheet.buses, sheet.junctions, on_buses)),
+    (:unknown_tap, taps.filter(end => not alone.joins_wire_to_bus(end))),
+    (:empty_line, (sheet.wires + sheet.buses).filter(line => line.0 == line.1).map(line => line.0)),
+  ]
+  places.flat_map(((kind, points)) => points.map(at => Warning { kind, sheet: name, at }))
+}
+
+fn Model.of_one_sheet(source: Drawing, sheet: Sheet) -> Model {
+  var model = Model {}
+  model.add_sheet(source, sheet, "/")
+  model
+}
+
+fn Model.joins_wire_to_bus(self, at: Point) -> Bool {
+  @reached_from("/ wire {at}").has_any(Set.of([0, 1].map(strand => "/ strand {strand} {at}")))
+}
+
+fn name_warnings(source: Drawing, name: Str, sheet: Sheet) -> List<Warning> {
+  var found = List<Warning>()
+  for label in sheet.labels {
+    layer = layer_of(label.text)
+    steps = steps_of(if layer == :wire { sheet.wires } else { sheet.buses })
+    is_seated = seats_for(layer, source, sheet).has(label.at)
+    if not is_seated and arms(steps, sheet.junctions, label.at) == 0 {
+      found.push(Warning { kind: :loose_label, sheet: name, at: label.at, name: label.text })
+    }
+  }
+
+  alone = Model.of_one_sheet(source, sheet)
+  for text in label_names(sheet, [:global]).intersection(label_names(sheet, [:local, :port])) {
+    if not alone.reached_from("global {text}").has("/ local {text}") {
+      found.push(Warning { kind: :local_and_global, sheet: name, name: text })
+    }
+  }
+
+  for use, subsheet in sheet.subsheets {
+    pins = Set.of(subsheet.pins.keys().flat_map(text => names_in(text)))
+    ports = label_names(source.sheets[subsheet.sheet], [:port])
+    for text in pins.difference(ports) {
+      found.push(Warning { kind: :pin_without_port, sheet: name, name: "{use}/{text}" })
+    }
+
+    for text in ports.difference(pins) {
+      found.push(Warning { kind: :port_without_pin, sheet: name, name: "{use}/{text}" })
+    }
+  }
+
+  found
+}
+
+fn label_names(sheet: Sheet, scopes: [Scope]) -> Set<Text> {
+  labels = sheet.labels.filter(label => scopes.has(label.scope))
+  Set.of(labels.flat_map(label => names_in(label.text)))
 }
 
 // The ends of wires that meet no other wire and no pin. Labels have no say in this.
 fn free_ends(source: Drawing, sheet: Sheet) -> List<Point> {
-  pins = tips(source, sheet) + subsheet_pins_for(:wire, sheet)
+  pins = seats_for(:wire, source, sheet)
   lone_ends(sheet.wires, sheet.junctions).filter(end => not pins.has(end))
-}
-
-// Everything that a bus can meet, other than a bus.
-fn on_buses(source: Drawing, sheet: Sheet) -> List<Point> {
-  free_ends(source, sheet) + subsheet_pins_for(:bus, sheet) + labels_for(:bus, sheet)
 }
 
 type Layer = wire | bus
@@ -177,10 +250,13 @@ fn labels_for(layer: Layer, sheet: Sheet) -> List<Point> {
   sheet.labels.filter(label => layer_of(label.text) == layer).map(label => label.at)
 }
 
-fn subsheet_pins_for(layer: Layer, sheet: Sheet) -> List<Point> {
-  sheet.subsheets.values().flat_map(subsheet => {
+// The pins of subsheets and of parts that a line of this kind can meet.
+fn seats_for(layer: Layer, source: Drawing, sheet: Sheet) -> List<Point> {
+  subsheet_pins = sheet.subsheets.values().flat_map(subsheet => {
     subsheet.pins.filter_map((text, at) => if layer_of(text) == layer { at } else { none })
   })
+
+  if layer == :wire { subsheet_pins + tips(source, sheet) } else { subsheet_pins }
 }
 
 fn tips(source: Drawing, sheet: Sheet) -> List<Point> {
@@ -190,21 +266,25 @@ fn tips(source: Drawing, sheet: Sheet) -> List<Point> {
 }
 
 fn lone_ends(lines: [Line], dots: [Point]) -> List<Point> {
-  ends_of(lines).filter(end => arms(lines, dots, end) == 1)
+  steps = steps_of(lines)
+  distinct(ends_of(lines)).filter(end => arms(steps, dots, end) == 1)
 }
 
 // The crossings with no dot that have a line's end on them, or one of `others`.
 fn bare_crossings(lines: [Line], dots: [Point], others: List<Point>) -> List<Point> {
   steps = steps_of(lines)
-  (ends_of(lines) + others).filter(point => not dots.has(point) and through(point, steps).size >= 2)
+  distinct(ends_of(lines) + others)
+    .filter(point => not dots.has(point) and through(point, steps).size >= 2)
 }
 
 fn ends_of(lines: [Line]) -> List<Point> {
   lines.filter(line => line.0 != line.1).flat_map(line => [line.0, line.1])
 }
 
-fn arms(lines: [Line], dots: [Point], point: Point) -> Int {
-  steps = steps_of(lines)
+fn distinct(points: [Point]) -> List<Point> { Set.of(points).keys() }
+
+// The number of steps that are connected to a point.
+fn arms(steps: [Line], dots: [Point], point: Point) -> Int {
   steps.count(step => (step.0 == point or step.1 == point) and is_joined(step, point, steps, dots))
 }
 

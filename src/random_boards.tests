@@ -169,41 +169,43 @@ test "listing subsheets in another order renames no labeled group" (
     == convert(source, max_length).labeled_groups()
 }
 
-fn Written.places(self, kind: WarningKind) -> Set<Point> {
-  Set.of(
-    @warnings
-      .filter(warning => warning.kind == kind and warning.sheet == "top")
-      .filter_map(warning => warning.at)
-  )
+// A warning that's given twice counts twice, but their order is left open.
+fn sorted_lines(warnings: [Warning]) -> List<Text> {
+  warnings.map(warning => json.encode(warning)).sorted()
 }
 
-test "the dangling wires are those that the model finds" (seed: u64) {
+test "the warnings are those that the model finds, on every sheet" (seed: u64) {
   source = random_drawing(seed)
-  expect convert(source, 16).places(:dangling_wire)
-    == model.dangling_ends(source, source.sheets["top"])
+  expect sorted_lines(convert(source, 16).warnings) == sorted_lines(model.warnings(source))
 }
 
-// One sheet, with a label on about half of its wires' ends.
-fn sheet_with_labeled_ends(seed: u64) -> Drawing {
+// Has a label on about half of its wires' ends.
+fn drawing_with_labeled_ends(seed: u64) -> Drawing {
   var source = random_drawing(seed), rng = random.new(~seed)
-  source.sheets["middle"] = Sheet {}
-  source.sheets["leaf"] = Sheet {}
-  edit top = source.sheets["top"]
-  for end in top.wires.flat_map(wire => [wire.0, wire.1]) {
-    if rng.chance(0.5) {
-      text = pick(edit rng, ["D0", "D1", "D9", "E0"])
-      top.labels.push(Label { text, at: end, scope: Scope.all[rng.below(3)] })
+  for _, edit sheet in source.sheets {
+    for end in sheet.wires.flat_map(wire => [wire.0, wire.1]) {
+      if rng.chance(0.5) {
+        text = pick(edit rng, ["D0", "D1", "D9", "E0"])
+        sheet.labels.push(Label { text, at: end, scope: Scope.all[rng.below(3)] })
+      }
     }
   }
 
   source
 }
 
-test "taps, dangling ends and doubtful crossings are those that the model finds" (seed: u64) {
-  source = sheet_with_labeled_ends(seed)
-  (written, top) = (convert(source, 16), source.sheets["top"])
-  expect written.places(:unknown_tap) == model.unknown_taps(source, top)
-  expect written.places(:dangling_bus) == model.dangling_buses(source, top)
-  expect written.places(:dangling_wire) == model.dangling_ends(source, top)
-  expect written.places(:doubtful_crossing) == model.doubtful_crossings(source, top)
+test "the warnings are those that the model finds, with labels on the wires' ends" (seed: u64) {
+  source = drawing_with_labeled_ends(seed)
+  expect sorted_lines(convert(source, 16).warnings) == sorted_lines(model.warnings(source))
+}
+
+test "the random drawings get every kind of warning, away from the top sheet" {
+  var kinds = Set<WarningKind>()
+  for seed in 0..40 {
+    for warning in convert(random_drawing(u64(seed)), 16).warnings {
+      if warning.sheet != "top" { kinds.add(warning.kind) }
+    }
+  }
+
+  expect kinds == Set.of(WarningKind.all)
 }
