@@ -2,20 +2,30 @@
 // line a step at a time, in every copy, and shares no code with the program.
 
 import ./drawing { Drawing, Line, Part, Scope, Sheet }
-import ./findings { Warning, WarningKind }
+import ./findings { Problem, Warning, WarningKind }
 import ./geometry { Point }
 import ./names { Name }
 
 // The model knows lines in these directions only.
 pub const directions: List<(i32, i32)> = [(1, 0), (0, 1), (1, 1), (1, -1), (2, 1)]
 
-// A bundle is always two wide.
+// The bundles that the model knows. They're written out, so that it needs no parser.
 pub table members(text: Str) -> List<Text> {
-  "D[0..1]" => ["D0", "D1"]
-  "D[1..0]" => ["D1", "D0"]
-  "E[1..0]" => ["E1", "E0"]
-  else      => []
+  "D[1..1]"  => ["D1"]
+  "E[0..0]"  => ["E0"]
+  "D[0..1]"  => ["D0", "D1"]
+  "D[1..0]"  => ["D1", "D0"]
+  "D[1..2]"  => ["D1", "D2"]
+  "E[1..0]"  => ["E1", "E0"]
+  "D[0..2]"  => ["D0", "D1", "D2"]
+  "D[2..0]"  => ["D2", "D1", "D0"]
+  "D[11..9]" => ["D11", "D10", "D9"]
+  "D1[0..3]" => ["D10", "D11", "D12", "D13"]
+  "E[3..0]"  => ["E3", "E2", "E1", "E0"]
+  else       => []
 }
+
+const widest_bundle = 4
 
 // The names that a label or a subsheet's pin stands for.
 fn names_in(text: Str) -> List<Text> {
@@ -91,7 +101,7 @@ fn inner_path(path: Str, name: Str) -> Text {
 
 fn Model.add_sheet(edit self, source: Drawing, sheet: Sheet, path: Str) {
   @add_lines("{path} wire", sheet.wires, sheet.junctions)
-  for strand in 0..2 {
+  for strand in 0..widest_bundle {
     @add_lines("{path} strand {strand}", sheet.buses, sheet.junctions)
   }
 
@@ -130,6 +140,44 @@ fn Model.add_lines(edit self, layer: Str, lines: [Line], dots: [Point]) {
 
     if steps.has(onward(step)) { @join("{layer} {step}", "{layer} {onward(step)}") }
   }
+}
+
+// A bundle's name where it's drawn. A subsheet's pin has no scope.
+data BusName { text: Text, at: Point, scope: Scope? }
+
+// Every way in which two bundles on one of a sheet's buses fail to line up.
+pub fn clashes(name: Str, sheet: Sheet) -> List<Problem> {
+  drawn = sheet.labels.map(label => BusName { text: label.text, at: label.at, scope: label.scope })
+    + sheet.subsheets.values().flat_map(subsheet => {
+      subsheet.pins.map((text, at) => BusName { text, at, scope: none })
+    })
+
+  bundles = drawn.filter(each => layer_of(each.text) == :bus)
+
+  var buses = Model {}, found = List<Problem>()
+  buses.add_lines("bus", sheet.buses, sheet.junctions)
+  for bundle in bundles { buses.join("bus {bundle.at}", "bus {bundle.at}") }
+
+  for one in bundles {
+    bus = buses.reached_from("bus {one.at}")
+    for other in bundles {
+      if bus.has("bus {other.at}") { found += clashes_between(name, one, other) }
+    }
+  }
+
+  found
+}
+
+fn clashes_between(sheet: Str, one: BusName, other: BusName) -> List<Problem> {
+  (ours, theirs) = (members(one.text), members(other.text))
+  if ours.size != theirs.size { return [:unequal_widths(sheet, one.text, other.text)] }
+
+  (some(scope), some(other_scope)) = (one.scope, other.scope) else return []
+  if (scope == :global) != (other_scope == :global) { return [] }
+
+  ours
+    .filter(member => theirs.has(member) and theirs.find(member) != ours.find(member))
+    .map(member => Problem.crossed_members(sheet, member))
 }
 
 // Every warning that the drawing should get, in no particular order.
@@ -193,7 +241,8 @@ fn Model.of_one_sheet(source: Drawing, sheet: Sheet) -> Model {
 }
 
 fn Model.joins_wire_to_bus(self, at: Point) -> Bool {
-  @reached_from("/ wire {at}").has_any(Set.of([0, 1].map(strand => "/ strand {strand} {at}")))
+  strands = List.filled_by(widest_bundle, strand => "/ strand {strand} {at}")
+  @reached_from("/ wire {at}").has_any(Set.of(strands))
 }
 
 fn name_warnings(source: Drawing, name: Str, sheet: Sheet) -> List<Warning> {

@@ -9,7 +9,7 @@ import ./model { Model }
 import ./names { Name }
 import ./netlist { Netlist }
 
-fn pick(edit rng: Rng, texts: [Str]) -> Text { texts[rng.below(texts.size)] }
+fn pick(edit rng: Rng, texts: [Text]) -> Text { texts[rng.below(texts.size)] }
 
 // The grid is small, so that things often touch.
 fn random_point(edit rng: Rng) -> Point { Point { x: i32(rng.below(5)), y: i32(rng.below(5)) } }
@@ -21,7 +21,32 @@ fn random_line(edit rng: Rng) -> Line {
   (from, Point { x: from.x + dx * length, y: from.y + dy * length })
 }
 
-fn random_sheet(edit rng: Rng, inner_sheets: [Str]) -> Sheet {
+// A drawing uses just a few of these, so that its pins and ports often match.
+const bundle_texts: List<Text> = [
+  "D[1..1]", "E[0..0]", "D[0..1]", "D[1..0]", "D[1..2]", "E[1..0]", "D[0..2]", "D[2..0]",
+  "D[11..9]", "D1[0..3]", "E[3..0]",
+]
+
+// Some bundles and some plain names, of which the last is a member.
+fn random_texts(edit rng: Rng) -> List<Text> {
+  var texts: List<Text> = ["LONG_NAME_1", "D0"]
+  for _ in 0..4 { texts.push(pick(edit rng, bundle_texts)) }
+
+  texts + [pick(edit rng, texts.flat_map(text => model.members(text)))]
+}
+
+// Half of the bundles go to a spot that's kept for their width, where they meet the others.
+fn random_place(edit rng: Rng, text: Str) -> Point {
+  width = model.members(text).size
+  if width > 0 and rng.chance(0.5) {
+    Point { x: 20, y: i32(width) }
+  } else {
+    random_point(edit rng)
+  }
+}
+
+// A label or a pin is taken back if it would get the sheet refused.
+fn random_sheet(edit rng: Rng, texts: [Text], inner_sheets: [Text]) -> Sheet {
   var sheet = Sheet {}
   for _ in 0..rng.below(14) { sheet.wires.push(random_line(edit rng)) }
   for _ in 0..rng.below(8) { sheet.buses.push(random_line(edit rng)) }
@@ -36,37 +61,55 @@ fn random_sheet(edit rng: Rng, inner_sheets: [Str]) -> Sheet {
     }
   }
 
-  for _ in 0..rng.below(9) {
-    text =
-      pick(edit rng, ["LONG_NAME_1", "LONG_NAME_2", "D0", "D1", "d1", "E0", "D[0..1]", "E[1..0]"])
-    sheet.labels.push(Label { text, at: random_point(edit rng), scope: Scope.all[rng.below(3)] })
+  for _ in 0..rng.below(16) {
+    text = pick(edit rng, texts + ["LONG_NAME_2", "d1"])
+    at = random_place(edit rng, text)
+    sheet.labels.push(Label { text, at, scope: Scope.all[rng.below(3)] })
+    if not model.clashes("", sheet).is_empty() { _ = sheet.labels.pop() }
   }
 
+  add_bundle_users(edit rng, edit sheet, texts)
   if inner_sheets.is_empty() { return sheet }
 
   // In byte order /a is ahead of /a-b, but /a/b is behind /a-b/b.
   var subsheet_names = ["a", "a-b", "b"]
   rng.shuffle(edit subsheet_names)
   for name in subsheet_names[..2] {
-    var subsheet = Subsheet { sheet: pick(edit rng, inner_sheets) }
-    for _ in 0..3 {
-      text = pick(edit rng, ["LONG_NAME_1", "D0", "D[0..1]", "D[1..0]", "E[1..0]"])
-      subsheet.pins[text] = random_point(edit rng)
+    sheet.subsheets[name] = Subsheet { sheet: pick(edit rng, inner_sheets) }
+    for _ in 0..5 {
+      text = pick(edit rng, texts)
+      sheet.subsheets[name].pins[text] = random_place(edit rng, text)
+      if not model.clashes("", sheet).is_empty() {
+        _ = sheet.subsheets[name].pins.swap_remove(text)
+      }
     }
-
-    sheet.subsheets[name] = subsheet
   }
 
   sheet
+}
+
+// Adds parts away from the crowd, which only a label connects. In the crowd, a wire would often
+// hide a strand that went to the wrong place.
+fn add_bundle_users(edit rng: Rng, edit sheet: Sheet, texts: [Text]) {
+  members = texts.flat_map(text => model.members(text))
+  for row in 0..3 {
+    y = i32(20 + 2 * row)
+    sheet.parts["B{row}"] = Part { symbol: "Q", at: Point { x: 0, y } }
+    for at in [Point { x: -1, y }, Point { x: 1, y: y + 1 }] {
+      scope: Scope = if rng.chance(0.2) { :global } else { :local }
+      sheet.labels.push(Label { text: pick(edit rng, members), at, scope })
+    }
+  }
 }
 
 fn random_drawing(seed: u64) -> Drawing {
   var rng = random.new(seed), source = Drawing { top: "top", sheets: Map() }
   pins: Map<Name, Point> = Map.of_pairs([("1", Point { x: -1, y: 0 }), ("2", Point { x: 1, y: 1 })])
   source.symbols["Q"] = Symbol { pins }
-  source.sheets["top"] = random_sheet(edit rng, ["middle", "leaf"])
-  source.sheets["middle"] = random_sheet(edit rng, ["leaf"])
-  source.sheets["leaf"] = random_sheet(edit rng, [])
+  texts = random_texts(edit rng)
+  source.sheets["top"] = random_sheet(edit rng, texts, ["middle", "leaf"])
+  source.sheets["middle"] = random_sheet(edit rng, texts, ["leaf"])
+  source.sheets["leaf"] = random_sheet(edit rng, texts, [])
   source
 }
 
@@ -185,7 +228,7 @@ fn drawing_with_labeled_ends(seed: u64) -> Drawing {
   for _, edit sheet in source.sheets {
     for end in sheet.wires.flat_map(wire => [wire.0, wire.1]) {
       if rng.chance(0.5) {
-        text = pick(edit rng, ["D0", "D1", "D9", "E0"])
+        text = pick(edit rng, ["D0", "D1", "D2", "D9", "D11", "E0"])
         sheet.labels.push(Label { text, at: end, scope: Scope.all[rng.below(3)] })
       }
     }
@@ -208,4 +251,21 @@ test "the random drawings get every kind of warning, away from the top sheet" {
   }
 
   expect kinds == Set.of(WarningKind.all)
+}
+
+// Whether fewer pins are connected once the bundles of this width lose their labels.
+fn joins_pins_by_bundle(source: Drawing, width: Int) -> Bool {
+  var without = copy source
+  for _, edit sheet in without.sheets {
+    sheet.labels.retain(label => model.members(label.text).size != width)
+  }
+
+  convert(without, 16).groups.sum(group => group.pins.size)
+    < convert(source, 16).groups.sum(group => group.pins.size)
+}
+
+test "the random drawings connect pins through bundles of each width" {
+  width = each(1..5)
+  seeds = List.filled_by(40, seed => u64(seed))
+  expect seeds.any(seed => joins_pins_by_bundle(random_drawing(seed), width))
 }
