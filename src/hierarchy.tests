@@ -48,3 +48,9 @@ test "a board that doubles 100 times is refused without being expanded" {
 
   expect expand_with_ten_nodes_each(nested(placements)) fails Problem.too_large
 }
+
+test "a board may have 2^32 copies and nodes in all, and no more" {
+  source = nested([("top", "left", "amp"), ("top", "right", "amp")])
+  expect expand(source, [1, (1 << 31) - 2]).node_count == (1 << 32) - 3
+  expect expand(source, [2, (1 << 31) - 2]) fails Problem.too_large
+}

@@ -142,6 +142,49 @@ fn Model.add_lines(edit self, layer: Str, lines: [Line], dots: [Point]) {
   }
 }
 
+// Names that are meant as bundles, and aren't.
+pub const malformed: List<Text> = ["D[0..]", "[0..1]", "D[01..2]", "D[0..65536]", "D[0..1]x"]
+
+// Every reason to refuse the drawing, apart from its size.
+pub fn problems(source: Drawing) -> List<Problem> {
+  var found = List<Problem>()
+  if not source.sheets.has(source.top) { found.push(:unknown_top(source.top)) }
+
+  for name, sheet in source.sheets {
+    if sheets_inside(source, name).has(name) { found.push(:contains_itself(name)) }
+
+    var texts = sheet.labels.map(label => label.text)
+    for use, subsheet in sheet.subsheets {
+      texts += subsheet.pins.keys()
+      if not source.sheets.has(subsheet.sheet) {
+        found.push(:unknown_sheet(name, use, subsheet.sheet))
+      }
+    }
+
+    for text in texts {
+      if malformed.has(text) { found.push(:malformed_bundle(name, text)) }
+    }
+
+    found += misplaced_parts(source, name, sheet) + clashes(name, sheet)
+  }
+
+  found
+}
+
+fn misplaced_parts(source: Drawing, name: Str, sheet: Sheet) -> List<Problem> {
+  sheet.parts.filter_map((reference, part) => {
+    symbol = source.symbols.get(part.symbol)
+      else return Problem.unknown_symbol(name, reference, part.symbol)
+    at_zero = Part { ..part, at: Point { x: 0, y: 0 } }
+    coordinates = symbol.pins.values()
+      .map(offset => tip(at_zero, offset))
+      .flat_map(point => { [Int(part.at.x) + point.x, Int(part.at.y) + point.y] })
+
+    if coordinates.all(each => -(1 << 31) <= each < 1 << 31) { return none }
+    Problem.pin_out_of_range(name, reference)
+  })
+}
+
 // A bundle's name where it's drawn. A subsheet's pin has no scope.
 data BusName { text: Text, at: Point, scope: Scope? }
 

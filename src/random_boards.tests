@@ -3,7 +3,7 @@
 import json { Json }
 import random { Rng }
 import ./drawing { Drawing, Label, Line, Part, Scope, Sheet, Subsheet, Symbol }
-import ./findings { Warning, WarningKind }
+import ./findings { Problem, Warning, WarningKind }
 import ./geometry { Point }
 import ./model { Model }
 import ./names { Name }
@@ -268,4 +268,72 @@ test "the random drawings connect pins through bundles of each width" {
   width = each(1..5)
   seeds = List.filled_by(40, seed => u64(seed))
   expect seeds.any(seed => joins_pins_by_bundle(random_drawing(seed), width))
+}
+
+// Makes an edit that may get the drawing refused, or may be harmless.
+fn make_risky_edit(edit rng: Rng, edit source: Drawing) {
+  sheet_names: List<Text> = ["top", "middle", "leaf", "spare", "missing"]
+  if rng.chance(0.1) { source.top = pick(edit rng, sheet_names) }
+
+  edit sheet = source.sheets[pick(edit rng, sheet_names[..4])]
+  text = pick(edit rng, if rng.chance(0.1) { model.malformed } else { bundle_texts })
+  at = if rng.chance(0.5) {
+    random_point(edit rng)
+  } else {
+    Point { x: 20, y: 2 + i32(rng.below(2)) }
+  }
+
+  match rng.below(7) {
+    0 => sheet.subsheets["extra"] = Subsheet { sheet: pick(edit rng, sheet_names) }
+    1 => sheet.parts["X1"] = part_near_the_edge(edit rng)
+    2 => sheet.buses.push(random_line(edit rng))
+    3 => if sheet.subsheets.size > 0 { sheet.subsheets.value_at(0).pins[text] = at }
+    4 => sheet.labels.push(Label { text, at, scope: Scope.all[rng.below(3)] })
+    else => for each in ["D[0..1]", pick(edit rng, ["D[1..0]", "D[1..2]", "E[1..0]"])] {
+      sheet.labels.push(Label { text: each, at, scope: Scope.all[rng.below(3)] })
+    }
+  }
+}
+
+fn part_near_the_edge(edit rng: Rng) -> Part {
+  places = [i32.min_value(), i32.min_value() + 1, 0, i32.max_value() - 1, i32.max_value()]
+  Part {
+    symbol: if rng.chance(0.2) { "missing" } else { "Q" },
+    at: Point { x: places[rng.below(5)], y: places[rng.below(5)] },
+    rotation: 90 * rng.below(4),
+    mirror: rng.chance(0.5),
+  }
+}
+
+// Has a sheet that nothing uses, as a mistake counts there too.
+fn risky_drawing(seed: u64) -> Drawing {
+  var source = random_drawing(seed), rng = random.new(~seed)
+  source.sheets["spare"] = random_sheet(edit rng, random_texts(edit rng), ["leaf"])
+  for _ in 0..=rng.below(3) { make_risky_edit(edit rng, edit source) }
+
+  source
+}
+
+fn refusal(source: Drawing) -> Problem? {
+  _ = convert(source, 16) catch Problem(problem) { return problem }
+  none
+}
+
+test "a drawing is refused just if the model finds a reason, and for one of those" (seed: u64) {
+  source = risky_drawing(seed)
+  reasons = model.problems(source)
+  if refusal(source) is some(problem) { expect reasons.has(problem) } else { expect reasons == [] }
+}
+
+test "the risky drawings are refused for every reason but size, and some are accepted" {
+  outcomes = List.filled_by(200, seed => refusal(risky_drawing(u64(seed))))
+  expect outcomes.count(outcome => outcome is none) >= 40
+  expect outcomes.any(outcome => outcome is some(:unknown_top(_)))
+  expect outcomes.any(outcome => outcome is some(:unknown_sheet(_, _, _)))
+  expect outcomes.any(outcome => outcome is some(:contains_itself(_)))
+  expect outcomes.any(outcome => outcome is some(:unknown_symbol(_, _, _)))
+  expect outcomes.any(outcome => outcome is some(:pin_out_of_range(_, _)))
+  expect outcomes.any(outcome => outcome is some(:malformed_bundle(_, _)))
+  expect outcomes.any(outcome => outcome is some(:unequal_widths(_, _, _)))
+  expect outcomes.any(outcome => outcome is some(:crossed_members(_, _)))
 }
