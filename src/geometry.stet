@@ -56,7 +56,22 @@ pub fn Segment.between(a: Point, b: Point) -> Segment? {
   if a == b { none } else { Segment { start: min(a, b), end: max(a, b) } }
 }
 
+// The point is on the endless line through the segment.
+pub spec fn is_in_line(point: Point, segment: Segment) -> Bool {
+  (segment.end.x - segment.start.x) * (point.y - segment.start.y)
+    == (segment.end.y - segment.start.y) * (point.x - segment.start.x)
+}
+
+// The point is in line with the segment, and inside the box that its ends span.
+pub spec fn lies_on(point: Point, segment: Segment) -> Bool {
+  is_in_line(point, segment)
+    and min(segment.start.x, segment.end.x) <= point.x <= max(segment.start.x, segment.end.x)
+    and min(segment.start.y, segment.end.y) <= point.y <= max(segment.start.y, segment.end.y)
+}
+
 pub fn Segment.has(self, point: Point) -> Bool {
+  claim result == lies_on(point, self)
+
   (run, rise) = @span()
   @start <= point <= @end
     and i128(run) * (Int(point.y) - @start.y) == i128(rise) * (Int(point.x) - @start.x)
@@ -96,12 +111,28 @@ pub fn merge_straight_runs(segments: [Segment]) -> List<Segment> {
 
 // Finds the points that lie on a segment, without trying them all.
 pub type PointIndex { by_column: List<Point>, by_row: List<Point> }
+  claim is_permutation(@by_row, @by_column)
+  claim every j, point in @by_column {
+    every i in 0..j { @by_column[i] <= point }
+  }
+  claim every j, point in @by_row {
+    every i in 0..j { (@by_row[i].y, @by_row[i].x) <= (point.y, point.x) }
+  }
+
+pub spec fn PointIndex.points(self) -> [Point] { @by_column }
 
 pub fn PointIndex.new(points: [Point]) -> PointIndex {
+  claim is_permutation(result.points(), points)
+
   PointIndex { by_column: points.sorted(), by_row: points.sorted_by(point => row_order(point)) }
 }
 
 pub fn PointIndex.points_on(self, segment: Segment) -> List<Point> {
+  // It finds each point that's on the segment, as often as it was given, and no other.
+  claim every point: Point {
+    result.count_of(point) == if lies_on(point, segment) { @points().count_of(point) } else { 0 }
+  }
+
   // In either order, a segment's points come between its ends. For a vertical segment nothing else
   // does by column, and for a horizontal one nothing else does by row.
   columns = between_ends(@by_column, segment, point => (point.x, point.y))
