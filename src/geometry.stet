@@ -1,5 +1,7 @@
 // Points and straight lines on a sheet. All arithmetic is exact, so there is no tolerance to tune.
 
+part proofs/geometry
+
 import json { Json }
 
 // x grows to the right, and y grows upward.
@@ -87,26 +89,138 @@ fn Segment.line(self) -> (Int, Int, i128) {
   (step_x, step_y, i128(step_x) * @start.y - i128(step_y) * @start.x)
 }
 
+pub spec fn share_a_line(a: Segment, b: Segment) -> Bool {
+  is_in_line(b.start, a) and is_in_line(b.end, a)
+}
+
+spec fn is_within(segment: Segment, run: Segment) -> Bool {
+  run.start <= segment.start and segment.end <= run.end
+}
+
+// The runs are the straight lines that a reader would see where these segments are drawn.
+pub spec fn are_runs_of(runs: [Segment], segments: [Segment]) -> Bool {
+  // Nothing that's drawn is lost.
+  (every segment in segments {
+    any run in runs { share_a_line(run, segment) and is_within(segment, run) }
+  })
+    // No gap is bridged and no end is stretched: a segment leads on from each point of a run.
+    and (every run in runs {
+      every point: Point {
+        if run.start <= point < run.end {
+          any segment in segments {
+            share_a_line(run, segment) and segment.start <= point < segment.end
+          }
+        }
+      }
+    })
+    // No line is left in pieces, whose ends would be joined to a line that crosses there.
+    and (every j, run in runs {
+      every i in 0..j {
+        if share_a_line(runs[i], run) { runs[i].end < run.start or run.end < runs[i].start }
+      }
+    })
+}
+
 // Merges the segments that overlap or continue each other into the lines that a reader would see.
 // After that, it doesn't matter where an export happened to cut a line.
 pub fn merge_straight_runs(segments: [Segment]) -> List<Segment> {
+  claim are_runs_of(result, segments)
+
+  lines = segments.group_by(segment => segment.line())
   var runs = List<Segment>()
-  for _, on_line in segments.group_by(segment => segment.line()) {
-    in_order = on_line.sorted_by(segment => segment.start)
-    var run = in_order[0]
-    for segment in in_order[1..] {
-      if segment.start <= run.end {
-        run = Segment { start: run.start, end: max(run.end, segment.end) }
-      } else {
-        runs.push(run)
-        run = segment
+  for done in 0..lines.size {
+    invariant every run in runs { lines.position(run.line()) is some(at) and at < done }
+    invariant every segment in segments {
+      if lines.position(segment.line()) is some(at) and at < done {
+        any run in runs { run.line() == segment.line() and is_within(segment, run) }
       }
     }
 
-    runs.push(run)
+    invariant every run in runs { is_covered(run, lines[run.line()]) }
+    invariant every j, run in runs {
+      every i in 0..j {
+        if runs[i].line() == run.line() { runs[i].end < run.start }
+      }
+    }
+
+    on_line = lines.value_at(done)
+    prove every segment in segments {
+      if lines.position(segment.line()) == done { on_line.has(segment) }
+    }
+
+    prove every segment in on_line { segment.line() == lines.key_at(done) }
+    merged = merge_on_one_line(on_line)
+    prove every run in merged { run.line() == lines.key_at(done) } by {
+      stays_on_its_line(run, on_line)
+    }
+
+    prove every segment in segments {
+      if lines.position(segment.line()) == done {
+        any run in merged { run.line() == segment.line() and is_within(segment, run) }
+      }
+    }
+
+    runs.append(merged)
+  }
+
+  prove every a: Segment {
+    every b: Segment { share_a_line(a, b) == (a.line() == b.line()) }
+  } by {
+    keys_tell_lines_apart(a, b)
+  }
+
+  prove every run in runs {
+    every segment in lines[run.line()] { segments.has(segment) and share_a_line(run, segment) }
   }
 
   runs
+}
+
+fn merge_on_one_line(segments: [Segment]) -> List<Segment> {
+  claim every segment in segments {
+    any run in result { is_within(segment, run) }
+  }
+
+  claim every run in result { is_covered(run, segments) }
+  claim every j, run in result {
+    every i in 0..j { result[i].end < run.start }
+  }
+
+  in_order = segments.sorted_by(segment => segment.start)
+  prove every segment in in_order { segments.has(segment) }
+  var runs = List<Segment>(), run = in_order[0]
+  for done, segment in in_order {
+    invariant every earlier in in_order[..done] {
+      is_within(earlier, run) or any each in runs { is_within(earlier, each) }
+    }
+
+    invariant is_covered(run, segments) and every each in runs { is_covered(each, segments) }
+    invariant every j, each in runs {
+      each.end < run.start and every i in 0..j { runs[i].end < each.start }
+    }
+
+    invariant every later in in_order[done..] { run.start <= later.start }
+
+    if segment.start <= run.end {
+      run = Segment { start: run.start, end: max(run.end, segment.end) }
+    } else {
+      runs.push(run)
+      run = segment
+    }
+  }
+
+  runs.push(run)
+  runs
+}
+
+spec fn is_covered(run: Segment, segments: [Segment]) -> Bool {
+  (any segment in segments { segment.start == run.start })
+    and (any segment in segments { segment.end == run.end })
+    and every point: Point {
+      if run.start <= point < run.end {
+        any segment in segments { segment.start <= point < segment.end }
+      }
+    }
 }
 
 // Finds the points that lie on a segment, without trying them all.
