@@ -125,6 +125,9 @@ pub spec fn are_runs_of(runs: [Segment], segments: [Segment]) -> Bool {
 // After that, it doesn't matter where an export happened to cut a line.
 pub fn merge_straight_runs(segments: [Segment]) -> List<Segment> {
   claim are_runs_of(result, segments)
+  claim every run in result {
+    any segment in segments { segment.start == run.start }
+  }
 
   lines = segments.group_by(segment => segment.line())
   var runs = List<Segment>()

@@ -1,5 +1,7 @@
 // Finds what's connected among the lines of one sheet, from their geometry alone.
 
+part proofs/wiring
+
 import ./geometry { Point, PointIndex, Segment }
 import ./links { Link }
 
@@ -35,12 +37,124 @@ fn Spot.joined_runs(self) -> List<Size> {
 // A piece is a set of connected lines, terminals and labels. `pieces` numbers each spot's piece.
 pub type Wiring { spots: Map<Point, Spot>, pieces: List<Size> }
 
+spec fn ends_at(run: Segment, point: Point) -> Bool { point == run.start or point == run.end }
+
+spec fn passes_through(run: Segment, point: Point) -> Bool {
+  geometry.lies_on(point, run) and not ends_at(run, point)
+}
+
+// The dot rule. A run is connected to each of its points, except where it crosses another with no
+// dot.
+spec fn is_connected_at(run: Segment, point: Point, runs: [Segment], dots: [Point]) -> Bool {
+  ends_at(run, point)
+    or (passes_through(run, point)
+      and (dots.has(point) or runs.count(each => passes_through(each, point)) == 1))
+}
+
 pub fn trace(
   segments: [Segment],
   dots: [Point],
   terminals: [Point],
   labels: [Point] = [],
 ) -> Wiring {
+  spec drawn = geometry.merge_straight_runs(segments)
+
+  // Every point that was given has a piece.
+  claim every point in dots + terminals + labels { result.spots.has(point) }
+  claim every segment in segments {
+    result.spots.has(segment.start) and result.spots.has(segment.end)
+  }
+
+  // No connection is lost: a run is in one piece with all that it's connected to.
+  claim every run in drawn {
+    every point, _ in result.spots {
+      if is_connected_at(run, point, drawn, dots) {
+        result.piece_at(point) == result.piece_at(run.start)
+      }
+    }
+  }
+
+  // None is made up: if no run connects some points to the rest, then no piece has points of both.
+  claim every side: SpecSet<Point> {
+    if every run in drawn {
+      every point, _ in result.spots {
+        if is_connected_at(run, point, drawn, dots) { side.has(point) == side.has(run.start) }
+      }
+    } {
+      every a, _ in result.spots {
+        every b, _ in result.spots {
+          if result.piece_at(a) == result.piece_at(b) { side.has(a) == side.has(b) }
+        }
+      }
+    }
+  }
+
+  runs = geometry.merge_straight_runs(segments)
+  var spots = empty_spots(segments, dots, terminals, labels)
+  add_runs(edit spots, runs)
+  joints = joints_of(spots)
+  pieces = links.roots(spots.size + runs.size, joints)
+
+  prove every run in runs { spots.has(run.start) }
+  prove every point, spot in spots {
+    every number: Size {
+      is_joined(spot, number)
+        == (number < runs.size and is_connected_at(runs[number], point, runs, dots))
+    }
+  } by {
+    joins_by_the_dot_rule(spot, point, runs, dots)
+  }
+
+  prove every link in joints { link.a < spots.size <= link.b < spots.size + runs.size }
+  prove every link in joints {
+    is_connected_at(runs[link.b - spots.size], spots.key_at(link.a), runs, dots)
+  }
+
+  prove every number, run in runs {
+    every node in 0..spots.size {
+      if is_connected_at(run, spots.key_at(node), runs, dots) {
+        pieces[node] == pieces[spots.size + number]
+      }
+    }
+  }
+
+  prove every side: SpecSet<Point> {
+    if every run in runs {
+      every point, _ in spots {
+        if is_connected_at(run, point, runs, dots) { side.has(point) == side.has(run.start) }
+      }
+    } {
+      every a in 0..spots.size {
+        every b in 0..spots.size {
+          if pieces[a] == pieces[b] { side.has(spots.key_at(a)) == side.has(spots.key_at(b)) }
+        }
+      }
+    }
+  } by {
+    links.islands_stay_apart(spots.size + runs.size, joints, node => {
+      0 <= node < spots.size + runs.size
+        and side.has(
+          if node < spots.size { spots.key_at(node) } else { runs[node - spots.size].start }
+        )
+    })
+  }
+
+  Wiring { spots, pieces }
+}
+
+// Returns the spots, with no runs in them yet.
+fn empty_spots(
+  segments: [Segment],
+  dots: [Point],
+  terminals: [Point],
+  labels: [Point],
+) -> Map<Point, Spot> {
+  claim every point in dots + terminals + labels { result.has(point) }
+  claim every segment in segments { result.has(segment.start) and result.has(segment.end) }
+  claim every point, spot in result {
+    spot.has_dot == dots.has(point) and has_runs(spot, point, [])
+  }
+
   var spots = Map<Point, Spot>()
   for segment in segments {
     spots[segment.start] = Spot {}
@@ -51,20 +165,101 @@ pub fn trace(
   for terminal in terminals { spots.get_or_insert(terminal, Spot {}).has_terminal = true }
   for label in labels { spots.get_or_insert(label, Spot {}).has_label = true }
 
-  runs = geometry.merge_straight_runs(segments)
+  spots
+}
+
+// The spot lists just the runs that end on its point, and just those that pass through it.
+spec fn has_runs(spot: Spot, point: Point, runs: [Segment]) -> Bool {
+  spot.passing.size == runs.count(run => passes_through(run, point)) and every number: Size {
+    spot.ending.has(number) == (number < runs.size and ends_at(runs[number], point))
+      and spot.passing.has(number) == (number < runs.size and passes_through(runs[number], point))
+  }
+}
+
+fn add_runs(edit spots: Map<Point, Spot>, runs: [Segment]) {
+  proved require every point, spot in spots { has_runs(spot, point, []) }
+  claim spots.keys() == (old spots).keys()
+  claim every point, spot in spots {
+    has_runs(spot, point, runs) and spot.has_dot == (old spots)[point].has_dot
+  }
+
   index = PointIndex(spots.keys())
   for number, run in runs {
-    for point in index.points_on(run) {
-      edit spot = spots[point]
-      if point == run.start or point == run.end {
-        spot.ending.push(number)
-      } else {
-        spot.passing.push(number)
+    invariant spots.keys() == (old spots).keys()
+    invariant every point, spot in spots {
+      has_runs(spot, point, runs[..number]) and spot.has_dot == (old spots)[point].has_dot
+    }
+
+    points = index.points_on(run)
+    prove every point: Point {
+      index.points().count_of(point) == spots.keys().count_of(point)
+    }
+
+    prove every point: Point {
+      spots.keys().count_of(point) == if spots.has(point) { 1 } else { 0 }
+    } by {
+      keys_come_once(spots, point)
+    }
+
+    prove every point: Point { points.count_of(point) <= 1 }
+    prove every point, _ in spots { points.has(point) == geometry.lies_on(point, run) }
+    spec before = spots
+    add_run(edit spots, number, run, points)
+    prove every point, spot in spots { has_runs(spot, point, runs[..number + 1]) } by {
+      one_more_run(before[point], spot, point, runs, number)
+    }
+  }
+}
+
+spec fn gains(after: Spot, before: Spot, number: Size, is_on: Bool, is_end: Bool) -> Bool {
+  after.has_dot == before.has_dot
+    and after.ending == (if is_on and is_end { before.ending + [number] } else { before.ending })
+    and after.passing
+      == (if is_on and not is_end { before.passing + [number] } else { before.passing })
+}
+
+fn add_run(edit spots: Map<Point, Spot>, number: Size, run: Segment, points: [Point]) {
+  proved require every point: Point { points.count_of(point) <= 1 }
+  claim spots.keys() == (old spots).keys()
+  claim every point, spot in spots {
+    gains(spot, (old spots)[point], number, points.has(point), ends_at(run, point))
+  }
+
+  for done, point in points {
+    invariant spots.keys() == (old spots).keys()
+    invariant every each, spot in spots {
+      gains(spot, (old spots)[each], number, points[..done].has(each), ends_at(run, each))
+    }
+
+    prove points[..done + 1].count_of(point) <= 1
+    prove not points[..done].has(point)
+    edit spot = spots[point]
+    if point == run.start or point == run.end {
+      spot.ending.push(number)
+    } else {
+      spot.passing.push(number)
+    }
+  }
+}
+
+spec fn is_joined(spot: Spot, run: Size) -> Bool {
+  spot.ending.has(run) or (spot.passing.has(run) and (spot.has_dot or spot.passing.size == 1))
+}
+
+// The spots are the first nodes, and the runs come after them.
+fn joints_of(spots: Map<Point, Spot>) -> List<Link> {
+  claim every link in result {
+    link.a < spots.size <= link.b and is_joined(spots.value_at(link.a), link.b - spots.size)
+  }
+
+  claim every node in 0..spots.size {
+    every run: Size {
+      if is_joined(spots.value_at(node), run) {
+        any link in result { link.a == node and link.b == spots.size + run }
       }
     }
   }
 
-  // The spots are the first nodes, and the runs come after them.
   var joints = List<Link>()
   for node in 0..spots.size {
     for run in spots.value_at(node).joined_runs() {
@@ -72,8 +267,7 @@ pub fn trace(
     }
   }
 
-  pieces = links.roots(spots.size + runs.size, joints)
-  Wiring { spots, pieces }
+  joints
 }
 
 // Every piece's number is below this.
