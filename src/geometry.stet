@@ -93,7 +93,7 @@ pub spec fn share_a_line(a: Segment, b: Segment) -> Bool {
   is_in_line(b.start, a) and is_in_line(b.end, a)
 }
 
-spec fn is_within(segment: Segment, run: Segment) -> Bool {
+pub spec fn is_within(segment: Segment, run: Segment) -> Bool {
   run.start <= segment.start and segment.end <= run.end
 }
 
@@ -103,14 +103,19 @@ pub spec fn are_runs_of(runs: [Segment], segments: [Segment]) -> Bool {
   (every segment in segments {
     any run in runs { share_a_line(run, segment) and is_within(segment, run) }
   })
-    // No gap is bridged and no end is stretched: a segment leads on from each point of a run.
+    // No gap is bridged and no end is stretched: segments lead to each point of a run, and on.
     and (every run in runs {
       every point: Point {
-        if run.start <= point < run.end {
+        (if run.start < point <= run.end {
           any segment in segments {
-            share_a_line(run, segment) and segment.start <= point < segment.end
+            share_a_line(run, segment) and segment.start < point <= segment.end
           }
-        }
+        })
+          and if run.start <= point < run.end {
+            any segment in segments {
+              share_a_line(run, segment) and segment.start <= point < segment.end
+            }
+          }
       }
     })
     // No line is left in pieces, whose ends would be joined to a line that crosses there.
@@ -219,6 +224,11 @@ fn merge_on_one_line(segments: [Segment]) -> List<Segment> {
 spec fn is_covered(run: Segment, segments: [Segment]) -> Bool {
   (any segment in segments { segment.start == run.start })
     and (any segment in segments { segment.end == run.end })
+    and (every point: Point {
+      if run.start < point <= run.end {
+        any segment in segments { segment.start < point <= segment.end }
+      }
+    })
     and every point: Point {
       if run.start <= point < run.end {
         any segment in segments { segment.start <= point < segment.end }

@@ -2,7 +2,9 @@
 
 part proofs/wiring
 
-import ./geometry { Point, PointIndex, Segment }
+import ./geometry {
+  Point, PointIndex, Segment, are_runs_of, is_in_line, is_within, lies_on, share_a_line,
+}
 import ./links { Link }
 
 // A point where something could connect: a line's end, a dot, a label, or a terminal such as a pin.
@@ -40,7 +42,7 @@ pub type Wiring { spots: Map<Point, Spot>, pieces: List<Size> }
 spec fn ends_at(run: Segment, point: Point) -> Bool { point == run.start or point == run.end }
 
 spec fn passes_through(run: Segment, point: Point) -> Bool {
-  geometry.lies_on(point, run) and not ends_at(run, point)
+  lies_on(point, run) and not ends_at(run, point)
 }
 
 // The dot rule. A run is connected to each of its points, except where it crosses another with no
@@ -142,6 +144,63 @@ pub fn trace(
   Wiring { spots, pieces }
 }
 
+// The segments are in two sets, which meet only where one of each crosses the other with no dot.
+spec fn only_cross(segments: [Segment], is_ours: fn(Segment) -> Bool, dots: [Point]) -> Bool {
+  every a in segments {
+    every b in segments {
+      every point: Point {
+        if is_ours(a) != is_ours(b) and lies_on(point, a) and lies_on(point, b) {
+          not dots.has(point) and not share_a_line(a, b) and not ends_at(a, point)
+        }
+      }
+    }
+  }
+}
+
+spec fn is_on_ours_alone(point: Point, segments: [Segment], is_ours: fn(Segment) -> Bool) -> Bool {
+  (any segment in segments { lies_on(point, segment) })
+    and every segment in segments { is_ours(segment) or not lies_on(point, segment) }
+}
+
+// The harm that the dot rule is there to prevent, stated of the segments as they're drawn. Two
+// circuits that only cross are never shorted, whatever pins and labels are on the crossings.
+pub proof fn crossing_never_shorts(
+  segments: [Segment],
+  is_ours: fn(Segment) -> Bool,
+  dots: [Point],
+  terminals: [Point],
+  labels: [Point],
+) {
+  require only_cross(segments, is_ours, dots)
+  claim if trace(segments, dots, terminals, labels) returns wiring {
+    every a, _ in wiring.spots {
+      every b, _ in wiring.spots {
+        if is_on_ours_alone(a, segments, is_ours) and not is_on_ours_alone(b, segments, is_ours) {
+          wiring.piece_at(a) != wiring.piece_at(b)
+        }
+      }
+    }
+  }
+
+  if trace(segments, dots, terminals, labels) returns wiring {
+    runs = geometry.merge_straight_runs(segments)
+    side =
+      SpecSet.of(wiring.spots.keys().filter(point => is_on_ours_alone(point, segments, is_ours)))
+    prove every point, _ in wiring.spots {
+      side.has(point) == is_on_ours_alone(point, segments, is_ours)
+    }
+
+    prove every run in runs { wiring.spots.has(run.start) }
+    prove every run in runs {
+      every point, _ in wiring.spots {
+        if is_connected_at(run, point, runs, dots) { side.has(point) == side.has(run.start) }
+      }
+    } by {
+      run_keeps_to_one_side(segments, is_ours, dots, runs, run, point)
+    }
+  }
+}
+
 // Returns the spots, with no runs in them yet.
 fn empty_spots(
   segments: [Segment],
@@ -202,7 +261,7 @@ fn add_runs(edit spots: Map<Point, Spot>, runs: [Segment]) {
     }
 
     prove every point: Point { points.count_of(point) <= 1 }
-    prove every point, _ in spots { points.has(point) == geometry.lies_on(point, run) }
+    prove every point, _ in spots { points.has(point) == lies_on(point, run) }
     spec before = spots
     add_run(edit spots, number, run, points)
     prove every point, spot in spots { has_runs(spot, point, runs[..number + 1]) } by {

@@ -117,3 +117,34 @@ proof fn stays_on_its_line(run: Segment, on_line: [Segment]) {
 
   one_key_for_each_line(on_line[0], run)
 }
+
+// Along a line, its points are in ascending order.
+pub proof fn lies_between_the_ends(point: Point, segment: Segment) {
+  claim lies_on(point, segment)
+    == (is_in_line(point, segment) and segment.start <= point <= segment.end)
+
+  prove segment.has(point) == lies_on(point, segment)
+}
+
+pub proof fn lines_share_their_points(a: Segment, b: Segment, point: Point) {
+  require share_a_line(a, b)
+  claim is_in_line(point, a) == is_in_line(point, b)
+
+  keys_tell_lines_apart(a, b)
+  key_is_an_equation(a, point)
+  key_is_an_equation(b, point)
+}
+
+pub proof fn lines_are_shared_alike(a: Segment, b: Segment, c: Segment) {
+  require share_a_line(a, b)
+  claim share_a_line(b, a)
+    and share_a_line(a, c) == share_a_line(b, c)
+    and share_a_line(c, a) == share_a_line(c, b)
+
+  keys_tell_lines_apart(a, b)
+  keys_tell_lines_apart(b, a)
+  keys_tell_lines_apart(a, c)
+  keys_tell_lines_apart(b, c)
+  keys_tell_lines_apart(c, a)
+  keys_tell_lines_apart(c, b)
+}
