@@ -25,8 +25,20 @@ fn member_number(digits: Str) -> u16 {
   u16.of(number) else fail MalformedBundle {}
 }
 
+pub spec fn Bundle.has_member(self, name: Text) -> Bool {
+  any number in Int(min(@first, @last))..=Int(max(@first, @last)) {
+    name.bytes == @prefix.bytes + signed_decimal(number)
+  }
+}
+
 // The members' names, in the order that's written.
 pub fn Bundle.members(self) -> List<Name> {
+  claim result.size == max(@first, @last) - min(@first, @last) + 1
+  claim every position, name in result {
+    number = if @first <= @last { @first + position } else { @first - position }
+    name.bytes == @prefix.bytes + signed_decimal(number) and @has_member(name)
+  }
+
   step = if @first <= @last { 1 } else { -1 }
   width = (Int(@last) - @first).abs() + 1
   List.filled_by(width, position => "{@prefix}{@first + step * position}")

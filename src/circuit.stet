@@ -1,6 +1,6 @@
 // Turns one drawn sheet into a circuit, which has no geometry left in it.
 
-import ./drawing { Line, Sheet, Symbol }
+import ./drawing { Line, Scope, Sheet, Symbol }
 import ./findings { Problem, Warning, WarningKind }
 import ./geometry { Point, Segment }
 import ./links
@@ -8,8 +8,16 @@ import ./names { Name }
 import ./signals { Labeling, Signals, Tag }
 import ./wiring { Wiring }
 
-// Things that are connected within the sheet have the same node, which is below `node_count`.
-pub data Circuit { node_count: Size, pins: List<Pin>, signals: Signals, warnings: List<Warning> }
+// Things that are connected within the sheet have the same node.
+pub type Circuit {
+  pub readonly node_count: Size,
+  pub readonly pins: List<Pin>,
+  pub readonly signals: Signals,
+  pub readonly warnings: List<Warning>,
+}
+  // A higher number would be a node of the next copy.
+  claim every pin in @pins { pin.node < @node_count }
+  claim @signals.has_nodes_below(@node_count)
 
 // `part` is a position among the sheet's parts.
 pub data Pin { part: Size, number: Text, node: Size }
@@ -27,13 +35,27 @@ type Traced {
   roots: List<Size>,
 }
 
+pub spec fn has_label(sheet: Sheet, scope: Scope, name: Text) -> Bool {
+  any label in sheet.labels {
+    label.scope == scope and signals.stands_for(label.text, name)
+  }
+}
+
 pub fn Circuit.of(name: Str, sheet: Sheet, symbols: Map<Name, Symbol>) -> Circuit {
+  // A name leads out of the sheet only if a label with that scope has it.
+  claim if succeeds {
+    every text, _ in result.signals.globals { has_label(sheet, :global, text) }
+  }
+
+  claim if succeeds {
+    every text, _ in result.signals.ports { has_label(sheet, :port, text) }
+  }
+
   traced = trace_sheet(name, sheet, symbols)
 
   // Every copy of the sheet pays for its nodes, so only those with a pin or a name are numbered.
   var nodes = Map<Size, ()>()
-  named =
-    traced.labeling.signals.renumbered(node => nodes.position_or_insert(traced.roots[node], ()))
+  named = traced.labeling.signals.renumbered(traced.roots, edit nodes)
   pins = traced.pins.map(pin => {
     node = nodes.position_or_insert(traced.root_at(pin.at), ())
     Pin { part: pin.part, number: pin.number, node }
@@ -44,6 +66,14 @@ pub fn Circuit.of(name: Str, sheet: Sheet, symbols: Map<Name, Symbol>) -> Circui
 }
 
 fn trace_sheet(name: Str, sheet: Sheet, symbols: Map<Name, Symbol>) -> Traced {
+  claim if succeeds {
+    every text, _ in result.labeling.signals.globals { has_label(sheet, :global, text) }
+  }
+
+  claim if succeeds {
+    every text, _ in result.labeling.signals.ports { has_label(sheet, :port, text) }
+  }
+
   pins = place_pins(name, sheet, symbols)
   tags = signals.tags_of(name, sheet)
   wire_tags = tags.filter(tag => tag.bundle is none)

@@ -14,7 +14,26 @@ import ./wiring { Wiring }
 pub data Tag { text: Name, bundle: Bundle?, at: Point, role: Role }
 pub type Role = label(Scope) | subsheet_pin(subsheet: Size)
 
+// A plain text stands for itself, and a bundle's for each of its members.
+pub spec fn stands_for(text: Text, name: Text) -> Bool {
+  bundles.parse(text) returns parsed
+    and if parsed is some(bundle) { bundle.has_member(name) } else { name == text }
+}
+
+spec fn is_read(tag: Tag) -> Bool {
+  bundles.parse(tag.text) returns parsed and parsed == tag.bundle
+}
+
 pub fn tags_of(sheet_name: Str, sheet: Sheet) -> List<Tag> {
+  claim if succeeds {
+    every tag in result {
+      is_read(tag)
+        and if tag.role is :label(scope) {
+          any label in sheet.labels { label.scope == scope and label.text == tag.text }
+        }
+    }
+  }
+
   var tags = sheet.labels.map(label => Tag(sheet_name, label.text, label.at, :label(label.scope)))
   for subsheet in 0..sheet.subsheets.size {
     for text, at in sheet.subsheets.value_at(subsheet).pins {
@@ -36,17 +55,33 @@ pub type Table = Map<Name, Size>
 // A sheet's names, with a table for each scope. A port's name is a local name too.
 pub data Signals { locals: Table, ports: Table, globals: Table, subsheet_pins: List<Table> }
 
-pub fn Signals.renumbered(self, new_node: fn(Size) -> Size) -> Signals {
+pub spec fn Signals.has_nodes_below(self, limit: Int) -> Bool {
+  every table in [@locals, @ports, @globals] + @subsheet_pins { is_below(table, limit) }
+}
+
+spec fn is_below(names: Table, limit: Int) -> Bool {
+  every _, node in names { node < limit }
+}
+
+// Gives each node the position of its root in `numbered`, adding the roots that aren't there yet.
+pub fn Signals.renumbered(self, roots: [Size], edit numbered: Map<Size, ()>) -> Signals {
+  claim result.has_nodes_below(numbered.size)
+  claim every name, _ in result.globals { @globals.has(name) }
+  claim every name, _ in result.ports { @ports.has(name) }
+
   Signals {
-    locals: renumber(@locals, new_node),
-    ports: renumber(@ports, new_node),
-    globals: renumber(@globals, new_node),
-    subsheet_pins: @subsheet_pins.map(pins => renumber(pins, new_node)),
+    locals: renumber(@locals, roots, edit numbered),
+    ports: renumber(@ports, roots, edit numbered),
+    globals: renumber(@globals, roots, edit numbered),
+    subsheet_pins: @subsheet_pins.map(pins => renumber(pins, roots, edit numbered)),
   }
 }
 
-fn renumber(names: Table, new_node: fn(Size) -> Size) -> Table {
-  Map.of_pairs(names.map((name, node) => (name, new_node(node))))
+fn renumber(names: Table, roots: [Size], edit numbered: Map<Size, ()>) -> Table {
+  claim numbered.size >= (old numbered).size and is_below(result, numbered.size)
+  claim every name, _ in result { names.has(name) }
+
+  Map.of_pairs(names.map((name, node) => (name, numbered.position_or_insert(roots[node], ()))))
 }
 
 // The nodes are the pieces of wire, and then the strands of each bus. `joins` links those that
@@ -66,6 +101,15 @@ pub data Bus {
   positions: Map<(Bool, Name), Size> = Map(),  // of its labels' members, and whether each is global
 }
 
+spec fn has_tag(tags: [Tag], scope: Scope, name: Text) -> Bool {
+  any tag in tags { tag.role == :label(scope) and stands_for(tag.text, name) }
+}
+
+spec fn keeps_scopes(signals: Signals, tags: [Tag]) -> Bool {
+  (every name, _ in signals.globals { has_tag(tags, :global, name) })
+    and every name, _ in signals.ports { has_tag(tags, :port, name) }
+}
+
 pub fn follow(
   sheet_name: Str,
   sheet: Sheet,
@@ -73,6 +117,9 @@ pub fn follow(
   wires: Wiring,
   buses: Wiring,
 ) -> Labeling {
+  proved require every tag in tags { is_read(tag) }
+  claim if succeeds { keeps_scopes(result.signals, tags) }
+
   signals = Signals {
     locals: Map(),
     ports: Map(),
@@ -82,10 +129,17 @@ pub fn follow(
 
   var labeling = Labeling { signals, node_count: wires.piece_limit() }
   for tag in tags {
+    invariant keeps_scopes(labeling.signals, tags)
+
     if tag.bundle is some(bundle) {
       members = bundle.members()
       first_node = labeling.fit_bus(sheet_name, buses.piece_at(tag.at), tag, members)
-      for position, member in members { labeling.add(tag.role, member, first_node + position) }
+      for position, member in members {
+        invariant keeps_scopes(labeling.signals, tags)
+
+        prove stands_for(tag.text, member)
+        labeling.add(tag.role, member, first_node + position)
+      }
     } else {
       labeling.add(tag.role, tag.text, wires.piece_at(tag.at))
     }
