@@ -1,10 +1,10 @@
 // Puts the copies of all the sheets together, under the names that they were drawn with.
 
 import ./circuit { Circuit }
+import ./copies { Copies }
 import ./drawing { Drawing }
 import ./findings { Warning, WarningKind }
 import ./hierarchy { Instance }
-import ./links { Link }
 import ./names { Name }
 
 pub data Board { parts: List<Part>, pins: List<Pin>, labels: List<Label>, warnings: List<Warning> }
@@ -19,12 +19,11 @@ pub data Pin { part: Size, number: Text, net: Size }
 pub data Label { text: Name, path: Text?, net: Size }
 
 pub fn Board.of(source: Drawing) -> Board {
-  circuits = source.sheets.map((name, sheet) => Circuit.of(name, sheet, source.symbols))
-  tree = hierarchy.expand(source, circuits.map(each => each.node_count))
-  nets = links.roots(tree.node_count, links_between_copies(tree.instances, circuits))
+  all = Copies.of(source)
+  (circuits, nets) = (all.circuits, all.nets())
 
   var parts = List<Part>(), pins = List<Pin>()
-  for instance in tree.instances {
+  for instance in all.instances {
     for pin in circuits[instance.sheet].pins {
       net = nets[instance.first_node + pin.node]
       pins.push(Pin { part: parts.size + pin.part, number: pin.number, net })
@@ -35,8 +34,8 @@ pub fn Board.of(source: Drawing) -> Board {
     }
   }
 
-  labels = ranked_labels(tree.instances, circuits, nets)
-  warnings = sheet_warnings(source, tree.instances, circuits) + joined_globals(labels)
+  labels = ranked_labels(all.instances, circuits, nets)
+  warnings = sheet_warnings(source, all.instances, circuits) + joined_globals(labels)
   Board { parts, pins, labels, warnings }
 }
 
@@ -64,27 +63,6 @@ fn ranked_labels(instances: [Instance], circuits: [Circuit], nets: [Size]) -> Li
 fn by_text(take labels: List<Label>) -> List<Label> {
   labels.sort_by(label => label.text[..])
   labels
-}
-
-// Only globals and ports lead out of a copy. Local names were settled within each sheet.
-fn links_between_copies(instances: [Instance], circuits: [Circuit]) -> List<Link> {
-  var joins = List<Link>(), globals = Map<Name, Size>()
-  for instance in instances {
-    signals = circuits[instance.sheet].signals
-    for name, node in signals.globals {
-      here = instance.first_node + node
-      joins.push(Link { a: globals.get_or_insert(name, here), b: here })
-    }
-
-    parent = instance.parent else continue
-    above = instances[parent.instance]
-    for name, outer in circuits[above.sheet].signals.subsheet_pins[parent.subsheet] {
-      inner = signals.ports.get(name) else continue
-      joins.push(Link { a: above.first_node + outer, b: instance.first_node + inner })
-    }
-  }
-
-  joins
 }
 
 fn sheet_warnings(source: Drawing, instances: [Instance], circuits: [Circuit]) -> List<Warning> {

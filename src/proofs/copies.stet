@@ -1,0 +1,30 @@
+// A lemma and an invariant for the claims on the nets.
+
+part of copies
+
+proof fn joins_lead_out(all: Copies, a: Int, b: Int, each: Instance, own: Int) {
+  require all.are_joined(a, b),
+    all.instances.has(each),
+    0 <= own < all.circuits[each.sheet].node_count
+  claim if a == each.first_node + own or b == each.first_node + own {
+    leads_out(all.circuits[each.sheet].signals, own)
+  }
+
+  prove every other in all.instances {
+    other == each
+      or other.first_node + all.circuits[other.sheet].node_count <= each.first_node
+      or each.first_node + all.circuits[each.sheet].node_count <= other.first_node
+  }
+}
+
+spec fn Copies.has_port_links(self, each: Instance, joins: [Link]) -> Bool {
+  parent = each.parent else return true
+  above = @instances.get(parent.instance) else return true
+  inside = @circuits.get(each.sheet) else return true
+  pins = @circuits[above.sheet].signals.subsheet_pins.get(parent.subsheet) else return true
+  every text, pin in pins {
+    if inside.signals.ports.get(text) is some(port) {
+      is_linked(above.first_node + pin, each.first_node + port, joins)
+    }
+  }
+}
