@@ -1,5 +1,7 @@
 // Puts the copies of all the sheets together, under the names that they were drawn with.
 
+part proofs/board
+
 import ./circuit { Circuit }
 import ./copies { Copies }
 import ./drawing { Drawing }
@@ -18,20 +20,104 @@ pub data Pin { part: Size, number: Text, net: Size }
 // A global label has no path.
 pub data Label { text: Name, path: Text?, net: Size }
 
+pub spec fn lists_each_pin_once(pins: [Pin], parts: [Part], source: Drawing) -> Bool {
+  drawing.are_the_pins(
+    pins.map(pin => (pin.part, pin.number)),
+    parts.map(part => part.drawn),
+    source.symbols,
+  )
+}
+
+// The parts of one copy, in the order that they're drawn.
+spec fn parts_on(instance: Instance, source: Drawing) -> [Part] {
+  sheet = source.sheets.values().get(instance.sheet) else return []
+  sheet.parts.entry_list()
+    .map(entry => Part { path: instance.path, reference: entry.key, drawn: entry.value })
+}
+
+// The pin has the net of its own node, in the copy that its part is on.
+spec fn has_own_net(
+  pin: Pin,
+  parts: [Part],
+  instance: Instance,
+  drawn: circuit.Pin,
+  source: Drawing,
+  nets: [Size],
+) -> Bool {
+  parts.get(pin.part) is some(part)
+    and parts_on(instance, source).get(drawn.part) == part
+    and pin.number == drawn.number
+    and nets.get(instance.first_node + drawn.node) == pin.net
+}
+
+spec fn have_own_nets(
+  pins: [Pin],
+  parts: [Part],
+  all: Copies,
+  source: Drawing,
+  nets: [Size],
+) -> Bool {
+  every pin in pins {
+    any instance in all.instances {
+      any drawn in all.circuits[instance.sheet].pins {
+        has_own_net(pin, parts, instance, drawn, source, nets)
+      }
+    }
+  }
+}
+
 pub fn Board.of(source: Drawing) -> Board {
+  // It has each part of each copy, and each pin of each part.
+  claim if succeeds {
+    Copies.of(source) returns all
+      and result.parts == all.instances.flat_map(each => parts_on(each, source))
+  }
+
+  claim if succeeds { lists_each_pin_once(result.pins, result.parts, source) }
+  claim if succeeds {
+    Copies.of(source) returns all
+      and have_own_nets(result.pins, result.parts, all, source, all.nets())
+  }
+
   all = Copies.of(source)
   (circuits, nets) = (all.circuits, all.nets())
 
   var parts = List<Part>(), pins = List<Pin>()
-  for instance in all.instances {
-    for pin in circuits[instance.sheet].pins {
-      net = nets[instance.first_node + pin.node]
-      pins.push(Pin { part: parts.size + pin.part, number: pin.number, net })
+  for done, instance in all.instances {
+    invariant parts == all.instances[..done].flat_map(each => parts_on(each, source))
+    invariant lists_each_pin_once(pins, parts, source)
+    invariant have_own_nets(pins, parts, all, source, nets)
+
+    (sheet, first_part) = (source.sheets.value_at(instance.sheet), parts.size)
+    new_parts =
+      sheet.parts.map((reference, drawn) => Part { path: instance.path, reference, drawn })
+    new_pins = circuits[instance.sheet].pins.map(pin => {
+      Pin {
+        part: first_part + pin.part,
+        number: pin.number,
+        net: nets[instance.first_node + pin.node],
+      }
+    })
+
+    prove new_parts == parts_on(instance, source)
+    prove new_parts.map(part => part.drawn) == sheet.parts.values()
+    proof pins_of_one_more_copy(
+      pins,
+      parts,
+      new_pins,
+      new_parts,
+      circuits[instance.sheet],
+      sheet,
+      source,
+    )
+    prove every at, pin in new_pins {
+      has_own_net(pin, parts + new_parts, instance, circuits[instance.sheet].pins[at], source, nets)
     }
 
-    for reference, drawn in source.sheets.value_at(instance.sheet).parts {
-      parts.push(Part { path: instance.path, reference, drawn })
-    }
+    prove have_own_nets(new_pins, parts + new_parts, all, source, nets)
+    prove have_own_nets(pins, parts + new_parts, all, source, nets)
+    parts.append(new_parts)
+    pins.append(new_pins)
   }
 
   labels = ranked_labels(all.instances, circuits, nets)

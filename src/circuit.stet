@@ -1,5 +1,7 @@
 // Turns one drawn sheet into a circuit, which has no geometry left in it.
 
+part proofs/circuit
+
 import ./drawing { Line, Scope, Sheet, Symbol }
 import ./findings { Problem, Warning, WarningKind }
 import ./geometry { Point, Segment }
@@ -35,21 +37,27 @@ type Traced {
   roots: List<Size>,
 }
 
-pub spec fn has_label(sheet: Sheet, scope: Scope, name: Text) -> Bool {
+// A name leads out of the sheet only if a label with that scope has it.
+pub spec fn Circuit.keeps_the_scopes_of(self, sheet: Sheet) -> Bool {
+  (every text, _ in @signals.globals { has_label(sheet, :global, text) })
+    and every text, _ in @signals.ports { has_label(sheet, :port, text) }
+}
+
+spec fn has_label(sheet: Sheet, scope: Scope, name: Text) -> Bool {
   any label in sheet.labels {
     label.scope == scope and signals.stands_for(label.text, name)
   }
 }
 
-pub fn Circuit.of(name: Str, sheet: Sheet, symbols: Map<Name, Symbol>) -> Circuit {
-  // A name leads out of the sheet only if a label with that scope has it.
-  claim if succeeds {
-    every text, _ in result.signals.globals { has_label(sheet, :global, text) }
-  }
+pub spec fn Circuit.has_the_pins_of(self, sheet: Sheet, symbols: Map<Name, Symbol>) -> Bool {
+  drawing.are_the_pins(@pins.map(pin => (pin.part, pin.number)), sheet.parts.values(), symbols)
+}
 
-  claim if succeeds {
-    every text, _ in result.signals.ports { has_label(sheet, :port, text) }
-  }
+spec fn pairs(pins: [PlacedPin]) -> [(Size, Text)] { pins.map(pin => (pin.part, pin.number)) }
+
+pub fn Circuit.of(name: Str, sheet: Sheet, symbols: Map<Name, Symbol>) -> Circuit {
+  claim if succeeds { result.has_the_pins_of(sheet, symbols) }
+  claim if succeeds { result.keeps_the_scopes_of(sheet) }
 
   traced = trace_sheet(name, sheet, symbols)
 
@@ -61,11 +69,16 @@ pub fn Circuit.of(name: Str, sheet: Sheet, symbols: Map<Name, Symbol>) -> Circui
     Pin { part: pin.part, number: pin.number, node }
   })
 
+  prove pins.map(pin => (pin.part, pin.number)) == pairs(traced.pins)
   warnings = traced.line_warnings(sheet) + traced.tap_warnings() + traced.label_warnings()
   Circuit { node_count: nodes.size, pins, signals: named, warnings }
 }
 
 fn trace_sheet(name: Str, sheet: Sheet, symbols: Map<Name, Symbol>) -> Traced {
+  claim if succeeds {
+    drawing.are_the_pins(pairs(result.pins), sheet.parts.values(), symbols)
+  }
+
   claim if succeeds {
     every text, _ in result.labeling.signals.globals { has_label(sheet, :global, text) }
   }
@@ -91,16 +104,31 @@ fn trace_sheet(name: Str, sheet: Sheet, symbols: Map<Name, Symbol>) -> Traced {
 fn Traced.root_at(self, point: Point) -> Size { @roots[@wires.piece_at(point)] }
 
 fn place_pins(name: Str, sheet: Sheet, symbols: Map<Name, Symbol>) -> List<PlacedPin> {
+  claim if succeeds {
+    drawing.are_the_pins(pairs(result), sheet.parts.values(), symbols)
+  }
+
   var placed = List<PlacedPin>()
   for position in 0..sheet.parts.size {
+    invariant drawing.are_the_pins(pairs(placed), sheet.parts.values()[..position], symbols)
+
     reference = sheet.parts.key_at(position)
     part = sheet.parts.value_at(position)
     symbol = symbols.get(part.symbol) else fail Problem.unknown_symbol(name, reference, part.symbol)
-    for number, offset in symbol.pins {
-      at = geometry.place(offset, part.at, part.rotation, part.mirror)
+    spec before = placed
+    for done in 0..symbol.pins.size {
+      invariant placed.size == before.size + done and placed[..before.size] == before
+      invariant every i in 0..done {
+        placed[before.size + i].part == position
+          and placed[before.size + i].number == symbol.pins.key_at(i)
+      }
+
+      at = geometry.place(symbol.pins.value_at(done), part.at, part.rotation, part.mirror)
         else fail Problem.pin_out_of_range(name, reference)
-      placed.push(PlacedPin { part: position, number, at })
+      placed.push(PlacedPin { part: position, number: symbol.pins.key_at(done), at })
     }
+
+    proof one_more_part(pairs(before), pairs(placed), sheet.parts.values()[..position + 1], symbols)
   }
 
   placed

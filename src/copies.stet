@@ -21,9 +21,17 @@ pub type Copies {
     if each.parent is some(parent) { parent.instance < at }
   }
 
+pub spec fn are_circuits_of(circuits: [Circuit], source: Drawing) -> Bool {
+  circuits.size == source.sheets.size and every at, each in circuits {
+    sheet = source.sheets.value_at(at)
+    each.has_the_pins_of(sheet, source.symbols) and each.keeps_the_scopes_of(sheet)
+  }
+}
+
 pub fn Copies.of(source: Drawing) -> Copies {
   claim if succeeds { hierarchy.are_the_copies(result.instances, source) }
   claim if succeeds { hierarchy.have_own_paths(result.instances) }
+  claim if succeeds { are_circuits_of(result.circuits, source) }
 
   circuits = source.sheets.map((name, sheet) => Circuit.of(name, sheet, source.symbols))
   tree = hierarchy.expand(source, circuits.map(each => each.node_count))

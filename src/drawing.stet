@@ -30,6 +30,26 @@ pub data Part {
   footprint: Text? = none,
 }
 
+// The pins' numbers of the symbol with this name. One that isn't defined has none.
+pub spec fn pin_numbers(symbols: Map<Name, Symbol>, symbol: Text) -> [Name] {
+  if symbols.get(symbol) is some(found) { found.pins.keys() } else { [] }
+}
+
+// Each pin of each part is listed once, as its part's position and its number, and nothing else is.
+pub spec fn are_the_pins(pins: [(Size, Text)], parts: [Part], symbols: Map<Name, Symbol>) -> Bool {
+  (every pin in pins {
+    pin.0 < parts.size and pin_numbers(symbols, parts[pin.0].symbol).has(pin.1)
+  })
+    and (every j, pin in pins {
+      every i in 0..j { pins[i] != pin }
+    })
+    and every at, part in parts {
+      every number in pin_numbers(symbols, part.symbol) {
+        any pin in pins { pin.0 == at and pin.1 == number }
+      }
+    }
+}
+
 pub data Label { text: Name, at: Point, scope: Scope = :local }
 
 pub type Scope =
