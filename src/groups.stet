@@ -3,29 +3,33 @@
 // A pin is its position in the list that `group_pins` was given.
 pub data Grouping { groups: List<List<Size>>, unconnected: List<Size> }
 
-spec fn mentions(groups: [List<Size>], pin: Int) -> Int {
+pub spec fn mentions(groups: [List<Size>], pin: Int) -> Int {
   groups.sum(group => group.count(each => each == pin))
 }
 
 // These are all the pins of this net, and no others.
-spec fn is_whole_net(pins: [Size], nets: [Size], net: Int) -> Bool {
+pub spec fn is_whole_net(pins: [Size], nets: [Size], net: Int) -> Bool {
   (every pin in pins { pin < nets.size and nets[pin] == net })
     and every pin in 0..nets.size { nets[pin] != net or pins.has(pin) }
 }
 
+pub spec fn is_grouping_of(grouping: Grouping, nets: [Size]) -> Bool {
+  // Every pin is in exactly one group, or is listed as unconnected.
+  (every pin in 0..nets.size {
+    mentions(grouping.groups, pin) + grouping.unconnected.count(each => each == pin) == 1
+  })
+    // A group is a whole net of two pins or more, and an unconnected pin has its net to itself.
+    and (every group in grouping.groups {
+      group.size >= 2 and group[0] < nets.size and is_whole_net(group, nets, nets[group[0]])
+    })
+    and every pin in grouping.unconnected {
+      pin < nets.size and is_whole_net([pin], nets, nets[pin])
+    }
+}
+
 // `nets` has a number for each pin, which is the same for pins that are connected.
 pub fn group_pins(nets: [Size]) -> Grouping {
-  // Every pin is in exactly one group, or is listed as unconnected.
-  claim every pin in 0..nets.size {
-    mentions(result.groups, pin) + result.unconnected.count(each => each == pin) == 1
-  }
-
-  // A group is a whole net of two pins or more, and an unconnected pin has its net to itself.
-  claim every group in result.groups {
-    group.size >= 2 and group[0] < nets.size and is_whole_net(group, nets, nets[group[0]])
-  }
-
-  claim every pin in result.unconnected { pin < nets.size and is_whole_net([pin], nets, nets[pin]) }
+  claim is_grouping_of(result, nets)
 
   sets = pins_by_net(nets)
   var groups = List<List<Size>>(), unconnected = List<Size>()

@@ -22,7 +22,7 @@ fn is_acceptable(name: Str, max_length: MaxLength) -> Bool {
 }
 
 // The same rule for the claims, kept apart so that a slip above can't change what's proved.
-spec fn fits_layout_tool(name: [u8], max_length: Int) -> Bool {
+pub spec fn fits_layout_tool(name: [u8], max_length: Int) -> Bool {
   name.size > 0 and name.size <= max_length and every byte in name {
     byte.is_letter() or byte.is_digit() or byte == '_' or byte == '+' or byte == '-' or byte == '.'
   }

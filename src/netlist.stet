@@ -1,10 +1,12 @@
 // The flat list that the layout tool gets: parts, groups of connected pins, and what to check.
 
+part proofs/netlist
+
 import json { Json }
 import ./board { Board }
 import ./drawing { Drawing }
 import ./findings { Warning }
-import ./groups
+import ./groups { Grouping }
 import ./names { MaxLength, Name, Wish }
 
 pub data Netlist {
@@ -42,20 +44,97 @@ pub Rename is Shown {
   }
 }
 
+// How often a pin is listed, in a group or as unconnected.
+spec fn Netlist.mentions(self, part: Text, number: Text) -> Int {
+  @groups.sum(group => group.pins.count(each => each.part == part and each.pin == number))
+    + @unconnected.count(each => each.part == part and each.pin == number)
+}
+
+spec fn Netlist.has_pin(self, part: Text, number: Text, source: Drawing) -> Bool {
+  any each in @parts {
+    each.name == part
+      and any drawn in drawing.pin_numbers(source.symbols, each.symbol) { drawn == number }
+  }
+}
+
+// The names all fit, and differ even to a tool that ignores case.
+spec fn are_usable(given: [Text], max_length: Int) -> Bool {
+  every j, name in given {
+    names.fits_layout_tool(name, max_length)
+      and every i in 0..j { name.lower_ascii() != given[i].lower_ascii() }
+  }
+}
+
+spec fn are_as_drawn(parts: [Part], drawn: [board.Part]) -> Bool {
+  parts.size == drawn.size and every at, part in parts {
+    each = drawn[at]
+    (part.path, part.reference, part.symbol) == (each.path, each.reference, each.drawn.symbol)
+      and (part.value, part.footprint) == (each.drawn.value, each.drawn.footprint)
+  }
+}
+
+// The board's pin, under the name that its part is listed with, is one of these.
+spec fn is_among(pin: board.Pin, listed: [Pin], parts: [Part]) -> Bool {
+  parts.get(pin.part) is some(part)
+    and any each in listed { each.part == part.name and each.pin == pin.number }
+}
+
+// These are all the pins of one of the board's nets, and no others.
+spec fn is_one_net(listed: [Pin], parts: [Part], whole: Board) -> Bool {
+  any first in whole.pins {
+    every pin in whole.pins { is_among(pin, listed, parts) == (pin.net == first.net) }
+  }
+}
+
 pub fn Netlist.of(source: Drawing, max_length: MaxLength) -> Netlist {
+  // The parts are the board's, as they were drawn.
+  claim if succeeds {
+    Board.of(source) returns whole and are_as_drawn(result.parts, whole.parts)
+  }
+
+  // Every pin of every part is in exactly one group or is listed as unconnected, and nothing else
+  // is.
+  claim if succeeds {
+    every part: Text {
+      every number: Text {
+        result.mentions(part, number) == if result.has_pin(part, number, source) { 1 } else { 0 }
+      }
+    }
+  }
+
+  // A group is a whole net of two pins or more, and an unconnected pin has its net to itself.
+  claim if succeeds {
+    Board.of(source) returns whole
+      and (every group in result.groups {
+        group.pins.size >= 2 and is_one_net(group.pins, result.parts, whole)
+      })
+      and every each in result.unconnected {
+        is_one_net([Pin { part: each.part, pin: each.pin }], result.parts, whole)
+      }
+  }
+
+  // Shortening never merges two groups, or two parts.
+  claim if succeeds {
+    are_usable(result.groups.map(group => group.name), max_length)
+  }
+
+  claim if succeeds { are_usable(result.parts.map(part => part.name), max_length) }
+
+  claim if succeeds {
+    reports_each_change(result.renamed, result.parts, result.groups)
+  }
+
   whole = Board.of(source)
   parts = name_parts(whole.parts, max_length)
   pins = whole.pins.map(pin => Pin { part: parts[pin.part].name, pin: pin.number })
+  nets = whole.pins.map(pin => pin.net)
 
   labels = whole.labels.group_by(label => label.net)
-  var grouping = groups.group_pins(whole.pins.map(pin => pin.net))
-
-  // The groups follow their best labels' order, with the unlabeled ones last.
-  grouping.groups.sort_by(members => labels.position(whole.pins[members[0]].net) else labels.size)
+  grouping = groups_in_order(nets, labels)
   unnamed = grouping.groups.map(members => {
     Group {
       name: "",
-      labels: labels_on(whole.pins[members[0]].net, labels),
+      labels: labels_on(nets[members[0]], labels),
       pins: members.map(pin => pins[pin]),
     }
   })
@@ -63,20 +142,57 @@ pub fn Netlist.of(source: Drawing, max_length: MaxLength) -> Netlist {
   named = name_groups(unnamed, max_length)
 
   unconnected = grouping.unconnected.map(at => {
-    UnconnectedPin {
-      part: pins[at].part,
-      pin: pins[at].pin,
-      labels: labels_on(whole.pins[at].net, labels),
-    }
+    UnconnectedPin { part: pins[at].part, pin: pins[at].pin, labels: labels_on(nets[at], labels) }
   })
 
-  Netlist {
+  spec drawn = whole
+  list = Netlist {
     parts,
     groups: named,
     unconnected,
     renamed: renames(parts, named),
     warnings: whole.warnings,
   }
+
+  prove every at, members in grouping.groups {
+    list.groups[at].pins == members.map(pin => pins[pin])
+  }
+
+  proof pins_have_own_names(list, drawn, source, max_length, pins)
+  prove every part: Text {
+    every number: Text {
+      list.mentions(part, number) == if list.has_pin(part, number, source) { 1 } else { 0 }
+    }
+  } by {
+    each_pin_is_written_once(list, grouping, pins, nets, part, number)
+  }
+
+  prove every at, group in list.groups { is_one_net(group.pins, list.parts, drawn) } by {
+    net_is_written(group.pins, grouping.groups[at], pins, list.parts, drawn)
+  }
+
+  prove every at, each in list.unconnected {
+    is_one_net([Pin { part: each.part, pin: each.pin }], list.parts, drawn)
+  } by {
+    net_is_written(
+      [Pin { part: each.part, pin: each.pin }],
+      [grouping.unconnected[at]],
+      pins,
+      list.parts,
+      drawn,
+    )
+  }
+
+  list
+}
+
+// The groups follow their best labels' order, with the unlabeled ones last.
+fn groups_in_order(nets: [Size], labels: Map<Size, List<board.Label>>) -> Grouping {
+  claim groups.is_grouping_of(result, nets)
+
+  var grouping = groups.group_pins(nets)
+  grouping.groups.sort_by(members => labels.position(nets[members[0]]) else labels.size)
+  grouping
 }
 
 fn labels_on(net: Size, by_net: Map<Size, List<board.Label>>) -> List<Label> {
@@ -85,6 +201,10 @@ fn labels_on(net: Size, by_net: Map<Size, List<board.Label>>) -> List<Label> {
 }
 
 fn name_parts(parts: [board.Part], max_length: MaxLength) -> List<Part> {
+  claim if succeeds {
+    are_as_drawn(result, parts) and are_usable(result.map(part => part.name), max_length)
+  }
+
   uses = count_uses(parts.map(part => part.reference))
   chosen = names.assign(parts.map(part => wish_for(part.reference, part.path, uses)), max_length)
   List.filled_by(parts.size, at => {
@@ -101,6 +221,12 @@ fn name_parts(parts: [board.Part], max_length: MaxLength) -> List<Part> {
 }
 
 fn name_groups(take unnamed: List<Group>, max_length: MaxLength) -> List<Group> {
+  claim if succeeds { are_usable(result.map(group => group.name), max_length) }
+  claim if succeeds {
+    result.size == (old unnamed).size
+      and every at, group in result { group.pins == (old unnamed)[at].pins }
+  }
+
   uses = count_uses(unnamed.filter_map(group => group.labels.first()?.text))
   wishes = unnamed.map(group => {
     if group.labels.first() is some(label) {
@@ -132,18 +258,21 @@ fn wish_for(name: Name, path: Str?, uses: Map<Text, Int>) -> Wish {
   }
 }
 
-fn renames(parts: [Part], named: [Group]) -> List<Rename> {
-  // Every name that isn't the drawn one is reported.
-  claim every part in parts {
+// Every name that isn't the drawn one is reported.
+spec fn reports_each_change(renamed: [Rename], parts: [Part], named: [Group]) -> Bool {
+  (every part in parts {
     part.name == part.reference
-      or result.has(Rename { kind: :part, path: part.path, from: part.reference, to: part.name })
-  }
-
-  claim every group in named {
-    if group.labels.first() is some(label) and group.name != label.text {
-      result.has(Rename { kind: :group, path: label.path, from: label.text, to: group.name })
+      or renamed.has(Rename { kind: :part, path: part.path, from: part.reference, to: part.name })
+  })
+    and every group in named {
+      if group.labels.first() is some(label) and group.name != label.text {
+        renamed.has(Rename { kind: :group, path: label.path, from: label.text, to: group.name })
+      }
     }
-  }
+}
+
+fn renames(parts: [Part], named: [Group]) -> List<Rename> {
+  claim reports_each_change(result, parts, named)
 
   var changed = List<Rename>()
   for part in parts {

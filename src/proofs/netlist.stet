@@ -1,0 +1,112 @@
+// Lemmas that carry the claims on the board and its groups over to the names that are written.
+
+part of netlist
+
+spec fn are_distinct(pins: [Pin]) -> Bool {
+  every j, pin in pins {
+    every i in 0..j { pins[i] != pin }
+  }
+}
+
+spec fn are_named_after(pins: [Pin], whole: Board, parts: [Part]) -> Bool {
+  pins.size == whole.pins.size and every at, pin in whole.pins {
+    pin.part < parts.size and pins[at].part == parts[pin.part].name and pins[at].pin == pin.number
+  }
+}
+
+// No two parts share a name, so no two pins are written alike.
+proof fn pins_have_own_names(
+  list: Netlist,
+  whole: Board,
+  source: Drawing,
+  max_length: Int,
+  pins: [Pin],
+) {
+  require board.lists_each_pin_once(whole.pins, whole.parts, source),
+    are_as_drawn(list.parts, whole.parts)
+  require are_usable(list.parts.map(part => part.name), max_length),
+    are_named_after(pins, whole, list.parts)
+  claim are_distinct(pins)
+  claim every part: Text {
+    every number: Text {
+      list.has_pin(part, number, source)
+        == any pin in pins { pin.part == part and pin.pin == number }
+    }
+  }
+
+  given = list.parts.map(part => part.name)
+  pairs = whole.pins.map(pin => (pin.part, pin.number))
+  drawn = whole.parts.map(part => part.drawn)
+  prove every j, part in list.parts {
+    every i in 0..j { list.parts[i].name != part.name }
+  } by {
+    prove given[i] != given[j]
+  }
+
+  prove every j, pin in pins {
+    every i in 0..j { pins[i] != pin }
+  } by {
+    prove pairs[i] != pairs[j]
+  }
+
+  prove every at, pin in pins { list.has_pin(pin.part, pin.pin, source) } by {
+    prove drawing.pin_numbers(source.symbols, drawn[pairs[at].0].symbol).has(pairs[at].1)
+  }
+
+  prove every at, part in list.parts {
+    every number in drawing.pin_numbers(source.symbols, part.symbol) {
+      any pin in pins { pin.part == part.name and pin.pin == number }
+    }
+  } by {
+    prove drawn[at].symbol == part.symbol
+    prove any pair in pairs { pair.0 == at and pair.1 == number }
+  }
+}
+
+proof fn each_pin_is_written_once(
+  list: Netlist,
+  grouping: Grouping,
+  pins: [Pin],
+  nets: [Size],
+  part: Text,
+  number: Text,
+) {
+  require are_distinct(pins), pins.size == nets.size, groups.is_grouping_of(grouping, nets)
+  require list.groups.size == grouping.groups.size,
+    list.unconnected.size == grouping.unconnected.size
+  require every at, members in grouping.groups {
+    list.groups[at].pins == members.map(pin => pins[pin])
+  }
+
+  require every at, pin in grouping.unconnected {
+    list.unconnected[at].part == pins[pin].part and list.unconnected[at].pin == pins[pin].pin
+  }
+
+  claim list.mentions(part, number)
+    == if any pin in pins { pin.part == part and pin.pin == number } { 1 } else { 0 }
+
+  wanted = pins.find_where(pin => pin.part == part and pin.pin == number) else -1
+  prove every at, pin in pins { (pin.part == part and pin.pin == number) == (at == wanted) }
+  prove every at, members in grouping.groups {
+    list.groups[at].pins.count(each => each.part == part and each.pin == number)
+      == members.count(each => each == wanted)
+  }
+
+  prove list.groups.sum(group => group.pins.count(each => each.part == part and each.pin == number))
+    == groups.mentions(grouping.groups, wanted)
+  prove list.unconnected.count(each => each.part == part and each.pin == number)
+    == grouping.unconnected.count(each => each == wanted)
+}
+
+proof fn net_is_written(listed: [Pin], members: [Size], pins: [Pin], parts: [Part], whole: Board) {
+  require are_distinct(pins),
+    are_named_after(pins, whole, parts),
+    members.size > 0,
+    members[0] < pins.size
+  require groups.is_whole_net(members, whole.pins.map(pin => pin.net), whole.pins[members[0]].net)
+  require listed == members.map(pin => pins[pin])
+  claim is_one_net(listed, parts, whole)
+
+  prove every at, pin in whole.pins { is_among(pin, listed, parts) == members.has(at) }
+  prove every at, pin in whole.pins { members.has(at) == (pin.net == whole.pins[members[0]].net) }
+}
