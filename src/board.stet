@@ -66,6 +66,16 @@ spec fn have_own_nets(
   }
 }
 
+pub spec fn keeps_copies_apart(pins: [Pin], parts: [Part]) -> Bool {
+  every a in pins {
+    every b in pins {
+      if a.net == b.net {
+        a.part < parts.size and b.part < parts.size and parts[a.part].path == parts[b.part].path
+      }
+    }
+  }
+}
+
 pub fn Board.of(source: Drawing) -> Board {
   // It has each part of each copy, and each pin of each part.
   claim if succeeds {
@@ -77,6 +87,10 @@ pub fn Board.of(source: Drawing) -> Board {
   claim if succeeds {
     Copies.of(source) returns all
       and have_own_nets(result.pins, result.parts, all, source, all.nets())
+  }
+
+  claim if succeeds and drawing.has_only_local_labels(source) {
+    keeps_copies_apart(result.pins, result.parts)
   }
 
   all = Copies.of(source)
@@ -120,9 +134,29 @@ pub fn Board.of(source: Drawing) -> Board {
     pins.append(new_pins)
   }
 
+  prove if drawing.has_only_local_labels(source) { keeps_copies_apart(pins, parts) } by {
+    local_nets_have_one_path(pins, parts, all, source, nets)
+  }
+
   labels = ranked_labels(all.instances, circuits, nets)
   warnings = sheet_warnings(source, all.instances, circuits) + joined_globals(labels)
   Board { parts, pins, labels, warnings }
+}
+
+// Pins in separate copies are connected only if each is wired, within its own sheet, to a global
+// label, a port or a subsheet's pin. A local label is never enough.
+pub proof fn only_ways_out_connect_copies(source: Drawing, whole: Board, a: Pin, b: Pin) {
+  require Board.of(source) returns made and identical(made, whole)
+  require whole.pins.has(a), whole.pins.has(b), a.net == b.net
+  require a.part < whole.parts.size,
+    b.part < whole.parts.size,
+    whole.parts[a.part].path != whole.parts[b.part].path
+  claim Copies.of(source) returns all and any instance in all.instances {
+    any drawn in all.circuits[instance.sheet].pins {
+      has_own_net(a, whole.parts, instance, drawn, source, all.nets())
+        and copies.leads_out(all.circuits[instance.sheet].signals, drawn.node)
+    }
+  }
 }
 
 // The labels in order of their right to name a net: globals, and then each level's from the top

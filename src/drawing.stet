@@ -57,6 +57,12 @@ pub type Scope =
   | port    // the same, and also to the subsheet's pin on the sheet above
   | global  // connects everywhere
 
+pub spec fn has_only_local_labels(source: Drawing) -> Bool {
+  every _, sheet in source.sheets {
+    every label in sheet.labels { label.scope == :local }
+  }
+}
+
 // One use of another sheet. Its name becomes a step of the copy's path, such as /left/filter.
 // Each pin connects to the port of that name inside.
 pub data Subsheet { sheet: Name, pins: Map<Name, Point> = Map() }

@@ -186,6 +186,32 @@ pub fn Netlist.of(source: Drawing, max_length: MaxLength) -> Netlist {
   list
 }
 
+spec fn Netlist.is_in_group(self, part: Part, group: Group) -> Bool {
+  @parts.has(part) and @groups.has(group) and any pin in group.pins { pin.part == part.name }
+}
+
+// The harm that scopes are there to prevent, from the drawing to the list. Whatever local labels
+// say and wherever they are, they alone never put the parts of two copies in one group.
+pub proof fn local_labels_keep_copies_apart(
+  source: Drawing,
+  max_length: MaxLength,
+  group: Group,
+  a: Part,
+  b: Part,
+) {
+  require drawing.has_only_local_labels(source)
+  claim if Netlist.of(source, max_length) returns list {
+    if list.is_in_group(a, group) and list.is_in_group(b, group) { a.path == b.path }
+  }
+
+  if Netlist.of(source, max_length) returns list and Board.of(source) returns whole {
+    if list.is_in_group(a, group) and list.is_in_group(b, group) {
+      member_is_on_the_board(list, whole, source, max_length, group, a)
+      member_is_on_the_board(list, whole, source, max_length, group, b)
+    }
+  }
+}
+
 // The groups follow their best labels' order, with the unlabeled ones last.
 fn groups_in_order(nets: [Size], labels: Map<Size, List<board.Label>>) -> Grouping {
   claim groups.is_grouping_of(result, nets)

@@ -34,6 +34,14 @@ pub fn tags_of(sheet_name: Str, sheet: Sheet) -> List<Tag> {
     }
   }
 
+  claim if succeeds {
+    every label in sheet.labels {
+      any tag in result {
+        tag.role == :label(label.scope) and tag.text == label.text and tag.at == label.at
+      }
+    }
+  }
+
   var tags = sheet.labels.map(label => Tag(sheet_name, label.text, label.at, :label(label.scope)))
   for subsheet in 0..sheet.subsheets.size {
     for text, at in sheet.subsheets.value_at(subsheet).pins {

@@ -110,3 +110,40 @@ proof fn net_is_written(listed: [Pin], members: [Size], pins: [Pin], parts: [Par
   prove every at, pin in whole.pins { is_among(pin, listed, parts) == members.has(at) }
   prove every at, pin in whole.pins { members.has(at) == (pin.net == whole.pins[members[0]].net) }
 }
+
+proof fn member_is_on_the_board(
+  list: Netlist,
+  whole: Board,
+  source: Drawing,
+  max_length: Int,
+  group: Group,
+  part: Part,
+) {
+  require board.lists_each_pin_once(whole.pins, whole.parts, source),
+    are_as_drawn(list.parts, whole.parts)
+  require are_usable(list.parts.map(each => each.name), max_length), list.is_in_group(part, group)
+  require every name: Text {
+    every number: Text {
+      list.has_pin(name, number, source) or list.mentions(name, number) == 0
+    }
+  }
+
+  claim any pin in whole.pins {
+    is_among(pin, group.pins, list.parts) and whole.parts.get(pin.part)?.path == part.path
+  }
+
+  pins = whole.pins.map(pin => Pin { part: list.parts[pin.part].name, pin: pin.number })
+  pins_have_own_names(list, whole, source, max_length, pins)
+  given = list.parts.map(each => each.name)
+  prove every j, each in list.parts {
+    every i in 0..j { list.parts[i].name != each.name }
+  } by {
+    prove given[i] != given[j]
+  }
+
+  if group.pins.first_where(each => each.part == part.name) is some(listed) {
+    prove group.pins.count(each => each.part == listed.part and each.pin == listed.pin) >= 1
+    prove list.mentions(listed.part, listed.pin) >= 1
+    prove any pin in pins { pin.part == listed.part and pin.pin == listed.pin }
+  }
+}
