@@ -28,6 +28,13 @@ pub spec fn fits_layout_tool(name: [u8], max_length: Int) -> Bool {
   }
 }
 
+spec fn has_first_pick(wishes: [Wish], at: Int, max_length: Int) -> Bool {
+  wish = wishes.get(at) else return false
+  wish.is_drawn and fits_layout_tool(wish.name, max_length) and every earlier in wishes[..at] {
+    not earlier.is_drawn or earlier.name.lower_ascii() != wish.name.lower_ascii()
+  }
+}
+
 // Returns a name for each wish. If two ask for the same one, the earlier gets it.
 pub fn assign(wishes: [Wish], max_length: MaxLength) -> List<Text> {
   claim if succeeds { result.size == wishes.size }
@@ -44,9 +51,24 @@ pub fn assign(wishes: [Wish], max_length: MaxLength) -> List<Text> {
     every name in result { fits_layout_tool(name, max_length) }
   }
 
+  // A drawn name that fits is kept, unless the same one was drawn earlier.
+  claim if succeeds {
+    every at, wish in wishes {
+      if has_first_pick(wishes, at, max_length) { result[at] == wish.name }
+    }
+  }
+
   // Each name that's spoken for, in lower case, with the position of the wish that has it.
   var owners = Map<Text, Size>()
   for at, wish in wishes {
+    invariant every name, owner in owners {
+      owner < at and wishes[owner].is_drawn and wishes[owner].name.lower_ascii() == name
+    }
+
+    invariant every i in 0..at {
+      if has_first_pick(wishes, i, max_length) { owners.get(wishes[i].name.lower_ascii()) == i }
+    }
+
     if wish.is_drawn and is_acceptable(wish.name, max_length) {
       _ = owners.get_or_insert(wish.name.lower_ascii(), at)
     }
@@ -55,6 +77,12 @@ pub fn assign(wishes: [Wish], max_length: MaxLength) -> List<Text> {
   var names = List<Text>(), counters = Counters()
   for at, wish in wishes {
     invariant names.size == at
+    invariant every i, each in wishes {
+      if has_first_pick(wishes, i, max_length) {
+        owners.get(each.name.lower_ascii()) == i and (i >= at or names[i] == each.name)
+      }
+    }
+
     invariant every i, name in names { owners.get(name.lower_ascii()) == i }
 
     if is_acceptable(wish.name, max_length) and owners.get(wish.name.lower_ascii()) == at {
