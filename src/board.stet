@@ -84,11 +84,14 @@ pub fn Board.of(source: Drawing) -> Board {
   }
 
   claim if succeeds { lists_each_pin_once(result.pins, result.parts, source) }
+
+  // Each pin is on the net of its own node.
   claim if succeeds {
     Copies.of(source) returns all
       and have_own_nets(result.pins, result.parts, all, source, all.nets())
   }
 
+  // Local labels alone connect no two copies.
   claim if succeeds and drawing.has_only_local_labels(source) {
     keeps_copies_apart(result.pins, result.parts)
   }
@@ -98,9 +101,10 @@ pub fn Board.of(source: Drawing) -> Board {
 
   var parts = List<Part>(), pins = List<Pin>()
   for done, instance in all.instances {
+    // The claims hold of the copies so far.
     invariant parts == all.instances[..done].flat_map(each => parts_on(each, source))
-    invariant lists_each_pin_once(pins, parts, source)
-    invariant have_own_nets(pins, parts, all, source, nets)
+      and lists_each_pin_once(pins, parts, source)
+      and have_own_nets(pins, parts, all, source, nets)
 
     (sheet, first_part) = (source.sheets.value_at(instance.sheet), parts.size)
     new_parts =
@@ -114,7 +118,6 @@ pub fn Board.of(source: Drawing) -> Board {
     })
 
     prove new_parts == parts_on(instance, source)
-    prove new_parts.map(part => part.drawn) == sheet.parts.values()
     proof pins_of_one_more_copy(
       pins,
       parts,
@@ -124,12 +127,7 @@ pub fn Board.of(source: Drawing) -> Board {
       sheet,
       source,
     )
-    prove every at, pin in new_pins {
-      has_own_net(pin, parts + new_parts, instance, circuits[instance.sheet].pins[at], source, nets)
-    }
 
-    prove have_own_nets(new_pins, parts + new_parts, all, source, nets)
-    prove have_own_nets(pins, parts + new_parts, all, source, nets)
     parts.append(new_parts)
     pins.append(new_pins)
   }

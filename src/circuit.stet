@@ -110,18 +110,12 @@ fn place_pins(name: Str, sheet: Sheet, symbols: Map<Name, Symbol>) -> List<Place
 
   var placed = List<PlacedPin>()
   for position in 0..sheet.parts.size {
-    invariant drawing.are_the_pins(pairs(placed), sheet.parts.values()[..position], symbols)
-
     reference = sheet.parts.key_at(position)
     part = sheet.parts.value_at(position)
     symbol = symbols.get(part.symbol) else fail Problem.unknown_symbol(name, reference, part.symbol)
     spec before = placed
     for done in 0..symbol.pins.size {
       invariant placed.size == before.size + done and placed[..before.size] == before
-      invariant every i in 0..done {
-        placed[before.size + i].part == position
-          and placed[before.size + i].number == symbol.pins.key_at(i)
-      }
 
       at = geometry.place(symbol.pins.value_at(done), part.at, part.rotation, part.mirror)
         else fail Problem.pin_out_of_range(name, reference)

@@ -113,25 +113,6 @@ pub fn Copies.nets(self) -> List<Size> {
 
   joins = @links_between_copies()
   nets = links.roots(@node_count, joins)
-  prove every a in 0..nets.size {
-    every b in 0..nets.size {
-      every text: Text {
-        if @has_global(a, text) and @has_global(b, text) { nets[a] == nets[b] }
-      }
-    }
-  }
-
-  prove every side: SpecSet<Int> {
-    if every a in 0..nets.size {
-      every b in 0..nets.size {
-        if @are_joined(a, b) { side.has(a) == side.has(b) }
-      }
-    } {
-      every node, net in nets { side.has(node) == side.has(net) }
-    }
-  } by {
-    links.islands_stay_apart(@node_count, joins, node => side.has(node))
-  }
 
   prove every each in @instances {
     every own in 0..@circuits[each.sheet].node_count {
@@ -195,19 +176,9 @@ fn Copies.links_by_globals(self) -> List<Link> {
   var joins = List<Link>(), firsts = Map<Name, Size>()
   for done, instance in @instances {
     invariant every text, first in firsts { @has_global(first, text) }
-    invariant every link in joins {
-      any text: Text { @has_global(link.a, text) and @has_global(link.b, text) }
-    }
-
-    invariant every each in @instances[..done] {
-      every text, own in @circuits[each.sheet].signals.globals {
-        firsts.get(text) is some(first) and is_linked(first, each.first_node + own, joins)
-      }
-    }
 
     globals = @circuits[instance.sheet].signals.globals
     for at in 0..globals.size {
-      invariant every text, first in firsts { @has_global(first, text) }
       invariant every link in joins {
         any text: Text { @has_global(link.a, text) and @has_global(link.b, text) }
       }
@@ -242,15 +213,11 @@ fn Copies.links_by_ports(self) -> List<Link> {
 
   var joins = List<Link>()
   for done, instance in @instances {
-    invariant every link in joins { @meet_at_port(link.a, link.b) }
-    invariant every each in @instances[..done] { @has_port_links(each, joins) }
-
     parent = instance.parent else continue
     above = @instances[parent.instance]
     pins = @circuits[above.sheet].signals.subsheet_pins[parent.subsheet]
     ports = @circuits[instance.sheet].signals.ports
     for at in 0..pins.size {
-      invariant every link in joins { @meet_at_port(link.a, link.b) }
       invariant every each in @instances[..done] { @has_port_links(each, joins) }
       invariant every i in 0..at {
         if ports.get(pins.key_at(i)) is some(port) {

@@ -195,16 +195,10 @@ fn merge_on_one_line(segments: [Segment]) -> List<Segment> {
   }
 
   in_order = segments.sorted_by(segment => segment.start)
-  prove every segment in in_order { segments.has(segment) }
   var runs = List<Segment>(), run = in_order[0]
   for done, segment in in_order {
     invariant every earlier in in_order[..done] {
       is_within(earlier, run) or any each in runs { is_within(earlier, each) }
-    }
-
-    invariant is_covered(run, segments) and every each in runs { is_covered(each, segments) }
-    invariant every j, each in runs {
-      each.end < run.start and every i in 0..j { runs[i].end < each.start }
     }
 
     invariant every later in in_order[done..] { run.start <= later.start }

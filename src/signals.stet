@@ -145,7 +145,6 @@ pub fn follow(
       for position, member in members {
         invariant keeps_scopes(labeling.signals, tags)
 
-        prove stands_for(tag.text, member)
         labeling.add(tag.role, member, first_node + position)
       }
     } else {

@@ -97,19 +97,11 @@ pub fn trace(
   joints = joints_of(spots)
   pieces = links.roots(spots.size + runs.size, joints)
 
-  prove every run in runs { spots.has(run.start) }
   prove every point, spot in spots {
     every number: Size {
       is_joined(spot, number)
         == (number < runs.size and is_connected_at(runs[number], point, runs, dots))
     }
-  } by {
-    joins_by_the_dot_rule(spot, point, runs, dots)
-  }
-
-  prove every link in joints { link.a < spots.size <= link.b < spots.size + runs.size }
-  prove every link in joints {
-    is_connected_at(runs[link.b - spots.size], spots.key_at(link.a), runs, dots)
   }
 
   prove every number, run in runs {
@@ -190,7 +182,6 @@ pub proof fn crossing_never_shorts(
       side.has(point) == is_on_ours_alone(point, segments, is_ours)
     }
 
-    prove every run in runs { wiring.spots.has(run.start) }
     prove every run in runs {
       every point, _ in wiring.spots {
         if is_connected_at(run, point, runs, dots) { side.has(point) == side.has(run.start) }
@@ -250,9 +241,6 @@ fn add_runs(edit spots: Map<Point, Spot>, runs: [Segment]) {
     }
 
     points = index.points_on(run)
-    prove every point: Point {
-      index.points().count_of(point) == spots.keys().count_of(point)
-    }
 
     prove every point: Point {
       spots.keys().count_of(point) == if spots.has(point) { 1 } else { 0 }

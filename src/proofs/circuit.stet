@@ -18,10 +18,4 @@ proof fn one_more_part(
   }
 
   claim drawing.are_the_pins(after, parts, symbols)
-
-  prove every i in before.size..after.size {
-    after[i].0 == parts.size - 1 and after[i].1 == numbers[i - before.size]
-  }
-
-  prove every i, pin in before { after[i] == pin }
 }

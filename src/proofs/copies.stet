@@ -9,12 +9,6 @@ proof fn joins_lead_out(all: Copies, a: Int, b: Int, each: Instance, own: Int) {
   claim if a == each.first_node + own or b == each.first_node + own {
     leads_out(all.circuits[each.sheet].signals, own)
   }
-
-  prove every other in all.instances {
-    other == each
-      or other.first_node + all.circuits[other.sheet].node_count <= each.first_node
-      or each.first_node + all.circuits[each.sheet].node_count <= other.first_node
-  }
 }
 
 spec fn Copies.has_port_links(self, each: Instance, joins: [Link]) -> Bool {

@@ -12,7 +12,6 @@ proof fn key_is_an_equation(segment: Segment, point: Point) {
 
   (run, rise) = segment.span()
   (key, divisor) = (segment.line(), run.gcd(rise))
-  prove run == divisor * key.0 and rise == divisor * key.1
   prove run * (point.y - segment.start.y) - rise * (point.x - segment.start.x)
     == divisor * (key.0 * point.y - key.1 * point.x - key.2)
 }
@@ -46,14 +45,12 @@ proof fn gcd_is_bezout(a: Int, b: Int) {
   claim (a / a.gcd(b)) * bezout(a, b).x + (b / a.gcd(b)) * bezout(a, b).y == 1
 
   found = bezout(a, b)
-  g = a.gcd(b)
-  prove found.divisor > 0
   prove a % found.divisor == 0 and b % found.divisor == 0
   prove found.divisor <= 1 << 32
-  prove g % found.divisor == 0
-  prove found.divisor <= g
-  prove a == g * (a / g) and b == g * (b / g)
-  prove found.divisor == g * ((a / g) * found.x + (b / g) * found.y)
+
+  // Each of the two divisors divides the other, so they're equal.
+  g = a.gcd(b)
+  prove g % found.divisor == 0 and found.divisor == g * ((a / g) * found.x + (b / g) * found.y)
 }
 
 // Two steps in lowest terms that point the same way are equal.
@@ -62,10 +59,9 @@ proof fn lowest_terms_agree(a: Int, b: Int, x: Int, y: Int, c: Int, d: Int, u: I
   require a > 0 or (a == 0 and b > 0), c > 0 or (c == 0 and d > 0)
   claim a == c and b == d
 
+  // The second step is k times the first, and k divides 1.
   k = c * x + d * y
-  prove c == k * a and d == k * b
-  prove k * (a * u + b * v) == 1
-  prove k > 0
+  prove c == k * a and d == k * b and k * (a * u + b * v) == 1
   prove k == 1
 }
 
@@ -78,8 +74,6 @@ proof fn one_key_for_each_line(a: Segment, b: Segment) {
   gcd_is_bezout(p, q)
   gcd_is_bezout(r, s)
   (ka, kb) = (a.line(), b.line())
-  prove ka.0 * s == ka.1 * r
-  prove r == r.gcd(s) * kb.0 and s == r.gcd(s) * kb.1
   prove r.gcd(s) * (ka.0 * kb.1 - ka.1 * kb.0) == 0
   lowest_terms_agree(
     ka.0,
@@ -96,9 +90,6 @@ proof fn one_key_for_each_line(a: Segment, b: Segment) {
 proof fn keys_tell_lines_apart(a: Segment, b: Segment) {
   claim share_a_line(a, b) == (a.line() == b.line())
 
-  key_is_an_equation(a, b.start)
-  key_is_an_equation(a, b.end)
-  key_is_an_equation(b, b.start)
   key_is_an_equation(b, b.end)
   if share_a_line(a, b) { one_key_for_each_line(a, b) }
 }
@@ -108,13 +99,6 @@ proof fn stays_on_its_line(run: Segment, on_line: [Segment]) {
   require is_covered(run, on_line)
   claim run.line() == on_line[0].line()
 
-  prove every segment in on_line {
-    solves(segment.start, segment.line()) and solves(segment.end, segment.line())
-  } by {
-    key_is_an_equation(segment, segment.start)
-    key_is_an_equation(segment, segment.end)
-  }
-
   one_key_for_each_line(on_line[0], run)
 }
 
@@ -122,8 +106,6 @@ proof fn stays_on_its_line(run: Segment, on_line: [Segment]) {
 pub proof fn lies_between_the_ends(point: Point, segment: Segment) {
   claim lies_on(point, segment)
     == (is_in_line(point, segment) and segment.start <= point <= segment.end)
-
-  prove segment.has(point) == lies_on(point, segment)
 }
 
 pub proof fn lines_share_their_points(a: Segment, b: Segment, point: Point) {
@@ -132,7 +114,6 @@ pub proof fn lines_share_their_points(a: Segment, b: Segment, point: Point) {
 
   keys_tell_lines_apart(a, b)
   key_is_an_equation(a, point)
-  key_is_an_equation(b, point)
 }
 
 pub proof fn lines_are_shared_alike(a: Segment, b: Segment, c: Segment) {
@@ -142,9 +123,5 @@ pub proof fn lines_are_shared_alike(a: Segment, b: Segment, c: Segment) {
     and share_a_line(c, a) == share_a_line(c, b)
 
   keys_tell_lines_apart(a, b)
-  keys_tell_lines_apart(b, a)
   keys_tell_lines_apart(a, c)
-  keys_tell_lines_apart(b, c)
-  keys_tell_lines_apart(c, a)
-  keys_tell_lines_apart(c, b)
 }

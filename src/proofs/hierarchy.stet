@@ -61,8 +61,4 @@ proof fn split_at_last_slash(folder: [u8], name: [u8], other_folder: [u8], other
     not other_name.has('/')
   require folder + name == other_folder + other_name
   claim folder == other_folder and name == other_name
-
-  prove (folder + name)[folder.size - 1] == '/'
-    and (other_folder + other_name)[other_folder.size - 1] == '/'
-  prove folder.size == other_folder.size
 }

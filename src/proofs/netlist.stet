@@ -33,34 +33,6 @@ proof fn pins_have_own_names(
         == any pin in pins { pin.part == part and pin.pin == number }
     }
   }
-
-  given = list.parts.map(part => part.name)
-  pairs = whole.pins.map(pin => (pin.part, pin.number))
-  drawn = whole.parts.map(part => part.drawn)
-  prove every j, part in list.parts {
-    every i in 0..j { list.parts[i].name != part.name }
-  } by {
-    prove given[i] != given[j]
-  }
-
-  prove every j, pin in pins {
-    every i in 0..j { pins[i] != pin }
-  } by {
-    prove pairs[i] != pairs[j]
-  }
-
-  prove every at, pin in pins { list.has_pin(pin.part, pin.pin, source) } by {
-    prove drawing.pin_numbers(source.symbols, drawn[pairs[at].0].symbol).has(pairs[at].1)
-  }
-
-  prove every at, part in list.parts {
-    every number in drawing.pin_numbers(source.symbols, part.symbol) {
-      any pin in pins { pin.part == part.name and pin.pin == number }
-    }
-  } by {
-    prove drawn[at].symbol == part.symbol
-    prove any pair in pairs { pair.0 == at and pair.1 == number }
-  }
 }
 
 proof fn each_pin_is_written_once(
@@ -86,16 +58,9 @@ proof fn each_pin_is_written_once(
     == if any pin in pins { pin.part == part and pin.pin == number } { 1 } else { 0 }
 
   wanted = pins.find_where(pin => pin.part == part and pin.pin == number) else -1
-  prove every at, pin in pins { (pin.part == part and pin.pin == number) == (at == wanted) }
-  prove every at, members in grouping.groups {
-    list.groups[at].pins.count(each => each.part == part and each.pin == number)
-      == members.count(each => each == wanted)
-  }
 
   prove list.groups.sum(group => group.pins.count(each => each.part == part and each.pin == number))
     == groups.mentions(grouping.groups, wanted)
-  prove list.unconnected.count(each => each.part == part and each.pin == number)
-    == grouping.unconnected.count(each => each == wanted)
 }
 
 proof fn net_is_written(listed: [Pin], members: [Size], pins: [Pin], parts: [Part], whole: Board) {
@@ -106,9 +71,6 @@ proof fn net_is_written(listed: [Pin], members: [Size], pins: [Pin], parts: [Par
   require groups.is_whole_net(members, whole.pins.map(pin => pin.net), whole.pins[members[0]].net)
   require listed == members.map(pin => pins[pin])
   claim is_one_net(listed, parts, whole)
-
-  prove every at, pin in whole.pins { is_among(pin, listed, parts) == members.has(at) }
-  prove every at, pin in whole.pins { members.has(at) == (pin.net == whole.pins[members[0]].net) }
 }
 
 proof fn member_is_on_the_board(
@@ -134,16 +96,11 @@ proof fn member_is_on_the_board(
 
   pins = whole.pins.map(pin => Pin { part: list.parts[pin.part].name, pin: pin.number })
   pins_have_own_names(list, whole, source, max_length, pins)
-  given = list.parts.map(each => each.name)
   prove every j, each in list.parts {
     every i in 0..j { list.parts[i].name != each.name }
-  } by {
-    prove given[i] != given[j]
   }
 
   if group.pins.first_where(each => each.part == part.name) is some(listed) {
-    prove group.pins.count(each => each.part == listed.part and each.pin == listed.pin) >= 1
     prove list.mentions(listed.part, listed.pin) >= 1
-    prove any pin in pins { pin.part == listed.part and pin.pin == listed.pin }
   }
 }

@@ -4,18 +4,6 @@ part of wiring
 
 proof fn keys_come_once(spots: Map<Point, Spot>, point: Point) {
   claim spots.keys().count_of(point) == if spots.has(point) { 1 } else { 0 }
-
-  count_of_distinct(spots.keys(), point)
-}
-
-proof fn count_of_distinct(points: [Point], point: Point) {
-  require every j, each in points {
-    every i in 0..j { points[i] != each }
-  }
-
-  claim points.count_of(point) == if points.has(point) { 1 } else { 0 }
-
-  if points.size > 0 { count_of_distinct(points[..points.size - 1], point) }
 }
 
 proof fn one_more_run(before: Spot, after: Spot, point: Point, runs: [Segment], number: Size) {
@@ -28,14 +16,6 @@ proof fn one_more_run(before: Spot, after: Spot, point: Point, runs: [Segment], 
     ends_at(runs[number], point),
   )
   claim has_runs(after, point, runs[..number + 1])
-}
-
-proof fn joins_by_the_dot_rule(spot: Spot, point: Point, runs: [Segment], dots: [Point]) {
-  require has_runs(spot, point, runs), spot.has_dot == dots.has(point)
-  claim every number: Size {
-    is_joined(spot, number)
-      == (number < runs.size and is_connected_at(runs[number], point, runs, dots))
-  }
 }
 
 proof fn run_keeps_to_one_side(
@@ -54,7 +34,6 @@ proof fn run_keeps_to_one_side(
   prove lies_on(point, run)
 
   if segments.first_where(segment => segment.start == run.start) is some(first) {
-    prove lies_on(run.start, first)
     prove is_on_ours_alone(run.start, segments, is_ours) == is_ours(first)
     if point != run.start {
       drawn_from_one_side(segments, is_ours, dots, runs, run, first, point)
@@ -90,19 +69,14 @@ proof fn drawn_from_one_side(
 
   decreases (point.x + (1 << 31), point.y + (1 << 31))
 
-  prove any each in segments { share_a_line(run, each) and each.start < point <= each.end }
-
   if segments.first_where(each => share_a_line(run, each) and each.start < point <= each.end)
       is some(here) {
     geometry.lines_share_their_points(run, here, point)
     geometry.lies_between_the_ends(point, here)
     if here.start <= run.start {
-      geometry.lines_share_their_points(run, here, run.start)
-      geometry.lies_between_the_ends(run.start, here)
       prove lies_on(run.start, here) and lies_on(run.start, first)
     } else {
       drawn_from_one_side(segments, is_ours, dots, runs, run, first, here.start)
-      prove lies_on(here.start, here)
     }
 
     prove is_ours(here) == is_ours(first)
@@ -130,8 +104,6 @@ proof fn crossing_is_bare(
     run_passes_too(runs[j], other, point)
     geometry.lines_are_shared_alike(runs[i], here, other)
     geometry.lines_are_shared_alike(runs[i], here, run)
-    geometry.lines_are_shared_alike(run, here, runs[i])
-    prove share_a_line(runs[i], runs[k]) and share_a_line(runs[k], runs[i])
     prove i != j and i == k
     two_pass(runs, min(i, j), max(i, j), point)
   }
@@ -140,9 +112,6 @@ proof fn crossing_is_bare(
 proof fn two_pass(runs: [Segment], i: Int, j: Int, point: Point) {
   require 0 <= i < j < runs.size, passes_through(runs[i], point), passes_through(runs[j], point)
   claim runs.count(each => passes_through(each, point)) >= 2
-
-  prove runs[..j].count(each => passes_through(each, point)) >= 1
-  prove runs[j..].count(each => passes_through(each, point)) >= 1
 }
 
 proof fn run_passes_too(run: Segment, segment: Segment, point: Point) {
@@ -150,6 +119,4 @@ proof fn run_passes_too(run: Segment, segment: Segment, point: Point) {
   claim passes_through(run, point) and run.start < point < run.end
 
   geometry.lines_share_their_points(run, segment, point)
-  geometry.lies_between_the_ends(point, segment)
-  geometry.lies_between_the_ends(point, run)
 }
