@@ -61,7 +61,9 @@ pub fn trace(
 ) -> Wiring {
   spec drawn = geometry.merge_straight_runs(segments)
 
-  // Every point that was given has a piece.
+  // Every point that was given has a piece, and so has the start of each run.
+  claim result.spots.size <= result.pieces.size
+    and every run in drawn { result.spots.has(run.start) }
   claim every point in dots + terminals + labels { result.spots.has(point) }
   claim every segment in segments {
     result.spots.has(segment.start) and result.spots.has(segment.end)
@@ -137,11 +139,11 @@ pub fn trace(
 }
 
 // The segments are in two sets, which meet only where one of each crosses the other with no dot.
-spec fn only_cross(segments: [Segment], is_ours: fn(Segment) -> Bool, dots: [Point]) -> Bool {
+spec fn only_cross(segments: [Segment], ours: SpecSet<Segment>, dots: [Point]) -> Bool {
   every a in segments {
     every b in segments {
       every point: Point {
-        if is_ours(a) != is_ours(b) and lies_on(point, a) and lies_on(point, b) {
+        if ours.has(a) != ours.has(b) and lies_on(point, a) and lies_on(point, b) {
           not dots.has(point) and not share_a_line(a, b) and not ends_at(a, point)
         }
       }
@@ -149,25 +151,25 @@ spec fn only_cross(segments: [Segment], is_ours: fn(Segment) -> Bool, dots: [Poi
   }
 }
 
-spec fn is_on_ours_alone(point: Point, segments: [Segment], is_ours: fn(Segment) -> Bool) -> Bool {
+spec fn is_on_ours_alone(point: Point, segments: [Segment], ours: SpecSet<Segment>) -> Bool {
   (any segment in segments { lies_on(point, segment) })
-    and every segment in segments { is_ours(segment) or not lies_on(point, segment) }
+    and every segment in segments { ours.has(segment) or not lies_on(point, segment) }
 }
 
 // The harm that the dot rule is there to prevent, stated of the segments as they're drawn. Two
 // circuits that only cross are never shorted, whatever pins and labels are on the crossings.
 pub proof fn crossing_never_shorts(
   segments: [Segment],
-  is_ours: fn(Segment) -> Bool,
+  ours: SpecSet<Segment>,
   dots: [Point],
   terminals: [Point],
   labels: [Point],
 ) {
-  require only_cross(segments, is_ours, dots)
+  require only_cross(segments, ours, dots)
   claim if trace(segments, dots, terminals, labels) returns wiring {
     every a, _ in wiring.spots {
       every b, _ in wiring.spots {
-        if is_on_ours_alone(a, segments, is_ours) and not is_on_ours_alone(b, segments, is_ours) {
+        if is_on_ours_alone(a, segments, ours) and not is_on_ours_alone(b, segments, ours) {
           wiring.piece_at(a) != wiring.piece_at(b)
         }
       }
@@ -176,10 +178,9 @@ pub proof fn crossing_never_shorts(
 
   if trace(segments, dots, terminals, labels) returns wiring {
     runs = geometry.merge_straight_runs(segments)
-    side =
-      SpecSet.of(wiring.spots.keys().filter(point => is_on_ours_alone(point, segments, is_ours)))
+    side = SpecSet.of(wiring.spots.keys().filter(point => is_on_ours_alone(point, segments, ours)))
     prove every point, _ in wiring.spots {
-      side.has(point) == is_on_ours_alone(point, segments, is_ours)
+      side.has(point) == is_on_ours_alone(point, segments, ours)
     }
 
     prove every run in runs {
@@ -187,7 +188,7 @@ pub proof fn crossing_never_shorts(
         if is_connected_at(run, point, runs, dots) { side.has(point) == side.has(run.start) }
       }
     } by {
-      run_keeps_to_one_side(segments, is_ours, dots, runs, run, point)
+      run_keeps_to_one_side(segments, ours, dots, runs, run, point)
     }
   }
 }

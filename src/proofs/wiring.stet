@@ -20,28 +20,30 @@ proof fn one_more_run(before: Spot, after: Spot, point: Point, runs: [Segment], 
 
 proof fn run_keeps_to_one_side(
   segments: [Segment],
-  is_ours: fn(Segment) -> Bool,
+  ours: SpecSet<Segment>,
   dots: [Point],
   runs: [Segment],
   run: Segment,
   point: Point,
 ) {
-  require only_cross(segments, is_ours, dots), are_runs_of(runs, segments), runs.has(run)
+  require only_cross(segments, ours, dots), are_runs_of(runs, segments), runs.has(run)
   require any segment in segments { segment.start == run.start }
   require is_connected_at(run, point, runs, dots)
-  claim is_on_ours_alone(point, segments, is_ours) == is_on_ours_alone(run.start, segments, is_ours)
+  claim is_on_ours_alone(point, segments, ours) == is_on_ours_alone(run.start, segments, ours)
 
   prove lies_on(point, run)
 
   if segments.first_where(segment => segment.start == run.start) is some(first) {
-    prove is_on_ours_alone(run.start, segments, is_ours) == is_ours(first)
+    prove is_on_ours_alone(run.start, segments, ours) == ours.has(first)
     if point != run.start {
-      drawn_from_one_side(segments, is_ours, dots, runs, run, first, point)
+      drawn_from_one_side(segments, ours, dots, runs, run, first, point)
       if segments.first_where(
-        each => is_ours(each) == is_ours(first) and share_a_line(run, each) and lies_on(point, each)
+        each => ours.has(each) == ours.has(first)
+          and share_a_line(run, each)
+          and lies_on(point, each)
       ) is some(here) {
         prove every other in segments {
-          if is_ours(other) != is_ours(here) { not lies_on(point, other) }
+          if ours.has(other) != ours.has(here) { not lies_on(point, other) }
         } by {
           if lies_on(point, other) { crossing_is_bare(segments, runs, run, here, other, point) }
         }
@@ -53,18 +55,18 @@ proof fn run_keeps_to_one_side(
 // Each segment of a run starts on an earlier one, and where one ends is no crossing.
 proof fn drawn_from_one_side(
   segments: [Segment],
-  is_ours: fn(Segment) -> Bool,
+  ours: SpecSet<Segment>,
   dots: [Point],
   runs: [Segment],
   run: Segment,
   first: Segment,
   point: Point,
 ) {
-  require only_cross(segments, is_ours, dots), are_runs_of(runs, segments), runs.has(run)
+  require only_cross(segments, ours, dots), are_runs_of(runs, segments), runs.has(run)
   require segments.has(first), first.start == run.start
   require is_in_line(point, run), run.start < point <= run.end
   claim any each in segments {
-    is_ours(each) == is_ours(first) and share_a_line(run, each) and lies_on(point, each)
+    ours.has(each) == ours.has(first) and share_a_line(run, each) and lies_on(point, each)
   }
 
   decreases (point.x + (1 << 31), point.y + (1 << 31))
@@ -76,10 +78,10 @@ proof fn drawn_from_one_side(
     if here.start <= run.start {
       prove lies_on(run.start, here) and lies_on(run.start, first)
     } else {
-      drawn_from_one_side(segments, is_ours, dots, runs, run, first, here.start)
+      drawn_from_one_side(segments, ours, dots, runs, run, first, here.start)
     }
 
-    prove is_ours(here) == is_ours(first)
+    prove ours.has(here) == ours.has(first)
   }
 }
 
