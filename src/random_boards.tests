@@ -337,3 +337,10 @@ test "the risky drawings are refused for every reason but size, and some are acc
   expect outcomes.any(outcome => outcome is some(:unequal_widths(_, _, _)))
   expect outcomes.any(outcome => outcome is some(:crossed_members(_, _)))
 }
+
+// The proofs end at the Netlist, so this covers the rest of the way, with any text in its names.
+test "the JSON reads back as the list that it was written from" (list: Netlist) {
+  Netlist { parts, groups, unconnected, renamed, warnings } = list
+  expect json.decode_strict<Written>(list.to_json())
+    == Written { parts, groups, unconnected, renamed, warnings }
+}
