@@ -30,12 +30,14 @@
   name has a slash, or a pin lands outside the range of coordinates. That includes unused sheets.
 - A drawing is refused if bundles on one bus differ in width, or if two labels on one bus put the
   same member in different positions, as `D[0..7]` and `D[7..0]` would.
+- A drawing with several mistakes is refused for just one of them.
 - A bundle's numbers run from 0 to 65535, with no leading zeros. A name with `..` after a `[` has to
   be a bundle. `D[3]` and `D[0:7]` are ordinary names.
 - A board is refused if it would expand to more than 2^32 copies and connection points. Below that,
   memory is the only limit: a million parts take about 2 GB.
 - A sheet's warnings are given once, however many copies it has. An unused sheet gets only the
   warning that it's unused.
+- A point that's a doubtful crossing of both wires and buses is reported twice.
 - A label on a wire's end keeps it from dangling, but has no say in whether it ends on a bus. If it
   does, it's checked as a tap, a bus may stop there, and a crossing of buses with no dot is reported.
 - A bundle's label or a subsheet's bundle pin belongs to the bus, so a wire that ends on the bus

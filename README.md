@@ -77,20 +77,40 @@ case, it gets a number, as in `SENS_2`.
 | `empty_line`, `unused_sheet` | A line with no length, or a sheet that nothing uses, was left out. |
 
 ## What's proved, and what's tested
-Proved, for every input:
-- Given each pin's net, every pin is put in exactly one group or listed as unconnected. A group is a
-  whole net, and an unconnected pin is alone on its net.
-- Given the links that were found, no link is lost and nothing is joined without a chain of them.
-- At a point with no dot, at most one of the lines found to pass through it is joined to it.
-- Mirroring, rotating and moving a symbol never puts two of its separate pins on one spot.
-- The names chosen for the groups all differ, even ignoring case, fit the length and use only the
-  allowed characters. So do those chosen for the parts. The drawing is refused if the limit
-  leaves no room for a number that a name needs. That it isn't refused otherwise is only tested.
-- Every part whose name isn't its reference is listed as renamed, and so is every group whose name
-  isn't its first label.
+The proofs cover every drawing that's accepted, from when it has been read until the list is ready
+to be written as JSON. They don't show that a drawing is accepted, or that the program finishes.
 
-Only tested: finding the links (which lines touch, bundles, scopes, and that local labels stay
-inside their copy), the order of labels and groups, that reordering subsheets renames no labeled
-group, the warnings, and carrying the groups and names into the JSON. Besides examples, the written
-list is compared with an independent model on crowded random drawings, and the built program is run
-on boards of 100,000 parts. Indexes and arithmetic that aren't proved safe are checked at run time.
+**Proved of the list:**
+- It has each part of each copy, with its path and what was drawn. There's one copy of the top sheet
+  and one for each subsheet of each copy, and no two have the same path.
+- Every pin of every part is listed exactly once, in a group or as unconnected, and no other pin is.
+- A group is all the pins of one net, and an unconnected pin is alone on its net. A net is what the
+  stages below found to be connected.
+- Shortening never merges two groups: their names all differ, even ignoring case, fit the length and
+  use only the allowed characters. So do the parts' names.
+- Every part whose name isn't its reference is listed as renamed, and so is every labeled group
+  whose name isn't its first label.
+- If all of a drawing's labels are local, no group has parts of two copies.
+
+**Proved of each stage:**
+
+| Stage | Proved | Where the proof stops |
+|-|-|-|
+| Placing parts | Mirroring, rotating and moving never puts two separate pins of a symbol on one spot. | That they land in the right place is only tested. |
+| Tracing lines | Lines that overlap or continue each other are merged, with nothing lost and no gap bridged. Each is then joined to every end, dot, pin and label on it, except where it crosses another with no dot, and nothing else is joined. So two circuits that only cross, with no dot, are never shorted by their lines. | It's about the lines and points that `trace` is given. Handing it a sheet's own, and using its answer, is only tested. |
+| Following labels | A bundle expands to just its members, in order. A sheet offers a name as a global or a port only if a label of that scope stands for it. | Reading a bundle's text, which wire or strand a name lands on, and joining equal names within a sheet are only tested. |
+| Connecting copies | Copies are joined by global labels of one text and by a port and its subsheet's pin, and by nothing else. A pin reaches another copy only if its own sheet connects it to a global label, a port or a subsheet's pin, so a local label is never enough. | It takes each sheet's connections from the stages above. |
+| Choosing names | A drawn name that fits is kept, unless the same name in either case was asked for earlier. | Which name a part or a group asks for, and what it gets otherwise, is only tested. |
+
+**Only tested:** those gaps, reading and writing JSON, which drawings are refused, the warnings, the
+`labels` lists, the order of entries, that reordering subsheets renames no labeled group, and the
+command's files and exit codes.
+
+Besides examples, the written JSON is compared with an independent model on crowded random drawings
+that have bundles of one to four members. That covers the connections, the labels and their order,
+and all eleven kinds of warning on every sheet. With mistakes added, it covers each reason to refuse
+a drawing that was read, except its size and a lack of names, which have examples. The built program
+is run on boards of 100,000 parts.
+
+**Checked at run time:** the indexes and arithmetic that aren't proved safe, and that a board's nodes
+fit the limit of 2^32. If one of those failed, the program would stop with 101.
