@@ -172,3 +172,16 @@ test "an unconnected pin's labels go by steps from the top, and then by text" {
   expect list.unconnected.map(pin => listed(pin.labels))
     == ["M in /b, Z in /a, m in /b, A in /a/in", ""]
 }
+
+test "a wire that bends just where it crosses another isn't joined to it" {
+  list = convert(`
+    "main": {
+      "parts": {
+        "R1": {"symbol": "R", "at": [-6, 0]}, "R2": {"symbol": "R", "at": [6, 0]},
+        "R3": {"symbol": "R", "at": [-1, 5]}, "R4": {"symbol": "R", "at": [6, -5]}},
+      "wires": [[[-5, 0], [5, 0]], [[0, 5], [0, 0]], [[0, 0], [5, -5]]]}
+    `)
+  expect list.summary() == ["N_R1_2: R1.2 R2.1", "N_R3_2: R3.2 R4.1"]
+  expect list.warnings.map(warning => (warning.kind, warning.at?.x, warning.at?.y))
+    == [(:doubtful_crossing, 0, 0)]
+}

@@ -21,6 +21,15 @@ test "a crossing that the export cut into four is still a crossing" {
   expect wiring.doubtful_crossings() == [at(0, 0)]
 }
 
+test "so is one whose slanted line was cut at the nearest whole point" {
+  // The slanted line would cross at x = 428.57.
+  level = [line(-500, 300, 429, 300), line(429, 300, 1500, 300)]
+  wiring = trace(level + [line(0, 0, 429, 300), line(429, 300, 1000, 700)], [], [])
+  expect wiring.joins(at(-500, 300), at(1500, 300)) and wiring.joins(at(0, 0), at(1000, 700))
+  expect not wiring.joins(at(-500, 300), at(0, 0))
+  expect wiring.doubtful_crossings() == [at(429, 300)]
+}
+
 test "a pin or a third wire on a crossing is no substitute for a dot" {
   wiring = trace([line(-2, 0, 2, 0), line(0, -2, 0, 2), line(0, 0, 3, 3)], [], [at(0, 0)])
   expect not wiring.joins(at(-2, 0), at(0, 2))
