@@ -81,6 +81,15 @@ pub fn Segment.has(self, point: Point) -> Bool {
 
 fn Segment.span(self) -> (Int, Int) { (Int(@end.x) - @start.x, Int(@end.y) - @start.y) }
 
+// Of a segment's endless line, looking from its start to its end.
+pub type Side = left | right
+
+pub spec fn is_beside(point: Point, side: Side, segment: Segment) -> Bool {
+  across = (segment.end.x - segment.start.x) * (point.y - segment.start.y)
+  along = (segment.end.y - segment.start.y) * (point.x - segment.start.x)
+  if side == :left { across > along } else { across < along }
+}
+
 // A key that's the same for all the segments of one endless line.
 fn Segment.line(self) -> (Int, Int, i128) {
   (run, rise) = @span()

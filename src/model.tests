@@ -366,7 +366,7 @@ fn lone_ends(lines: [Line], dots: [Point]) -> List<Point> {
 fn bare_crossings(lines: [Line], dots: [Point], others: List<Point>) -> List<Point> {
   steps = steps_of(lines)
   distinct(ends_of(lines) + others)
-    .filter(point => not dots.has(point) and through(point, steps).size >= 2)
+    .filter(point => not dots.has(point) and is_crossing(point, steps))
 }
 
 fn ends_of(lines: [Line]) -> List<Point> {
@@ -382,10 +382,21 @@ fn arms(steps: [Line], dots: [Point], point: Point) -> Int {
 
 // A step is connected to its own end, unless it's part of a crossing there that has no dot.
 fn is_joined(step: Line, end: Point, steps: [Line], dots: [Point]) -> Bool {
-  passing = through(end, steps)
   dots.has(end)
-    or passing.size < 2
-    or not passing.any(other => step == other or step == onward(other))
+    or not through(end, steps).any(other => step == other or step == onward(other))
+    or not is_crossing(end, steps)
+}
+
+// A line goes straight through the point, and there are steps from there to both its sides.
+fn is_crossing(point: Point, steps: [Line]) -> Bool {
+  through(point, steps).any(((from, _)) => {
+    around = ends_of(steps.filter(step => step.0 == point or step.1 == point))
+    turns = around.map(to => {
+      (point.x - from.x) * (to.y - point.y) - (point.y - from.y) * (to.x - point.x)
+    })
+
+    turns.any(turn => turn > 0) and turns.any(turn => turn < 0)
+  })
 }
 
 // The steps that arrive at a point and go straight on.

@@ -3,7 +3,8 @@
 part proofs/wiring
 
 import ./geometry {
-  Point, PointIndex, Segment, are_runs_of, is_in_line, is_within, lies_on, share_a_line,
+  Point, PointIndex, Segment, Side, are_runs_of, is_beside, is_in_line, is_within, lies_on,
+  share_a_line,
 }
 import ./links { Link }
 
@@ -45,12 +46,23 @@ spec fn passes_through(run: Segment, point: Point) -> Bool {
   lies_on(point, run) and not ends_at(run, point)
 }
 
-// The dot rule. A run is connected to each of its points, except where it crosses another with no
-// dot.
+// Some run leads from this point of `run` to that side of it.
+spec fn has_branch(run: Segment, point: Point, side: Side, runs: [Segment]) -> Bool {
+  any each in runs {
+    ends_at(each, point) and (is_beside(each.start, side, run) or is_beside(each.end, side, run))
+  }
+}
+
+// Another line crosses the run at this point, and either goes straight on or bends there.
+spec fn is_crossed_at(run: Segment, point: Point, runs: [Segment]) -> Bool {
+  runs.count(each => passes_through(each, point)) >= 2
+    or (has_branch(run, point, :left, runs) and has_branch(run, point, :right, runs))
+}
+
+// The dot rule. A run is connected to each of its points, except where it's crossed with no dot.
 spec fn is_connected_at(run: Segment, point: Point, runs: [Segment], dots: [Point]) -> Bool {
   ends_at(run, point)
-    or (passes_through(run, point)
-      and (dots.has(point) or runs.count(each => passes_through(each, point)) == 1))
+    or (passes_through(run, point) and (dots.has(point) or not is_crossed_at(run, point, runs)))
 }
 
 pub fn trace(

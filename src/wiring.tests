@@ -30,6 +30,28 @@ test "so is one whose slanted line was cut at the nearest whole point" {
   expect wiring.doubtful_crossings() == [at(429, 300)]
 }
 
+type Along = i32 where -1000 <= it <= 1000
+type Away = i32 where 1 <= it <= 1000
+
+// The harm, built from its answer: one wire is straight, and the other comes from one side of it
+// and leaves on the other.
+test "a wire that crosses a straight one joins it only at a dot, whatever its angles" (
+  heading: (Along, Along),
+  arrival: (Along, Away),
+  departure: (Along, Away),
+  has_dot: Bool,
+) {
+  (x, y) = if heading.0 == 0 and heading.1 == 0 { (0, 1) } else { heading }
+  from = at(arrival.0 * x - arrival.1 * y, arrival.0 * y + arrival.1 * x)
+  to = at(departure.0 * x + departure.1 * y, departure.0 * y - departure.1 * x)
+  lines = [line(-x, -y, x, y), line(from.x, from.y, 0, 0), line(0, 0, to.x, to.y)]
+  crossing: List<Point> = [at(0, 0)]
+  wiring = trace(lines, crossing.filter(_ => has_dot), [])
+  expect wiring.joins(at(-x, -y), at(x, y)) and wiring.joins(from, to)
+  expect wiring.joins(at(x, y), to) == has_dot
+  expect wiring.doubtful_crossings() == crossing.filter(_ => not has_dot)
+}
+
 test "a pin or a third wire on a crossing is no substitute for a dot" {
   wiring = trace([line(-2, 0, 2, 0), line(0, -2, 0, 2), line(0, 0, 3, 3)], [], [at(0, 0)])
   expect not wiring.joins(at(-2, 0), at(0, 2))
