@@ -6,7 +6,8 @@
 - **Does a wire that ends on the middle of another need a dot?** Here it doesn't, since that isn't a
   crossing. Nor does a pin or a label that lies on a wire.
 - **Are four wire ends that form a cross a crossing?** Here they are, as that's how they look. With
-  no dot, each line goes straight on, and the place is reported.
+  no dot, each line goes straight on, and the place is reported. The same goes for two wires that
+  end on one point of a third, from its two sides: they're one wire that bends as it crosses.
 - **Should a local label join a global one of the same text on its sheet?** Some tools do that. Here
   it doesn't, as it would connect the copies of a subsheet, and the sheet gets a warning.
 - **Does the export split one package into gates, such as U1A and U1B?** The spec doesn't say so,

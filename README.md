@@ -36,8 +36,9 @@ of any unit that fit in 32 bits, with y growing upward.
 
 ## What's connected
 - **Geometry.** Wires, pins and labels that touch are connected, so a corner or a T needs no dot.
-  But wires that cross join only at a dot. Without one, each goes straight on, and whatever ends on
-  the crossing joins neither. Buses follow the same rules, apart from wires.
+  But wires that cross join only at a dot, even if one bends there. Without a dot, a wire that goes
+  straight on joins nothing on the crossing, and whatever ends there is joined only to what else
+  ends there. Buses follow the same rules, apart from wires.
 - **Labels.** A local label connects to others of its text in the same copy of the sheet. A port is
   a local label that also connects to the subsheet's pin of that name, on the sheet above. A global
   label connects to the global labels of its text everywhere. Case matters.
@@ -68,7 +69,7 @@ case, it gets a number, as in `SENS_2`.
 | Warning | Means |
 |-|-|
 | `dangling_wire`, `dangling_bus` | A line's end touches nothing. |
-| `doubtful_crossing` | Something ends on a crossing that has no dot. |
+| `doubtful_crossing` | Something ends or bends on a crossing that has no dot. |
 | `unknown_tap` | A wire ends on a bus, but carries none of its members, by any of its labels. An end that meets a pin, a subsheet's pin or another wire isn't a tap. |
 | `loose_label` | A label is on no wire or pin, or a bundle's label is on no bus or bundle's pin. |
 | `local_and_global` | A sheet has a local and a global label of one text, and doesn't join them. |

@@ -128,8 +128,9 @@ test "a labeled end on buses that cross with no dot is doubtful, and doesn't dan
         {"text": "E[0..1]", "at": [2, 2]}, {"text": "E[0..1]", "at": [4, 2]},
         {"text": "D0", "at": [3, 2]}]}
     `)
-  expect result.messages()
-    == ["sheet main at [3, 2]: lines cross with no dot, so what ends here joins neither of them"]
+  expect result.messages() == [
+    "sheet main at [3, 2]: lines cross with no dot, so what ends here joins none that goes straight on",
+  ]
 }
 
 test "a labeled end that meets a pin, a subsheet's pin or another wire isn't a tap" {

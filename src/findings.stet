@@ -41,7 +41,7 @@ pub table WarningKind | message: LogLine {
   dangling_wire       | "a wire's end touches nothing"
   dangling_bus        | "a bus's end touches nothing"
   empty_line          | "a line has no length, and is ignored"
-  doubtful_crossing   | "lines cross with no dot, so what ends here joins neither of them"
+  doubtful_crossing   | "lines cross with no dot, so what ends here joins none that goes straight on"
   unknown_tap         | "a wire ends on a bus, but has no label of one of its members"
   loose_label         | "a label has nothing of its kind to name"
   local_and_global    | "a local label isn't wired to the global one of the same name"

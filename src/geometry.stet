@@ -90,6 +90,16 @@ pub spec fn is_beside(point: Point, side: Side, segment: Segment) -> Bool {
   if side == :left { across > along } else { across < along }
 }
 
+// Returns none for a point that's in line with the segment.
+pub fn Segment.side_of(self, point: Point) -> Side? {
+  claim every side: Side { (result == side) == is_beside(point, side, self) }
+
+  (run, rise) = @span()
+  across = i128(run) * (Int(point.y) - @start.y)
+  along = i128(rise) * (Int(point.x) - @start.x)
+  if across > along { :left } else if across < along { :right } else { none }
+}
+
 // A key that's the same for all the segments of one endless line.
 fn Segment.line(self) -> (Int, Int, i128) {
   (run, rise) = @span()

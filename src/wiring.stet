@@ -16,9 +16,10 @@ type Spot {
   has_label: Bool = false,
   ending: List<Size> = [],
   passing: List<Size> = [],
+  is_straddled: Bool = false,  // One run passes, and others end here from both its sides.
 }
 
-fn Spot.is_bare_crossing(self) -> Bool { not @has_dot and @passing.size >= 2 }
+fn Spot.is_bare_crossing(self) -> Bool { not @has_dot and (@passing.size >= 2 or @is_straddled) }
 
 fn Spot.is_free_end(self) -> Bool {
   @ending.size == 1 and @joined_runs().size == 1 and not @has_terminal
@@ -30,7 +31,7 @@ fn Spot.joined_runs(self) -> List<Size> {
   claim @has_dot or result.count(run => not @ending.has(run)) <= 1
 
   // Anywhere else, all that touches is joined.
-  claim if @has_dot or @passing.size <= 1 {
+  claim if @has_dot or (@passing.size <= 1 and not @is_straddled) {
     every run in @ending + @passing { result.has(run) }
   }
 
@@ -108,15 +109,16 @@ pub fn trace(
   runs = geometry.merge_straight_runs(segments)
   var spots = empty_spots(segments, dots, terminals, labels)
   add_runs(edit spots, runs)
-  joints = joints_of(spots)
-  pieces = links.roots(spots.size + runs.size, joints)
-
+  mark_straddled(edit spots, runs)
   prove every point, spot in spots {
     every number: Size {
       is_joined(spot, number)
         == (number < runs.size and is_connected_at(runs[number], point, runs, dots))
     }
   }
+
+  joints = joints_of(spots)
+  pieces = links.roots(spots.size + runs.size, joints)
 
   prove every number, run in runs {
     every node in 0..spots.size {
@@ -302,8 +304,54 @@ fn add_run(edit spots: Map<Point, Spot>, number: Size, run: Segment, points: [Po
   }
 }
 
+// Finds where a line bends just as it crosses a straight one.
+fn mark_straddled(edit spots: Map<Point, Spot>, runs: [Segment]) {
+  proved require every point, spot in spots { has_runs(spot, point, runs) }
+  claim spots.keys() == (old spots).keys()
+  claim every point, spot in spots {
+    has_runs(spot, point, runs)
+      and spot.has_dot == (old spots)[point].has_dot
+      and is_marked(spot, point, runs)
+  }
+
+  for _, edit spot in spots { spot.is_straddled = is_straddled(spot, runs) }
+}
+
+// The spot tells whether the runs that pass through it are crossed there.
+spec fn is_marked(spot: Spot, point: Point, runs: [Segment]) -> Bool {
+  every number, run in runs {
+    if spot.passing.has(number) {
+      (spot.passing.size >= 2 or spot.is_straddled) == is_crossed_at(run, point, runs)
+    }
+  }
+}
+
+fn is_straddled(spot: Spot, runs: [Segment]) -> Bool {
+  claim every point: Point {
+    if has_runs(spot, point, runs) {
+      is_marked(Spot { ..spot, is_straddled: result }, point, runs)
+    }
+  }
+
+  [number] = spot.passing else return false
+  leads_to(:left, runs[number], spot, runs) and leads_to(:right, runs[number], spot, runs)
+}
+
+// Whether a run that ends on the spot leads to this side of `straight`.
+fn leads_to(side: Side, straight: Segment, spot: Spot, runs: [Segment]) -> Bool {
+  claim every point: Point {
+    if has_runs(spot, point, runs) { result == has_branch(straight, point, side, runs) }
+  }
+
+  spot.ending.any(number => {
+    straight.side_of(runs[number].start) == side or straight.side_of(runs[number].end) == side
+  })
+}
+
 spec fn is_joined(spot: Spot, run: Size) -> Bool {
-  spot.ending.has(run) or (spot.passing.has(run) and (spot.has_dot or spot.passing.size == 1))
+  spot.ending.has(run)
+    or (spot.passing.has(run)
+      and (spot.has_dot or (spot.passing.size == 1 and not spot.is_straddled)))
 }
 
 // The spots are the first nodes, and the runs come after them.
