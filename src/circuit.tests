@@ -7,6 +7,10 @@ fn circuit(sheet: Str) -> Circuit {
 
 fn Circuit.messages(self) -> List<Text> { @warnings.map(warning => "{warning}") }
 
+fn Circuit.warnings_at(self, point: Point) -> List<Text> {
+  @warnings.filter(warning => warning.at == point).map(warning => "{warning.kind.name}")
+}
+
 test "a wire reaches the pin that the rotation put there" {
   result = circuit(`
     {"wires": [[[1, 0], [5, 1]]], "parts": {
@@ -146,4 +150,13 @@ test "a labeled end that meets a pin, a subsheet's pin or another wire isn't a t
         {"text": "C", "at": [5, 0]}, {"text": "C", "at": [5, 2]}, {"text": "C", "at": [7, 2]}]}
     `)
   expect result.messages() == []
+}
+
+test "two wires that both bend where they cross are reported" {
+  // The export cut an X at the whole point nearest to its middle.
+  result = circuit(`
+    {"wires": [
+      [[0, 0], [50, 35]], [[50, 35], [101, 71]], [[0, 71], [50, 35]], [[50, 35], [101, 0]]]}
+    `)
+  expect result.warnings_at(Point { x: 50, y: 35 }) == ["doubtful_junction"]
 }
