@@ -160,3 +160,25 @@ test "two wires that both bend where they cross are reported" {
     `)
   expect result.warnings_at(Point { x: 50, y: 35 }) == ["doubtful_junction"]
 }
+
+type Near = i32 where -2 <= it <= 2
+
+// The harm, with no rule for what a crossing is: two wires share just the point where each may
+// bend.
+test "two wires that meet with no dot are never joined in silence" (tips: [(Near, Near); 4]) {
+  middle = Point { x: 0, y: 0 }
+  ends = tips.map(((x, y)) => Point { x, y })
+  directions = Set.of(tips.map(((x, y)) => F64(y).atan2(F64(x)).to_fixed(3)))
+  if ends.has(middle) or directions.size < 4 { return }
+
+  symbols: Map<Name, Symbol> =
+    Map.of_pairs([("X", Symbol { pins: Map.of(ends, end => ("{end}", end)) })])
+  var sheet = Sheet { wires: ends.map(end => (middle, end)) }
+  sheet.parts["X1"] = drawing.Part { symbol: "X", at: middle }
+  result = Circuit.of("main", sheet, symbols)
+
+  nets = Set.of(result.pins.map(pin => pin.node))
+  expect 1 <= nets.size <= 2
+  expect result.warnings_at(middle)
+    == [if nets.size == 1 { "doubtful_junction" } else { "doubtful_crossing" }]
+}

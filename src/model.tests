@@ -271,6 +271,8 @@ fn line_warnings(source: Drawing, name: Str, sheet: Sheet) -> List<Warning> {
     (:dangling_bus, lone_ends(sheet.buses, sheet.junctions).filter(end => not on_buses.has(end))),
     (:doubtful_crossing, bare_crossings(sheet.wires, sheet.junctions, on_wires)),
     (:doubtful_crossing, bare_crossings(sheet.buses, sheet.junctions, on_buses)),
+    (:doubtful_junction, bare_junctions(sheet.wires, sheet.junctions)),
+    (:doubtful_junction, bare_junctions(sheet.buses, sheet.junctions)),
     (:unknown_tap, taps.filter(end => not alone.joins_wire_to_bus(end))),
     (:empty_line, (sheet.wires + sheet.buses).filter(line => line.0 == line.1).map(line => line.0)),
   ]
@@ -367,6 +369,12 @@ fn bare_crossings(lines: [Line], dots: [Point], others: List<Point>) -> List<Poi
   steps = steps_of(lines)
   distinct(ends_of(lines) + others)
     .filter(point => not dots.has(point) and is_crossing(point, steps))
+}
+
+// The points with no dot where enough steps are joined to make two lines.
+fn bare_junctions(lines: [Line], dots: [Point]) -> List<Point> {
+  steps = steps_of(lines)
+  distinct(ends_of(lines)).filter(point => not dots.has(point) and arms(steps, dots, point) >= 4)
 }
 
 fn ends_of(lines: [Line]) -> List<Point> {
