@@ -8,6 +8,9 @@
 - **Are four wire ends that form a cross a crossing?** Here they are, as that's how they look. With
   no dot, each line goes straight on, and the place is reported. The same goes for two wires that
   end on one point of a third, from its two sides: they're one wire that bends as it crosses.
+- **Do two wires cross if both bend on one point?** Nothing says which arm continues which, and it
+  could as well be a star. Here they're joined, with the warning `doubtful_junction`. The
+  alternative is to refuse the drawing until the point has a dot or is redrawn.
 - **Should a local label join a global one of the same text on its sheet?** Some tools do that. Here
   it doesn't, as it would connect the copies of a subsheet, and the sheet gets a warning.
 - **Does the export split one package into gates, such as U1A and U1B?** The spec doesn't say so,
@@ -19,7 +22,7 @@
 ## Rules that must always hold
 1. Every pin is in exactly one connection group, or is listed as unconnected.
 2. Pins that the drawing connects are in the same group, and no others are.
-3. Crossing wires join only at a dot.
+3. Crossing wires join only at a dot. Wires that may cross are never joined without my being told.
 4. A local label never connects separate copies of a subsheet.
 5. No two groups and no two parts get the same name, however much names are shortened.
 6. No name changes and no wire dangles without my being told.
@@ -38,7 +41,7 @@
   memory is the only limit: a million parts take about 2 GB.
 - A sheet's warnings are given once, however many copies it has. An unused sheet gets only the
   warning that it's unused.
-- A point that's a doubtful crossing of both wires and buses is reported twice.
+- A point that's a doubtful crossing or junction of both wires and buses is reported twice.
 - A label on a wire's end keeps it from dangling, but has no say in whether it ends on a bus. If it
   does, it's checked as a tap, a bus may stop there, and a crossing of buses with no dot is reported.
 - A bundle's label or a subsheet's bundle pin belongs to the bus, so a wire that ends on the bus

@@ -70,6 +70,7 @@ case, it gets a number, as in `SENS_2`.
 |-|-|
 | `dangling_wire`, `dangling_bus` | A line's end touches nothing. |
 | `doubtful_crossing` | Something ends or bends on a crossing that has no dot. |
+| `doubtful_junction` | Lines lead four or more ways from a point with no dot, and were joined. They may be two that cross, and both bend there. |
 | `unknown_tap` | A wire ends on a bus, but carries none of its members, by any of its labels. An end that meets a pin, a subsheet's pin or another wire isn't a tap. |
 | `loose_label` | A label is on no wire or pin, or a bundle's label is on no bus or bundle's pin. |
 | `local_and_global` | A sheet has a local and a global label of one text, and doesn't join them. |
@@ -109,7 +110,7 @@ command's files and exit codes.
 
 Besides examples, the written JSON is compared with an independent model on crowded random drawings
 that have bundles of one to four members. That covers the connections, the labels and their order,
-and all eleven kinds of warning on every sheet. With mistakes added, it covers each reason to refuse
+and all twelve kinds of warning on every sheet. With mistakes added, it covers each reason to refuse
 a drawing that was read, except its size and a lack of names, which have examples. The built program
 is run on boards of 100,000 parts.
 

@@ -141,6 +141,7 @@ fn Traced.line_warnings(self, sheet: Sheet) -> List<Warning> {
   @warn(:dangling_wire, @wires.loose_ends().filter(end => not @buses.has_line_at(end)))
     + @warn(:dangling_bus, @buses.loose_ends())
     + @warn(:doubtful_crossing, @wires.doubtful_crossings() + @buses.doubtful_crossings())
+    + @warn(:doubtful_junction, @wires.doubtful_junctions() + @buses.doubtful_junctions())
     + @warn(:empty_line, empty_lines.map(line => line.0))
 }
 

@@ -21,6 +21,12 @@ type Spot {
 
 fn Spot.is_bare_crossing(self) -> Bool { not @has_dot and (@passing.size >= 2 or @is_straddled) }
 
+// Four arms are enough for two lines that cross, if both bend.
+fn Spot.is_bare_junction(self) -> Bool {
+  straight_arms = if @is_bare_crossing() { 0 } else { 2 * @passing.size }
+  not @has_dot and @ending.size + straight_arms >= 4
+}
+
 fn Spot.is_free_end(self) -> Bool {
   @ending.size == 1 and @joined_runs().size == 1 and not @has_terminal
 }
@@ -401,6 +407,11 @@ pub fn Wiring.loose_ends(self) -> List<Point> {
 // drew one may have meant it to connect.
 pub fn Wiring.doubtful_crossings(self) -> List<Point> {
   @points_where(spot => spot.is_bare_crossing())
+}
+
+// The places with no dot where lines were joined that may only cross.
+pub fn Wiring.doubtful_junctions(self) -> List<Point> {
+  @points_where(spot => spot.is_bare_junction())
 }
 
 fn Wiring.points_where(self, is_wanted: fn(Spot) -> Bool) -> List<Point> {
