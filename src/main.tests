@@ -99,3 +99,11 @@ test "a wrong command line exits with 2, and a failed write with 3" with scenari
     expect run_command("in.json -o none/out.json").exit_code == 3
   })
 }
+
+test "--out can't be the drawing that comes from standard input" with scenarios {
+  with_tool(() => {
+    expect run_command("- -q -o in.json", input: divider)
+      == stopped(2, "--out is the drawing itself")
+    expect read_file("in.json") == divider
+  })
+}
