@@ -52,4 +52,5 @@
 - Parts and pins are listed level by level, in the export's order. So another order can change a
   part's number, as in `R1_2`, and the name of an unlabeled group.
 - Pin numbers, values and footprints are written as drawn. A part and a group may share a name.
-- A refused drawing leaves the `--out` file alone, and `--out` can't be the drawing's own file.
+- A refused drawing leaves the `--out` file alone, and `--out` can't be the drawing's own file, or
+  one with the very same bytes, since the drawing may have been piped from it.

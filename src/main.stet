@@ -49,11 +49,23 @@ fn run(options: Options) {
 }
 
 fn read_drawing(options: Options) -> List<u8> {
-  if options.drawing.path() is some(input) and options.out is some(out) {
-    if io.is_same_file(input, out.path()) { fail Stop.unreadable("--out is the drawing itself") }
+  source = io.reader_or_stdin(options.drawing.path()).read_all()
+  if options.out is some(out) and is_the_drawing(out.path(), options.drawing.path(), source) {
+    fail Stop.unreadable("--out is the drawing itself")
   }
 
-  io.reader_or_stdin(options.drawing.path()).read_all()
+  source
+}
+
+// A pipe doesn't say which file it comes from, so a file with the same bytes counts too.
+fn is_the_drawing(file: Path, input: Path?, source: [u8]) -> Bool {
+  if input is some(path) and io.is_same_file(path, file) { return true }
+
+  stat = io.stat(file) else return false
+  stat.kind == :file
+    and not source.is_empty()
+    and stat.size == source.size
+    and io.read(file) == source
 }
 
 fn convert(source: [u8], max_length: names.MaxLength) -> Netlist {
