@@ -96,6 +96,25 @@ test "bundles that don't line up are refused" {
   expect board_of(reversed) fails Problem.crossed_members("main", "D1")
 }
 
+test "a bus may swap members between two subsheets, but not between the pins of one" {
+  sheets = `
+    "main": {"buses": [[[0, 0], [9, 0]]], "subsheets": {USES}},
+    "chip": {
+      "parts": {"R1": {"symbol": "R", "at": [0, 0]}},
+      "labels": [
+        {"text": "D0", "at": [-1, 0], "scope": "port"}, {"text": "D1", "at": [1, 0], "scope": "port"}]}
+    `
+  two = `
+    "a": {"sheet": "chip", "pins": {"D[0..1]": [0, 0]}},
+    "b": {"sheet": "chip", "pins": {"D[1..0]": [9, 0]}}
+    `
+  expect board_of(sheets.replace("USES", two)).connections()
+    == ["/a/R1.1 /b/R1.2", "/a/R1.2 /b/R1.1"]
+
+  one = `"a": {"sheet": "chip", "pins": {"D[0..1]": [0, 0], "D[1..0]": [9, 0]}}`
+  expect board_of(sheets.replace("USES", one)) fails Problem.crossed_members("main", "D1")
+}
+
 fn Board.messages(self) -> List<Text> { @warnings.map(warning => "{warning}") }
 
 test "pins and ports that don't match are reported, member by member" {
