@@ -185,15 +185,19 @@ fn misplaced_parts(source: Drawing, name: Str, sheet: Sheet) -> List<Problem> {
   })
 }
 
-// A bundle's name where it's drawn. A subsheet's pin has no scope.
-data BusName { text: Text, at: Point, scope: Scope? }
+// A bundle's name where it's drawn. Equal members are one signal if their `scope` is equal too.
+data BusName { text: Text, at: Point, scope: Text }
 
 // Every way in which two bundles on one of a sheet's buses fail to line up.
 pub fn clashes(name: Str, sheet: Sheet) -> List<Problem> {
-  drawn = sheet.labels.map(label => BusName { text: label.text, at: label.at, scope: label.scope })
-    + sheet.subsheets.values().flat_map(subsheet => {
-      subsheet.pins.map((text, at) => BusName { text, at, scope: none })
-    })
+  var drawn = sheet.labels.map(label => {
+    scope = if label.scope == :global { "global" } else { "local" }
+    BusName { text: label.text, at: label.at, scope }
+  })
+
+  for use, subsheet in sheet.subsheets {
+    drawn += subsheet.pins.map((text, at) => BusName { text, at, scope: "inside {use}" })
+  }
 
   bundles = drawn.filter(each => layer_of(each.text) == :bus)
 
@@ -215,8 +219,7 @@ fn clashes_between(sheet: Str, one: BusName, other: BusName) -> List<Problem> {
   (ours, theirs) = (members(one.text), members(other.text))
   if ours.size != theirs.size { return [:unequal_widths(sheet, one.text, other.text)] }
 
-  (some(scope), some(other_scope)) = (one.scope, other.scope) else return []
-  if (scope == :global) != (other_scope == :global) { return [] }
+  if one.scope != other.scope { return [] }
 
   ours
     .filter(member => theirs.has(member) and theirs.find(member) != ours.find(member))

@@ -283,12 +283,16 @@ fn make_risky_edit(edit rng: Rng, edit source: Drawing) {
     Point { x: 20, y: 2 + i32(rng.below(2)) }
   }
 
-  match rng.below(7) {
+  match rng.below(8) {
     0 => sheet.subsheets["extra"] = Subsheet { sheet: pick(edit rng, sheet_names) }
     1 => sheet.parts["X1"] = part_near_the_edge(edit rng)
     2 => sheet.buses.push(random_line(edit rng))
     3 => if sheet.subsheets.size > 0 { sheet.subsheets.value_at(0).pins[text] = at }
     4 => sheet.labels.push(Label { text, at, scope: Scope.all[rng.below(3)] })
+    5 => for each in ["D[0..1]", pick(edit rng, ["D[1..0]", "D[1..2]", "E[1..0]"])] {
+      uses = sheet.subsheets.size
+      if uses > 0 { sheet.subsheets.value_at(rng.below(uses)).pins[each] = at }
+    }
     else => for each in ["D[0..1]", pick(edit rng, ["D[1..0]", "D[1..2]", "E[1..0]"])] {
       sheet.labels.push(Label { text: each, at, scope: Scope.all[rng.below(3)] })
     }
