@@ -32,8 +32,9 @@
 ## Other rules
 - A drawing is refused if a sheet contains itself, a sheet or a symbol isn't defined, a subsheet's
   name has a slash, or a pin lands outside the range of coordinates. That includes unused sheets.
-- A drawing is refused if bundles on one bus differ in width, or if two labels on one bus put the
-  same member in different positions, as `D[0..7]` and `D[7..0]` would.
+- A drawing is refused if bundles on one bus differ in width, or if two of them put the same member
+  in different positions, as `D[0..7]` and `D[7..0]` would. That's between labels of one scope (a
+  port counts as local) and between the pins of one subsheet.
 - A drawing with several mistakes is refused for just one of them.
 - A bundle's numbers run from 0 to 65535, with no leading zeros. A name with `..` after a `[` has to
   be a bundle. `D[3]` and `D[0:7]` are ordinary names.

@@ -32,7 +32,7 @@ pub Problem is Shown {
       :unequal_widths(sheet, one, other) =>
         "sheet {sheet}: {one} and {other} are on one bus, but differ in width"
       :crossed_members(sheet, member) =>
-        "sheet {sheet}: two labels on one bus put {member} in different positions"
+        "sheet {sheet}: two bundles on one bus put {member} in different positions"
     }
   }
 }

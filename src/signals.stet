@@ -106,7 +106,7 @@ pub data Bus {
   first_name: Text,
   first_node: Size,
   width: Size,
-  positions: Map<(Bool, Name), Size> = Map(),  // of its labels' members, and whether each is global
+  positions: Map<(Role, Name), Size> = Map(),  // of its members, with a port's counted as local
 }
 
 spec fn has_tag(tags: [Tag], scope: Scope, name: Text) -> Bool {
@@ -168,13 +168,12 @@ fn Labeling.fit_bus(edit self, sheet_name: Str, piece: Size, tag: Tag, members: 
     fail Problem.unequal_widths(sheet_name, bus.first_name, tag.text)
   }
 
-  // The labels D[0..7] and D[7..0] on one bus would short D0 to D7. A subsheet's pin can't, as its
-  // names belong to the sheet inside.
-  if tag.role is :label(scope) {
-    for position, member in members {
-      if bus.positions.get_or_insert((scope == :global, member), position) != position {
-        fail Problem.crossed_members(sheet_name, member)
-      }
+  // D[0..7] and D[7..0] on one bus would short D0 to D7, if they're labels of one scope or pins of
+  // one subsheet.
+  role: Role = if tag.role is :label(:port) { :label(:local) } else { tag.role }
+  for position, member in members {
+    if bus.positions.get_or_insert((role, member), position) != position {
+      fail Problem.crossed_members(sheet_name, member)
     }
   }
 
