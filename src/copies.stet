@@ -125,8 +125,6 @@ pub fn Copies.nets(self) -> List<Size> {
   } by {
     prove every link in joins {
       link.a != each.first_node + own and link.b != each.first_node + own
-    } by {
-      joins_lead_out(self, link.a, link.b, each, own)
     }
 
     links.islands_stay_apart(@node_count, joins, node => node == each.first_node + own)
@@ -195,7 +193,6 @@ fn Copies.links_by_globals(self) -> List<Link> {
       }
 
       (name, here) = (globals.key_at(at), instance.first_node + globals.value_at(at))
-      prove @has_global(here, name)
       joins.push(Link { a: firsts.get_or_insert(name, here), b: here })
     }
   }

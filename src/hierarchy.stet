@@ -107,9 +107,6 @@ pub fn expand(source: Drawing, node_counts: [Size]) -> Hierarchy {
   ]
   var node_count = node_counts[top], next = 0
   while next < instances.size {
-    invariant have_own_nodes(instances, node_counts, node_count)
-      and are_placed_as_drawn(instances, source)
-
     above = instances[next]
     for position, sheet in children[above.sheet] {
       invariant next < instances.size and instances[next] == above

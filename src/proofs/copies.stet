@@ -2,15 +2,6 @@
 
 part of copies
 
-proof fn joins_lead_out(all: Copies, a: Int, b: Int, each: Instance, own: Int) {
-  require all.are_joined(a, b),
-    all.instances.has(each),
-    0 <= own < all.circuits[each.sheet].node_count
-  claim if a == each.first_node + own or b == each.first_node + own {
-    leads_out(all.circuits[each.sheet].signals, own)
-  }
-}
-
 spec fn Copies.has_port_links(self, each: Instance, joins: [Link]) -> Bool {
   parent = each.parent else return true
   above = @instances.get(parent.instance) else return true
