@@ -11,6 +11,14 @@
 - **Do two wires cross if both bend on one point?** Nothing says which arm continues which, and it
   could as well be a star. Here they're joined, with the warning `doubtful_junction`. The
   alternative is to refuse the drawing until the point has a dot or is redrawn.
+- **Should it warn when two members of one bundle are connected?** It doesn't, so these shorts are
+  silent: taps D0 and D1 that reach one point of a bus from its two sides, which makes them one
+  wire, and two buses that pair `D[0..1]` with `E[0..1]` and with `E[1..0]`. A warning would also
+  be given where members are tied together on purpose.
+- **Should it warn of a dot that joins nothing?** It doesn't, so a dot that just misses a crossing,
+  or is where a wire crosses a bus, looks like a connection and silently isn't one.
+- **Do `D[0..15]` and `D1[0..3]` share D10 to D13?** Here they do, with no warning, since a member
+  is just its name.
 - **Should a local label join a global one of the same text on its sheet?** Some tools do that. Here
   it doesn't, as it would connect the copies of a subsheet, and the sheet gets a warning.
 - **Does the export split one package into gates, such as U1A and U1B?** The spec doesn't say so,
@@ -48,8 +56,12 @@
 - A bundle's label or a subsheet's bundle pin belongs to the bus, so a wire that ends on the bus
   there is still a tap.
 - A port on the top sheet is just a local label.
-- A drawn name that's acceptable is never lost to a made-up or shortened one. Where two groups or
-  two parts have an equal claim to one name, the one that's listed earlier gets it.
+- A drawn name that's acceptable is never lost to a made-up or shortened one, unless it's repeated
+  and gets its path. So with `--max-name 3`, R100 may become R10 while the copies of R10 get
+  numbers. Where two groups or two parts have an equal claim to one name, the one that's listed
+  earlier gets it.
+- A numbered name keeps its first character, so a short `--max-name` can run out of names, and the
+  drawing is then refused. A limit of 6 allows about 11,000 unlabeled groups.
 - Parts and pins are listed level by level, in the export's order. So another order can change a
   part's number, as in `R1_2`, and the name of an unlabeled group.
 - Pin numbers, values and footprints are written as drawn. A part and a group may share a name.

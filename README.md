@@ -99,10 +99,10 @@ to be written as JSON. They don't show that a drawing is accepted, or that the p
 | Stage | Proved | Where the proof stops |
 |-|-|-|
 | Placing parts | Mirroring, rotating and moving never puts two separate pins of a symbol on one spot. | That they land in the right place is only tested. |
-| Tracing lines | Lines that overlap or continue each other are merged, with nothing lost and no gap bridged. Each is then joined to every end, dot, pin and label on it, except where it crosses another with no dot, and nothing else is joined. So two circuits that only cross, with no dot, are never shorted by their lines. | It's about the lines and points that `trace` is given. Handing it a sheet's own, and using its answer, is only tested. |
-| Following labels | A bundle expands to just its members, in order. A sheet offers a name as a global or a port only if a label of that scope stands for it. | Reading a bundle's text, which wire or strand a name lands on, and joining equal names within a sheet are only tested. |
+| Tracing lines | Lines that overlap or continue each other are merged, with nothing lost and no gap bridged. Each is then joined to every end, dot, pin and label on it, except where another crosses it with no dot, and nothing else is joined. So two circuits are never shorted by a crossing with no dot that both are drawn straight through. | Wires that both bend on a crossing are joined, and their warning is only tested. The proof is about the lines and points that `trace` is given. Handing it a sheet's own, and using its answer, is only tested. |
+| Following labels | A bundle expands to just its members, in order. A sheet offers a name as a global or a port only if a label of that scope stands for it. | That every such label is offered, reading a bundle's text, which wire or strand a name lands on, and joining equal names within a sheet are only tested. |
 | Connecting copies | Copies are joined by global labels of one text and by a port and its subsheet's pin, and by nothing else. A pin reaches another copy only if its own sheet connects it to a global label, a port or a subsheet's pin, so a local label is never enough. | It takes each sheet's connections from the stages above. |
-| Choosing names | A drawn name that fits is kept, unless the same name in either case was asked for earlier. | Which name a part or a group asks for, and what it gets otherwise, is only tested. |
+| Choosing names | A part or a group that asks for its drawn name gets it, if it fits and no earlier one asked for it in either case. | Which name each asks for, and what it gets otherwise, is only tested. A subsheet's repeated name asks for its path too, so it isn't kept. |
 
 **Only tested:** those gaps, reading and writing JSON, which drawings are refused, the warnings, the
 `labels` lists, the order of entries, that reordering subsheets renames no labeled group, and the
@@ -112,7 +112,7 @@ Besides examples, the written JSON is compared with an independent model on crow
 that have bundles of one to four members. That covers the connections, the labels and their order,
 and all twelve kinds of warning on every sheet. With mistakes added, it covers each reason to refuse
 a drawing that was read, except its size and a lack of names, which have examples. The built program
-is run on boards of 100,000 parts.
+is run on boards of 100,000 parts, and with `--out` leading to the drawing in many ways.
 
 **Checked at run time:** the indexes and arithmetic that aren't proved safe, and that a board's nodes
 fit the limit of 2^32. If one of those failed, the program would stop with 101.
