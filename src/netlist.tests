@@ -185,3 +185,74 @@ test "a wire that bends just where it crosses another isn't joined to it" {
   expect list.warnings.map(warning => (warning.kind, warning.at?.x, warning.at?.y))
     == [(:doubtful_crossing, 0, 0)]
 }
+
+// Each warning as the list has it.
+fn Netlist.warning_lines(self) -> List<Text> { @warnings.map(warning => json.encode(warning)) }
+
+test "taps that reach one point of a bus from its two sides are one wire, and are reported" {
+  list = convert(`
+    "main": {
+      "parts": {"R1": {"symbol": "R", "at": [-4, 0]}, "R2": {"symbol": "R", "at": [4, 0]}},
+      "wires": [[[-3, 0], [0, 0]], [[0, 0], [3, 0]]],
+      "buses": [[[0, -2], [0, 2]]],
+      "labels": [
+        {"text": "D[0..7]", "at": [0, -2]}, {"text": "D[0..7]", "at": [0, 2]},
+        {"text": "D0", "at": [-2, 0]}, {"text": "D1", "at": [2, 0]}]}
+    `)
+  expect list.summary() == ["D0: R1.2 R2.1"]
+  expect list.warning_lines() == [`{"kind":"joined_members","sheet":"main","name":"D0, D1"}`]
+}
+
+test "buses that pair bundles in opposite orders are reported, once for all copies" {
+  list = convert(`
+    "main": {"subsheets": {"a": {"sheet": "swap"}, "b": {"sheet": "swap"}}},
+    "swap": {
+      "buses": [[[0, 0], [50, 0]], [[0, 20], [50, 20]]],
+      "labels": [
+        {"text": "D[0..1]", "at": [0, 0]}, {"text": "E[0..1]", "at": [50, 0]},
+        {"text": "D[0..1]", "at": [0, 20]}, {"text": "E[1..0]", "at": [50, 20]}],
+      "subsheets": {"m": {"sheet": "mem", "pins": {"A[9..10]": [25, 0]}}}},
+    "mem": {
+      "buses": [[[0, 0], [50, 0]]],
+      "labels": [
+        {"text": "A[9..10]", "at": [0, 0], "scope": "port"}, {"text": "A[9..10]", "at": [50, 0]}]}
+    `)
+  expect list.warning_lines()
+    == [`{"kind":"joined_members","sheet":"swap","name":"A10, A9, D0, D1, E0, E1"}`]
+}
+
+test "each connection lists just the members that meet another of their own bundle" {
+  list = convert(`
+    "main": {
+      "wires": [[[0, 0], [30, 0]], [[0, 10], [30, 10]], [[0, 20], [30, 20]]],
+      "buses": [[[0, 50], [30, 50]], [[0, 60], [30, 60]]],
+      "labels": [
+        {"text": "D[0..7]", "at": [0, 50]}, {"text": "D[0..7]", "at": [30, 50]},
+        {"text": "E[0..1]", "at": [0, 60]}, {"text": "E[0..1]", "at": [30, 60]},
+        {"text": "D5", "at": [0, 0]}, {"text": "D4", "at": [30, 0]},
+        {"text": "GND", "at": [15, 0], "scope": "global"},
+        {"text": "D2", "at": [0, 10]}, {"text": "D3", "at": [30, 10]}, {"text": "E0", "at": [15, 10]},
+        {"text": "D0", "at": [0, 20]}, {"text": "E1", "at": [30, 20]}]}
+    `)
+  expect list.warning_lines() == [
+    `{"kind":"joined_members","sheet":"main","name":"D2, D3"}`,
+    `{"kind":"joined_members","sheet":"main","name":"D4, D5"}`,
+  ]
+}
+
+test "joined members of a global bundle are joined globals too" {
+  list = convert(`
+    "main": {
+      "buses": [[[0, 0], [5, 0]]],
+      "wires": [[[0, 2], [5, 2]]],
+      "labels": [
+        {"text": "D[0..1]", "at": [0, 0], "scope": "global"},
+        {"text": "D[0..1]", "at": [5, 0], "scope": "global"},
+        {"text": "D0", "at": [0, 2], "scope": "global"},
+        {"text": "D1", "at": [5, 2], "scope": "global"}]}
+    `)
+  expect list.warning_lines() == [
+    `{"kind":"joined_members","sheet":"main","name":"D0, D1"}`,
+    `{"kind":"joined_globals","name":"D0, D1"}`,
+  ]
+}
