@@ -53,11 +53,28 @@ pub spec fn Circuit.has_the_pins_of(self, sheet: Sheet, symbols: Map<Name, Symbo
   drawing.are_the_pins(@pins.map(pin => (pin.part, pin.number)), sheet.parts.values(), symbols)
 }
 
+// Two members of a bundle that's drawn on the sheet, as a label or a subsheet's pin, are connected.
+spec fn Circuit.shorts_a_bundle_of(self, sheet: Sheet) -> Bool {
+  (any label in sheet.labels {
+    scope = if label.scope == :global { @signals.globals } else { @signals.locals }
+    signals.joins_members(label.text, scope)
+  })
+    or any at, pins in @signals.subsheet_pins {
+      at < sheet.subsheets.size
+        and any text, _ in sheet.subsheets.value_at(at).pins { signals.joins_members(text, pins) }
+    }
+}
+
 spec fn pairs(pins: [PlacedPin]) -> [(Size, Text)] { pins.map(pin => (pin.part, pin.number)) }
 
 pub fn Circuit.of(name: Str, sheet: Sheet, symbols: Map<Name, Symbol>) -> Circuit {
   claim if succeeds { result.has_the_pins_of(sheet, symbols) }
   claim if succeeds { result.keeps_the_scopes_of(sheet) }
+
+  // A sheet never shorts one of its bundles in silence.
+  claim if succeeds and result.shorts_a_bundle_of(sheet) {
+    any warning in result.warnings { warning.kind == :joined_members }
+  }
 
   traced = trace_sheet(name, sheet, symbols)
 

@@ -233,6 +233,7 @@ pub fn warnings(source: Drawing) -> List<Warning> {
   for name, sheet in source.sheets {
     if used.has(name) {
       found += line_warnings(source, name, sheet) + name_warnings(source, name, sheet)
+      found += joined_members(source, name, sheet)
     } else {
       found.push(Warning { kind: :unused_sheet, sheet: name })
     }
@@ -324,6 +325,32 @@ fn name_warnings(source: Drawing, name: Str, sheet: Sheet) -> List<Warning> {
   }
 
   found
+}
+
+// In byte order of their names.
+fn joined_members(source: Drawing, name: Str, sheet: Sheet) -> List<Warning> {
+  var drawn: List<(Text, Text)> = sheet.labels.map(label => {
+    (if label.scope == :global { "global" } else { "/ local" }, label.text)
+  })
+
+  for use, subsheet in sheet.subsheets {
+    drawn += subsheet.pins.keys().map(text => ("/{use} port", "{text}"))
+  }
+
+  // A connection is known by the least of its keys.
+  alone = Model.of_one_sheet(source, sheet)
+  var joined = Map<Text, Set<Text>>()
+  for (scope, text) in drawn {
+    for member in members(text) {
+      reached = alone.reached_from("{scope} {member}")
+      if members(text).any(other => other != member and reached.has("{scope} {other}")) {
+        joined.get_or_insert(reached.keys().sorted()[0], Set()).add(member)
+      }
+    }
+  }
+
+  lists = joined.values().map(texts => texts.keys().sorted().join(", "))
+  lists.sorted().map(list => Warning { kind: :joined_members, sheet: name, name: list })
 }
 
 fn label_names(sheet: Sheet, scopes: [Scope]) -> Set<Text> {

@@ -242,6 +242,46 @@ test "the warnings are those that the model finds, with labels on the wires' end
   expect sorted_lines(convert(source, 16).warnings) == sorted_lines(model.warnings(source))
 }
 
+// The crowd seldom shorts a bundle, so this adds spots that each tie two or three names together.
+// They're members or whole bundles, as labels of any scope or as subsheets' pins.
+fn drawing_with_ties(seed: u64) -> Drawing {
+  var source = random_drawing(seed), rng = random.new(~seed)
+  for _, edit sheet in source.sheets {
+    for row in 0..rng.below(10) {
+      at = Point { x: 30, y: i32(row) }
+      texts: List<Text> = if rng.chance(0.5) {
+        ["D0", "D1", "D2", "D10", "D11", "E0", "E1"]
+      } else {
+        ["D[0..1]", "D[1..0]", "D[1..2]", "E[1..0]"]
+      }
+
+      for _ in 0..rng.between(2, 3) {
+        var tied = copy sheet
+        (text, use) = (pick(edit rng, texts), rng.below(4))
+        if use < tied.subsheets.size {
+          tied.subsheets.value_at(use).pins[text] = at
+        } else {
+          tied.labels.push(Label { text, at, scope: Scope.all[rng.below(3)] })
+        }
+
+        if model.clashes("", tied).is_empty() { sheet = tied }
+      }
+    }
+  }
+
+  source
+}
+
+fn of_kind(warnings: [Warning], kind: WarningKind) -> List<Warning> {
+  warnings.filter(warning => warning.kind == kind)
+}
+
+test "the joined members are those that the model finds, in its order" (seed: u64) {
+  source = drawing_with_ties(seed)
+  expect of_kind(convert(source, 16).warnings, :joined_members)
+    == of_kind(model.warnings(source), :joined_members)
+}
+
 test "the random drawings get every kind of warning, away from the top sheet" {
   var kinds = Set<WarningKind>()
   for seed in 0..40 {

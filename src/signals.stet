@@ -20,6 +20,15 @@ pub spec fn stands_for(text: Text, name: Text) -> Bool {
     and if parsed is some(bundle) { bundle.has_member(name) } else { name == text }
 }
 
+// Two of the names that a text stands for have one node.
+pub spec fn joins_members(text: Text, names: Table) -> Bool {
+  any one, node in names {
+    any other, same in names {
+      one != other and node == same and stands_for(text, one) and stands_for(text, other)
+    }
+  }
+}
+
 spec fn is_read(tag: Tag) -> Bool {
   bundles.parse(tag.text) returns parsed and parsed == tag.bundle
 }
