@@ -11,10 +11,6 @@
 - **Do two wires cross if both bend on one point?** Nothing says which arm continues which, and it
   could as well be a star. Here they're joined, with the warning `doubtful_junction`. The
   alternative is to refuse the drawing until the point has a dot or is redrawn.
-- **Should it warn when two members of one bundle are connected?** It doesn't, so these shorts are
-  silent: taps D0 and D1 that reach one point of a bus from its two sides, which makes them one
-  wire, and two buses that pair `D[0..1]` with `E[0..1]` and with `E[1..0]`. A warning would also
-  be given where members are tied together on purpose.
 - **Should it warn of a dot that joins nothing?** It doesn't, so a dot that just misses a crossing,
   or is where a wire crosses a bus, looks like a connection and silently isn't one.
 - **Do `D[0..15]` and `D1[0..3]` share D10 to D13?** Here they do, with no warning, since a member
@@ -36,6 +32,7 @@
 6. No name changes and no wire dangles without my being told.
 7. Listing a sheet's subsheets in another order never changes the name of a labeled group.
 8. A tap that carries no member of its bus is reported, wherever on the wire its label sits.
+9. A sheet never connects two members of one of its bundles without my being told.
 
 ## Other rules
 - A drawing is refused if a sheet contains itself, a sheet or a symbol isn't defined, a subsheet's
@@ -50,6 +47,9 @@
   memory is the only limit: a million parts take about 2 GB.
 - A sheet's warnings are given once, however many copies it has. An unused sheet gets only the
   warning that it's unused.
+- The `name` of a `joined_members` warning has each member that's there connected to another of its
+  own bundle, each text once, in byte order, with ", " between them. A sheet's warnings of this kind
+  are in byte order of `name`.
 - A point that's a doubtful crossing or junction of both wires and buses is reported twice.
 - A label on a wire's end keeps it from dangling, but has no say in whether it ends on a bus. If it
   does, it's checked as a tap, a bus may stop there, and a crossing of buses with no dot is reported.

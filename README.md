@@ -74,6 +74,7 @@ case, it gets a number, as in `SENS_2`.
 | `unknown_tap` | A wire ends on a bus, but carries none of its members, by any of its labels. An end that meets a pin, a subsheet's pin or another wire isn't a tap. |
 | `loose_label` | A label is on no wire or pin, or a bundle's label is on no bus or bundle's pin. |
 | `local_and_global` | A sheet has a local and a global label of one text, and doesn't join them. |
+| `joined_members` | A sheet connects members of one bundle that's drawn on it, as a label or a subsheet's pin. That may be a short, or bits tied on purpose. Each such connection has a warning, whose `name` lists those members. Only the sheet's own wires, buses and labels count, so members that meet by way of another sheet aren't reported. |
 | `joined_globals` | Different global labels are connected, which may be a short. |
 | `pin_without_port`, `port_without_pin` | A subsheet's pins and the ports inside it don't match. |
 | `empty_line`, `unused_sheet` | A line with no length, or a sheet that nothing uses, was left out. |
@@ -101,16 +102,17 @@ to be written as JSON. They don't show that a drawing is accepted, or that the p
 | Placing parts | Mirroring, rotating and moving never puts two separate pins of a symbol on one spot. | That they land in the right place is only tested. |
 | Tracing lines | Lines that overlap or continue each other are merged, with nothing lost and no gap bridged. Each is then joined to every end, dot, pin and label on it, except where another crosses it with no dot, and nothing else is joined. So two circuits are never shorted by a crossing with no dot that both are drawn straight through. | Wires that both bend on a crossing are joined, and their warning is only tested. The proof is about the lines and points that `trace` is given. Handing it a sheet's own, and using its answer, is only tested. |
 | Following labels | A bundle expands to just its members, in order. A sheet offers a name as a global or a port only if a label of that scope stands for it. | That every such label is offered, reading a bundle's text, which wire or strand a name lands on, and joining equal names within a sheet are only tested. |
+| Checking bundles | If a sheet connects two members of a bundle that's drawn on it, the sheet has a `joined_members` warning. | That there's one for each such connection and no other, what it lists, and that it reaches the list are only tested. |
 | Connecting copies | Copies are joined by global labels of one text and by a port and its subsheet's pin, and by nothing else. A pin reaches another copy only if its own sheet connects it to a global label, a port or a subsheet's pin, so a local label is never enough. | It takes each sheet's connections from the stages above. |
 | Choosing names | A part or a group that asks for its drawn name gets it, if it fits and no earlier one asked for it in either case. | Which name each asks for, and what it gets otherwise, is only tested. A subsheet's repeated name asks for its path too, so it isn't kept. |
 
-**Only tested:** those gaps, reading and writing JSON, which drawings are refused, the warnings, the
-`labels` lists, the order of entries, that reordering subsheets renames no labeled group, and the
-command's files and exit codes.
+**Only tested:** those gaps, reading and writing JSON, which drawings are refused, the other
+warnings, the `labels` lists, the order of entries, that reordering subsheets renames no labeled
+group, and the command's files and exit codes.
 
 Besides examples, the written JSON is compared with an independent model on crowded random drawings
 that have bundles of one to four members. That covers the connections, the labels and their order,
-and all twelve kinds of warning on every sheet. With mistakes added, it covers each reason to refuse
+and every kind of warning on every sheet. With mistakes added, it covers each reason to refuse
 a drawing that was read, except its size and a lack of names, which have examples. The built program
 is run on boards of 100,000 parts, and with `--out` leading to the drawing in many ways.
 

@@ -39,7 +39,16 @@ pub fn Bundle.members(self) -> List<Name> {
     name.bytes == @prefix.bytes + signed_decimal(number) and @has_member(name)
   }
 
+  claim every name: Text {
+    if @has_member(name) { result.has(name) }
+  }
+
   step = if @first <= @last { 1 } else { -1 }
   width = (Int(@last) - @first).abs() + 1
-  List.filled_by(width, position => "{@prefix}{@first + step * position}")
+  listed: List<Name> = List.filled_by(width, position => "{@prefix}{@first + step * position}")
+  prove every number in Int(min(@first, @last))..=Int(max(@first, @last)) {
+    listed[(number - @first).abs()].bytes == @prefix.bytes + signed_decimal(number)
+  }
+
+  listed
 }

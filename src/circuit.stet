@@ -87,7 +87,10 @@ pub fn Circuit.of(name: Str, sheet: Sheet, symbols: Map<Name, Symbol>) -> Circui
   })
 
   prove pins.map(pin => (pin.part, pin.number)) == pairs(traced.pins)
-  warnings = traced.line_warnings(sheet) + traced.tap_warnings() + traced.label_warnings()
+  warnings = traced.line_warnings(sheet)
+    + traced.tap_warnings()
+    + traced.label_warnings()
+    + traced.member_warnings(named)
   Circuit { node_count: nodes.size, pins, signals: named, warnings }
 }
 
@@ -102,6 +105,11 @@ fn trace_sheet(name: Str, sheet: Sheet, symbols: Map<Name, Symbol>) -> Traced {
 
   claim if succeeds {
     every text, _ in result.labeling.signals.ports { has_label(sheet, :port, text) }
+  }
+
+  claim if succeeds {
+    signals.leaves_none_out(result.tags, sheet)
+      and every tag in result.tags { signals.is_read(tag) }
   }
 
   pins = place_pins(name, sheet, symbols)
@@ -197,6 +205,19 @@ fn Traced.label_warnings(self) -> List<Warning> {
   }
 
   warnings
+}
+
+// Two members of one bundle on one node are often a short, such as D0 to D1.
+fn Traced.member_warnings(self, named: Signals) -> List<Warning> {
+  proved require every tag in @tags { signals.is_read(tag) }
+  claim every tag in @tags {
+    if signals.joins_members(tag.text, named.table_for(tag.role)) {
+      result.size > 0 and result[0].kind == :joined_members
+    }
+  }
+
+  lists = named.joined_members(@tags).map((_, members) => members.keys().sorted().join(", "))
+  lists.sorted().map(name => Warning { kind: :joined_members, sheet: @name, name })
 }
 
 fn Traced.warn(self, kind: WarningKind, points: [Point]) -> List<Warning> {

@@ -29,8 +29,22 @@ pub spec fn joins_members(text: Text, names: Table) -> Bool {
   }
 }
 
-spec fn is_read(tag: Tag) -> Bool {
+pub spec fn is_read(tag: Tag) -> Bool {
   bundles.parse(tag.text) returns parsed and parsed == tag.bundle
+}
+
+// Each of the sheet's labels and each of its subsheets' pins has a tag.
+pub spec fn leaves_none_out(tags: [Tag], sheet: Sheet) -> Bool {
+  (every label in sheet.labels {
+    any tag in tags {
+      tag.role == :label(label.scope) and tag.text == label.text and tag.at == label.at
+    }
+  })
+    and every subsheet in 0..sheet.subsheets.size {
+      every text, _ in sheet.subsheets.value_at(subsheet).pins {
+        any tag in tags { tag.role == :subsheet_pin(subsheet) and tag.text == text }
+      }
+    }
 }
 
 pub fn tags_of(sheet_name: Str, sheet: Sheet) -> List<Tag> {
@@ -43,13 +57,7 @@ pub fn tags_of(sheet_name: Str, sheet: Sheet) -> List<Tag> {
     }
   }
 
-  claim if succeeds {
-    every label in sheet.labels {
-      any tag in result {
-        tag.role == :label(label.scope) and tag.text == label.text and tag.at == label.at
-      }
-    }
-  }
+  claim if succeeds { leaves_none_out(result, sheet) }
 
   var tags = sheet.labels.map(label => Tag(sheet_name, label.text, label.at, :label(label.scope)))
   for subsheet in 0..sheet.subsheets.size {
@@ -99,6 +107,57 @@ fn renumber(names: Table, roots: [Size], edit numbered: Map<Size, ()>) -> Table 
   claim every name, _ in result { names.has(name) }
 
   Map.of_pairs(names.map((name, node) => (name, numbered.position_or_insert(roots[node], ()))))
+}
+
+pub fn Signals.table_for(self, role: Role) -> read Table {
+  match role {
+    :label(:local | :port) => @locals
+    :label(:global) => @globals
+    :subsheet_pin(subsheet) => @subsheet_pins[subsheet]
+  }
+}
+
+// The members that share their node with another of their own bundle, by node.
+pub fn Signals.joined_members(self, tags: [Tag]) -> Map<Size, Set<Name>> {
+  proved require every tag in tags { is_read(tag) }
+  claim every tag in tags {
+    if joins_members(tag.text, @table_for(tag.role)) { result.size > 0 }
+  }
+
+  // A bundle is often drawn many times, and one look at it is enough.
+  var seen = Set<(Role, Name)>(), joined = Map<Size, Set<Name>>()
+  for done, tag in tags {
+    invariant every each in tags[..done] { seen.has((each.role, each.text)) }
+    invariant every key in seen {
+      if joins_members(key.1, @table_for(key.0)) { joined.size > 0 }
+    }
+
+    if seen.add((tag.role, tag.text)) { add_joined(edit joined, tag, @table_for(tag.role)) }
+  }
+
+  joined
+}
+
+fn add_joined(edit joined: Map<Size, Set<Name>>, tag: Tag, nodes: Table) {
+  proved require is_read(tag)
+  claim if (old joined).size > 0 or joins_members(tag.text, nodes) { joined.size > 0 }
+
+  bundle = tag.bundle else return
+  members = bundle.members()
+  var firsts = Map<Size, Size>()  // the position of the first member on each node
+  for position, member in members {
+    invariant joined.size >= (old joined).size
+    invariant every _, first in firsts { first < position }
+    invariant joined.size > 0 or every i, each in members[..position] {
+      nodes.get(each) is some(node) and firsts.get(node) == i
+    }
+
+    node = nodes[member]
+    first = firsts.get_or_insert(node, position)
+    if first != position {
+      joined.get_or_insert(node, Set()).extend([members[first], member])
+    }
+  }
 }
 
 // The nodes are the pieces of wire, and then the strands of each bus. `joins` links those that

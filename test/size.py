@@ -62,3 +62,13 @@ main = {
 result = convert("100,000 labeled taps", {"main": main})
 wrong = [{"kind": "unknown_tap", "sheet": "main", "at": [n, 0]} for n in taps if n % 10 >= 8]
 assert result["warnings"] == wrong, counts(result)
+
+# The widest bundles, paired in both orders, so that each member meets its opposite.
+ends = [("D[0..65535]", 0), ("E[0..65535]", 0), ("D[0..65535]", 1), ("E[65535..0]", 1)]
+main = {
+    "buses": [[[0, y], [1, y]] for y in [0, 1]],
+    "labels": [{"text": text, "at": [n % 2, y]} for n, (text, y) in enumerate(ends)],
+}
+result = convert("32,768 shorts in a bundle", {"main": main})
+shorts = [sorted(f"{name}{m}" for name in "DE" for m in [n, 65535 - n]) for n in range(32_768)]
+assert [each["name"] for each in result["warnings"]] == sorted(map(", ".join, shorts))
