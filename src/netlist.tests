@@ -256,3 +256,37 @@ test "joined members of a global bundle are joined globals too" {
     `{"kind":"joined_globals","name":"D0, D1"}`,
   ]
 }
+
+test "a dot that misses a crossing, is on nothing or is where a wire crosses a bus is reported" {
+  list = convert(`
+    "main": {
+      "parts": {"R1": {"symbol": "R", "at": [-51, 0]}, "R2": {"symbol": "R", "at": [9, 60]}},
+      "wires": [[[-50, 0], [1, 0]], [[1, 0], [50, 0]], [[10, 60], [0, 50]], [[0, 50], [0, -50]]],
+      "buses": [[[30, -20], [30, 20]]],
+      "junctions": [[30, 0], [1, 0], [-70, 70], [1, 0]],
+      "labels": [
+        {"text": "A", "at": [50, 0]}, {"text": "B", "at": [0, -50]},
+        {"text": "D[0..1]", "at": [30, -20]}, {"text": "D[0..1]", "at": [30, 20]}]}
+    `)
+  expect list.groups == []
+  expect list.warning_lines() == [
+    `{"kind":"stray_dot","sheet":"main","at":[-70,70]}`,
+    `{"kind":"stray_dot","sheet":"main","at":[1,0]}`,
+    `{"kind":"stray_dot","sheet":"main","at":[30,0]}`,
+  ]
+}
+
+test "a dot isn't stray on a pin, a T of wires or of buses, a corner, a label or a tap" {
+  list = convert(`
+    "main": {
+      "parts": {"R1": {"symbol": "R", "at": [9, 0]}, "R2": {"symbol": "R", "at": [9, 20]}},
+      "wires": [[[10, 0], [50, 0]], [[10, 20], [20, 20]], [[20, 20], [20, 0]]],
+      "buses": [[[50, -20], [50, 20]], [[50, 10], [70, 10]]],
+      "junctions": [[10, 0], [20, 0], [20, 20], [30, 0], [50, 0], [50, 10]],
+      "labels": [
+        {"text": "D0", "at": [30, 0]}, {"text": "D[0..1]", "at": [50, -20]},
+        {"text": "D[0..1]", "at": [50, 20]}, {"text": "D[0..1]", "at": [70, 10]}]}
+    `)
+  expect list.summary() == ["D0: R1.2 R2.2"]
+  expect list.warnings == []
+}
