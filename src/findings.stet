@@ -43,6 +43,7 @@ pub table WarningKind | message: LogLine {
   empty_line          | "a line has no length, and is ignored"
   doubtful_crossing   | "lines cross with no dot, so what ends here joins none that goes straight on"
   doubtful_junction   | "lines that may only cross meet here with no dot, and were joined"
+  stray_dot           | "a dot joins nothing"
   unknown_tap         | "a wire ends on a bus, but has no label of one of its members"
   loose_label         | "a label has nothing of its kind to name"
   local_and_global    | "a local label isn't wired to the global one of the same name"

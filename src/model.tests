@@ -277,10 +277,31 @@ fn line_warnings(source: Drawing, name: Str, sheet: Sheet) -> List<Warning> {
     (:doubtful_crossing, bare_crossings(sheet.buses, sheet.junctions, on_buses)),
     (:doubtful_junction, bare_junctions(sheet.wires, sheet.junctions)),
     (:doubtful_junction, bare_junctions(sheet.buses, sheet.junctions)),
+    (:stray_dot, stray_dots(source, sheet)),
     (:unknown_tap, taps.filter(end => not alone.joins_wire_to_bus(end))),
     (:empty_line, (sheet.wires + sheet.buses).filter(line => line.0 == line.1).map(line => line.0)),
   ]
   places.flat_map(((kind, points)) => points.map(at => Warning { kind, sheet: name, at }))
+}
+
+// By x, and then by y.
+fn stray_dots(source: Drawing, sheet: Sheet) -> List<Point> {
+  (wire_steps, bus_steps) = (steps_of(sheet.wires), steps_of(sheet.buses))
+  pins = seats_for(:wire, source, sheet) + seats_for(:bus, source, sheet)
+  stray = distinct(sheet.junctions).filter(dot => {
+    (wires, buses) = (headings(wire_steps, dot), headings(bus_steps, dot))
+    is_angle = Set.of(wires).size > 1 or Set.of(buses).size > 1
+    is_tap = wires.size == 1 and buses.size > 0
+    not (is_angle or is_tap or pins.has(dot) or sheet.labels.any(label => label.at == dot))
+  })
+
+  stray.sorted_by(dot => (dot.x, dot.y))
+}
+
+// The direction of each step that touches a point. Steps in one straight line have the same.
+fn headings(steps: [Line], point: Point) -> List<(i32, i32)> {
+  touching = steps.filter(step => step.0 == point or step.1 == point)
+  touching.map(((from, to)) => (to.x - from.x, to.y - from.y))
 }
 
 fn Model.of_one_sheet(source: Drawing, sheet: Sheet) -> Model {

@@ -282,6 +282,34 @@ test "the joined members are those that the model finds, in its order" (seed: u6
     == of_kind(model.warnings(source), :joined_members)
 }
 
+// Has dots on and around the crowd, some of them twice. They would join buses that don't line up,
+// so all its bundles are made the same.
+fn drawing_with_dots(seed: u64) -> Drawing {
+  var source = random_drawing(seed), rng = random.new(~seed)
+  for _, edit sheet in source.sheets {
+    for edit label in sheet.labels { label.text = as_one_bundle(label.text) }
+    for _, edit subsheet in sheet.subsheets {
+      subsheet.pins = Map.of_pairs(subsheet.pins.map((text, at) => (as_one_bundle(text), at)))
+    }
+
+    for _ in 0..80 {
+      sheet.junctions.push(Point { x: i32(rng.between(-2, 6)), y: i32(rng.between(-2, 6)) })
+    }
+  }
+
+  source
+}
+
+fn as_one_bundle(text: Name) -> Name {
+  if model.members(text).is_empty() { text } else { "D[0..1]" }
+}
+
+test "the stray dots are those that the model finds, in its order" (seed: u64) {
+  source = drawing_with_dots(seed)
+  expect of_kind(convert(source, 16).warnings, :stray_dot)
+    == of_kind(model.warnings(source), :stray_dot)
+}
+
 test "the random drawings get every kind of warning, away from the top sheet" {
   var kinds = Set<WarningKind>()
   for seed in 0..40 {
