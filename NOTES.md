@@ -11,8 +11,6 @@
 - **Do two wires cross if both bend on one point?** Nothing says which arm continues which, and it
   could as well be a star. Here they're joined, with the warning `doubtful_junction`. The
   alternative is to refuse the drawing until the point has a dot or is redrawn.
-- **Should it warn of a dot that joins nothing?** It doesn't, so a dot that just misses a crossing,
-  or is where a wire crosses a bus, looks like a connection and silently isn't one.
 - **Do `D[0..15]` and `D1[0..3]` share D10 to D13?** Here they do, with no warning, since a member
   is just its name.
 - **Should a local label join a global one of the same text on its sheet?** Some tools do that. Here
@@ -50,6 +48,8 @@
 - The `name` of a `joined_members` warning has each member that's there connected to another of its
   own bundle, each text once, in byte order, with ", " between them. A sheet's warnings of this kind
   are in byte order of `name`.
+- A sheet's stray dots are ordered by x, then y. Wires that overlap or continue each other in a
+  straight line are one wire, so a dot where they meet is stray.
 - A point that's a doubtful crossing or junction of both wires and buses is reported twice.
 - A label on a wire's end keeps it from dangling, but has no say in whether it ends on a bus. If it
   does, it's checked as a tap, a bus may stop there, and a crossing of buses with no dot is reported.

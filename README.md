@@ -71,6 +71,7 @@ case, it gets a number, as in `SENS_2`.
 | `dangling_wire`, `dangling_bus` | A line's end touches nothing. |
 | `doubtful_crossing` | Something ends or bends on a crossing that has no dot. |
 | `doubtful_junction` | Lines lead four or more ways from a point with no dot, and were joined. They may be two that cross, and both bend there. |
+| `stray_dot` | A dot joins nothing. At its point, no two wires and no two buses meet or cross at an angle, there's no pin, subsheet's pin or label, and no wire ends on a bus. So a dot where one wire only crosses one bus is stray. |
 | `unknown_tap` | A wire ends on a bus, but carries none of its members, by any of its labels. An end that meets a pin, a subsheet's pin or another wire isn't a tap. |
 | `loose_label` | A label is on no wire or pin, or a bundle's label is on no bus or bundle's pin. |
 | `local_and_global` | A sheet has a local and a global label of one text, and doesn't join them. |

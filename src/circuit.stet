@@ -168,7 +168,21 @@ fn Traced.line_warnings(self, sheet: Sheet) -> List<Warning> {
     + @warn(:doubtful_crossing, @wires.doubtful_crossings() + @buses.doubtful_crossings())
     + @warn(:doubtful_junction, @wires.doubtful_junctions() + @buses.doubtful_junctions())
     + @warn(:empty_line, empty_lines.map(line => line.0))
+    + @warn(:stray_dot, @stray_dots(sheet.junctions))
 }
+
+// A dot looks like a connection, so one with nothing to join has probably missed its place.
+fn Traced.stray_dots(self, dots: [Point]) -> List<Point> {
+  var stray =
+    Set.of(dots.filter(dot => not @wires.has_angle_at(dot) and not @buses.has_angle_at(dot)))
+  if stray.is_empty() { return [] }
+
+  for at in @pins.map(pin => pin.at) + @tags.map(tag => tag.at) + @taps() { stray.swap_remove(at) }
+
+  stray.keys().sorted()
+}
+
+fn Traced.taps(self) -> List<Point> { @wires.free_ends().filter(end => @buses.has_line_at(end)) }
 
 // A wire that ends on a bus looks connected, but isn't unless it carries one of the bus's members.
 fn Traced.tap_warnings(self) -> List<Warning> {
@@ -177,8 +191,7 @@ fn Traced.tap_warnings(self) -> List<Warning> {
     for root in @roots[bus.first_node..bus.first_node + bus.width] { carried.add((piece, root)) }
   }
 
-  taps = @wires.free_ends().filter(end => @buses.has_line_at(end))
-  @warn(:unknown_tap, taps.filter(end => not carried.has((@buses.piece_at(end), @root_at(end)))))
+  @warn(:unknown_tap, @taps().filter(end => not carried.has((@buses.piece_at(end), @root_at(end)))))
 }
 
 fn Traced.label_warnings(self) -> List<Warning> {

@@ -395,6 +395,9 @@ pub fn Wiring.piece_at(self, point: Point) -> Size {
 // Whether any line is connected to the terminal or the label at this point.
 pub fn Wiring.has_line_at(self, point: Point) -> Bool { not @spots[point].joined_runs().is_empty() }
 
+// Whether two lines meet or cross at this dot. Those in one straight line count as one.
+pub fn Wiring.has_angle_at(self, dot: Point) -> Bool { @spots[dot].joined_runs().size >= 2 }
+
 // The places where a line ends and meets no other line and no terminal. A label may be there.
 pub fn Wiring.free_ends(self) -> List<Point> { @points_where(spot => spot.is_free_end()) }
 

@@ -51,6 +51,12 @@ grid = [[[0, n], [20_001, n]] for n in lines] + [[[n, 0], [n, 20_001]] for n in 
 result = convert("400 million crossings", {"main": {"wires": grid}})
 assert counts(result) == [0, 0, 0, 80_000], counts(result)
 
+# Every other dot just misses the grid.
+dots = [[n, n] if n % 2 else [-n, n] for n in lines]
+result = convert("20,000 dots", {"main": {"wires": grid, "junctions": dots}})
+stray = [each["at"] for each in result["warnings"] if each["kind"] == "stray_dot"]
+assert stray == sorted(dot for dot in dots if dot[0] < 0), counts(result)
+
 # Each tap is labeled at both ends, and two in ten name no member. The bus stops at the last.
 taps = range(1, 100_001)
 main = {
