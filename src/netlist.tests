@@ -290,3 +290,33 @@ test "a dot isn't stray on a pin, a T of wires or of buses, a corner, a label or
   expect list.summary() == ["D0: R1.2 R2.2"]
   expect list.warnings == []
 }
+
+test "a repeated reference isn't given to another part that's shortened to it" {
+  sheets = `
+    "main": {
+      "parts": {"R100": {"symbol": "R", "at": [0, 0]}},
+      "subsheets": {"a": {"sheet": "ch"}, "b": {"sheet": "ch"}}},
+    "ch": {"parts": {"R10": {"symbol": "R", "at": [0, 0]}}}
+    `
+  list = convert(sheets, 3)
+  expect list.parts.map(part => part.name) == ["R_2", "R10", "R_3"]
+  expect list.renames() == ["renamed part R100 in / to R_2", "renamed part R10 in /b to R_3"]
+}
+
+test "a repeated label isn't given to another group that's shortened to it" {
+  sheets = `
+    "main": {
+      "parts": {"R1": {"symbol": "R", "at": [0, 0]}, "R2": {"symbol": "R", "at": [0, 20]}},
+      "wires": [[[1, 0], [1, 20]]],
+      "labels": [{"text": "SENSE_HI", "at": [1, 10]}],
+      "subsheets": {"a": {"sheet": "ch"}, "b": {"sheet": "ch"}}},
+    "ch": {
+      "parts": {"R3": {"symbol": "R", "at": [0, 0]}, "R4": {"symbol": "R", "at": [0, 20]}},
+      "wires": [[[1, 0], [1, 20]]],
+      "labels": [{"text": "SENSE", "at": [1, 10]}]}
+    `
+  list = convert(sheets, 5)
+  expect list.summary() == ["SEN_2: R1.2 R2.2", "SENSE: R3_a.2 R4_a.2", "SEN_3: R3_b.2 R4_b.2"]
+  expect list.renames()[4..]
+    == ["renamed group SENSE_HI in / to SEN_2", "renamed group SENSE in /b to SEN_3"]
+}
