@@ -1,5 +1,5 @@
-// A slow, plain account of what README.md says of connections, labels and warnings. It walks every
-// line a step at a time, in every copy, and shares no code with the program.
+// A slow, plain account of what README.md says of connections, labels, names and warnings. It walks
+// every line a step at a time, in every copy, and shares no code with the program.
 
 import ./drawing { Drawing, Line, Part, Scope, Sheet }
 import ./findings { Problem, Warning, WarningKind }
@@ -140,6 +140,49 @@ fn Model.add_lines(edit self, layer: Str, lines: [Line], dots: [Point]) {
 
     if steps.has(onward(step)) { @join("{layer} {step}", "{layer} {onward(step)}") }
   }
+}
+
+// A part or a group. An unlabeled group wasn't drawn with its text, which comes from its first pin.
+pub data Unnamed { text: Text, path: Text?, is_drawn: Bool = true }
+
+// The names of all the parts, or of all the groups. Of the characters that get replaced, it knows
+// only the space.
+pub fn chosen_names(all: [Unnamed], max_length: Int) -> List<Text> {
+  drawn = all.filter(each => each.is_drawn).map(each => each.text)
+  wishes = all.map(each => {
+    path = each.path else "/"
+    is_repeated = drawn.count(text => text == each.text) > 1
+    if is_repeated and path != "/" { each.text + path.replace("/", "_") } else { each.text }
+  })
+
+  // Those that can keep their drawn names choose first.
+  var chosen: List<Text> = List.filled(all.size, "")
+  for at, each in all {
+    fits = each.text.size <= max_length and not each.text.has(' ')
+    if each.is_drawn and wishes[at] == each.text and fits and not has_no_case(chosen, each.text) {
+      chosen[at] = each.text
+    }
+  }
+
+  for at, each in all {
+    var number = 1
+    while chosen[at] == "" {
+      suffix = if number == 1 { "" } else { "_{number}" }
+      name = wishes[at].replace(" ", "_").first_bytes(max_length - suffix.size) + suffix
+      is_own = each.is_drawn and name.equals_no_case_ascii(each.text)
+      if not has_no_case(chosen, name) and (is_own or not has_no_case(drawn, name)) {
+        chosen[at] = name
+      }
+
+      number += 1
+    }
+  }
+
+  chosen
+}
+
+fn has_no_case(texts: [Text], wanted: Str) -> Bool {
+  texts.any(text => text.equals_no_case_ascii(wanted))
 }
 
 // Names that are meant as bundles, and aren't.

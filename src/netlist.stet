@@ -65,6 +65,31 @@ spec fn are_usable(given: [Text], max_length: Int) -> Bool {
   }
 }
 
+// The name is one that was drawn and fits, even to a tool that ignores case.
+spec fn passes_for(name: Text, drawn: Text, max_length: Int) -> Bool {
+  names.fits_layout_tool(drawn, max_length) and name.lower_ascii() == drawn.lower_ascii()
+}
+
+// A part that has some part's reference as its name was drawn with that name.
+spec fn have_no_false_reference(parts: [Part], max_length: Int) -> Bool {
+  every part in parts {
+    every other in parts {
+      if passes_for(part.name, other.reference, max_length) { part.name == part.reference }
+    }
+  }
+}
+
+// The same of groups, going by their first labels.
+spec fn have_no_false_label(named: [Group], max_length: Int) -> Bool {
+  every group in named {
+    every other in named {
+      if other.labels.first() is some(label) and passes_for(group.name, label.text, max_length) {
+        group.labels.first() is some(own) and group.name == own.text
+      }
+    }
+  }
+}
+
 spec fn are_as_drawn(parts: [Part], drawn: [board.Part]) -> Bool {
   parts.size == drawn.size and every at, part in parts {
     each = drawn[at]
@@ -119,6 +144,10 @@ pub fn Netlist.of(source: Drawing, max_length: MaxLength) -> Netlist {
   }
 
   claim if succeeds { are_usable(result.parts.map(part => part.name), max_length) }
+
+  // A name that was drawn never goes to something else.
+  claim if succeeds { have_no_false_reference(result.parts, max_length) }
+  claim if succeeds { have_no_false_label(result.groups, max_length) }
 
   claim if succeeds {
     reports_each_change(result.renamed, result.parts, result.groups)

@@ -166,6 +166,51 @@ test "the written names are short and distinct, and each change is reported" (
     == drawn_and_given.filter(((drawn, given)) => drawn != given)
 }
 
+// One of these becomes another by a cut, a replaced character, a path or a number.
+const rival_names: List<Text> = [
+  "R1", "r1", "R1_a", "R1_B", "R1_2", "R1 2", "R1_3", "R100", "r100", "R1000", "R10000", "R10_2",
+  "N_R1", "N_R1_1",
+]
+
+// Each part has its two pins wired together, as a group that may have labels.
+fn drawing_with_rival_names(seed: u64) -> Drawing {
+  var source = random_drawing(seed), rng = random.new(~seed)
+  for _, edit sheet in source.sheets {
+    sheet = Sheet { subsheets: sheet.subsheets }
+    for _, edit subsheet in sheet.subsheets { subsheet.pins.clear() }
+
+    for row in 0..rng.below(6) {
+      y = i32(3 * row)
+      at = Point { x: -1, y }
+      sheet.parts[pick(edit rng, rival_names)] = Part { symbol: "Q", at: Point { x: 0, y } }
+      sheet.wires.push((at, Point { x: 1, y: y + 1 }))
+      for _ in 0..rng.below(3) {
+        scope: Scope = if rng.chance(0.1) { :global } else { :local }
+        sheet.labels.push(Label { text: pick(edit rng, rival_names), at, scope })
+      }
+    }
+  }
+
+  source
+}
+
+test "parts and groups get the names that the model gives them" (seed: u64) {
+  max_length = each(4..8)
+  written = convert(drawing_with_rival_names(seed), max_length)
+  parts = written.parts.map(part => model.Unnamed { text: part.reference, path: part.path })
+  groups = written.groups.map(group => {
+    if group.labels.first() is some(label) {
+      model.Unnamed { text: label.text, path: label.path }
+    } else {
+      pin = group.pins[0]
+      model.Unnamed { text: "N_{pin.part}_{pin.pin}", path: none, is_drawn: false }
+    }
+  })
+
+  expect written.parts.map(part => part.name) == model.chosen_names(parts, max_length)
+  expect written.groups.map(group => group.name) == model.chosen_names(groups, max_length)
+}
+
 fn model_labels(labels: [netlist.Label]) -> List<model.Label> {
   labels.map(label => ("{label.text}", label.path))
 }
