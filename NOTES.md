@@ -31,6 +31,8 @@
 7. Listing a sheet's subsheets in another order never changes the name of a labeled group.
 8. A tap that carries no member of its bus is reported, wherever on the wire its label sits.
 9. A sheet never connects two members of one of its bundles without my being told.
+10. A part's reference or a group's first label, if it fits, never names one of its kind that was
+    drawn with another name or none.
 
 ## Other rules
 - A drawing is refused if a sheet contains itself, a sheet or a symbol isn't defined, a subsheet's
@@ -56,10 +58,8 @@
 - A bundle's label or a subsheet's bundle pin belongs to the bus, so a wire that ends on the bus
   there is still a tap.
 - A port on the top sheet is just a local label.
-- A drawn name that's acceptable is never lost to a made-up or shortened one, unless it's repeated
-  and gets its path. So with `--max-name 3`, R100 may become R10 while the copies of R10 get
-  numbers. Where two groups or two parts have an equal claim to one name, the one that's listed
-  earlier gets it.
+- Where two groups or two parts have an equal claim to one name, the one that's listed earlier gets
+  it. So with `--max-name 3`, the first copy of a repeated R10 is cut back to R10.
 - A numbered name keeps its first character, so a short `--max-name` can run out of names, and the
   drawing is then refused. A limit of 6 allows about 11,000 unlabeled groups.
 - Parts and pins are listed level by level, in the export's order. So another order can change a

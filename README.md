@@ -64,7 +64,9 @@ the unlabeled ones after them.
 A group is named after its first label, or else its first pin, as in `N_R1_2`. A name that's wanted
 more than once gets its path, so R1 in /left becomes `R1_left`. Characters other than ASCII letters,
 digits and `_ + - .` become `_`, and a long name is cut. If that name is taken, in upper or lower
-case, it gets a number, as in `SENS_2`.
+case, it gets a number, as in `SENS_2`. A listed part's reference that fits counts as taken for every
+part that wasn't drawn with it, even if those that were all get their paths. So does a group's first
+label, among groups.
 
 | Warning | Means |
 |-|-|
@@ -92,6 +94,8 @@ to be written as JSON. They don't show that a drawing is accepted, or that the p
   stages below found to be connected.
 - Shortening never merges two groups: their names all differ, even ignoring case, fit the length and
   use only the allowed characters. So do the parts' names.
+- A listed part's reference that fits never names a part that was drawn with another, even ignoring
+  case. Nor does a group's first label name a group that has another first label, or none.
 - Every part whose name isn't its reference is listed as renamed, and so is every labeled group
   whose name isn't its first label.
 - If all of a drawing's labels are local, no group has parts of two copies.
@@ -105,7 +109,7 @@ to be written as JSON. They don't show that a drawing is accepted, or that the p
 | Following labels | A bundle expands to just its members, in order. A sheet offers a name as a global or a port only if a label of that scope stands for it. | That every such label is offered, reading a bundle's text, which wire or strand a name lands on, and joining equal names within a sheet are only tested. |
 | Checking bundles | If a sheet connects two members of a bundle that's drawn on it, the sheet has a `joined_members` warning. | That there's one for each such connection and no other, what it lists, and that it reaches the list are only tested. |
 | Connecting copies | Copies are joined by global labels of one text and by a port and its subsheet's pin, and by nothing else. A pin reaches another copy only if its own sheet connects it to a global label, a port or a subsheet's pin, so a local label is never enough. | It takes each sheet's connections from the stages above. |
-| Choosing names | A part or a group that asks for its drawn name gets it, if it fits and no earlier one asked for it in either case. | Which name each asks for, and what it gets otherwise, is only tested. A subsheet's repeated name asks for its path too, so it isn't kept. |
+| Choosing names | A part or a group that asks for its drawn name gets it, if it fits and no earlier one asked for it in either case. | Which name each asks for, and what it gets otherwise, is only tested. A subsheet's repeated name asks for its path too, so it may not be kept. |
 
 **Only tested:** those gaps, reading and writing JSON, which drawings are refused, the other
 warnings, the `labels` lists, the order of entries, that reordering subsheets renames no labeled
@@ -113,9 +117,10 @@ group, and the command's files and exit codes.
 
 Besides examples, the written JSON is compared with an independent model on crowded random drawings
 that have bundles of one to four members. That covers the connections, the labels and their order,
-and every kind of warning on every sheet. With mistakes added, it covers each reason to refuse
-a drawing that was read, except its size and a lack of names, which have examples. The built program
-is run on boards of 100,000 parts, and with `--out` leading to the drawing in many ways.
+and every kind of warning on every sheet. It also chooses the names, on drawings where they compete.
+With mistakes added, it covers each reason to refuse a drawing that was read, except its size and a
+lack of names, which have examples. The built program is run on boards of 100,000 parts, and with
+`--out` leading to the drawing in many ways.
 
 **Checked at run time:** the indexes and arithmetic that aren't proved safe, and that a board's nodes
 fit the limit of 2^32. If one of those failed, the program would stop with 101.

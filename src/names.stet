@@ -3,9 +3,9 @@
 pub type Name = Text where not it.is_empty(), "can't be empty"
 pub type MaxLength = Int where it >= 1, "must be 1 or more"
 
-// The name that a part or a group would like. One that a person drew has first pick, ahead of one
-// that this program made up.
-pub data Wish { name: Name, is_drawn: Bool }
+// The name that a part or a group would like, and the one that a person drew it with, if any. A
+// wish for the drawn name has first pick, ahead of one that this program made up.
+pub data Wish { name: Name, drawn: Name? }
 
 pub data OutOfNames { wish: Text, max_length: Int }
 
@@ -28,11 +28,18 @@ pub spec fn fits_layout_tool(name: [u8], max_length: Int) -> Bool {
   }
 }
 
+// The name is one that was drawn and fits, even to a tool that ignores case.
+pub spec fn passes_for(name: Text, drawn: Text, max_length: Int) -> Bool {
+  fits_layout_tool(drawn, max_length) and name.lower_ascii() == drawn.lower_ascii()
+}
+
 spec fn has_first_pick(wishes: [Wish], at: Int, max_length: Int) -> Bool {
   wish = wishes.get(at) else return false
-  wish.is_drawn and fits_layout_tool(wish.name, max_length) and every earlier in wishes[..at] {
-    not earlier.is_drawn or earlier.name.lower_ascii() != wish.name.lower_ascii()
-  }
+  wish.drawn == wish.name
+    and fits_layout_tool(wish.name, max_length)
+    and every earlier in wishes[..at] {
+      earlier.drawn != earlier.name or earlier.name.lower_ascii() != wish.name.lower_ascii()
+    }
 }
 
 // Returns a name for each wish. If two ask for the same one, the earlier gets it.
@@ -58,19 +65,43 @@ pub fn assign(wishes: [Wish], max_length: MaxLength) -> List<Text> {
     }
   }
 
-  // Each name that's spoken for, in lower case, with the position of the wish that has it.
-  var owners = Map<Text, Size>()
+  // A drawn name that fits goes to nothing that was drawn with another name or none.
+  claim if succeeds {
+    every at, name in result {
+      every other in wishes {
+        if other.drawn is some(drawn) and passes_for(name, drawn, max_length) {
+          wishes[at].drawn == name
+        }
+      }
+    }
+  }
+
+  // Each name that's spoken for, in lower case, with the position of the wish that has it. A drawn
+  // name that isn't wished for is set aside, also in lower case.
+  var owners = Map<Text, Size>(), set_aside = Set<Text>()
   for at, wish in wishes {
     invariant every name, owner in owners {
-      owner < at and wishes[owner].is_drawn and wishes[owner].name.lower_ascii() == name
+      owner < at
+        and wishes[owner].drawn == wishes[owner].name
+        and wishes[owner].name.lower_ascii() == name
+    }
+
+    invariant every each in wishes[..at] {
+      if each.drawn is some(drawn) and fits_layout_tool(drawn, max_length) {
+        owners.has(drawn.lower_ascii()) or set_aside.has(drawn.lower_ascii())
+      }
     }
 
     invariant every i in 0..at {
       if has_first_pick(wishes, i, max_length) { owners.get(wishes[i].name.lower_ascii()) == i }
     }
 
-    if wish.is_drawn and is_acceptable(wish.name, max_length) {
-      _ = owners.get_or_insert(wish.name.lower_ascii(), at)
+    if wish.drawn is some(drawn) and is_acceptable(drawn, max_length) {
+      if drawn == wish.name {
+        _ = owners.get_or_insert(drawn.lower_ascii(), at)
+      } else {
+        set_aside.add(drawn.lower_ascii())
+      }
     }
   }
 
@@ -84,11 +115,23 @@ pub fn assign(wishes: [Wish], max_length: MaxLength) -> List<Text> {
     }
 
     invariant every i, name in names { owners.get(name.lower_ascii()) == i }
+    invariant every _, owner in owners {
+      owner < at or (wishes.get(owner) is some(each) and each.drawn == each.name)
+    }
+
+    invariant every each in wishes {
+      if each.drawn is some(drawn) and fits_layout_tool(drawn, max_length) {
+        (owners.has(drawn.lower_ascii()) or set_aside.has(drawn.lower_ascii()))
+          and every i, name in names {
+            name.lower_ascii() != drawn.lower_ascii() or wishes[i].drawn == name
+          }
+      }
+    }
 
     if is_acceptable(wish.name, max_length) and owners.get(wish.name.lower_ascii()) == at {
       names.push(wish.name)
     } else {
-      name = free_name(wish.name, max_length, owners, edit counters)
+      name = free_name(wish, max_length, owners, set_aside, edit counters)
       owners[name.lower_ascii()] = at
       names.push(name)
     }
@@ -104,18 +147,23 @@ type Counters = Map<(Text, Int), Int>
 // Shortens a name to fit. If that's taken, it shortens it further to make room for _2, _3 and so
 // on.
 fn free_name(
-  wish: Name,
+  wish: Wish,
   max_length: MaxLength,
   owners: Map<Text, Size>,
+  set_aside: Set<Text>,
   edit counters: Counters,
 ) -> Text {
   claim if succeeds {
     is_acceptable(result, max_length) and not owners.has(result.lower_ascii())
   }
 
-  cleaned = with_allowed_characters(wish)
+  claim if succeeds {
+    wish.drawn == result or not set_aside.has(result.lower_ascii())
+  }
+
+  cleaned = with_allowed_characters(wish.name)
   shortened = cleaned.first_bytes(max_length)
-  if not owners.has(shortened.lower_ascii()) { return shortened }
+  if is_free(shortened, wish, owners, set_aside) { return shortened }
 
   for digits in 1..max_length - 1 {
     stem = cleaned.first_bytes(max_length - 1 - digits)
@@ -123,11 +171,17 @@ fn free_name(
     while "{next}".size == digits {
       name = "{stem}_{next}"
       next += 1
-      if not owners.has(name.lower_ascii()) { return name }
+      if is_free(name, wish, owners, set_aside) { return name }
     }
   }
 
-  fail OutOfNames { wish, max_length }
+  fail OutOfNames { wish: wish.name, max_length }
+}
+
+// A name that's set aside is free only for what was drawn with it.
+fn is_free(name: Str, wish: Wish, owners: Map<Text, Size>, set_aside: Set<Text>) -> Bool {
+  key = name.lower_ascii()
+  not owners.has(key) and (wish.drawn == name or not set_aside.has(key))
 }
 
 // Replaces each character that isn't allowed with an underscore.

@@ -65,16 +65,11 @@ spec fn are_usable(given: [Text], max_length: Int) -> Bool {
   }
 }
 
-// The name is one that was drawn and fits, even to a tool that ignores case.
-spec fn passes_for(name: Text, drawn: Text, max_length: Int) -> Bool {
-  names.fits_layout_tool(drawn, max_length) and name.lower_ascii() == drawn.lower_ascii()
-}
-
 // A part that has some part's reference as its name was drawn with that name.
 spec fn have_no_false_reference(parts: [Part], max_length: Int) -> Bool {
   every part in parts {
     every other in parts {
-      if passes_for(part.name, other.reference, max_length) { part.name == part.reference }
+      if names.passes_for(part.name, other.reference, max_length) { part.name == part.reference }
     }
   }
 }
@@ -83,7 +78,8 @@ spec fn have_no_false_reference(parts: [Part], max_length: Int) -> Bool {
 spec fn have_no_false_label(named: [Group], max_length: Int) -> Bool {
   every group in named {
     every other in named {
-      if other.labels.first() is some(label) and passes_for(group.name, label.text, max_length) {
+      if other.labels.first() is some(label)
+          and names.passes_for(group.name, label.text, max_length) {
         group.labels.first() is some(own) and group.name == own.text
       }
     }
@@ -260,6 +256,8 @@ fn name_parts(parts: [board.Part], max_length: MaxLength) -> List<Part> {
     are_as_drawn(result, parts) and are_usable(result.map(part => part.name), max_length)
   }
 
+  claim if succeeds { have_no_false_reference(result, max_length) }
+
   uses = count_uses(parts.map(part => part.reference))
   chosen = names.assign(parts.map(part => wish_for(part.reference, part.path, uses)), max_length)
   List.filled_by(parts.size, at => {
@@ -277,6 +275,7 @@ fn name_parts(parts: [board.Part], max_length: MaxLength) -> List<Part> {
 
 fn name_groups(take unnamed: List<Group>, max_length: MaxLength) -> List<Group> {
   claim if succeeds { are_usable(result.map(group => group.name), max_length) }
+  claim if succeeds { have_no_false_label(result, max_length) }
   claim if succeeds {
     result.size == (old unnamed).size
       and every at, group in result { group.pins == (old unnamed)[at].pins }
@@ -287,7 +286,7 @@ fn name_groups(take unnamed: List<Group>, max_length: MaxLength) -> List<Group> 
     if group.labels.first() is some(label) {
       wish_for(label.text, label.path, uses)
     } else {
-      Wish { name: "N_{group.pins[0].part}_{group.pins[0].pin}", is_drawn: false }
+      Wish { name: "N_{group.pins[0].part}_{group.pins[0].pin}", drawn: none }
     }
   })
 
@@ -307,9 +306,9 @@ fn count_uses(drawn: [Name]) -> Map<Text, Int> {
 // R1_left_filter. The path goes last, since shortening cuts from the end.
 fn wish_for(name: Name, path: Str?, uses: Map<Text, Int>) -> Wish {
   if uses[name] > 1 and path is some(below) and below != "/" {
-    Wish { name: name + below.replace("/", "_"), is_drawn: false }
+    Wish { name: name + below.replace("/", "_"), drawn: name }
   } else {
-    Wish { name, is_drawn: true }
+    Wish { name, drawn: name }
   }
 }
 
