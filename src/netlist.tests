@@ -320,3 +320,20 @@ test "a repeated label isn't given to another group that's shortened to it" {
   expect list.renames()[4..]
     == ["renamed group SENSE_HI in / to SEN_2", "renamed group SENSE in /b to SEN_3"]
 }
+
+test "equal warnings are given once, at the first one's place" {
+  list = convert(`
+    "main": {
+      "wires": [[[5, 5], [5, 5]], [[1, 1], [1, 1]]],
+      "buses": [[[5, 5], [5, 5]]],
+      "labels": [
+        {"text": "B", "at": [0, 0]}, {"text": "A", "at": [0, 0]},
+        {"text": "B", "at": [0, 0], "scope": "port"}]}
+    `)
+  expect list.warning_lines() == [
+    `{"kind":"empty_line","sheet":"main","at":[5,5]}`,
+    `{"kind":"empty_line","sheet":"main","at":[1,1]}`,
+    `{"kind":"loose_label","sheet":"main","at":[0,0],"name":"B"}`,
+    `{"kind":"loose_label","sheet":"main","at":[0,0],"name":"A"}`,
+  ]
+}
