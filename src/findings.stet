@@ -59,6 +59,12 @@ pub table WarningKind | message: LogLine {
 pub data Warning { kind: WarningKind, sheet: Text?, at: Point? = none, name: Text? = none }
 pub Warning is Json
 
+pub spec fn has_no_repeats(warnings: [Warning]) -> Bool {
+  every j, warning in warnings {
+    every i in 0..j { warnings[i] != warning }
+  }
+}
+
 pub Warning is Shown {
   fn text(self) -> LogLine {
     place: LogLine = match (@sheet, @at) {

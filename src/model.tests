@@ -269,7 +269,8 @@ fn clashes_between(sheet: Str, one: BusName, other: BusName) -> List<Problem> {
     .map(member => Problem.crossed_members(sheet, member))
 }
 
-// Every warning that the drawing should get, in no particular order.
+// Every warning that the drawing should get, each once. Only stray dots and joined members are in
+// the list's order.
 pub fn warnings(source: Drawing) -> List<Warning> {
   used = sheets_inside(source, source.top).union(Set.of([source.top]))
   var found = Model.of(source).joined_globals()
@@ -282,7 +283,10 @@ pub fn warnings(source: Drawing) -> List<Warning> {
     }
   }
 
-  found
+  var each_once = List<Warning>()
+  for warning in found { each_once.push_unique(warning) }
+
+  each_once
 }
 
 // The sheets that one uses, at any depth.

@@ -149,6 +149,8 @@ pub fn Netlist.of(source: Drawing, max_length: MaxLength) -> Netlist {
     reports_each_change(result.renamed, result.parts, result.groups)
   }
 
+  claim if succeeds { findings.has_no_repeats(result.warnings) }
+
   whole = Board.of(source)
   parts = name_parts(whole.parts, max_length)
   pins = whole.pins.map(pin => Pin { part: parts[pin.part].name, pin: pin.number })
