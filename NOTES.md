@@ -49,10 +49,10 @@
   warning that it's unused.
 - The `name` of a `joined_members` warning has each member that's there connected to another of its
   own bundle, each text once, in byte order, with ", " between them. A sheet's warnings of this kind
-  are in byte order of `name`.
+  are in byte order of `name`. Two connections with the same `name`, as on the pins of two
+  subsheets, share one warning.
 - A sheet's stray dots are ordered by x, then y. Wires that overlap or continue each other in a
   straight line are one wire, so a dot where they meet is stray.
-- A point that's a doubtful crossing or junction of both wires and buses is reported twice.
 - A label on a wire's end keeps it from dangling, but has no say in whether it ends on a bus. If it
   does, it's checked as a tap, a bus may stop there, and a crossing of buses with no dot is reported.
 - A bundle's label or a subsheet's bundle pin belongs to the bus, so a wire that ends on the bus

@@ -54,7 +54,7 @@ of any unit that fit in 32 bits, with y growing upward.
 | `groups` | Each set of two or more connected `pins`, with its `name` and all its `labels`. A global label has no `path`. |
 | `unconnected` | Each pin that reaches no other pin, with any `labels` on it. |
 | `renamed` | Each part or labeled group whose name isn't the drawn one. |
-| `warnings` | Each of the kinds below, with its `sheet`, its point `at` and its `name` where it has them. |
+| `warnings` | Each of the kinds below, with its `sheet`, its point `at` and its `name` where it has them. Warnings that are equal in every field are given once, at the first one's place. |
 
 Labels have one order, wherever they're drawn: global labels first, and the rest by their number of
 steps from the top sheet, fewest first; then by text, and then by path, both in byte order. Every
@@ -98,6 +98,7 @@ to be written as JSON. They don't show that a drawing is accepted, or that the p
   case. Nor does a group's first label name a group that has another first label, or none.
 - Every part whose name isn't its reference is listed as renamed, and so is every labeled group
   whose name isn't its first label.
+- It has every warning that was found in a used sheet's own lines and labels, and no warning twice.
 - If all of a drawing's labels are local, no group has parts of two copies.
 
 **Proved of each stage:**
@@ -107,7 +108,7 @@ to be written as JSON. They don't show that a drawing is accepted, or that the p
 | Placing parts | Mirroring, rotating and moving never puts two separate pins of a symbol on one spot. | That they land in the right place is only tested. |
 | Tracing lines | Lines that overlap or continue each other are merged, with nothing lost and no gap bridged. Each is then joined to every end, dot, pin and label on it, except where another crosses it with no dot, and nothing else is joined. So two circuits are never shorted by a crossing with no dot that both are drawn straight through. | Wires that both bend on a crossing are joined, and their warning is only tested. The proof is about the lines and points that `trace` is given. Handing it a sheet's own, and using its answer, is only tested. |
 | Following labels | A bundle expands to just its members, in order. A sheet offers a name as a global or a port only if a label of that scope stands for it. | That every such label is offered, reading a bundle's text, which wire or strand a name lands on, and joining equal names within a sheet are only tested. |
-| Checking bundles | If a sheet connects two members of a bundle that's drawn on it, the sheet has a `joined_members` warning. | That there's one for each such connection and no other, what it lists, and that it reaches the list are only tested. |
+| Checking bundles | If a sheet connects two members of a bundle that's drawn on it, the sheet has a `joined_members` warning. | That there's one for each such connection and no other, and what it lists, are only tested. |
 | Connecting copies | Copies are joined by global labels of one text and by a port and its subsheet's pin, and by nothing else. A pin reaches another copy only if its own sheet connects it to a global label, a port or a subsheet's pin, so a local label is never enough. | It takes each sheet's connections from the stages above. |
 | Choosing names | A part or a group that asks for its drawn name gets it, if it fits and no earlier one asked for it in either case. | Which name each asks for, and what it gets otherwise, is only tested. A subsheet's repeated name asks for its path too, so it may not be kept. |
 

@@ -76,6 +76,14 @@ pub spec fn keeps_copies_apart(pins: [Pin], parts: [Part]) -> Bool {
   }
 }
 
+spec fn has_the_warnings(warnings: [Warning], instances: [Instance], circuits: [Circuit]) -> Bool {
+  every instance in instances {
+    if circuits.get(instance.sheet) is some(each) {
+      every warning in each.warnings { warnings.has(warning) }
+    }
+  }
+}
+
 pub fn Board.of(source: Drawing) -> Board {
   // It has each part of each copy, and each pin of each part.
   claim if succeeds {
@@ -95,6 +103,13 @@ pub fn Board.of(source: Drawing) -> Board {
   claim if succeeds and drawing.has_only_local_labels(source) {
     keeps_copies_apart(result.pins, result.parts)
   }
+
+  // It has every warning of each sheet that's used, and none twice.
+  claim if succeeds {
+    Copies.of(source) returns all and has_the_warnings(result.warnings, all.instances, all.circuits)
+  }
+
+  claim if succeeds { findings.has_no_repeats(result.warnings) }
 
   all = Copies.of(source)
   (circuits, nets) = (all.circuits, all.nets())
@@ -137,7 +152,7 @@ pub fn Board.of(source: Drawing) -> Board {
   }
 
   labels = ranked_labels(all.instances, circuits, nets)
-  warnings = sheet_warnings(source, all.instances, circuits) + joined_globals(labels)
+  warnings = each_once(sheet_warnings(source, all.instances, circuits) + joined_globals(labels))
   Board { parts, pins, labels, warnings }
 }
 
@@ -183,10 +198,25 @@ fn by_text(take labels: List<Label>) -> List<Label> {
   labels
 }
 
+// Equal warnings stay at the first one's place.
+fn each_once(warnings: [Warning]) -> List<Warning> {
+  claim findings.has_no_repeats(result) and every warning in warnings { result.has(warning) }
+
+  Set.of(warnings).into_list()
+}
+
 fn sheet_warnings(source: Drawing, instances: [Instance], circuits: [Circuit]) -> List<Warning> {
+  claim has_the_warnings(result, instances, circuits)
+
   used = Set.of(instances.map(instance => instance.sheet))
   var warnings = List<Warning>()
   for sheet, each in circuits {
+    invariant every earlier in 0..sheet {
+      if used.has(earlier) {
+        every warning in circuits[earlier].warnings { warnings.has(warning) }
+      }
+    }
+
     if used.has(sheet) {
       warnings.extend(each.warnings)
       warnings.append(unmatched_pins_and_ports(source, sheet, circuits))

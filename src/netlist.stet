@@ -149,6 +149,11 @@ pub fn Netlist.of(source: Drawing, max_length: MaxLength) -> Netlist {
     reports_each_change(result.renamed, result.parts, result.groups)
   }
 
+  // The warnings are the board's, and none is given twice.
+  claim if succeeds {
+    Board.of(source) returns whole and result.warnings == whole.warnings
+  }
+
   claim if succeeds { findings.has_no_repeats(result.warnings) }
 
   whole = Board.of(source)
