@@ -1,25 +1,9 @@
 # Notes
 
 ## Open questions about the spec
-- **What does the export look like, and what does the other tool read?** The spec names neither.
-  Both are JSON here, in shapes that README.md gives.
-- **Does a wire that ends on the middle of another need a dot?** Here it doesn't, since that isn't a
-  crossing. Nor does a pin or a label that lies on a wire.
-- **Are four wire ends that form a cross a crossing?** Here they are, as that's how they look. With
-  no dot, each line goes straight on, and the place is reported. The same goes for two wires that
-  end on one point of a third, from its two sides: they're one wire that bends as it crosses.
-- **Do two wires cross if both bend on one point?** Nothing says which arm continues which, and it
-  could as well be a star. Here they're joined, with the warning `doubtful_junction`. The
-  alternative is to refuse the drawing until the point has a dot or is redrawn.
-- **Do `D[0..15]` and `D1[0..3]` share D10 to D13?** Here they do, with no warning, since a member
-  is just its name.
-- **Should a local label join a global one of the same text on its sheet?** Some tools do that. Here
-  it doesn't, as it would connect the copies of a subsheet, and the sheet gets a warning.
 - **Does the export split one package into gates, such as U1A and U1B?** The spec doesn't say so,
   and there's no support for it. A reference can appear once on a sheet, and the same reference on
   another sheet is another part.
-- **Which names does the other tool accept?** Here: up to 32 characters (an option changes that),
-  from ASCII letters, digits and `_ + - .`, with no two that differ only in case.
 
 ## Rules that must always hold
 1. Every pin is in exactly one connection group, or is listed as unconnected.
@@ -35,6 +19,16 @@
     drawn with another name or none.
 
 ## Other rules
+- The export and the list are JSON, in the shapes that README.md gives.
+- A wire that ends on the middle of another needs no dot. Nor does a pin or a label on a wire.
+- Four wire ends that form a cross are a crossing: with no dot, each line goes straight on, and the
+  place is reported. Two wires that end on one point of a third, from its two sides, are one wire
+  that bends as it crosses.
+- Wires that both bend on one point are joined, with the warning `doubtful_junction`.
+- A member is just its name, so `D[0..15]` and `D1[0..3]` share D10 to D13, with no warning.
+- A local label doesn't join a global one of the same text on its sheet, which gets a warning.
+- The layout tool takes names of up to 32 characters (an option changes that), from ASCII letters,
+  digits and `_ + - .`, with no two that differ only in case.
 - A drawing is refused if a sheet contains itself, a sheet or a symbol isn't defined, a subsheet's
   name has a slash, or a pin lands outside the range of coordinates. That includes unused sheets.
 - A drawing is refused if bundles on one bus differ in width, or if two of them put the same member

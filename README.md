@@ -45,7 +45,8 @@ of any unit that fit in 32 bits, with y growing upward.
 - **Bundles.** A label or a subsheet's pin such as `D[0..7]` or `D[7..0]` goes on a bus, and stands
   for the names D0 to D7 in its scope. Bundles on one bus are joined position by position, in the
   order written. To tap a bus, label a wire with a member's name, in the same scope. The label
-  can sit anywhere on the wire, even where it meets the bus.
+  can sit anywhere on the wire, even where it meets the bus. A member is just its name, so
+  `D[0..15]` and `D1[0..3]` in one scope share D10 to D13, with no warning.
 
 ## The list
 | Section | Has an entry for |
@@ -66,7 +67,7 @@ more than once gets its path, so R1 in /left becomes `R1_left`. Characters other
 digits and `_ + - .` become `_`, and a long name is cut. If that name is taken, in upper or lower
 case, it gets a number, as in `SENS_2`. A listed part's reference that fits counts as taken for every
 part that wasn't drawn with it, even if those that were all get their paths. So does a group's first
-label, among groups.
+label, among groups. A short `--max-name` may run out of names, and the drawing is then refused.
 
 | Warning | Means |
 |-|-|

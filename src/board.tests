@@ -136,3 +136,17 @@ test "global labels that meet through a subsheet are reported" {
     `)
   expect result.messages() == [`board: different global labels are connected: "GND, VCC"`]
 }
+
+test "bundles share the members that they spell alike" {
+  result = board_of(`
+    "main": {
+      "parts": {"R1": {"symbol": "R", "at": [0, 5]}},
+      "buses": [[[0, 0], [9, 0]], [[0, 1], [9, 1]]],
+      "labels": [
+        {"text": "D[0..15]", "at": [0, 0]}, {"text": "A[0..15]", "at": [9, 0]},
+        {"text": "D1[0..3]", "at": [0, 1]}, {"text": "B[0..3]", "at": [9, 1]},
+        {"text": "A12", "at": [-1, 5]}, {"text": "B2", "at": [1, 5]}]}
+    `)
+  expect result.connections() == ["/R1.1 /R1.2"]
+  expect result.warnings.is_empty()
+}
