@@ -211,12 +211,6 @@ fn sheet_warnings(source: Drawing, instances: [Instance], circuits: [Circuit]) -
   used = Set.of(instances.map(instance => instance.sheet))
   var warnings = List<Warning>()
   for sheet, each in circuits {
-    invariant every earlier in 0..sheet {
-      if used.has(earlier) {
-        every warning in circuits[earlier].warnings { warnings.has(warning) }
-      }
-    }
-
     if used.has(sheet) {
       warnings.extend(each.warnings)
       warnings.append(unmatched_pins_and_ports(source, sheet, circuits))

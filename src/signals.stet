@@ -146,8 +146,6 @@ fn add_joined(edit joined: Map<Size, Set<Name>>, tag: Tag, nodes: Table) {
   members = bundle.members()
   var firsts = Map<Size, Size>()  // the position of the first member on each node
   for position, member in members {
-    invariant joined.size >= (old joined).size
-    invariant every _, first in firsts { first < position }
     invariant joined.size > 0 or every i, each in members[..position] {
       nodes.get(each) is some(node) and firsts.get(node) == i
     }

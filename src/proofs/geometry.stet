@@ -48,8 +48,9 @@ proof fn gcd_is_bezout(a: Int, b: Int) {
   prove a % found.divisor == 0 and b % found.divisor == 0
   prove found.divisor <= 1 << 32
 
-  // Each of the two divisors divides the other, so they're equal.
   g = a.gcd(b)
+
+  // Each of the two divisors divides the other, so they're equal.
   prove g % found.divisor == 0 and found.divisor == g * ((a / g) * found.x + (b / g) * found.y)
 }
 
@@ -59,8 +60,9 @@ proof fn lowest_terms_agree(a: Int, b: Int, x: Int, y: Int, c: Int, d: Int, u: I
   require a > 0 or (a == 0 and b > 0), c > 0 or (c == 0 and d > 0)
   claim a == c and b == d
 
-  // The second step is k times the first, and k divides 1.
   k = c * x + d * y
+
+  // The second step is k times the first, and k divides 1.
   prove c == k * a and d == k * b and k * (a * u + b * v) == 1
   prove k == 1
 }
