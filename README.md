@@ -65,9 +65,9 @@ the unlabeled ones after them.
 A group is named after its first label, or else its first pin, as in `N_R1_2`. A name that's wanted
 more than once gets its path, so R1 in /left becomes `R1_left`. Characters other than ASCII letters,
 digits and `_ + - .` become `_`, and a long name is cut. If that name is taken, in upper or lower
-case, it gets a number, as in `SENS_2`. A listed part's reference that fits counts as taken for every
-part that wasn't drawn with it, even if those that were all get their paths. So does a group's first
-label, among groups. A short `--max-name` may run out of names, and the drawing is then refused.
+case, it gets a number, as in `SENS_2`. A listed part's reference that fits counts as taken for
+every part that wasn't drawn with it, even if those that were all get their paths. So does a group's
+first label, among groups. A short `--max-name` may run out of names, which refuses the drawing.
 
 | Warning | Means |
 |-|-|
@@ -99,7 +99,7 @@ to be written as JSON. They don't show that a drawing is accepted, or that the p
   case. Nor does a group's first label name a group that has another first label, or none.
 - Every part whose name isn't its reference is listed as renamed, and so is every labeled group
   whose name isn't its first label.
-- It has every warning that was found in a used sheet's own lines and labels, and no warning twice.
+- It has no warning twice, and has the `joined_members` warnings of each sheet that's used.
 - If all of a drawing's labels are local, no group has parts of two copies.
 
 **Proved of each stage:**
@@ -109,7 +109,7 @@ to be written as JSON. They don't show that a drawing is accepted, or that the p
 | Placing parts | Mirroring, rotating and moving never puts two separate pins of a symbol on one spot. | That they land in the right place is only tested. |
 | Tracing lines | Lines that overlap or continue each other are merged, with nothing lost and no gap bridged. Each is then joined to every end, dot, pin and label on it, except where another crosses it with no dot, and nothing else is joined. So two circuits are never shorted by a crossing with no dot that both are drawn straight through. | Wires that both bend on a crossing are joined, and their warning is only tested. The proof is about the lines and points that `trace` is given. Handing it a sheet's own, and using its answer, is only tested. |
 | Following labels | A bundle expands to just its members, in order. A sheet offers a name as a global or a port only if a label of that scope stands for it. | That every such label is offered, reading a bundle's text, which wire or strand a name lands on, and joining equal names within a sheet are only tested. |
-| Checking bundles | If a sheet connects two members of a bundle that's drawn on it, the sheet has a `joined_members` warning. | That there's one for each such connection and no other, and what it lists, are only tested. |
+| Checking bundles | If a sheet connects two members of a bundle that's drawn on it, the sheet has a `joined_members` warning. | It takes the sheet's connections from the stages above. That there's a warning for each such connection and no other, and what it lists, are only tested. |
 | Connecting copies | Copies are joined by global labels of one text and by a port and its subsheet's pin, and by nothing else. A pin reaches another copy only if its own sheet connects it to a global label, a port or a subsheet's pin, so a local label is never enough. | It takes each sheet's connections from the stages above. |
 | Choosing names | A part or a group that asks for its drawn name gets it, if it fits and no earlier one asked for it in either case. | Which name each asks for, and what it gets otherwise, is only tested. A subsheet's repeated name asks for its path too, so it may not be kept. |
 
