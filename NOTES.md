@@ -1,9 +1,9 @@
 # Notes
 
 ## Open questions about the spec
-- **Does the export split one package into gates, such as U1A and U1B?** The spec doesn't say so,
-  and there's no support for it. A reference can appear once on a sheet, and the same reference on
-  another sheet is another part.
+- **For `joined_by_pin`, is the same pin on another gate "another pin"?** I took it that it isn't,
+  since a number on several gates is one pin. So a wire that only ties pin 8 of U1A to pin 8 of U1B
+  isn't a circuit, and gives no warning when U1C has pin 8 on VCC.
 
 ## Rules that must always hold
 1. Every pin is in exactly one connection group, or is listed as unconnected.
@@ -17,6 +17,8 @@
 9. A sheet never connects two members of one of its bundles without my being told.
 10. A part's reference or a group's first label, if it fits, never names one of its kind that was
     drawn with another name or none.
+11. A package is one part, and each of its pins is listed exactly once, however many gates show it.
+12. A shared pin never joins two circuits without my being told.
 
 ## Other rules
 - The export and the list are JSON, in the shapes that README.md gives.
@@ -58,6 +60,12 @@
   drawing is then refused. A limit of 6 allows about 11,000 unlabeled groups.
 - Parts and pins are listed level by level, in the export's order. So another order can change a
   part's number, as in `R1_2`, and the name of an unlabeled group.
+- A gate's key isn't a reference. It's never renamed, and no name is set aside for it.
+- An empty `value` or `footprint` is one that's given, so it differs from another gate's.
+- `shared` may repeat a number, and does nothing on a plain part.
+- A subsheet's pin with no port inside is neither a pin nor a label for `joined_by_pin`.
+- Among a sheet's `local_and_global` warnings, those for a text that only hidden pins make global
+  come last, in the order of those pins.
 - Pin numbers, values and footprints are written as drawn. A part and a group may share a name.
 - A refused drawing leaves the `--out` file alone, and `--out` can't be the drawing's own file, or
   one with the very same bytes, since the drawing may have been piped from it.
