@@ -23,7 +23,7 @@ of any unit that fit in 32 bits, with y growing upward.
 | Field | Holds |
 |-|-|
 | `top` | The name of the top sheet. For several side by side, make them subsheets of an empty one. |
-| `symbols` | By name, `{"pins": {"1": [-10, 0]}}`: each pin's tip, from the symbol's origin. |
+| `symbols` | By name, `{"pins": {"1": [-10, 0]}}`: each pin's tip, from the symbol's origin. Optionally `hidden`, as below. |
 | `sheets` | By name, objects with any of the fields below. |
 
 | A sheet's field | Holds |
@@ -47,6 +47,10 @@ of any unit that fit in 32 bits, with y growing upward.
   order written. To tap a bus, label a wire with a member's name, in the same scope. The label
   can sit anywhere on the wire, even where it meets the bus. A member is just its name, so
   `D[0..15]` and `D1[0..3]` in one scope share D10 to D13, with no warning.
+- **Hidden pins.** A symbol's `hidden`, such as `{"14": "VCC"}`, gives pins that have no tip. For
+  connections, names and warnings, each is on a global label of that text on its part's sheet.
+  They're listed after the symbol's other pins. A symbol is refused, even if it's unused, if a hidden
+  number is in `pins` too, or if the text isn't an ordinary name, as with a bundle.
 
 ## The list
 | Section | Has an entry for |

@@ -17,6 +17,12 @@ pub fn parse(text: Str) -> Bundle? {
   Bundle { prefix: before, first: member_number(first), last: member_number(last) }
 }
 
+// A malformed bundle isn't an ordinary name either.
+pub fn is_ordinary(text: Str) -> Bool {
+  bundle = parse(text) catch _ { return false }
+  bundle is none
+}
+
 // Leading zeros are refused, as they leave it open whether D[00..15] has D0 or D00.
 fn member_number(digits: Str) -> u16 {
   number = digits.parse_digits(10) else fail MalformedBundle {}

@@ -24,7 +24,10 @@ pub type Circuit {
 // `part` is a position among the sheet's parts.
 pub data Pin { part: Size, number: Text, node: Size }
 
-type PlacedPin { part: Size, number: Text, at: Point }
+type PlacedPin { part: Size, number: Text, place: Place }
+
+// A hidden pin has no tip, and is on the global label with its text.
+type Place = tip(Point) | hidden(Name)
 
 // A sheet with its connections worked out. `roots` has the root of each of the labeling's nodes.
 type Traced {
@@ -37,10 +40,15 @@ type Traced {
   roots: List<Size>,
 }
 
-// A name leads out of the sheet only if a label with that scope has it.
-pub spec fn Circuit.keeps_the_scopes_of(self, sheet: Sheet) -> Bool {
-  (every text, _ in @signals.globals { has_label(sheet, :global, text) })
+// A name leads out of the sheet only if a label with that scope has it. A hidden pin counts as a
+// global label.
+pub spec fn Circuit.keeps_the_scopes_of(self, sheet: Sheet, symbols: Map<Name, Symbol>) -> Bool {
+  (every text, _ in @signals.globals { has_global(sheet, symbols, text) })
     and every text, _ in @signals.ports { has_label(sheet, :port, text) }
+}
+
+spec fn has_global(sheet: Sheet, symbols: Map<Name, Symbol>, name: Text) -> Bool {
+  has_label(sheet, :global, name) or drawing.has_hidden_pin(sheet, symbols, name)
 }
 
 spec fn has_label(sheet: Sheet, scope: Scope, name: Text) -> Bool {
@@ -68,8 +76,9 @@ spec fn Circuit.shorts_a_bundle_of(self, sheet: Sheet) -> Bool {
 spec fn pairs(pins: [PlacedPin]) -> [(Size, Text)] { pins.map(pin => (pin.part, pin.number)) }
 
 pub fn Circuit.of(name: Str, sheet: Sheet, symbols: Map<Name, Symbol>) -> Circuit {
+  proved require drawing.hide_no_drawn_pin(symbols)
   claim if succeeds { result.has_the_pins_of(sheet, symbols) }
-  claim if succeeds { result.keeps_the_scopes_of(sheet) }
+  claim if succeeds { result.keeps_the_scopes_of(sheet, symbols) }
 
   // A sheet never shorts one of its bundles in silence.
   claim if succeeds and result.shorts_a_bundle_of(sheet) {
@@ -82,7 +91,7 @@ pub fn Circuit.of(name: Str, sheet: Sheet, symbols: Map<Name, Symbol>) -> Circui
   var nodes = Map<Size, ()>()
   named = traced.labeling.signals.renumbered(traced.roots, edit nodes)
   pins = traced.pins.map(pin => {
-    node = nodes.position_or_insert(traced.root_at(pin.at), ())
+    node = nodes.position_or_insert(traced.root_of(pin), ())
     Pin { part: pin.part, number: pin.number, node }
   })
 
@@ -95,12 +104,13 @@ pub fn Circuit.of(name: Str, sheet: Sheet, symbols: Map<Name, Symbol>) -> Circui
 }
 
 fn trace_sheet(name: Str, sheet: Sheet, symbols: Map<Name, Symbol>) -> Traced {
+  proved require drawing.hide_no_drawn_pin(symbols)
   claim if succeeds {
     drawing.are_the_pins(pairs(result.pins), sheet.parts.values(), symbols)
   }
 
   claim if succeeds {
-    every text, _ in result.labeling.signals.globals { has_label(sheet, :global, text) }
+    every text, _ in result.labeling.signals.globals { has_global(sheet, symbols, text) }
   }
 
   claim if succeeds {
@@ -115,22 +125,41 @@ fn trace_sheet(name: Str, sheet: Sheet, symbols: Map<Name, Symbol>) -> Traced {
   pins = place_pins(name, sheet, symbols)
   tags = signals.tags_of(name, sheet)
   wire_tags = tags.filter(tag => tag.bundle is none)
-  wires = trace_lines(sheet.wires, sheet.junctions, wire_tags, pins.map(pin => pin.at))
+  wires = trace_lines(sheet.wires, sheet.junctions, wire_tags, tips(pins))
 
   // A wire's free end may be on a bus, to tap it. Only the wire's labels say which member it is.
   bus_tags = tags.filter(tag => tag.bundle is not none)
   buses = trace_lines(sheet.buses, sheet.junctions, bus_tags, wires.free_ends())
 
-  labeling = signals.follow(name, sheet, tags, wires, buses)
+  hidden: List<Name> = pins.filter_map(pin => if pin.place is :hidden(text) { text } else { none })
+  labeling = signals.follow(name, sheet, tags, hidden, wires, buses)
   roots = links.roots(labeling.node_count, labeling.joins)
   Traced { name, pins, tags, wires, buses, labeling, roots }
 }
 
 fn Traced.root_at(self, point: Point) -> Size { @roots[@wires.piece_at(point)] }
 
+fn Traced.root_of(self, pin: PlacedPin) -> Size {
+  match pin.place {
+    :tip(at) => @root_at(at)
+    :hidden(text) => @roots[@labeling.signals.globals[text]]
+  }
+}
+
+fn tips(pins: [PlacedPin]) -> List<Point> {
+  pins.filter_map(pin => if pin.place is :tip(at) { at } else { none })
+}
+
 fn place_pins(name: Str, sheet: Sheet, symbols: Map<Name, Symbol>) -> List<PlacedPin> {
+  proved require drawing.hide_no_drawn_pin(symbols)
   claim if succeeds {
     drawing.are_the_pins(pairs(result), sheet.parts.values(), symbols)
+  }
+
+  claim if succeeds {
+    every pin in result {
+      if pin.place is :hidden(text) { drawing.has_hidden_pin(sheet, symbols, text) }
+    }
   }
 
   var placed = List<PlacedPin>()
@@ -144,7 +173,11 @@ fn place_pins(name: Str, sheet: Sheet, symbols: Map<Name, Symbol>) -> List<Place
 
       at = geometry.place(symbol.pins.value_at(done), part.at, part.rotation, part.mirror)
         else fail Problem.pin_out_of_range(name, reference)
-      placed.push(PlacedPin { part: position, number: symbol.pins.key_at(done), at })
+      placed.push(PlacedPin { part: position, number: symbol.pins.key_at(done), place: :tip(at) })
+    }
+
+    for number, text in symbol.hidden {
+      placed.push(PlacedPin { part: position, number, place: :hidden(text) })
     }
 
     proof one_more_part(pairs(before), pairs(placed), sheet.parts.values()[..position + 1], symbols)
@@ -177,7 +210,7 @@ fn Traced.stray_dots(self, dots: [Point]) -> List<Point> {
     Set.of(dots.filter(dot => not @wires.has_angle_at(dot) and not @buses.has_angle_at(dot)))
   if stray.is_empty() { return [] }
 
-  for at in @pins.map(pin => pin.at) + @tags.map(tag => tag.at) + @taps() { stray.swap_remove(at) }
+  for at in tips(@pins) + @tags.map(tag => tag.at) + @taps() { stray.swap_remove(at) }
 
   stray.keys().sorted()
 }
@@ -196,7 +229,7 @@ fn Traced.tap_warnings(self) -> List<Warning> {
 
 fn Traced.label_warnings(self) -> List<Warning> {
   // Where a label can sit with no line, and whether it has to be a bundle's.
-  var seats = Set.of(@pins.map(pin => (pin.at, false)))
+  var seats = Set.of(tips(@pins).map(at => (at, false)))
   for tag in @tags {
     if tag.role is :subsheet_pin(_) { seats.add((tag.at, tag.bundle is not none)) }
   }

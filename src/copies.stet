@@ -24,7 +24,7 @@ pub type Copies {
 pub spec fn are_circuits_of(circuits: [Circuit], source: Drawing) -> Bool {
   circuits.size == source.sheets.size and every at, each in circuits {
     sheet = source.sheets.value_at(at)
-    each.has_the_pins_of(sheet, source.symbols) and each.keeps_the_scopes_of(sheet)
+    each.has_the_pins_of(sheet, source.symbols) and each.keeps_the_scopes_of(sheet, source.symbols)
   }
 }
 
@@ -33,6 +33,7 @@ pub fn Copies.of(source: Drawing) -> Copies {
   claim if succeeds { hierarchy.have_own_paths(result.instances) }
   claim if succeeds { are_circuits_of(result.circuits, source) }
 
+  drawing.check_symbols(source.symbols)
   circuits = source.sheets.map((name, sheet) => Circuit.of(name, sheet, source.symbols))
   tree = hierarchy.expand(source, circuits.map(each => each.node_count))
   Copies { circuits, instances: tree.instances, node_count: tree.node_count }

@@ -1,14 +1,19 @@
 // The export that the command reads. README.md describes it for those who write one.
 
 import json { Json }
+import ./bundles
+import ./findings { Problem }
 import ./geometry { Point, Rotation }
 import ./names { Name }
 
 pub data Drawing { top: Name, symbols: Map<Name, Symbol> = Map(), sheets: Map<Name, Sheet> }
 pub Drawing is Json
 
-// Where the tip of each pin is, by its number, measured from the symbol's origin.
-pub data Symbol { pins: Map<Name, Point> }
+// Pins are known by their numbers.
+pub data Symbol {
+  pins: Map<Name, Point>,           // where each tip is, measured from the symbol's origin
+  hidden: Map<Name, Name> = Map(),  // pins with no tip, each with the global label that it's on
+}
 
 pub data Sheet {
   parts: Map<Name, Part> = Map(),  // by reference, such as R1
@@ -32,7 +37,20 @@ pub data Part {
 
 // The pins' numbers of the symbol with this name. One that isn't defined has none.
 pub spec fn pin_numbers(symbols: Map<Name, Symbol>, symbol: Text) -> [Name] {
-  if symbols.get(symbol) is some(found) { found.pins.keys() } else { [] }
+  if symbols.get(symbol) is some(found) { found.pins.keys() + found.hidden.keys() } else { [] }
+}
+
+pub spec fn hide_no_drawn_pin(symbols: Map<Name, Symbol>) -> Bool {
+  every _, symbol in symbols {
+    every number, _ in symbol.hidden { not symbol.pins.has(number) }
+  }
+}
+
+// A part on the sheet has a hidden pin with this text.
+pub spec fn has_hidden_pin(sheet: Sheet, symbols: Map<Name, Symbol>, text: Text) -> Bool {
+  any _, part in sheet.parts {
+    symbols.get(part.symbol) is some(symbol) and any _, each in symbol.hidden { each == text }
+  }
 }
 
 // Each pin of each part is listed once, as its part's position and its number, and nothing else is.
@@ -57,9 +75,11 @@ pub type Scope =
   | port    // the same, and also to the subsheet's pin on the sheet above
   | global  // connects everywhere
 
+// A hidden pin counts as a global label.
 pub spec fn has_only_local_labels(source: Drawing) -> Bool {
   every _, sheet in source.sheets {
-    every label in sheet.labels { label.scope == :local }
+    (every label in sheet.labels { label.scope == :local })
+      and every text: Text { not has_hidden_pin(sheet, source.symbols, text) }
   }
 }
 
@@ -70,3 +90,15 @@ pub type SubsheetName = Name where not it.has('/'), "can't have a slash"
 
 // Reading is strict, since a misspelled field or a repeated name would silently lose connections.
 pub fn parse(source: [u8]) -> Drawing { json.decode_strict<Drawing>(source) }
+
+// Refuses a symbol that contradicts itself, whether or not a part uses it.
+pub fn check_symbols(symbols: Map<Name, Symbol>) {
+  claim if succeeds { hide_no_drawn_pin(symbols) }
+
+  for name, symbol in symbols {
+    for number, text in symbol.hidden {
+      if symbol.pins.has(number) { fail Problem.hidden_pin_has_tip(name, number) }
+      if not bundles.is_ordinary(text) { fail Problem.hidden_bundle(name, number, text) }
+    }
+  }
+}

@@ -14,6 +14,8 @@ pub type Problem =
   | malformed_bundle(sheet: Text, text: Text)
   | unequal_widths(sheet: Text, one: Text, other: Text)
   | crossed_members(sheet: Text, member: Text)
+  | hidden_pin_has_tip(symbol: Text, pin: Text)
+  | hidden_bundle(symbol: Text, pin: Text, text: Text)
 
 pub Problem is Shown {
   fn text(self) -> LogLine {
@@ -33,6 +35,9 @@ pub Problem is Shown {
         "sheet {sheet}: {one} and {other} are on one bus, but differ in width"
       :crossed_members(sheet, member) =>
         "sheet {sheet}: two bundles on one bus put {member} in different positions"
+      :hidden_pin_has_tip(symbol, pin) => "symbol {symbol}: pin {pin} is in both pins and hidden"
+      :hidden_bundle(symbol, pin, text) =>
+        "symbol {symbol}: hidden pin {pin} is on {text}, which isn't an ordinary name"
     }
   }
 }

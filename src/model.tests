@@ -110,6 +110,12 @@ fn Model.add_sheet(edit self, source: Drawing, sheet: Sheet, path: Str) {
       @pins.push("{path} {reference} {number}")
       @join("{path} {reference} {number}", "{path} wire {tip(part, offset)}")
     }
+
+    for number, text in source.symbols[part.symbol].hidden {
+      @pins.push("{path} {reference} {number}")
+      @join("{path} {reference} {number}", "global {text}")
+      @labels["global {text}"] = (text, none)
+    }
   }
 
   for label in sheet.labels {
@@ -192,6 +198,15 @@ pub const malformed: List<Text> = ["D[0..]", "[0..1]", "D[01..2]", "D[0..65536]"
 pub fn problems(source: Drawing) -> List<Problem> {
   var found = List<Problem>()
   if not source.sheets.has(source.top) { found.push(:unknown_top(source.top)) }
+
+  for name, symbol in source.symbols {
+    for number, text in symbol.hidden {
+      if symbol.pins.has(number) { found.push(:hidden_pin_has_tip(name, number)) }
+      if malformed.has(text) or layer_of(text) == :bus {
+        found.push(:hidden_bundle(name, number, text))
+      }
+    }
+  }
 
   for name, sheet in source.sheets {
     if sheets_inside(source, name).has(name) { found.push(:contains_itself(name)) }
@@ -374,7 +389,12 @@ fn name_warnings(source: Drawing, name: Str, sheet: Sheet) -> List<Warning> {
   }
 
   alone = Model.of_one_sheet(source, sheet)
-  for text in label_names(sheet, [:global]).intersection(label_names(sheet, [:local, :port])) {
+  var globals = label_names(sheet, [:global])
+  for _, part in sheet.parts {
+    for _, text in source.symbols[part.symbol].hidden { globals.add(text) }
+  }
+
+  for text in globals.intersection(label_names(sheet, [:local, :port])) {
     if not alone.reached_from("global {text}").has("/ local {text}") {
       found.push(Warning { kind: :local_and_global, sheet: name, name: text })
     }

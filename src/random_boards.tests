@@ -133,12 +133,7 @@ fn Written.model_key(self, name: Str, pin: Str) -> Text {
   "{part.path} {part.reference} {pin}"
 }
 
-test "every pin is listed once, with just the pins that the model connects it to" (
-  seed: u64,
-  max_length: Length,
-) {
-  source = random_drawing(seed)
-  (written, expected) = (convert(source, max_length), Model.of(source))
+fn expect_connections(written: Written, expected: Model) {
   grouped = written.groups.map(group => group.pins.map(pin => written.model_key(pin.part, pin.pin)))
   alone = written.unconnected.map(pin => written.model_key(pin.part, pin.pin))
 
@@ -148,6 +143,14 @@ test "every pin is listed once, with just the pins that the model connects it to
   }
 
   for pin in alone { expect expected.pins_connected_to(pin) == [pin] }
+}
+
+test "every pin is listed once, with just the pins that the model connects it to" (
+  seed: u64,
+  max_length: Length,
+) {
+  source = random_drawing(seed)
+  expect_connections(convert(source, max_length), Model.of(source))
 }
 
 test "the written names are short and distinct, and each change is reported" (
@@ -215,9 +218,7 @@ fn model_labels(labels: [netlist.Label]) -> List<model.Label> {
   labels.map(label => ("{label.text}", label.path))
 }
 
-test "labels and groups are listed in the model's order" (seed: u64) {
-  source = random_drawing(seed)
-  (written, expected) = (convert(source, 16), Model.of(source))
+fn expect_labels(written: Written, expected: Model) {
   for pin in written.unconnected {
     expect model_labels(pin.labels) == expected.labels_on(written.model_key(pin.part, pin.pin))
   }
@@ -230,6 +231,11 @@ test "labels and groups are listed in the model's order" (seed: u64) {
         and model.precedes(earlier, label)
     }
   }
+}
+
+test "labels and groups are listed in the model's order" (seed: u64) {
+  source = random_drawing(seed)
+  expect_labels(convert(source, 16), Model.of(source))
 }
 
 // Each labeled group's name, with the pins that it names.
@@ -355,6 +361,34 @@ test "the stray dots are those that the model finds, in its order" (seed: u64) {
     == of_kind(model.warnings(source), :stray_dot)
 }
 
+fn expect_as_modeled(source: Drawing) {
+  (written, expected) = (convert(source, 16), Model.of(source))
+  expect_connections(written, expected)
+  expect_labels(written, expected)
+  expect sorted_lines(written.warnings) == sorted_lines(model.warnings(source))
+}
+
+// Some parts have hidden pins, whose texts are often those of labels or of bundles' members.
+fn drawing_with_hidden_pins(seed: u64) -> Drawing {
+  var source = random_drawing(seed), rng = random.new(~seed)
+  source.symbols["H"] = source.symbols["Q"]
+  for number in ["7", "14"] {
+    source.symbols["H"].hidden[number] = pick(edit rng, ["VCC", "LONG_NAME_1", "D0", "D1", "E0"])
+  }
+
+  for _, edit sheet in source.sheets {
+    for _, edit part in sheet.parts {
+      if rng.chance(0.2) { part.symbol = "H" }
+    }
+  }
+
+  source
+}
+
+test "hidden pins get the model's connections, labels and warnings" (seed: u64) {
+  expect_as_modeled(drawing_with_hidden_pins(seed))
+}
+
 test "the random drawings get every kind of warning, away from the top sheet" {
   var kinds = Set<WarningKind>()
   for seed in 0..40 {
@@ -412,6 +446,14 @@ fn make_risky_edit(edit rng: Rng, edit source: Drawing) {
   }
 }
 
+// No part uses it, as a mistake counts all the same.
+fn add_risky_symbol(edit rng: Rng, edit source: Drawing) {
+  var symbol = source.symbols["Q"]
+  texts: List<Text> = ["VCC", "D[3]", "D[0..1]", pick(edit rng, model.malformed)]
+  symbol.hidden[pick(edit rng, ["1", "3", "4"])] = pick(edit rng, texts)
+  source.symbols["spare"] = symbol
+}
+
 fn part_near_the_edge(edit rng: Rng) -> Part {
   places = [i32.min_value(), i32.min_value() + 1, 0, i32.max_value() - 1, i32.max_value()]
   Part {
@@ -427,6 +469,8 @@ fn risky_drawing(seed: u64) -> Drawing {
   var source = random_drawing(seed), rng = random.new(~seed)
   source.sheets["spare"] = random_sheet(edit rng, random_texts(edit rng), ["leaf"])
   for _ in 0..=rng.below(3) { make_risky_edit(edit rng, edit source) }
+
+  if rng.chance(0.2) { add_risky_symbol(edit rng, edit source) }
 
   source
 }
@@ -453,6 +497,8 @@ test "the risky drawings are refused for every reason but size, and some are acc
   expect outcomes.any(outcome => outcome is some(:malformed_bundle(_, _)))
   expect outcomes.any(outcome => outcome is some(:unequal_widths(_, _, _)))
   expect outcomes.any(outcome => outcome is some(:crossed_members(_, _)))
+  expect outcomes.any(outcome => outcome is some(:hidden_pin_has_tip(_, _)))
+  expect outcomes.any(outcome => outcome is some(:hidden_bundle(_, _, _)))
 }
 
 // The proofs end at the Netlist, so this covers the rest of the way, with any text in its names.

@@ -158,8 +158,8 @@ fn add_joined(edit joined: Map<Size, Set<Name>>, tag: Tag, nodes: Table) {
   }
 }
 
-// The nodes are the pieces of wire, and then the strands of each bus. `joins` links those that
-// share a name.
+// The nodes are the pieces of wire, the strands of each bus, and then the global names that only
+// hidden pins have. `joins` links those that share a name.
 pub data Labeling {
   signals: Signals,
   joins: List<Link> = [],
@@ -179,20 +179,22 @@ spec fn has_tag(tags: [Tag], scope: Scope, name: Text) -> Bool {
   any tag in tags { tag.role == :label(scope) and stands_for(tag.text, name) }
 }
 
-spec fn keeps_scopes(signals: Signals, tags: [Tag]) -> Bool {
-  (every name, _ in signals.globals { has_tag(tags, :global, name) })
+spec fn keeps_scopes(signals: Signals, tags: [Tag], hidden: [Name]) -> Bool {
+  (every name, _ in signals.globals { has_tag(tags, :global, name) or hidden.has(name) })
     and every name, _ in signals.ports { has_tag(tags, :port, name) }
 }
 
+// `hidden` has the texts of the sheet's hidden pins.
 pub fn follow(
   sheet_name: Str,
   sheet: Sheet,
   tags: [Tag],
+  hidden: [Name],
   wires: Wiring,
   buses: Wiring,
 ) -> Labeling {
   proved require every tag in tags { is_read(tag) }
-  claim if succeeds { keeps_scopes(result.signals, tags) }
+  claim if succeeds { keeps_scopes(result.signals, tags, hidden) }
 
   signals = Signals {
     locals: Map(),
@@ -203,18 +205,27 @@ pub fn follow(
 
   var labeling = Labeling { signals, node_count: wires.piece_limit() }
   for tag in tags {
-    invariant keeps_scopes(labeling.signals, tags)
+    invariant keeps_scopes(labeling.signals, tags, hidden)
 
     if tag.bundle is some(bundle) {
       members = bundle.members()
       first_node = labeling.fit_bus(sheet_name, buses.piece_at(tag.at), tag, members)
       for position, member in members {
-        invariant keeps_scopes(labeling.signals, tags)
+        invariant keeps_scopes(labeling.signals, tags, hidden)
 
         labeling.add(tag.role, member, first_node + position)
       }
     } else {
       labeling.add(tag.role, tag.text, wires.piece_at(tag.at))
+    }
+  }
+
+  for text in hidden {
+    invariant keeps_scopes(labeling.signals, tags, hidden)
+
+    if not labeling.signals.globals.has(text) {
+      labeling.signals.globals[text] = labeling.node_count
+      labeling.node_count += 1
     }
   }
 

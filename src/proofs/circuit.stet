@@ -8,6 +8,7 @@ proof fn one_more_part(
   parts: [drawing.Part],
   symbols: Map<Name, Symbol>,
 ) {
+  require drawing.hide_no_drawn_pin(symbols)
   require parts.size > 0, drawing.are_the_pins(before, parts[..parts.size - 1], symbols)
 
   spec numbers = drawing.pin_numbers(symbols, parts[parts.size - 1].symbol)
