@@ -28,7 +28,7 @@ of any unit that fit in 32 bits, with y growing upward.
 
 | A sheet's field | Holds |
 |-|-|
-| `parts` | By reference, `{"symbol": "R", "at": [0, 0]}`, and optionally `value`, `footprint`, `mirror` (true flips left and right) and `rotation` (0, 90, 180 or 270, counterclockwise, after mirroring). |
+| `parts` | By reference, `{"symbol": "R", "at": [0, 0]}`, and optionally `value`, `footprint`, `mirror` (true flips left and right) and `rotation` (0, 90, 180 or 270, counterclockwise, after mirroring). A gate also has `package` and optionally `scope`, as below. |
 | `wires`, `buses` | Straight lines at any angle, each as its two ends: `[[0, 0], [20, 0]]`. |
 | `junctions` | The points that have a dot. |
 | `labels` | `{"text": "CLK", "at": [5, 0]}`, and optionally `scope`: `local` (the default), `port` or `global`. Export a power symbol as a global label. |
@@ -52,10 +52,30 @@ of any unit that fit in 32 bits, with y growing upward.
   They're listed after the symbol's other pins. A symbol is refused, even if it's unused, if a hidden
   number is in `pins` too, or if the text isn't an ordinary name, as with a bundle.
 
+## Packages
+A part with a `package`, such as `"U1"`, is a gate of that package, and its key, such as U1A, names
+only the gate. Nothing is guessed from a key. Gates whose `scope` is `local`, the default, are one
+part with those of the same `package` in the same copy of their sheet. `global` ones are one part
+across all sheets. Case matters.
+
+A package has one entry in `parts`, at its first gate's place, and is named as any part is. Its
+`reference` is its `package`. In place of `symbol` it has `gates`, each with its `name` (the key),
+`path` and `symbol`. It has the value and the footprint that any of its gates gives. A global package
+has no `path`, there or in `renamed`, and so gets none in its name.
+
+There are two limits. A gate that isn't drawn has no pins listed, and copies of one sheet can't share
+a package.
+
+A part with `scope` but no `package` is refused on any sheet. On the sheets that are used, so are:
+- a number that's on two gates of a package
+- gates of a package that give different values, or different footprints
+- a global gate on a sheet that has more than one copy
+- one reference that a sheet gives to two of a plain part, a local package and a global package.
+
 ## The list
 | Section | Has an entry for |
 |-|-|
-| `parts` | Each part of each copy: its new `name`, the copy's `path`, and what was drawn. |
+| `parts` | Each plain part of each copy, and each package: its new `name`, the copy's `path`, and what was drawn. |
 | `groups` | Each set of two or more connected `pins`, with its `name` and all its `labels`. A global label has no `path`. |
 | `unconnected` | Each pin that reaches no other pin, with any `labels` on it. |
 | `renamed` | Each part or labeled group whose name isn't the drawn one. |

@@ -11,7 +11,8 @@ import ./names { Name }
 
 pub data Board { parts: List<Part>, pins: List<Pin>, labels: List<Label>, warnings: List<Warning> }
 
-// `path` is the copy of the sheet that the part is on.
+// `path` is the copy of the sheet that the part is on. A gate is a part of its own here, with its
+// key as its `reference`.
 pub data Part { path: Text, reference: Name, drawn: drawing.Part }
 
 // `part` is a position in Board.parts. Connected pins have the same `net`.

@@ -7,6 +7,7 @@ import ./drawing { Drawing }
 import ./hierarchy { Instance }
 import ./links { Link }
 import ./names { Name }
+import ./packages
 import ./signals { Signals }
 
 // Each sheet has one circuit, which its copies share. Node n of a copy is node `first_node + n` of
@@ -36,6 +37,13 @@ pub fn Copies.of(source: Drawing) -> Copies {
   drawing.check_symbols(source.symbols)
   circuits = source.sheets.map((name, sheet) => Circuit.of(name, sheet, source.symbols))
   tree = hierarchy.expand(source, circuits.map(each => each.node_count))
+
+  var copy_counts = List.filled(source.sheets.size, 0)
+  for instance in tree.instances { copy_counts[instance.sheet] += 1 }
+  for at, count in copy_counts {
+    packages.check_gates(source.sheets.key_at(at), source.sheets.value_at(at), count)
+  }
+
   Copies { circuits, instances: tree.instances, node_count: tree.node_count }
 }
 

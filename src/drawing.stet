@@ -16,7 +16,7 @@ pub data Symbol {
 }
 
 pub data Sheet {
-  parts: Map<Name, Part> = Map(),  // by reference, such as R1
+  parts: Map<Name, Part> = Map(),  // by reference, such as R1, or a gate by any key
   wires: List<Line> = [],
   buses: List<Line> = [],  // lines that carry a bundle
   junctions: List<Point> = [],
@@ -33,7 +33,13 @@ pub data Part {
   mirror: Bool = false,
   value: Text? = none,
   footprint: Text? = none,
+  package: Name? = none,     // the reference of the package that it's a gate of
+  scope: GateScope? = none,  // local if it's left out
 }
+
+pub type GateScope =
+  | local   // one part with its package's gates in the same copy of the sheet
+  | global  // the same, across all sheets
 
 // The pins' numbers of the symbol with this name. One that isn't defined has none.
 pub spec fn pin_numbers(symbols: Map<Name, Symbol>, symbol: Text) -> [Name] {
@@ -80,6 +86,12 @@ pub spec fn has_only_local_labels(source: Drawing) -> Bool {
   every _, sheet in source.sheets {
     (every label in sheet.labels { label.scope == :local })
       and every text: Text { not has_hidden_pin(sheet, source.symbols, text) }
+  }
+}
+
+pub spec fn has_only_local_gates(source: Drawing) -> Bool {
+  every _, sheet in source.sheets {
+    every _, part in sheet.parts { part.scope != :global }
   }
 }
 

@@ -16,6 +16,12 @@ pub type Problem =
   | crossed_members(sheet: Text, member: Text)
   | hidden_pin_has_tip(symbol: Text, pin: Text)
   | hidden_bundle(symbol: Text, pin: Text, text: Text)
+  | scope_without_package(sheet: Text, part: Text)
+  | global_gate_copied(sheet: Text, package: Text)
+  | reference_reused(sheet: Text, reference: Text)
+  | unshared_pin(package: Text, path: Text, gate: Text, pin: Text)
+  | different_values(package: Text, path: Text, gate: Text)
+  | different_footprints(package: Text, path: Text, gate: Text)
 
 pub Problem is Shown {
   fn text(self) -> LogLine {
@@ -38,6 +44,17 @@ pub Problem is Shown {
       :hidden_pin_has_tip(symbol, pin) => "symbol {symbol}: pin {pin} is in both pins and hidden"
       :hidden_bundle(symbol, pin, text) =>
         "symbol {symbol}: hidden pin {pin} is on {text}, which isn't an ordinary name"
+      :scope_without_package(sheet, part) => "sheet {sheet}: part {part} has a scope but no package"
+      :global_gate_copied(sheet, package) =>
+        "sheet {sheet} has more than one copy, so it can't have a global gate of {package}"
+      :reference_reused(sheet, reference) =>
+        "sheet {sheet}: {reference} is two of a plain part, a local package and a global package"
+      :unshared_pin(package, path, gate, pin) =>
+        "package {package}: gate {gate} in {path} doesn't share pin {pin}, which another has too"
+      :different_values(package, path, gate) =>
+        "package {package}: gate {gate} in {path} differs from another in its value"
+      :different_footprints(package, path, gate) =>
+        "package {package}: gate {gate} in {path} differs from another in its footprint"
     }
   }
 }

@@ -5,9 +5,10 @@ part proofs/netlist
 import json { Json }
 import ./board { Board }
 import ./drawing { Drawing }
-import ./findings { Warning }
+import ./findings { Problem, Warning }
 import ./groups { Grouping }
 import ./names { MaxLength, Name, Wish }
+import ./packages { Packing }
 
 pub data Netlist {
   parts: List<Part>,
@@ -18,14 +19,18 @@ pub data Netlist {
 }
 
 // `reference` is what the drawing calls the part, and `path` is the copy of the sheet that it's on.
+// A package has `gates` in place of a `symbol`, and a global one has no path.
 pub data Part is Json {
   name: Text,
-  path: Text,
-  reference: Text,
-  symbol: Text,
+  path: Text?,
+  reference: Name,
+  symbol: Text?,
+  gates: List<Gate>?,
   value: Text?,
   footprint: Text?,
 }
+
+pub data Gate { name: Text, path: Text, symbol: Text }
 
 // The first label is the one that the group is named after.
 pub data Group is Json { name: Text, labels: List<Label>, pins: List<Pin> }
@@ -51,10 +56,16 @@ spec fn Netlist.mentions(self, part: Text, number: Text) -> Int {
 }
 
 spec fn Netlist.has_pin(self, part: Text, number: Text, source: Drawing) -> Bool {
-  any each in @parts {
-    each.name == part
-      and any drawn in drawing.pin_numbers(source.symbols, each.symbol) { drawn == number }
-  }
+  any each in @parts { each.name == part and each.has_pin(number, source) }
+}
+
+spec fn Part.has_pin(self, number: Text, source: Drawing) -> Bool {
+  (@symbol is some(symbol) and shows(symbol, number, source))
+    or (@gates is some(gates) and any gate in gates { shows(gate.symbol, number, source) })
+}
+
+spec fn shows(symbol: Text, number: Text, source: Drawing) -> Bool {
+  any drawn in drawing.pin_numbers(source.symbols, symbol) { drawn == number }
 }
 
 // The names all fit, and differ even to a tool that ignores case.
@@ -86,31 +97,63 @@ spec fn have_no_false_label(named: [Group], max_length: Int) -> Bool {
   }
 }
 
-spec fn are_as_drawn(parts: [Part], drawn: [board.Part]) -> Bool {
-  parts.size == drawn.size and every at, part in parts {
-    each = drawn[at]
-    (part.path, part.reference, part.symbol) == (each.path, each.reference, each.drawn.symbol)
-      and (part.value, part.footprint) == (each.drawn.value, each.drawn.footprint)
+spec fn are_as_drawn(parts: [Part], drawn: [board.Part], pieces: [List<Size>]) -> Bool {
+  parts.size == pieces.size and every at, part in parts { is_made_of(part, drawn, pieces[at]) }
+}
+
+spec fn is_made_of(part: Part, drawn: [board.Part], pieces: [Size]) -> Bool {
+  if pieces.is_empty() or any at in pieces { at >= drawn.size } { return false }
+
+  first = drawn[pieces[0]]
+  if first.drawn.package is none {
+    return part.path == first.path
+      and part.reference == first.reference
+      and part.symbol == first.drawn.symbol
+      and part.gates is none
+      and (part.value, part.footprint) == (first.drawn.value, first.drawn.footprint)
   }
+
+  (if first.drawn.scope == :global { part.path is none } else { part.path == first.path })
+    and first.drawn.package == part.reference
+    and part.symbol is none
+    and is_agreed(part.value, pieces.map(at => drawn[at].drawn.value))
+    and is_agreed(part.footprint, pieces.map(at => drawn[at].drawn.footprint))
+    and part.gates is some(gates)
+    and gates.size == pieces.size
+    and every at, gate in gates {
+      each = drawn[pieces[at]]
+      gate.name == each.reference and gate.path == each.path and gate.symbol == each.drawn.symbol
+    }
+}
+
+// One of the gates gives this, and the others give the same or nothing.
+spec fn is_agreed(listed: Text?, given: [Text?]) -> Bool {
+  given.has(listed) and every each in given { each is none or each == listed }
 }
 
 // The board's pin, under the name that its part is listed with, is one of these.
-spec fn is_among(pin: board.Pin, listed: [Pin], parts: [Part]) -> Bool {
-  parts.get(pin.part) is some(part)
+spec fn is_among(pin: board.Pin, listed: [Pin], parts: [Part], packing: Packing) -> Bool {
+  packing.owners.get(pin.part) is some(owner)
+    and parts.get(owner) is some(part)
     and any each in listed { each.part == part.name and each.pin == pin.number }
 }
 
 // These are all the pins of one of the board's nets, and no others.
-spec fn is_one_net(listed: [Pin], parts: [Part], whole: Board) -> Bool {
+spec fn is_one_net(listed: [Pin], parts: [Part], whole: Board, packing: Packing) -> Bool {
   any first in whole.pins {
-    every pin in whole.pins { is_among(pin, listed, parts) == (pin.net == first.net) }
+    every pin in whole.pins {
+      is_among(pin, listed, parts, packing) == (pin.net == first.net)
+    }
   }
 }
 
 pub fn Netlist.of(source: Drawing, max_length: MaxLength) -> Netlist {
-  // The parts are the board's, as they were drawn.
+  // The parts are the board's, as they were drawn, and a package is one part.
   claim if succeeds {
-    Board.of(source) returns whole and are_as_drawn(result.parts, whole.parts)
+    Board.of(source) returns whole
+      and Packing.of(whole) returns packing
+      and packages.are_packed(whole.parts, packing.pieces, packing.owners)
+      and are_as_drawn(result.parts, whole.parts, packing.pieces)
   }
 
   // Every pin of every part is in exactly one group or is listed as unconnected, and nothing else
@@ -126,11 +169,12 @@ pub fn Netlist.of(source: Drawing, max_length: MaxLength) -> Netlist {
   // A group is a whole net of two pins or more, and an unconnected pin has its net to itself.
   claim if succeeds {
     Board.of(source) returns whole
+      and Packing.of(whole) returns packing
       and (every group in result.groups {
-        group.pins.size >= 2 and is_one_net(group.pins, result.parts, whole)
+        group.pins.size >= 2 and is_one_net(group.pins, result.parts, whole, packing)
       })
       and every each in result.unconnected {
-        is_one_net([Pin { part: each.part, pin: each.pin }], result.parts, whole)
+        is_one_net([Pin { part: each.part, pin: each.pin }], result.parts, whole, packing)
       }
   }
 
@@ -157,8 +201,9 @@ pub fn Netlist.of(source: Drawing, max_length: MaxLength) -> Netlist {
   claim if succeeds { findings.has_no_repeats(result.warnings) }
 
   whole = Board.of(source)
-  parts = name_parts(whole.parts, max_length)
-  pins = whole.pins.map(pin => Pin { part: parts[pin.part].name, pin: pin.number })
+  packing = Packing.of(whole)
+  parts = name_parts(packing.pieces.map(pieces => unnamed_part(whole.parts, pieces)), max_length)
+  pins = whole.pins.map(pin => Pin { part: parts[packing.owners[pin.part]].name, pin: pin.number })
   nets = whole.pins.map(pin => pin.net)
 
   labels = whole.labels.group_by(label => label.net)
@@ -190,7 +235,7 @@ pub fn Netlist.of(source: Drawing, max_length: MaxLength) -> Netlist {
     list.groups[at].pins == members.map(pin => pins[pin])
   }
 
-  proof pins_have_own_names(list, drawn, source, max_length, pins)
+  proof pins_have_own_names(list, drawn, packing, source, max_length, pins)
   prove every part: Text {
     every number: Text {
       list.mentions(part, number) == if list.has_pin(part, number, source) { 1 } else { 0 }
@@ -199,12 +244,12 @@ pub fn Netlist.of(source: Drawing, max_length: MaxLength) -> Netlist {
     each_pin_is_written_once(list, grouping, pins, nets, part, number)
   }
 
-  prove every at, group in list.groups { is_one_net(group.pins, list.parts, drawn) } by {
-    net_is_written(group.pins, grouping.groups[at], pins, list.parts, drawn)
+  prove every at, group in list.groups { is_one_net(group.pins, list.parts, drawn, packing) } by {
+    net_is_written(group.pins, grouping.groups[at], pins, list.parts, drawn, packing)
   }
 
   prove every at, each in list.unconnected {
-    is_one_net([Pin { part: each.part, pin: each.pin }], list.parts, drawn)
+    is_one_net([Pin { part: each.part, pin: each.pin }], list.parts, drawn, packing)
   } by {
     net_is_written(
       [Pin { part: each.part, pin: each.pin }],
@@ -212,6 +257,7 @@ pub fn Netlist.of(source: Drawing, max_length: MaxLength) -> Netlist {
       pins,
       list.parts,
       drawn,
+      packing,
     )
   }
 
@@ -231,15 +277,17 @@ pub proof fn local_labels_keep_copies_apart(
   a: Part,
   b: Part,
 ) {
-  require drawing.has_only_local_labels(source)
+  require drawing.has_only_local_labels(source), drawing.has_only_local_gates(source)
   claim if Netlist.of(source, max_length) returns list {
     if list.is_in_group(a, group) and list.is_in_group(b, group) { a.path == b.path }
   }
 
-  if Netlist.of(source, max_length) returns list and Board.of(source) returns whole {
+  if Netlist.of(source, max_length) returns list
+      and Board.of(source) returns whole
+      and Packing.of(whole) returns packing {
     if list.is_in_group(a, group) and list.is_in_group(b, group) {
-      member_is_on_the_board(list, whole, source, max_length, group, a)
-      member_is_on_the_board(list, whole, source, max_length, group, b)
+      member_is_on_the_board(list, whole, packing, source, max_length, group, a)
+      member_is_on_the_board(list, whole, packing, source, max_length, group, b)
     }
   }
 }
@@ -258,26 +306,66 @@ fn labels_on(net: Size, by_net: Map<Size, List<board.Label>>) -> List<Label> {
   labels.map(label => Label { text: label.text, path: label.path })
 }
 
-fn name_parts(parts: [board.Part], max_length: MaxLength) -> List<Part> {
-  claim if succeeds {
-    are_as_drawn(result, parts) and are_usable(result.map(part => part.name), max_length)
+fn unnamed_part(drawn: [board.Part], pieces: [Size]) -> Part {
+  claim if succeeds { is_made_of(result, drawn, pieces) }
+
+  first = drawn[pieces[0]]
+  if first.drawn.package is some(package) {
+    return unnamed_package(package, pieces.map(at => drawn[at]))
   }
 
-  claim if succeeds { have_no_false_reference(result, max_length) }
+  Part {
+    name: "",
+    path: first.path,
+    reference: first.reference,
+    symbol: first.drawn.symbol,
+    gates: none,
+    value: first.drawn.value,
+    footprint: first.drawn.footprint,
+  }
+}
 
-  uses = count_uses(parts.map(part => part.reference))
-  chosen = names.assign(parts.map(part => wish_for(part.reference, part.path, uses)), max_length)
-  List.filled_by(parts.size, at => {
-    board.Part { path, reference, drawn } = parts[at]
-    Part {
-      name: chosen[at],
-      path,
-      reference,
-      symbol: drawn.symbol,
-      value: drawn.value,
-      footprint: drawn.footprint,
+fn unnamed_package(reference: Name, gates: [board.Part]) -> Part {
+  value = gates.first_where(gate => gate.drawn.value is not none)?.drawn.value
+  footprint = gates.first_where(gate => gate.drawn.footprint is not none)?.drawn.footprint
+  for gate in gates {
+    if gate.drawn.value is not none and gate.drawn.value != value {
+      fail Problem.different_values(reference, gate.path, gate.reference)
     }
-  })
+
+    if gate.drawn.footprint is not none and gate.drawn.footprint != footprint {
+      fail Problem.different_footprints(reference, gate.path, gate.reference)
+    }
+  }
+
+  Part {
+    name: "",
+    path: packages.package_path(gates[0]),
+    reference,
+    symbol: none,
+    gates: gates.map(gate => Gate {
+      name: gate.reference,
+      path: gate.path,
+      symbol: gate.drawn.symbol,
+    }),
+    value,
+    footprint,
+  }
+}
+
+fn name_parts(take unnamed: List<Part>, max_length: MaxLength) -> List<Part> {
+  claim if succeeds { are_usable(result.map(part => part.name), max_length) }
+  claim if succeeds { have_no_false_reference(result, max_length) }
+  claim if succeeds {
+    result.size == (old unnamed).size
+      and every at, part in result { part == Part { ..(old unnamed)[at], name: part.name } }
+  }
+
+  uses = count_uses(unnamed.map(part => part.reference))
+  wishes = unnamed.map(part => wish_for(part.reference, part.path, uses))
+  for at, name in take names.assign(wishes, max_length) { unnamed[at].name = name }
+
+  unnamed
 }
 
 fn name_groups(take unnamed: List<Group>, max_length: MaxLength) -> List<Group> {

@@ -130,7 +130,7 @@ fn convert(source: Drawing, max_length: Length) -> Written {
 
 fn Written.model_key(self, name: Str, pin: Str) -> Text {
   part = @parts.first_where(each => each.name == name) else panic("a pin's part is listed")
-  "{part.path} {part.reference} {pin}"
+  "{part.path else "global"} {part.reference} {pin}"
 }
 
 fn expect_connections(written: Written, expected: Model) {
@@ -163,7 +163,7 @@ test "the written names are short and distinct, and each change is reported" (
     expect Set.of(given.map(name => name.upper_ascii())).size == given.size
   }
 
-  drawn_and_given = written.parts.map(part => (part.reference, part.name))
+  drawn_and_given = written.parts.map(part => ("{part.reference}", part.name))
     + written.groups.filter_map(group => ("{try group.labels.first()?.text}", group.name))
   expect written.renamed.map(rename => (rename.from, rename.to))
     == drawn_and_given.filter(((drawn, given)) => drawn != given)

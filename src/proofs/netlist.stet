@@ -8,9 +8,12 @@ spec fn are_distinct(pins: [Pin]) -> Bool {
   }
 }
 
-spec fn are_named_after(pins: [Pin], whole: Board, parts: [Part]) -> Bool {
+spec fn are_named_after(pins: [Pin], whole: Board, packing: Packing, parts: [Part]) -> Bool {
   pins.size == whole.pins.size and every at, pin in whole.pins {
-    pin.part < parts.size and pins[at].part == parts[pin.part].name and pins[at].pin == pin.number
+    packing.owners.get(pin.part) is some(owner)
+      and owner < parts.size
+      and pins[at].part == parts[owner].name
+      and pins[at].pin == pin.number
   }
 }
 
@@ -18,14 +21,16 @@ spec fn are_named_after(pins: [Pin], whole: Board, parts: [Part]) -> Bool {
 proof fn pins_have_own_names(
   list: Netlist,
   whole: Board,
+  packing: Packing,
   source: Drawing,
   max_length: Int,
   pins: [Pin],
 ) {
   require board.lists_each_pin_once(whole.pins, whole.parts, source),
-    are_as_drawn(list.parts, whole.parts)
+    packages.are_packed(whole.parts, packing.pieces, packing.owners),
+    are_as_drawn(list.parts, whole.parts, packing.pieces)
   require are_usable(list.parts.map(part => part.name), max_length),
-    are_named_after(pins, whole, list.parts)
+    are_named_after(pins, whole, packing, list.parts)
   claim are_distinct(pins)
   claim every part: Text {
     every number: Text {
@@ -63,26 +68,35 @@ proof fn each_pin_is_written_once(
     == groups.mentions(grouping.groups, wanted)
 }
 
-proof fn net_is_written(listed: [Pin], members: [Size], pins: [Pin], parts: [Part], whole: Board) {
+proof fn net_is_written(
+  listed: [Pin],
+  members: [Size],
+  pins: [Pin],
+  parts: [Part],
+  whole: Board,
+  packing: Packing,
+) {
   require are_distinct(pins),
-    are_named_after(pins, whole, parts),
+    are_named_after(pins, whole, packing, parts),
     members.size > 0,
     members[0] < pins.size
   require groups.is_whole_net(members, whole.pins.map(pin => pin.net), whole.pins[members[0]].net)
   require listed == members.map(pin => pins[pin])
-  claim is_one_net(listed, parts, whole)
+  claim is_one_net(listed, parts, whole, packing)
 }
 
 proof fn member_is_on_the_board(
   list: Netlist,
   whole: Board,
+  packing: Packing,
   source: Drawing,
   max_length: Int,
   group: Group,
   part: Part,
 ) {
   require board.lists_each_pin_once(whole.pins, whole.parts, source),
-    are_as_drawn(list.parts, whole.parts)
+    packages.are_packed(whole.parts, packing.pieces, packing.owners),
+    are_as_drawn(list.parts, whole.parts, packing.pieces)
   require are_usable(list.parts.map(each => each.name), max_length), list.is_in_group(part, group)
   require every name: Text {
     every number: Text {
@@ -91,11 +105,12 @@ proof fn member_is_on_the_board(
   }
 
   claim any pin in whole.pins {
-    is_among(pin, group.pins, list.parts) and whole.parts.get(pin.part)?.path == part.path
+    is_among(pin, group.pins, list.parts, packing) and whole.parts.get(pin.part)?.path == part.path
   }
 
-  pins = whole.pins.map(pin => Pin { part: list.parts[pin.part].name, pin: pin.number })
-  pins_have_own_names(list, whole, source, max_length, pins)
+  pins =
+    whole.pins.map(pin => Pin { part: list.parts[packing.owners[pin.part]].name, pin: pin.number })
+  pins_have_own_names(list, whole, packing, source, max_length, pins)
   prove every j, each in list.parts {
     every i in 0..j { list.parts[i].name != each.name }
   }

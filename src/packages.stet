@@ -1,0 +1,99 @@
+// Puts the gates of each package together. The board has them as if each were a separate part.
+
+import ./board { Board }
+import ./drawing { Sheet }
+import ./findings { Problem }
+import ./names { Name }
+
+// Says which of the board's parts are really one. A part's pieces are the gates of a package, or a
+// plain part by itself.
+pub data Packing {
+  pieces: List<List<Size>>,  // for each part, positions in Board.parts
+  owners: List<Size>,        // for each of Board.parts, a position in `pieces`
+}
+
+// Refuses a sheet whose gates are wrong whatever the other sheets have.
+pub fn check_gates(name: Str, sheet: Sheet, copy_count: Int) {
+  var scopes = Map<Name, drawing.GateScope>()
+  for key, part in sheet.parts {
+    if part.package is none and part.scope is not none {
+      fail Problem.scope_without_package(name, key)
+    }
+
+    if copy_count > 0 and part.package is some(package) {
+      scope = part.scope else :local
+      if scope == :global and copy_count > 1 { fail Problem.global_gate_copied(name, package) }
+
+      is_plain_part = sheet.parts.get(package) is some(other) and other.package is none
+      if is_plain_part or scopes.get_or_insert(package, scope) != scope {
+        fail Problem.reference_reused(name, package)
+      }
+    }
+  }
+}
+
+pub spec fn are_one_package(a: board.Part, b: board.Part) -> Bool {
+  a.drawn.package is not none
+    and a.drawn.package == b.drawn.package
+    and (a.drawn.scope == :global) == (b.drawn.scope == :global)
+    and (a.drawn.scope == :global or a.path == b.path)
+}
+
+// Each drawn part is a piece of just one part, along with the other gates of its package and
+// nothing else. Pieces stay in order, and a part is at its first piece's place.
+pub spec fn are_packed(drawn: [board.Part], pieces: [List<Size>], owners: [Size]) -> Bool {
+  owners.size == drawn.size
+    and (every at, owner in owners { owner < pieces.size and pieces[owner].has(at) })
+    and (every owner, each in pieces {
+      each.size > 0 and every j, at in each {
+        owners.get(at) == owner and every i in 0..j { each[i] < at }
+      }
+    })
+    and (every j, later in drawn {
+      every i in 0..j { (owners[i] == owners[j]) == are_one_package(drawn[i], later) }
+    })
+    and every j, later in pieces {
+      every i in 0..j { pieces[i][0] < later[0] }
+    }
+}
+
+pub fn Packing.of(whole: Board) -> Packing {
+  claim if succeeds { are_packed(whole.parts, result.pieces, result.owners) }
+
+  (pieces, owners) = pack_parts(whole.parts)
+  check_pins(whole, owners)
+  Packing { pieces, owners }
+}
+
+// The copy that a gate's package belongs to. A global one belongs to none.
+pub fn package_path(gate: board.Part) -> Text? {
+  if gate.drawn.scope == :global { none } else { gate.path }
+}
+
+fn pack_parts(drawn: [board.Part]) -> (List<List<Size>>, List<Size>) {
+  claim are_packed(drawn, result.0, result.1)
+
+  var pieces = List<List<Size>>(), owners = List<Size>(), packages = Map<(Text?, Name), Size>()
+  for at, part in drawn {
+    owner = if part.drawn.package is some(package) {
+      packages.get_or_insert((package_path(part), package), pieces.size)
+    } else {
+      pieces.size
+    }
+
+    if owner == pieces.size { pieces.push([at]) } else { pieces[owner].push(at) }
+    owners.push(owner)
+  }
+
+  (pieces, owners)
+}
+
+fn check_pins(whole: Board, owners: [Size]) {
+  var seen = Set<(Size, Text)>()
+  for pin in whole.pins {
+    gate = whole.parts[pin.part]
+    if gate.drawn.package is some(package) and not seen.add((owners[pin.part], pin.number)) {
+      fail Problem.unshared_pin(package, gate.path, gate.reference, pin.number)
+    }
+  }
+}

@@ -1,0 +1,112 @@
+import json
+import ./netlist { Gate, Netlist }
+
+// Reads a drawing whose top sheet is "main". A and B are two gates of one package, and C is a plain
+// part. Each has one pin to the left of its origin, and one to the right.
+fn convert(sheets: Str) -> Netlist {
+  symbols = `
+    "A": {"pins": {"1": [-1, 0], "2": [1, 0]}},
+    "B": {"pins": {"3": [-1, 0], "4": [1, 0]}},
+    "C": {"pins": {"1": [-1, 0], "2": [1, 0]}}
+    `
+  source = `{"top": "main", "symbols": {` + symbols + `}, "sheets": {` + sheets + "}}"
+  Netlist.of(drawing.parse(source), 32)
+}
+
+// Two parts on the top sheet, with more fields for each.
+fn pair(first: Str, second: Str) -> Netlist {
+  sheets = `
+    "main": {"parts": {
+      "U1": {"symbol": "A", "at": [0, 0]FIRST},
+      "U1B": {"symbol": "B", "at": [2, 0]SECOND}}}
+    `
+  convert(sheets.replace("FIRST", first).replace("SECOND", second))
+}
+
+const in_u1 = `, "package": "U1"`
+const in_global_u1 = `, "package": "U1", "scope": "global"`
+
+test "a package's gates are one part, with the value and the footprint that any of them gives" {
+  list = pair(in_u1 + `, "value": "TL072"`, in_u1 + `, "scope": "local", "footprint": "SO-8"`)
+  expect list.parts == [
+    netlist.Part {
+      name: "U1",
+      path: "/",
+      reference: "U1",
+      symbol: none,
+      gates: [
+        Gate { name: "U1", path: "/", symbol: "A" },
+        Gate { name: "U1B", path: "/", symbol: "B" },
+      ],
+      value: "TL072",
+      footprint: "SO-8",
+    },
+  ]
+  expect json.encode(list.groups[0].pins) == `[{"part":"U1","pin":"2"},{"part":"U1","pin":"3"}]`
+}
+
+test "nothing is guessed from a key, and a package's case matters" {
+  expect pair("", "").parts.map(part => part.name) == ["U1", "U1B"]
+  expect pair(in_u1, `, "package": "u1"`).parts.map(part => part.name) == ["U1", "u1_2"]
+}
+
+test "gates that give different values or footprints are refused" {
+  expect pair(in_u1 + `, "value": "TL072"`, in_u1 + `, "value": ""`) fails Problem.different_values(
+    "U1",
+    "/",
+    "U1B",
+  )
+  expect pair(
+    in_u1 + `, "footprint": "SO-8"`,
+    in_u1 + `, "footprint": "so-8"`,
+  ) fails Problem.different_footprints("U1", "/", "U1B")
+}
+
+test "a sheet can't give one reference to two kinds of part" {
+  (first, second) = each(("", in_u1), ("", in_global_u1), (in_u1, in_global_u1))
+  expect pair(first, second) fails Problem.reference_reused("main", "U1")
+}
+
+test "a gate's scope is local or global, and a plain part has none" {
+  expect pair(in_u1 + `, "scope": "port"`, "") fails json.Error { .. }
+  expect pair(
+    "",
+    each(`, "scope": "local"`, `, "scope": "global"`),
+  ) fails Problem.scope_without_package("main", "U1B")
+}
+
+const twice = `
+  "main": {"subsheets": {USES}},
+  "amp": {"parts": {
+    "U1A": {"symbol": "A", "at": [0, 0], "package": "U1", "scope": "SCOPE"},
+    "U1B": {"symbol": "B", "at": [5, 0], "package": "U1", "scope": "SCOPE"}}}
+  `
+
+test "each copy has its own local package, and can't have a global one" {
+  sheets = twice.replace("USES", `"a": {"sheet": "amp"}, "b": {"sheet": "amp"}`)
+  expect convert(sheets.replace("SCOPE", "local")).parts.map(part => part.name) == ["U1_a", "U1_b"]
+  expect convert(sheets.replace("SCOPE", "global")) fails Problem.global_gate_copied("amp", "U1")
+}
+
+test "a gate that's drawn twice is refused, unless its sheet is unused" {
+  sheets = twice.replace("SCOPE", "local").replace(`"B"`, `"A"`)
+  expect convert(sheets.replace("USES", `"a": {"sheet": "amp"}`)) fails Problem.unshared_pin(
+    "U1",
+    "/a",
+    "U1B",
+    "1",
+  )
+  expect convert(sheets.replace("USES", "")).parts == []
+}
+
+test "a global package has no path, even where it has to be renamed" {
+  list = convert(`
+    "main": {
+      "parts": {"U1": {"symbol": "C", "at": [0, 0]}},
+      "subsheets": {"a": {"sheet": "one"}, "b": {"sheet": "other"}}},
+    "one": {"parts": {"X": {"symbol": "A", "at": [0, 0], "package": "U1", "scope": "global"}}},
+    "other": {"parts": {"X": {"symbol": "B", "at": [0, 0], "package": "U1", "scope": "global"}}}
+    `)
+  expect list.parts.map(part => (part.name, part.path)) == [("U1", "/"), ("U1_2", none)]
+  expect json.encode(list.renamed) == `[{"kind":"part","from":"U1","to":"U1_2"}]`
+}
