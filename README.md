@@ -23,7 +23,7 @@ of any unit that fit in 32 bits, with y growing upward.
 | Field | Holds |
 |-|-|
 | `top` | The name of the top sheet. For several side by side, make them subsheets of an empty one. |
-| `symbols` | By name, `{"pins": {"1": [-10, 0]}}`: each pin's tip, from the symbol's origin. Optionally `hidden`, as below. |
+| `symbols` | By name, `{"pins": {"1": [-10, 0]}}`: each pin's tip, from the symbol's origin. Optionally `shared` and `hidden`, as below. |
 | `sheets` | By name, objects with any of the fields below. |
 
 | A sheet's field | Holds |
@@ -58,6 +58,11 @@ only the gate. Nothing is guessed from a key. Gates whose `scope` is `local`, th
 part with those of the same `package` in the same copy of their sheet. `global` ones are one part
 across all sheets. Case matters.
 
+A symbol's `shared`, such as `["4", "8"]`, lists those of its pins that other gates may show too. A
+hidden pin counts as shared. A number on several gates of a package is one pin, which is listed at
+its first place, and connects whatever is connected to it on any of them. `joined_globals` follows
+shared pins, but a sheet's own warnings don't.
+
 A package has one entry in `parts`, at its first gate's place, and is named as any part is. Its
 `reference` is its `package`. In place of `symbol` it has `gates`, each with its `name` (the key),
 `path` and `symbol`. It has the value and the footprint that any of its gates gives. A global package
@@ -66,8 +71,9 @@ has no `path`, there or in `renamed`, and so gets none in its name.
 There are two limits. A gate that isn't drawn has no pins listed, and copies of one sheet can't share
 a package.
 
-A part with `scope` but no `package` is refused on any sheet. On the sheets that are used, so are:
-- a number that's on two gates of a package
+A part with `scope` but no `package` is refused anywhere in the drawing, and so is a `shared` number
+that isn't in its symbol's `pins`. On the sheets that are used, so are:
+- a number that's on two gates of a package, and isn't shared on both
 - gates of a package that give different values, or different footprints
 - a global gate on a sheet that has more than one copy
 - one reference that a sheet gives to two of a plain part, a local package and a global package.

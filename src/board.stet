@@ -9,7 +9,14 @@ import ./findings { Warning, WarningKind }
 import ./hierarchy { Instance }
 import ./names { Name }
 
-pub data Board { parts: List<Part>, pins: List<Pin>, labels: List<Label>, warnings: List<Warning> }
+// Every `net` is below `net_limit`. The warnings are those of the sheets, and may repeat.
+pub data Board {
+  parts: List<Part>,
+  pins: List<Pin>,
+  labels: List<Label>,
+  net_limit: Size,
+  warnings: List<Warning>,
+}
 
 // `path` is the copy of the sheet that the part is on. A gate is a part of its own here, with its
 // key as its `reference`.
@@ -105,12 +112,10 @@ pub fn Board.of(source: Drawing) -> Board {
     keeps_copies_apart(result.pins, result.parts)
   }
 
-  // It has every warning of each sheet that's used, and none twice.
+  // It has every warning of each sheet that's used.
   claim if succeeds {
     Copies.of(source) returns all and has_the_warnings(result.warnings, all.instances, all.circuits)
   }
-
-  claim if succeeds { findings.has_no_repeats(result.warnings) }
 
   all = Copies.of(source)
   (circuits, nets) = (all.circuits, all.nets())
@@ -153,8 +158,8 @@ pub fn Board.of(source: Drawing) -> Board {
   }
 
   labels = ranked_labels(all.instances, circuits, nets)
-  warnings = each_once(sheet_warnings(source, all.instances, circuits) + joined_globals(labels))
-  Board { parts, pins, labels, warnings }
+  warnings = sheet_warnings(source, all.instances, circuits)
+  Board { parts, pins, labels, net_limit: nets.size, warnings }
 }
 
 // Pins in separate copies are connected only if each is wired, within its own sheet, to a global
@@ -199,13 +204,6 @@ fn by_text(take labels: List<Label>) -> List<Label> {
   labels
 }
 
-// Equal warnings stay at the first one's place.
-fn each_once(warnings: [Warning]) -> List<Warning> {
-  claim findings.has_no_repeats(result) and every warning in warnings { result.has(warning) }
-
-  Set.of(warnings).into_list()
-}
-
 fn sheet_warnings(source: Drawing, instances: [Instance], circuits: [Circuit]) -> List<Warning> {
   claim has_the_warnings(result, instances, circuits)
 
@@ -247,16 +245,4 @@ fn unmatched_pins_and_ports(source: Drawing, sheet: Size, circuits: [Circuit]) -
   }
 
   warnings
-}
-
-// Two global names on one net are often a short, such as VCC to GND.
-fn joined_globals(labels: [Label]) -> List<Warning> {
-  by_net = labels.filter(label => label.path is none).group_by(label => label.net)
-  by_net.values().filter(globals => globals.size > 1).map(globals => {
-    Warning {
-      kind: :joined_globals,
-      sheet: none,
-      name: globals.map(label => label.text).join(", "),
-    }
-  })
 }

@@ -124,19 +124,6 @@ test "pins and ports that don't match are reported, member by member" {
   ]
 }
 
-test "global labels that meet through a subsheet are reported" {
-  result = board_of(`
-    "main": {
-      "labels": [{"text": "VCC", "at": [0, 0], "scope": "global"}],
-      "subsheets": {"a": {"sheet": "short", "pins": {"P": [0, 0]}}}},
-    "short": {
-      "wires": [[[0, 0], [1, 0]]],
-      "labels": [
-        {"text": "P", "at": [0, 0], "scope": "port"}, {"text": "GND", "at": [1, 0], "scope": "global"}]}
-    `)
-  expect result.messages() == [`board: different global labels are connected: "GND, VCC"`]
-}
-
 test "bundles share the members that they spell alike" {
   result = board_of(`
     "main": {

@@ -12,6 +12,7 @@ pub Drawing is Json
 // Pins are known by their numbers.
 pub data Symbol {
   pins: Map<Name, Point>,           // where each tip is, measured from the symbol's origin
+  shared: List<Name> = [],          // those of `pins` that other gates may show too
   hidden: Map<Name, Name> = Map(),  // pins with no tip, each with the global label that it's on
 }
 
@@ -108,6 +109,10 @@ pub fn check_symbols(symbols: Map<Name, Symbol>) {
   claim if succeeds { hide_no_drawn_pin(symbols) }
 
   for name, symbol in symbols {
+    for number in symbol.shared {
+      if not symbol.pins.has(number) { fail Problem.unknown_shared_pin(name, number) }
+    }
+
     for number, text in symbol.hidden {
       if symbol.pins.has(number) { fail Problem.hidden_pin_has_tip(name, number) }
       if not bundles.is_ordinary(text) { fail Problem.hidden_bundle(name, number, text) }

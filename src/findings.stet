@@ -14,6 +14,7 @@ pub type Problem =
   | malformed_bundle(sheet: Text, text: Text)
   | unequal_widths(sheet: Text, one: Text, other: Text)
   | crossed_members(sheet: Text, member: Text)
+  | unknown_shared_pin(symbol: Text, pin: Text)
   | hidden_pin_has_tip(symbol: Text, pin: Text)
   | hidden_bundle(symbol: Text, pin: Text, text: Text)
   | scope_without_package(sheet: Text, part: Text)
@@ -41,6 +42,7 @@ pub Problem is Shown {
         "sheet {sheet}: {one} and {other} are on one bus, but differ in width"
       :crossed_members(sheet, member) =>
         "sheet {sheet}: two bundles on one bus put {member} in different positions"
+      :unknown_shared_pin(symbol, pin) => "symbol {symbol}: shared pin {pin} isn't one of its pins"
       :hidden_pin_has_tip(symbol, pin) => "symbol {symbol}: pin {pin} is in both pins and hidden"
       :hidden_bundle(symbol, pin, text) =>
         "symbol {symbol}: hidden pin {pin} is on {text}, which isn't an ordinary name"

@@ -138,11 +138,12 @@ spec fn is_among(pin: board.Pin, listed: [Pin], parts: [Part], packing: Packing)
     and any each in listed { each.part == part.name and each.pin == pin.number }
 }
 
-// These are all the pins of one of the board's nets, and no others.
+// These are all the pins of one net, once shared pins have joined the board's, and no others.
 spec fn is_one_net(listed: [Pin], parts: [Part], whole: Board, packing: Packing) -> Bool {
   any first in whole.pins {
     every pin in whole.pins {
-      is_among(pin, listed, parts, packing) == (pin.net == first.net)
+      is_among(pin, listed, parts, packing)
+        == (packing.nets.get(pin.net) == packing.nets.get(first.net))
     }
   }
 }
@@ -151,7 +152,7 @@ pub fn Netlist.of(source: Drawing, max_length: MaxLength) -> Netlist {
   // The parts are the board's, as they were drawn, and a package is one part.
   claim if succeeds {
     Board.of(source) returns whole
-      and Packing.of(whole) returns packing
+      and Packing.of(whole, source) returns packing
       and packages.are_packed(whole.parts, packing.pieces, packing.owners)
       and are_as_drawn(result.parts, whole.parts, packing.pieces)
   }
@@ -169,7 +170,7 @@ pub fn Netlist.of(source: Drawing, max_length: MaxLength) -> Netlist {
   // A group is a whole net of two pins or more, and an unconnected pin has its net to itself.
   claim if succeeds {
     Board.of(source) returns whole
-      and Packing.of(whole) returns packing
+      and Packing.of(whole, source) returns packing
       and (every group in result.groups {
         group.pins.size >= 2 and is_one_net(group.pins, result.parts, whole, packing)
       })
@@ -193,20 +194,25 @@ pub fn Netlist.of(source: Drawing, max_length: MaxLength) -> Netlist {
     reports_each_change(result.renamed, result.parts, result.groups)
   }
 
-  // The warnings are the board's, and none is given twice.
+  // It has the sheets' warnings. The rest are about the whole board, and none is given twice.
   claim if succeeds {
-    Board.of(source) returns whole and result.warnings == whole.warnings
+    Board.of(source) returns whole
+      and (every warning in whole.warnings { result.warnings.has(warning) })
+      and every warning in result.warnings { whole.warnings.has(warning) or warning.sheet is none }
   }
 
   claim if succeeds { findings.has_no_repeats(result.warnings) }
 
   whole = Board.of(source)
-  packing = Packing.of(whole)
+  packing = Packing.of(whole, source)
   parts = name_parts(packing.pieces.map(pieces => unnamed_part(whole.parts, pieces)), max_length)
-  pins = whole.pins.map(pin => Pin { part: parts[packing.owners[pin.part]].name, pin: pin.number })
-  nets = whole.pins.map(pin => pin.net)
+  pins = packing.pins.map(at => {
+    Pin { part: parts[packing.owners[whole.pins[at].part]].name, pin: whole.pins[at].number }
+  })
 
-  labels = whole.labels.group_by(label => label.net)
+  nets = packing.pins.map(at => packing.nets[whole.pins[at].net])
+
+  labels = whole.labels.group_by(label => packing.nets[label.net])
   grouping = groups_in_order(nets, labels)
   unnamed = grouping.groups.map(members => {
     Group {
@@ -223,13 +229,8 @@ pub fn Netlist.of(source: Drawing, max_length: MaxLength) -> Netlist {
   })
 
   spec drawn = whole
-  list = Netlist {
-    parts,
-    groups: named,
-    unconnected,
-    renamed: renames(parts, named),
-    warnings: whole.warnings,
-  }
+  warnings = each_once(whole.warnings + joined_globals(whole.labels, packing.nets))
+  list = Netlist { parts, groups: named, unconnected, renamed: renames(parts, named), warnings }
 
   prove every at, members in grouping.groups {
     list.groups[at].pins == members.map(pin => pins[pin])
@@ -284,7 +285,7 @@ pub proof fn local_labels_keep_copies_apart(
 
   if Netlist.of(source, max_length) returns list
       and Board.of(source) returns whole
-      and Packing.of(whole) returns packing {
+      and Packing.of(whole, source) returns packing {
     if list.is_in_group(a, group) and list.is_in_group(b, group) {
       member_is_on_the_board(list, whole, packing, source, max_length, group, a)
       member_is_on_the_board(list, whole, packing, source, max_length, group, b)
@@ -437,6 +438,28 @@ fn renames(parts: [Part], named: [Group]) -> List<Rename> {
   }
 
   changed
+}
+
+// Equal warnings stay at the first one's place.
+fn each_once(warnings: [Warning]) -> List<Warning> {
+  claim findings.has_no_repeats(result) and every warning in warnings { result.has(warning) }
+  claim every warning in result { warnings.has(warning) }
+
+  Set.of(warnings).into_list()
+}
+
+// Two global names on one net are often a short, such as VCC to GND.
+fn joined_globals(labels: [board.Label], nets: [Size]) -> List<Warning> {
+  claim every warning in result { warning.sheet is none }
+
+  by_net = labels.filter(label => label.path is none).group_by(label => nets[label.net])
+  by_net.values().filter(globals => globals.size > 1).map(globals => {
+    Warning {
+      kind: :joined_globals,
+      sheet: none,
+      name: globals.map(label => label.text).join(", "),
+    }
+  })
 }
 
 // Writes JSON with a line for each entry, so that it can be searched and compared by lines.

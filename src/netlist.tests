@@ -240,6 +240,19 @@ test "each connection lists just the members that meet another of their own bund
   ]
 }
 
+test "global labels that meet through a subsheet are reported" {
+  list = convert(`
+    "main": {
+      "labels": [{"text": "VCC", "at": [0, 0], "scope": "global"}],
+      "subsheets": {"a": {"sheet": "short", "pins": {"P": [0, 0]}}}},
+    "short": {
+      "wires": [[[0, 0], [1, 0]]],
+      "labels": [
+        {"text": "P", "at": [0, 0], "scope": "port"}, {"text": "GND", "at": [1, 0], "scope": "global"}]}
+    `)
+  expect list.messages() == [`board: different global labels are connected: "GND, VCC"`]
+}
+
 test "joined members of a global bundle are joined globals too" {
   list = convert(`
     "main": {

@@ -98,3 +98,137 @@ test "gates with different footprints are refused" {
     `
   expect convert(source) fails Problem.different_footprints("U7", "/", "second")
 }
+
+test "a dual op-amp is one part, and its supply is wired on either gate" {
+  source = `
+    {
+      "top": "t",
+      "symbols": {
+        "A": {
+          "pins": {"1": [10, 0], "2": [-10, 5], "3": [-10, -5], "4": [0, -10], "8": [0, 10]},
+          "shared": ["4", "8"]},
+        "B": {
+          "pins": {"7": [10, 0], "6": [-10, 5], "5": [-10, -5], "4": [0, -10], "8": [0, 10]},
+          "shared": ["4", "8"]},
+        "C": {"pins": {"1": [0, 0], "2": [0, -10]}}},
+      "sheets": {
+        "t": {
+          "parts": {
+            "U1A": {"symbol": "A", "at": [0, 0], "package": "U1", "value": "TL072"},
+            "C1": {"symbol": "C", "at": [80, 15]},
+            "U1B": {
+              "symbol": "B",
+              "at": [50, 5],
+              "package": "U1",
+              "value": "TL072",
+              "footprint": "SO-8"}},
+          "wires": [[[10, 0], [40, 0]], [[50, 15], [80, 15]]],
+          "labels": [
+            {"text": "V+", "at": [60, 15], "scope": "global"},
+            {"text": "V-", "at": [0, -10], "scope": "global"},
+            {"text": "V-", "at": [50, -5], "scope": "global"},
+            {"text": "V-", "at": [80, 5], "scope": "global"}]}}}
+    `
+  list = `
+    {
+      "parts": [
+        {"name":"U1","path":"/","reference":"U1","gates":[{"name":"U1A","path":"/","symbol":"A"},{"name":"U1B","path":"/","symbol":"B"}],"value":"TL072","footprint":"SO-8"},
+        {"name":"C1","path":"/","reference":"C1","symbol":"C"}
+      ],
+      "groups": [
+        {"name":"V+","labels":[{"text":"V+"}],"pins":[{"part":"U1","pin":"8"},{"part":"C1","pin":"1"}]},
+        {"name":"V-","labels":[{"text":"V-"}],"pins":[{"part":"U1","pin":"4"},{"part":"C1","pin":"2"}]},
+        {"name":"N_U1_1","labels":[],"pins":[{"part":"U1","pin":"1"},{"part":"U1","pin":"5"}]}
+      ],
+      "unconnected": [
+        {"part":"U1","pin":"2","labels":[]},
+        {"part":"U1","pin":"3","labels":[]},
+        {"part":"U1","pin":"7","labels":[]},
+        {"part":"U1","pin":"6","labels":[]}
+      ],
+      "renamed": [],
+      "warnings": []
+    }
+
+    `
+  expect convert(source) == list
+}
+
+test "hidden pins are on global labels, and are listed once for a package" {
+  source = `
+    {
+      "top": "t",
+      "symbols": {
+        "A": {"pins": {"1": [-10, 0], "2": [10, 0]}, "hidden": {"14": "VCC", "7": "GND"}},
+        "B": {"pins": {"3": [-10, 0], "4": [10, 0]}, "hidden": {"14": "VCC", "7": "GND"}},
+        "OSC": {"pins": {"3": [10, 0]}, "hidden": {"4": "VCC", "2": "GND"}},
+        "C": {"pins": {"1": [0, 0], "2": [0, -10]}}},
+      "sheets": {
+        "t": {
+          "parts": {
+            "X1": {"symbol": "OSC", "at": [-20, 0]},
+            "U1A": {"symbol": "A", "at": [0, 0], "package": "U1"},
+            "U1B": {"symbol": "B", "at": [20, 0], "package": "U1"},
+            "C1": {"symbol": "C", "at": [80, 0]}},
+          "labels": [
+            {"text": "VCC", "at": [80, 0]},
+            {"text": "GND", "at": [80, -10], "scope": "global"}]}}}
+    `
+  list = `
+    {
+      "parts": [
+        {"name":"X1","path":"/","reference":"X1","symbol":"OSC"},
+        {"name":"U1","path":"/","reference":"U1","gates":[{"name":"U1A","path":"/","symbol":"A"},{"name":"U1B","path":"/","symbol":"B"}]},
+        {"name":"C1","path":"/","reference":"C1","symbol":"C"}
+      ],
+      "groups": [
+        {"name":"GND","labels":[{"text":"GND"}],"pins":[{"part":"X1","pin":"2"},{"part":"U1","pin":"7"},{"part":"C1","pin":"2"}]},
+        {"name":"VCC","labels":[{"text":"VCC"}],"pins":[{"part":"X1","pin":"4"},{"part":"U1","pin":"14"}]},
+        {"name":"N_X1_3","labels":[],"pins":[{"part":"X1","pin":"3"},{"part":"U1","pin":"1"}]},
+        {"name":"N_U1_2","labels":[],"pins":[{"part":"U1","pin":"2"},{"part":"U1","pin":"3"}]}
+      ],
+      "unconnected": [
+        {"part":"U1","pin":"4","labels":[]},
+        {"part":"C1","pin":"1","labels":[{"text":"VCC","path":"/"}]}
+      ],
+      "renamed": [],
+      "warnings": [
+        {"kind":"local_and_global","sheet":"t","name":"VCC"}
+      ]
+    }
+
+    `
+  expect convert(source) == list
+}
+
+test "one gate that's drawn twice is refused" {
+  source = `
+    {
+      "top": "t",
+      "symbols": {
+        "A": {
+          "pins": {"1": [10, 0], "2": [-10, 5], "3": [-10, -5], "4": [0, -10], "8": [0, 10]},
+          "shared": ["4", "8"]}},
+      "sheets": {
+        "t": {
+          "parts": {
+            "first": {"symbol": "A", "at": [0, 0], "package": "U7"},
+            "second": {"symbol": "A", "at": [50, 0], "package": "U7"}}}}}
+    `
+  expect convert(source) fails Problem.unshared_pin("U7", "/", "second", "1")
+}
+
+test "a global gate is refused on a sheet that's copied further up" {
+  source = `
+    {
+      "top": "t",
+      "symbols": {"PWR": {"pins": {"14": [0, 10], "7": [0, -10]}, "shared": ["14", "7"]}},
+      "sheets": {
+        "t": {"subsheets": {"a": {"sheet": "m"}, "b": {"sheet": "m"}}},
+        "m": {"subsheets": {"p": {"sheet": "s"}}},
+        "s": {
+          "parts": {
+            "supply": {"symbol": "PWR", "at": [0, 0], "package": "U7", "scope": "global"}}}}}
+    `
+  expect convert(source) fails Problem.global_gate_copied("s", "U7")
+}

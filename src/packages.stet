@@ -1,15 +1,18 @@
 // Puts the gates of each package together. The board has them as if each were a separate part.
 
 import ./board { Board }
-import ./drawing { Sheet }
+import ./drawing { Drawing, Sheet }
 import ./findings { Problem }
+import ./links { Link }
 import ./names { Name }
 
-// Says which of the board's parts are really one. A part's pieces are the gates of a package, or a
-// plain part by itself.
+// Says which of the board's parts, pins and nets are really one. A part's pieces are the gates of a
+// package, or a plain part by itself.
 pub data Packing {
   pieces: List<List<Size>>,  // for each part, positions in Board.parts
-  owners: List<Size>,        // for each of Board.parts, a position in `pieces`
+  owners: List<Size>,  // for each of Board.parts, a position in `pieces`
+  pins: List<Size>,  // for each pin, its first position in Board.pins
+  nets: List<Size>,  // for each of the board's nets, the same number for those that are joined
 }
 
 // Refuses a sheet whose gates are wrong whatever the other sheets have.
@@ -57,12 +60,23 @@ pub spec fn are_packed(drawn: [board.Part], pieces: [List<Size>], owners: [Size]
     }
 }
 
-pub fn Packing.of(whole: Board) -> Packing {
+pub fn Packing.of(whole: Board, source: Drawing) -> Packing {
   claim if succeeds { are_packed(whole.parts, result.pieces, result.owners) }
 
   (pieces, owners) = pack_parts(whole.parts)
-  check_pins(whole, owners)
-  Packing { pieces, owners }
+  firsts = first_positions(whole, owners)
+  check_shared(whole, firsts, source)
+
+  var pins = List<Size>(), joins = List<Link>()
+  for at, first in firsts {
+    if first == at {
+      pins.push(at)
+    } else {
+      joins.push(Link { a: whole.pins[first].net, b: whole.pins[at].net })
+    }
+  }
+
+  Packing { pieces, owners, pins, nets: links.roots(whole.net_limit, joins) }
 }
 
 // The copy that a gate's package belongs to. A global one belongs to none.
@@ -88,12 +102,35 @@ fn pack_parts(drawn: [board.Part]) -> (List<List<Size>>, List<Size>) {
   (pieces, owners)
 }
 
-fn check_pins(whole: Board, owners: [Size]) {
-  var seen = Set<(Size, Text)>()
-  for pin in whole.pins {
-    gate = whole.parts[pin.part]
-    if gate.drawn.package is some(package) and not seen.add((owners[pin.part], pin.number)) {
-      fail Problem.unshared_pin(package, gate.path, gate.reference, pin.number)
+// For each of the board's pins, the position where its package first shows that number.
+fn first_positions(whole: Board, owners: [Size]) -> List<Size> {
+  var firsts = List<Size>(), seen = Map<(Size, Text), Size>()
+  for at, pin in whole.pins {
+    is_on_gate = whole.parts[pin.part].drawn.package is not none
+    firsts.push(
+      if is_on_gate { seen.get_or_insert((owners[pin.part], pin.number), at) } else { at }
+    )
+  }
+
+  firsts
+}
+
+// A number that's on two gates and isn't shared on both is usually one gate drawn twice.
+fn check_shared(whole: Board, firsts: [Size], source: Drawing) {
+  shared = Map.of_pairs(source.symbols.map((name, symbol) => {
+    (name, Set.of(symbol.shared + symbol.hidden.keys()))
+  }))
+
+  for at, first in firsts {
+    if first == at { continue }
+
+    for position in [at, first] {
+      pin = whole.pins[position]
+      gate = whole.parts[pin.part]
+      if not shared[gate.drawn.symbol].has(pin.number) {
+        package = gate.drawn.package else panic("a plain part shows each of its pins once")
+        fail Problem.unshared_pin(package, gate.path, gate.reference, pin.number)
+      }
     }
   }
 }

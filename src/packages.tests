@@ -2,12 +2,17 @@ import json
 import ./netlist { Gate, Netlist }
 
 // Reads a drawing whose top sheet is "main". A and B are two gates of one package, and C is a plain
-// part. Each has one pin to the left of its origin, and one to the right.
+// part. Each has one pin to the left of its origin, and one to the right. P and Q share pin 8, at
+// their origins, and H has it hidden.
 fn convert(sheets: Str) -> Netlist {
   symbols = `
     "A": {"pins": {"1": [-1, 0], "2": [1, 0]}},
     "B": {"pins": {"3": [-1, 0], "4": [1, 0]}},
-    "C": {"pins": {"1": [-1, 0], "2": [1, 0]}}
+    "C": {"pins": {"1": [-1, 0], "2": [1, 0]}},
+    "P": {"pins": {"8": [0, 0]}, "shared": ["8"]},
+    "Q": {"pins": {"7": [1, 0], "8": [0, 0]}, "shared": ["8", "8"]},
+    "H": {"pins": {}, "hidden": {"8": "VCC"}},
+    "UNSHARED": {"pins": {"8": [0, 0]}}
     `
   source = `{"top": "main", "symbols": {` + symbols + `}, "sheets": {` + sheets + "}}"
   Netlist.of(drawing.parse(source), 32)
@@ -109,4 +114,35 @@ test "a global package has no path, even where it has to be renamed" {
     `)
   expect list.parts.map(part => (part.name, part.path)) == [("U1", "/"), ("U1_2", none)]
   expect json.encode(list.renamed) == `[{"kind":"part","from":"U1","to":"U1_2"}]`
+}
+
+// Gates of U1 with these symbols, at x = 0, 10, 20 and so on, and more fields for their sheet.
+fn row(symbols: [Str], fields: Str = "") -> Netlist {
+  gates = List.filled_by(symbols.size, at => {
+    `"gN": {"symbol": "SYMBOL", "at": [N0, 0], "package": "U1"}`
+      .replace("N0", "{10 * at}")
+      .replace("gN", "g{at}")
+      .replace("SYMBOL", symbols[at])
+  })
+
+  convert(`"main": {"parts": {` + gates.join(", ") + "}" + fields + "}")
+}
+
+test "a pin that's wired only to itself is unconnected, and stands at its first place" {
+  list = row(["P", "A", "Q"], `, "wires": [[[0, 0], [0, 5]], [[0, 5], [20, 0]]]`)
+  expect list.groups == [] and list.unconnected.map(pin => pin.pin) == ["8", "1", "2", "7"]
+}
+
+test "a number has to be shared on every gate that has it" {
+  expect row(["UNSHARED", "P"]) fails Problem.unshared_pin("U1", "/", "g0", "8")
+  expect row(["H", "P", "UNSHARED"]) fails Problem.unshared_pin("U1", "/", "g2", "8")
+}
+
+test "a shared number has to be among the symbol's pins, even if it's unused" {
+  source = `{"top": "t", "sheets": {"t": {}}, "symbols": {"S": {"pins": {}, "shared": ["8"]MORE}}}`
+  more = each("", `, "hidden": {"8": "VCC"}`)
+  expect Netlist.of(
+    drawing.parse(source.replace("MORE", more)),
+    32,
+  ) fails Problem.unknown_shared_pin("S", "8")
 }
