@@ -1,5 +1,5 @@
-// A slow, plain account of what README.md says of connections, labels, names and warnings. It walks
-// every line a step at a time, in every copy, and shares no code with the program.
+// A slow, plain account of what README.md says of parts, connections, labels, names and warnings.
+// It walks every line a step at a time, in every copy, and shares no code with the program.
 
 import ./drawing { Drawing, Line, Part, Scope, Sheet }
 import ./findings { Problem, Warning, WarningKind }
@@ -32,11 +32,13 @@ fn names_in(text: Str) -> List<Text> {
   if members(text).is_empty() { [text] } else { members(text) }
 }
 
-// Everything that can be connected has a text as its key. A pin's is like "/a R1 2".
+// Everything that can be connected has a text as its key. A pin's is like "/a R1 2", or
+// "global U1 8" in a global package. Where a gate shows a pin, that has a key of its own.
 pub type Model {
   neighbors: Map<Text, List<Text>> = Map(),
   labels: Map<Text, Label> = Map(),
-  pub pins: List<Text> = [],
+  pub pins: List<Text> = [],            // in the list's order
+  shown_pins: Map<Text, Text> = Map(),  // the pin's key, by its key on a gate or a plain part
 }
 
 // A label's text and its copy's path, which a global label doesn't have.
@@ -55,9 +57,49 @@ pub fn precedes(one: Label, other: Label) -> Bool {
 fn steps_to(path: Str) -> Int { path.split('/').filter(name => not name.is_empty()).size }
 
 pub fn Model.of(source: Drawing) -> Model {
-  var model = Model {}
-  model.add_copy(source, source.sheets[source.top], "/")
+  var model = Model.with_gates_apart(source)
+  for shown, pin in copy model.shown_pins { model.join(shown, pin) }
+
   model
+}
+
+fn Model.with_gates_apart(source: Drawing) -> Model {
+  var model = Model {}
+  for (path, name) in copies(source) { model.add_sheet(source, source.sheets[name], path) }
+
+  model
+}
+
+// Each copy's path and sheet, level by level.
+pub fn copies(source: Drawing) -> List<(Text, Text)> {
+  var all: List<(Text, Text)> = [("/", source.top)], done = 0
+  while done < all.size {
+    (path, sheet) = copy all[done]
+    for name, subsheet in source.sheets[sheet].subsheets {
+      all.push((inner_path(path, name), subsheet.sheet))
+    }
+
+    done += 1
+  }
+
+  all
+}
+
+// A gate or a plain part in one copy.
+pub data Placed { path: Text, key: Text, part: Part }
+
+// The path and the reference of the part that it's listed as.
+pub fn Placed.owner(self) -> Text {
+  "{if @part.scope == :global { "global" } else { @path }} {@part.package else @key}"
+}
+
+// What's drawn of each part, in the list's order.
+pub fn parts(source: Drawing) -> List<List<Placed>> {
+  placed = copies(source).flat_map(((path, name)) => {
+    source.sheets[name].parts.map((key, part) => Placed { path, key, part })
+  })
+
+  placed.group_by(each => (each.owner(), each.part.package is none)).values()
 }
 
 pub fn Model.pins_connected_to(self, pin: Text) -> List<Text> {
@@ -88,13 +130,6 @@ fn Model.join(edit self, a: Text, b: Text) {
   @neighbors.get_or_insert(b, []).push(a)
 }
 
-fn Model.add_copy(edit self, source: Drawing, sheet: Sheet, path: Str) {
-  @add_sheet(source, sheet, path)
-  for name, subsheet in sheet.subsheets {
-    @add_copy(source, source.sheets[subsheet.sheet], inner_path(path, name))
-  }
-}
-
 fn inner_path(path: Str, name: Str) -> Text {
   if path == "/" { "/{name}" } else { "{path}/{name}" }
 }
@@ -105,15 +140,14 @@ fn Model.add_sheet(edit self, source: Drawing, sheet: Sheet, path: Str) {
     @add_lines("{path} strand {strand}", sheet.buses, sheet.junctions)
   }
 
-  for reference, part in sheet.parts {
+  for key, part in sheet.parts {
+    placed = Placed { path, key, part }
     for number, offset in source.symbols[part.symbol].pins {
-      @pins.push("{path} {reference} {number}")
-      @join("{path} {reference} {number}", "{path} wire {tip(part, offset)}")
+      @add_pin(placed, number, "{path} wire {tip(part, offset)}")
     }
 
     for number, text in source.symbols[part.symbol].hidden {
-      @pins.push("{path} {reference} {number}")
-      @join("{path} {reference} {number}", "global {text}")
+      @add_pin(placed, number, "global {text}")
       @labels["global {text}"] = (text, none)
     }
   }
@@ -130,6 +164,13 @@ fn Model.add_sheet(edit self, source: Drawing, sheet: Sheet, path: Str) {
   for name, subsheet in sheet.subsheets {
     for text, at in subsheet.pins { @add_name(path, at, text, "{inner_path(path, name)} port") }
   }
+}
+
+fn Model.add_pin(edit self, placed: Placed, number: Str, place: Text) {
+  (shown, pin) = ("{placed.path} shown {placed.key} {number}", "{placed.owner()} {number}")
+  @pins.push_unique(pin)
+  @shown_pins[shown] = pin
+  @join(shown, place)
 }
 
 fn Model.add_name(edit self, path: Str, at: Point, text: Str, scope: Str) {
@@ -200,6 +241,10 @@ pub fn problems(source: Drawing) -> List<Problem> {
   if not source.sheets.has(source.top) { found.push(:unknown_top(source.top)) }
 
   for name, symbol in source.symbols {
+    for number in symbol.shared {
+      if not symbol.pins.has(number) { found.push(:unknown_shared_pin(name, number)) }
+    }
+
     for number, text in symbol.hidden {
       if symbol.pins.has(number) { found.push(:hidden_pin_has_tip(name, number)) }
       if malformed.has(text) or layer_of(text) == :bus {
@@ -226,7 +271,66 @@ pub fn problems(source: Drawing) -> List<Problem> {
     found += misplaced_parts(source, name, sheet) + clashes(name, sheet)
   }
 
+  // The gates can only be looked at if the copies and the symbols are there.
+  if not found.is_empty() { return found }
+
+  source.sheets.keys().flat_map(name => misused_gates(source, name))
+    + parts(source).flat_map(gates => disagreements(source, gates))
+}
+
+fn misused_gates(source: Drawing, name: Text) -> List<Problem> {
+  (drawn, copy_count) = (source.sheets[name].parts, copies(source).count(each => each.1 == name))
+  var found = List<Problem>()
+  for key, part in drawn {
+    reference = part.package else key
+    if kind_of(part) == "plain" and part.scope is not none {
+      found.push(:scope_without_package(name, key))
+    }
+
+    if kind_of(part) == "global" and copy_count > 1 {
+      found.push(:global_gate_copied(name, reference))
+    }
+
+    for other_key, other in drawn {
+      is_reused = (other.package else other_key) == reference and kind_of(other) != kind_of(part)
+      if is_reused and copy_count > 0 { found.push(:reference_reused(name, reference)) }
+    }
+  }
+
   found
+}
+
+fn kind_of(part: Part) -> Str {
+  if part.package is none { "plain" } else if part.scope == :global { "global" } else { "local" }
+}
+
+fn disagreements(source: Drawing, gates: [Placed]) -> List<Problem> {
+  var found = List<Problem>()
+  for gate in gates {
+    package = gate.part.package else continue
+    for other in gates.filter(each => each != gate) {
+      if differ(gate.part.value, other.part.value) {
+        found.push(:different_values(package, gate.path, gate.key))
+      }
+
+      if differ(gate.part.footprint, other.part.footprint) {
+        found.push(:different_footprints(package, gate.path, gate.key))
+      }
+
+      (ours, theirs) = (source.symbols[gate.part.symbol], source.symbols[other.part.symbol])
+      for number, _ in ours.pins {
+        if (theirs.pins.has(number) or theirs.hidden.has(number)) and not ours.shared.has(number) {
+          found.push(:unshared_pin(package, gate.path, gate.key, number))
+        }
+      }
+    }
+  }
+
+  found
+}
+
+fn differ(one: Text?, other: Text?) -> Bool {
+  one is not none and other is not none and one != other
 }
 
 fn misplaced_parts(source: Drawing, name: Str, sheet: Sheet) -> List<Problem> {

@@ -143,6 +143,8 @@ fn expect_connections(written: Written, expected: Model) {
   }
 
   for pin in alone { expect expected.pins_connected_to(pin) == [pin] }
+
+  for pins in grouped + [alone] { expect pins == expected.pins.filter(pin => pins.has(pin)) }
 }
 
 test "every pin is listed once, with just the pins that the model connects it to" (
@@ -389,6 +391,90 @@ test "hidden pins get the model's connections, labels and warnings" (seed: u64) 
   expect_as_modeled(drawing_with_hidden_pins(seed))
 }
 
+// Each has a pin of its own, and shows or hides pins that all of them share.
+fn add_gate_symbols(edit rng: Rng, edit source: Drawing) {
+  for at in 0..6 {
+    var symbol = Symbol { pins: Map() }
+    symbol.pins["{at}"] = Point { x: -1, y: 0 }
+    for row, number in ["8", "14"] {
+      if rng.chance(0.6) {
+        symbol.pins[number] = Point { x: 1, y: i32(row) }
+        symbol.shared.push(number)
+      } else if rng.chance(0.5) {
+        symbol.hidden[number] = pick(edit rng, ["VCC", "D0", "D1"])
+      }
+    }
+
+    source.symbols["G{at}"] = symbol
+  }
+}
+
+// The gates are in the crowd, or apart from it where they touch only each other. No package has a
+// symbol twice. U1 is also a plain part's reference, and a gate's key.
+fn drawing_with_gates(seed: u64) -> Drawing {
+  var source = drawing_with_hidden_pins(seed), rng = random.new(seed +% 1)
+  add_gate_symbols(edit rng, edit source)
+  var used = Set<(Text, Text, Text)>()
+  for name, _ in copy source.sheets {
+    is_global = model.copies(source).count(each => each.1 == name) <= 1 and rng.chance(0.7)
+    edit sheet = source.sheets[name]
+    for key in ["U1", "U1A", "U1B", "R1", "U2A", "U2B", "B0"] {
+      (package, symbol) = (pick(edit rng, ["U1", "U1", "u1", "U2"]), "G{rng.below(6)}")
+      scope: drawing.GateScope? = if is_global and package != "U2" { :global } else { none }
+      if not used.add((if scope is none { name } else { "" }, package, symbol)) { continue }
+
+      sheet.parts[key] = Part {
+        symbol,
+        at: if rng.chance(0.5) {
+          random_point(edit rng)
+        } else {
+          Point { x: 40, y: i32(rng.below(4)) }
+        },
+        package,
+        scope,
+        value: if rng.chance(0.3) { "value of {package}" } else { none },
+        footprint: if rng.chance(0.3) { "footprint of {package}" } else { none },
+      }
+    }
+
+    if sheet.parts.any((_, part) => part.package == "U1") {
+      sheet.parts.retain((key, part) => key != "U1" or part.package is not none)
+    }
+  }
+
+  source
+}
+
+test "packages get the model's connections, labels and warnings" (seed: u64) {
+  expect_as_modeled(drawing_with_gates(seed))
+}
+
+test "the parts and their gates are the model's, in its order" (seed: u64) {
+  source = drawing_with_gates(seed)
+  (written, expected) = (convert(source, 16).parts, model.parts(source))
+  expect written.size == expected.size
+  for at, part in written {
+    (drawn, first) = (expected[at], expected[at][0])
+    expect "{part.path else "global"} {part.reference}" == first.owner()
+    expect part.value == drawn.filter_map(each => each.part.value).first()
+    expect part.footprint == drawn.filter_map(each => each.part.footprint).first()
+    if first.part.package is none {
+      expect part.symbol == first.part.symbol and part.gates is none
+    } else {
+      gates = drawn.map(each => netlist.Gate {
+        name: each.key,
+        path: each.path,
+        symbol: each.part.symbol,
+      })
+
+      expect part.symbol is none and part.gates == gates
+    }
+  }
+
+  unnamed = written.map(part => model.Unnamed { text: part.reference, path: part.path })
+  expect written.map(part => part.name) == model.chosen_names(unnamed, 16)
+}
+
 test "the random drawings get every kind of warning, away from the top sheet" {
   var kinds = Set<WarningKind>()
   for seed in 0..40 {
@@ -499,6 +585,47 @@ test "the risky drawings are refused for every reason but size, and some are acc
   expect outcomes.any(outcome => outcome is some(:crossed_members(_, _)))
   expect outcomes.any(outcome => outcome is some(:hidden_pin_has_tip(_, _)))
   expect outcomes.any(outcome => outcome is some(:hidden_bundle(_, _, _)))
+}
+
+// Changes one thing about a gate or its symbol, which may get the drawing refused.
+fn drawing_with_risky_gate(seed: u64) -> Drawing {
+  var source = drawing_with_gates(seed), rng = random.new(seed +% 2)
+  edit symbol = source.symbols["G{rng.below(6)}"]
+  change = rng.below(8)
+  if change == 0 { _ = symbol.shared.pop() }
+  if change == 1 { symbol.shared.push(pick(edit rng, ["1", "8", "14"])) }
+
+  source.sheets["spare"] = source.sheets["leaf"]
+  edit sheet = source.sheets[pick(edit rng, ["top", "middle", "leaf", "spare"])]
+  edit part = sheet.parts.value_at(rng.below(sheet.parts.size))
+  match change {
+    2 => part.package = pick(edit rng, ["U1", "U2", "B1"])
+    3 | 4 => part.scope = drawing.GateScope.all[rng.below(2)]
+    5 => part.value = "another"
+    6 => part.footprint = "another"
+    7 => part.symbol = "G{rng.below(6)}"
+    else => {}
+  }
+
+  source
+}
+
+test "gates are refused just if the model finds a reason, and for one of those" (seed: u64) {
+  source = drawing_with_risky_gate(seed)
+  reasons = model.problems(source)
+  if refusal(source) is some(problem) { expect reasons.has(problem) } else { expect reasons == [] }
+}
+
+test "the risky gates are refused for every reason, and some are accepted" {
+  outcomes = List.filled_by(200, seed => refusal(drawing_with_risky_gate(u64(seed))))
+  expect outcomes.count(outcome => outcome is none) >= 40
+  expect outcomes.any(outcome => outcome is some(:unknown_shared_pin(_, _)))
+  expect outcomes.any(outcome => outcome is some(:scope_without_package(_, _)))
+  expect outcomes.any(outcome => outcome is some(:global_gate_copied(_, _)))
+  expect outcomes.any(outcome => outcome is some(:reference_reused(_, _)))
+  expect outcomes.any(outcome => outcome is some(:unshared_pin(_, _, _, _)))
+  expect outcomes.any(outcome => outcome is some(:different_values(_, _, _)))
+  expect outcomes.any(outcome => outcome is some(:different_footprints(_, _, _)))
 }
 
 // The proofs end at the Netlist, so this covers the rest of the way, with any text in its names.
