@@ -110,6 +110,7 @@ first label, among groups. A short `--max-name` may run out of names, which refu
 | `local_and_global` | A sheet has a local and a global label of one text, and doesn't join them. |
 | `joined_members` | A sheet connects members of one bundle that's drawn on it, as a label or a subsheet's pin. That may be a short, or bits tied on purpose. Each such connection has a warning, whose `name` lists those members. Only the sheet's own wires, buses and labels count, so members that meet by way of another sheet aren't reported. |
 | `joined_globals` | Different global labels are connected, which may be a short. |
+| `joined_by_pin` | With each gate taken as a separate part, a pin of a package is in two or more separate connections that each have another pin or a label. The same pin on another gate isn't another pin. Its `name` is the part's name in the list, a slash and the pin's number. These come after all other warnings, in byte order of `name`. |
 | `pin_without_port`, `port_without_pin` | A subsheet's pins and the ports inside it don't match. |
 | `empty_line`, `unused_sheet` | A line with no length, or a sheet that nothing uses, was left out. |
 

@@ -75,6 +75,7 @@ pub table WarningKind | message: LogLine {
   port_without_pin    | "a subsheet has no pin for a port inside"
   joined_members      | "members of one bundle are connected"
   joined_globals      | "different global labels are connected"
+  joined_by_pin       | "a shared pin joins separate circuits"
   unused_sheet        | "nothing uses this sheet, so its parts are left out"
 }
 

@@ -389,7 +389,7 @@ fn clashes_between(sheet: Str, one: BusName, other: BusName) -> List<Problem> {
 }
 
 // Every warning that the drawing should get, each once. Only stray dots and joined members are in
-// the list's order.
+// the list's order. `joined_by_pin` is left to `joining_pins`, as it needs the parts' names.
 pub fn warnings(source: Drawing) -> List<Warning> {
   used = sheets_inside(source, source.top).union(Set.of([source.top]))
   var found = Model.of(source).joined_globals()
@@ -427,6 +427,22 @@ fn Model.joined_globals(self) -> List<Warning> {
   nets = globals.map(key => @labels_on(key).filter(label => label.1 is none).map(label => label.0))
   Set.of(nets).keys().filter(texts => texts.size > 1).map(texts => {
     Warning { kind: :joined_globals, sheet: none, name: texts.join(", ") }
+  })
+}
+
+// The pins that are in several connections with another pin or a label, while the gates are apart.
+pub fn joining_pins(source: Drawing) -> List<Text> {
+  apart = Model.with_gates_apart(source)
+  apart.pins.filter(pin => {
+    places = apart.shown_pins.filter_map((shown, each) => if each == pin { shown } else { none })
+    connections = Set.of(places.map(shown => apart.reached_from(shown).keys().sorted()))
+    circuits = connections.count(keys => {
+      keys.any(
+        key => apart.labels.has(key) or (apart.shown_pins.get(key) is some(other) and other != pin)
+      )
+    })
+
+    circuits >= 2
   })
 }
 

@@ -206,10 +206,7 @@ pub fn Netlist.of(source: Drawing, max_length: MaxLength) -> Netlist {
   whole = Board.of(source)
   packing = Packing.of(whole, source)
   parts = name_parts(packing.pieces.map(pieces => unnamed_part(whole.parts, pieces)), max_length)
-  pins = packing.pins.map(at => {
-    Pin { part: parts[packing.owners[whole.pins[at].part]].name, pin: whole.pins[at].number }
-  })
-
+  pins = packing.pins.map(at => named_pin(whole.pins[at], parts, packing))
   nets = packing.pins.map(at => packing.nets[whole.pins[at].net])
 
   labels = whole.labels.group_by(label => packing.nets[label.net])
@@ -229,7 +226,11 @@ pub fn Netlist.of(source: Drawing, max_length: MaxLength) -> Netlist {
   })
 
   spec drawn = whole
-  warnings = each_once(whole.warnings + joined_globals(whole.labels, packing.nets))
+  warnings = each_once(
+    whole.warnings
+      + joined_globals(whole.labels, packing.nets)
+      + joined_by_pin(packing.joining_pins.map(at => named_pin(whole.pins[at], parts, packing)))
+  )
   list = Netlist { parts, groups: named, unconnected, renamed: renames(parts, named), warnings }
 
   prove every at, members in grouping.groups {
@@ -300,6 +301,10 @@ fn groups_in_order(nets: [Size], labels: Map<Size, List<board.Label>>) -> Groupi
   var grouping = groups.group_pins(nets)
   grouping.groups.sort_by(members => labels.position(nets[members[0]]) else labels.size)
   grouping
+}
+
+fn named_pin(pin: board.Pin, parts: [Part], packing: Packing) -> Pin {
+  Pin { part: parts[packing.owners[pin.part]].name, pin: pin.number }
 }
 
 fn labels_on(net: Size, by_net: Map<Size, List<board.Label>>) -> List<Label> {
@@ -460,6 +465,12 @@ fn joined_globals(labels: [board.Label], nets: [Size]) -> List<Warning> {
       name: globals.map(label => label.text).join(", "),
     }
   })
+}
+
+// A shared pin can short two supplies with no wire to see.
+fn joined_by_pin(pins: [Pin]) -> List<Warning> {
+  texts = pins.map(pin => "{pin.part}/{pin.pin}")
+  texts.sorted().map(name => Warning { kind: :joined_by_pin, sheet: none, name })
 }
 
 // Writes JSON with a line for each entry, so that it can be searched and compared by lines.

@@ -232,3 +232,101 @@ test "a global gate is refused on a sheet that's copied further up" {
     `
   expect convert(source) fails Problem.global_gate_copied("s", "U7")
 }
+
+test "a shared pin that joins two supplies is reported, in just the copy where it does" {
+  source = `
+    {
+      "top": "t",
+      "symbols": {
+        "A": {"pins": {"1": [10, 0], "8": [0, 10]}, "shared": ["8"]},
+        "B": {"pins": {"7": [10, 0], "8": [0, 10]}, "shared": ["8"]}},
+      "sheets": {
+        "t": {
+          "labels": [
+            {"text": "+5V", "at": [0, 0], "scope": "global"},
+            {"text": "+5V", "at": [0, 10], "scope": "global"},
+            {"text": "+5V", "at": [50, 0], "scope": "global"},
+            {"text": "+12V", "at": [50, 10], "scope": "global"}],
+          "subsheets": {
+            "left": {"sheet": "s", "pins": {"VA": [0, 0], "VB": [0, 10]}},
+            "right": {"sheet": "s", "pins": {"VA": [50, 0], "VB": [50, 10]}}}},
+        "s": {
+          "parts": {
+            "U1A": {"symbol": "A", "at": [0, 0], "package": "U1"},
+            "U1B": {"symbol": "B", "at": [50, 0], "package": "U1", "scope": "local"}},
+          "labels": [
+            {"text": "VA", "at": [0, 10], "scope": "port"},
+            {"text": "VB", "at": [50, 10], "scope": "port"}]}}}
+    `
+  list = `
+    {
+      "parts": [
+        {"name":"U1_left","path":"/left","reference":"U1","gates":[{"name":"U1A","path":"/left","symbol":"A"},{"name":"U1B","path":"/left","symbol":"B"}]},
+        {"name":"U1_right","path":"/right","reference":"U1","gates":[{"name":"U1A","path":"/right","symbol":"A"},{"name":"U1B","path":"/right","symbol":"B"}]}
+      ],
+      "groups": [
+        {"name":"+12V","labels":[{"text":"+12V"},{"text":"+5V"},{"text":"VA","path":"/left"},{"text":"VA","path":"/right"},{"text":"VB","path":"/left"},{"text":"VB","path":"/right"}],"pins":[{"part":"U1_left","pin":"8"},{"part":"U1_right","pin":"8"}]}
+      ],
+      "unconnected": [
+        {"part":"U1_left","pin":"1","labels":[]},
+        {"part":"U1_left","pin":"7","labels":[]},
+        {"part":"U1_right","pin":"1","labels":[]},
+        {"part":"U1_right","pin":"7","labels":[]}
+      ],
+      "renamed": [
+        {"kind":"part","path":"/left","from":"U1","to":"U1_left"},
+        {"kind":"part","path":"/right","from":"U1","to":"U1_right"}
+      ],
+      "warnings": [
+        {"kind":"joined_globals","name":"+12V, +5V"},
+        {"kind":"joined_by_pin","name":"U1_right/8"}
+      ]
+    }
+
+    `
+  expect convert(source) == list
+}
+
+test "a hidden pin that a power gate wires to something else is reported" {
+  source = `
+    {
+      "top": "t",
+      "symbols": {
+        "A": {"pins": {"1": [-10, 0], "2": [10, 0]}, "hidden": {"14": "VCC", "7": "GND"}},
+        "PWR": {"pins": {"14": [0, 10], "7": [0, -10]}, "shared": ["14", "7"]},
+        "C": {"pins": {"1": [0, 0], "2": [0, -10]}}},
+      "sheets": {
+        "t": {
+          "parts": {
+            "U1A": {"symbol": "A", "at": [0, 0], "package": "U1"},
+            "U1G": {"symbol": "PWR", "at": [50, 0], "package": "U1"},
+            "C1": {"symbol": "C", "at": [50, 10]},
+            "U2A": {"symbol": "C", "at": [90, 0]}}}}}
+    `
+  list = `
+    {
+      "parts": [
+        {"name":"U1","path":"/","reference":"U1","gates":[{"name":"U1A","path":"/","symbol":"A"},{"name":"U1G","path":"/","symbol":"PWR"}]},
+        {"name":"C1","path":"/","reference":"C1","symbol":"C"},
+        {"name":"U2A","path":"/","reference":"U2A","symbol":"C"}
+      ],
+      "groups": [
+        {"name":"VCC","labels":[{"text":"VCC"}],"pins":[{"part":"U1","pin":"14"},{"part":"C1","pin":"1"}]}
+      ],
+      "unconnected": [
+        {"part":"U1","pin":"1","labels":[]},
+        {"part":"U1","pin":"2","labels":[]},
+        {"part":"U1","pin":"7","labels":[{"text":"GND"}]},
+        {"part":"C1","pin":"2","labels":[]},
+        {"part":"U2A","pin":"1","labels":[]},
+        {"part":"U2A","pin":"2","labels":[]}
+      ],
+      "renamed": [],
+      "warnings": [
+        {"kind":"joined_by_pin","name":"U1/14"}
+      ]
+    }
+
+    `
+  expect convert(source) == list
+}

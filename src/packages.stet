@@ -12,7 +12,8 @@ pub data Packing {
   pieces: List<List<Size>>,  // for each part, positions in Board.parts
   owners: List<Size>,  // for each of Board.parts, a position in `pieces`
   pins: List<Size>,  // for each pin, its first position in Board.pins
-  nets: List<Size>,  // for each of the board's nets, the same number for those that are joined
+  nets: List<Size>,  // for each of the board's nets, a number that joined ones have in common
+  joining_pins: List<Size>,  // those of `pins` that join separate circuits
 }
 
 // Refuses a sheet whose gates are wrong whatever the other sheets have.
@@ -76,7 +77,9 @@ pub fn Packing.of(whole: Board, source: Drawing) -> Packing {
     }
   }
 
-  Packing { pieces, owners, pins, nets: links.roots(whole.net_limit, joins) }
+  nets = links.roots(whole.net_limit, joins)
+  joining_pins = if joins.is_empty() { [] } else { pins_between_circuits(whole, firsts) }
+  Packing { pieces, owners, pins, nets, joining_pins }
 }
 
 // The copy that a gate's package belongs to. A global one belongs to none.
@@ -133,4 +136,22 @@ fn check_shared(whole: Board, firsts: [Size], source: Drawing) {
       }
     }
   }
+}
+
+// A net is a circuit if it has a label or two pins. A pin that's on it twice counts once.
+fn pins_between_circuits(whole: Board, firsts: [Size]) -> List<Size> {
+  shown = List.filled_by(firsts.size, at => (firsts[at], whole.pins[at].net))
+  var circuits = keys_with_several_values(shown.map(((pin, net)) => (net, pin)))
+  for label in whole.labels { circuits.add(label.net) }
+
+  keys_with_several_values(shown.filter(((_, net)) => circuits.has(net))).into_list()
+}
+
+fn keys_with_several_values(pairs: [(Size, Size)]) -> Set<Size> {
+  var seen = Map<Size, Size>(), keys = Set<Size>()
+  for (key, value) in pairs {
+    if seen.get_or_insert(key, value) != value { keys.add(key) }
+  }
+
+  keys
 }

@@ -146,3 +146,29 @@ test "a shared number has to be among the symbol's pins, even if it's unused" {
     32,
   ) fails Problem.unknown_shared_pin("S", "8")
 }
+
+fn Netlist.messages(self) -> List<Text> { @warnings.map(warning => "{warning}") }
+
+fn labels(first: Str, second: Str) -> Text {
+  `, "labels": [{"at": [0, 0], "text": ` + first + `}, {"at": [10, 0], "text": ` + second + "}]"
+}
+
+const joined_by_8 = "board: a shared pin joins separate circuits: U1/8"
+
+test "a shared pin between two labels is reported, unless they're connected anyway" {
+  expect row(["P", "Q"], labels(`"A"`, `"B"`)).messages() == [joined_by_8]
+  expect row(["P", "Q"], labels(`"A"`, `"A"`)).messages() == []
+}
+
+test "joined_globals follows a shared pin, but a sheet's own warnings don't" {
+  expect row(["P", "Q", "H"], labels(`"VCC"`, `"GND", "scope": "global"`)).messages() == [
+    "sheet main: a local label isn't wired to the global one of the same name: VCC",
+    `board: different global labels are connected: "GND, VCC"`,
+    joined_by_8,
+  ]
+}
+
+test "a wire is a circuit if it reaches another pin, and not just the same pin of another gate" {
+  expect row(["P", "P", "H"], `, "wires": [[[0, 0], [10, 0]]]`).messages() == []
+  expect row(["P", "A", "H"], `, "wires": [[[0, 0], [9, 0]]]`).messages() == [joined_by_8]
+}

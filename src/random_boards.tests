@@ -363,11 +363,25 @@ test "the stray dots are those that the model finds, in its order" (seed: u64) {
     == of_kind(model.warnings(source), :stray_dot)
 }
 
+// Such as "U1_a/8", for the model's "/a U1 8".
+fn Written.name_and_number(self, key: Str) -> Text {
+  (_, some(number)) = key.cut_last(' ') else panic("a key ends with the pin's number")
+  part = @parts.first_where(each => @model_key(each.name, number) == key)
+    else panic("a pin's part is listed")
+  "{part.name}/{number}"
+}
+
 fn expect_as_modeled(source: Drawing) {
   (written, expected) = (convert(source, 16), Model.of(source))
   expect_connections(written, expected)
   expect_labels(written, expected)
-  expect sorted_lines(written.warnings) == sorted_lines(model.warnings(source))
+
+  by_pin = model.joining_pins(source)
+    .map(key => written.name_and_number(key))
+    .sorted()
+    .map(name => Warning { kind: :joined_by_pin, sheet: none, name })
+  expect sorted_lines(written.warnings) == sorted_lines(model.warnings(source) + by_pin)
+  expect written.warnings.last_items(by_pin.size) == by_pin
 }
 
 // Some parts have hidden pins, whose texts are often those of labels or of bundles' members.
@@ -483,7 +497,9 @@ test "the random drawings get every kind of warning, away from the top sheet" {
     }
   }
 
-  expect kinds == Set.of(WarningKind.all)
+  // The last kind needs gates.
+  expect Set.of(WarningKind.all).difference(kinds).keys() == [:joined_by_pin]
+  expect convert(drawing_with_gates(0), 16).warnings.any(each => each.kind == :joined_by_pin)
 }
 
 // Whether fewer pins are connected once the bundles of this width lose their labels.
