@@ -6,8 +6,7 @@ import subprocess
 import time
 
 
-def convert(title, sheets, *options):
-    symbols = {"R": {"pins": {"1": [-1, 0], "2": [1, 0]}}}
+def convert(title, sheets, *options, symbols={"R": {"pins": {"1": [-1, 0], "2": [1, 0]}}}):
     drawing = json.dumps({"top": "main", "symbols": symbols, "sheets": sheets}).encode()
     start = time.monotonic()
     command = [os.environ["PROGRAM"], "-", "--quiet", *options]
@@ -78,3 +77,35 @@ main = {
 result = convert("32,768 shorts in a bundle", {"main": main})
 shorts = [sorted(f"{name}{m}" for name in "DE" for m in [n, 65535 - n]) for n in range(32_768)]
 assert [each["name"] for each in result["warnings"]] == sorted(map(", ".join, shorts))
+
+# Each gate has a pin of its own, a shared one and a hidden one.
+gates = {
+    f"G{n}": {"pins": {f"p{n}": [0, 1], "8": [0, 0]}, "shared": ["8"], "hidden": {"4": "GND"}}
+    for n in range(100_000)
+}
+main = {
+    "parts": {f"g{n}": {"symbol": f"G{n}", "at": [n, 0], "package": "U1"} for n in range(100_000)},
+    "labels": [{"text": f"L{n}", "at": [n, 0]} for n in range(100_000)],
+}
+result = convert("a package of 100,000 gates", {"main": main}, symbols=gates)
+assert counts(result) == [1, 0, 100_002, 1], counts(result)
+assert result["warnings"] == [{"kind": "joined_by_pin", "name": "U1/8"}]
+
+# Every other package has its shared pin on two labels.
+channel = {
+    "parts": {
+        f"g{n}": {"symbol": f"G{n % 2}", "at": [n, 0], "package": f"U{n // 2}"} for n in range(100)
+    },
+    "labels": [{"text": f"L{n}", "at": [n, 0]} for n in range(100) if n % 4 != 3],
+}
+main = {"subsheets": {f"c{n}": {"sheet": "channel"} for n in range(1000)}}
+result = convert("50,000 packages", {"main": main, "channel": channel}, symbols=gates)
+assert counts(result) == [50_000, 1, 150_000, 25_000], counts(result)
+shorts = [f"U{n}_c{copy}/8" for n in range(0, 50, 2) for copy in range(1000)]
+assert [each["name"] for each in result["warnings"]] == sorted(shorts)
+
+numbers = [str(n) for n in range(100_000)]
+wide = {"W": {"pins": {number: [0, int(number)] for number in numbers}, "shared": numbers}}
+main = {"parts": {f"g{n}": {"symbol": "W", "at": [n, 0], "package": "U1"} for n in range(2)}}
+result = convert("100,000 shared pins", {"main": main}, symbols=wide)
+assert [each["pin"] for each in result["unconnected"]] == numbers
