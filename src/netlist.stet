@@ -475,19 +475,22 @@ fn joined_by_pin(pins: [Pin]) -> List<Warning> {
 
 // Writes JSON with a line for each entry, so that it can be searched and compared by lines.
 pub fn Netlist.to_json(self) -> Text {
-  sections = [
-    section("parts", @parts),
-    section("groups", @groups),
-    section("unconnected", @unconnected),
-    section("renamed", @renamed),
-    section("warnings", @warnings),
-  ]
-  "\{\n{sections.join(",\n")}\n}\n"
+  var out = "\{"
+  add_section(edit out, "parts", @parts, end: ",")
+  add_section(edit out, "groups", @groups, end: ",")
+  add_section(edit out, "unconnected", @unconnected, end: ",")
+  add_section(edit out, "renamed", @renamed, end: ",")
+  add_section(edit out, "warnings", @warnings, end: "\n}\n")
+  out
 }
 
-fn section<T: Json>(name: Str, entries: [T]) -> Text {
-  if entries.is_empty() { return "  \"{name}\": []" }
+fn add_section<T: Json>(edit out: Text, name: Str, entries: [T], end: Str) {
+  out.add("\n  \"{name}\": [")
+  for at, entry in entries {
+    out.add(if at == 0 { "\n    " } else { ",\n    " })
+    out.add(json.encode(entry))
+  }
 
-  lines = entries.map(entry => "    {json.encode(entry)}")
-  "  \"{name}\": [\n{lines.join(",\n")}\n  ]"
+  out.add(if entries.is_empty() { "]" } else { "\n  ]" })
+  out.add(end)
 }
