@@ -107,9 +107,17 @@ pub fn Board.of(source: Drawing) -> Board {
       and have_own_nets(result.pins, result.parts, all, source, all.nets())
   }
 
+  claim if succeeds {
+    every pin in result.pins { pin.net < result.net_limit }
+  }
+
   // Local labels alone connect no two copies.
   claim if succeeds and drawing.has_only_local_labels(source) {
     keeps_copies_apart(result.pins, result.parts)
+  }
+
+  claim if succeeds and drawing.has_only_local_gates(source) {
+    every part in result.parts { part.drawn.scope != :global }
   }
 
   // It has every warning of each sheet that's used.

@@ -176,9 +176,9 @@ fn place_pins(name: Str, sheet: Sheet, symbols: Map<Name, Symbol>) -> List<Place
       placed.push(PlacedPin { part: position, number: symbol.pins.key_at(done), place: :tip(at) })
     }
 
-    for number, text in symbol.hidden {
-      placed.push(PlacedPin { part: position, number, place: :hidden(text) })
-    }
+    placed.append(symbol.hidden.map((number, text) => {
+      PlacedPin { part: position, number, place: :hidden(text) }
+    }))
 
     proof one_more_part(pairs(before), pairs(placed), sheet.parts.values()[..position + 1], symbols)
   }

@@ -84,7 +84,7 @@ pub spec fn leads_out(names: Signals, node: Int) -> Bool {
 
 // Returns a number for each of the board's nodes, which is the same for those that are connected.
 pub fn Copies.nets(self) -> List<Size> {
-  claim result.size == @node_count
+  claim result.size == @node_count and every net in result { net < result.size }
 
   // No connection is lost.
   claim every a in 0..result.size {

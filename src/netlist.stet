@@ -148,6 +148,32 @@ spec fn is_one_net(listed: [Pin], parts: [Part], whole: Board, packing: Packing)
   }
 }
 
+spec fn Netlist.warns_of(self, pin: board.Pin, packing: Packing) -> Bool {
+  packing.owners.get(pin.part) is some(owner)
+    and @parts.get(owner) is some(part)
+    and any warning in @warnings { is_about(warning, part.name, pin.number) }
+}
+
+spec fn is_about(warning: Warning, part: Text, number: Text) -> Bool {
+  warning.kind == :joined_by_pin
+    and warning.name is some(name)
+    and name.bytes == part.bytes + ['/'] + number.bytes
+}
+
+spec fn Netlist.is_in_group(self, part: Part, group: Group) -> Bool {
+  @parts.has(part) and @groups.has(group) and any pin in group.pins { pin.part == part.name }
+}
+
+spec fn Netlist.keeps_copies_apart(self) -> Bool {
+  every group in @groups {
+    every a in @parts {
+      every b in @parts {
+        if @is_in_group(a, group) and @is_in_group(b, group) { a.path == b.path }
+      }
+    }
+  }
+}
+
 pub fn Netlist.of(source: Drawing, max_length: MaxLength) -> Netlist {
   // The parts are the board's, as they were drawn, and a package is one part.
   claim if succeeds {
@@ -179,6 +205,14 @@ pub fn Netlist.of(source: Drawing, max_length: MaxLength) -> Netlist {
       }
   }
 
+  // The harm that scopes are there to prevent, from the drawing to the list. Whatever local labels
+  // and gates say and wherever they are, they alone never put the parts of two copies in one group.
+  claim if succeeds
+      and drawing.has_only_local_labels(source)
+      and drawing.has_only_local_gates(source) {
+    result.keeps_copies_apart()
+  }
+
   // Shortening never merges two groups, or two parts.
   claim if succeeds {
     are_usable(result.groups.map(group => group.name), max_length)
@@ -203,6 +237,17 @@ pub fn Netlist.of(source: Drawing, max_length: MaxLength) -> Netlist {
 
   claim if succeeds { findings.has_no_repeats(result.warnings) }
 
+  // Each pin that's between two circuits has its warning.
+  claim if succeeds {
+    Board.of(source) returns whole
+      and Packing.of(whole, source) returns packing
+      and every pin in whole.pins {
+        if packages.is_between_circuits(pin, whole, packing.owners) {
+          result.warns_of(pin, packing)
+        }
+      }
+  }
+
   whole = Board.of(source)
   packing = Packing.of(whole, source)
   parts = name_parts(packing.pieces.map(pieces => unnamed_part(whole.parts, pieces)), max_length)
@@ -226,18 +271,19 @@ pub fn Netlist.of(source: Drawing, max_length: MaxLength) -> Netlist {
   })
 
   spec drawn = whole
-  warnings = each_once(
-    whole.warnings
-      + joined_globals(whole.labels, packing.nets)
-      + joined_by_pin(packing.joining_pins.map(at => named_pin(whole.pins[at], parts, packing)))
-  )
+  by_pin = joined_by_pin(packing.joining_pins.map(at => named_pin(whole.pins[at], parts, packing)))
+  spec added = by_pin
+  warnings = each_once(whole.warnings + joined_globals(whole.labels, packing.nets) + by_pin)
   list = Netlist { parts, groups: named, unconnected, renamed: renames(parts, named), warnings }
 
   prove every at, members in grouping.groups {
     list.groups[at].pins == members.map(pin => pins[pin])
   }
 
-  proof pins_have_own_names(list, drawn, packing, source, max_length, pins)
+  prove every warning in added { list.warnings.has(warning) }
+  prove every at in packing.joining_pins { list.warns_of(drawn.pins[at], packing) }
+  proof usable_names_differ(list.parts, max_length)
+  proof pins_have_own_names(list, drawn, packing, source, pins)
   prove every part: Text {
     every number: Text {
       list.mentions(part, number) == if list.has_pin(part, number, source) { 1 } else { 0 }
@@ -247,7 +293,7 @@ pub fn Netlist.of(source: Drawing, max_length: MaxLength) -> Netlist {
   }
 
   prove every at, group in list.groups { is_one_net(group.pins, list.parts, drawn, packing) } by {
-    net_is_written(group.pins, grouping.groups[at], pins, list.parts, drawn, packing)
+    net_is_written(group.pins, grouping.groups[at], pins, nets, list.parts, drawn, packing)
   }
 
   prove every at, each in list.unconnected {
@@ -257,39 +303,42 @@ pub fn Netlist.of(source: Drawing, max_length: MaxLength) -> Netlist {
       [Pin { part: each.part, pin: each.pin }],
       [grouping.unconnected[at]],
       pins,
+      nets,
       list.parts,
       drawn,
       packing,
     )
   }
 
+  prove if drawing.has_only_local_labels(source) and drawing.has_only_local_gates(source) {
+    list.keeps_copies_apart()
+  } by {
+    packages.local_gates_keep_copies_apart(drawn, source, packing)
+    groups_have_one_path(list, drawn, packing, source, max_length)
+  }
+
   list
 }
 
-spec fn Netlist.is_in_group(self, part: Part, group: Group) -> Bool {
-  @parts.has(part) and @groups.has(group) and any pin in group.pins { pin.part == part.name }
-}
-
-// The harm that scopes are there to prevent, from the drawing to the list. Whatever local labels
-// say and wherever they are, they alone never put the parts of two copies in one group.
-pub proof fn local_labels_keep_copies_apart(
+// The harm that a shared pin can do. If two circuits are separate while each gate is a part of its
+// own, and are one in the list, then a warning names a pin that's on the first of them.
+pub proof fn circuits_are_never_joined_in_silence(
   source: Drawing,
   max_length: MaxLength,
-  group: Group,
-  a: Part,
-  b: Part,
+  one: Size,
+  other: Size,
 ) {
-  require drawing.has_only_local_labels(source), drawing.has_only_local_gates(source)
-  claim if Netlist.of(source, max_length) returns list {
-    if list.is_in_group(a, group) and list.is_in_group(b, group) { a.path == b.path }
-  }
-
-  if Netlist.of(source, max_length) returns list
+  claim if Netlist.of(source, max_length) returns list
       and Board.of(source) returns whole
       and Packing.of(whole, source) returns packing {
-    if list.is_in_group(a, group) and list.is_in_group(b, group) {
-      member_is_on_the_board(list, whole, packing, source, max_length, group, a)
-      member_is_on_the_board(list, whole, packing, source, max_length, group, b)
+    if packing.joins_circuits(one, other, whole) {
+      any pin in whole.pins { pin.net == one and list.warns_of(pin, packing) }
+    }
+  }
+
+  if Board.of(source) returns whole and Packing.of(whole, source) returns packing {
+    if packing.joins_circuits(one, other, whole) {
+      packages.joined_circuits_have_a_pin_between(whole, source, packing, one, other)
     }
   }
 }
@@ -313,6 +362,7 @@ fn labels_on(net: Size, by_net: Map<Size, List<board.Label>>) -> List<Label> {
 }
 
 fn unnamed_part(drawn: [board.Part], pieces: [Size]) -> Part {
+  proved require pieces.size > 0, every at in pieces { at < drawn.size }
   claim if succeeds { is_made_of(result, drawn, pieces) }
 
   first = drawn[pieces[0]]
@@ -469,6 +519,11 @@ fn joined_globals(labels: [board.Label], nets: [Size]) -> List<Warning> {
 
 // A shared pin can short two supplies with no wire to see.
 fn joined_by_pin(pins: [Pin]) -> List<Warning> {
+  claim every warning in result { warning.sheet is none }
+  claim every pin in pins {
+    any warning in result { is_about(warning, pin.part, pin.pin) }
+  }
+
   texts = pins.map(pin => "{pin.part}/{pin.pin}")
   texts.sorted().map(name => Warning { kind: :joined_by_pin, sheet: none, name })
 }

@@ -1,5 +1,7 @@
 // Puts the gates of each package together. The board has them as if each were a separate part.
 
+part proofs/packages
+
 import ./board { Board }
 import ./drawing { Drawing, Sheet }
 import ./findings { Problem }
@@ -61,15 +63,132 @@ pub spec fn are_packed(drawn: [board.Part], pieces: [List<Size>], owners: [Size]
     }
 }
 
+// A number on several gates of a package is one pin.
+pub spec fn are_one_pin(a: board.Pin, b: board.Pin, owners: [Size]) -> Bool {
+  owners.get(a.part) == owners.get(b.part) and a.number == b.number
+}
+
+// Each pin is there once, however many gates show it.
+pub spec fn Packing.has_each_pin_once(self, whole: Board) -> Bool {
+  (every at in @pins { at < whole.pins.size })
+    and (every j, at in @pins {
+      every i in 0..j {
+        not are_one_pin(whole.pins[@pins[i]], whole.pins[at], @owners)
+      }
+    })
+    and every pin in whole.pins {
+      any at in @pins { are_one_pin(whole.pins[at], pin, @owners) }
+    }
+}
+
+// A shared pin connects whatever is connected to it on any gate.
+pub spec fn Packing.joins_shared_pins(self, whole: Board) -> Bool {
+  @nets.size == whole.net_limit and every a in whole.pins {
+    every b in whole.pins {
+      if are_one_pin(a, b, @owners) { @nets.get(a.net) == @nets.get(b.net) }
+    }
+  }
+}
+
+// No pin is both on one of these nets and on one of the rest.
+spec fn is_island(side: SpecSet<Int>, whole: Board, owners: [Size]) -> Bool {
+  every a in whole.pins {
+    every b in whole.pins {
+      if are_one_pin(a, b, owners) { side.has(a.net) == side.has(b.net) }
+    }
+  }
+}
+
+// The pin is on two nets that each have another pin or a label.
+pub spec fn is_between_circuits(pin: board.Pin, whole: Board, owners: [Size]) -> Bool {
+  has_company(pin, whole, owners) and any other in whole.pins {
+    are_one_pin(pin, other, owners) and other.net != pin.net and has_company(other, whole, owners)
+  }
+}
+
+spec fn has_company(pin: board.Pin, whole: Board, owners: [Size]) -> Bool {
+  (any label in whole.labels { label.net == pin.net })
+    or any other in whole.pins { other.net == pin.net and not are_one_pin(pin, other, owners) }
+}
+
+// Two of the board's nets are circuits, and have become one.
+pub spec fn Packing.joins_circuits(self, one: Size, other: Size, whole: Board) -> Bool {
+  one != other
+    and is_circuit(one, whole, @owners)
+    and is_circuit(other, whole, @owners)
+    and @nets.get(one) is some(net)
+    and @nets.get(other) == net
+}
+
+spec fn is_circuit(net: Size, whole: Board, owners: [Size]) -> Bool {
+  (any label in whole.labels { label.net == net }) or any a in whole.pins {
+    any b in whole.pins {
+      a.net == net and b.net == net and not are_one_pin(a, b, owners)
+    }
+  }
+}
+
+pub spec fn has_among(positions: [Size], pin: board.Pin, whole: Board, owners: [Size]) -> Bool {
+  any at in positions {
+    at < whole.pins.size and are_one_pin(whole.pins[at], pin, owners)
+  }
+}
+
 pub fn Packing.of(whole: Board, source: Drawing) -> Packing {
+  proved require board.lists_each_pin_once(whole.pins, whole.parts, source)
+  proved require every pin in whole.pins { pin.net < whole.net_limit }
   claim if succeeds { are_packed(whole.parts, result.pieces, result.owners) }
+  claim if succeeds { result.has_each_pin_once(whole) }
+  claim if succeeds { result.joins_shared_pins(whole) }
+
+  // Nothing but shared pins joins the board's nets.
+  claim if succeeds {
+    every side: SpecSet<Int> {
+      if is_island(side, whole, result.owners) {
+        every a, net in result.nets {
+          every b, other in result.nets {
+            if net == other { side.has(a) == side.has(b) }
+          }
+        }
+      }
+    }
+  }
+
+  claim if succeeds {
+    every pin in whole.pins {
+      if is_between_circuits(pin, whole, result.owners) {
+        has_among(result.joining_pins, pin, whole, result.owners)
+      }
+    }
+  }
 
   (pieces, owners) = pack_parts(whole.parts)
+  proof plain_parts_repeat_no_pin(whole, source, pieces, owners)
   firsts = first_positions(whole, owners)
   check_shared(whole, firsts, source)
 
   var pins = List<Size>(), joins = List<Link>()
   for at, first in firsts {
+    invariant every j, each in pins {
+      each < at and firsts[each] == each and every i in 0..j { pins[i] < each }
+    }
+
+    invariant every i in 0..at {
+      if firsts[i] == i {
+        pins.has(i)
+      } else {
+        any link in joins {
+          link.a == whole.pins[firsts[i]].net and link.b == whole.pins[i].net
+        }
+      }
+    }
+
+    invariant every link in joins {
+      any i in 0..at {
+        link.a == whole.pins[firsts[i]].net and link.b == whole.pins[i].net
+      }
+    }
+
     if first == at {
       pins.push(at)
     } else {
@@ -79,6 +198,7 @@ pub fn Packing.of(whole: Board, source: Drawing) -> Packing {
 
   nets = links.roots(whole.net_limit, joins)
   joining_pins = if joins.is_empty() { [] } else { pins_between_circuits(whole, firsts) }
+  proof joining_pins_are_found(whole, owners, firsts, joining_pins)
   Packing { pieces, owners, pins, nets, joining_pins }
 }
 
@@ -92,6 +212,19 @@ fn pack_parts(drawn: [board.Part]) -> (List<List<Size>>, List<Size>) {
 
   var pieces = List<List<Size>>(), owners = List<Size>(), packages = Map<(Text?, Name), Size>()
   for at, part in drawn {
+    invariant are_packed(drawn[..at], pieces, owners)
+    invariant every i, each in drawn[..at] {
+      if each.drawn.package is some(package) {
+        packages.get((package_path(each), package)) == owners[i]
+      }
+    }
+
+    invariant every key, owner in packages {
+      owner < pieces.size
+        and drawn[pieces[owner][0]].drawn.package == key.1
+        and package_path(drawn[pieces[owner][0]]) == key.0
+    }
+
     owner = if part.drawn.package is some(package) {
       packages.get_or_insert((package_path(part), package), pieces.size)
     } else {
@@ -107,8 +240,25 @@ fn pack_parts(drawn: [board.Part]) -> (List<List<Size>>, List<Size>) {
 
 // For each of the board's pins, the position where its package first shows that number.
 fn first_positions(whole: Board, owners: [Size]) -> List<Size> {
+  proved require only_gates_repeat(whole, owners)
+  claim are_firsts(result, whole.pins, owners)
+
   var firsts = List<Size>(), seen = Map<(Size, Text), Size>()
   for at, pin in whole.pins {
+    invariant are_firsts(firsts, whole.pins[..at], owners)
+    invariant every i, each in whole.pins[..at] {
+      if whole.parts[each.part].drawn.package is not none {
+        seen.get((owners[each.part], each.number)) == firsts[i]
+      }
+    }
+
+    invariant every key, first in seen {
+      first < at
+        and firsts[first] == first
+        and owners[whole.pins[first].part] == key.0
+        and whole.pins[first].number == key.1
+    }
+
     is_on_gate = whole.parts[pin.part].drawn.package is not none
     firsts.push(
       if is_on_gate { seen.get_or_insert((owners[pin.part], pin.number), at) } else { at }
@@ -140,6 +290,9 @@ fn check_shared(whole: Board, firsts: [Size], source: Drawing) {
 
 // A net is a circuit if it has a label or two pins. A pin that's on it twice counts once.
 fn pins_between_circuits(whole: Board, firsts: [Size]) -> List<Size> {
+  proved require firsts.size == whole.pins.size
+  claim lists_joining_pins(result, whole, firsts)
+
   shown = List.filled_by(firsts.size, at => (firsts[at], whole.pins[at].net))
   var circuits = keys_with_several_values(shown.map(((pin, net)) => (net, pin)))
   for label in whole.labels { circuits.add(label.net) }
@@ -148,8 +301,16 @@ fn pins_between_circuits(whole: Board, firsts: [Size]) -> List<Size> {
 }
 
 fn keys_with_several_values(pairs: [(Size, Size)]) -> Set<Size> {
+  claim every a in pairs {
+    every b in pairs {
+      if a.0 == b.0 and a.1 != b.1 { result.has(a.0) }
+    }
+  }
+
   var seen = Map<Size, Size>(), keys = Set<Size>()
-  for (key, value) in pairs {
+  for done, (key, value) in pairs {
+    invariant every pair in pairs[..done] { seen.get(pair.0) == pair.1 or keys.has(pair.0) }
+
     if seen.get_or_insert(key, value) != value { keys.add(key) }
   }
 

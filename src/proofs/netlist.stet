@@ -9,11 +9,59 @@ spec fn are_distinct(pins: [Pin]) -> Bool {
 }
 
 spec fn are_named_after(pins: [Pin], whole: Board, packing: Packing, parts: [Part]) -> Bool {
-  pins.size == whole.pins.size and every at, pin in whole.pins {
-    packing.owners.get(pin.part) is some(owner)
-      and owner < parts.size
-      and pins[at].part == parts[owner].name
-      and pins[at].pin == pin.number
+  pins.size == packing.pins.size and every j, at in packing.pins {
+    whole.pins.get(at) is some(pin) and is_written_as(pin, pins[j], parts, packing)
+  }
+}
+
+spec fn is_written_as(pin: board.Pin, written: Pin, parts: [Part], packing: Packing) -> Bool {
+  packing.owners.get(pin.part) is some(owner)
+    and owner < parts.size
+    and written.part == parts[owner].name
+    and written.pin == pin.number
+}
+
+spec fn have_own_names(parts: [Part]) -> Bool {
+  every j, part in parts {
+    every i in 0..j { parts[i].name != part.name }
+  }
+}
+
+proof fn usable_names_differ(parts: [Part], max_length: Int) {
+  require are_usable(parts.map(part => part.name), max_length)
+  claim have_own_names(parts)
+}
+
+// A listed part has the pins that the board has on any of its pieces.
+proof fn part_has_its_pieces_pins(
+  parts: [Part],
+  whole: Board,
+  packing: Packing,
+  source: Drawing,
+  owner: Int,
+  number: Text,
+) {
+  require board.lists_each_pin_once(whole.pins, whole.parts, source),
+    packages.are_packed(whole.parts, packing.pieces, packing.owners),
+    are_as_drawn(parts, whole.parts, packing.pieces),
+    0 <= owner < parts.size
+  claim parts[owner].has_pin(number, source) == any pin in whole.pins {
+    packing.owners.get(pin.part) == owner and pin.number == number
+  }
+
+  pieces = packing.pieces[owner]
+  prove is_made_of(parts[owner], whole.parts, pieces)
+  prove if whole.parts[pieces[0]].drawn.package is none { pieces.size == 1 } by {
+    if pieces.size > 1 {
+      prove packages.are_one_package(whole.parts[pieces[0]], whole.parts[pieces[1]])
+    }
+  }
+
+  prove parts[owner].has_pin(number, source)
+    == any at in pieces { shows(whole.parts[at].drawn.symbol, number, source) }
+  prove every at, each in whole.parts {
+    shows(each.drawn.symbol, number, source)
+      == any pin in whole.pins { pin.part == at and pin.number == number }
   }
 }
 
@@ -23,13 +71,13 @@ proof fn pins_have_own_names(
   whole: Board,
   packing: Packing,
   source: Drawing,
-  max_length: Int,
   pins: [Pin],
 ) {
   require board.lists_each_pin_once(whole.pins, whole.parts, source),
     packages.are_packed(whole.parts, packing.pieces, packing.owners),
     are_as_drawn(list.parts, whole.parts, packing.pieces)
-  require are_usable(list.parts.map(part => part.name), max_length),
+  require have_own_names(list.parts),
+    packing.has_each_pin_once(whole),
     are_named_after(pins, whole, packing, list.parts)
   claim are_distinct(pins)
   claim every part: Text {
@@ -37,6 +85,16 @@ proof fn pins_have_own_names(
       list.has_pin(part, number, source)
         == any pin in pins { pin.part == part and pin.pin == number }
     }
+  }
+
+  prove every owner, part in list.parts {
+    every number: Text {
+      part.has_pin(number, source) == any pin in whole.pins {
+        packing.owners.get(pin.part) == owner and pin.number == number
+      }
+    }
+  } by {
+    part_has_its_pieces_pins(list.parts, whole, packing, source, owner, number)
   }
 }
 
@@ -72,17 +130,27 @@ proof fn net_is_written(
   listed: [Pin],
   members: [Size],
   pins: [Pin],
+  nets: [Size],
   parts: [Part],
   whole: Board,
   packing: Packing,
 ) {
-  require are_distinct(pins),
-    are_named_after(pins, whole, packing, parts),
-    members.size > 0,
-    members[0] < pins.size
-  require groups.is_whole_net(members, whole.pins.map(pin => pin.net), whole.pins[members[0]].net)
+  require have_own_names(parts),
+    packing.has_each_pin_once(whole),
+    packing.joins_shared_pins(whole),
+    are_named_after(pins, whole, packing, parts)
+  require nets.size == pins.size,
+    every j, at in packing.pins { packing.nets.get(whole.pins[at].net) == nets[j] }
+  require members.size > 0, members[0] < pins.size
+  require groups.is_whole_net(members, nets, nets[members[0]])
   require listed == members.map(pin => pins[pin])
   claim is_one_net(listed, parts, whole, packing)
+
+  first = whole.pins[packing.pins[members[0]]]
+  prove every pin in whole.pins {
+    is_among(pin, listed, parts, packing)
+      == (packing.nets.get(pin.net) == packing.nets.get(first.net))
+  }
 }
 
 proof fn member_is_on_the_board(
@@ -98,6 +166,7 @@ proof fn member_is_on_the_board(
     packages.are_packed(whole.parts, packing.pieces, packing.owners),
     are_as_drawn(list.parts, whole.parts, packing.pieces)
   require are_usable(list.parts.map(each => each.name), max_length), list.is_in_group(part, group)
+  require every each in whole.parts { each.drawn.scope != :global }
   require every name: Text {
     every number: Text {
       list.has_pin(name, number, source) or list.mentions(name, number) == 0
@@ -108,14 +177,47 @@ proof fn member_is_on_the_board(
     is_among(pin, group.pins, list.parts, packing) and whole.parts.get(pin.part)?.path == part.path
   }
 
-  pins =
-    whole.pins.map(pin => Pin { part: list.parts[packing.owners[pin.part]].name, pin: pin.number })
-  pins_have_own_names(list, whole, packing, source, max_length, pins)
-  prove every j, each in list.parts {
-    every i in 0..j { list.parts[i].name != each.name }
+  usable_names_differ(list.parts, max_length)
+  if group.pins.first_where(each => each.part == part.name) is some(listed)
+      and list.parts.find(part) is some(owner) {
+    prove list.mentions(listed.part, listed.pin) >= 1
+    prove part.has_pin(listed.pin, source)
+    part_has_its_pieces_pins(list.parts, whole, packing, source, owner, listed.pin)
+    prove every at in packing.pieces[owner] { part.path == whole.parts[at].path }
+  }
+}
+
+proof fn groups_have_one_path(
+  list: Netlist,
+  whole: Board,
+  packing: Packing,
+  source: Drawing,
+  max_length: Int,
+) {
+  require board.lists_each_pin_once(whole.pins, whole.parts, source),
+    packages.are_packed(whole.parts, packing.pieces, packing.owners),
+    are_as_drawn(list.parts, whole.parts, packing.pieces)
+  require are_usable(list.parts.map(each => each.name), max_length)
+  require every each in whole.parts { each.drawn.scope != :global }
+  require every name: Text {
+    every number: Text {
+      list.has_pin(name, number, source) or list.mentions(name, number) == 0
+    }
   }
 
-  if group.pins.first_where(each => each.part == part.name) is some(listed) {
-    prove list.mentions(listed.part, listed.pin) >= 1
+  require every group in list.groups { is_one_net(group.pins, list.parts, whole, packing) }
+  require packing.keeps_copies_apart(whole)
+  claim list.keeps_copies_apart()
+
+  prove every group in list.groups {
+    every a in list.parts {
+      every b in list.parts {
+        if list.is_in_group(a, group) and list.is_in_group(b, group) { a.path == b.path }
+      }
+    }
+  } by {
+    member_is_on_the_board(list, whole, packing, source, max_length, group, a)
+    member_is_on_the_board(list, whole, packing, source, max_length, group, b)
+    prove is_one_net(group.pins, list.parts, whole, packing)
   }
 }
