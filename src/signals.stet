@@ -221,8 +221,6 @@ pub fn follow(
   }
 
   for text in hidden {
-    invariant keeps_scopes(labeling.signals, tags, hidden)
-
     if not labeling.signals.globals.has(text) {
       labeling.signals.globals[text] = labeling.node_count
       labeling.node_count += 1

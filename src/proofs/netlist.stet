@@ -49,16 +49,6 @@ proof fn part_has_its_pieces_pins(
     packing.owners.get(pin.part) == owner and pin.number == number
   }
 
-  pieces = packing.pieces[owner]
-  prove is_made_of(parts[owner], whole.parts, pieces)
-  prove if whole.parts[pieces[0]].drawn.package is none { pieces.size == 1 } by {
-    if pieces.size > 1 {
-      prove packages.are_one_package(whole.parts[pieces[0]], whole.parts[pieces[1]])
-    }
-  }
-
-  prove parts[owner].has_pin(number, source)
-    == any at in pieces { shows(whole.parts[at].drawn.symbol, number, source) }
   prove every at, each in whole.parts {
     shows(each.drawn.symbol, number, source)
       == any pin in whole.pins { pin.part == at and pin.number == number }
@@ -181,7 +171,6 @@ proof fn member_is_on_the_board(
   if group.pins.first_where(each => each.part == part.name) is some(listed)
       and list.parts.find(part) is some(owner) {
     prove list.mentions(listed.part, listed.pin) >= 1
-    prove part.has_pin(listed.pin, source)
     part_has_its_pieces_pins(list.parts, whole, packing, source, owner, listed.pin)
     prove every at in packing.pieces[owner] { part.path == whole.parts[at].path }
   }
@@ -218,6 +207,5 @@ proof fn groups_have_one_path(
   } by {
     member_is_on_the_board(list, whole, packing, source, max_length, group, a)
     member_is_on_the_board(list, whole, packing, source, max_length, group, b)
-    prove is_one_net(group.pins, list.parts, whole, packing)
   }
 }

@@ -59,10 +59,6 @@ proof fn joining_pins_are_found(whole: Board, owners: [Size], firsts: [Size], jo
   claim every pin in whole.pins {
     if is_between_circuits(pin, whole, owners) { has_among(joining, pin, whole, owners) }
   }
-
-  prove every at, pin in whole.pins {
-    if has_company(pin, whole, owners) { has_company_at(at, whole, firsts) }
-  }
 }
 
 pub spec fn Packing.keeps_copies_apart(self, whole: Board) -> Bool {
@@ -95,7 +91,6 @@ pub proof fn local_gates_keep_copies_apart(whole: Board, source: Drawing, packin
     side = nets_where(whole, pin => whole.parts.get(pin.part)?.path == path)
     prove every pin in whole.pins { side.has(pin.net) == (whole.parts[pin.part].path == path) }
     prove is_island(side, whole, packing.owners)
-    prove side.has(a.net) == side.has(b.net)
   }
 }
 
@@ -139,6 +134,8 @@ pub proof fn joined_circuits_have_a_pin_between(
 
     prove every pin in whole.pins { side.has(pin.net) == is_on(pin, one, whole, owners) }
     prove is_island(side, whole, owners)
+
+    // So the two nets can't have become one, which rules this case out.
     prove side.has(one) and not side.has(other)
   }
 }
