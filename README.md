@@ -2,7 +2,8 @@
 
 Turns a circuit drawing of several sheets into one flat list of parts and groups of connected pins,
 for another layout tool. It finds connections from the geometry, expands bundles such as `D[0..7]`,
-follows labels through their scopes, and gives each copy of a reused subsheet its own parts.
+follows labels through their scopes, and gives each copy of a reused subsheet its own parts, and puts
+a package's gates together as one part.
 
     stet build                                    # writes tmp/main
     tmp/main examples/stereo.json                 # prints the list
@@ -119,9 +120,12 @@ The proofs cover every drawing that's accepted, from when it has been read until
 to be written as JSON. They don't show that a drawing is accepted, or that the program finishes.
 
 **Proved of the list:**
-- It has each part of each copy, with its path and what was drawn. There's one copy of the top sheet
-  and one for each subsheet of each copy, and no two have the same path.
-- Every pin of every part is listed exactly once, in a group or as unconnected, and no other pin is.
+- It has each plain part of each copy, with its path and what was drawn. There's one copy of the top
+  sheet and one for each subsheet of each copy, and no two have the same path.
+- A package is one part, at its first gate's place. It has just its own gates, in order, and the
+  value and the footprint that any of them gives. It has no path just if it's global.
+- Every pin of every part, hidden or not, is listed exactly once, in a group or as unconnected,
+  however many gates show it. No other pin is listed.
 - A group is all the pins of one net, and an unconnected pin is alone on its net. A net is what the
   stages below found to be connected.
 - Shortening never merges two groups: their names all differ, even ignoring case, fit the length and
@@ -131,7 +135,12 @@ to be written as JSON. They don't show that a drawing is accepted, or that the p
 - Every part whose name isn't its reference is listed as renamed, and so is every labeled group
   whose name isn't its first label.
 - It has no warning twice, and has the `joined_members` warnings of each sheet that's used.
-- If all of a drawing's labels are local, no group has parts of two copies.
+- A shared pin never joins two circuits in silence. A circuit is a connection that has a label or two
+  different pins while the gates are apart. Each pin that's on two circuits has a `joined_by_pin`
+  warning, and if two circuits end up as one, each has such a pin. That no other pin has this
+  warning, and finding the labels on each connection, are only tested.
+- If all of a drawing's labels and gates are local, and no part has a hidden pin, then no group has
+  parts of two copies.
 
 **Proved of each stage:**
 
@@ -139,21 +148,23 @@ to be written as JSON. They don't show that a drawing is accepted, or that the p
 |-|-|-|
 | Placing parts | Mirroring, rotating and moving never puts two separate pins of a symbol on one spot. | That they land in the right place is only tested. |
 | Tracing lines | Lines that overlap or continue each other are merged, with nothing lost and no gap bridged. Each is then joined to every end, dot, pin and label on it, except where another crosses it with no dot, and nothing else is joined. So two circuits are never shorted by a crossing with no dot that both are drawn straight through. | Wires that both bend on a crossing are joined, and their warning is only tested. The proof is about the lines and points that `trace` is given. Handing it a sheet's own, and using its answer, is only tested. |
-| Following labels | A bundle expands to just its members, in order. A sheet offers a name as a global or a port only if a label of that scope stands for it. | That every such label is offered, reading a bundle's text, which wire or strand a name lands on, and joining equal names within a sheet are only tested. |
+| Following labels | A bundle expands to just its members, in order. A sheet offers a name as a global or a port only if a label of that scope stands for it. A hidden pin counts as a global label. | That every such label is offered, that a hidden pin is on its own label, reading a bundle's text, which wire or strand a name lands on, and joining equal names within a sheet are only tested. |
 | Checking bundles | If a sheet connects two members of a bundle that's drawn on it, the sheet has a `joined_members` warning. | It takes the sheet's connections from the stages above. That there's a warning for each such connection and no other, and what it lists, are only tested. |
-| Connecting copies | Copies are joined by global labels of one text and by a port and its subsheet's pin, and by nothing else. A pin reaches another copy only if its own sheet connects it to a global label, a port or a subsheet's pin, so a local label is never enough. | It takes each sheet's connections from the stages above. |
+| Connecting copies | While the gates are apart, copies are joined by global labels of one text and by a port and its subsheet's pin, and by nothing else. A pin reaches another copy only if its own sheet connects it to a global label, a port or a subsheet's pin, so a local label is never enough. | It takes each sheet's connections from the stages above. |
+| Joining gates | A pin that several gates show connects all that it's connected to on any of them, and nothing else is joined here. | It takes the connections from the stages above. Refusing a number that isn't shared on both gates is only tested. |
 | Choosing names | A part or a group that asks for its drawn name gets it, if it fits and no earlier one asked for it in either case. | Which name each asks for, and what it gets otherwise, is only tested. A subsheet's repeated name asks for its path too, so it may not be kept. |
 
 **Only tested:** those gaps, reading and writing JSON, which drawings are refused, the other
-warnings, the `labels` lists, the order of entries, that reordering subsheets renames no labeled
+warnings, the `labels` lists, the order of other entries, that reordering subsheets renames no labeled
 group, and the command's files and exit codes.
 
 Besides examples, the written JSON is compared with an independent model on crowded random drawings
 that have bundles of one to four members. That covers the connections, the labels and their order,
-and every kind of warning on every sheet. It also chooses the names, on drawings where they compete.
-With mistakes added, it covers each reason to refuse a drawing that was read, except its size and a
-lack of names, which have examples. The built program is run on boards of 100,000 parts, and with
-`--out` leading to the drawing in many ways.
+and every kind of warning on every sheet, also with hidden pins and with local and global packages.
+It also chooses the names, on drawings where they compete. With mistakes added, it covers each
+reason to refuse a drawing that was read, except its size and a lack of names, which have examples.
+The built program is run on boards of 100,000 parts or gates, and with `--out` leading to the
+drawing in many ways.
 
 **Checked at run time:** the indexes and arithmetic that aren't proved safe, and that a board's nodes
 fit the limit of 2^32. If one of those failed, the program would stop with 101.
