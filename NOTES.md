@@ -1,9 +1,10 @@
 # Notes
 
 ## Open questions about the spec
-- **For `joined_by_pin`, is the same pin on another gate "another pin"?** I took it that it isn't,
-  since a number on several gates is one pin. So a wire that only ties pin 8 of U1A to pin 8 of U1B
-  isn't a circuit, and gives no warning when U1C has pin 8 on VCC.
+- **What about a marked pin that the drawing connects to another pin?** The ticket lists every marked
+  pin in `unconnected`, but that would break rule 2, or rule 1 if it were in its group too. So it
+  stays in its group, and isn't listed or counted as open on purpose. Its mark is on a pin, so it
+  gets no `loose_no_connect`, and nothing tells you of it. Should it have a warning of its own?
 
 ## Rules that must always hold
 1. Every pin is in exactly one connection group, or is listed as unconnected.
@@ -19,6 +20,8 @@
     drawn with another name or none.
 11. A package is one part, and each of its pins is listed exactly once, however many gates show it.
 12. A shared pin never joins two circuits without my being told.
+13. No pin is listed as open on purpose unless a mark is on its tip.
+14. A mark that misses, on a sheet that's used, is never dropped without my being told.
 
 ## Other rules
 - The export and the list are JSON, in the shapes that README.md gives.
@@ -63,9 +66,13 @@
 - A gate's key isn't a reference. It's never renamed, and no name is set aside for it.
 - An empty `value` or `footprint` is one that's given, so it differs from another gate's.
 - `shared` may repeat a number, and does nothing on a plain part.
+- For `joined_by_pin`, the same pin on another gate isn't another pin. So a wire that only ties pin 8
+  of U1A to pin 8 of U1B isn't a circuit, and gives no warning when U1C has pin 8 on VCC.
 - A subsheet's pin with no port inside is neither a pin nor a label for `joined_by_pin`.
 - Among a sheet's `local_and_global` warnings, those for a text that only hidden pins make global
   come last, in the order of those pins.
+- A mark changes no connection and no other warning. So a dot or a label under one is still stray or
+  loose, and a marked subsheet's pin with no port still gets `pin_without_port`.
 - Pin numbers, values and footprints are written as drawn. A part and a group may share a name.
 - A refused drawing leaves the `--out` file alone, and `--out` can't be the drawing's own file, or
   one with the very same bytes, since the drawing may have been piped from it.
