@@ -32,6 +32,7 @@ of any unit that fit in 32 bits, with y growing upward.
 | `parts` | By reference, `{"symbol": "R", "at": [0, 0]}`, and optionally `value`, `footprint`, `mirror` (true flips left and right) and `rotation` (0, 90, 180 or 270, counterclockwise, after mirroring). A gate also has `package` and optionally `scope`, as below. |
 | `wires`, `buses` | Straight lines at any angle, each as its two ends: `[[0, 0], [20, 0]]`. |
 | `junctions` | The points that have a dot. |
+| `no_connects` | The points that have a mark, for a pin that's left open on purpose. A point given twice is one mark. |
 | `labels` | `{"text": "CLK", "at": [5, 0]}`, and optionally `scope`: `local` (the default), `port` or `global`. Export a power symbol as a global label. |
 | `subsheets` | By name, `{"sheet": "amp", "pins": {"IN": [40, 10]}}`, with points on this sheet. |
 
@@ -113,6 +114,7 @@ first label, among groups. A short `--max-name` may run out of names, which refu
 | `joined_globals` | Different global labels are connected, which may be a short. |
 | `joined_by_pin` | With each gate taken as a separate part, a pin of a package is in two or more separate connections that each have another pin or a label. The same pin on another gate isn't another pin. Its `name` is the part's name in the list, a slash and the pin's number. These come after all other warnings, in byte order of `name`. |
 | `pin_without_port`, `port_without_pin` | A subsheet's pins and the ports inside it don't match. |
+| `loose_no_connect` | A mark is on no part's pin and no subsheet's pin, ordinary or bundle. These come last among their sheet's warnings, by x, then y. |
 | `empty_line`, `unused_sheet` | A line with no length, or a sheet that nothing uses, was left out. |
 
 ## What's proved, and what's tested

@@ -218,11 +218,15 @@ fn sheet_warnings(source: Drawing, instances: [Instance], circuits: [Circuit]) -
   used = Set.of(instances.map(instance => instance.sheet))
   var warnings = List<Warning>()
   for sheet, each in circuits {
+    name = source.sheets.key_at(sheet)
     if used.has(sheet) {
       warnings.extend(each.warnings)
       warnings.append(unmatched_pins_and_ports(source, sheet, circuits))
+      for at in each.loose_marks {
+        warnings.push(Warning { kind: :loose_no_connect, sheet: name, at })
+      }
     } else {
-      warnings.push(Warning { kind: :unused_sheet, sheet: source.sheets.key_at(sheet) })
+      warnings.push(Warning { kind: :unused_sheet, sheet: name })
     }
   }
 

@@ -16,6 +16,7 @@ pub type Circuit {
   pub readonly pins: List<Pin>,
   pub readonly signals: Signals,
   pub readonly warnings: List<Warning>,
+  pub readonly loose_marks: List<Point>,  // Their warnings come after those that the board adds.
 }
   // A higher number would be a node of the next copy.
   claim every pin in @pins { pin.node < @node_count }
@@ -100,7 +101,8 @@ pub fn Circuit.of(name: Str, sheet: Sheet, symbols: Map<Name, Symbol>) -> Circui
     + traced.tap_warnings()
     + traced.label_warnings()
     + traced.member_warnings(named)
-  Circuit { node_count: nodes.size, pins, signals: named, warnings }
+  loose_marks = marks_that_miss(sheet, traced.pins)
+  Circuit { node_count: nodes.size, pins, signals: named, warnings, loose_marks }
 }
 
 fn trace_sheet(name: Str, sheet: Sheet, symbols: Map<Name, Symbol>) -> Traced {
@@ -213,6 +215,14 @@ fn Traced.stray_dots(self, dots: [Point]) -> List<Point> {
   for at in tips(@pins) + @tags.map(tag => tag.at) + @taps() { stray.swap_remove(at) }
 
   stray.keys().sorted()
+}
+
+// The marks that are on no part's pin and no subsheet's pin, by x and then y.
+fn marks_that_miss(sheet: Sheet, pins: [PlacedPin]) -> List<Point> {
+  if sheet.no_connects.is_empty() { return [] }
+
+  seats = Set.of(tips(pins) + sheet.subsheets.values().flat_map(each => each.pins.values()))
+  Set.of(sheet.no_connects).difference(seats).into_list().sorted()
 }
 
 fn Traced.taps(self) -> List<Point> { @wires.free_ends().filter(end => @buses.has_line_at(end)) }

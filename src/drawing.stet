@@ -21,6 +21,7 @@ pub data Sheet {
   wires: List<Line> = [],
   buses: List<Line> = [],  // lines that carry a bundle
   junctions: List<Point> = [],
+  no_connects: List<Point> = [],  // marks on the pins that are left open on purpose
   labels: List<Label> = [],
   subsheets: Map<SubsheetName, Subsheet> = Map(),
 }

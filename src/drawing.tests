@@ -11,6 +11,7 @@ test "what can't be read exactly is refused" {
     `{"junction": [[0, 0]]}`,
     `{"junctions": [[0.5, 0]]}`,
     `{"junctions": [[2147483648, 0]]}`,
+    `{"no_connects": [[0, 0.5]]}`,
     `{"wires": [[[0, 0], [1, 0], [1, 1]]]}`,
     `{"parts": {"R1": {"symbol": "R", "at": [0, 0], "rotation": 45}}}`,
     `{"subsheets": {"a/b": {"sheet": "main"}}}`,

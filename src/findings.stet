@@ -73,6 +73,7 @@ pub table WarningKind | message: LogLine {
   local_and_global    | "a local label isn't wired to the global one of the same name"
   pin_without_port    | "a subsheet's pin has no port inside"
   port_without_pin    | "a subsheet has no pin for a port inside"
+  loose_no_connect    | "a no-connect mark is on no pin"
   joined_members      | "members of one bundle are connected"
   joined_globals      | "different global labels are connected"
   joined_by_pin       | "a shared pin joins separate circuits"

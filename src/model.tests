@@ -388,15 +388,16 @@ fn clashes_between(sheet: Str, one: BusName, other: BusName) -> List<Problem> {
     .map(member => Problem.crossed_members(sheet, member))
 }
 
-// Every warning that the drawing should get, each once. Only stray dots and joined members are in
-// the list's order. `joined_by_pin` is left to `joining_pins`, as it needs the parts' names.
+// Every warning that the drawing should get, each once. Only stray dots, joined members and loose
+// marks are in the list's order. `joined_by_pin` is left to `joining_pins`, as it needs the parts'
+// names.
 pub fn warnings(source: Drawing) -> List<Warning> {
   used = sheets_inside(source, source.top).union(Set.of([source.top]))
   var found = Model.of(source).joined_globals()
   for name, sheet in source.sheets {
     if used.has(name) {
       found += line_warnings(source, name, sheet) + name_warnings(source, name, sheet)
-      found += joined_members(source, name, sheet)
+      found += joined_members(source, name, sheet) + loose_marks(source, name, sheet)
     } else {
       found.push(Warning { kind: :unused_sheet, sheet: name })
     }
@@ -478,6 +479,13 @@ fn stray_dots(source: Drawing, sheet: Sheet) -> List<Point> {
   })
 
   stray.sorted_by(dot => (dot.x, dot.y))
+}
+
+// By x, and then by y.
+fn loose_marks(source: Drawing, name: Str, sheet: Sheet) -> List<Warning> {
+  pins = seats_for(:wire, source, sheet) + seats_for(:bus, source, sheet)
+  loose = sheet.no_connects.filter(mark => not pins.has(mark)).sorted_by(mark => (mark.x, mark.y))
+  loose.map(at => Warning { kind: :loose_no_connect, sheet: name, at })
 }
 
 // The direction of each step that touches a point. Steps in one straight line have the same.

@@ -377,3 +377,22 @@ test "a symbol's hidden pins are listed after its others" {
   expect list.unconnected.map(pin => "{pin.pin}: {listed(pin.labels)}")
     == ["3: VCC in /", "4: VCC", "2: GND"]
 }
+
+test "a mark that misses is reported last, and quiets no other warning" {
+  list = convert(`
+    "main": {
+      "junctions": [[5, 5]],
+      "labels": [{"text": "A", "at": [5, 5]}],
+      "subsheets": {"a": {"sheet": "empty", "pins": {"IN": [0, 0]}}},
+      "no_connects": [[5, 5], [0, 0], [-5, 9], [5, 5]]},
+    "empty": {"junctions": [[0, 0]], "no_connects": [[0, 0]]}
+    `)
+  expect list.messages() == [
+    "sheet main at [5, 5]: a label has nothing of its kind to name: A",
+    "sheet main: a subsheet's pin has no port inside: a/IN",
+    "sheet main at [-5, 9]: a no-connect mark is on no pin",
+    "sheet main at [5, 5]: a no-connect mark is on no pin",
+    "sheet empty at [0, 0]: a dot joins nothing",
+    "sheet empty at [0, 0]: a no-connect mark is on no pin",
+  ]
+}

@@ -489,6 +489,33 @@ test "the parts and their gates are the model's, in its order" (seed: u64) {
   expect written.map(part => part.name) == model.chosen_names(unnamed, 16)
 }
 
+// Has marks on and around the crowd, on the gates apart from it, and on the bundles' own spots.
+// Some are given twice.
+fn drawing_with_marks(seed: u64) -> Drawing {
+  var source = drawing_with_gates(seed), rng = random.new(seed +% 3)
+  for _, edit sheet in source.sheets {
+    for _ in 0..rng.below(40) {
+      x = if rng.chance(0.6) { rng.between(-1, 5) } else { [20, 39, 40, 41][rng.below(4)] }
+      sheet.no_connects.push(Point { x: i32(x), y: i32(rng.between(-1, 5)) })
+    }
+  }
+
+  source
+}
+
+test "drawings with marks get the model's connections, labels and warnings" (seed: u64) {
+  expect_as_modeled(drawing_with_marks(seed))
+}
+
+test "loose marks come last among their sheet's warnings, in the model's order" (seed: u64) {
+  source = drawing_with_marks(seed)
+  (written, expected) = (convert(source, 16).warnings, model.warnings(source))
+  for name, _ in source.sheets {
+    loose = of_kind(expected, :loose_no_connect).filter(warning => warning.sheet == name)
+    expect written.filter(warning => warning.sheet == name).last_items(loose.size) == loose
+  }
+}
+
 test "the random drawings get every kind of warning, away from the top sheet" {
   var kinds = Set<WarningKind>()
   for seed in 0..40 {
@@ -497,8 +524,10 @@ test "the random drawings get every kind of warning, away from the top sheet" {
     }
   }
 
-  // The last kind needs gates.
-  expect Set.of(WarningKind.all).difference(kinds).keys() == [:joined_by_pin]
+  // The last two kinds need marks and gates.
+  expect Set.of(WarningKind.all).difference(kinds).keys() == [:loose_no_connect, :joined_by_pin]
+  expect of_kind(convert(drawing_with_marks(0), 16).warnings, :loose_no_connect)
+    .any(each => each.sheet != "top")
   expect convert(drawing_with_gates(0), 16).warnings.any(each => each.kind == :joined_by_pin)
 }
 
