@@ -80,12 +80,22 @@ that isn't in its symbol's `pins`. On the sheets that are used, so are:
 - a global gate on a sheet that has more than one copy
 - one reference that a sheet gives to two of a plain part, a local package and a global package.
 
+## Pins left open on purpose
+A pin is marked, in every copy of its sheet, if one of the sheet's `no_connects` is exactly on its
+tip. A pin that several gates show is marked if it's marked on any of them. A hidden pin has no tip
+to mark. A subsheet's pin may have a mark, which marks nothing inside.
+
+A marked pin's entry in `unconnected` has `"no_connect":true`, and the last line on standard error
+counts those, as in `4 unconnected pins (2 on purpose)`. A mark never changes a connection, or keeps
+a wire from dangling. So a marked pin that's connected to another pin stays in its group, and isn't
+listed as open.
+
 ## The list
 | Section | Has an entry for |
 |-|-|
 | `parts` | Each plain part of each copy, and each package: its new `name`, the copy's `path`, and what was drawn. |
 | `groups` | Each set of two or more connected `pins`, with its `name` and all its `labels`. A global label has no `path`. |
-| `unconnected` | Each pin that reaches no other pin, with any `labels` on it. |
+| `unconnected` | Each pin that reaches no other pin, with any `labels` on it, and `no_connect` if it's marked. |
 | `renamed` | Each part or labeled group whose name isn't the drawn one. |
 | `warnings` | Each of the kinds below, with its `sheet`, its point `at` and its `name` where it has them. Warnings that are equal in every field are given once, at the first one's place. |
 

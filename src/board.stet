@@ -22,8 +22,9 @@ pub data Board {
 // key as its `reference`.
 pub data Part { path: Text, reference: Name, drawn: drawing.Part }
 
-// `part` is a position in Board.parts. Connected pins have the same `net`.
-pub data Pin { part: Size, number: Text, net: Size }
+// `part` is a position in Board.parts. Connected pins have the same `net`. A marked pin has a
+// no-connect mark on its tip.
+pub data Pin { part: Size, number: Text, net: Size, is_marked: Bool }
 
 // A global label has no path.
 pub data Label { text: Name, path: Text?, net: Size }
@@ -143,6 +144,7 @@ pub fn Board.of(source: Drawing) -> Board {
         part: first_part + pin.part,
         number: pin.number,
         net: nets[instance.first_node + pin.node],
+        is_marked: pin.is_marked,
       }
     })
 

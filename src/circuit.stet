@@ -22,8 +22,8 @@ pub type Circuit {
   claim every pin in @pins { pin.node < @node_count }
   claim @signals.has_nodes_below(@node_count)
 
-// `part` is a position among the sheet's parts.
-pub data Pin { part: Size, number: Text, node: Size }
+// `part` is a position among the sheet's parts. A marked pin has a no-connect mark on its tip.
+pub data Pin { part: Size, number: Text, node: Size, is_marked: Bool }
 
 type PlacedPin { part: Size, number: Text, place: Place }
 
@@ -91,9 +91,11 @@ pub fn Circuit.of(name: Str, sheet: Sheet, symbols: Map<Name, Symbol>) -> Circui
   // Every copy of the sheet pays for its nodes, so only those with a pin or a name are numbered.
   var nodes = Map<Size, ()>()
   named = traced.labeling.signals.renumbered(traced.roots, edit nodes)
+  marks = Set.of(sheet.no_connects)
   pins = traced.pins.map(pin => {
     node = nodes.position_or_insert(traced.root_of(pin), ())
-    Pin { part: pin.part, number: pin.number, node }
+    is_marked = pin.place is :tip(at) and marks.has(at)
+    Pin { part: pin.part, number: pin.number, node, is_marked }
   })
 
   prove pins.map(pin => (pin.part, pin.number)) == pairs(traced.pins)

@@ -93,5 +93,7 @@ fn report(list: Netlist) {
   parts = list.parts.size.with_noun("part", "parts")
   groups = list.groups.size.with_noun("group", "groups")
   unconnected = list.unconnected.size.with_noun("unconnected pin", "unconnected pins")
-  Log.line(system.unquoted_line("{parts}, {groups}, {unconnected}"))
+  marked = list.unconnected.count(pin => pin.no_connect == true)
+  on_purpose = if marked > 0 { " ({marked} on purpose)" } else { "" }
+  Log.line(system.unquoted_line("{parts}, {groups}, {unconnected}{on_purpose}"))
 }

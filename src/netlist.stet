@@ -35,7 +35,13 @@ pub data Gate { name: Text, path: Text, symbol: Text }
 // The first label is the one that the group is named after.
 pub data Group is Json { name: Text, labels: List<Label>, pins: List<Pin> }
 pub data Pin is Json { part: Text, pin: Text }
-pub data UnconnectedPin is Json { part: Text, pin: Text, labels: List<Label> }
+
+pub data UnconnectedPin is Json {
+  part: Text,
+  pin: Text,
+  labels: List<Label>,
+  no_connect: Bool? = none,  // true if it's left open on purpose, and otherwise left out
+}
 
 // A global label has no path, here or in a Rename.
 pub data Label { text: Name, path: Text? }
@@ -266,8 +272,16 @@ pub fn Netlist.of(source: Drawing, max_length: MaxLength) -> Netlist {
 
   named = name_groups(unnamed, max_length)
 
+  // An unconnected pin is alone on its net, so a mark there is its own, on one of its gates. A mark
+  // never takes a pin out of its group.
+  marked = marked_nets(whole.pins, packing.nets)
   unconnected = grouping.unconnected.map(at => {
-    UnconnectedPin { part: pins[at].part, pin: pins[at].pin, labels: labels_on(nets[at], labels) }
+    UnconnectedPin {
+      part: pins[at].part,
+      pin: pins[at].pin,
+      labels: labels_on(nets[at], labels),
+      no_connect: if marked.has(nets[at]) { true } else { none },
+    }
   })
 
   spec drawn = whole
@@ -359,6 +373,10 @@ fn named_pin(pin: board.Pin, parts: [Part], packing: Packing) -> Pin {
 fn labels_on(net: Size, by_net: Map<Size, List<board.Label>>) -> List<Label> {
   labels = by_net.get(net) else return []
   labels.map(label => Label { text: label.text, path: label.path })
+}
+
+fn marked_nets(pins: [board.Pin], nets: [Size]) -> Set<Size> {
+  Set.of(pins.filter(pin => pin.is_marked).map(pin => nets[pin.net]))
 }
 
 fn unnamed_part(drawn: [board.Part], pieces: [Size]) -> Part {

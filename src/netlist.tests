@@ -396,3 +396,31 @@ test "a mark that misses is reported last, and quiets no other warning" {
     "sheet empty at [0, 0]: a no-connect mark is on no pin",
   ]
 }
+
+test "a marked pin that's connected to another stays in its group, however they're connected" {
+  link = each(
+    `"wires": [[[1, 0], [4, 0]]]`,
+    `"labels": [{"text": "A", "at": [1, 0]}, {"text": "A", "at": [4, 0]}]`,
+  )
+  marks = each("[[1, 0]]", "[[1, 0], [4, 0]]")
+  parts = `"parts": {"R1": {"symbol": "R", "at": [0, 0]}, "R2": {"symbol": "R", "at": [5, 0]}}`
+  list = convert(`"main": {` + "{parts}, {link}, \"no_connects\": {marks}}")
+  expect list.groups.size == 1 and list == convert(`"main": {` + "{parts}, {link}}")
+}
+
+test "a marked pin is open on purpose only in the copies that leave it open" {
+  list = convert(`
+    "main": {
+      "parts": {"R1": {"symbol": "R", "at": [0, 0]}},
+      "subsheets": {
+        "a": {"sheet": "amp", "pins": {"IN": [1, 0]}},
+        "b": {"sheet": "amp", "pins": {"IN": [9, 9]}}}},
+    "amp": {
+      "parts": {"R2": {"symbol": "R", "at": [0, 0]}},
+      "labels": [{"text": "IN", "at": [-1, 0], "scope": "port"}],
+      "no_connects": [[-1, 0]]}
+    `)
+  expect list.summary() == ["IN: R1.2 R2_a.1"]
+  expect list.unconnected.filter(pin => pin.no_connect == true).map(pin => (pin.part, pin.pin))
+    == [("R2_b", "1")]
+}
