@@ -39,6 +39,7 @@ pub type Model {
   labels: Map<Text, Label> = Map(),
   pub pins: List<Text> = [],            // in the list's order
   shown_pins: Map<Text, Text> = Map(),  // the pin's key, by its key on a gate or a plain part
+  pub marked_pins: Set<Text> = Set(),
 }
 
 // A label's text and its copy's path, which a global label doesn't have.
@@ -144,6 +145,7 @@ fn Model.add_sheet(edit self, source: Drawing, sheet: Sheet, path: Str) {
     placed = Placed { path, key, part }
     for number, offset in source.symbols[part.symbol].pins {
       @add_pin(placed, number, "{path} wire {tip(part, offset)}")
+      if sheet.no_connects.has(tip(part, offset)) { @marked_pins.add("{placed.owner()} {number}") }
     }
 
     for number, text in source.symbols[part.symbol].hidden {

@@ -375,6 +375,10 @@ fn expect_as_modeled(source: Drawing) {
   (written, expected) = (convert(source, 16), Model.of(source))
   expect_connections(written, expected)
   expect_labels(written, expected)
+  for pin in written.unconnected {
+    is_marked = expected.marked_pins.has(written.model_key(pin.part, pin.pin))
+    expect pin.no_connect == if is_marked { true } else { none }
+  }
 
   by_pin = model.joining_pins(source)
     .map(key => written.name_and_number(key))
@@ -503,8 +507,29 @@ fn drawing_with_marks(seed: u64) -> Drawing {
   source
 }
 
-test "drawings with marks get the model's connections, labels and warnings" (seed: u64) {
+test "drawings with marks get the model's connections, open pins, labels and warnings" (seed: u64) {
   expect_as_modeled(drawing_with_marks(seed))
+}
+
+test "marks change nothing in the list but its open pins and their own warnings" (seed: u64) {
+  var written = convert(drawing_with_marks(seed), 16)
+  for edit pin in written.unconnected { pin.no_connect = none }
+  written.warnings.retain(warning => warning.kind != :loose_no_connect)
+
+  expect written == convert(drawing_with_gates(seed), 16)
+}
+
+test "the random drawings mark shared pins, both open ones and connected ones" {
+  var open = 0, connected = 0
+  for seed in 0..40 {
+    source = drawing_with_marks(u64(seed))
+    expected = Model.of(source)
+    for pin in expected.marked_pins.keys().filter(pin => pin.ends_with(" 8")) {
+      if expected.pins_connected_to(pin).size == 1 { open += 1 } else { connected += 1 }
+    }
+  }
+
+  expect open >= 5 and connected >= 5
 }
 
 test "loose marks come last among their sheet's warnings, in the model's order" (seed: u64) {
