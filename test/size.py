@@ -109,3 +109,14 @@ wide = {"W": {"pins": {number: [0, int(number)] for number in numbers}, "shared"
 main = {"parts": {f"g{n}": {"symbol": "W", "at": [n, 0], "package": "U1"} for n in range(2)}}
 result = convert("100,000 shared pins", {"main": main}, symbols=wide)
 assert [each["pin"] for each in result["unconnected"]] == numbers
+
+# Pin 1 of every other part is marked, and as many marks just miss. They're given from right to left.
+row = range(100_000)
+main = {
+    "parts": {f"R{n}": {"symbol": "R", "at": [4 * n, 0]} for n in row},
+    "no_connects": [[4 * n - 1, n % 2] for n in reversed(row)],
+}
+result = convert("100,000 marks", {"main": main})
+marked = [(each["part"], each["pin"]) for each in result["unconnected"] if "no_connect" in each]
+assert marked == [(f"R{n}", "1") for n in row[::2]], counts(result)
+assert [each["at"] for each in result["warnings"]] == [[4 * n - 1, 1] for n in row[1::2]]
