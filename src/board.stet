@@ -44,7 +44,7 @@ spec fn parts_on(instance: Instance, source: Drawing) -> [Part] {
     .map(entry => Part { path: instance.path, reference: entry.key, drawn: entry.value })
 }
 
-// The pin has the net of its own node, in the copy that its part is on.
+// The pin is the drawn one, and has the net of its own node, in the copy that its part is on.
 spec fn has_own_net(
   pin: Pin,
   parts: [Part],
@@ -56,6 +56,7 @@ spec fn has_own_net(
   parts.get(pin.part) is some(part)
     and parts_on(instance, source).get(drawn.part) == part
     and pin.number == drawn.number
+    and pin.is_marked == drawn.is_marked
     and nets.get(instance.first_node + drawn.node) == pin.net
 }
 
@@ -72,6 +73,15 @@ spec fn have_own_nets(
         has_own_net(pin, parts, instance, drawn, source, nets)
       }
     }
+  }
+}
+
+// The copy that the pin's part is on shows a sheet with a mark on the pin's tip.
+pub spec fn has_a_mark(pin: Pin, parts: [Part], instances: [Instance], source: Drawing) -> Bool {
+  parts.get(pin.part) is some(part) and any instance in instances {
+    instance.path == part.path
+      and source.sheets.values().get(instance.sheet) is some(sheet)
+      and drawing.is_marked(part.drawn, pin.number, sheet, source.symbols)
   }
 }
 
@@ -110,6 +120,12 @@ pub fn Board.of(source: Drawing) -> Board {
 
   claim if succeeds {
     every pin in result.pins { pin.net < result.net_limit }
+  }
+
+  claim if succeeds {
+    Copies.of(source) returns all and every pin in result.pins {
+      pin.is_marked == has_a_mark(pin, result.parts, all.instances, source)
+    }
   }
 
   // Local labels alone connect no two copies.

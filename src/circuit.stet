@@ -62,6 +62,13 @@ pub spec fn Circuit.has_the_pins_of(self, sheet: Sheet, symbols: Map<Name, Symbo
   drawing.are_the_pins(@pins.map(pin => (pin.part, pin.number)), sheet.parts.values(), symbols)
 }
 
+pub spec fn Circuit.has_the_marks_of(self, sheet: Sheet, symbols: Map<Name, Symbol>) -> Bool {
+  every pin in @pins {
+    sheet.parts.values().get(pin.part) is some(part)
+      and pin.is_marked == drawing.is_marked(part, pin.number, sheet, symbols)
+  }
+}
+
 // Two members of a bundle that's drawn on the sheet, as a label or a subsheet's pin, are connected.
 spec fn Circuit.shorts_a_bundle_of(self, sheet: Sheet) -> Bool {
   (any label in sheet.labels {
@@ -76,10 +83,20 @@ spec fn Circuit.shorts_a_bundle_of(self, sheet: Sheet) -> Bool {
 
 spec fn pairs(pins: [PlacedPin]) -> [(Size, Text)] { pins.map(pin => (pin.part, pin.number)) }
 
+spec fn have_their_tips(pins: [PlacedPin], sheet: Sheet, symbols: Map<Name, Symbol>) -> Bool {
+  every pin in pins {
+    sheet.parts.values().get(pin.part) is some(part) and match pin.place {
+      :tip(at) => drawing.tip_of(part, pin.number, symbols) == at
+      :hidden(_) => drawing.tip_of(part, pin.number, symbols) is none
+    }
+  }
+}
+
 pub fn Circuit.of(name: Str, sheet: Sheet, symbols: Map<Name, Symbol>) -> Circuit {
   proved require drawing.hide_no_drawn_pin(symbols)
   claim if succeeds { result.has_the_pins_of(sheet, symbols) }
   claim if succeeds { result.keeps_the_scopes_of(sheet, symbols) }
+  claim if succeeds { result.has_the_marks_of(sheet, symbols) }
 
   // A sheet never shorts one of its bundles in silence.
   claim if succeeds and result.shorts_a_bundle_of(sheet) {
@@ -112,6 +129,8 @@ fn trace_sheet(name: Str, sheet: Sheet, symbols: Map<Name, Symbol>) -> Traced {
   claim if succeeds {
     drawing.are_the_pins(pairs(result.pins), sheet.parts.values(), symbols)
   }
+
+  claim if succeeds { have_their_tips(result.pins, sheet, symbols) }
 
   claim if succeeds {
     every text, _ in result.labeling.signals.globals { has_global(sheet, symbols, text) }
@@ -159,6 +178,8 @@ fn place_pins(name: Str, sheet: Sheet, symbols: Map<Name, Symbol>) -> List<Place
   claim if succeeds {
     drawing.are_the_pins(pairs(result), sheet.parts.values(), symbols)
   }
+
+  claim if succeeds { have_their_tips(result, sheet, symbols) }
 
   claim if succeeds {
     every pin in result {

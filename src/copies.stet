@@ -25,7 +25,9 @@ pub type Copies {
 pub spec fn are_circuits_of(circuits: [Circuit], source: Drawing) -> Bool {
   circuits.size == source.sheets.size and every at, each in circuits {
     sheet = source.sheets.value_at(at)
-    each.has_the_pins_of(sheet, source.symbols) and each.keeps_the_scopes_of(sheet, source.symbols)
+    each.has_the_pins_of(sheet, source.symbols)
+      and each.keeps_the_scopes_of(sheet, source.symbols)
+      and each.has_the_marks_of(sheet, source.symbols)
   }
 }
 

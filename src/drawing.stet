@@ -61,6 +61,18 @@ pub spec fn has_hidden_pin(sheet: Sheet, symbols: Map<Name, Symbol>, text: Text)
   }
 }
 
+// Where this pin of the part has its tip. A hidden pin has none.
+pub spec fn tip_of(part: Part, number: Text, symbols: Map<Name, Symbol>) -> Point? {
+  symbol = symbols.get(part.symbol) else return none
+  offset = symbol.pins.get(number) else return none
+  geometry.place(offset, part.at, part.rotation, part.mirror)
+}
+
+// One of the sheet's marks is exactly on the tip of this pin of the part.
+pub spec fn is_marked(part: Part, number: Text, sheet: Sheet, symbols: Map<Name, Symbol>) -> Bool {
+  tip_of(part, number, symbols) is some(tip) and sheet.no_connects.has(tip)
+}
+
 // Each pin of each part is listed once, as its part's position and its number, and nothing else is.
 pub spec fn are_the_pins(pins: [(Size, Text)], parts: [Part], symbols: Map<Name, Symbol>) -> Bool {
   (every pin in pins {

@@ -4,6 +4,7 @@ part proofs/netlist
 
 import json { Json }
 import ./board { Board }
+import ./copies { Copies }
 import ./drawing { Drawing }
 import ./findings { Problem, Warning }
 import ./groups { Grouping }
@@ -211,6 +212,21 @@ pub fn Netlist.of(source: Drawing, max_length: MaxLength) -> Netlist {
       }
   }
 
+  // An unconnected pin is listed as open on purpose just if a mark is on its tip, on any gate.
+  claim if succeeds {
+    Copies.of(source) returns all
+      and Board.of(source) returns whole
+      and Packing.of(whole, source) returns packing
+      and every each in result.unconnected {
+        is_marked = any pin in whole.pins {
+          is_among(pin, [Pin { part: each.part, pin: each.pin }], result.parts, packing)
+            and board.has_a_mark(pin, whole.parts, all.instances, source)
+        }
+
+        if is_marked { each.no_connect == true } else { each.no_connect is none }
+      }
+  }
+
   // The harm that scopes are there to prevent, from the drawing to the list. Whatever local labels
   // and gates say and wherever they are, they alone never put the parts of two copies in one group.
   claim if succeeds
@@ -376,6 +392,10 @@ fn labels_on(net: Size, by_net: Map<Size, List<board.Label>>) -> List<Label> {
 }
 
 fn marked_nets(pins: [board.Pin], nets: [Size]) -> Set<Size> {
+  claim every net: Size {
+    result.has(net) == any pin in pins { pin.is_marked and nets.get(pin.net) == net }
+  }
+
   Set.of(pins.filter(pin => pin.is_marked).map(pin => nets[pin.net]))
 }
 
