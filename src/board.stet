@@ -103,6 +103,18 @@ spec fn has_the_warnings(warnings: [Warning], instances: [Instance], circuits: [
   }
 }
 
+// Each mark that misses, on a sheet that's used, has a warning that says where it is.
+pub spec fn reports_each_miss(warnings: [Warning], instances: [Instance], source: Drawing) -> Bool {
+  every instance in instances {
+    source.sheets.entry_list().get(instance.sheet) is some(sheet)
+      and every at in sheet.value.no_connects {
+        if drawing.misses(at, sheet.value, source.symbols) {
+          warnings.has(Warning { kind: :loose_no_connect, sheet: sheet.key, at })
+        }
+      }
+  }
+}
+
 pub fn Board.of(source: Drawing) -> Board {
   // It has each part of each copy, and each pin of each part.
   claim if succeeds {
@@ -140,6 +152,10 @@ pub fn Board.of(source: Drawing) -> Board {
   // It has every warning of each sheet that's used.
   claim if succeeds {
     Copies.of(source) returns all and has_the_warnings(result.warnings, all.instances, all.circuits)
+  }
+
+  claim if succeeds {
+    Copies.of(source) returns all and reports_each_miss(result.warnings, all.instances, source)
   }
 
   all = Copies.of(source)
@@ -231,18 +247,29 @@ fn by_text(take labels: List<Label>) -> List<Label> {
 }
 
 fn sheet_warnings(source: Drawing, instances: [Instance], circuits: [Circuit]) -> List<Warning> {
+  proved require copies.are_circuits_of(circuits, source)
+  proved require every instance in instances { instance.sheet < circuits.size }
   claim has_the_warnings(result, instances, circuits)
+  claim reports_each_miss(result, instances, source)
 
   used = Set.of(instances.map(instance => instance.sheet))
   var warnings = List<Warning>()
   for sheet, each in circuits {
+    invariant every done in 0..sheet {
+      if used.has(done) {
+        every at in circuits[done].loose_marks {
+          warnings.has(Warning { kind: :loose_no_connect, sheet: source.sheets.key_at(done), at })
+        }
+      }
+    }
+
     name = source.sheets.key_at(sheet)
     if used.has(sheet) {
       warnings.extend(each.warnings)
       warnings.append(unmatched_pins_and_ports(source, sheet, circuits))
-      for at in each.loose_marks {
-        warnings.push(Warning { kind: :loose_no_connect, sheet: name, at })
-      }
+      warnings.append(each.loose_marks.map(at => {
+        Warning { kind: :loose_no_connect, sheet: name, at }
+      }))
     } else {
       warnings.push(Warning { kind: :unused_sheet, sheet: name })
     }

@@ -69,6 +69,12 @@ pub spec fn Circuit.has_the_marks_of(self, sheet: Sheet, symbols: Map<Name, Symb
   }
 }
 
+pub spec fn has_each_miss(loose: [Point], sheet: Sheet, symbols: Map<Name, Symbol>) -> Bool {
+  every mark in sheet.no_connects {
+    if drawing.misses(mark, sheet, symbols) { loose.has(mark) }
+  }
+}
+
 // Two members of a bundle that's drawn on the sheet, as a label or a subsheet's pin, are connected.
 spec fn Circuit.shorts_a_bundle_of(self, sheet: Sheet) -> Bool {
   (any label in sheet.labels {
@@ -97,6 +103,7 @@ pub fn Circuit.of(name: Str, sheet: Sheet, symbols: Map<Name, Symbol>) -> Circui
   claim if succeeds { result.has_the_pins_of(sheet, symbols) }
   claim if succeeds { result.keeps_the_scopes_of(sheet, symbols) }
   claim if succeeds { result.has_the_marks_of(sheet, symbols) }
+  claim if succeeds { has_each_miss(result.loose_marks, sheet, symbols) }
 
   // A sheet never shorts one of its bundles in silence.
   claim if succeeds and result.shorts_a_bundle_of(sheet) {
@@ -242,10 +249,35 @@ fn Traced.stray_dots(self, dots: [Point]) -> List<Point> {
 
 // The marks that are on no part's pin and no subsheet's pin, by x and then y.
 fn marks_that_miss(sheet: Sheet, pins: [PlacedPin]) -> List<Point> {
+  claim every mark in sheet.no_connects {
+    result.has(mark)
+      or (any pin in pins { pin.place == :tip(mark) })
+      or any _, subsheet in sheet.subsheets {
+        any _, at in subsheet.pins { at == mark }
+      }
+  }
+
   if sheet.no_connects.is_empty() { return [] }
 
-  seats = Set.of(tips(pins) + sheet.subsheets.values().flat_map(each => each.pins.values()))
-  Set.of(sheet.no_connects).difference(seats).into_list().sorted()
+  on_parts = Set.of(tips(pins))
+  on_subsheets = Set.of(sheet.subsheets.values().flat_map(each => each.pins.values()))
+  prove every point in on_parts {
+    any pin in pins { pin.place == :tip(point) }
+  }
+
+  prove every point in on_subsheets {
+    any _, subsheet in sheet.subsheets { subsheet.pins.values().has(point) }
+  }
+
+  loose =
+    Set.of(sheet.no_connects.filter(mark => not on_parts.has(mark) and not on_subsheets.has(mark)))
+  prove every mark in sheet.no_connects {
+    loose.has(mark) or on_parts.has(mark) or on_subsheets.has(mark)
+  }
+
+  in_order = loose.keys().sorted()
+  prove every mark in loose { in_order.has(mark) }
+  in_order
 }
 
 fn Traced.taps(self) -> List<Point> { @wires.free_ends().filter(end => @buses.has_line_at(end)) }

@@ -28,6 +28,7 @@ pub spec fn are_circuits_of(circuits: [Circuit], source: Drawing) -> Bool {
     each.has_the_pins_of(sheet, source.symbols)
       and each.keeps_the_scopes_of(sheet, source.symbols)
       and each.has_the_marks_of(sheet, source.symbols)
+      and circuit.has_each_miss(each.loose_marks, sheet, source.symbols)
   }
 }
 

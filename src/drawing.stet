@@ -73,6 +73,16 @@ pub spec fn is_marked(part: Part, number: Text, sheet: Sheet, symbols: Map<Name,
   tip_of(part, number, symbols) is some(tip) and sheet.no_connects.has(tip)
 }
 
+// The point is on no part's pin and no subsheet's pin.
+pub spec fn misses(point: Point, sheet: Sheet, symbols: Map<Name, Symbol>) -> Bool {
+  (every _, part in sheet.parts {
+    every number: Text { tip_of(part, number, symbols) != point }
+  })
+    and every _, subsheet in sheet.subsheets {
+      every _, at in subsheet.pins { at != point }
+    }
+}
+
 // Each pin of each part is listed once, as its part's position and its number, and nothing else is.
 pub spec fn are_the_pins(pins: [(Size, Text)], parts: [Part], symbols: Map<Name, Symbol>) -> Bool {
   (every pin in pins {

@@ -227,6 +227,12 @@ pub fn Netlist.of(source: Drawing, max_length: MaxLength) -> Netlist {
       }
   }
 
+  // A mark that misses is never dropped in silence.
+  claim if succeeds {
+    Copies.of(source) returns all
+      and board.reports_each_miss(result.warnings, all.instances, source)
+  }
+
   // The harm that scopes are there to prevent, from the drawing to the list. Whatever local labels
   // and gates say and wherever they are, they alone never put the parts of two copies in one group.
   claim if succeeds
