@@ -151,6 +151,10 @@ to be written as JSON. They don't show that a drawing is accepted, or that the p
   different pins while the gates are apart. Each pin that's on two circuits has a `joined_by_pin`
   warning, and if two circuits end up as one, each has such a pin. That no other pin has this
   warning, and finding the labels on each connection, are only tested.
+- An unconnected pin is listed as open on purpose just if a mark is on its tip, on any of its gates.
+  No other pin is listed so. Working out where a tip lands is only tested.
+- On a sheet that's used, each mark that misses has a `loose_no_connect` warning with its sheet and
+  its point. That no other mark has one, and their order, are only tested.
 - If all of a drawing's labels and gates are local, and no part has a hidden pin, then no group has
   parts of two copies.
 
@@ -168,14 +172,15 @@ to be written as JSON. They don't show that a drawing is accepted, or that the p
 
 **Only tested:** those gaps, reading and writing JSON, which drawings are refused, the other
 warnings, the `labels` lists, the order of other entries, that reordering subsheets renames no labeled
-group, and the command's files and exit codes.
+group, that marks change nothing else in the list, and the command's messages, files and exit codes.
 
 Besides examples, the written JSON is compared with an independent model on crowded random drawings
 that have bundles of one to four members. That covers the connections, the labels and their order,
-and every kind of warning on every sheet, also with hidden pins and with local and global packages.
+and every kind of warning on every sheet, also with hidden pins, with local and global packages, and
+with marks and the pins that they leave open.
 It also chooses the names, on drawings where they compete. With mistakes added, it covers each
 reason to refuse a drawing that was read, except its size and a lack of names, which have examples.
-The built program is run on boards of 100,000 parts or gates, and with `--out` leading to the
+The built program is run on boards of 100,000 parts, gates or marks, and with `--out` leading to the
 drawing in many ways.
 
 **Checked at run time:** the indexes and arithmetic that aren't proved safe, and that a board's nodes
