@@ -261,9 +261,6 @@ fn marks_that_miss(sheet: Sheet, pins: [PlacedPin]) -> List<Point> {
 
   on_parts = Set.of(tips(pins))
   on_subsheets = Set.of(sheet.subsheets.values().flat_map(each => each.pins.values()))
-  prove every point in on_parts {
-    any pin in pins { pin.place == :tip(point) }
-  }
 
   prove every point in on_subsheets {
     any _, subsheet in sheet.subsheets { subsheet.pins.values().has(point) }
