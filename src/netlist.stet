@@ -587,7 +587,7 @@ fn add_section<T: Json>(edit out: Text, name: Str, entries: [T], end: Str) {
   out.add("\n  \"{name}\": [")
   for at, entry in entries {
     out.add(if at == 0 { "\n    " } else { ",\n    " })
-    out.add(json.encode(entry))
+    json.encode_to(entry, edit out)
   }
 
   out.add(if entries.is_empty() { "]" } else { "\n  ]" })
