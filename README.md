@@ -128,51 +128,56 @@ first label, among groups. A short `--max-name` may run out of names, which refu
 | `empty_line`, `unused_sheet` | A line with no length, or a sheet that nothing uses, was left out. |
 
 ## What's proved, and what's tested
-The proofs cover every drawing that's accepted, from when it has been read until the list is ready
-to be written as JSON. They don't show that a drawing is accepted, or that the program finishes.
+The proofs hold for every drawing that's accepted. They don't show that a drawing is accepted, or
+that the program finishes.
 
-**Proved of the list:**
-- It has each plain part of each copy, with its path and what was drawn. There's one copy of the top
-  sheet and one for each subsheet of each copy, and no two have the same path.
-- A package is one part, at its first gate's place. It has just its own gates, in order, and the
-  value and the footprint that any of them gives. It has no path just if it's global.
+**That the groups match the drawing isn't proved from end to end.** The stages in the table below are
+proved one at a time, and some steps between them are only tested. The largest are where a pin's tip
+lands, and which of a sheet's pins and labels end up connected once its lines are traced. So here,
+"connected" means what the stages found, and "tip" means where the program put it.
+
+**Proved of the list,** before it's written as JSON:
+- There's one copy of the top sheet and one for each subsheet of each copy, each with its own path.
+  Each plain part of each copy is listed, with its path and what was drawn.
+- A package is one part, at its first gate's place. It has its own gates, in order, and no others,
+  and the value and the footprint that any of them gives. It has a path unless it's global.
 - Every pin of every part, hidden or not, is listed exactly once, in a group or as unconnected,
   however many gates show it. No other pin is listed.
-- A group is all the pins of one net, and an unconnected pin is alone on its net. A net is what the
-  stages below found to be connected.
+- Connected pins are in one group, with no others. An unconnected pin is connected to no other pin.
 - Shortening never merges two groups: their names all differ, even ignoring case, fit the length and
   use only the allowed characters. So do the parts' names.
-- A listed part's reference that fits never names a part that was drawn with another, even ignoring
-  case. Nor does a group's first label name a group that has another first label, or none.
+- If a listed part's reference fits, no part that was drawn with another is renamed to it, even
+  ignoring case. The same goes for a group's first label, but not for its other labels.
 - Every part whose name isn't its reference is listed as renamed, and so is every labeled group
   whose name isn't its first label.
-- It has no warning twice, and has the `joined_members` warnings of each sheet that's used.
-- A shared pin never joins two circuits in silence. A circuit is a connection that has a label or two
-  different pins while the gates are apart. Each pin that's on two circuits has a `joined_by_pin`
-  warning, and if two circuits end up as one, each has such a pin. That no other pin has this
-  warning, and finding the labels on each connection, are only tested.
-- An unconnected pin is listed as open on purpose just if a mark is on its tip, on any of its gates.
-  No other pin is listed so. Working out where a tip lands is only tested.
+- No warning is listed twice.
+- A shared pin never joins two circuits without a `joined_by_pin` warning that names it. A circuit is
+  a connection that has a label or two different pins, with each gate taken as a separate part.
+  Finding the labels on a connection is only tested.
+- An unconnected pin is listed as open on purpose if a mark is on its tip, on any of its gates, and
+  never otherwise. That doesn't make every marked pin open: one that's connected to another pin is
+  in a group, with no warning.
 - On a sheet that's used, each mark that misses has a `loose_no_connect` warning with its sheet and
-  its point. That no other mark has one, and their order, are only tested.
+  its point.
 - If all of a drawing's labels and gates are local, and no part has a hidden pin, then no group has
   parts of two copies.
 
-**Proved of each stage:**
+**Proved of each stage,** given what the stages before it found:
 
-| Stage | Proved | Where the proof stops |
+| Stage | Proved | Only tested |
 |-|-|-|
-| Placing parts | Mirroring, rotating and moving never puts two separate pins of a symbol on one spot. | That they land in the right place is only tested. |
-| Tracing lines | Lines that overlap or continue each other are merged, with nothing lost and no gap bridged. Each is then joined to every end, dot, pin and label on it, except where another crosses it with no dot, and nothing else is joined. So two circuits are never shorted by a crossing with no dot that both are drawn straight through. | Wires that both bend on a crossing are joined, and their warning is only tested. The proof is about the lines and points that `trace` is given. Handing it a sheet's own, and using its answer, is only tested. |
-| Following labels | A bundle expands to just its members, in order. A sheet offers a name as a global or a port only if a label of that scope stands for it. A hidden pin counts as a global label. | That every such label is offered, that a hidden pin is on its own label, reading a bundle's text, which wire or strand a name lands on, and joining equal names within a sheet are only tested. |
-| Checking bundles | If a sheet connects two members of a bundle that's drawn on it, the sheet has a `joined_members` warning. | It takes the sheet's connections from the stages above. That there's a warning for each such connection and no other, and what it lists, are only tested. |
-| Connecting copies | While the gates are apart, copies are joined by global labels of one text and by a port and its subsheet's pin, and by nothing else. A pin reaches another copy only if its own sheet connects it to a global label, a port or a subsheet's pin, so a local label is never enough. | It takes each sheet's connections from the stages above. |
-| Joining gates | A pin that several gates show connects all that it's connected to on any of them, and nothing else is joined here. | It takes the connections from the stages above. Refusing a number that isn't shared on both gates is only tested. |
-| Choosing names | A part or a group that asks for its drawn name gets it, if it fits and no earlier one asked for it in either case. | Which name each asks for, and what it gets otherwise, is only tested. A subsheet's repeated name asks for its path too, so it may not be kept. |
+| Placing parts | Mirroring, rotating and moving never puts two separate pins of a symbol on one spot. | That they land in the right place. |
+| Tracing lines | Lines that overlap or continue each other become one, with nothing lost and no gap bridged. A line is joined to every end, dot, pin and label on it, except where another crosses it with no dot, and to nothing else. So two circuits that are drawn straight through a crossing with no dot are never shorted there. | That this stage gets all of a sheet's lines and points, and that its answer is used correctly. The warning for two wires that both bend on a crossing, which are joined. |
+| Following labels | A bundle expands to its members, in order, and no others. A name is a port only if a port label on its sheet has it, and global only if a global label or a hidden pin there has it. | That each label, bundle member and hidden pin connects to what it should, and that equal names on a sheet are joined. Reading a bundle's text. |
+| Checking bundles | If a sheet connects two members of a bundle that's drawn on it, it gets at least one `joined_members` warning. A used sheet's warnings of this kind all reach the list. | That each such connection has its own warning, and which members it lists. |
+| Connecting copies | Copies are joined by global labels of one text, and by a port and its subsheet's pin. Nothing else joins them, apart from the shared pins of the next row. So a local label alone never connects a pin to another copy. | |
+| Joining gates | A pin that several gates show connects all that it's connected to on any of them, and nothing else. | Refusing a number that isn't shared on both gates. |
+| Choosing names | A part or a group that asks for its drawn name gets it, if it fits and no earlier one asked for it, ignoring case. | Which name each asks for, and what it gets otherwise. A name that's repeated on subsheets asks for its path too, so it may not be kept. |
 
-**Only tested:** those gaps, reading and writing JSON, which drawings are refused, the other
-warnings, the `labels` lists, the order of other entries, that reordering subsheets renames no labeled
-group, that marks change nothing else in the list, and the command's messages, files and exit codes.
+**Also only tested:** reading and writing JSON, which drawings are refused, the other warnings, that
+no warning is given without cause, the `labels` lists, the order of warnings and other entries, that
+reordering subsheets renames no labeled group, that marks change nothing else in the list, and the
+command's messages, files and exit codes.
 
 Besides examples, the written JSON is compared with an independent model on crowded random drawings
 that have bundles of one to four members. That covers the connections, the labels and their order,
@@ -183,5 +188,6 @@ reason to refuse a drawing that was read, except its size and a lack of names, w
 The built program is run on boards of 100,000 parts, gates or marks, and with `--out` leading to the
 drawing in many ways.
 
-**Checked at run time:** the indexes and arithmetic that aren't proved safe, and that a board's nodes
-fit the limit of 2^32. If one of those failed, the program would stop with 101.
+**Checked at run time:** the indexes and arithmetic that aren't proved safe, and that a board which
+wasn't refused as too large really has at most 2^32 connection points. If one of those checks failed,
+the program would stop with 101.
