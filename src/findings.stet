@@ -61,23 +61,24 @@ pub Problem is Shown {
   }
 }
 
-pub table WarningKind | message: LogLine {
-  dangling_wire       | "a wire's end touches nothing"
-  dangling_bus        | "a bus's end touches nothing"
-  empty_line          | "a line has no length, and is ignored"
-  doubtful_crossing   | "lines cross with no dot, so what ends here joins none that goes straight on"
-  doubtful_junction   | "lines that may only cross meet here with no dot, and were joined"
-  stray_dot           | "a dot joins nothing"
-  unknown_tap         | "a wire ends on a bus, but has no label of one of its members"
-  loose_label         | "a label has nothing of its kind to name"
-  local_and_global    | "a local label isn't wired to the global one of the same name"
-  pin_without_port    | "a subsheet's pin has no port inside"
-  port_without_pin    | "a subsheet has no pin for a port inside"
-  loose_no_connect    | "a no-connect mark is on no pin"
-  joined_members      | "members of one bundle are connected"
-  joined_globals      | "different global labels are connected"
-  joined_by_pin       | "a shared pin joins separate circuits"
-  unused_sheet        | "nothing uses this sheet, so its parts are left out"
+pub table WarningKind  | message: LogLine {
+  dangling_wire        | "a wire's end touches nothing"
+  dangling_bus         | "a bus's end touches nothing"
+  empty_line           | "a line has no length, and is ignored"
+  doubtful_crossing    | "lines cross with no dot, so what ends here joins none that goes straight on"
+  doubtful_junction    | "lines that may only cross meet here with no dot, and were joined"
+  stray_dot            | "a dot joins nothing"
+  unknown_tap          | "a wire ends on a bus, but has no label of one of its members"
+  loose_label          | "a label has nothing of its kind to name"
+  local_and_global     | "a local label isn't wired to the global one of the same name"
+  pin_without_port     | "a subsheet's pin has no port inside"
+  port_without_pin     | "a subsheet has no pin for a port inside"
+  loose_no_connect     | "a no-connect mark is on no pin"
+  joined_members       | "members of one bundle are connected"
+  joined_globals       | "different global labels are connected"
+  joined_by_pin        | "a shared pin joins separate circuits"
+  connected_no_connect | "a pin with a no-connect mark is connected"
+  unused_sheet         | "nothing uses this sheet, so its parts are left out"
 }
 
 // A warning is about a sheet as it's drawn, so it's given once however often the sheet is used.

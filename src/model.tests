@@ -390,9 +390,8 @@ fn clashes_between(sheet: Str, one: BusName, other: BusName) -> List<Problem> {
     .map(member => Problem.crossed_members(sheet, member))
 }
 
-// Every warning that the drawing should get, each once. Only stray dots, joined members and loose
-// marks are in the list's order. `joined_by_pin` is left to `joining_pins`, as it needs the parts'
-// names.
+// The warnings that the drawing should get ahead of `joined_by_pin`, each once. Only stray dots,
+// joined members and loose marks are in the list's order. Each later kind has its own function.
 pub fn warnings(source: Drawing) -> List<Warning> {
   used = sheets_inside(source, source.top).union(Set.of([source.top]))
   var found = Model.of(source).joined_globals()
@@ -447,6 +446,10 @@ pub fn joining_pins(source: Drawing) -> List<Text> {
 
     circuits >= 2
   })
+}
+
+pub fn Model.connected_marked_pins(self) -> List<Text> {
+  @marked_pins.keys().filter(pin => @pins_connected_to(pin) != [pin])
 }
 
 fn line_warnings(source: Drawing, name: Str, sheet: Sheet) -> List<Warning> {

@@ -6,7 +6,7 @@ import json { Json }
 import ./board { Board }
 import ./copies { Copies }
 import ./drawing { Drawing }
-import ./findings { Problem, Warning }
+import ./findings { Problem, Warning, WarningKind }
 import ./groups { Grouping }
 import ./names { MaxLength, Name, Wish }
 import ./packages { Packing }
@@ -155,14 +155,21 @@ spec fn is_one_net(listed: [Pin], parts: [Part], whole: Board, packing: Packing)
   }
 }
 
-spec fn Netlist.warns_of(self, pin: board.Pin, packing: Packing) -> Bool {
-  packing.owners.get(pin.part) is some(owner)
-    and @parts.get(owner) is some(part)
-    and any warning in @warnings { is_about(warning, part.name, pin.number) }
+spec fn Netlist.lists_as_open(self, pin: board.Pin, packing: Packing) -> Bool {
+  any each in @unconnected {
+    each.no_connect == true
+      and is_among(pin, [Pin { part: each.part, pin: each.pin }], @parts, packing)
+  }
 }
 
-spec fn is_about(warning: Warning, part: Text, number: Text) -> Bool {
-  warning.kind == :joined_by_pin
+spec fn Netlist.warns_of(self, kind: WarningKind, pin: board.Pin, packing: Packing) -> Bool {
+  packing.owners.get(pin.part) is some(owner)
+    and @parts.get(owner) is some(part)
+    and any warning in @warnings { is_about(warning, kind, part.name, pin.number) }
+}
+
+spec fn is_about(warning: Warning, kind: WarningKind, part: Text, number: Text) -> Bool {
+  warning.kind == kind
     and warning.name is some(name)
     and name.bytes == part.bytes + ['/'] + number.bytes
 }
@@ -227,6 +234,18 @@ pub fn Netlist.of(source: Drawing, max_length: MaxLength) -> Netlist {
       }
   }
 
+  // A marked pin is listed as open on purpose, or reported as connected.
+  claim if succeeds {
+    Copies.of(source) returns all
+      and Board.of(source) returns whole
+      and Packing.of(whole, source) returns packing
+      and every pin in whole.pins {
+        if board.has_a_mark(pin, whole.parts, all.instances, source) {
+          result.lists_as_open(pin, packing) or result.warns_of(:connected_no_connect, pin, packing)
+        }
+      }
+  }
+
   // A mark that misses is never dropped in silence.
   claim if succeeds {
     Copies.of(source) returns all
@@ -271,7 +290,7 @@ pub fn Netlist.of(source: Drawing, max_length: MaxLength) -> Netlist {
       and Packing.of(whole, source) returns packing
       and every pin in whole.pins {
         if packages.is_between_circuits(pin, whole, packing.owners) {
-          result.warns_of(pin, packing)
+          result.warns_of(:joined_by_pin, pin, packing)
         }
       }
   }
@@ -317,7 +336,7 @@ pub fn Netlist.of(source: Drawing, max_length: MaxLength) -> Netlist {
   }
 
   prove every warning in added { list.warnings.has(warning) }
-  prove every at in packing.joining_pins { list.warns_of(drawn.pins[at], packing) }
+  prove every at in packing.joining_pins { list.warns_of(:joined_by_pin, drawn.pins[at], packing) }
   proof usable_names_differ(list.parts, max_length)
   proof pins_have_own_names(list, drawn, packing, source, pins)
   prove every part: Text {
@@ -368,7 +387,9 @@ pub proof fn circuits_are_never_joined_in_silence(
       and Board.of(source) returns whole
       and Packing.of(whole, source) returns packing {
     if packing.joins_circuits(one, other, whole) {
-      any pin in whole.pins { pin.net == one and list.warns_of(pin, packing) }
+      any pin in whole.pins {
+        pin.net == one and list.warns_of(:joined_by_pin, pin, packing)
+      }
     }
   }
 
@@ -565,7 +586,7 @@ fn joined_globals(labels: [board.Label], nets: [Size]) -> List<Warning> {
 fn joined_by_pin(pins: [Pin]) -> List<Warning> {
   claim every warning in result { warning.sheet is none }
   claim every pin in pins {
-    any warning in result { is_about(warning, pin.part, pin.pin) }
+    any warning in result { is_about(warning, :joined_by_pin, pin.part, pin.pin) }
   }
 
   texts = pins.map(pin => "{pin.part}/{pin.pin}")

@@ -270,9 +270,30 @@ fn sorted_lines(warnings: [Warning]) -> List<Text> {
   warnings.map(warning => json.encode(warning)).sorted()
 }
 
+// Such as "U1_a/8", for the model's "/a U1 8".
+fn Written.name_and_number(self, key: Str) -> Text {
+  (_, some(number)) = key.cut_last(' ') else panic("a key ends with the pin's number")
+  part = @parts.first_where(each => @model_key(each.name, number) == key)
+    else panic("a pin's part is listed")
+  "{part.name}/{number}"
+}
+
+fn Written.about_pins(self, kind: WarningKind, keys: [Text]) -> List<Warning> {
+  keys.map(key => @name_and_number(key)).sorted().map(name => Warning { kind, sheet: none, name })
+}
+
+// From `joined_by_pin` on, their order counts too.
+fn expect_warnings(written: Written, source: Drawing) {
+  expected = Model.of(source)
+  last = written.about_pins(:joined_by_pin, model.joining_pins(source))
+    + written.about_pins(:connected_no_connect, expected.connected_marked_pins())
+  expect sorted_lines(written.warnings) == sorted_lines(model.warnings(source) + last)
+  expect written.warnings.last_items(last.size) == last
+}
+
 test "the warnings are those that the model finds, on every sheet" (seed: u64) {
   source = random_drawing(seed)
-  expect sorted_lines(convert(source, 16).warnings) == sorted_lines(model.warnings(source))
+  expect_warnings(convert(source, 16), source)
 }
 
 // Has a label on about half of its wires' ends.
@@ -292,7 +313,7 @@ fn drawing_with_labeled_ends(seed: u64) -> Drawing {
 
 test "the warnings are those that the model finds, with labels on the wires' ends" (seed: u64) {
   source = drawing_with_labeled_ends(seed)
-  expect sorted_lines(convert(source, 16).warnings) == sorted_lines(model.warnings(source))
+  expect_warnings(convert(source, 16), source)
 }
 
 // The crowd seldom shorts a bundle, so this adds spots that each tie two or three names together.
@@ -363,14 +384,6 @@ test "the stray dots are those that the model finds, in its order" (seed: u64) {
     == of_kind(model.warnings(source), :stray_dot)
 }
 
-// Such as "U1_a/8", for the model's "/a U1 8".
-fn Written.name_and_number(self, key: Str) -> Text {
-  (_, some(number)) = key.cut_last(' ') else panic("a key ends with the pin's number")
-  part = @parts.first_where(each => @model_key(each.name, number) == key)
-    else panic("a pin's part is listed")
-  "{part.name}/{number}"
-}
-
 fn expect_as_modeled(source: Drawing) {
   (written, expected) = (convert(source, 16), Model.of(source))
   expect_connections(written, expected)
@@ -380,12 +393,7 @@ fn expect_as_modeled(source: Drawing) {
     expect pin.no_connect == if is_marked { true } else { none }
   }
 
-  by_pin = model.joining_pins(source)
-    .map(key => written.name_and_number(key))
-    .sorted()
-    .map(name => Warning { kind: :joined_by_pin, sheet: none, name })
-  expect sorted_lines(written.warnings) == sorted_lines(model.warnings(source) + by_pin)
-  expect written.warnings.last_items(by_pin.size) == by_pin
+  expect_warnings(written, source)
 }
 
 // Some parts have hidden pins, whose texts are often those of labels or of bundles' members.
@@ -549,11 +557,13 @@ test "the random drawings get every kind of warning, away from the top sheet" {
     }
   }
 
-  // The last two kinds need marks and gates.
-  expect Set.of(WarningKind.all).difference(kinds).keys() == [:loose_no_connect, :joined_by_pin]
+  // The other kinds need marks and gates.
+  expect Set.of(WarningKind.all).difference(kinds).keys()
+    == [:loose_no_connect, :joined_by_pin, :connected_no_connect]
   expect of_kind(convert(drawing_with_marks(0), 16).warnings, :loose_no_connect)
     .any(each => each.sheet != "top")
   expect convert(drawing_with_gates(0), 16).warnings.any(each => each.kind == :joined_by_pin)
+  expect convert(drawing_with_marks(0), 16).warnings.any(each => each.kind == :connected_no_connect)
 }
 
 // Whether fewer pins are connected once the bundles of this width lose their labels.
