@@ -1,10 +1,7 @@
 # Notes
 
 ## Open questions about the spec
-- **What about a marked pin that the drawing connects to another pin?** The ticket lists every marked
-  pin in `unconnected`, but that would break rule 2, or rule 1 if it were in its group too. So it
-  stays in its group, and isn't listed or counted as open on purpose. Its mark is on a pin, so it
-  gets no `loose_no_connect`, and nothing tells you of it. Should it have a warning of its own?
+None.
 
 ## Rules that must always hold
 1. Every pin is in exactly one connection group, or is listed as unconnected.
@@ -22,6 +19,7 @@
 12. A shared pin never joins two circuits without my being told.
 13. No pin is listed as open on purpose unless a mark is on its tip.
 14. A mark that misses, on a sheet that's used, is never dropped without my being told.
+15. A marked pin is either listed as open on purpose, or reported as connected.
 
 ## Other rules
 - The export and the list are JSON, in the shapes that README.md gives.

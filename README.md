@@ -87,8 +87,8 @@ to mark. A subsheet's pin may have a mark, which marks nothing inside.
 
 A marked pin's entry in `unconnected` has `"no_connect":true`, and the last line on standard error
 counts those, as in `4 unconnected pins (2 on purpose)`. A mark never changes a connection, or keeps
-a wire from dangling. So a marked pin that's connected to another pin stays in its group, and isn't
-listed as open.
+a wire from dangling. So a marked pin that's connected to another pin stays in its group, isn't
+listed as open, and gets `connected_no_connect`.
 
 ## The list
 | Section | Has an entry for |
@@ -122,10 +122,14 @@ first label, among groups. A short `--max-name` may run out of names, which refu
 | `local_and_global` | A sheet has a local and a global label of one text, and doesn't join them. |
 | `joined_members` | A sheet connects members of one bundle that's drawn on it, as a label or a subsheet's pin. That may be a short, or bits tied on purpose. Each such connection has a warning, whose `name` lists those members. Only the sheet's own wires, buses and labels count, so members that meet by way of another sheet aren't reported. |
 | `joined_globals` | Different global labels are connected, which may be a short. |
-| `joined_by_pin` | With each gate taken as a separate part, a pin of a package is in two or more separate connections that each have another pin or a label. The same pin on another gate isn't another pin. Its `name` is the part's name in the list, a slash and the pin's number. These come after all other warnings, in byte order of `name`. |
+| `joined_by_pin` | With each gate taken as a separate part, a pin of a package is in two or more separate connections that each have another pin or a label. The same pin on another gate isn't another pin. Its `name` is the part's name in the list, a slash and the pin's number. |
+| `connected_no_connect` | A marked pin is in a group, so one copy may get this and another not. It has only a `name`: the part's name in the list, a slash and the pin's number. A mark on a subsheet's pin isn't checked. |
 | `pin_without_port`, `port_without_pin` | A subsheet's pins and the ports inside it don't match. |
 | `loose_no_connect` | A mark is on no part's pin and no subsheet's pin, ordinary or bundle. These come last among their sheet's warnings, by x, then y. |
 | `empty_line`, `unused_sheet` | A line with no length, or a sheet that nothing uses, was left out. |
+
+These kinds come after all the others, in this order: `joined_by_pin` and `connected_no_connect`.
+Within a kind they go by `name`, in byte order.
 
 ## What's proved, and what's tested
 The proofs hold for every drawing that's accepted. They don't show that a drawing is accepted, or
@@ -155,8 +159,7 @@ lands, and which of a sheet's pins and labels end up connected once its lines ar
   a connection that has a label or two different pins, with each gate taken as a separate part.
   Finding the labels on a connection is only tested.
 - An unconnected pin is listed as open on purpose if a mark is on its tip, on any of its gates, and
-  never otherwise. That doesn't make every marked pin open: one that's connected to another pin is
-  in a group, with no warning.
+  never otherwise. Every other marked pin has a `connected_no_connect` warning that names it.
 - On a sheet that's used, each mark that misses has a `loose_no_connect` warning with its sheet and
   its point.
 - If all of a drawing's labels and gates are local, and no part has a hidden pin, then no group has

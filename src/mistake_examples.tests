@@ -44,7 +44,7 @@ test "a marked pin that a wire runs over stays in its group, and is reported" wi
     }
 
     `
-  expect_run(source, list, `board: a pin with a no-connect mark is connected: "U1/1"`)
+  expect_run(source, list, "board: a pin with a no-connect mark is connected: U1/1")
 }
 
 test "a marked pin is reported just in the copies that connect it, and so are stacked pins"

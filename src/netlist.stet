@@ -163,9 +163,19 @@ spec fn Netlist.lists_as_open(self, pin: board.Pin, packing: Packing) -> Bool {
 }
 
 spec fn Netlist.warns_of(self, kind: WarningKind, pin: board.Pin, packing: Packing) -> Bool {
+  has_warning(@warnings, kind, pin, @parts, packing)
+}
+
+spec fn has_warning(
+  warnings: [Warning],
+  kind: WarningKind,
+  pin: board.Pin,
+  parts: [Part],
+  packing: Packing,
+) -> Bool {
   packing.owners.get(pin.part) is some(owner)
-    and @parts.get(owner) is some(part)
-    and any warning in @warnings { is_about(warning, kind, part.name, pin.number) }
+    and parts.get(owner) is some(part)
+    and any warning in warnings { is_about(warning, kind, part.name, pin.number) }
 }
 
 spec fn is_about(warning: Warning, kind: WarningKind, part: Text, number: Text) -> Bool {
@@ -326,17 +336,14 @@ pub fn Netlist.of(source: Drawing, max_length: MaxLength) -> Netlist {
   })
 
   spec drawn = whole
-  by_pin = joined_by_pin(packing.joining_pins.map(at => named_pin(whole.pins[at], parts, packing)))
-  spec added = by_pin
-  warnings = each_once(whole.warnings + joined_globals(whole.labels, packing.nets) + by_pin)
+  open = grouping.unconnected.map(at => nets[at]).filter(net => marked.has(net))
+  warnings = all_warnings(whole, packing, parts, open)
   list = Netlist { parts, groups: named, unconnected, renamed: renames(parts, named), warnings }
 
   prove every at, members in grouping.groups {
     list.groups[at].pins == members.map(pin => pins[pin])
   }
 
-  prove every warning in added { list.warnings.has(warning) }
-  prove every at in packing.joining_pins { list.warns_of(:joined_by_pin, drawn.pins[at], packing) }
   proof usable_names_differ(list.parts, max_length)
   proof pins_have_own_names(list, drawn, packing, source, pins)
   prove every part: Text {
@@ -363,6 +370,14 @@ pub fn Netlist.of(source: Drawing, max_length: MaxLength) -> Netlist {
       drawn,
       packing,
     )
+  }
+
+  prove every net in open {
+    every pin in drawn.pins {
+      if packing.nets.get(pin.net) == net { list.lists_as_open(pin, packing) }
+    }
+  } by {
+    open_pin_is_written(list, grouping, pins, nets, drawn, packing, net)
   }
 
   prove if drawing.has_only_local_labels(source) and drawing.has_only_local_gates(source) {
@@ -560,6 +575,36 @@ fn renames(parts: [Part], named: [Group]) -> List<Rename> {
   changed
 }
 
+// `open` has the nets of the pins that are listed as open on purpose.
+fn all_warnings(whole: Board, packing: Packing, parts: [Part], open: [Size]) -> List<Warning> {
+  claim findings.has_no_repeats(result) and every warning in whole.warnings { result.has(warning) }
+  claim every warning in result { whole.warnings.has(warning) or warning.sheet is none }
+  claim every at in packing.joining_pins {
+    whole.pins.get(at) is some(pin) and has_warning(result, :joined_by_pin, pin, parts, packing)
+  }
+
+  claim every pin in whole.pins {
+    if pin.is_marked and packing.nets.get(pin.net) is some(net) and not open.has(net) {
+      has_warning(result, :connected_no_connect, pin, parts, packing)
+    }
+  }
+
+  // A shared pin can short two supplies with no wire to see.
+  joining = packing.joining_pins.map(at => named_pin(whole.pins[at], parts, packing))
+
+  open_nets = Set.of(open)
+  connected = whole.pins
+    .filter(pin => pin.is_marked and not open_nets.has(packing.nets[pin.net]))
+    .map(pin => named_pin(pin, parts, packing))
+
+  each_once(
+    whole.warnings
+      + joined_globals(whole.labels, packing.nets)
+      + pin_warnings(:joined_by_pin, joining)
+      + pin_warnings(:connected_no_connect, connected)
+  )
+}
+
 // Equal warnings stay at the first one's place.
 fn each_once(warnings: [Warning]) -> List<Warning> {
   claim findings.has_no_repeats(result) and every warning in warnings { result.has(warning) }
@@ -582,15 +627,14 @@ fn joined_globals(labels: [board.Label], nets: [Size]) -> List<Warning> {
   })
 }
 
-// A shared pin can short two supplies with no wire to see.
-fn joined_by_pin(pins: [Pin]) -> List<Warning> {
+fn pin_warnings(kind: WarningKind, pins: [Pin]) -> List<Warning> {
   claim every warning in result { warning.sheet is none }
   claim every pin in pins {
-    any warning in result { is_about(warning, :joined_by_pin, pin.part, pin.pin) }
+    any warning in result { is_about(warning, kind, pin.part, pin.pin) }
   }
 
   texts = pins.map(pin => "{pin.part}/{pin.pin}")
-  texts.sorted().map(name => Warning { kind: :joined_by_pin, sheet: none, name })
+  texts.sorted().map(name => Warning { kind, sheet: none, name })
 }
 
 // Writes JSON with a line for each entry, so that it can be searched and compared by lines.

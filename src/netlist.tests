@@ -397,15 +397,17 @@ test "a mark that misses is reported last, and quiets no other warning" {
   ]
 }
 
-test "a marked pin that's connected to another stays in its group, however they're connected" {
+test "a marked pin that's connected to another stays in its group and is reported, by wire or label" {
   link = each(
     `"wires": [[[1, 0], [4, 0]]]`,
     `"labels": [{"text": "A", "at": [1, 0]}, {"text": "A", "at": [4, 0]}]`,
   )
-  marks = each("[[1, 0]]", "[[1, 0], [4, 0]]")
+  (marks, marked) = each(("[[1, 0]]", "R1/2"), ("[[1, 0], [4, 0]]", "R1/2 R2/1"))
   parts = `"parts": {"R1": {"symbol": "R", "at": [0, 0]}, "R2": {"symbol": "R", "at": [5, 0]}}`
   list = convert(`"main": {` + "{parts}, {link}, \"no_connects\": {marks}}")
-  expect list.groups.size == 1 and list == convert(`"main": {` + "{parts}, {link}}")
+  warnings = marked.words().map(name => Warning { kind: :connected_no_connect, sheet: none, name })
+  expect list.groups.size == 1
+  expect list == Netlist { ..convert(`"main": {` + "{parts}, {link}}"), warnings }
 }
 
 test "a marked pin is open on purpose only in the copies that leave it open" {

@@ -522,7 +522,7 @@ test "drawings with marks get the model's connections, open pins, labels and war
 test "marks change nothing in the list but its open pins and their own warnings" (seed: u64) {
   var written = convert(drawing_with_marks(seed), 16)
   for edit pin in written.unconnected { pin.no_connect = none }
-  written.warnings.retain(warning => warning.kind != :loose_no_connect)
+  written.warnings.retain(warning => warning.kind is not :loose_no_connect | :connected_no_connect)
 
   expect written == convert(drawing_with_gates(seed), 16)
 }

@@ -143,6 +143,35 @@ proof fn net_is_written(
   }
 }
 
+// Each gate that shows an open pin has it on the same net.
+proof fn open_pin_is_written(
+  list: Netlist,
+  grouping: Grouping,
+  pins: [Pin],
+  nets: [Size],
+  whole: Board,
+  packing: Packing,
+  net: Size,
+) {
+  require packing.has_each_pin_once(whole),
+    packing.joins_shared_pins(whole),
+    are_named_after(pins, whole, packing, list.parts)
+  require nets.size == pins.size,
+    every j, at in packing.pins { packing.nets.get(whole.pins[at].net) == nets[j] }
+  require groups.is_grouping_of(grouping, nets), list.unconnected.size == grouping.unconnected.size
+  require any j, at in grouping.unconnected {
+    each = list.unconnected[j]
+    nets[at] == net
+      and each.no_connect == true
+      and each.part == pins[at].part
+      and each.pin == pins[at].pin
+  }
+
+  claim every pin in whole.pins {
+    if packing.nets.get(pin.net) == net { list.lists_as_open(pin, packing) }
+  }
+}
+
 proof fn member_is_on_the_board(
   list: Netlist,
   whole: Board,
