@@ -95,3 +95,116 @@ test "a marked pin is reported just in the copies that connect it, and so are st
     `
   expect_run(source, list, "1 unconnected pin (1 on purpose)")
 }
+
+test "a local supply that doesn't reach a subsheet's hidden pins is reported" with scenarios {
+  source = `
+    {
+      "top": "t",
+      "symbols": {
+        "P": {"pins": {"1": [0, 0]}},
+        "U": {"pins": {"1": [0, 0]}, "hidden": {"14": "VCC"}}},
+      "sheets": {
+        "t": {
+          "parts": {"J1": {"symbol": "P", "at": [0, 0]}, "C1": {"symbol": "P", "at": [20, 0]}},
+          "wires": [[[0, 0], [20, 0]]],
+          "labels": [{"text": "VCC", "at": [10, 0]}],
+          "subsheets": {"a": {"sheet": "s"}}},
+        "s": {
+          "parts": {"U1": {"symbol": "U", "at": [0, 0]}, "U2": {"symbol": "U", "at": [20, 0]}}}}}
+    `
+  list = `
+    {
+      "parts": [
+        {"name":"J1","path":"/","reference":"J1","symbol":"P"},
+        {"name":"C1","path":"/","reference":"C1","symbol":"P"},
+        {"name":"U1","path":"/a","reference":"U1","symbol":"U"},
+        {"name":"U2","path":"/a","reference":"U2","symbol":"U"}
+      ],
+      "groups": [
+        {"name":"VCC","labels":[{"text":"VCC"}],"pins":[{"part":"U1","pin":"14"},{"part":"U2","pin":"14"}]},
+        {"name":"VCC_2","labels":[{"text":"VCC","path":"/"}],"pins":[{"part":"J1","pin":"1"},{"part":"C1","pin":"1"}]}
+      ],
+      "unconnected": [
+        {"part":"U1","pin":"1","labels":[]},
+        {"part":"U2","pin":"1","labels":[]}
+      ],
+      "renamed": [
+        {"kind":"group","path":"/","from":"VCC","to":"VCC_2"}
+      ],
+      "warnings": [
+        {"kind":"apart_from_global","sheet":"t","name":"VCC"}
+      ]
+    }
+
+    `
+  expect_run(
+    source,
+    list,
+    "sheet t: a local label isn't connected to another sheet's global one: VCC",
+  )
+}
+
+test "a port is reported once if any copy leaves it apart, and unused sheets don't count"
+    with scenarios {
+  source = `
+    {
+      "top": "t",
+      "symbols": {"P": {"pins": {"1": [0, 0]}}, "R": {"pins": {"1": [-10, 0], "2": [10, 0]}}},
+      "sheets": {
+        "t": {
+          "labels": [
+            {"text": "GND", "at": [0, 0], "scope": "global"},
+            {"text": "GND", "at": [20, 0], "scope": "global"},
+            {"text": "GND", "at": [40, 0], "scope": "global"},
+            {"text": "VCC", "at": [0, 10], "scope": "global"}],
+          "subsheets": {
+            "a": {"sheet": "s", "pins": {"GND": [0, 0], "VCC": [0, 10]}},
+            "b": {"sheet": "s", "pins": {"GND": [20, 0], "VCC": [20, 10]}},
+            "c": {"sheet": "s", "pins": {"GND": [40, 0], "VCC": [40, 10]}}}},
+        "s": {
+          "parts": {"C1": {"symbol": "R", "at": [0, 0]}, "J1": {"symbol": "P", "at": [0, 20]}},
+          "labels": [
+            {"text": "VCC", "at": [-10, 0], "scope": "port"},
+            {"text": "GND", "at": [10, 0], "scope": "port"}, {"text": "EN", "at": [0, 20]}]},
+        "spare": {
+          "parts": {"J9": {"symbol": "P", "at": [0, 0]}},
+          "labels": [{"text": "EN", "at": [0, 0], "scope": "global"}]}}}
+    `
+  list = `
+    {
+      "parts": [
+        {"name":"C1_a","path":"/a","reference":"C1","symbol":"R"},
+        {"name":"J1_a","path":"/a","reference":"J1","symbol":"P"},
+        {"name":"C1_b","path":"/b","reference":"C1","symbol":"R"},
+        {"name":"J1_b","path":"/b","reference":"J1","symbol":"P"},
+        {"name":"C1_c","path":"/c","reference":"C1","symbol":"R"},
+        {"name":"J1_c","path":"/c","reference":"J1","symbol":"P"}
+      ],
+      "groups": [
+        {"name":"GND","labels":[{"text":"GND"},{"text":"GND","path":"/a"},{"text":"GND","path":"/b"},{"text":"GND","path":"/c"}],"pins":[{"part":"C1_a","pin":"2"},{"part":"C1_b","pin":"2"},{"part":"C1_c","pin":"2"}]}
+      ],
+      "unconnected": [
+        {"part":"C1_a","pin":"1","labels":[{"text":"VCC"},{"text":"VCC","path":"/a"}]},
+        {"part":"J1_a","pin":"1","labels":[{"text":"EN","path":"/a"}]},
+        {"part":"C1_b","pin":"1","labels":[{"text":"VCC","path":"/b"}]},
+        {"part":"J1_b","pin":"1","labels":[{"text":"EN","path":"/b"}]},
+        {"part":"C1_c","pin":"1","labels":[{"text":"VCC","path":"/c"}]},
+        {"part":"J1_c","pin":"1","labels":[{"text":"EN","path":"/c"}]}
+      ],
+      "renamed": [
+        {"kind":"part","path":"/a","from":"C1","to":"C1_a"},
+        {"kind":"part","path":"/a","from":"J1","to":"J1_a"},
+        {"kind":"part","path":"/b","from":"C1","to":"C1_b"},
+        {"kind":"part","path":"/b","from":"J1","to":"J1_b"},
+        {"kind":"part","path":"/c","from":"C1","to":"C1_c"},
+        {"kind":"part","path":"/c","from":"J1","to":"J1_c"}
+      ],
+      "warnings": [
+        {"kind":"unused_sheet","sheet":"spare"},
+        {"kind":"apart_from_global","sheet":"s","name":"VCC"}
+      ]
+    }
+
+    `
+  expect_run(source, list, "another sheet's global one: VCC")
+}
