@@ -452,6 +452,23 @@ pub fn Model.connected_marked_pins(self) -> List<Text> {
   @marked_pins.keys().filter(pin => @pins_connected_to(pin) != [pin])
 }
 
+// The texts that are local in a copy and global only on other sheets, where the board doesn't
+// connect the two. By sheet, and then by text.
+pub fn Model.apart_from_globals(self, source: Drawing) -> List<Warning> {
+  var found = Set<(Text, Text)>()
+  for (path, name) in copies(source) {
+    sheet = source.sheets[name]
+    for text in label_names(sheet, [:local, :port]).difference(global_names(source, sheet)) {
+      global = "global {text}"
+      if @labels.has(global) and not @reached_from(global).has("{path} local {text}") {
+        found.add((name, text))
+      }
+    }
+  }
+
+  found.keys().sorted().map(((sheet, name)) => Warning { kind: :apart_from_global, sheet, name })
+}
+
 fn line_warnings(source: Drawing, name: Str, sheet: Sheet) -> List<Warning> {
   (free, bus_steps) = (free_ends(source, sheet), steps_of(sheet.buses))
   taps = free.filter(end => arms(bus_steps, sheet.junctions, end) > 0)
@@ -522,12 +539,7 @@ fn name_warnings(source: Drawing, name: Str, sheet: Sheet) -> List<Warning> {
   }
 
   alone = Model.of_one_sheet(source, sheet)
-  var globals = label_names(sheet, [:global])
-  for _, part in sheet.parts {
-    for _, text in source.symbols[part.symbol].hidden { globals.add(text) }
-  }
-
-  for text in globals.intersection(label_names(sheet, [:local, :port])) {
+  for text in global_names(source, sheet).intersection(label_names(sheet, [:local, :port])) {
     if not alone.reached_from("global {text}").has("/ local {text}") {
       found.push(Warning { kind: :local_and_global, sheet: name, name: text })
     }
@@ -577,6 +589,15 @@ fn joined_members(source: Drawing, name: Str, sheet: Sheet) -> List<Warning> {
 fn label_names(sheet: Sheet, scopes: [Scope]) -> Set<Text> {
   labels = sheet.labels.filter(label => scopes.has(label.scope))
   Set.of(labels.flat_map(label => names_in(label.text)))
+}
+
+fn global_names(source: Drawing, sheet: Sheet) -> Set<Text> {
+  var globals = label_names(sheet, [:global])
+  for _, part in sheet.parts {
+    for _, text in source.symbols[part.symbol].hidden { globals.add(text) }
+  }
+
+  globals
 }
 
 // The ends of wires that meet no other wire and no pin. Labels have no say in this.

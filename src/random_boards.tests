@@ -287,6 +287,7 @@ fn expect_warnings(written: Written, source: Drawing) {
   expected = Model.of(source)
   last = written.about_pins(:joined_by_pin, model.joining_pins(source))
     + written.about_pins(:connected_no_connect, expected.connected_marked_pins())
+    + expected.apart_from_globals(source)
   expect sorted_lines(written.warnings) == sorted_lines(model.warnings(source) + last)
   expect written.warnings.last_items(last.size) == last
 }
