@@ -71,6 +71,7 @@ None.
   come last, in the order of those pins.
 - A mark changes no connection and no other warning. So a dot or a label under one is still stray or
   loose, and a marked subsheet's pin with no port still gets `pin_without_port`.
+- For `apart_from_global`, a connection through a shared pin counts, and neither label needs a pin.
 - Pin numbers, values and footprints are written as drawn. A part and a group may share a name.
 - A refused drawing leaves the `--out` file alone, and `--out` can't be the drawing's own file, or
   one with the very same bytes, since the drawing may have been piped from it.

@@ -14,6 +14,7 @@ pub data Board {
   parts: List<Part>,
   pins: List<Pin>,
   labels: List<Label>,
+  namesakes: List<Namesake>,
   net_limit: Size,
   warnings: List<Warning>,
 }
@@ -28,6 +29,9 @@ pub data Pin { part: Size, number: Text, net: Size, is_marked: Bool }
 
 // A global label has no path.
 pub data Label { text: Name, path: Text?, net: Size }
+
+// One copy of a local label or a port, whose text is global on another sheet and not on its own.
+pub data Namesake { sheet: Text, text: Name, net: Size, global_net: Size }
 
 pub spec fn lists_each_pin_once(pins: [Pin], parts: [Part], source: Drawing) -> Bool {
   drawing.are_the_pins(
@@ -200,8 +204,9 @@ pub fn Board.of(source: Drawing) -> Board {
   }
 
   labels = ranked_labels(all.instances, circuits, nets)
+  namesakes = namesakes_of_globals(source, all, nets, labels)
   warnings = sheet_warnings(source, all.instances, circuits)
-  Board { parts, pins, labels, net_limit: nets.size, warnings }
+  Board { parts, pins, labels, namesakes, net_limit: nets.size, warnings }
 }
 
 // Pins in separate copies are connected only if each is wired, within its own sheet, to a global
@@ -244,6 +249,25 @@ fn ranked_labels(instances: [Instance], circuits: [Circuit], nets: [Size]) -> Li
 fn by_text(take labels: List<Label>) -> List<Label> {
   labels.sort_by(label => label.text[..])
   labels
+}
+
+fn namesakes_of_globals(
+  source: Drawing,
+  all: Copies,
+  nets: [Size],
+  labels: [Label],
+) -> List<Namesake> {
+  globals = Map.of(labels.filter(label => label.path is none), label => (label.text, label.net))
+  all.instances.flat_map(instance => {
+    signals = all.circuits[instance.sheet].signals
+    signals.locals.filter_map((text, node) => {
+      global_net = try globals.get(text)
+      if signals.globals.has(text) { return none }
+
+      sheet = source.sheets.key_at(instance.sheet)
+      Namesake { sheet, text, net: nets[instance.first_node + node], global_net }
+    })
+  })
 }
 
 fn sheet_warnings(source: Drawing, instances: [Instance], circuits: [Circuit]) -> List<Warning> {

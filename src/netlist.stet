@@ -184,6 +184,10 @@ spec fn is_about(warning: Warning, kind: WarningKind, part: Text, number: Text) 
     and name.bytes == part.bytes + ['/'] + number.bytes
 }
 
+spec fn follows_the_sheets(warning: Warning) -> Bool {
+  warning.sheet is none or warning.kind is :apart_from_global
+}
+
 spec fn Netlist.is_in_group(self, part: Part, group: Group) -> Bool {
   @parts.has(part) and @groups.has(group) and any pin in group.pins { pin.part == part.name }
 }
@@ -285,11 +289,14 @@ pub fn Netlist.of(source: Drawing, max_length: MaxLength) -> Netlist {
     reports_each_change(result.renamed, result.parts, result.groups)
   }
 
-  // It has the sheets' warnings. The rest are about the whole board, and none is given twice.
+  // It has the sheets' warnings. The rest are of the kinds that follow them, and none is given
+  // twice.
   claim if succeeds {
     Board.of(source) returns whole
       and (every warning in whole.warnings { result.warnings.has(warning) })
-      and every warning in result.warnings { whole.warnings.has(warning) or warning.sheet is none }
+      and every warning in result.warnings {
+        whole.warnings.has(warning) or follows_the_sheets(warning)
+      }
   }
 
   claim if succeeds { findings.has_no_repeats(result.warnings) }
@@ -578,7 +585,7 @@ fn renames(parts: [Part], named: [Group]) -> List<Rename> {
 // `open` has the nets of the pins that are listed as open on purpose.
 fn all_warnings(whole: Board, packing: Packing, parts: [Part], open: [Size]) -> List<Warning> {
   claim findings.has_no_repeats(result) and every warning in whole.warnings { result.has(warning) }
-  claim every warning in result { whole.warnings.has(warning) or warning.sheet is none }
+  claim every warning in result { whole.warnings.has(warning) or follows_the_sheets(warning) }
   claim every at in packing.joining_pins {
     whole.pins.get(at) is some(pin) and has_warning(result, :joined_by_pin, pin, parts, packing)
   }
@@ -602,6 +609,7 @@ fn all_warnings(whole: Board, packing: Packing, parts: [Part], open: [Size]) -> 
       + joined_globals(whole.labels, packing.nets)
       + pin_warnings(:joined_by_pin, joining)
       + pin_warnings(:connected_no_connect, connected)
+      + apart_from_globals(whole.namesakes, packing.nets)
   )
 }
 
@@ -635,6 +643,16 @@ fn pin_warnings(kind: WarningKind, pins: [Pin]) -> List<Warning> {
 
   texts = pins.map(pin => "{pin.part}/{pin.pin}")
   texts.sorted().map(name => Warning { kind, sheet: none, name })
+}
+
+// A local VCC that doesn't reach the global one can leave chips without power.
+fn apart_from_globals(namesakes: [board.Namesake], nets: [Size]) -> List<Warning> {
+  claim every warning in result { warning.kind == :apart_from_global }
+
+  namesakes
+    .filter(each => nets[each.net] != nets[each.global_net])
+    .sorted_by(each => (each.sheet[..], each.text[..]))
+    .map(each => Warning { kind: :apart_from_global, sheet: each.sheet, name: each.text })
 }
 
 // Writes JSON with a line for each entry, so that it can be searched and compared by lines.

@@ -541,12 +541,15 @@ test "the random drawings mark shared pins, both open ones and connected ones" {
   expect open >= 5 and connected >= 5
 }
 
-test "loose marks come last among their sheet's warnings, in the model's order" (seed: u64) {
+test "loose marks come last among their sheet's own warnings, in the model's order" (seed: u64) {
   source = drawing_with_marks(seed)
   (written, expected) = (convert(source, 16).warnings, model.warnings(source))
   for name, _ in source.sheets {
     loose = of_kind(expected, :loose_no_connect).filter(warning => warning.sheet == name)
-    expect written.filter(warning => warning.sheet == name).last_items(loose.size) == loose
+    own = written.filter(
+      warning => warning.sheet == name and warning.kind is not :apart_from_global
+    )
+    expect own.last_items(loose.size) == loose
   }
 }
 
