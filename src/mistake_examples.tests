@@ -208,3 +208,55 @@ test "a port is reported once if any copy leaves it apart, and unused sheets don
     `
   expect_run(source, list, "another sheet's global one: VCC")
 }
+
+test "a part or a gate with two pins is reported if they're joined, but not one with three"
+    with scenarios {
+  source = `
+    {
+      "top": "t",
+      "symbols": {
+        "P": {"pins": {"1": [0, 0]}},
+        "R": {"pins": {"1": [-10, 0], "2": [10, 0]}},
+        "RB": {"pins": {"3": [-10, 0], "4": [10, 0]}},
+        "POT": {"pins": {"1": [-10, 0], "2": [0, 10], "3": [10, 0]}}},
+      "sheets": {
+        "t": {
+          "parts": {
+            "J1": {"symbol": "P", "at": [-20, 0]},
+            "J2": {"symbol": "P", "at": [20, 0]},
+            "RN1A": {"symbol": "R", "at": [0, 30], "package": "RN1"},
+            "RN1B": {"symbol": "RB", "at": [0, 40], "package": "RN1"},
+            "R1": {"symbol": "R", "at": [0, 0]},
+            "RV1": {"symbol": "POT", "at": [0, 60]}},
+          "wires": [[[-20, 0], [20, 0]], [[0, 70], [10, 60]]],
+          "labels": [{"text": "A", "at": [-10, 40]}, {"text": "A", "at": [10, 40]}]}}}
+    `
+  list = `
+    {
+      "parts": [
+        {"name":"J1","path":"/","reference":"J1","symbol":"P"},
+        {"name":"J2","path":"/","reference":"J2","symbol":"P"},
+        {"name":"RN1","path":"/","reference":"RN1","gates":[{"name":"RN1A","path":"/","symbol":"R"},{"name":"RN1B","path":"/","symbol":"RB"}]},
+        {"name":"R1","path":"/","reference":"R1","symbol":"R"},
+        {"name":"RV1","path":"/","reference":"RV1","symbol":"POT"}
+      ],
+      "groups": [
+        {"name":"A","labels":[{"text":"A","path":"/"}],"pins":[{"part":"RN1","pin":"3"},{"part":"RN1","pin":"4"}]},
+        {"name":"N_J1_1","labels":[],"pins":[{"part":"J1","pin":"1"},{"part":"J2","pin":"1"},{"part":"R1","pin":"1"},{"part":"R1","pin":"2"}]},
+        {"name":"N_RV1_2","labels":[],"pins":[{"part":"RV1","pin":"2"},{"part":"RV1","pin":"3"}]}
+      ],
+      "unconnected": [
+        {"part":"RN1","pin":"1","labels":[]},
+        {"part":"RN1","pin":"2","labels":[]},
+        {"part":"RV1","pin":"1","labels":[]}
+      ],
+      "renamed": [],
+      "warnings": [
+        {"kind":"shorted_part","name":"R1"},
+        {"kind":"shorted_part","name":"RN1"}
+      ]
+    }
+
+    `
+  expect_run(source, list, "board: both pins of a part or a gate are in one group: RN1")
+}
