@@ -79,6 +79,7 @@ pub table WarningKind  | message: LogLine {
   joined_by_pin        | "a shared pin joins separate circuits"
   connected_no_connect | "a pin with a no-connect mark is connected"
   apart_from_global    | "a local label isn't connected to another sheet's global one"
+  shorted_part         | "both pins of a part or a gate are in one group"
   unused_sheet         | "nothing uses this sheet, so its parts are left out"
 }
 

@@ -469,6 +469,14 @@ pub fn Model.apart_from_globals(self, source: Drawing) -> List<Warning> {
   found.keys().sorted().map(((sheet, name)) => Warning { kind: :apart_from_global, sheet, name })
 }
 
+// Whether it shows just two pins, which have separate tips and are connected.
+pub fn Model.is_shorted(self, source: Drawing, placed: Placed) -> Bool {
+  pins = source.symbols[placed.part.symbol].pins
+  [one, other] = pins.keys() else return false
+  tip(placed.part, pins[one]) != tip(placed.part, pins[other])
+    and @reached_from("{placed.owner()} {one}").has("{placed.owner()} {other}")
+}
+
 fn line_warnings(source: Drawing, name: Str, sheet: Sheet) -> List<Warning> {
   (free, bus_steps) = (free_ends(source, sheet), steps_of(sheet.buses))
   taps = free.filter(end => arms(bus_steps, sheet.junctions, end) > 0)

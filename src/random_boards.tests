@@ -285,9 +285,17 @@ fn Written.about_pins(self, kind: WarningKind, keys: [Text]) -> List<Warning> {
 // From `joined_by_pin` on, their order counts too.
 fn expect_warnings(written: Written, source: Drawing) {
   expected = Model.of(source)
+  var shorted = List<Text>()
+  for at, pieces in model.parts(source) {
+    if pieces.any(each => expected.is_shorted(source, each)) {
+      shorted.push(written.parts[at].name)
+    }
+  }
+
   last = written.about_pins(:joined_by_pin, model.joining_pins(source))
     + written.about_pins(:connected_no_connect, expected.connected_marked_pins())
     + expected.apart_from_globals(source)
+    + shorted.sorted().map(name => Warning { kind: :shorted_part, sheet: none, name })
   expect sorted_lines(written.warnings) == sorted_lines(model.warnings(source) + last)
   expect written.warnings.last_items(last.size) == last
 }
@@ -474,6 +482,20 @@ fn drawing_with_gates(seed: u64) -> Drawing {
 
 test "packages get the model's connections, labels and warnings" (seed: u64) {
   expect_as_modeled(drawing_with_gates(seed))
+}
+
+// Its symbols have one to three tips, which are often on one spot.
+fn drawing_with_stacked_pins(seed: u64) -> Drawing {
+  var source = drawing_with_gates(seed), rng = random.new(seed +% 4)
+  for _, edit symbol in source.symbols {
+    for _, edit tip in symbol.pins { tip = Point { x: 0, y: i32(rng.below(2)) } }
+  }
+
+  source
+}
+
+test "stacked pins get the model's connections, labels and warnings" (seed: u64) {
+  expect_as_modeled(drawing_with_stacked_pins(seed))
 }
 
 test "the parts and their gates are the model's, in its order" (seed: u64) {
