@@ -344,7 +344,7 @@ pub fn Netlist.of(source: Drawing, max_length: MaxLength) -> Netlist {
 
   spec drawn = whole
   open = grouping.unconnected.map(at => nets[at]).filter(net => marked.has(net))
-  warnings = all_warnings(whole, packing, parts, open)
+  warnings = all_warnings(source, whole, packing, parts, open)
   list = Netlist { parts, groups: named, unconnected, renamed: renames(parts, named), warnings }
 
   prove every at, members in grouping.groups {
@@ -583,7 +583,13 @@ fn renames(parts: [Part], named: [Group]) -> List<Rename> {
 }
 
 // `open` has the nets of the pins that are listed as open on purpose.
-fn all_warnings(whole: Board, packing: Packing, parts: [Part], open: [Size]) -> List<Warning> {
+fn all_warnings(
+  source: Drawing,
+  whole: Board,
+  packing: Packing,
+  parts: [Part],
+  open: [Size],
+) -> List<Warning> {
   claim findings.has_no_repeats(result) and every warning in whole.warnings { result.has(warning) }
   claim every warning in result { whole.warnings.has(warning) or follows_the_sheets(warning) }
   claim every at in packing.joining_pins {
@@ -610,6 +616,7 @@ fn all_warnings(whole: Board, packing: Packing, parts: [Part], open: [Size]) -> 
       + pin_warnings(:joined_by_pin, joining)
       + pin_warnings(:connected_no_connect, connected)
       + apart_from_globals(whole.namesakes, packing.nets)
+      + shorted_parts(source, whole, packing, parts)
   )
 }
 
@@ -653,6 +660,24 @@ fn apart_from_globals(namesakes: [board.Namesake], nets: [Size]) -> List<Warning
     .filter(each => nets[each.net] != nets[each.global_net])
     .sorted_by(each => (each.sheet[..], each.text[..]))
     .map(each => Warning { kind: :apart_from_global, sheet: each.sheet, name: each.text })
+}
+
+// A part with two pins does nothing if they're connected, as when it's dropped on a wire.
+fn shorted_parts(source: Drawing, whole: Board, packing: Packing, parts: [Part]) -> List<Warning> {
+  claim every warning in result { warning.sheet is none }
+
+  var shorted = List<Text>()
+  for pins in whole.pins.chunks_by(pin => pin.part) {
+    [one, other, ..] = pins else continue  // Hidden pins come after those with tips.
+    if packing.nets[one.net] != packing.nets[other.net] { continue }
+
+    tips = source.symbols[whole.parts[one.part].drawn.symbol].pins
+    if tips.size == 2 and tips[one.number] != tips[other.number] {
+      shorted.push(parts[packing.owners[one.part]].name)
+    }
+  }
+
+  shorted.sorted().map(name => Warning { kind: :shorted_part, sheet: none, name })
 }
 
 // Writes JSON with a line for each entry, so that it can be searched and compared by lines.
