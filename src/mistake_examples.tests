@@ -260,3 +260,106 @@ test "a part or a gate with two pins is reported if they're joined, but not one 
     `
   expect_run(source, list, "board: both pins of a part or a gate are in one group: RN1")
 }
+
+test "taps that meet on a bus are reported, straight or slanted, unless their labels agree"
+    with scenarios {
+  source = `
+    {
+      "top": "t",
+      "symbols": {"P": {"pins": {"1": [0, 0]}}},
+      "sheets": {
+        "t": {
+          "parts": {
+            "J1": {"symbol": "P", "at": [-10, 0]},
+            "J2": {"symbol": "P", "at": [10, 0]},
+            "J3": {"symbol": "P", "at": [-10, 10]},
+            "J4": {"symbol": "P", "at": [10, 10]},
+            "J5": {"symbol": "P", "at": [-10, -20]},
+            "J6": {"symbol": "P", "at": [10, -20]}},
+          "buses": [[[0, -30], [0, 20]]],
+          "wires": [
+            [[-10, 0], [0, 0]], [[10, 0], [0, 0]], [[-10, 10], [0, 10]], [[10, 10], [0, 10]],
+            [[-10, -20], [0, -10]], [[10, -20], [0, -10]]],
+          "labels": [
+            {"text": "D[0..7]", "at": [0, 20]}, {"text": "D[0..7]", "at": [0, -30]},
+            {"text": "D0", "at": [-5, 0]}, {"text": "D8", "at": [5, 0]},
+            {"text": "D1", "at": [-5, 10]}, {"text": "D1", "at": [5, 10]},
+            {"text": "D2", "at": [-5, -15]}, {"text": "D9", "at": [5, -15]}]}}}
+    `
+  list = `
+    {
+      "parts": [
+        {"name":"J1","path":"/","reference":"J1","symbol":"P"},
+        {"name":"J2","path":"/","reference":"J2","symbol":"P"},
+        {"name":"J3","path":"/","reference":"J3","symbol":"P"},
+        {"name":"J4","path":"/","reference":"J4","symbol":"P"},
+        {"name":"J5","path":"/","reference":"J5","symbol":"P"},
+        {"name":"J6","path":"/","reference":"J6","symbol":"P"}
+      ],
+      "groups": [
+        {"name":"D0","labels":[{"text":"D0","path":"/"},{"text":"D8","path":"/"}],"pins":[{"part":"J1","pin":"1"},{"part":"J2","pin":"1"}]},
+        {"name":"D1","labels":[{"text":"D1","path":"/"}],"pins":[{"part":"J3","pin":"1"},{"part":"J4","pin":"1"}]},
+        {"name":"D2","labels":[{"text":"D2","path":"/"},{"text":"D9","path":"/"}],"pins":[{"part":"J5","pin":"1"},{"part":"J6","pin":"1"}]}
+      ],
+      "unconnected": [],
+      "renamed": [],
+      "warnings": [
+        {"kind":"joined_taps","sheet":"t","at":[0,-10]},
+        {"kind":"joined_taps","sheet":"t","at":[0,0]}
+      ]
+    }
+
+    `
+  expect_run(source, list, "sheet t at [0, 0]: wires with different labels meet on a bus")
+}
+
+test "the four kinds follow all other warnings, in their own order" with scenarios {
+  source = `
+    {
+      "top": "t",
+      "symbols": {
+        "R": {"pins": {"1": [-10, 0], "2": [10, 0]}},
+        "U": {"pins": {"1": [0, 0]}, "hidden": {"14": "VCC"}}},
+      "sheets": {
+        "t": {
+          "parts": {"R1": {"symbol": "R", "at": [0, 0]}},
+          "buses": [[[0, -10], [0, 10]]],
+          "wires": [[[-10, 0], [0, 0]], [[0, 0], [10, 0]]],
+          "no_connects": [[10, 0], [50, 50]],
+          "labels": [
+            {"text": "D[0..7]", "at": [0, 10]}, {"text": "D[0..7]", "at": [0, -10]},
+            {"text": "D0", "at": [-5, 0]}, {"text": "VCC", "at": [5, 0]}],
+          "subsheets": {"a": {"sheet": "s"}}},
+        "s": {
+          "parts": {"U1": {"symbol": "U", "at": [0, 0]}},
+          "labels": [
+            {"text": "A", "at": [0, 0], "scope": "global"},
+            {"text": "B", "at": [0, 0], "scope": "global"}]}}}
+    `
+  list = `
+    {
+      "parts": [
+        {"name":"R1","path":"/","reference":"R1","symbol":"R"},
+        {"name":"U1","path":"/a","reference":"U1","symbol":"U"}
+      ],
+      "groups": [
+        {"name":"D0","labels":[{"text":"D0","path":"/"},{"text":"VCC","path":"/"}],"pins":[{"part":"R1","pin":"1"},{"part":"R1","pin":"2"}]}
+      ],
+      "unconnected": [
+        {"part":"U1","pin":"1","labels":[{"text":"A"},{"text":"B"}]},
+        {"part":"U1","pin":"14","labels":[{"text":"VCC"}]}
+      ],
+      "renamed": [],
+      "warnings": [
+        {"kind":"loose_no_connect","sheet":"t","at":[50,50]},
+        {"kind":"joined_globals","name":"A, B"},
+        {"kind":"connected_no_connect","name":"R1/2"},
+        {"kind":"apart_from_global","sheet":"t","name":"VCC"},
+        {"kind":"shorted_part","name":"R1"},
+        {"kind":"joined_taps","sheet":"t","at":[0,0]}
+      ]
+    }
+
+    `
+  expect_run(source, list, "2 parts, 1 group, 2 unconnected pins")
+}

@@ -200,7 +200,10 @@ test "taps that reach one point of a bus from its two sides are one wire, and ar
         {"text": "D0", "at": [-2, 0]}, {"text": "D1", "at": [2, 0]}]}
     `)
   expect list.summary() == ["D0: R1.2 R2.1"]
-  expect list.warning_lines() == [`{"kind":"joined_members","sheet":"main","name":"D0, D1"}`]
+  expect list.warning_lines() == [
+    `{"kind":"joined_members","sheet":"main","name":"D0, D1"}`,
+    `{"kind":"joined_taps","sheet":"main","at":[0,0]}`,
+  ]
 }
 
 test "buses that pair bundles in opposite orders are reported, once for all copies" {
