@@ -80,6 +80,7 @@ pub table WarningKind  | message: LogLine {
   connected_no_connect | "a pin with a no-connect mark is connected"
   apart_from_global    | "a local label isn't connected to another sheet's global one"
   shorted_part         | "both pins of a part or a gate are in one group"
+  joined_taps          | "wires with different labels meet on a bus"
   unused_sheet         | "nothing uses this sheet, so its parts are left out"
 }
 

@@ -477,6 +477,28 @@ pub fn Model.is_shorted(self, source: Drawing, placed: Placed) -> Bool {
     and @reached_from("{placed.owner()} {one}").has("{placed.owner()} {other}")
 }
 
+// By sheet, and then by x and y.
+pub fn joined_taps(source: Drawing) -> List<Warning> {
+  Set.of(copies(source).map(each => each.1)).keys().sorted().flat_map(name => {
+    points = joined_taps_on(source.sheets[name]).sorted_by(at => (at.x, at.y))
+    points.map(at => Warning { kind: :joined_taps, sheet: name, at })
+  })
+}
+
+fn joined_taps_on(sheet: Sheet) -> List<Point> {
+  var wires = Model {}
+  wires.add_lines("wire", sheet.wires, sheet.junctions)
+  (steps, on_buses) = (steps_of(sheet.wires), ends_of(steps_of(sheet.buses)))
+  ordinary = sheet.labels.filter(label => layer_of(label.text) == :wire)
+  distinct(ends_of(sheet.wires)).filter(end => {
+    if not on_buses.has(end) or arms(steps, sheet.junctions, end) < 2 { return false }
+
+    reached = wires.reached_from("wire {end}")
+    labels = ordinary.filter(label => reached.has("wire {label.at}"))
+    labels.any(label => label.text != labels[0].text)
+  })
+}
+
 fn line_warnings(source: Drawing, name: Str, sheet: Sheet) -> List<Warning> {
   (free, bus_steps) = (free_ends(source, sheet), steps_of(sheet.buses))
   taps = free.filter(end => arms(bus_steps, sheet.junctions, end) > 0)

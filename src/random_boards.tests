@@ -296,6 +296,7 @@ fn expect_warnings(written: Written, source: Drawing) {
     + written.about_pins(:connected_no_connect, expected.connected_marked_pins())
     + expected.apart_from_globals(source)
     + shorted.sorted().map(name => Warning { kind: :shorted_part, sheet: none, name })
+    + model.joined_taps(source)
   expect sorted_lines(written.warnings) == sorted_lines(model.warnings(source) + last)
   expect written.warnings.last_items(last.size) == last
 }
