@@ -1,7 +1,9 @@
 # Notes
 
 ## Open questions about the spec
-None.
+- **Should two taps get `joined_taps` if a third wire crosses just where they meet, with no dot?** If
+  they're in one straight line, they're one wire that goes straight on, which joins nothing on a
+  crossing. So the point gets `doubtful_crossing` alone, though their labels are connected.
 
 ## Rules that must always hold
 1. Every pin is in exactly one connection group, or is listed as unconnected.
@@ -72,6 +74,9 @@ None.
 - A mark changes no connection and no other warning. So a dot or a label under one is still stray or
   loose, and a marked subsheet's pin with no port still gets `pin_without_port`.
 - For `apart_from_global`, a connection through a shared pin counts, and neither label needs a pin.
+- For `joined_taps`, every point of a bus counts, even its end or where buses cross with no dot. A bus
+  that ends there still dangles. Labels of any scope count, but a subsheet's pin isn't a label, and a
+  line with no length isn't a wire.
 - Pin numbers, values and footprints are written as drawn. A part and a group may share a name.
 - A refused drawing leaves the `--out` file alone, and `--out` can't be the drawing's own file, or
   one with the very same bytes, since the drawing may have been piped from it.

@@ -126,13 +126,14 @@ first label, among groups. A short `--max-name` may run out of names, which refu
 | `connected_no_connect` | A marked pin is in a group, so one copy may get this and another not. It has only a `name`: the part's name in the list, a slash and the pin's number. A mark on a subsheet's pin isn't checked. |
 | `apart_from_global` | A local label or a port has a text that's global on another used sheet, and in at least one copy the board doesn't connect the two. Hidden pins and bundles' members count as labels. It has the local label's `sheet`, and the text as `name`. If that sheet has the text as a global too, only `local_and_global` applies. |
 | `shorted_part` | The symbol of a plain part or a gate has exactly two `pins`, with different tips, and both are in one group, however they're connected. Hidden pins don't count, and other symbols aren't checked. It has only a `name`, the part's name in the list, so a package gets one at most. |
+| `joined_taps` | At a point of a bus, a wire ends as it's drawn, and wires joined there lead two or more ways. The ordinary labels on those wires, or on wires that geometry joins to them, have two or more different texts. So a tap with no label that meets another isn't reported. |
 | `pin_without_port`, `port_without_pin` | A subsheet's pins and the ports inside it don't match. |
 | `loose_no_connect` | A mark is on no part's pin and no subsheet's pin, ordinary or bundle. Apart from the kinds named below, these come last among their sheet's warnings, by x, then y. |
 | `empty_line`, `unused_sheet` | A line with no length, or a sheet that nothing uses, was left out. |
 
 These kinds come after all the others, in this order: `joined_by_pin`, `connected_no_connect`,
-`apart_from_global` and `shorted_part`. Within a kind they go by `sheet` and then `name`, both in
-byte order.
+`apart_from_global`, `shorted_part` and `joined_taps`. Within a kind they go by `sheet`, then `name`,
+both in byte order, then by x and y. They're given even for deliberate wiring.
 
 ## What's proved, and what's tested
 The proofs hold for every drawing that's accepted. They don't show that a drawing is accepted, or

@@ -6,6 +6,7 @@ import ./circuit { Circuit }
 import ./copies { Copies }
 import ./drawing { Drawing }
 import ./findings { Warning, WarningKind }
+import ./geometry { Point }
 import ./hierarchy { Instance }
 import ./names { Name }
 
@@ -17,6 +18,7 @@ pub data Board {
   namesakes: List<Namesake>,
   net_limit: Size,
   warnings: List<Warning>,
+  joined_taps: List<(Text, Point)>,  // each with its sheet
 }
 
 // `path` is the copy of the sheet that the part is on. A gate is a part of its own here, with its
@@ -206,7 +208,8 @@ pub fn Board.of(source: Drawing) -> Board {
   labels = ranked_labels(all.instances, circuits, nets)
   namesakes = namesakes_of_globals(source, all, nets, labels)
   warnings = sheet_warnings(source, all.instances, circuits)
-  Board { parts, pins, labels, namesakes, net_limit: nets.size, warnings }
+  joined_taps = joined_taps_in_use(source, all)
+  Board { parts, pins, labels, namesakes, net_limit: nets.size, warnings, joined_taps }
 }
 
 // Pins in separate copies are connected only if each is wired, within its own sheet, to a global
@@ -267,6 +270,14 @@ fn namesakes_of_globals(
       sheet = source.sheets.key_at(instance.sheet)
       Namesake { sheet, text, net: nets[instance.first_node + node], global_net }
     })
+  })
+}
+
+fn joined_taps_in_use(source: Drawing, all: Copies) -> List<(Text, Point)> {
+  used = Set.of(all.instances.map(instance => instance.sheet))
+  used.keys().flat_map(sheet => {
+    name: Text = source.sheets.key_at(sheet)
+    all.circuits[sheet].joined_taps.map(at => (name, at))
   })
 }
 

@@ -4,7 +4,7 @@ part proofs/circuit
 
 import ./drawing { Line, Scope, Sheet, Symbol }
 import ./findings { Problem, Warning, WarningKind }
-import ./geometry { Point, Segment }
+import ./geometry { Point, PointIndex, Segment }
 import ./links
 import ./names { Name }
 import ./signals { Labeling, Signals, Tag }
@@ -17,6 +17,7 @@ pub type Circuit {
   pub readonly signals: Signals,
   pub readonly warnings: List<Warning>,
   pub readonly loose_marks: List<Point>,  // Their warnings come after those that the board adds.
+  pub readonly joined_taps: List<Point>,  // Theirs come last of all.
 }
   // A higher number would be a node of the next copy.
   claim every pin in @pins { pin.node < @node_count }
@@ -128,7 +129,8 @@ pub fn Circuit.of(name: Str, sheet: Sheet, symbols: Map<Name, Symbol>) -> Circui
     + traced.label_warnings()
     + traced.member_warnings(named)
   loose_marks = marks_that_miss(sheet, traced.pins)
-  Circuit { node_count: nodes.size, pins, signals: named, warnings, loose_marks }
+  joined_taps = traced.joined_taps(sheet)
+  Circuit { node_count: nodes.size, pins, signals: named, warnings, loose_marks, joined_taps }
 }
 
 fn trace_sheet(name: Str, sheet: Sheet, symbols: Map<Name, Symbol>) -> Traced {
@@ -220,10 +222,13 @@ fn place_pins(name: Str, sheet: Sheet, symbols: Map<Name, Symbol>) -> List<Place
 
 // A subsheet's pin is one more terminal, but a label only names the line that it's on.
 fn trace_lines(lines: [Line], dots: [Point], tags: [Tag], terminals: List<Point>) -> Wiring {
-  segments = lines.filter_map(((from, to)) => Segment.between(from, to))
   subsheet_pins = tags.filter(tag => tag.role is :subsheet_pin(_)).map(tag => tag.at)
   labels = tags.filter(tag => tag.role is :label(_)).map(tag => tag.at)
-  wiring.trace(segments, dots, terminals + subsheet_pins, labels)
+  wiring.trace(segments_of(lines), dots, terminals + subsheet_pins, labels)
+}
+
+fn segments_of(lines: [Line]) -> List<Segment> {
+  lines.filter_map(((from, to)) => Segment.between(from, to))
 }
 
 fn Traced.line_warnings(self, sheet: Sheet) -> List<Warning> {
@@ -287,6 +292,35 @@ fn Traced.tap_warnings(self) -> List<Warning> {
   }
 
   @warn(:unknown_tap, @taps().filter(end => not carried.has((@buses.piece_at(end), @root_at(end)))))
+}
+
+// Wires that meet on a bus look like separate taps, but are joined whatever their labels say.
+fn Traced.joined_taps(self, sheet: Sheet) -> List<Point> {
+  if sheet.buses.is_empty() { return [] }
+
+  mixed = @pieces_with_several_texts()
+  if mixed.is_empty() { return [] }
+
+  ends = Set.of(segments_of(sheet.wires).flat_map(wire => [wire.start, wire.end])).keys()
+  meetings =
+    PointIndex(ends.filter(end => @wires.arms_at(end) >= 2 and mixed.has(@wires.piece_at(end))))
+
+  // The buses weren't traced with these points, which would keep a bus's end from dangling.
+  buses = geometry.merge_straight_runs(segments_of(sheet.buses))
+  Set.of(buses.flat_map(bus => meetings.points_on(bus))).keys()
+}
+
+// The pieces of wire that have labels of two or more texts.
+fn Traced.pieces_with_several_texts(self) -> Set<Size> {
+  var firsts = Map<Size, Name>(), mixed = Set<Size>()
+  for tag in @tags {
+    if tag.role is :label(_) and tag.bundle is none {
+      piece = @wires.piece_at(tag.at)
+      if firsts.get_or_insert(piece, tag.text) != tag.text { mixed.add(piece) }
+    }
+  }
+
+  mixed
 }
 
 fn Traced.label_warnings(self) -> List<Warning> {

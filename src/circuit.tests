@@ -182,3 +182,26 @@ test "two wires that meet with no dot are never joined in silence" (tips: [(Near
   expect result.warnings_at(middle)
     == [if nets.size == 1 { "doubtful_junction" } else { "doubtful_crossing" }]
 }
+
+test "taps are joined on a bus's end or on buses that cross, and the buses' warnings stay the same" {
+  sheet = `
+    {"wires": [[[-2, 0], [0, 0]], [[0, 0], [2, 0]]],
+      "buses": BUSES,
+      "labels": [{"text": "D0", "at": [-2, 0]}, {"text": "D8", "at": [2, 0]}]}
+    `
+  middle = Point { x: 0, y: 0 }
+  ending = circuit(sheet.replace("BUSES", "[[[0, 0], [0, 2]]]"))
+  crossing = circuit(sheet.replace("BUSES", "[[[0, -2], [0, 2]], [[-2, -2], [2, 2]]]"))
+  expect ending.joined_taps == [middle] and ending.warnings_at(middle) == ["dangling_bus"]
+  expect crossing.joined_taps == [middle] and crossing.warnings_at(middle) == []
+}
+
+test "taps that go straight on across a third wire get the crossing's warning" {
+  result = circuit(`
+    {"wires": [[[-2, 0], [0, 0]], [[0, 0], [2, 0]], [[-2, -2], [2, 2]]],
+      "buses": [[[0, -2], [0, 2]]],
+      "labels": [{"text": "D0", "at": [-2, 0]}, {"text": "D8", "at": [2, 0]}]}
+    `)
+  expect result.joined_taps == []
+  expect result.warnings_at(Point { x: 0, y: 0 }) == ["doubtful_crossing"]
+}

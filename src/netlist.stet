@@ -7,6 +7,7 @@ import ./board { Board }
 import ./copies { Copies }
 import ./drawing { Drawing }
 import ./findings { Problem, Warning, WarningKind }
+import ./geometry { Point }
 import ./groups { Grouping }
 import ./names { MaxLength, Name, Wish }
 import ./packages { Packing }
@@ -185,7 +186,7 @@ spec fn is_about(warning: Warning, kind: WarningKind, part: Text, number: Text) 
 }
 
 spec fn follows_the_sheets(warning: Warning) -> Bool {
-  warning.sheet is none or warning.kind is :apart_from_global
+  warning.sheet is none or warning.kind is :apart_from_global | :joined_taps
 }
 
 spec fn Netlist.is_in_group(self, part: Part, group: Group) -> Bool {
@@ -610,14 +611,15 @@ fn all_warnings(
     .filter(pin => pin.is_marked and not open_nets.has(packing.nets[pin.net]))
     .map(pin => named_pin(pin, parts, packing))
 
-  each_once(
-    whole.warnings
-      + joined_globals(whole.labels, packing.nets)
-      + pin_warnings(:joined_by_pin, joining)
-      + pin_warnings(:connected_no_connect, connected)
-      + apart_from_globals(whole.namesakes, packing.nets)
-      + shorted_parts(source, whole, packing, parts)
-  )
+  by_pin = pin_warnings(:joined_by_pin, joining) + pin_warnings(:connected_no_connect, connected)
+  later = apart_from_globals(whole.namesakes, packing.nets)
+    + shorted_parts(source, whole, packing, parts)
+    + joined_taps(whole.joined_taps)
+
+  spec added = by_pin
+  warnings = each_once(whole.warnings + joined_globals(whole.labels, packing.nets) + by_pin + later)
+  prove every warning in added { warnings.has(warning) }
+  warnings
 }
 
 // Equal warnings stay at the first one's place.
@@ -678,6 +680,12 @@ fn shorted_parts(source: Drawing, whole: Board, packing: Packing, parts: [Part])
   }
 
   shorted.sorted().map(name => Warning { kind: :shorted_part, sheet: none, name })
+}
+
+fn joined_taps(places: [(Text, Point)]) -> List<Warning> {
+  claim every warning in result { warning.kind == :joined_taps }
+
+  places.sorted().map(((sheet, at)) => Warning { kind: :joined_taps, sheet, at })
 }
 
 // Writes JSON with a line for each entry, so that it can be searched and compared by lines.

@@ -570,7 +570,7 @@ test "loose marks come last among their sheet's own warnings, in the model's ord
   for name, _ in source.sheets {
     loose = of_kind(expected, :loose_no_connect).filter(warning => warning.sheet == name)
     own = written.filter(
-      warning => warning.sheet == name and warning.kind is not :apart_from_global
+      warning => warning.sheet == name and warning.kind is not :apart_from_global | :joined_taps
     )
     expect own.last_items(loose.size) == loose
   }

@@ -21,11 +21,14 @@ type Spot {
 
 fn Spot.is_bare_crossing(self) -> Bool { not @has_dot and (@passing.size >= 2 or @is_straddled) }
 
-// Four arms are enough for two lines that cross, if both bend.
-fn Spot.is_bare_junction(self) -> Bool {
+// How many ways the lines that are joined here lead.
+fn Spot.arms(self) -> Int {
   straight_arms = if @is_bare_crossing() { 0 } else { 2 * @passing.size }
-  not @has_dot and @ending.size + straight_arms >= 4
+  @ending.size + straight_arms
 }
+
+// Four arms are enough for two lines that cross, if both bend.
+fn Spot.is_bare_junction(self) -> Bool { not @has_dot and @arms() >= 4 }
 
 fn Spot.is_free_end(self) -> Bool {
   @ending.size == 1 and @joined_runs().size == 1 and not @has_terminal
@@ -397,6 +400,9 @@ pub fn Wiring.has_line_at(self, point: Point) -> Bool { not @spots[point].joined
 
 // Whether two lines meet or cross at this dot. Those in one straight line count as one.
 pub fn Wiring.has_angle_at(self, dot: Point) -> Bool { @spots[dot].joined_runs().size >= 2 }
+
+// How many ways the lines that are joined at a segment's end lead from it.
+pub fn Wiring.arms_at(self, end: Point) -> Int { @spots[end].arms() }
 
 // The places where a line ends and meets no other line and no terminal. A label may be there.
 pub fn Wiring.free_ends(self) -> List<Point> { @points_where(spot => spot.is_free_end()) }
