@@ -213,6 +213,15 @@ pub fn chosen_names(all: [Unnamed], max_length: Int) -> List<Text> {
     }
   }
 
+  // Then those that can have their whole names.
+  for at, each in all {
+    whole = wishes[at].replace(" ", "_")
+    is_taken = has_no_case(chosen, whole) or has_no_case(drawn, whole)
+    if chosen[at] == "" and each.is_drawn and whole.size <= max_length and not is_taken {
+      chosen[at] = whole
+    }
+  }
+
   for at, each in all {
     var number = 1
     while chosen[at] == "" {

@@ -33,6 +33,12 @@ pub spec fn passes_for(name: Text, drawn: Text, max_length: Int) -> Bool {
   fits_layout_tool(drawn, max_length) and name.lower_ascii() == drawn.lower_ascii()
 }
 
+spec fn is_drawn(name: Text, wishes: [Wish], max_length: Int) -> Bool {
+  any wish in wishes {
+    wish.drawn is some(drawn) and passes_for(name, drawn, max_length)
+  }
+}
+
 spec fn has_first_pick(wishes: [Wish], at: Int, max_length: Int) -> Bool {
   wish = wishes.get(at) else return false
   wish.drawn == wish.name
@@ -71,6 +77,21 @@ pub fn assign(wishes: [Wish], max_length: MaxLength) -> List<Text> {
       every other in wishes {
         if other.drawn is some(drawn) and passes_for(name, drawn, max_length) {
           wishes[at].drawn == name
+        }
+      }
+    }
+  }
+
+  // A cut or numbered name never takes a whole one. Whatever was drawn gets its whole name if that
+  // fits, unless it's a drawn name, or an earlier wish has it as its own whole name.
+  claim if succeeds {
+    every at, wish in wishes {
+      whole = with_allowed_characters(wish.name)
+      if wish.drawn is not none and whole.size <= max_length and result[at] != whole {
+        is_drawn(whole, wishes, max_length) or any i in 0..at {
+          wishes[i].drawn is not none
+            and result[i] == with_allowed_characters(wishes[i].name)
+            and result[i].lower_ascii() == whole.lower_ascii()
         }
       }
     }
