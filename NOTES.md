@@ -22,6 +22,8 @@
 13. No pin is listed as open on purpose unless a mark is on its tip.
 14. A mark that misses, on a sheet that's used, is never dropped without my being told.
 15. A marked pin is either listed as open on purpose, or reported as connected.
+16. A cut or numbered name never takes the whole name that another part or labeled group could have
+    had.
 
 ## Other rules
 - The export and the list are JSON, in the shapes that README.md gives.
@@ -57,7 +59,7 @@
 - A bundle's label or a subsheet's bundle pin belongs to the bus, so a wire that ends on the bus
   there is still a tap.
 - A port on the top sheet is just a local label.
-- Where two groups or two parts have an equal claim to one name, the one that's listed earlier gets
+- Where two groups or two parts ask for one name in one round, the one that's listed earlier gets
   it. So with `--max-name 3`, the first copy of a repeated R10 is cut back to R10.
 - A numbered name keeps its first character, so a short `--max-name` can run out of names, and the
   drawing is then refused. A limit of 6 allows about 11,000 unlabeled groups.

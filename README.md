@@ -106,10 +106,17 @@ the unlabeled ones after them.
 
 A group is named after its first label, or else its first pin, as in `N_R1_2`. A name that's wanted
 more than once gets its path, so R1 in /left becomes `R1_left`. Characters other than ASCII letters,
-digits and `_ + - .` become `_`, and a long name is cut. If that name is taken, in upper or lower
-case, it gets a number, as in `SENS_2`. A listed part's reference that fits counts as taken for
-every part that wasn't drawn with it, even if those that were all get their paths. So does a group's
-first label, among groups. A short `--max-name` may run out of names, which refuses the drawing.
+digits and `_ + - .` become `_`. That gives its whole name. Names are then chosen in three rounds,
+each in the list's order, and one that's taken is taken in upper and lower case.
+1. Drawn names have first pick. A listed part's reference that fits counts as taken for every part
+   that wasn't drawn with it, even if those that were all get their paths. So does a group's first
+   label, among groups.
+2. Each remaining part or labeled group gets its whole name, if that's short enough and isn't taken.
+3. The rest choose, with all unlabeled groups. A long name is cut, and if that name is taken, it gets
+   a number, as in `SENS_2`.
+
+That number is only a count, and may still look like a channel's. A short `--max-name` may run out of
+names, which refuses the drawing.
 
 | Warning | Means |
 |-|-|
@@ -179,7 +186,7 @@ lands, and which of a sheet's pins and labels end up connected once its lines ar
 | Checking bundles | If a sheet connects two members of a bundle that's drawn on it, it gets at least one `joined_members` warning. A used sheet's warnings of this kind all reach the list. | That each such connection has its own warning, and which members it lists. |
 | Connecting copies | Copies are joined by global labels of one text, and by a port and its subsheet's pin. Nothing else joins them, apart from the shared pins of the next row. So a local label alone never connects a pin to another copy. | |
 | Joining gates | A pin that several gates show connects all that it's connected to on any of them, and nothing else. | Refusing a number that isn't shared on both gates. |
-| Choosing names | A part or a group that asks for its drawn name gets it, if it fits and no earlier one asked for it, ignoring case. | Which name each asks for, and what it gets otherwise. A name that's repeated on subsheets asks for its path too, so it may not be kept. |
+| Choosing names | A part or a group that asks for its drawn name gets it, if it fits and no earlier one asked for it, ignoring case. A part or a labeled group gets its whole name if that fits, unless it's a drawn name or an earlier one has it as its own whole name. So a cut or numbered name never takes a whole name that another could have had. | Which name each asks for, which of its characters are replaced, and what it gets otherwise. A name that's repeated on subsheets asks for its path too, so it may not be kept. |
 
 **Also only tested:** reading and writing JSON, which drawings are refused, the other warnings, that
 no warning is given without cause, the `labels` lists, the order of warnings and other entries, that

@@ -33,9 +33,30 @@ pub spec fn passes_for(name: Text, drawn: Text, max_length: Int) -> Bool {
   fits_layout_tool(drawn, max_length) and name.lower_ascii() == drawn.lower_ascii()
 }
 
-spec fn is_drawn(name: Text, wishes: [Wish], max_length: Int) -> Bool {
+// In lower case, this is a drawn name that fits.
+spec fn is_drawn(key: Text, wishes: [Wish], max_length: Int) -> Bool {
   any wish in wishes {
-    wish.drawn is some(drawn) and passes_for(name, drawn, max_length)
+    wish.drawn is some(drawn) and fits_layout_tool(drawn, max_length) and drawn.lower_ascii() == key
+  }
+}
+
+spec fn is_whole(name: Text, wish: Wish) -> Bool {
+  wish.drawn is not none
+    and with_allowed_characters(wish.name) returns _
+    and name == with_allowed_characters(wish.name)
+}
+
+// Whatever was drawn has its whole name if that fits, unless it's a drawn name, or an earlier wish
+// has it as its own whole name.
+spec fn keep_whole_names(names: [Text], wishes: [Wish], max_length: Int) -> Bool {
+  names.size <= wishes.size and every at, name in names {
+    if wishes[at].drawn is not none
+        and with_allowed_characters(wishes[at].name) returns whole
+        and whole.size <= max_length {
+      name == whole or is_drawn(whole.lower_ascii(), wishes, max_length) or any i in 0..at {
+        is_whole(names[i], wishes[i]) and names[i].lower_ascii() == whole.lower_ascii()
+      }
+    }
   }
 }
 
@@ -48,7 +69,8 @@ spec fn has_first_pick(wishes: [Wish], at: Int, max_length: Int) -> Bool {
     }
 }
 
-// Returns a name for each wish. If two ask for the same one, the earlier gets it.
+// Returns a name for each wish, in three rounds: drawn names, whole names, and the rest. If two ask
+// for the same one in a round, the earlier gets it.
 pub fn assign(wishes: [Wish], max_length: MaxLength) -> List<Text> {
   claim if succeeds { result.size == wishes.size }
 
@@ -82,20 +104,8 @@ pub fn assign(wishes: [Wish], max_length: MaxLength) -> List<Text> {
     }
   }
 
-  // A cut or numbered name never takes a whole one. Whatever was drawn gets its whole name if that
-  // fits, unless it's a drawn name, or an earlier wish has it as its own whole name.
-  claim if succeeds {
-    every at, wish in wishes {
-      whole = with_allowed_characters(wish.name)
-      if wish.drawn is not none and whole.size <= max_length and result[at] != whole {
-        is_drawn(whole, wishes, max_length) or any i in 0..at {
-          wishes[i].drawn is not none
-            and result[i] == with_allowed_characters(wishes[i].name)
-            and result[i].lower_ascii() == whole.lower_ascii()
-        }
-      }
-    }
-  }
+  // A cut or numbered name never takes a whole one.
+  claim if succeeds { keep_whole_names(result, wishes, max_length) }
 
   // Each name that's spoken for, in lower case, with the position of the wish that has it. A drawn
   // name that isn't wished for is set aside, also in lower case.
@@ -126,7 +136,8 @@ pub fn assign(wishes: [Wish], max_length: MaxLength) -> List<Text> {
     }
   }
 
-  var names = List<Text>(), counters = Counters()
+  // Whole names go next. The rest stay empty for now.
+  var names = List<Text>()
   for at, wish in wishes {
     invariant names.size == at
     invariant every i, each in wishes {
@@ -135,30 +146,77 @@ pub fn assign(wishes: [Wish], max_length: MaxLength) -> List<Text> {
       }
     }
 
-    invariant every i, name in names { owners.get(name.lower_ascii()) == i }
-    invariant every _, owner in owners {
-      owner < at or (wishes.get(owner) is some(each) and each.drawn == each.name)
-    }
-
-    invariant every each in wishes {
-      if each.drawn is some(drawn) and fits_layout_tool(drawn, max_length) {
-        (owners.has(drawn.lower_ascii()) or set_aside.has(drawn.lower_ascii()))
-          and every i, name in names {
-            name.lower_ascii() != drawn.lower_ascii() or wishes[i].drawn == name
-          }
-      }
+    invariant are_owned(names, owners, max_length)
+    invariant spare_drawn_names(names, wishes, owners, set_aside, max_length)
+    invariant keep_whole_names(names, wishes, max_length)
+    invariant every key in set_aside { is_drawn(key, wishes, max_length) }
+    invariant every key, owner in owners {
+      wishes.get(owner) is some(each)
+        and ((each.drawn == each.name and is_drawn(key, wishes, max_length))
+          or (owner < at and is_whole(names[owner], each) and names[owner].lower_ascii() == key))
     }
 
     if is_acceptable(wish.name, max_length) and owners.get(wish.name.lower_ascii()) == at {
       names.push(wish.name)
+      continue
+    }
+
+    whole = with_allowed_characters(wish.name)
+    if wish.drawn is not none
+        and whole.size <= max_length
+        and is_free(whole, wish, owners, set_aside) {
+      owners[whole.lower_ascii()] = at
+      names.push(whole)
     } else {
+      names.push("")
+    }
+  }
+
+  // Only now may a name be cut or numbered.
+  var counters = Counters()
+  for at, wish in wishes {
+    invariant names.size == wishes.size and every name in names[..at] { not name.is_empty() }
+    invariant every i, each in wishes {
+      if has_first_pick(wishes, i, max_length) { names[i] == each.name }
+    }
+
+    invariant are_owned(names, owners, max_length)
+    invariant spare_drawn_names(names, wishes, owners, set_aside, max_length)
+    invariant keep_whole_names(names, wishes, max_length)
+
+    if names[at].is_empty() {
       name = free_name(wish, max_length, owners, set_aside, edit counters)
       owners[name.lower_ascii()] = at
-      names.push(name)
+      names[at] = name
     }
   }
 
   names
+}
+
+// Each name that's been chosen fits, and is spoken for by its own wish.
+spec fn are_owned(names: [Text], owners: Map<Text, Size>, max_length: Int) -> Bool {
+  every at, name in names {
+    name.is_empty() or (fits_layout_tool(name, max_length) and owners.get(name.lower_ascii()) == at)
+  }
+}
+
+// Each drawn name that fits is spoken for or set aside, and has gone to nothing else.
+spec fn spare_drawn_names(
+  names: [Text],
+  wishes: [Wish],
+  owners: Map<Text, Size>,
+  set_aside: Set<Text>,
+  max_length: Int,
+) -> Bool {
+  names.size <= wishes.size and every each in wishes {
+    if each.drawn is some(drawn) and fits_layout_tool(drawn, max_length) {
+      (owners.has(drawn.lower_ascii()) or set_aside.has(drawn.lower_ascii()))
+        and every i, name in names {
+          name.lower_ascii() != drawn.lower_ascii() or wishes[i].drawn == name
+        }
+    }
+  }
 }
 
 // The next number to try, for each stem and count of digits. Without it, thousands of names that
@@ -208,6 +266,9 @@ fn is_free(name: Str, wish: Wish, owners: Map<Text, Size>, set_aside: Set<Text>)
 // Replaces each character that isn't allowed with an underscore.
 fn with_allowed_characters(name: Name) -> Text {
   claim result.size >= 1 and result.bytes.all(byte => is_allowed(byte))
+  claim if name.bytes.all(byte => is_allowed(byte)) { result == name }
+
+  if name.bytes.all(byte => is_allowed(byte)) { return name }
 
   var cleaned = ""
   for char in name.chars {

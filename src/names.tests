@@ -31,6 +31,12 @@ test "a drawn name is set aside in either case, even if nothing asks for it" {
   expect assign(drawn(["R1"]) + [rival, repeated], 9) == ["R1", instead, "{drawn_name}_b"]
 }
 
+test "a whole name goes ahead of a cut, a numbered or an unlabeled one, and counts characters" {
+  expect assign(drawn(["A_BCD", "AµBC"]), 4) == ["A__2", "A_BC"]
+  expect assign(drawn(["A", "a", "A 2"]), 4) == ["A", "a_3", "A_2"]
+  expect assign([Wish { name: "N_1", drawn: none }] + drawn(["n 1"]), 5) == ["N_1_2", "n_1"]
+}
+
 test "the stem gives way as the number grows, until there's no room" {
   names = assign(List.filled(99, Wish { name: "DATA", drawn: "DATA" }), 4)
   expect [names[0], names[1], names[8], names[9], names[98]]
