@@ -366,6 +366,26 @@ test "the joined members are those that the model finds, in its order" (seed: u6
     == of_kind(model.warnings(source), :joined_members)
 }
 
+// The crowd's wires seldom meet on a bus, so this has more buses. None of them is named.
+fn drawing_with_many_buses(seed: u64) -> Drawing {
+  var source = drawing_with_labeled_ends(seed), rng = random.new(seed +% 1)
+  for _, edit sheet in source.sheets {
+    sheet.labels.retain(label => model.members(label.text).is_empty())
+    for _, edit subsheet in sheet.subsheets {
+      subsheet.pins.retain((text, _) => model.members(text).is_empty())
+    }
+
+    for _ in 0..20 { sheet.buses.push(random_line(edit rng)) }
+  }
+
+  source
+}
+
+test "the warnings are those that the model finds, with buses under the wires' ends" (seed: u64) {
+  source = drawing_with_many_buses(seed)
+  expect_warnings(convert(source, 16), source)
+}
+
 // Has dots on and around the crowd, some of them twice. They would join buses that don't line up,
 // so all its bundles are made the same.
 fn drawing_with_dots(seed: u64) -> Drawing {
