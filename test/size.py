@@ -120,3 +120,35 @@ result = convert("100,000 marks", {"main": main})
 marked = [(each["part"], each["pin"]) for each in result["unconnected"] if "no_connect" in each]
 assert marked == [(f"R{n}", "1") for n in row[::2]], counts(result)
 assert [each["at"] for each in result["warnings"]] == [[4 * n - 1, 1] for n in row[1::2]]
+
+# Each part is shorted by two taps that meet on the bus. One has a mark, and the other a label that's
+# global on the subsheet.
+main = {
+    "parts": {f"R{n}": {"symbol": "R", "at": [0, n]} for n in row},
+    "buses": [[[0, -1], [0, 100_000]]],
+    "wires": [[[x, n], [0, n]] for n in reversed(row) for x in [-1, 1]],
+    "labels": [{"text": "D[0..7]", "at": [0, y]} for y in [-1, 100_000]]
+    + [{"text": f"{side}{n}", "at": [x, n]} for n in row for side, x in [("A", -1), ("B", 1)]],
+    "no_connects": [[-1, n] for n in row],
+    "subsheets": {"a": {"sheet": "chip"}},
+}
+chip = {"parts": {"U1": {"symbol": "U", "at": [0, 0]}}}
+symbols = {
+    "R": {"pins": {"1": [-1, 0], "2": [1, 0]}},
+    "U": {"pins": {}, "hidden": {str(n): f"B{n}" for n in row}},
+}
+result = convert("400,000 mistakes", {"main": main, "chip": chip}, symbols=symbols)
+by_text = sorted(numbers)
+assert result["warnings"] == (
+    [{"kind": "connected_no_connect", "name": f"R{n}/1"} for n in by_text]
+    + [{"kind": "apart_from_global", "sheet": "main", "name": f"B{n}"} for n in by_text]
+    + [{"kind": "shorted_part", "name": f"R{n}"} for n in by_text]
+    + [{"kind": "joined_taps", "sheet": "main", "at": [0, n]} for n in row]
+), counts(result)
+
+# The channels whose names are too long come first, and would be cut to the others' names.
+main = {"subsheets": {f"ch_{n}": {"sheet": "channel"} for n in reversed(row)}}
+result = convert("100,000 channels", {"main": main, "channel": chain(1)}, "--max-name", "10")
+assert [each["name"] for each in result["parts"][::-1][:10_000]] == [
+    f"R0_ch_{n}" for n in range(10_000)
+]
