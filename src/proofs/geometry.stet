@@ -45,9 +45,6 @@ proof fn gcd_is_bezout(a: Int, b: Int) {
   claim (a / a.gcd(b)) * bezout(a, b).x + (b / a.gcd(b)) * bezout(a, b).y == 1
 
   found = bezout(a, b)
-  prove a % found.divisor == 0 and b % found.divisor == 0
-  prove found.divisor <= 1 << 32
-
   g = a.gcd(b)
 
   // Each of the two divisors divides the other, so they're equal.

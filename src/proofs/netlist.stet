@@ -201,7 +201,6 @@ proof fn member_is_on_the_board(
       and list.parts.find(part) is some(owner) {
     prove list.mentions(listed.part, listed.pin) >= 1
     part_has_its_pieces_pins(list.parts, whole, packing, source, owner, listed.pin)
-    prove every at in packing.pieces[owner] { part.path == whole.parts[at].path }
   }
 }
 

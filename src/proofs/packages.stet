@@ -124,6 +124,8 @@ pub proof fn joined_circuits_have_a_pin_between(
     pin.net != one or not is_between_circuits(pin, whole, owners)
   } {
     side = nets_where(whole, pin => is_on(pin, one, whole, owners)).with_key(one)
+
+    // Both nets are circuits, so each pin on them has company.
     prove every pin in whole.pins {
       if pin.net == one or pin.net == other { has_company(pin, whole, owners) }
     }
