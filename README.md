@@ -188,10 +188,11 @@ lands, and which of a sheet's pins and labels end up connected once its lines ar
 | Joining gates | A pin that several gates show connects all that it's connected to on any of them, and nothing else. | Refusing a number that isn't shared on both gates. |
 | Choosing names | A part or a group that asks for its drawn name gets it, if it fits and no earlier one asked for it, ignoring case. A part or a labeled group gets its whole name if that fits, unless it's a drawn name or an earlier one has it as its own whole name. So a cut or numbered name never takes a whole name that another could have had. | Which name each asks for, which of its characters are replaced, and what it gets otherwise. A name that's repeated on subsheets asks for its path too, so it may not be kept. |
 
-**Also only tested:** reading and writing JSON, which drawings are refused, the other warnings, that
-no warning is given without cause, the `labels` lists, the order of warnings and other entries, that
-reordering subsheets renames no labeled group, that marks change nothing else in the list, and the
-command's messages, files and exit codes.
+**Also only tested:** reading and writing JSON, which drawings are refused, the other warnings
+(including `apart_from_global`, `shorted_part` and `joined_taps`), that no warning is given without
+cause, the `labels` lists, the order of warnings and other entries, that reordering subsheets renames
+no labeled group, that marks change nothing else in the list, and the command's messages, files and
+exit codes.
 
 Besides examples, the written JSON is compared with an independent model on crowded random drawings
 that have bundles of one to four members. That covers the connections, the labels and their order,
@@ -199,8 +200,8 @@ and every kind of warning on every sheet, also with hidden pins, with local and 
 with marks and the pins that they leave open.
 It also chooses the names, on drawings where they compete. With mistakes added, it covers each
 reason to refuse a drawing that was read, except its size and a lack of names, which have examples.
-The built program is run on boards of 100,000 parts, gates or marks, and with `--out` leading to the
-drawing in many ways.
+The built program is run on boards of 100,000 parts, gates, marks or channels, and with `--out`
+leading to the drawing in many ways.
 
 **Checked at run time:** the indexes and arithmetic that aren't proved safe, and that a board which
 wasn't refused as too large really has at most 2^32 connection points. If one of those checks failed,
