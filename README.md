@@ -17,6 +17,9 @@ names are in the list, and also go to standard error unless you pass `--quiet`.
 It exits with 0 if it wrote the list, even with warnings, 1 if it refused the drawing, 2 for a wrong
 command line or a file that it can't read, and 3 if it couldn't write.
 
+A refused drawing leaves the `--out` file alone. `--out` can't be the drawing's own file, or one with
+the very same bytes, since the drawing may have been piped from it.
+
 ## The drawing
 A JSON object. An unknown field or a repeated key is refused. A point is `[x, y]`, in whole numbers
 of any unit that fit in 32 bits, with y growing upward.
@@ -43,7 +46,8 @@ of any unit that fit in 32 bits, with y growing upward.
   ends there. Buses follow the same rules, apart from wires.
 - **Labels.** A local label connects to others of its text in the same copy of the sheet. A port is
   a local label that also connects to the subsheet's pin of that name, on the sheet above. A global
-  label connects to the global labels of its text everywhere. Case matters.
+  label connects to the global labels of its text everywhere, but not to a local one, even on its own
+  sheet. Case matters.
 - **Bundles.** A label or a subsheet's pin such as `D[0..7]` or `D[7..0]` goes on a bus, and stands
   for the names D0 to D7 in its scope. Bundles on one bus are joined position by position, in the
   order written. To tap a bus, label a wire with a member's name, in the same scope. The label
@@ -86,9 +90,9 @@ tip. A pin that several gates show is marked if it's marked on any of them. A hi
 to mark. A subsheet's pin may have a mark, which marks nothing inside.
 
 A marked pin's entry in `unconnected` has `"no_connect":true`, and the last line on standard error
-counts those, as in `4 unconnected pins (2 on purpose)`. A mark never changes a connection, or keeps
-a wire from dangling. So a marked pin that's connected to another pin stays in its group, isn't
-listed as open, and gets `connected_no_connect`.
+counts those, as in `4 unconnected pins (2 on purpose)`. A mark never changes a connection, or quiets
+a warning such as `dangling_wire`. So a marked pin that's connected to another pin stays in its group,
+isn't listed as open, and gets `connected_no_connect`.
 
 ## The list
 | Section | Has an entry for |
@@ -107,7 +111,8 @@ the unlabeled ones after them.
 A group is named after its first label, or else its first pin, as in `N_R1_2`. A name that's wanted
 more than once gets its path, so R1 in /left becomes `R1_left`. Characters other than ASCII letters,
 digits and `_ + - .` become `_`. That gives its whole name. Names are then chosen in three rounds,
-each in the list's order, and one that's taken is taken in upper and lower case.
+each in the list's order, so the earlier of two that ask for one name gets it. A name that's taken is
+taken in upper and lower case.
 1. Drawn names have first pick. A listed part's reference that fits counts as taken for every part
    that wasn't drawn with it, even if those that were all get their paths. So does a group's first
    label, among groups.
@@ -133,7 +138,7 @@ names, which refuses the drawing.
 | `connected_no_connect` | A marked pin is in a group, so one copy may get this and another not. It has only a `name`: the part's name in the list, a slash and the pin's number. A mark on a subsheet's pin isn't checked. |
 | `apart_from_global` | A local label or a port has a text that's global on another used sheet, and in at least one copy the board doesn't connect the two. Hidden pins and bundles' members count as labels. It has the local label's `sheet`, and the text as `name`. If that sheet has the text as a global too, only `local_and_global` applies. |
 | `shorted_part` | The symbol of a plain part or a gate has exactly two `pins`, with different tips, and both are in one group, however they're connected. Hidden pins don't count, and other symbols aren't checked. It has only a `name`, the part's name in the list, so a package gets one at most. |
-| `joined_taps` | At a point of a bus, a wire ends as it's drawn, and wires joined there lead two or more ways. The ordinary labels on those wires, or on wires that geometry joins to them, have two or more different texts. So a tap with no label that meets another isn't reported. |
+| `joined_taps` | At a point of a bus, a wire ends as it's drawn, and wires joined there lead two or more ways. The ordinary labels on those wires, or on wires that geometry joins to them, have two or more different texts. So a tap with no label that meets another isn't reported. Two taps in one straight line, which a third wire crosses with no dot just where they meet, get `doubtful_crossing` and no `joined_taps`. |
 | `pin_without_port`, `port_without_pin` | A subsheet's pins and the ports inside it don't match. |
 | `loose_no_connect` | A mark is on no part's pin and no subsheet's pin, ordinary or bundle. Apart from the kinds named below, these come last among their sheet's warnings, by x, then y. |
 | `empty_line`, `unused_sheet` | A line with no length, or a sheet that nothing uses, was left out. |
