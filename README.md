@@ -18,7 +18,8 @@ It exits with 0 if it wrote the list, even with warnings, 1 if it refused the dr
 command line or a file that it can't read, and 3 if it couldn't write.
 
 A refused drawing leaves the `--out` file alone. `--out` can't be the drawing's own file, or one with
-the very same bytes, since the drawing may have been piped from it.
+the very same bytes, since the drawing may have been piped from it. But `--out` can replace a
+drawing that's piped through a filter which changes it.
 
 ## The drawing
 A JSON object. An unknown field or a repeated key is refused. A point is `[x, y]`, in whole numbers
@@ -52,11 +53,13 @@ of any unit that fit in 32 bits, with y growing upward.
   for the names D0 to D7 in its scope. Bundles on one bus are joined position by position, in the
   order written. To tap a bus, label a wire with a member's name, in the same scope. The label
   can sit anywhere on the wire, even where it meets the bus. A member is just its name, so
-  `D[0..15]` and `D1[0..3]` in one scope share D10 to D13, with no warning.
+  `D[0..15]` and `D1[0..3]` in one scope share D10 to D13, with no warning. A subsheet's pin can
+  reverse a bundle, with no warning, as the pin `D[1..0]` does to the port `D[0..1]`.
 - **Hidden pins.** A symbol's `hidden`, such as `{"14": "VCC"}`, gives pins that have no tip. For
   connections, names and warnings, each is on a global label of that text on its part's sheet.
   They're listed after the symbol's other pins. A symbol is refused, even if it's unused, if a hidden
-  number is in `pins` too, or if the text isn't an ordinary name, as with a bundle.
+  number is in `pins` too, or if the text isn't an ordinary name, as with a bundle. A hidden pin
+  can't be left open, so hidden pins on `NC` are all connected.
 
 ## Packages
 A part with a `package`, such as `"U1"`, is a gate of that package, and its key, such as U1A, names
@@ -74,8 +77,8 @@ A package has one entry in `parts`, at its first gate's place, and is named as a
 `path` and `symbol`. It has the value and the footprint that any of its gates gives. A global package
 has no `path`, there or in `renamed`, and so gets none in its name.
 
-There are two limits. A gate that isn't drawn has no pins listed, and copies of one sheet can't share
-a package.
+There are three limits. A gate that isn't drawn has no pins listed. Copies of one sheet can't share a
+package. A package that's global on one sheet and local on another is two parts.
 
 A part with `scope` but no `package` is refused anywhere in the drawing, and so is a `shared` number
 that isn't in its symbol's `pins`. On the sheets that are used, so are:
