@@ -1,7 +1,7 @@
 import ./findings { Problem }
-import ./sample
+import ./helpers { messages, with_sheets }
 
-fn board_of(sheets: Str) -> Board { Board.of(sample.with_sheets(sheets)) }
+fn board_of(sheets: Str) -> Board { Board.of(with_sheets(sheets)) }
 
 // The nets that have several pins, each as a text such as "/R1.2 /left/R1.1".
 fn Board.connections(self) -> List<Text> {
@@ -115,10 +115,8 @@ test "a bus may swap members between two subsheets, but not between the pins of 
   expect board_of(sheets.replace("USES", one)) fails Problem.crossed_members("main", "D1")
 }
 
-fn Board.messages(self) -> List<Text> { @warnings.map(warning => "{warning}") }
-
 test "pins and ports that don't match are reported, member by member" {
-  expect bus_into("A[5..6]").messages() == [
+  expect messages(bus_into("A[5..6]").warnings) == [
     "sheet main: a subsheet's pin has no port inside: a/A6",
     "sheet main: a subsheet has no pin for a port inside: a/A4",
   ]

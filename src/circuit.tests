@@ -1,11 +1,9 @@
-import ./sample
+import ./helpers { messages, with_sheets }
 
 fn circuit(sheet: Str) -> Circuit {
-  source = sample.with_sheets(`"main": ` + sheet)
+  source = with_sheets(`"main": ` + sheet)
   Circuit.of("main", source.sheets["main"], source.symbols)
 }
-
-fn Circuit.messages(self) -> List<Text> { @warnings.map(warning => "{warning}") }
 
 fn Circuit.warnings_at(self, point: Point) -> List<Text> {
   @warnings.filter(warning => warning.at == point).map(warning => "{warning.kind.name}")
@@ -36,7 +34,7 @@ test "a dangling wire and an empty one are reported" {
     {"wires": [[[1, 0], [4, 0]], [[9, 9], [9, 9]]],
       "parts": {"R1": {"symbol": "R", "at": [0, 0]}}}
     `)
-  expect result.messages() == [
+  expect messages(result.warnings) == [
     "sheet main at [4, 0]: a wire's end touches nothing",
     "sheet main at [9, 9]: a line has no length, and is ignored",
   ]
@@ -60,7 +58,7 @@ test "a tap is reported unless it carries a member of its bus" {
       "labels": [
         {"text": "D[0..1]", "at": [0, 0]}, {"text": "D1", "at": [1, 3]}, {"text": "D2", "at": [2, 3]}]}
     `)
-  expect result.messages() == [
+  expect messages(result.warnings) == [
     "sheet main at [3, 3]: a wire's end touches nothing",
     "sheet main at [9, 0]: a bus's end touches nothing",
     "sheet main at [2, 0]: a wire ends on a bus, but has no label of one of its members",
@@ -78,7 +76,7 @@ test "a label is reported if it misses, or is a bundle's on a wire" {
         {"text": "B[0..1]", "at": [7, 7]},
         {"text": "MISSED", "at": [2, 1]}, {"text": "D[0..1]", "at": [3, 0]}]}
     `)
-  expect result.messages() == [
+  expect messages(result.warnings) == [
     "sheet main at [2, 1]: a label has nothing of its kind to name: MISSED",
     `sheet main at [3, 0]: a label has nothing of its kind to name: "D[0..1]"`,
   ]
@@ -91,7 +89,7 @@ test "a local label with a global's name is reported, unless they're wired toget
         {"text": "A", "at": [-1, 0]}, {"text": "A", "at": [-1, 0], "scope": "global"},
         {"text": "B", "at": [-1, 0]}, {"text": "B", "at": [1, 0], "scope": "global"}]}
     `)
-  expect result.messages()
+  expect messages(result.warnings)
     == ["sheet main: a local label isn't wired to the global one of the same name: B"]
 }
 
@@ -104,7 +102,7 @@ test "a wrong tap is reported, wherever on the wire its label sits" {
         {"text": "D[0..7]", "at": [3, -2]}, {"text": "D[0..7]", "at": [3, 5]},
         {"text": "D9", "at": PLACE}]}
     `
-  expect circuit(sheet.replace("PLACE", each("[1, 0]", "[2, 0]", "[3, 0]"))).messages()
+  expect messages(circuit(sheet.replace("PLACE", each("[1, 0]", "[2, 0]", "[3, 0]"))).warnings)
     == ["sheet main at [3, 0]: a wire ends on a bus, but has no label of one of its members"]
 }
 
@@ -119,7 +117,7 @@ test "a bus may stop at a labeled tap, and any of a tap's labels may be the memb
     `)
   nodes = result.pins.map(pin => pin.node)
   expect nodes[1] == nodes[3] and Set.of(nodes).size == 3
-  expect result.messages() == []
+  expect messages(result.warnings) == []
 }
 
 test "a labeled end on buses that cross with no dot is doubtful, and doesn't dangle" {
@@ -132,7 +130,7 @@ test "a labeled end on buses that cross with no dot is doubtful, and doesn't dan
         {"text": "E[0..1]", "at": [2, 2]}, {"text": "E[0..1]", "at": [4, 2]},
         {"text": "D0", "at": [3, 2]}]}
     `)
-  expect result.messages() == [
+  expect messages(result.warnings) == [
     "sheet main at [3, 2]: lines cross with no dot, so what ends here joins none that goes straight on",
   ]
 }
@@ -149,7 +147,7 @@ test "a labeled end that meets a pin, a subsheet's pin or another wire isn't a t
         {"text": "B", "at": [3, 0]}, {"text": "B", "at": [3, 2]},
         {"text": "C", "at": [5, 0]}, {"text": "C", "at": [5, 2]}, {"text": "C", "at": [7, 2]}]}
     `)
-  expect result.messages() == []
+  expect messages(result.warnings) == []
 }
 
 test "two wires that both bend where they cross are reported" {

@@ -1,16 +1,4 @@
-import ./sample
-
-fn convert(sheets: Str, max_length: MaxLength = 32) -> Netlist {
-  Netlist.of(sample.with_sheets(sheets), max_length)
-}
-
-// Each group as its name and pins, such as "VCC: R1.1 R2.1".
-fn Netlist.summary(self) -> List<Text> {
-  @groups.map(group => "{group.name}: {group.pins.map(pin => "{pin.part}.{pin.pin}").join(" ")}")
-}
-
-fn Netlist.renames(self) -> List<Text> { @renamed.map(rename => "{rename}") }
-fn Netlist.messages(self) -> List<Text> { @warnings.map(warning => "{warning}") }
+import ./helpers { as_json, convert, listed, messages, summary }
 
 const stereo = `
   "main": {
@@ -27,10 +15,10 @@ test "each copy has its own parts and groups, and only repeated parts are rename
   list = convert(stereo)
   expect list.parts.map(part => part.name)
     == ["R1", "R1_left", "R2_left", "R1_right", "R2_right", "R9"]
-  expect list.summary()
+  expect summary(list)
     == ["N_R1_left_2: R1_left.2 R2_left.1", "N_R1_right_2: R1_right.2 R2_right.1"]
   expect list.unconnected.size == 8
-  expect list.renames() == [
+  expect messages(list.renamed) == [
     "renamed part R1 in /left to R1_left",
     "renamed part R2 in /left to R2_left",
     "renamed part R1 in /right to R1_right",
@@ -39,11 +27,11 @@ test "each copy has its own parts and groups, and only repeated parts are rename
 }
 
 test "shortened names stay apart" {
-  expect convert(stereo, 3).summary() == ["N_R: R1_.2 R2_.1", "N_2: R_2.2 R_3.1"]
+  expect summary(convert(stereo, 3)) == ["N_R: R1_.2 R2_.1", "N_2: R_2.2 R_3.1"]
 }
 
 test "a sheet's warnings are given once, and an unused sheet is reported" {
-  expect convert(stereo).messages() == [
+  expect messages(convert(stereo).warnings) == [
     "sheet amp at [5, 0]: a wire's end touches nothing",
     "sheet spare: nothing uses this sheet, so its parts are left out",
   ]
@@ -68,7 +56,7 @@ const labeled = `
 
 test "a group is named after a global label, or else the one nearest the top" {
   list = convert(labeled)
-  expect list.summary() == [
+  expect summary(list) == [
     "VCC: R4_a.2 R4_b.2",
     "VCC_2: R1.2 R2.1",
     "Z_AUDIO: R1.1 R3_a.1",
@@ -77,7 +65,7 @@ test "a group is named after a global label, or else the one nearest the top" {
   ]
   expect list.groups[2].labels
     == [Label { text: "Z_AUDIO", path: "/" }, Label { text: "IN", path: "/a" }]
-  expect list.renames()[4..] == [
+  expect messages(list.renamed)[4..] == [
     "renamed group VCC in / to VCC_2",
     "renamed group FB in /a to FB_a",
     "renamed group FB in /b to FB_b",
@@ -89,13 +77,6 @@ test "a pin that's alone on its label is unconnected, and the label is kept" {
     UnconnectedPin { part: "R2", pin: "2", labels: [Label { text: "SPARE", path: "/" }] },
     UnconnectedPin { part: "R3_b", pin: "1", labels: [Label { text: "IN", path: "/b" }] },
   ]
-}
-
-// Labels as a text, such as "OUT in /amp, VCC".
-fn listed(labels: [Label]) -> Text {
-  labels
-    .map(label => if label.path is some(path) { "{label.text} in {path}" } else { "{label.text}" })
-    .join(", ")
 }
 
 test "labels equally far from the top go by text, whichever subsheet is listed first" {
@@ -111,9 +92,9 @@ test "labels equally far from the top go by text, whichever subsheet is listed f
       "labels": [{"text": "AIN", "at": [-1, 0], "scope": "port"}]}
     `
   list = convert(sheets.replace("BOTH", "{amp}, {adc}"))
-  expect list.summary() == ["AIN: R1.2 R2.1"]
+  expect summary(list) == ["AIN: R1.2 R2.1"]
   expect listed(list.groups[0].labels) == "AIN in /adc, OUT in /amp"
-  expect convert(sheets.replace("BOTH", "{adc}, {amp}")).summary() == ["AIN: R2.1 R1.2"]
+  expect summary(convert(sheets.replace("BOTH", "{adc}, {amp}"))) == ["AIN: R2.1 R1.2"]
 }
 
 test "labels of one text go by path, while parts and pins stay in the export's order" {
@@ -127,9 +108,9 @@ test "labels of one text go by path, while parts and pins stay in the export's o
       "parts": {"R1": {"symbol": "R", "at": [0, 0]}},
       "labels": [{"text": "~EN", "at": [-1, 0], "scope": "port"}]}
     `)
-  expect list.summary() == ["_EN: R1_right.1 R1_left.1"]
+  expect summary(list) == ["_EN: R1_right.1 R1_left.1"]
   expect listed(list.groups[0].labels) == "~EN in /left, ~EN in /right"
-  expect list.renames() == [
+  expect messages(list.renamed) == [
     "renamed part R1 in /right to R1_right",
     "renamed part R1 in /left to R1_left",
     `renamed group "~EN" in /left to _EN`,
@@ -144,7 +125,7 @@ test "groups follow their first labels, and the earlier gets a name that both wa
       "wires": [[[-1, 0], [-1, 2]], [[1, 0], [1, 2]]],
       "labels": [{"text": "SENSE", "at": [1, 1]}, {"text": "FB", "at": [-1, 1]}]}
     `
-  expect convert(sheets, 5).summary() == [
+  expect summary(convert(sheets, 5)) == [
     "FB_a: R1_a.1 R2_a.1",
     "FB_b: R1_b.1 R2_b.1",
     "SENSE: R1_a.2 R2_a.2",
@@ -181,13 +162,10 @@ test "a wire that bends just where it crosses another isn't joined to it" {
         "R3": {"symbol": "R", "at": [-1, 5]}, "R4": {"symbol": "R", "at": [6, -5]}},
       "wires": [[[-5, 0], [5, 0]], [[0, 5], [0, 0]], [[0, 0], [5, -5]]]}
     `)
-  expect list.summary() == ["N_R1_2: R1.2 R2.1", "N_R3_2: R3.2 R4.1"]
+  expect summary(list) == ["N_R1_2: R1.2 R2.1", "N_R3_2: R3.2 R4.1"]
   expect list.warnings.map(warning => (warning.kind, warning.at?.x, warning.at?.y))
     == [(:doubtful_crossing, 0, 0)]
 }
-
-// Each warning as the list has it.
-fn Netlist.warning_lines(self) -> List<Text> { @warnings.map(warning => json.encode(warning)) }
 
 test "taps that reach one point of a bus from its two sides are one wire, and are reported" {
   list = convert(`
@@ -199,8 +177,8 @@ test "taps that reach one point of a bus from its two sides are one wire, and ar
         {"text": "D[0..7]", "at": [0, -2]}, {"text": "D[0..7]", "at": [0, 2]},
         {"text": "D0", "at": [-2, 0]}, {"text": "D1", "at": [2, 0]}]}
     `)
-  expect list.summary() == ["D0: R1.2 R2.1"]
-  expect list.warning_lines() == [
+  expect summary(list) == ["D0: R1.2 R2.1"]
+  expect as_json(list.warnings) == [
     `{"kind":"joined_members","sheet":"main","name":"D0, D1"}`,
     `{"kind":"joined_taps","sheet":"main","at":[0,0]}`,
   ]
@@ -220,7 +198,7 @@ test "buses that pair bundles in opposite orders are reported, once for all copi
       "labels": [
         {"text": "A[9..10]", "at": [0, 0], "scope": "port"}, {"text": "A[9..10]", "at": [50, 0]}]}
     `)
-  expect list.warning_lines()
+  expect as_json(list.warnings)
     == [`{"kind":"joined_members","sheet":"swap","name":"A10, A9, D0, D1, E0, E1"}`]
 }
 
@@ -237,7 +215,7 @@ test "each connection lists just the members that meet another of their own bund
         {"text": "D2", "at": [0, 10]}, {"text": "D3", "at": [30, 10]}, {"text": "E0", "at": [15, 10]},
         {"text": "D0", "at": [0, 20]}, {"text": "E1", "at": [30, 20]}]}
     `)
-  expect list.warning_lines() == [
+  expect as_json(list.warnings) == [
     `{"kind":"joined_members","sheet":"main","name":"D2, D3"}`,
     `{"kind":"joined_members","sheet":"main","name":"D4, D5"}`,
   ]
@@ -253,7 +231,7 @@ test "global labels that meet through a subsheet are reported" {
       "labels": [
         {"text": "P", "at": [0, 0], "scope": "port"}, {"text": "GND", "at": [1, 0], "scope": "global"}]}
     `)
-  expect list.messages() == [`board: different global labels are connected: "GND, VCC"`]
+  expect messages(list.warnings) == [`board: different global labels are connected: "GND, VCC"`]
 }
 
 test "joined members of a global bundle are joined globals too" {
@@ -267,7 +245,7 @@ test "joined members of a global bundle are joined globals too" {
         {"text": "D0", "at": [0, 2], "scope": "global"},
         {"text": "D1", "at": [5, 2], "scope": "global"}]}
     `)
-  expect list.warning_lines() == [
+  expect as_json(list.warnings) == [
     `{"kind":"joined_members","sheet":"main","name":"D0, D1"}`,
     `{"kind":"joined_globals","name":"D0, D1"}`,
   ]
@@ -285,7 +263,7 @@ test "a dot that misses a crossing, is on nothing or is where a wire crosses a b
         {"text": "D[0..1]", "at": [30, -20]}, {"text": "D[0..1]", "at": [30, 20]}]}
     `)
   expect list.groups == []
-  expect list.warning_lines() == [
+  expect as_json(list.warnings) == [
     `{"kind":"stray_dot","sheet":"main","at":[-70,70]}`,
     `{"kind":"stray_dot","sheet":"main","at":[1,0]}`,
     `{"kind":"stray_dot","sheet":"main","at":[30,0]}`,
@@ -303,7 +281,7 @@ test "a dot isn't stray on a pin, a T of wires or of buses, a corner, a label or
         {"text": "D0", "at": [30, 0]}, {"text": "D[0..1]", "at": [50, -20]},
         {"text": "D[0..1]", "at": [50, 20]}, {"text": "D[0..1]", "at": [70, 10]}]}
     `)
-  expect list.summary() == ["D0: R1.2 R2.2"]
+  expect summary(list) == ["D0: R1.2 R2.2"]
   expect list.warnings == []
 }
 
@@ -316,7 +294,8 @@ test "a repeated reference isn't given to another part that's shortened to it" {
     `
   list = convert(sheets, 3)
   expect list.parts.map(part => part.name) == ["R_2", "R10", "R_3"]
-  expect list.renames() == ["renamed part R100 in / to R_2", "renamed part R10 in /b to R_3"]
+  expect messages(list.renamed)
+    == ["renamed part R100 in / to R_2", "renamed part R10 in /b to R_3"]
 }
 
 test "a repeated label isn't given to another group that's shortened to it" {
@@ -332,8 +311,8 @@ test "a repeated label isn't given to another group that's shortened to it" {
       "labels": [{"text": "SENSE", "at": [1, 10]}]}
     `
   list = convert(sheets, 5)
-  expect list.summary() == ["SEN_2: R1.2 R2.2", "SENSE: R3_a.2 R4_a.2", "SEN_3: R3_b.2 R4_b.2"]
-  expect list.renames()[4..]
+  expect summary(list) == ["SEN_2: R1.2 R2.2", "SENSE: R3_a.2 R4_a.2", "SEN_3: R3_b.2 R4_b.2"]
+  expect messages(list.renamed)[4..]
     == ["renamed group SENSE_HI in / to SEN_2", "renamed group SENSE in /b to SEN_3"]
 }
 
@@ -346,7 +325,7 @@ test "equal warnings are given once, at the first one's place" {
         {"text": "B", "at": [0, 0]}, {"text": "A", "at": [0, 0]},
         {"text": "B", "at": [0, 0], "scope": "port"}]}
     `)
-  expect list.warning_lines() == [
+  expect as_json(list.warnings) == [
     `{"kind":"empty_line","sheet":"main","at":[5,5]}`,
     `{"kind":"empty_line","sheet":"main","at":[1,1]}`,
     `{"kind":"loose_label","sheet":"main","at":[0,0],"name":"B"}`,
@@ -368,8 +347,8 @@ const oscillator = `
 
 test "a hidden pin is on a global label, and has no tip for a dot to join" {
   list = Netlist.of(drawing.parse(oscillator), 32)
-  expect list.summary() == ["GND: X1.2 X2.2", "VCC: X1.4 X2.4"]
-  expect list.warning_lines() == [
+  expect summary(list) == ["GND: X1.2 X2.2", "VCC: X1.4 X2.4"]
+  expect as_json(list.warnings) == [
     `{"kind":"stray_dot","sheet":"main","at":[0,0]}`,
     `{"kind":"local_and_global","sheet":"main","name":"VCC"}`,
   ]
@@ -390,7 +369,7 @@ test "a mark that misses is reported last, and quiets no other warning" {
       "no_connects": [[5, 5], [0, 0], [-5, 9], [5, 5]]},
     "empty": {"junctions": [[0, 0]], "no_connects": [[0, 0]]}
     `)
-  expect list.messages() == [
+  expect messages(list.warnings) == [
     "sheet main at [5, 5]: a label has nothing of its kind to name: A",
     "sheet main: a subsheet's pin has no port inside: a/IN",
     "sheet main at [-5, 9]: a no-connect mark is on no pin",
@@ -425,7 +404,7 @@ test "a marked pin is open on purpose only in the copies that leave it open" {
       "labels": [{"text": "IN", "at": [-1, 0], "scope": "port"}],
       "no_connects": [[-1, 0]]}
     `)
-  expect list.summary() == ["IN: R1.2 R2_a.1"]
+  expect summary(list) == ["IN: R1.2 R2_a.1"]
   expect list.unconnected.filter(pin => pin.no_connect == true).map(pin => (pin.part, pin.pin))
     == [("R2_b", "1")]
 }

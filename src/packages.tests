@@ -1,22 +1,20 @@
 import json
+import ./helpers { convert, messages }
 import ./netlist { Gate, Netlist }
 
-// Reads a drawing whose top sheet is "main". A and B are two gates of one package, and C is a plain
-// part. Each has one pin to the left of its origin, and one to the right. P and Q share pin 8, at
-// their origins, and H has it hidden.
-fn convert(sheets: Str) -> Netlist {
-  symbols = `
-    "A": {"pins": {"1": [-1, 0], "2": [1, 0]}},
-    "B": {"pins": {"3": [-1, 0], "4": [1, 0]}},
-    "C": {"pins": {"1": [-1, 0], "2": [1, 0]}},
-    "P": {"pins": {"8": [0, 0]}, "shared": ["8"]},
-    "Q": {"pins": {"7": [1, 0], "8": [0, 0]}, "shared": ["8", "8"]},
-    "H": {"pins": {}, "hidden": {"8": "VCC"}},
-    "UNSHARED": {"pins": {"8": [0, 0]}}
-    `
-  source = `{"top": "main", "symbols": {` + symbols + `}, "sheets": {` + sheets + "}}"
-  Netlist.of(drawing.parse(source), 32)
-}
+// A and B are two gates of one package, and C is a plain part. Each has one pin to the left of its
+// origin, and one to the right. P and Q share pin 8, at their origins, and H has it hidden.
+const gate_symbols = `
+  "A": {"pins": {"1": [-1, 0], "2": [1, 0]}},
+  "B": {"pins": {"3": [-1, 0], "4": [1, 0]}},
+  "C": {"pins": {"1": [-1, 0], "2": [1, 0]}},
+  "P": {"pins": {"8": [0, 0]}, "shared": ["8"]},
+  "Q": {"pins": {"7": [1, 0], "8": [0, 0]}, "shared": ["8", "8"]},
+  "H": {"pins": {}, "hidden": {"8": "VCC"}},
+  "UNSHARED": {"pins": {"8": [0, 0]}}
+  `
+
+fn with_gates(sheets: Str) -> Netlist { convert(sheets, symbols: gate_symbols) }
 
 // Two parts on the top sheet, with more fields for each.
 fn pair(first: Str, second: Str) -> Netlist {
@@ -25,7 +23,7 @@ fn pair(first: Str, second: Str) -> Netlist {
       "U1": {"symbol": "A", "at": [0, 0]FIRST},
       "U1B": {"symbol": "B", "at": [2, 0]SECOND}}}
     `
-  convert(sheets.replace("FIRST", first).replace("SECOND", second))
+  with_gates(sheets.replace("FIRST", first).replace("SECOND", second))
 }
 
 const in_u1 = `, "package": "U1"`
@@ -89,23 +87,24 @@ const twice = `
 
 test "each copy has its own local package, and can't have a global one" {
   sheets = twice.replace("USES", `"a": {"sheet": "amp"}, "b": {"sheet": "amp"}`)
-  expect convert(sheets.replace("SCOPE", "local")).parts.map(part => part.name) == ["U1_a", "U1_b"]
-  expect convert(sheets.replace("SCOPE", "global")) fails Problem.global_gate_copied("amp", "U1")
+  expect with_gates(sheets.replace("SCOPE", "local")).parts.map(part => part.name)
+    == ["U1_a", "U1_b"]
+  expect with_gates(sheets.replace("SCOPE", "global")) fails Problem.global_gate_copied("amp", "U1")
 }
 
 test "a gate that's drawn twice is refused, unless its sheet is unused" {
   sheets = twice.replace("SCOPE", "local").replace(`"B"`, `"A"`)
-  expect convert(sheets.replace("USES", `"a": {"sheet": "amp"}`)) fails Problem.unshared_pin(
+  expect with_gates(sheets.replace("USES", `"a": {"sheet": "amp"}`)) fails Problem.unshared_pin(
     "U1",
     "/a",
     "U1B",
     "1",
   )
-  expect convert(sheets.replace("USES", "")).parts == []
+  expect with_gates(sheets.replace("USES", "")).parts == []
 }
 
 test "a global package has no path, even where it has to be renamed" {
-  list = convert(`
+  list = with_gates(`
     "main": {
       "parts": {"U1": {"symbol": "C", "at": [0, 0]}},
       "subsheets": {"a": {"sheet": "one"}, "b": {"sheet": "other"}}},
@@ -125,7 +124,7 @@ fn row(symbols: [Str], fields: Str = "") -> Netlist {
       .replace("SYMBOL", symbols[at])
   })
 
-  convert(`"main": {"parts": {` + gates.join(", ") + "}" + fields + "}")
+  with_gates(`"main": {"parts": {` + gates.join(", ") + "}" + fields + "}")
 }
 
 test "a pin that's wired only to itself is unconnected, and stands at its first place" {
@@ -147,8 +146,6 @@ test "a shared number has to be among the symbol's pins, even if it's unused" {
   ) fails Problem.unknown_shared_pin("S", "8")
 }
 
-fn Netlist.messages(self) -> List<Text> { @warnings.map(warning => "{warning}") }
-
 fn labels(first: Str, second: Str) -> Text {
   `, "labels": [{"at": [0, 0], "text": ` + first + `}, {"at": [10, 0], "text": ` + second + "}]"
 }
@@ -156,12 +153,12 @@ fn labels(first: Str, second: Str) -> Text {
 const joined_by_8 = "board: a shared pin joins separate circuits: U1/8"
 
 test "a shared pin between two labels is reported, unless they're connected anyway" {
-  expect row(["P", "Q"], labels(`"A"`, `"B"`)).messages() == [joined_by_8]
-  expect row(["P", "Q"], labels(`"A"`, `"A"`)).messages() == []
+  expect messages(row(["P", "Q"], labels(`"A"`, `"B"`)).warnings) == [joined_by_8]
+  expect messages(row(["P", "Q"], labels(`"A"`, `"A"`)).warnings) == []
 }
 
 test "joined_globals follows a shared pin, but a sheet's own warnings don't" {
-  expect row(["P", "Q", "H"], labels(`"VCC"`, `"GND", "scope": "global"`)).messages() == [
+  expect messages(row(["P", "Q", "H"], labels(`"VCC"`, `"GND", "scope": "global"`)).warnings) == [
     "sheet main: a local label isn't wired to the global one of the same name: VCC",
     `board: different global labels are connected: "GND, VCC"`,
     joined_by_8,
@@ -169,6 +166,6 @@ test "joined_globals follows a shared pin, but a sheet's own warnings don't" {
 }
 
 test "a wire is a circuit if it reaches another pin, and not just the same pin of another gate" {
-  expect row(["P", "P", "H"], `, "wires": [[[0, 0], [10, 0]]]`).messages() == []
-  expect row(["P", "A", "H"], `, "wires": [[[0, 0], [9, 0]]]`).messages() == [joined_by_8]
+  expect messages(row(["P", "P", "H"], `, "wires": [[[0, 0], [10, 0]]]`).warnings) == []
+  expect messages(row(["P", "A", "H"], `, "wires": [[[0, 0], [9, 0]]]`).warnings) == [joined_by_8]
 }

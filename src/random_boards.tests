@@ -124,7 +124,7 @@ data Written is Json {
 
 type Length = Int where 4 <= it <= 16
 
-fn convert(source: Drawing, max_length: Length) -> Written {
+fn Written.of(source: Drawing, max_length: Length) -> Written {
   json.decode_strict<Written>(Netlist.of(drawing.parse(json.encode(source)), max_length).to_json())
 }
 
@@ -152,14 +152,14 @@ test "every pin is listed once, with just the pins that the model connects it to
   max_length: Length,
 ) {
   source = random_drawing(seed)
-  expect_connections(convert(source, max_length), Model.of(source))
+  expect_connections(Written.of(source, max_length), Model.of(source))
 }
 
 test "the written names are short and distinct, and each change is reported" (
   seed: u64,
   max_length: Length,
 ) {
-  written = convert(random_drawing(seed), max_length)
+  written = Written.of(random_drawing(seed), max_length)
   for given in [written.parts.map(part => part.name), written.groups.map(group => group.name)] {
     expect given.all(name => name.size <= max_length)
     expect Set.of(given.map(name => name.upper_ascii())).size == given.size
@@ -201,7 +201,7 @@ fn drawing_with_rival_names(seed: u64) -> Drawing {
 
 test "parts and groups get the names that the model gives them" (seed: u64) {
   max_length = each(4..8)
-  written = convert(drawing_with_rival_names(seed), max_length)
+  written = Written.of(drawing_with_rival_names(seed), max_length)
   parts = written.parts.map(part => model.Unnamed { text: part.reference, path: part.path })
   groups = written.groups.map(group => {
     if group.labels.first() is some(label) {
@@ -237,7 +237,7 @@ fn expect_labels(written: Written, expected: Model) {
 
 test "labels and groups are listed in the model's order" (seed: u64) {
   source = random_drawing(seed)
-  expect_labels(convert(source, 16), Model.of(source))
+  expect_labels(Written.of(source, 16), Model.of(source))
 }
 
 // Each labeled group's name, with the pins that it names.
@@ -261,8 +261,8 @@ test "listing subsheets in another order renames no labeled group" (
     }
   }
 
-  expect convert(reordered, max_length).labeled_groups()
-    == convert(source, max_length).labeled_groups()
+  expect Written.of(reordered, max_length).labeled_groups()
+    == Written.of(source, max_length).labeled_groups()
 }
 
 // A warning that's given twice counts twice, but their order is left open.
@@ -303,7 +303,7 @@ fn expect_warnings(written: Written, source: Drawing) {
 
 test "the warnings are those that the model finds, on every sheet" (seed: u64) {
   source = random_drawing(seed)
-  expect_warnings(convert(source, 16), source)
+  expect_warnings(Written.of(source, 16), source)
 }
 
 // Has a label on about half of its wires' ends.
@@ -323,7 +323,7 @@ fn drawing_with_labeled_ends(seed: u64) -> Drawing {
 
 test "the warnings are those that the model finds, with labels on the wires' ends" (seed: u64) {
   source = drawing_with_labeled_ends(seed)
-  expect_warnings(convert(source, 16), source)
+  expect_warnings(Written.of(source, 16), source)
 }
 
 // The crowd seldom shorts a bundle, so this adds spots that each tie two or three names together.
@@ -362,7 +362,7 @@ fn of_kind(warnings: [Warning], kind: WarningKind) -> List<Warning> {
 
 test "the joined members are those that the model finds, in its order" (seed: u64) {
   source = drawing_with_ties(seed)
-  expect of_kind(convert(source, 16).warnings, :joined_members)
+  expect of_kind(Written.of(source, 16).warnings, :joined_members)
     == of_kind(model.warnings(source), :joined_members)
 }
 
@@ -383,7 +383,7 @@ fn drawing_with_many_buses(seed: u64) -> Drawing {
 
 test "the warnings are those that the model finds, with buses under the wires' ends" (seed: u64) {
   source = drawing_with_many_buses(seed)
-  expect_warnings(convert(source, 16), source)
+  expect_warnings(Written.of(source, 16), source)
 }
 
 // Has dots on and around the crowd, some of them twice. They would join buses that don't line up,
@@ -410,12 +410,12 @@ fn as_one_bundle(text: Name) -> Name {
 
 test "the stray dots are those that the model finds, in its order" (seed: u64) {
   source = drawing_with_dots(seed)
-  expect of_kind(convert(source, 16).warnings, :stray_dot)
+  expect of_kind(Written.of(source, 16).warnings, :stray_dot)
     == of_kind(model.warnings(source), :stray_dot)
 }
 
 fn expect_as_modeled(source: Drawing) {
-  (written, expected) = (convert(source, 16), Model.of(source))
+  (written, expected) = (Written.of(source, 16), Model.of(source))
   expect_connections(written, expected)
   expect_labels(written, expected)
   for pin in written.unconnected {
@@ -521,7 +521,7 @@ test "stacked pins get the model's connections, labels and warnings" (seed: u64)
 
 test "the parts and their gates are the model's, in its order" (seed: u64) {
   source = drawing_with_gates(seed)
-  (written, expected) = (convert(source, 16).parts, model.parts(source))
+  (written, expected) = (Written.of(source, 16).parts, model.parts(source))
   expect written.size == expected.size
   for at, part in written {
     (drawn, first) = (expected[at], expected[at][0])
@@ -564,11 +564,11 @@ test "drawings with marks get the model's connections, open pins, labels and war
 }
 
 test "marks change nothing in the list but its open pins and their own warnings" (seed: u64) {
-  var written = convert(drawing_with_marks(seed), 16)
+  var written = Written.of(drawing_with_marks(seed), 16)
   for edit pin in written.unconnected { pin.no_connect = none }
   written.warnings.retain(warning => warning.kind is not :loose_no_connect | :connected_no_connect)
 
-  expect written == convert(drawing_with_gates(seed), 16)
+  expect written == Written.of(drawing_with_gates(seed), 16)
 }
 
 test "the random drawings mark shared pins, both open ones and connected ones" {
@@ -586,7 +586,7 @@ test "the random drawings mark shared pins, both open ones and connected ones" {
 
 test "loose marks come last among their sheet's own warnings, in the model's order" (seed: u64) {
   source = drawing_with_marks(seed)
-  (written, expected) = (convert(source, 16).warnings, model.warnings(source))
+  (written, expected) = (Written.of(source, 16).warnings, model.warnings(source))
   for name, _ in source.sheets {
     loose = of_kind(expected, :loose_no_connect).filter(warning => warning.sheet == name)
     own = written.filter(
@@ -599,7 +599,7 @@ test "loose marks come last among their sheet's own warnings, in the model's ord
 test "the random drawings get every kind of warning, away from the top sheet" {
   var kinds = Set<WarningKind>()
   for seed in 0..40 {
-    for warning in convert(random_drawing(u64(seed)), 16).warnings {
+    for warning in Written.of(random_drawing(u64(seed)), 16).warnings {
       if warning.sheet != "top" { kinds.add(warning.kind) }
     }
   }
@@ -607,10 +607,11 @@ test "the random drawings get every kind of warning, away from the top sheet" {
   // The other kinds need marks and gates.
   expect Set.of(WarningKind.all).difference(kinds).keys()
     == [:loose_no_connect, :joined_by_pin, :connected_no_connect]
-  expect of_kind(convert(drawing_with_marks(0), 16).warnings, :loose_no_connect)
+  expect of_kind(Written.of(drawing_with_marks(0), 16).warnings, :loose_no_connect)
     .any(each => each.sheet != "top")
-  expect convert(drawing_with_gates(0), 16).warnings.any(each => each.kind == :joined_by_pin)
-  expect convert(drawing_with_marks(0), 16).warnings.any(each => each.kind == :connected_no_connect)
+  expect Written.of(drawing_with_gates(0), 16).warnings.any(each => each.kind == :joined_by_pin)
+  expect Written.of(drawing_with_marks(0), 16).warnings
+    .any(each => each.kind == :connected_no_connect)
 }
 
 // Whether fewer pins are connected once the bundles of this width lose their labels.
@@ -620,8 +621,8 @@ fn joins_pins_by_bundle(source: Drawing, width: Int) -> Bool {
     sheet.labels.retain(label => model.members(label.text).size != width)
   }
 
-  convert(without, 16).groups.sum(group => group.pins.size)
-    < convert(source, 16).groups.sum(group => group.pins.size)
+  Written.of(without, 16).groups.sum(group => group.pins.size)
+    < Written.of(source, 16).groups.sum(group => group.pins.size)
 }
 
 test "the random drawings connect pins through bundles of each width" {
@@ -689,7 +690,7 @@ fn risky_drawing(seed: u64) -> Drawing {
 }
 
 fn refusal(source: Drawing) -> Problem? {
-  _ = convert(source, 16) catch Problem(problem) { return problem }
+  _ = Written.of(source, 16) catch Problem(problem) { return problem }
   none
 }
 
