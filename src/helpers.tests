@@ -1,8 +1,10 @@
-// What the tests share: ways to make a small drawing, and to read its list.
+// What the tests share: ways to make a small drawing, to read its list, and to run the command.
 
 import json
+import server/scenarios { CommandResult, run_command }
 import ./drawing { Drawing }
 import ./findings { Warning }
+import ./main
 import ./names { MaxLength }
 import ./netlist { Label, Netlist }
 
@@ -37,3 +39,29 @@ pub fn messages<T: Shown>(entries: [T]) -> List<Text> { entries.map(entry => "{e
 
 // Warnings as the list has them.
 pub fn as_json(warnings: [Warning]) -> List<Text> { warnings.map(warning => json.encode(warning)) }
+
+// Runs the real main on a simulated machine, with this drawing as its standard input.
+pub fn run_on(source: [u8], options: Str = "") -> CommandResult {
+  var result = CommandResult {}
+  scenarios.run(main.main, autostart: false, () => {
+    result = run_command("- {options}", input: source)
+  })
+
+  result
+}
+
+const cases = embed "../cases/"
+
+fn case_file(name: Str) -> Text {
+  (_, contents) = cases.first_where(file => file.0 == name) else panic("cases/ has no such file")
+  contents.utf8_lossy()
+}
+
+// Runs the command on cases/NAME.json, and expects the very text of cases/NAME.list.json. Returns
+// what it wrote to standard error.
+pub fn expect_list(name: Str, options: Str = "") -> Text {
+  result = run_on(case_file("{name}.json"), options)
+  expect result.exit_code == 0
+  expect result.stdout == case_file("{name}.list.json")
+  result.stderr
+}

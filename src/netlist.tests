@@ -359,52 +359,3 @@ test "a symbol's hidden pins are listed after its others" {
   expect list.unconnected.map(pin => "{pin.pin}: {listed(pin.labels)}")
     == ["3: VCC in /", "4: VCC", "2: GND"]
 }
-
-test "a mark that misses is reported last, and quiets no other warning" {
-  list = convert(`
-    "main": {
-      "junctions": [[5, 5]],
-      "labels": [{"text": "A", "at": [5, 5]}],
-      "subsheets": {"a": {"sheet": "empty", "pins": {"IN": [0, 0]}}},
-      "no_connects": [[5, 5], [0, 0], [-5, 9], [5, 5]]},
-    "empty": {"junctions": [[0, 0]], "no_connects": [[0, 0]]}
-    `)
-  expect messages(list.warnings) == [
-    "sheet main at [5, 5]: a label has nothing of its kind to name: A",
-    "sheet main: a subsheet's pin has no port inside: a/IN",
-    "sheet main at [-5, 9]: a no-connect mark is on no pin",
-    "sheet main at [5, 5]: a no-connect mark is on no pin",
-    "sheet empty at [0, 0]: a dot joins nothing",
-    "sheet empty at [0, 0]: a no-connect mark is on no pin",
-  ]
-}
-
-test "a marked pin that's connected to another stays in its group and is reported, by wire or label" {
-  link = each(
-    `"wires": [[[1, 0], [4, 0]]]`,
-    `"labels": [{"text": "A", "at": [1, 0]}, {"text": "A", "at": [4, 0]}]`,
-  )
-  (marks, marked) = each(("[[1, 0]]", "R1/2"), ("[[1, 0], [4, 0]]", "R1/2 R2/1"))
-  parts = `"parts": {"R1": {"symbol": "R", "at": [0, 0]}, "R2": {"symbol": "R", "at": [5, 0]}}`
-  list = convert(`"main": {` + "{parts}, {link}, \"no_connects\": {marks}}")
-  warnings = marked.words().map(name => Warning { kind: :connected_no_connect, sheet: none, name })
-  expect list.groups.size == 1
-  expect list == Netlist { ..convert(`"main": {` + "{parts}, {link}}"), warnings }
-}
-
-test "a marked pin is open on purpose only in the copies that leave it open" {
-  list = convert(`
-    "main": {
-      "parts": {"R1": {"symbol": "R", "at": [0, 0]}},
-      "subsheets": {
-        "a": {"sheet": "amp", "pins": {"IN": [1, 0]}},
-        "b": {"sheet": "amp", "pins": {"IN": [9, 9]}}}},
-    "amp": {
-      "parts": {"R2": {"symbol": "R", "at": [0, 0]}},
-      "labels": [{"text": "IN", "at": [-1, 0], "scope": "port"}],
-      "no_connects": [[-1, 0]]}
-    `)
-  expect summary(list) == ["IN: R1.2 R2_a.1"]
-  expect list.unconnected.filter(pin => pin.no_connect == true).map(pin => (pin.part, pin.pin))
-    == [("R2_b", "1")]
-}
