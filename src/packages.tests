@@ -1,5 +1,6 @@
 import json
-import ./helpers { convert, messages }
+import server/scenarios
+import ./helpers { convert, expect_list, messages }
 import ./netlist { Gate, Netlist }
 
 // A and B are two gates of one package, and C is a plain part. Each has one pin to the left of its
@@ -29,6 +30,31 @@ fn pair(first: Str, second: Str) -> Netlist {
 const in_u1 = `, "package": "U1"`
 const in_global_u1 = `, "package": "U1", "scope": "global"`
 
+const twice = `
+  "main": {"subsheets": {USES}},
+  "amp": {"parts": {
+    "U1A": {"symbol": "A", "at": [0, 0], "package": "U1", "scope": "SCOPE"},
+    "U1B": {"symbol": "B", "at": [5, 0], "package": "U1", "scope": "SCOPE"}}}
+  `
+
+// Gates of U1 with these symbols, at x = 0, 10, 20 and so on, and more fields for their sheet.
+fn row(symbols: [Str], fields: Str = "") -> Netlist {
+  gates = List.filled_by(symbols.size, at => {
+    `"gN": {"symbol": "SYMBOL", "at": [N0, 0], "package": "U1"}`
+      .replace("N0", "{10 * at}")
+      .replace("gN", "g{at}")
+      .replace("SYMBOL", symbols[at])
+  })
+
+  with_gates(`"main": {"parts": {` + gates.join(", ") + "}" + fields + "}")
+}
+
+fn labels(first: Str, second: Str) -> Text {
+  `, "labels": [{"at": [0, 0], "text": ` + first + `}, {"at": [10, 0], "text": ` + second + "}]"
+}
+
+// Gates make one part
+
 test "a package's gates are one part, with the value and the footprint that any of them gives" {
   list = pair(in_u1 + `, "value": "TL072"`, in_u1 + `, "scope": "local", "footprint": "SO-8"`)
   expect list.parts == [
@@ -53,54 +79,11 @@ test "nothing is guessed from a key, and a package's case matters" {
   expect pair(in_u1, `, "package": "u1"`).parts.map(part => part.name) == ["U1", "u1_2"]
 }
 
-test "gates that give different values or footprints are refused" {
-  expect pair(in_u1 + `, "value": "TL072"`, in_u1 + `, "value": ""`) fails Problem.different_values(
-    "U1",
-    "/",
-    "U1B",
-  )
-  expect pair(
-    in_u1 + `, "footprint": "SO-8"`,
-    in_u1 + `, "footprint": "so-8"`,
-  ) fails Problem.different_footprints("U1", "/", "U1B")
-}
-
-test "a sheet can't give one reference to two kinds of part" {
-  (first, second) = each(("", in_u1), ("", in_global_u1), (in_u1, in_global_u1))
-  expect pair(first, second) fails Problem.reference_reused("main", "U1")
-}
-
-test "a gate's scope is local or global, and a plain part has none" {
-  expect pair(in_u1 + `, "scope": "port"`, "") fails json.Error { .. }
-  expect pair(
-    "",
-    each(`, "scope": "local"`, `, "scope": "global"`),
-  ) fails Problem.scope_without_package("main", "U1B")
-}
-
-const twice = `
-  "main": {"subsheets": {USES}},
-  "amp": {"parts": {
-    "U1A": {"symbol": "A", "at": [0, 0], "package": "U1", "scope": "SCOPE"},
-    "U1B": {"symbol": "B", "at": [5, 0], "package": "U1", "scope": "SCOPE"}}}
-  `
-
 test "each copy has its own local package, and can't have a global one" {
   sheets = twice.replace("USES", `"a": {"sheet": "amp"}, "b": {"sheet": "amp"}`)
   expect with_gates(sheets.replace("SCOPE", "local")).parts.map(part => part.name)
     == ["U1_a", "U1_b"]
   expect with_gates(sheets.replace("SCOPE", "global")) fails Problem.global_gate_copied("amp", "U1")
-}
-
-test "a gate that's drawn twice is refused, unless its sheet is unused" {
-  sheets = twice.replace("SCOPE", "local").replace(`"B"`, `"A"`)
-  expect with_gates(sheets.replace("USES", `"a": {"sheet": "amp"}`)) fails Problem.unshared_pin(
-    "U1",
-    "/a",
-    "U1B",
-    "1",
-  )
-  expect with_gates(sheets.replace("USES", "")).parts == []
 }
 
 test "a global package has no path, even where it has to be renamed" {
@@ -115,39 +98,20 @@ test "a global package has no path, even where it has to be renamed" {
   expect json.encode(list.renamed) == `[{"kind":"part","from":"U1","to":"U1_2"}]`
 }
 
-// Gates of U1 with these symbols, at x = 0, 10, 20 and so on, and more fields for their sheet.
-fn row(symbols: [Str], fields: Str = "") -> Netlist {
-  gates = List.filled_by(symbols.size, at => {
-    `"gN": {"symbol": "SYMBOL", "at": [N0, 0], "package": "U1"}`
-      .replace("N0", "{10 * at}")
-      .replace("gN", "g{at}")
-      .replace("SYMBOL", symbols[at])
-  })
+test "a global package has gates on several sheets, apart from a local one and an unused sheet"
+    with scenarios {
+  _ = expect_list("packages/global_on_several_sheets")
+}
 
-  with_gates(`"main": {"parts": {` + gates.join(", ") + "}" + fields + "}")
+// Shared pins
+
+test "a dual op-amp is one part, and its supply is wired on either gate" with scenarios {
+  _ = expect_list("packages/dual_op_amp")
 }
 
 test "a pin that's wired only to itself is unconnected, and stands at its first place" {
   list = row(["P", "A", "Q"], `, "wires": [[[0, 0], [0, 5]], [[0, 5], [20, 0]]]`)
   expect list.groups == [] and list.unconnected.map(pin => pin.pin) == ["8", "1", "2", "7"]
-}
-
-test "a number has to be shared on every gate that has it" {
-  expect row(["UNSHARED", "P"]) fails Problem.unshared_pin("U1", "/", "g0", "8")
-  expect row(["H", "P", "UNSHARED"]) fails Problem.unshared_pin("U1", "/", "g2", "8")
-}
-
-test "a shared number has to be among the symbol's pins, even if it's unused" {
-  source = `{"top": "t", "sheets": {"t": {}}, "symbols": {"S": {"pins": {}, "shared": ["8"]MORE}}}`
-  more = each("", `, "hidden": {"8": "VCC"}`)
-  expect Netlist.of(
-    drawing.parse(source.replace("MORE", more)),
-    32,
-  ) fails Problem.unknown_shared_pin("S", "8")
-}
-
-fn labels(first: Str, second: Str) -> Text {
-  `, "labels": [{"at": [0, 0], "text": ` + first + `}, {"at": [10, 0], "text": ` + second + "}]"
 }
 
 const joined_by_8 = "board: a shared pin joins separate circuits: U1/8"
@@ -168,4 +132,94 @@ test "joined_globals follows a shared pin, but a sheet's own warnings don't" {
 test "a wire is a circuit if it reaches another pin, and not just the same pin of another gate" {
   expect messages(row(["P", "P", "H"], `, "wires": [[[0, 0], [10, 0]]]`).warnings) == []
   expect messages(row(["P", "A", "H"], `, "wires": [[[0, 0], [9, 0]]]`).warnings) == [joined_by_8]
+}
+
+test "a shared pin that joins two supplies is reported, in just the copy where it does"
+    with scenarios {
+  _ = expect_list("packages/two_supplies_in_one_copy")
+}
+
+// Refusals
+
+test "gates that give different values or footprints are refused" {
+  expect pair(in_u1 + `, "value": "TL072"`, in_u1 + `, "value": ""`) fails Problem.different_values(
+    "U1",
+    "/",
+    "U1B",
+  )
+  expect pair(
+    in_u1 + `, "footprint": "SO-8"`,
+    in_u1 + `, "footprint": "so-8"`,
+  ) fails Problem.different_footprints("U1", "/", "U1B")
+}
+
+test "gates with different footprints are refused, by the package's name and the later gate's key" {
+  sheets = `
+    "main": {"parts": {
+      "first": {"symbol": "A", "at": [0, 0], "package": "U7", "footprint": "DIP-14"},
+      "second": {"symbol": "B", "at": [50, 0], "package": "U7", "footprint": "SO-14"}}}
+    `
+  expect with_gates(sheets) fails Problem.different_footprints("U7", "/", "second")
+}
+
+test "a sheet can't give one reference to two kinds of part" {
+  (first, second) = each(("", in_u1), ("", in_global_u1), (in_u1, in_global_u1))
+  expect pair(first, second) fails Problem.reference_reused("main", "U1")
+}
+
+test "a gate's scope is local or global, and a plain part has none" {
+  expect pair(in_u1 + `, "scope": "port"`, "") fails json.Error { .. }
+  expect pair(
+    "",
+    each(`, "scope": "local"`, `, "scope": "global"`),
+  ) fails Problem.scope_without_package("main", "U1B")
+}
+
+test "a global gate is refused on a sheet that's copied further up" {
+  sheets = `
+    "main": {"subsheets": {"a": {"sheet": "m"}, "b": {"sheet": "m"}}},
+    "m": {"subsheets": {"p": {"sheet": "s"}}},
+    "s": {"parts": {"supply": {"symbol": "PWR", "at": [0, 0], "package": "U7", "scope": "global"}}}
+    `
+  symbols = `"PWR": {"pins": {"14": [0, 10], "7": [0, -10]}, "shared": ["14", "7"]}`
+  expect convert(sheets, symbols: symbols) fails Problem.global_gate_copied("s", "U7")
+}
+
+test "a gate that's drawn twice is refused, unless its sheet is unused" {
+  sheets = twice.replace("SCOPE", "local").replace(`"B"`, `"A"`)
+  expect with_gates(sheets.replace("USES", `"a": {"sheet": "amp"}`)) fails Problem.unshared_pin(
+    "U1",
+    "/a",
+    "U1B",
+    "1",
+  )
+  expect with_gates(sheets.replace("USES", "")).parts == []
+}
+
+test "one gate that's drawn twice is refused, though some of its pins are shared" {
+  sheets = `
+    "main": {"parts": {
+      "first": {"symbol": "A", "at": [0, 0], "package": "U7"},
+      "second": {"symbol": "A", "at": [50, 0], "package": "U7"}}}
+    `
+  symbols = `
+    "A": {
+      "pins": {"1": [10, 0], "2": [-10, 5], "3": [-10, -5], "4": [0, -10], "8": [0, 10]},
+      "shared": ["4", "8"]}
+    `
+  expect convert(sheets, symbols: symbols) fails Problem.unshared_pin("U7", "/", "second", "1")
+}
+
+test "a number has to be shared on every gate that has it" {
+  expect row(["UNSHARED", "P"]) fails Problem.unshared_pin("U1", "/", "g0", "8")
+  expect row(["H", "P", "UNSHARED"]) fails Problem.unshared_pin("U1", "/", "g2", "8")
+}
+
+test "a shared number has to be among the symbol's pins, even if it's unused" {
+  source = `{"top": "t", "sheets": {"t": {}}, "symbols": {"S": {"pins": {}, "shared": ["8"]MORE}}}`
+  more = each("", `, "hidden": {"8": "VCC"}`)
+  expect Netlist.of(
+    drawing.parse(source.replace("MORE", more)),
+    32,
+  ) fails Problem.unknown_shared_pin("S", "8")
 }
