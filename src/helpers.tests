@@ -20,6 +20,18 @@ pub fn convert(sheets: Str, max_length: MaxLength = 32, symbols: Str = resistor)
   Netlist.of(with_sheets(sheets, symbols), max_length)
 }
 
+// Two copies of a sheet with a dangling wire, one of another sheet, and a sheet that's unused.
+pub const stereo = `
+  "main": {
+    "parts": {"R1": {"symbol": "R", "at": [0, 0]}},
+    "subsheets": {"left": {"sheet": "amp"}, "right": {"sheet": "amp"}, "dc": {"sheet": "power"}}},
+  "amp": {
+    "parts": {"R1": {"symbol": "R", "at": [0, 0]}, "R2": {"symbol": "R", "at": [2, 0]}},
+    "wires": [[[3, 0], [5, 0]]]},
+  "power": {"parts": {"R9": {"symbol": "R", "at": [0, 0]}}},
+  "spare": {"parts": {"R9": {"symbol": "R", "at": [0, 0]}}}
+  `
+
 // Each group as its name and pins, such as "VCC: R1.1 R2.1".
 pub fn summary(list: Netlist) -> List<Text> {
   list.groups.map(group => {

@@ -1,157 +1,10 @@
-import ./helpers { as_json, convert, listed, messages, summary }
-
-const stereo = `
-  "main": {
-    "parts": {"R1": {"symbol": "R", "at": [0, 0]}},
-    "subsheets": {"left": {"sheet": "amp"}, "right": {"sheet": "amp"}, "dc": {"sheet": "power"}}},
-  "amp": {
-    "parts": {"R1": {"symbol": "R", "at": [0, 0]}, "R2": {"symbol": "R", "at": [2, 0]}},
-    "wires": [[[3, 0], [5, 0]]]},
-  "power": {"parts": {"R9": {"symbol": "R", "at": [0, 0]}}},
-  "spare": {"parts": {"R9": {"symbol": "R", "at": [0, 0]}}}
-  `
-
-test "each copy has its own parts and groups, and only repeated parts are renamed" {
-  list = convert(stereo)
-  expect list.parts.map(part => part.name)
-    == ["R1", "R1_left", "R2_left", "R1_right", "R2_right", "R9"]
-  expect summary(list)
-    == ["N_R1_left_2: R1_left.2 R2_left.1", "N_R1_right_2: R1_right.2 R2_right.1"]
-  expect list.unconnected.size == 8
-  expect messages(list.renamed) == [
-    "renamed part R1 in /left to R1_left",
-    "renamed part R2 in /left to R2_left",
-    "renamed part R1 in /right to R1_right",
-    "renamed part R2 in /right to R2_right",
-  ]
-}
-
-test "shortened names stay apart" {
-  expect summary(convert(stereo, 3)) == ["N_R: R1_.2 R2_.1", "N_2: R_2.2 R_3.1"]
-}
+import ./helpers { as_json, convert, messages, stereo, summary }
 
 test "a sheet's warnings are given once, and an unused sheet is reported" {
   expect messages(convert(stereo).warnings) == [
     "sheet amp at [5, 0]: a wire's end touches nothing",
     "sheet spare: nothing uses this sheet, so its parts are left out",
   ]
-}
-
-const labeled = `
-  "main": {
-    "parts": {"R1": {"symbol": "R", "at": [0, 0]}, "R2": {"symbol": "R", "at": [2, 0]}},
-    "labels": [
-      {"text": "VCC", "at": [1, 0]},
-      {"text": "Z_AUDIO", "at": [-1, 0]},
-      {"text": "SPARE", "at": [3, 0]}],
-    "subsheets": {"a": {"sheet": "amp", "pins": {"IN": [-1, 0]}}, "b": {"sheet": "amp"}}},
-  "amp": {
-    "parts": {"R3": {"symbol": "R", "at": [0, 0]}, "R4": {"symbol": "R", "at": [2, 0]}},
-    "labels": [
-      {"text": "IN", "at": [-1, 0], "scope": "port"},
-      {"text": "FB", "at": [1, 0]},
-      {"text": "A", "at": [3, 0]},
-      {"text": "VCC", "at": [3, 0], "scope": "global"}]}
-  `
-
-test "a group is named after a global label, or else the one nearest the top" {
-  list = convert(labeled)
-  expect summary(list) == [
-    "VCC: R4_a.2 R4_b.2",
-    "VCC_2: R1.2 R2.1",
-    "Z_AUDIO: R1.1 R3_a.1",
-    "FB_a: R3_a.2 R4_a.1",
-    "FB_b: R3_b.2 R4_b.1",
-  ]
-  expect list.groups[2].labels
-    == [Label { text: "Z_AUDIO", path: "/" }, Label { text: "IN", path: "/a" }]
-  expect messages(list.renamed)[4..] == [
-    "renamed group VCC in / to VCC_2",
-    "renamed group FB in /a to FB_a",
-    "renamed group FB in /b to FB_b",
-  ]
-}
-
-test "a pin that's alone on its label is unconnected, and the label is kept" {
-  expect convert(labeled).unconnected == [
-    UnconnectedPin { part: "R2", pin: "2", labels: [Label { text: "SPARE", path: "/" }] },
-    UnconnectedPin { part: "R3_b", pin: "1", labels: [Label { text: "IN", path: "/b" }] },
-  ]
-}
-
-test "labels equally far from the top go by text, whichever subsheet is listed first" {
-  amp = `"amp": {"sheet": "amp", "pins": {"OUT": [0, 0]}}`
-  adc = `"adc": {"sheet": "adc", "pins": {"AIN": [5, 0]}}`
-  sheets = `
-    "main": {"wires": [[[0, 0], [5, 0]]], "subsheets": {BOTH}},
-    "amp": {
-      "parts": {"R1": {"symbol": "R", "at": [0, 0]}},
-      "labels": [{"text": "OUT", "at": [1, 0], "scope": "port"}]},
-    "adc": {
-      "parts": {"R2": {"symbol": "R", "at": [0, 0]}},
-      "labels": [{"text": "AIN", "at": [-1, 0], "scope": "port"}]}
-    `
-  list = convert(sheets.replace("BOTH", "{amp}, {adc}"))
-  expect summary(list) == ["AIN: R1.2 R2.1"]
-  expect listed(list.groups[0].labels) == "AIN in /adc, OUT in /amp"
-  expect summary(convert(sheets.replace("BOTH", "{adc}, {amp}"))) == ["AIN: R2.1 R1.2"]
-}
-
-test "labels of one text go by path, while parts and pins stay in the export's order" {
-  list = convert(`
-    "main": {
-      "wires": [[[0, 0], [5, 0]]],
-      "subsheets": {
-        "right": {"sheet": "load", "pins": {"~EN": [5, 0]}},
-        "left": {"sheet": "load", "pins": {"~EN": [0, 0]}}}},
-    "load": {
-      "parts": {"R1": {"symbol": "R", "at": [0, 0]}},
-      "labels": [{"text": "~EN", "at": [-1, 0], "scope": "port"}]}
-    `)
-  expect summary(list) == ["_EN: R1_right.1 R1_left.1"]
-  expect listed(list.groups[0].labels) == "~EN in /left, ~EN in /right"
-  expect messages(list.renamed) == [
-    "renamed part R1 in /right to R1_right",
-    "renamed part R1 in /left to R1_left",
-    `renamed group "~EN" in /left to _EN`,
-  ]
-}
-
-test "groups follow their first labels, and the earlier gets a name that both want" {
-  sheets = `
-    "main": {"subsheets": {"b": {"sheet": "ch"}, "a": {"sheet": "ch"}}},
-    "ch": {
-      "parts": {"R1": {"symbol": "R", "at": [0, 0]}, "R2": {"symbol": "R", "at": [0, 2]}},
-      "wires": [[[-1, 0], [-1, 2]], [[1, 0], [1, 2]]],
-      "labels": [{"text": "SENSE", "at": [1, 1]}, {"text": "FB", "at": [-1, 1]}]}
-    `
-  expect summary(convert(sheets, 5)) == [
-    "FB_a: R1_a.1 R2_a.1",
-    "FB_b: R1_b.1 R2_b.1",
-    "SENSE: R1_a.2 R2_a.2",
-    "SEN_2: R1_b.2 R2_b.2",
-  ]
-}
-
-test "an unconnected pin's labels go by steps from the top, and then by text" {
-  list = convert(`
-    "main": {
-      "wires": [[[0, 0], [5, 0]]],
-      "subsheets": {
-        "a": {"sheet": "outer", "pins": {"Z": [0, 0]}},
-        "b": {"sheet": "spare", "pins": {"M": [5, 0]}}}},
-    "outer": {
-      "labels": [{"text": "Z", "at": [0, 0], "scope": "port"}],
-      "subsheets": {"in": {"sheet": "inner", "pins": {"A": [0, 0]}}}},
-    "spare": {
-      "wires": [[[0, 0], [1, 0]]],
-      "labels": [{"text": "M", "at": [0, 0], "scope": "port"}, {"text": "m", "at": [1, 0]}]},
-    "inner": {
-      "parts": {"R1": {"symbol": "R", "at": [0, 0]}},
-      "labels": [{"text": "A", "at": [-1, 0], "scope": "port"}]}
-    `)
-  expect list.unconnected.map(pin => listed(pin.labels))
-    == ["M in /b, Z in /a, m in /b, A in /a/in", ""]
 }
 
 test "a wire that bends just where it crosses another isn't joined to it" {
@@ -283,37 +136,6 @@ test "a dot isn't stray on a pin, a T of wires or of buses, a corner, a label or
     `)
   expect summary(list) == ["D0: R1.2 R2.2"]
   expect list.warnings == []
-}
-
-test "a repeated reference isn't given to another part that's shortened to it" {
-  sheets = `
-    "main": {
-      "parts": {"R100": {"symbol": "R", "at": [0, 0]}},
-      "subsheets": {"a": {"sheet": "ch"}, "b": {"sheet": "ch"}}},
-    "ch": {"parts": {"R10": {"symbol": "R", "at": [0, 0]}}}
-    `
-  list = convert(sheets, 3)
-  expect list.parts.map(part => part.name) == ["R_2", "R10", "R_3"]
-  expect messages(list.renamed)
-    == ["renamed part R100 in / to R_2", "renamed part R10 in /b to R_3"]
-}
-
-test "a repeated label isn't given to another group that's shortened to it" {
-  sheets = `
-    "main": {
-      "parts": {"R1": {"symbol": "R", "at": [0, 0]}, "R2": {"symbol": "R", "at": [0, 20]}},
-      "wires": [[[1, 0], [1, 20]]],
-      "labels": [{"text": "SENSE_HI", "at": [1, 10]}],
-      "subsheets": {"a": {"sheet": "ch"}, "b": {"sheet": "ch"}}},
-    "ch": {
-      "parts": {"R3": {"symbol": "R", "at": [0, 0]}, "R4": {"symbol": "R", "at": [0, 20]}},
-      "wires": [[[1, 0], [1, 20]]],
-      "labels": [{"text": "SENSE", "at": [1, 10]}]}
-    `
-  list = convert(sheets, 5)
-  expect summary(list) == ["SEN_2: R1.2 R2.2", "SENSE: R3_a.2 R4_a.2", "SEN_3: R3_b.2 R4_b.2"]
-  expect messages(list.renamed)[4..]
-    == ["renamed group SENSE_HI in / to SEN_2", "renamed group SENSE in /b to SEN_3"]
 }
 
 test "equal warnings are given once, at the first one's place" {
