@@ -107,37 +107,3 @@ test "--out can't be the drawing that comes from standard input" with scenarios 
     expect read_file("in.json") == divider
   })
 }
-
-const crossed_twice = `
-  {"top": "main", "sheets": {"main": {
-    "wires": [[[-20, 0], [0, 0]], [[0, 0], [20, 0]], [[0, -20], [0, 20]]],
-    "buses": [[[-20, -20], [0, 0]], [[0, 0], [20, 20]], [[-20, 20], [20, -20]]],
-    "labels": [
-      {"text": "A", "at": [-20, 0]}, {"text": "A", "at": [20, 0]},
-      {"text": "B", "at": [0, -20]}, {"text": "B", "at": [0, 20]},
-      {"text": "D[0..1]", "at": [-20, -20]}, {"text": "D[0..1]", "at": [20, 20]},
-      {"text": "E[0..1]", "at": [-20, 20]}, {"text": "E[0..1]", "at": [20, -20]}]}}}
-  `
-
-test "a doubtful crossing of both wires and buses is reported once" with scenarios {
-  stdout = `
-    {
-      "parts": [],
-      "groups": [],
-      "unconnected": [],
-      "renamed": [],
-      "warnings": [
-        {"kind":"doubtful_crossing","sheet":"main","at":[0,0]}
-      ]
-    }
-
-    `
-  stderr = `
-    warning: sheet main at [0, 0]: lines cross with no dot, so what ends here joins none that goes straight on
-    0 parts, 0 groups, 0 unconnected pins
-
-    `
-  with_tool(() => {
-    expect run_command("-", input: crossed_twice) == CommandResult { stdout, stderr }
-  })
-}

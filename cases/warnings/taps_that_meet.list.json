@@ -1,0 +1,21 @@
+{
+  "parts": [
+    {"name":"J1","path":"/","reference":"J1","symbol":"P"},
+    {"name":"J2","path":"/","reference":"J2","symbol":"P"},
+    {"name":"J3","path":"/","reference":"J3","symbol":"P"},
+    {"name":"J4","path":"/","reference":"J4","symbol":"P"},
+    {"name":"J5","path":"/","reference":"J5","symbol":"P"},
+    {"name":"J6","path":"/","reference":"J6","symbol":"P"}
+  ],
+  "groups": [
+    {"name":"D0","labels":[{"text":"D0","path":"/"},{"text":"D8","path":"/"}],"pins":[{"part":"J1","pin":"1"},{"part":"J2","pin":"1"}]},
+    {"name":"D1","labels":[{"text":"D1","path":"/"}],"pins":[{"part":"J3","pin":"1"},{"part":"J4","pin":"1"}]},
+    {"name":"D2","labels":[{"text":"D2","path":"/"},{"text":"D9","path":"/"}],"pins":[{"part":"J5","pin":"1"},{"part":"J6","pin":"1"}]}
+  ],
+  "unconnected": [],
+  "renamed": [],
+  "warnings": [
+    {"kind":"joined_taps","sheet":"t","at":[0,-10]},
+    {"kind":"joined_taps","sheet":"t","at":[0,0]}
+  ]
+}

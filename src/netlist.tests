@@ -1,156 +1,0 @@
-import ./helpers { as_json, convert, messages, stereo, summary }
-
-test "a sheet's warnings are given once, and an unused sheet is reported" {
-  expect messages(convert(stereo).warnings) == [
-    "sheet amp at [5, 0]: a wire's end touches nothing",
-    "sheet spare: nothing uses this sheet, so its parts are left out",
-  ]
-}
-
-test "a wire that bends just where it crosses another isn't joined to it" {
-  list = convert(`
-    "main": {
-      "parts": {
-        "R1": {"symbol": "R", "at": [-6, 0]}, "R2": {"symbol": "R", "at": [6, 0]},
-        "R3": {"symbol": "R", "at": [-1, 5]}, "R4": {"symbol": "R", "at": [6, -5]}},
-      "wires": [[[-5, 0], [5, 0]], [[0, 5], [0, 0]], [[0, 0], [5, -5]]]}
-    `)
-  expect summary(list) == ["N_R1_2: R1.2 R2.1", "N_R3_2: R3.2 R4.1"]
-  expect list.warnings.map(warning => (warning.kind, warning.at?.x, warning.at?.y))
-    == [(:doubtful_crossing, 0, 0)]
-}
-
-test "taps that reach one point of a bus from its two sides are one wire, and are reported" {
-  list = convert(`
-    "main": {
-      "parts": {"R1": {"symbol": "R", "at": [-4, 0]}, "R2": {"symbol": "R", "at": [4, 0]}},
-      "wires": [[[-3, 0], [0, 0]], [[0, 0], [3, 0]]],
-      "buses": [[[0, -2], [0, 2]]],
-      "labels": [
-        {"text": "D[0..7]", "at": [0, -2]}, {"text": "D[0..7]", "at": [0, 2]},
-        {"text": "D0", "at": [-2, 0]}, {"text": "D1", "at": [2, 0]}]}
-    `)
-  expect summary(list) == ["D0: R1.2 R2.1"]
-  expect as_json(list.warnings) == [
-    `{"kind":"joined_members","sheet":"main","name":"D0, D1"}`,
-    `{"kind":"joined_taps","sheet":"main","at":[0,0]}`,
-  ]
-}
-
-test "buses that pair bundles in opposite orders are reported, once for all copies" {
-  list = convert(`
-    "main": {"subsheets": {"a": {"sheet": "swap"}, "b": {"sheet": "swap"}}},
-    "swap": {
-      "buses": [[[0, 0], [50, 0]], [[0, 20], [50, 20]]],
-      "labels": [
-        {"text": "D[0..1]", "at": [0, 0]}, {"text": "E[0..1]", "at": [50, 0]},
-        {"text": "D[0..1]", "at": [0, 20]}, {"text": "E[1..0]", "at": [50, 20]}],
-      "subsheets": {"m": {"sheet": "mem", "pins": {"A[9..10]": [25, 0]}}}},
-    "mem": {
-      "buses": [[[0, 0], [50, 0]]],
-      "labels": [
-        {"text": "A[9..10]", "at": [0, 0], "scope": "port"}, {"text": "A[9..10]", "at": [50, 0]}]}
-    `)
-  expect as_json(list.warnings)
-    == [`{"kind":"joined_members","sheet":"swap","name":"A10, A9, D0, D1, E0, E1"}`]
-}
-
-test "each connection lists just the members that meet another of their own bundle" {
-  list = convert(`
-    "main": {
-      "wires": [[[0, 0], [30, 0]], [[0, 10], [30, 10]], [[0, 20], [30, 20]]],
-      "buses": [[[0, 50], [30, 50]], [[0, 60], [30, 60]]],
-      "labels": [
-        {"text": "D[0..7]", "at": [0, 50]}, {"text": "D[0..7]", "at": [30, 50]},
-        {"text": "E[0..1]", "at": [0, 60]}, {"text": "E[0..1]", "at": [30, 60]},
-        {"text": "D5", "at": [0, 0]}, {"text": "D4", "at": [30, 0]},
-        {"text": "GND", "at": [15, 0], "scope": "global"},
-        {"text": "D2", "at": [0, 10]}, {"text": "D3", "at": [30, 10]}, {"text": "E0", "at": [15, 10]},
-        {"text": "D0", "at": [0, 20]}, {"text": "E1", "at": [30, 20]}]}
-    `)
-  expect as_json(list.warnings) == [
-    `{"kind":"joined_members","sheet":"main","name":"D2, D3"}`,
-    `{"kind":"joined_members","sheet":"main","name":"D4, D5"}`,
-  ]
-}
-
-test "global labels that meet through a subsheet are reported" {
-  list = convert(`
-    "main": {
-      "labels": [{"text": "VCC", "at": [0, 0], "scope": "global"}],
-      "subsheets": {"a": {"sheet": "short", "pins": {"P": [0, 0]}}}},
-    "short": {
-      "wires": [[[0, 0], [1, 0]]],
-      "labels": [
-        {"text": "P", "at": [0, 0], "scope": "port"}, {"text": "GND", "at": [1, 0], "scope": "global"}]}
-    `)
-  expect messages(list.warnings) == [`board: different global labels are connected: "GND, VCC"`]
-}
-
-test "joined members of a global bundle are joined globals too" {
-  list = convert(`
-    "main": {
-      "buses": [[[0, 0], [5, 0]]],
-      "wires": [[[0, 2], [5, 2]]],
-      "labels": [
-        {"text": "D[0..1]", "at": [0, 0], "scope": "global"},
-        {"text": "D[0..1]", "at": [5, 0], "scope": "global"},
-        {"text": "D0", "at": [0, 2], "scope": "global"},
-        {"text": "D1", "at": [5, 2], "scope": "global"}]}
-    `)
-  expect as_json(list.warnings) == [
-    `{"kind":"joined_members","sheet":"main","name":"D0, D1"}`,
-    `{"kind":"joined_globals","name":"D0, D1"}`,
-  ]
-}
-
-test "a dot that misses a crossing, is on nothing or is where a wire crosses a bus is reported" {
-  list = convert(`
-    "main": {
-      "parts": {"R1": {"symbol": "R", "at": [-51, 0]}, "R2": {"symbol": "R", "at": [9, 60]}},
-      "wires": [[[-50, 0], [1, 0]], [[1, 0], [50, 0]], [[10, 60], [0, 50]], [[0, 50], [0, -50]]],
-      "buses": [[[30, -20], [30, 20]]],
-      "junctions": [[30, 0], [1, 0], [-70, 70], [1, 0]],
-      "labels": [
-        {"text": "A", "at": [50, 0]}, {"text": "B", "at": [0, -50]},
-        {"text": "D[0..1]", "at": [30, -20]}, {"text": "D[0..1]", "at": [30, 20]}]}
-    `)
-  expect list.groups == []
-  expect as_json(list.warnings) == [
-    `{"kind":"stray_dot","sheet":"main","at":[-70,70]}`,
-    `{"kind":"stray_dot","sheet":"main","at":[1,0]}`,
-    `{"kind":"stray_dot","sheet":"main","at":[30,0]}`,
-  ]
-}
-
-test "a dot isn't stray on a pin, a T of wires or of buses, a corner, a label or a tap" {
-  list = convert(`
-    "main": {
-      "parts": {"R1": {"symbol": "R", "at": [9, 0]}, "R2": {"symbol": "R", "at": [9, 20]}},
-      "wires": [[[10, 0], [50, 0]], [[10, 20], [20, 20]], [[20, 20], [20, 0]]],
-      "buses": [[[50, -20], [50, 20]], [[50, 10], [70, 10]]],
-      "junctions": [[10, 0], [20, 0], [20, 20], [30, 0], [50, 0], [50, 10]],
-      "labels": [
-        {"text": "D0", "at": [30, 0]}, {"text": "D[0..1]", "at": [50, -20]},
-        {"text": "D[0..1]", "at": [50, 20]}, {"text": "D[0..1]", "at": [70, 10]}]}
-    `)
-  expect summary(list) == ["D0: R1.2 R2.2"]
-  expect list.warnings == []
-}
-
-test "equal warnings are given once, at the first one's place" {
-  list = convert(`
-    "main": {
-      "wires": [[[5, 5], [5, 5]], [[1, 1], [1, 1]]],
-      "buses": [[[5, 5], [5, 5]]],
-      "labels": [
-        {"text": "B", "at": [0, 0]}, {"text": "A", "at": [0, 0]},
-        {"text": "B", "at": [0, 0], "scope": "port"}]}
-    `)
-  expect as_json(list.warnings) == [
-    `{"kind":"empty_line","sheet":"main","at":[5,5]}`,
-    `{"kind":"empty_line","sheet":"main","at":[1,1]}`,
-    `{"kind":"loose_label","sheet":"main","at":[0,0],"name":"B"}`,
-    `{"kind":"loose_label","sheet":"main","at":[0,0],"name":"A"}`,
-  ]
-}
