@@ -62,6 +62,11 @@ pub fn run_on(source: [u8], options: Str = "") -> CommandResult {
   result
 }
 
+// How a run ends that writes no list.
+pub fn stopped(exit_code: u8, message: Str) -> CommandResult {
+  CommandResult { exit_code, stderr: "flatnet: {message}\n" }
+}
+
 const cases = embed "../cases/"
 
 fn case_file(name: Str) -> Text {

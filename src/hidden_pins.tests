@@ -39,3 +39,8 @@ test "hidden pins are on global labels, and are listed once for a package" with 
 test "a hidden pin that a power gate wires to something else is reported" with scenarios {
   _ = expect_list("hidden_pins/wired_on_a_power_gate")
 }
+
+test "a hidden pin that a gate on another sheet shows connects a local label to the global one"
+    with scenarios {
+  _ = expect_list("hidden_pins/shown_on_another_sheet")
+}

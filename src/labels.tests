@@ -1,6 +1,7 @@
-// The order of labels, which decides the one that a group is named after.
+// The labels that a group lists, and their order, which decides the one that it's named after.
 
-import ./helpers { convert, listed, messages, summary }
+import server/scenarios
+import ./helpers { convert, expect_list, listed, messages, summary }
 import ./netlist { Label, UnconnectedPin }
 
 const labeled = `
@@ -102,4 +103,8 @@ test "an unconnected pin's labels go by steps from the top, and then by text" {
     `)
   expect list.unconnected.map(pin => listed(pin.labels))
     == ["M in /b, Z in /a, m in /b, A in /a/in", ""]
+}
+
+test "a bundle that a subsheet's pin reverses shows only in the groups' labels" with scenarios {
+  _ = expect_list("labels/bundle_reversed_by_a_pin")
 }

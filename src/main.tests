@@ -1,5 +1,6 @@
 // These tests run the real main on a simulated machine.
 import server/scenarios { CommandResult, check_all_or_nothing, read_file, run_command }
+import ./helpers { stopped }
 
 const divider = `
   {"top": "main", "symbols": {"R": {"pins": {"1": [-1, 0], "2": [1, 0]}}},
@@ -43,10 +44,6 @@ const divider_report = `
 fn with_tool(scene: fn()) {
   files: [(Str, [u8])] = [("in.json", divider), ("old.json", "old\n")]
   scenarios.run(main, autostart: false, files: files, scene)
-}
-
-fn stopped(exit_code: u8, message: Str) -> CommandResult {
-  CommandResult { exit_code, stderr: "flatnet: {message}\n" }
 }
 
 test "the list goes to standard output, and the report to standard error" with scenarios {
@@ -97,6 +94,13 @@ test "a wrong command line exits with 2, and a failed write with 3" with scenari
     expect run_command("in.json --max-name 0").exit_code == 2
     expect run_command("").exit_code == 2
     expect run_command("in.json -o none/out.json").exit_code == 3
+  })
+}
+
+test "--out can't be the drawing's file by the very same name" with scenarios {
+  with_tool(() => {
+    expect run_command("in.json --out in.json") == stopped(2, "--out is the drawing itself")
+    expect read_file("in.json") == divider
   })
 }
 

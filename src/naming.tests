@@ -1,7 +1,7 @@
 // The names that a board's parts and groups get. names.tests has the three rounds by themselves.
 
 import server/scenarios
-import ./helpers { convert, expect_list, messages, stereo, summary }
+import ./helpers { convert, expect_list, messages, run_on, stereo, stopped, summary }
 
 test "each copy has its own parts and groups, and only repeated parts are renamed" {
   list = convert(stereo)
@@ -72,4 +72,17 @@ test "a repeated label isn't given to another group that's shortened to it" {
 test "each channel whose name fits keeps it, ahead of those that are numbered" with scenarios {
   report = expect_list("naming/twelve_channels", "--max-name 8")
   expect report.contains("renamed group OUT in /ch_2 to OUT_ch_2\n")
+}
+
+test "drawn names go first, then whole names, and then those that are cut or numbered"
+    with scenarios {
+  expect expect_list("naming/three_rounds", "--max-name 6 --quiet") == ""
+}
+
+test "a drawing is refused if there's no room to number a name" with scenarios {
+  source = `
+    {"top": "t", "symbols": {"P": {"pins": {"1": [0, 0]}}}, "sheets": {"t": {"parts": {
+      "R10": {"symbol": "P", "at": [0, 0]}, "R11": {"symbol": "P", "at": [10, 0]}}}}}
+    `
+  expect run_on(source, "--max-name 2") == stopped(1, "--max-name 2 leaves no free name for R11")
 }

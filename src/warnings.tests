@@ -6,6 +6,11 @@ import ./helpers { as_json, convert, expect_list, messages, run_on, stereo, summ
 
 // Their order, and how often each is given
 
+test "each sheet's warnings go kind by kind, and the sheets in the export's order" with scenarios {
+  report = expect_list("warnings/order_on_a_sheet")
+  expect report.ends_with("4 parts, 0 groups, 4 unconnected pins\n")
+}
+
 test "the board's warnings follow all of the sheets' own, kind by kind" with scenarios {
   report = expect_list("warnings/order_after_the_sheets")
   expect report.contains("2 parts, 1 group, 2 unconnected pins\n")
@@ -139,6 +144,10 @@ test "taps that meet on a bus are reported, straight or slanted, unless their la
     with scenarios {
   report = expect_list("warnings/taps_that_meet")
   expect report.contains("sheet t at [0, 0]: wires with different labels meet on a bus\n")
+}
+
+test "taps in one line that a third wire crosses get the crossing's warning alone" with scenarios {
+  _ = expect_list("warnings/taps_crossed_by_a_wire")
 }
 
 test "buses that pair bundles in opposite orders are reported, once for all copies" {
