@@ -730,17 +730,31 @@ fn onward(step: Line) -> Line {
 // Cuts lines into their smallest steps, each listed once.
 fn steps_of(lines: [Line]) -> List<Line> {
   var steps = List<Line>()
-  for (a, b) in lines {
-    for (from, to) in [(a, b), (b, a)] {
-      for (dx, dy) in directions {
-        walk = List.filled_by(9, n => Point { x: from.x + dx * i32(n), y: from.y + dy * i32(n) })
-        length = walk.find(to) else continue
-        for n in 0..length { steps.push_unique((walk[n], walk[n + 1])) }
-      }
-    }
+  for line in lines {
+    points = points_along(line)
+    for n in 1..points.size { steps.push_unique((points[n - 1], points[n])) }
   }
 
   steps
+}
+
+// From one end to the other, going in one of the model's directions.
+fn points_along(line: Line) -> List<Point> {
+  (from, to) = (min(line.0, line.1), max(line.0, line.1))
+  (across, up) = (to.x - from.x, to.y - from.y)
+  (dx, dy) = directions.first_where(((x, y)) => across * y == up * x)
+    else panic("the model knows this line's direction")
+  length = if dx == 0 { up / dy } else { across / dx }
+  List.filled_by(length + 1, n => Point { x: from.x + dx * i32(n), y: from.y + dy * i32(n) })
+}
+
+test "the model walks a line of any length, from either end" {
+  ((dx, dy), length) = (each(directions), each(-20, -9, 0, 9, 20))
+  far = Point { x: dx * i32(length), y: dy * i32(length) }
+  steps = steps_of([(Point { x: 0, y: 0 }, far)])
+  expect steps.size == length.abs()
+  expect steps.all(((from, to)) => (to.x - from.x, to.y - from.y) == (dx, dy))
+  expect length == 0 or ends_of(steps).has(far)
 }
 
 fn tip(part: Part, offset: Point) -> Point {
