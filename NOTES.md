@@ -54,9 +54,10 @@ These are the ones that neither SPEC.md nor README.md gives.
 ### Warnings
 - A sheet's warnings are given once, however many copies it has. An unused sheet gets only the
   warning that it's unused.
-- A sheet's stray dots go by x, then y, and its `joined_members` warnings by `name`, in byte order.
-  Among its `local_and_global` warnings, those for a text that only hidden pins make global come
-  last, in the order of those pins.
+- A sheet's warnings of one kind go by x, then y, with the wires' ahead of the buses'. But
+  `joined_members` goes by `name`, in byte order, and empty lines, labels, and subsheets' pins and
+  ports go as they're drawn. Among the `local_and_global` warnings, those for a text that only hidden
+  pins make global come last, in the order of those pins.
 - The `name` of a `joined_members` warning has each member that's there connected to another of its
   own bundle, each text once, in byte order, with ", " between them. Two connections with the same
   `name`, as on the pins of two subsheets, share one warning.

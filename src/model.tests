@@ -289,6 +289,20 @@ pub fn problems(source: Drawing) -> List<Problem> {
     + parts(source).flat_map(gates => disagreements(source, gates))
 }
 
+// The sheets that one uses, at any depth.
+fn sheets_inside(source: Drawing, outer: Name) -> Set<Name> {
+  var inside = Set<Name>()
+  for _ in 0..source.sheets.size {
+    for name, sheet in source.sheets {
+      if name == outer or inside.has(name) {
+        inside.extend(sheet.subsheets.map((_, subsheet) => subsheet.sheet))
+      }
+    }
+  }
+
+  inside
+}
+
 fn misused_gates(source: Drawing, name: Text) -> List<Problem> {
   (drawn, copy_count) = (source.sheets[name].parts, copies(source).count(each => each.1 == name))
   var found = List<Problem>()
@@ -399,19 +413,16 @@ fn clashes_between(sheet: Str, one: BusName, other: BusName) -> List<Problem> {
     .map(member => Problem.crossed_members(sheet, member))
 }
 
-// The warnings that the drawing should get ahead of `joined_by_pin`, each once. Only stray dots,
-// joined members and loose marks are in the list's order. Each later kind has its own function.
-pub fn warnings(source: Drawing) -> List<Warning> {
-  used = sheets_inside(source, source.top).union(Set.of([source.top]))
-  var found = Model.of(source).joined_globals()
-  for name, sheet in source.sheets {
-    if used.has(name) {
-      found += line_warnings(source, name, sheet) + name_warnings(source, name, sheet)
-      found += joined_members(source, name, sheet) + loose_marks(source, name, sheet)
-    } else {
-      found.push(Warning { kind: :unused_sheet, sheet: name })
-    }
-  }
+// All the warnings that the drawing should get, in the list's order, each once.
+pub fn warnings(source: Drawing, max_length: Int) -> List<Warning> {
+  (model, part_names) = (Model.of(source), names_by_owner(source, max_length))
+  found = source.sheets.keys().flat_map(name => sheet_warnings(source, name))
+    + model.joined_globals()
+    + about_pins(:joined_by_pin, joining_pins(source), part_names)
+    + about_pins(:connected_no_connect, model.connected_marked_pins(), part_names)
+    + model.apart_from_globals(source)
+    + model.shorted_parts(source, part_names)
+    + joined_taps(source)
 
   var each_once = List<Warning>()
   for warning in found { each_once.push_unique(warning) }
@@ -419,30 +430,52 @@ pub fn warnings(source: Drawing) -> List<Warning> {
   each_once
 }
 
-// The sheets that one uses, at any depth.
-fn sheets_inside(source: Drawing, outer: Name) -> Set<Name> {
-  var inside = Set<Name>()
-  for _ in 0..source.sheets.size {
-    for name, sheet in source.sheets {
-      if name == outer or inside.has(name) {
-        inside.extend(sheet.subsheets.map((_, subsheet) => subsheet.sheet))
-      }
-    }
+fn sheet_warnings(source: Drawing, name: Text) -> List<Warning> {
+  if not copies(source).any(each => each.1 == name) {
+    return [Warning { kind: :unused_sheet, sheet: name }]
   }
 
-  inside
+  sheet = source.sheets[name]
+  line_warnings(source, name, sheet)
+    + label_warnings(source, name, sheet)
+    + joined_members(source, name, sheet)
+    + port_warnings(source, name, sheet)
+    + loose_marks(source, name, sheet)
 }
 
+// Each part's name in the list, by its path and its reference.
+fn names_by_owner(source: Drawing, max_length: Int) -> Map<Text, Text> {
+  firsts = parts(source).map(drawn => drawn[0])
+  unnamed = firsts.map(first => {
+    path: Text? = if first.part.scope == :global { none } else { first.path }
+    Unnamed { text: first.part.package else first.key, path }
+  })
+
+  chosen = chosen_names(unnamed, max_length)
+  Map.of_pairs(List.filled_by(firsts.size, at => (firsts[at].owner(), chosen[at])))
+}
+
+// They have names such as "U1_a/8", for the pin "/a U1 8", and go by those.
+fn about_pins(kind: WarningKind, pins: [Text], part_names: Map<Text, Text>) -> List<Warning> {
+  texts = pins.map(pin => {
+    (owner, some(number)) = pin.cut_last(' ') else panic("a pin's key ends with its number")
+    "{part_names[owner]}/{number}"
+  })
+
+  texts.sorted().map(name => Warning { kind, sheet: none, name })
+}
+
+// By their first labels.
 fn Model.joined_globals(self) -> List<Warning> {
   globals = @labels.filter_map((key, label) => if label.1 is none { key } else { none })
   nets = globals.map(key => @labels_on(key).filter(label => label.1 is none).map(label => label.0))
-  Set.of(nets).keys().filter(texts => texts.size > 1).map(texts => {
+  Set.of(nets).keys().sorted().filter(texts => texts.size > 1).map(texts => {
     Warning { kind: :joined_globals, sheet: none, name: texts.join(", ") }
   })
 }
 
 // The pins that are in several connections with another pin or a label, while the gates are apart.
-pub fn joining_pins(source: Drawing) -> List<Text> {
+fn joining_pins(source: Drawing) -> List<Text> {
   apart = Model.with_gates_apart(source)
   apart.pins.filter(pin => {
     places = apart.shown_pins.filter_map((shown, each) => if each == pin { shown } else { none })
@@ -457,13 +490,13 @@ pub fn joining_pins(source: Drawing) -> List<Text> {
   })
 }
 
-pub fn Model.connected_marked_pins(self) -> List<Text> {
+fn Model.connected_marked_pins(self) -> List<Text> {
   @marked_pins.keys().filter(pin => @pins_connected_to(pin) != [pin])
 }
 
 // The texts that are local in a copy and global only on other sheets, where the board doesn't
 // connect the two. By sheet, and then by text.
-pub fn Model.apart_from_globals(self, source: Drawing) -> List<Warning> {
+fn Model.apart_from_globals(self, source: Drawing) -> List<Warning> {
   var found = Set<(Text, Text)>()
   for (path, name) in copies(source) {
     sheet = source.sheets[name]
@@ -478,8 +511,15 @@ pub fn Model.apart_from_globals(self, source: Drawing) -> List<Warning> {
   found.keys().sorted().map(((sheet, name)) => Warning { kind: :apart_from_global, sheet, name })
 }
 
+// By their names.
+fn Model.shorted_parts(self, source: Drawing, part_names: Map<Text, Text>) -> List<Warning> {
+  shorted = parts(source).filter(drawn => drawn.any(placed => @is_shorted(source, placed)))
+  texts = shorted.map(drawn => part_names[drawn[0].owner()])
+  texts.sorted().map(name => Warning { kind: :shorted_part, sheet: none, name })
+}
+
 // Whether it shows just two pins, which have separate tips and are connected.
-pub fn Model.is_shorted(self, source: Drawing, placed: Placed) -> Bool {
+fn Model.is_shorted(self, source: Drawing, placed: Placed) -> Bool {
   pins = source.symbols[placed.part.symbol].pins
   [one, other] = pins.keys() else return false
   tip(placed.part, pins[one]) != tip(placed.part, pins[other])
@@ -487,10 +527,9 @@ pub fn Model.is_shorted(self, source: Drawing, placed: Placed) -> Bool {
 }
 
 // By sheet, and then by x and y.
-pub fn joined_taps(source: Drawing) -> List<Warning> {
+fn joined_taps(source: Drawing) -> List<Warning> {
   Set.of(copies(source).map(each => each.1)).keys().sorted().flat_map(name => {
-    points = joined_taps_on(source.sheets[name]).sorted_by(at => (at.x, at.y))
-    points.map(at => Warning { kind: :joined_taps, sheet: name, at })
+    joined_taps_on(source.sheets[name]).map(at => Warning { kind: :joined_taps, sheet: name, at })
   })
 }
 
@@ -521,31 +560,27 @@ fn line_warnings(source: Drawing, name: Str, sheet: Sheet) -> List<Warning> {
     (:doubtful_crossing, bare_crossings(sheet.buses, sheet.junctions, on_buses)),
     (:doubtful_junction, bare_junctions(sheet.wires, sheet.junctions)),
     (:doubtful_junction, bare_junctions(sheet.buses, sheet.junctions)),
+    (:empty_line, (sheet.wires + sheet.buses).filter(line => line.0 == line.1).map(line => line.0)),
     (:stray_dot, stray_dots(source, sheet)),
     (:unknown_tap, taps.filter(end => not alone.joins_wire_to_bus(end))),
-    (:empty_line, (sheet.wires + sheet.buses).filter(line => line.0 == line.1).map(line => line.0)),
   ]
   places.flat_map(((kind, points)) => points.map(at => Warning { kind, sheet: name, at }))
 }
 
-// By x, and then by y.
 fn stray_dots(source: Drawing, sheet: Sheet) -> List<Point> {
   (wire_steps, bus_steps) = (steps_of(sheet.wires), steps_of(sheet.buses))
   pins = seats_for(:wire, source, sheet) + seats_for(:bus, source, sheet)
-  stray = distinct(sheet.junctions).filter(dot => {
+  distinct(sheet.junctions).filter(dot => {
     (wires, buses) = (headings(wire_steps, dot), headings(bus_steps, dot))
     is_angle = Set.of(wires).size > 1 or Set.of(buses).size > 1
     is_tap = wires.size == 1 and buses.size > 0
     not (is_angle or is_tap or pins.has(dot) or sheet.labels.any(label => label.at == dot))
   })
-
-  stray.sorted_by(dot => (dot.x, dot.y))
 }
 
-// By x, and then by y.
 fn loose_marks(source: Drawing, name: Str, sheet: Sheet) -> List<Warning> {
   pins = seats_for(:wire, source, sheet) + seats_for(:bus, source, sheet)
-  loose = sheet.no_connects.filter(mark => not pins.has(mark)).sorted_by(mark => (mark.x, mark.y))
+  loose = distinct(sheet.no_connects).filter(mark => not pins.has(mark))
   loose.map(at => Warning { kind: :loose_no_connect, sheet: name, at })
 }
 
@@ -566,7 +601,7 @@ fn Model.joins_wire_to_bus(self, at: Point) -> Bool {
   @reached_from("/ wire {at}").has_any(Set.of(strands))
 }
 
-fn name_warnings(source: Drawing, name: Str, sheet: Sheet) -> List<Warning> {
+fn label_warnings(source: Drawing, name: Str, sheet: Sheet) -> List<Warning> {
   var found = List<Warning>()
   for label in sheet.labels {
     layer = layer_of(label.text)
@@ -584,6 +619,11 @@ fn name_warnings(source: Drawing, name: Str, sheet: Sheet) -> List<Warning> {
     }
   }
 
+  found
+}
+
+fn port_warnings(source: Drawing, name: Str, sheet: Sheet) -> List<Warning> {
+  var found = List<Warning>()
   for use, subsheet in sheet.subsheets {
     pins = Set.of(subsheet.pins.keys().flat_map(text => names_in(text)))
     ports = label_names(source.sheets[subsheet.sheet], [:port])
@@ -692,7 +732,8 @@ fn ends_of(lines: [Line]) -> List<Point> {
   lines.filter(line => line.0 != line.1).flat_map(line => [line.0, line.1])
 }
 
-fn distinct(points: [Point]) -> List<Point> { Set.of(points).keys() }
+// By x, and then by y.
+fn distinct(points: [Point]) -> List<Point> { Set.of(points).keys().sorted_by(at => (at.x, at.y)) }
 
 // The number of steps that are connected to a point.
 fn arms(steps: [Line], dots: [Point], point: Point) -> Int {

@@ -131,71 +131,30 @@ test "listing subsheets in another order renames no labeled group" (
     == Written.of(source, max_length).labeled_groups()
 }
 
-// A warning that's given twice counts twice, but their order is left open.
-fn sorted_lines(warnings: [Warning]) -> List<Text> {
-  warnings.map(warning => json.encode(warning)).sorted()
-}
-
-// Such as "U1_a/8", for the model's "/a U1 8".
-fn Written.name_and_number(self, key: Str) -> Text {
-  (_, some(number)) = key.cut_last(' ') else panic("a key ends with the pin's number")
-  part = @parts.first_where(each => @model_key(each.name, number) == key)
-    else panic("a pin's part is listed")
-  "{part.name}/{number}"
-}
-
-fn Written.about_pins(self, kind: WarningKind, keys: [Text]) -> List<Warning> {
-  keys.map(key => @name_and_number(key)).sorted().map(name => Warning { kind, sheet: none, name })
-}
-
-// From `joined_by_pin` on, their order counts too.
-fn expect_warnings(written: Written, source: Drawing) {
-  expected = Model.of(source)
-  var shorted = List<Text>()
-  for at, pieces in model.parts(source) {
-    if pieces.any(each => expected.is_shorted(source, each)) {
-      shorted.push(written.parts[at].name)
-    }
-  }
-
-  last = written.about_pins(:joined_by_pin, model.joining_pins(source))
-    + written.about_pins(:connected_no_connect, expected.connected_marked_pins())
-    + expected.apart_from_globals(source)
-    + shorted.sorted().map(name => Warning { kind: :shorted_part, sheet: none, name })
-    + model.joined_taps(source)
-  expect sorted_lines(written.warnings) == sorted_lines(model.warnings(source) + last)
-  expect written.warnings.last_items(last.size) == last
+fn expect_warnings(source: Drawing) {
+  expect Written.of(source, 16).warnings == model.warnings(source, 16)
 }
 
 test "the warnings are those that the model finds, on every sheet" (seed: u64) {
-  source = random_drawing(seed)
-  expect_warnings(Written.of(source, 16), source)
+  expect_warnings(random_drawing(seed))
 }
 
 test "the warnings are those that the model finds, with labels on the wires' ends" (seed: u64) {
-  source = random_drawing(seed, [:labeled_ends])
-  expect_warnings(Written.of(source, 16), source)
+  expect_warnings(random_drawing(seed, [:labeled_ends]))
 }
 
-fn of_kind(warnings: [Warning], kind: WarningKind) -> List<Warning> {
-  warnings.filter(warning => warning.kind == kind)
-}
-
-test "the joined members are those that the model finds, in its order" (seed: u64) {
-  source = random_drawing(seed, [:ties])
-  expect of_kind(Written.of(source, 16).warnings, :joined_members)
-    == of_kind(model.warnings(source), :joined_members)
+test "the warnings are those that the model finds, with members of bundles tied together" (
+  seed: u64,
+) {
+  expect_warnings(random_drawing(seed, [:ties]))
 }
 
 test "the warnings are those that the model finds, with buses under the wires' ends" (seed: u64) {
-  source = random_drawing(seed, [:labeled_ends, :many_buses])
-  expect_warnings(Written.of(source, 16), source)
+  expect_warnings(random_drawing(seed, [:labeled_ends, :many_buses]))
 }
 
-test "the stray dots are those that the model finds, in its order" (seed: u64) {
-  source = random_drawing(seed, [:dots])
-  expect of_kind(Written.of(source, 16).warnings, :stray_dot)
-    == of_kind(model.warnings(source), :stray_dot)
+test "the warnings are those that the model finds, with dots all over" (seed: u64) {
+  expect_warnings(random_drawing(seed, [:dots]))
 }
 
 fn expect_as_modeled(source: Drawing) {
@@ -207,7 +166,7 @@ fn expect_as_modeled(source: Drawing) {
     expect pin.no_connect == if is_marked { true } else { none }
   }
 
-  expect_warnings(written, source)
+  expect written.warnings == model.warnings(source, 16)
 }
 
 test "hidden pins get the model's connections, labels and warnings" (seed: u64) {
@@ -273,18 +232,6 @@ test "the random drawings mark shared pins, both open ones and connected ones" {
   expect open >= 5 and connected >= 5
 }
 
-test "loose marks come last among their sheet's own warnings, in the model's order" (seed: u64) {
-  source = random_drawing(seed, [:hidden_pins, :gates, :marks])
-  (written, expected) = (Written.of(source, 16).warnings, model.warnings(source))
-  for name, _ in source.sheets {
-    loose = of_kind(expected, :loose_no_connect).filter(warning => warning.sheet == name)
-    own = written.filter(
-      warning => warning.sheet == name and warning.kind is not :apart_from_global | :joined_taps
-    )
-    expect own.last_items(loose.size) == loose
-  }
-}
-
 test "the random drawings get every kind of warning, away from the top sheet" {
   var kinds = Set<WarningKind>()
   for seed in 0..40 {
@@ -296,10 +243,8 @@ test "the random drawings get every kind of warning, away from the top sheet" {
   // The other kinds need marks and gates.
   expect Set.of(WarningKind.all).difference(kinds).keys()
     == [:loose_no_connect, :joined_by_pin, :connected_no_connect]
-  expect of_kind(
-    Written.of(random_drawing(0, [:hidden_pins, :gates, :marks]), 16).warnings,
-    :loose_no_connect,
-  ).any(each => each.sheet != "top")
+  expect Written.of(random_drawing(0, [:hidden_pins, :gates, :marks]), 16).warnings
+    .any(each => each.kind == :loose_no_connect and each.sheet != "top")
   expect Written.of(random_drawing(0, [:hidden_pins, :gates]), 16).warnings
     .any(each => each.kind == :joined_by_pin)
   expect Written.of(random_drawing(0, [:hidden_pins, :gates, :marks]), 16).warnings
