@@ -1,9 +1,11 @@
 // Pins that have no tip, and are on a global label.
 
 import server/scenarios
+import ./comparisons { expect_as_modeled }
 import ./drawing
 import ./helpers { as_json, expect_list, listed, summary }
 import ./netlist { Netlist }
+import ./random_drawings { random_drawing }
 
 const oscillator = `
   {"top": "main",
@@ -43,4 +45,8 @@ test "a hidden pin that a power gate wires to something else is reported" with s
 test "a hidden pin that a gate on another sheet shows connects a local label to the global one"
     with scenarios {
   _ = expect_list("hidden_pins/shown_on_another_sheet")
+}
+
+test "hidden pins get the model's connections, labels and warnings" (seed: u64) {
+  expect_as_modeled(random_drawing(seed, [:hidden_pins]))
 }

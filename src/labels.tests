@@ -1,8 +1,11 @@
 // The labels that a group lists, and their order, which decides the one that it's named after.
 
 import server/scenarios
+import ./comparisons { Written, expect_labels }
 import ./helpers { convert, expect_list, listed, messages, summary }
+import ./model { Model }
 import ./netlist { Label, UnconnectedPin }
+import ./random_drawings { random_drawing }
 
 const labeled = `
   "main": {
@@ -107,4 +110,11 @@ test "an unconnected pin's labels go by steps from the top, and then by text" {
 
 test "a bundle that a subsheet's pin reverses shows only in the groups' labels" with scenarios {
   _ = expect_list("labels/bundle_reversed_by_a_pin")
+}
+
+// On random drawings
+
+test "labels and groups are listed in the model's order" (seed: u64) {
+  source = random_drawing(seed)
+  expect_labels(Written.of(source, 16), Model.of(source))
 }

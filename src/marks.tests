@@ -1,9 +1,12 @@
 // No-connect marks: which pins they mark, marked pins that are connected, and marks that miss.
 
 import server/scenarios
+import ./comparisons { Written, expect_as_modeled }
 import ./findings { Warning }
 import ./helpers { convert, expect_list, messages, run_on, summary }
+import ./model { Model }
 import ./netlist { Netlist }
+import ./random_drawings { random_drawing }
 
 // Which pins are marked
 
@@ -106,4 +109,31 @@ test "a mark that misses is reported last, and quiets no other warning" {
     "sheet empty at [0, 0]: a dot joins nothing",
     "sheet empty at [0, 0]: a no-connect mark is on no pin",
   ]
+}
+
+// On random drawings
+
+test "drawings with marks get the model's connections, open pins, labels and warnings" (seed: u64) {
+  expect_as_modeled(random_drawing(seed, [:hidden_pins, :gates, :marks]))
+}
+
+test "marks change nothing in the list but its open pins and their own warnings" (seed: u64) {
+  var written = Written.of(random_drawing(seed, [:hidden_pins, :gates, :marks]), 16)
+  for edit pin in written.unconnected { pin.no_connect = none }
+  written.warnings.retain(warning => warning.kind is not :loose_no_connect | :connected_no_connect)
+
+  expect written == Written.of(random_drawing(seed, [:hidden_pins, :gates]), 16)
+}
+
+test "the random drawings mark shared pins, both open ones and connected ones" {
+  var open = 0, connected = 0
+  for seed in 0..40 {
+    source = random_drawing(u64(seed), [:hidden_pins, :gates, :marks])
+    expected = Model.of(source)
+    for pin in expected.marked_pins.keys().filter(pin => pin.ends_with(" 8")) {
+      if expected.pins_connected_to(pin).size == 1 { open += 1 } else { connected += 1 }
+    }
+  }
+
+  expect open >= 5 and connected >= 5
 }

@@ -1,7 +1,10 @@
 // The names that a board's parts and groups get. names.tests has the three rounds by themselves.
 
 import server/scenarios
+import ./comparisons { Length, Written }
 import ./helpers { convert, expect_list, messages, run_on, stereo, stopped, summary }
+import ./model
+import ./random_drawings { random_drawing }
 
 test "each copy has its own parts and groups, and only repeated parts are renamed" {
   list = convert(stereo)
@@ -85,4 +88,64 @@ test "a drawing is refused if there's no room to number a name" with scenarios {
       "R10": {"symbol": "P", "at": [0, 0]}, "R11": {"symbol": "P", "at": [10, 0]}}}}}
     `
   expect run_on(source, "--max-name 2") == stopped(1, "--max-name 2 leaves no free name for R11")
+}
+
+// On random drawings
+
+test "the written names are short and distinct, and each change is reported" (
+  seed: u64,
+  max_length: Length,
+) {
+  written = Written.of(random_drawing(seed), max_length)
+  for given in [written.parts.map(part => part.name), written.groups.map(group => group.name)] {
+    expect given.all(name => name.size <= max_length)
+    expect Set.of(given.map(name => name.upper_ascii())).size == given.size
+  }
+
+  drawn_and_given = written.parts.map(part => ("{part.reference}", part.name))
+    + written.groups.filter_map(group => ("{try group.labels.first()?.text}", group.name))
+  expect written.renamed.map(rename => (rename.from, rename.to))
+    == drawn_and_given.filter(((drawn, given)) => drawn != given)
+}
+
+test "parts and groups get the names that the model gives them" (seed: u64) {
+  max_length = each(4..8)
+  written = Written.of(random_drawing(seed, [:rival_names]), max_length)
+  parts = written.parts.map(part => model.Unnamed { text: part.reference, path: part.path })
+  groups = written.groups.map(group => {
+    if group.labels.first() is some(label) {
+      model.Unnamed { text: label.text, path: label.path }
+    } else {
+      pin = group.pins[0]
+      model.Unnamed { text: "N_{pin.part}_{pin.pin}", path: none, is_drawn: false }
+    }
+  })
+
+  expect written.parts.map(part => part.name) == model.chosen_names(parts, max_length)
+  expect written.groups.map(group => group.name) == model.chosen_names(groups, max_length)
+}
+
+// Each labeled group's name, with the pins that it names.
+fn labeled_groups(written: Written) -> List<(Text, List<Text>)> {
+  written.groups.filter(group => not group.labels.is_empty()).map(group => {
+    (group.name, group.pins.map(pin => written.model_key(pin.part, pin.pin)).sorted())
+  })
+}
+
+test "listing subsheets in another order renames no labeled group" (
+  seed: u64,
+  max_length: Length,
+  is_reversed: [Bool; 2],
+) {
+  source = random_drawing(seed)
+  var reordered = copy source
+  for at, name in ["top", "middle"] {
+    if is_reversed[at] {
+      entries = source.sheets[name].subsheets.map((key, subsheet) => (key, subsheet))
+      reordered.sheets[name].subsheets = Map.of_pairs(entries.reversed())
+    }
+  }
+
+  expect labeled_groups(Written.of(reordered, max_length))
+    == labeled_groups(Written.of(source, max_length))
 }

@@ -1,7 +1,10 @@
 import json
 import server/scenarios
+import ./comparisons { Written, expect_as_modeled, expect_refusal_as_modeled, refusal }
 import ./helpers { convert, expect_list, messages }
+import ./model
 import ./netlist { Gate, Netlist }
+import ./random_drawings { random_drawing }
 
 // A and B are two gates of one package, and C is a plain part. Each has one pin to the left of its
 // origin, and one to the right. P and Q share pin 8, at their origins, and H has it hidden.
@@ -222,4 +225,56 @@ test "a shared number has to be among the symbol's pins, even if it's unused" {
     drawing.parse(source.replace("MORE", more)),
     32,
   ) fails Problem.unknown_shared_pin("S", "8")
+}
+
+// On random drawings
+
+test "packages get the model's connections, labels and warnings" (seed: u64) {
+  expect_as_modeled(random_drawing(seed, [:hidden_pins, :gates]))
+}
+
+test "the parts and their gates are the model's, in its order" (seed: u64) {
+  source = random_drawing(seed, [:hidden_pins, :gates])
+  (written, expected) = (Written.of(source, 16).parts, model.parts(source))
+  expect written.size == expected.size
+  for at, part in written {
+    (drawn, first) = (expected[at], expected[at][0])
+    expect "{part.path else "global"} {part.reference}" == first.owner()
+    expect part.value == drawn.filter_map(each => each.part.value).first()
+    expect part.footprint == drawn.filter_map(each => each.part.footprint).first()
+    if first.part.package is none {
+      expect part.symbol == first.part.symbol and part.gates is none
+    } else {
+      gates = drawn.map(each => netlist.Gate {
+        name: each.key,
+        path: each.path,
+        symbol: each.part.symbol,
+      })
+
+      expect part.symbol is none and part.gates == gates
+    }
+  }
+
+  unnamed = written.map(part => model.Unnamed { text: part.reference, path: part.path })
+  expect written.map(part => part.name) == model.chosen_names(unnamed, 16)
+}
+
+test "gates are refused just if the model finds a reason, and for one of those" (seed: u64) {
+  expect_refusal_as_modeled(random_drawing(seed, [:hidden_pins, :gates, :risky_gate]))
+}
+
+test "the risky gates are refused for every reason, and some are accepted" {
+  outcomes = List.filled_by(200, seed => refusal(random_drawing(u64(seed), [
+    :hidden_pins,
+    :gates,
+    :risky_gate,
+  ])))
+  expect outcomes.count(outcome => outcome is none) >= 40
+  expect outcomes.any(outcome => outcome is some(:unknown_shared_pin(_, _)))
+  expect outcomes.any(outcome => outcome is some(:scope_without_package(_, _)))
+  expect outcomes.any(outcome => outcome is some(:global_gate_copied(_, _)))
+  expect outcomes.any(outcome => outcome is some(:reference_reused(_, _)))
+  expect outcomes.any(outcome => outcome is some(:unshared_pin(_, _, _, _)))
+  expect outcomes.any(outcome => outcome is some(:different_values(_, _, _)))
+  expect outcomes.any(outcome => outcome is some(:different_footprints(_, _, _)))
 }

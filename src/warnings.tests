@@ -2,7 +2,12 @@
 // circuit.tests has more of those that one sheet decides.
 
 import server/scenarios { CommandResult }
+import ./comparisons { Written, expect_as_modeled }
+import ./drawing { Drawing }
+import ./findings { WarningKind }
 import ./helpers { as_json, convert, expect_list, messages, run_on, stereo, summary }
+import ./model
+import ./random_drawings { random_drawing }
 
 // Their order, and how often each is given
 
@@ -238,4 +243,55 @@ test "a part or a gate with two pins is reported if they're joined, but not one 
     with scenarios {
   report = expect_list("warnings/shorted_parts")
   expect report.contains("board: both pins of a part or a gate are in one group: RN1\n")
+}
+
+// On random drawings
+
+fn expect_warnings(source: Drawing) {
+  expect Written.of(source, 16).warnings == model.warnings(source, 16)
+}
+
+test "the warnings are those that the model finds, on every sheet" (seed: u64) {
+  expect_warnings(random_drawing(seed))
+}
+
+test "the warnings are those that the model finds, with labels on the wires' ends" (seed: u64) {
+  expect_warnings(random_drawing(seed, [:labeled_ends]))
+}
+
+test "the warnings are those that the model finds, with members of bundles tied together" (
+  seed: u64,
+) {
+  expect_warnings(random_drawing(seed, [:ties]))
+}
+
+test "the warnings are those that the model finds, with buses under the wires' ends" (seed: u64) {
+  expect_warnings(random_drawing(seed, [:labeled_ends, :many_buses]))
+}
+
+test "the warnings are those that the model finds, with dots all over" (seed: u64) {
+  expect_warnings(random_drawing(seed, [:dots]))
+}
+
+test "stacked pins get the model's connections, labels and warnings" (seed: u64) {
+  expect_as_modeled(random_drawing(seed, [:hidden_pins, :gates, :stacked_pins]))
+}
+
+test "the random drawings get every kind of warning, away from the top sheet" {
+  var kinds = Set<WarningKind>()
+  for seed in 0..40 {
+    for warning in Written.of(random_drawing(u64(seed)), 16).warnings {
+      if warning.sheet != "top" { kinds.add(warning.kind) }
+    }
+  }
+
+  // The other kinds need marks and gates.
+  expect Set.of(WarningKind.all).difference(kinds).keys()
+    == [:loose_no_connect, :joined_by_pin, :connected_no_connect]
+  expect Written.of(random_drawing(0, [:hidden_pins, :gates, :marks]), 16).warnings
+    .any(each => each.kind == :loose_no_connect and each.sheet != "top")
+  expect Written.of(random_drawing(0, [:hidden_pins, :gates]), 16).warnings
+    .any(each => each.kind == :joined_by_pin)
+  expect Written.of(random_drawing(0, [:hidden_pins, :gates, :marks]), 16).warnings
+    .any(each => each.kind == :connected_no_connect)
 }
