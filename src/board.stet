@@ -21,9 +21,9 @@ pub data Board {
   joined_taps: List<(Text, Point)>,  // each with its sheet
 }
 
-// `path` is the copy of the sheet that the part is on. A gate is a part of its own here, with its
-// key as its `reference`.
-pub data Part { path: Text, reference: Name, drawn: drawing.Part }
+// `path` is the copy of the sheet that the part is on. A gate is a part of its own here. `key` is
+// its key among the sheet's parts, which is the reference of a plain part but not of a gate.
+pub data Part { path: Text, key: Name, drawn: drawing.Part }
 
 // `part` is a position in Board.parts. Connected pins have the same `net`. A marked pin has a
 // no-connect mark on its tip.
@@ -47,7 +47,7 @@ pub spec fn lists_each_pin_once(pins: [Pin], parts: [Part], source: Drawing) -> 
 spec fn parts_on(instance: Instance, source: Drawing) -> [Part] {
   sheet = source.sheets.values().get(instance.sheet) else return []
   sheet.parts.entry_list()
-    .map(entry => Part { path: instance.path, reference: entry.key, drawn: entry.value })
+    .map(entry => Part { path: instance.path, key: entry.key, drawn: entry.value })
 }
 
 // The pin is the drawn one, and has the net of its own node, in the copy that its part is on.
@@ -175,8 +175,7 @@ pub fn Board.of(source: Drawing) -> Board {
       and have_own_nets(pins, parts, all, source, nets)
 
     (sheet, first_part) = (source.sheets.value_at(instance.sheet), parts.size)
-    new_parts =
-      sheet.parts.map((reference, drawn) => Part { path: instance.path, reference, drawn })
+    new_parts = sheet.parts.map((key, drawn) => Part { path: instance.path, key, drawn })
     new_pins = circuits[instance.sheet].pins.map(pin => {
       Pin {
         part: first_part + pin.part,
@@ -214,15 +213,15 @@ pub fn Board.of(source: Drawing) -> Board {
 
 // Pins in separate copies are connected only if each is wired, within its own sheet, to a global
 // label, a port or a subsheet's pin. A local label is never enough.
-pub proof fn only_ways_out_connect_copies(source: Drawing, whole: Board, a: Pin, b: Pin) {
-  require Board.of(source) returns made and identical(made, whole)
-  require whole.pins.has(a), whole.pins.has(b), a.net == b.net
-  require a.part < whole.parts.size,
-    b.part < whole.parts.size,
-    whole.parts[a.part].path != whole.parts[b.part].path
+pub proof fn only_ways_out_connect_copies(source: Drawing, board: Board, a: Pin, b: Pin) {
+  require Board.of(source) returns made and identical(made, board)
+  require board.pins.has(a), board.pins.has(b), a.net == b.net
+  require a.part < board.parts.size,
+    b.part < board.parts.size,
+    board.parts[a.part].path != board.parts[b.part].path
   claim Copies.of(source) returns all and any instance in all.instances {
     any drawn in all.circuits[instance.sheet].pins {
-      has_own_net(a, whole.parts, instance, drawn, source, all.nets())
+      has_own_net(a, board.parts, instance, drawn, source, all.nets())
         and copies.leads_out(all.circuits[instance.sheet].signals, drawn.node)
     }
   }

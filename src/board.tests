@@ -7,9 +7,7 @@ fn board_of(sheets: Str) -> Board { Board.of(with_sheets(sheets)) }
 fn Board.connections(self) -> List<Text> {
   @pins.group_by(pin => pin.net).values().filter(pins => pins.size > 1).map(pins => {
     pins
-      .map(
-        pin => "{@parts[pin.part].path.trim_suffix("/")}/{@parts[pin.part].reference}.{pin.number}"
-      )
+      .map(pin => "{@parts[pin.part].path.trim_suffix("/")}/{@parts[pin.part].key}.{pin.number}")
       .join(" ")
   })
 }

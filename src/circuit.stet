@@ -198,15 +198,15 @@ fn place_pins(name: Str, sheet: Sheet, symbols: Map<Name, Symbol>) -> List<Place
 
   var placed = List<PlacedPin>()
   for position in 0..sheet.parts.size {
-    reference = sheet.parts.key_at(position)
+    key = sheet.parts.key_at(position)
     part = sheet.parts.value_at(position)
-    symbol = symbols.get(part.symbol) else fail Problem.unknown_symbol(name, reference, part.symbol)
+    symbol = symbols.get(part.symbol) else fail Problem.unknown_symbol(name, key, part.symbol)
     spec before = placed
     for done in 0..symbol.pins.size {
       invariant placed.size == before.size + done and placed[..before.size] == before
 
       at = geometry.place(symbol.pins.value_at(done), part.at, part.rotation, part.mirror)
-        else fail Problem.pin_out_of_range(name, reference)
+        else fail Problem.pin_out_of_range(name, key)
       placed.push(PlacedPin { part: position, number: symbol.pins.key_at(done), place: :tip(at) })
     }
 

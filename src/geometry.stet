@@ -137,7 +137,7 @@ pub spec fn are_runs_of(runs: [Segment], segments: [Segment]) -> Bool {
           }
       }
     })
-    // No line is left in pieces, whose ends would be joined to a line that crosses there.
+    // No line is left in sections, whose ends would be joined to a line that crosses there.
     and (every j, run in runs {
       every i in 0..j {
         if share_a_line(runs[i], run) { runs[i].end < run.start or run.end < runs[i].start }

@@ -22,8 +22,8 @@ test "the longest diagonal has its own points, and not their neighbors" {
 }
 
 test "segments merge if they touch on one line" {
-  pieces = [line(at(2, 4), at(4, 0)), line(at(0, 8), at(2, 4)), line(at(1, 6), at(3, 2))]
-  expect merge_straight_runs(pieces) == [line(at(0, 8), at(4, 0))]
+  touching = [line(at(2, 4), at(4, 0)), line(at(0, 8), at(2, 4)), line(at(1, 6), at(3, 2))]
+  expect merge_straight_runs(touching) == [line(at(0, 8), at(4, 0))]
 
   apart = [line(at(0, 0), at(1, 0)), line(at(2, 0), at(3, 0)), line(at(1, 0), at(1, 1))]
   expect merge_straight_runs(apart) == apart

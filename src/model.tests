@@ -359,16 +359,16 @@ fn differ(one: Text?, other: Text?) -> Bool {
 }
 
 fn misplaced_parts(source: Drawing, name: Str, sheet: Sheet) -> List<Problem> {
-  sheet.parts.filter_map((reference, part) => {
-    symbol = source.symbols.get(part.symbol)
-      else return Problem.unknown_symbol(name, reference, part.symbol)
+  sheet.parts.filter_map((key, part) => {
+    symbol =
+      source.symbols.get(part.symbol) else return Problem.unknown_symbol(name, key, part.symbol)
     at_zero = Part { ..part, at: Point { x: 0, y: 0 } }
     coordinates = symbol.pins.values()
       .map(offset => tip(at_zero, offset))
       .flat_map(point => { [Int(part.at.x) + point.x, Int(part.at.y) + point.y] })
 
     if coordinates.all(each => -(1 << 31) <= each < 1 << 31) { return none }
-    Problem.pin_out_of_range(name, reference)
+    Problem.pin_out_of_range(name, key)
   })
 }
 

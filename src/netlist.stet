@@ -3,7 +3,7 @@
 part proofs/netlist
 
 import json { Json }
-import ./board { Board }
+import ./board { Board, has_a_mark, lists_each_pin_once }
 import ./copies { Copies }
 import ./drawing { Drawing }
 import ./findings { Problem, Warning, WarningKind }
@@ -105,17 +105,17 @@ spec fn have_no_false_label(named: [Group], max_length: Int) -> Bool {
   }
 }
 
-spec fn are_as_drawn(parts: [Part], drawn: [board.Part], pieces: [List<Size>]) -> Bool {
-  parts.size == pieces.size and every at, part in parts { is_made_of(part, drawn, pieces[at]) }
+spec fn are_as_drawn(parts: [Part], drawn: [board.Part], units: [List<Size>]) -> Bool {
+  parts.size == units.size and every at, part in parts { is_made_of(part, drawn, units[at]) }
 }
 
-spec fn is_made_of(part: Part, drawn: [board.Part], pieces: [Size]) -> Bool {
-  if pieces.is_empty() or any at in pieces { at >= drawn.size } { return false }
+spec fn is_made_of(part: Part, drawn: [board.Part], units: [Size]) -> Bool {
+  if units.is_empty() or any at in units { at >= drawn.size } { return false }
 
-  first = drawn[pieces[0]]
+  first = drawn[units[0]]
   if first.drawn.package is none {
     return part.path == first.path
-      and part.reference == first.reference
+      and part.reference == first.key
       and part.symbol == first.drawn.symbol
       and part.gates is none
       and (part.value, part.footprint) == (first.drawn.value, first.drawn.footprint)
@@ -124,13 +124,13 @@ spec fn is_made_of(part: Part, drawn: [board.Part], pieces: [Size]) -> Bool {
   (if first.drawn.scope == :global { part.path is none } else { part.path == first.path })
     and first.drawn.package == part.reference
     and part.symbol is none
-    and is_agreed(part.value, pieces.map(at => drawn[at].drawn.value))
-    and is_agreed(part.footprint, pieces.map(at => drawn[at].drawn.footprint))
+    and is_agreed(part.value, units.map(at => drawn[at].drawn.value))
+    and is_agreed(part.footprint, units.map(at => drawn[at].drawn.footprint))
     and part.gates is some(gates)
-    and gates.size == pieces.size
+    and gates.size == units.size
     and every at, gate in gates {
-      each = drawn[pieces[at]]
-      gate.name == each.reference and gate.path == each.path and gate.symbol == each.drawn.symbol
+      each = drawn[units[at]]
+      gate.name == each.key and gate.path == each.path and gate.symbol == each.drawn.symbol
     }
 }
 
@@ -147,9 +147,9 @@ spec fn is_among(pin: board.Pin, listed: [Pin], parts: [Part], packing: Packing)
 }
 
 // These are all the pins of one net, once shared pins have joined the board's, and no others.
-spec fn is_one_net(listed: [Pin], parts: [Part], whole: Board, packing: Packing) -> Bool {
-  any first in whole.pins {
-    every pin in whole.pins {
+spec fn is_one_net(listed: [Pin], parts: [Part], board: Board, packing: Packing) -> Bool {
+  any first in board.pins {
+    every pin in board.pins {
       is_among(pin, listed, parts, packing)
         == (packing.nets.get(pin.net) == packing.nets.get(first.net))
     }
@@ -206,10 +206,10 @@ spec fn Netlist.keeps_copies_apart(self) -> Bool {
 pub fn Netlist.of(source: Drawing, max_length: MaxLength) -> Netlist {
   // The parts are the board's, as they were drawn, and a package is one part.
   claim if succeeds {
-    Board.of(source) returns whole
-      and Packing.of(whole, source) returns packing
-      and packages.are_packed(whole.parts, packing.pieces, packing.owners)
-      and are_as_drawn(result.parts, whole.parts, packing.pieces)
+    Board.of(source) returns board
+      and Packing.of(board, source) returns packing
+      and packages.are_packed(board.parts, packing.units, packing.owners)
+      and are_as_drawn(result.parts, board.parts, packing.units)
   }
 
   // Every pin of every part is in exactly one group or is listed as unconnected, and nothing else
@@ -224,25 +224,25 @@ pub fn Netlist.of(source: Drawing, max_length: MaxLength) -> Netlist {
 
   // A group is a whole net of two pins or more, and an unconnected pin has its net to itself.
   claim if succeeds {
-    Board.of(source) returns whole
-      and Packing.of(whole, source) returns packing
+    Board.of(source) returns board
+      and Packing.of(board, source) returns packing
       and (every group in result.groups {
-        group.pins.size >= 2 and is_one_net(group.pins, result.parts, whole, packing)
+        group.pins.size >= 2 and is_one_net(group.pins, result.parts, board, packing)
       })
       and every each in result.unconnected {
-        is_one_net([Pin { part: each.part, pin: each.pin }], result.parts, whole, packing)
+        is_one_net([Pin { part: each.part, pin: each.pin }], result.parts, board, packing)
       }
   }
 
   // An unconnected pin is listed as open on purpose just if a mark is on its tip, on any gate.
   claim if succeeds {
     Copies.of(source) returns all
-      and Board.of(source) returns whole
-      and Packing.of(whole, source) returns packing
+      and Board.of(source) returns board
+      and Packing.of(board, source) returns packing
       and every each in result.unconnected {
-        is_marked = any pin in whole.pins {
+        is_marked = any pin in board.pins {
           is_among(pin, [Pin { part: each.part, pin: each.pin }], result.parts, packing)
-            and board.has_a_mark(pin, whole.parts, all.instances, source)
+            and has_a_mark(pin, board.parts, all.instances, source)
         }
 
         if is_marked { each.no_connect == true } else { each.no_connect is none }
@@ -252,10 +252,10 @@ pub fn Netlist.of(source: Drawing, max_length: MaxLength) -> Netlist {
   // A marked pin is listed as open on purpose, or reported as connected.
   claim if succeeds {
     Copies.of(source) returns all
-      and Board.of(source) returns whole
-      and Packing.of(whole, source) returns packing
-      and every pin in whole.pins {
-        if board.has_a_mark(pin, whole.parts, all.instances, source) {
+      and Board.of(source) returns board
+      and Packing.of(board, source) returns packing
+      and every pin in board.pins {
+        if has_a_mark(pin, board.parts, all.instances, source) {
           result.lists_as_open(pin, packing) or result.warns_of(:connected_no_connect, pin, packing)
         }
       }
@@ -293,10 +293,10 @@ pub fn Netlist.of(source: Drawing, max_length: MaxLength) -> Netlist {
   // It has the sheets' warnings. The rest are of the kinds that follow them, and none is given
   // twice.
   claim if succeeds {
-    Board.of(source) returns whole
-      and (every warning in whole.warnings { result.warnings.has(warning) })
+    Board.of(source) returns board
+      and (every warning in board.warnings { result.warnings.has(warning) })
       and every warning in result.warnings {
-        whole.warnings.has(warning) or follows_the_sheets(warning)
+        board.warnings.has(warning) or follows_the_sheets(warning)
       }
   }
 
@@ -304,22 +304,22 @@ pub fn Netlist.of(source: Drawing, max_length: MaxLength) -> Netlist {
 
   // Each pin that's between two circuits has its warning.
   claim if succeeds {
-    Board.of(source) returns whole
-      and Packing.of(whole, source) returns packing
-      and every pin in whole.pins {
-        if packages.is_between_circuits(pin, whole, packing.owners) {
+    Board.of(source) returns board
+      and Packing.of(board, source) returns packing
+      and every pin in board.pins {
+        if packages.is_between_circuits(pin, board, packing.owners) {
           result.warns_of(:joined_by_pin, pin, packing)
         }
       }
   }
 
-  whole = Board.of(source)
-  packing = Packing.of(whole, source)
-  parts = name_parts(packing.pieces.map(pieces => unnamed_part(whole.parts, pieces)), max_length)
-  pins = packing.pins.map(at => named_pin(whole.pins[at], parts, packing))
-  nets = packing.pins.map(at => packing.nets[whole.pins[at].net])
+  board = Board.of(source)
+  packing = Packing.of(board, source)
+  parts = name_parts(packing.units.map(units => unnamed_part(board.parts, units)), max_length)
+  pins = packing.pins.map(at => named_pin(board.pins[at], parts, packing))
+  nets = packing.pins.map(at => packing.nets[board.pins[at].net])
 
-  labels = whole.labels.group_by(label => packing.nets[label.net])
+  labels = board.labels.group_by(label => packing.nets[label.net])
   grouping = groups_in_order(nets, labels)
   unnamed = grouping.groups.map(members => {
     Group {
@@ -333,7 +333,7 @@ pub fn Netlist.of(source: Drawing, max_length: MaxLength) -> Netlist {
 
   // An unconnected pin is alone on its net, so a mark there is its own, on one of its gates. A mark
   // never takes a pin out of its group.
-  marked = marked_nets(whole.pins, packing.nets)
+  marked = marked_nets(board.pins, packing.nets)
   unconnected = grouping.unconnected.map(at => {
     UnconnectedPin {
       part: pins[at].part,
@@ -343,9 +343,9 @@ pub fn Netlist.of(source: Drawing, max_length: MaxLength) -> Netlist {
     }
   })
 
-  spec drawn = whole
+  spec drawn = board
   open = grouping.unconnected.map(at => nets[at]).filter(net => marked.has(net))
-  warnings = all_warnings(source, whole, packing, parts, open)
+  warnings = all_warnings(source, board, packing, parts, open)
   list = Netlist { parts, groups: named, unconnected, renamed: renames(parts, named), warnings }
 
   prove every at, members in grouping.groups {
@@ -407,18 +407,18 @@ pub proof fn circuits_are_never_joined_in_silence(
   other: Size,
 ) {
   claim if Netlist.of(source, max_length) returns list
-      and Board.of(source) returns whole
-      and Packing.of(whole, source) returns packing {
-    if packing.joins_circuits(one, other, whole) {
-      any pin in whole.pins {
+      and Board.of(source) returns board
+      and Packing.of(board, source) returns packing {
+    if packing.joins_circuits(one, other, board) {
+      any pin in board.pins {
         pin.net == one and list.warns_of(:joined_by_pin, pin, packing)
       }
     }
   }
 
-  if Board.of(source) returns whole and Packing.of(whole, source) returns packing {
-    if packing.joins_circuits(one, other, whole) {
-      packages.joined_circuits_have_a_pin_between(whole, source, packing, one, other)
+  if Board.of(source) returns board and Packing.of(board, source) returns packing {
+    if packing.joins_circuits(one, other, board) {
+      packages.joined_circuits_have_a_pin_between(board, source, packing, one, other)
     }
   }
 }
@@ -449,19 +449,19 @@ fn marked_nets(pins: [board.Pin], nets: [Size]) -> Set<Size> {
   Set.of(pins.filter(pin => pin.is_marked).map(pin => nets[pin.net]))
 }
 
-fn unnamed_part(drawn: [board.Part], pieces: [Size]) -> Part {
-  proved require pieces.size > 0, every at in pieces { at < drawn.size }
-  claim if succeeds { is_made_of(result, drawn, pieces) }
+fn unnamed_part(drawn: [board.Part], units: [Size]) -> Part {
+  proved require units.size > 0, every at in units { at < drawn.size }
+  claim if succeeds { is_made_of(result, drawn, units) }
 
-  first = drawn[pieces[0]]
+  first = drawn[units[0]]
   if first.drawn.package is some(package) {
-    return unnamed_package(package, pieces.map(at => drawn[at]))
+    return unnamed_package(package, units.map(at => drawn[at]))
   }
 
   Part {
     name: "",
     path: first.path,
-    reference: first.reference,
+    reference: first.key,
     symbol: first.drawn.symbol,
     gates: none,
     value: first.drawn.value,
@@ -474,11 +474,11 @@ fn unnamed_package(reference: Name, gates: [board.Part]) -> Part {
   footprint = gates.first_where(gate => gate.drawn.footprint is not none)?.drawn.footprint
   for gate in gates {
     if gate.drawn.value is not none and gate.drawn.value != value {
-      fail Problem.different_values(reference, gate.path, gate.reference)
+      fail Problem.different_values(reference, gate.path, gate.key)
     }
 
     if gate.drawn.footprint is not none and gate.drawn.footprint != footprint {
-      fail Problem.different_footprints(reference, gate.path, gate.reference)
+      fail Problem.different_footprints(reference, gate.path, gate.key)
     }
   }
 
@@ -487,11 +487,7 @@ fn unnamed_package(reference: Name, gates: [board.Part]) -> Part {
     path: packages.package_path(gates[0]),
     reference,
     symbol: none,
-    gates: gates.map(gate => Gate {
-      name: gate.reference,
-      path: gate.path,
-      symbol: gate.drawn.symbol,
-    }),
+    gates: gates.map(gate => Gate { name: gate.key, path: gate.path, symbol: gate.drawn.symbol }),
     value,
     footprint,
   }
@@ -586,38 +582,38 @@ fn renames(parts: [Part], named: [Group]) -> List<Rename> {
 // `open` has the nets of the pins that are listed as open on purpose.
 fn all_warnings(
   source: Drawing,
-  whole: Board,
+  board: Board,
   packing: Packing,
   parts: [Part],
   open: [Size],
 ) -> List<Warning> {
-  claim findings.has_no_repeats(result) and every warning in whole.warnings { result.has(warning) }
-  claim every warning in result { whole.warnings.has(warning) or follows_the_sheets(warning) }
+  claim findings.has_no_repeats(result) and every warning in board.warnings { result.has(warning) }
+  claim every warning in result { board.warnings.has(warning) or follows_the_sheets(warning) }
   claim every at in packing.joining_pins {
-    whole.pins.get(at) is some(pin) and has_warning(result, :joined_by_pin, pin, parts, packing)
+    board.pins.get(at) is some(pin) and has_warning(result, :joined_by_pin, pin, parts, packing)
   }
 
-  claim every pin in whole.pins {
+  claim every pin in board.pins {
     if pin.is_marked and packing.nets.get(pin.net) is some(net) and not open.has(net) {
       has_warning(result, :connected_no_connect, pin, parts, packing)
     }
   }
 
   // A shared pin can short two supplies with no wire to see.
-  joining = packing.joining_pins.map(at => named_pin(whole.pins[at], parts, packing))
+  joining = packing.joining_pins.map(at => named_pin(board.pins[at], parts, packing))
 
   open_nets = Set.of(open)
-  connected = whole.pins
+  connected = board.pins
     .filter(pin => pin.is_marked and not open_nets.has(packing.nets[pin.net]))
     .map(pin => named_pin(pin, parts, packing))
 
   by_pin = pin_warnings(:joined_by_pin, joining) + pin_warnings(:connected_no_connect, connected)
-  later = apart_from_globals(whole.namesakes, packing.nets)
-    + shorted_parts(source, whole, packing, parts)
-    + joined_taps(whole.joined_taps)
+  later = apart_from_globals(board.namesakes, packing.nets)
+    + shorted_parts(source, board, packing, parts)
+    + joined_taps(board.joined_taps)
 
   spec added = by_pin
-  warnings = each_once(whole.warnings + joined_globals(whole.labels, packing.nets) + by_pin + later)
+  warnings = each_once(board.warnings + joined_globals(board.labels, packing.nets) + by_pin + later)
   prove every warning in added { warnings.has(warning) }
   warnings
 }
@@ -665,15 +661,15 @@ fn apart_from_globals(namesakes: [board.Namesake], nets: [Size]) -> List<Warning
 }
 
 // A part with two pins does nothing if they're connected, as when it's dropped on a wire.
-fn shorted_parts(source: Drawing, whole: Board, packing: Packing, parts: [Part]) -> List<Warning> {
+fn shorted_parts(source: Drawing, board: Board, packing: Packing, parts: [Part]) -> List<Warning> {
   claim every warning in result { warning.sheet is none }
 
   var shorted = List<Text>()
-  for pins in whole.pins.chunks_by(pin => pin.part) {
+  for pins in board.pins.chunks_by(pin => pin.part) {
     [one, other, ..] = pins else continue  // Hidden pins come after those with tips.
     if packing.nets[one.net] != packing.nets[other.net] { continue }
 
-    tips = source.symbols[whole.parts[one.part].drawn.symbol].pins
+    tips = source.symbols[board.parts[one.part].drawn.symbol].pins
     if tips.size == 2 and tips[one.number] != tips[other.number] {
       shorted.push(parts[packing.owners[one.part]].name)
     }

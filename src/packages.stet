@@ -2,17 +2,17 @@
 
 part proofs/packages
 
-import ./board { Board }
+import ./board { Board, keeps_copies_apart, lists_each_pin_once }
 import ./drawing { Drawing, Sheet }
 import ./findings { Problem }
 import ./links { Link }
 import ./names { Name }
 
-// Says which of the board's parts, pins and nets are really one. A part's pieces are the gates of a
+// Says which of the board's parts, pins and nets are really one. A part's units are the gates of a
 // package, or a plain part by itself.
 pub data Packing {
-  pieces: List<List<Size>>,  // for each part, positions in Board.parts
-  owners: List<Size>,  // for each of Board.parts, a position in `pieces`
+  units: List<List<Size>>,  // for each part, positions in Board.parts
+  owners: List<Size>,  // for each of Board.parts, a position in `units`
   pins: List<Size>,  // for each pin, its first position in Board.pins
   nets: List<Size>,  // for each of the board's nets, a number that joined ones have in common
   joining_pins: List<Size>,  // those of `pins` that join separate circuits
@@ -45,12 +45,12 @@ pub spec fn are_one_package(a: board.Part, b: board.Part) -> Bool {
     and (a.drawn.scope == :global or a.path == b.path)
 }
 
-// Each drawn part is a piece of just one part, along with the other gates of its package and
-// nothing else. Pieces stay in order, and a part is at its first piece's place.
-pub spec fn are_packed(drawn: [board.Part], pieces: [List<Size>], owners: [Size]) -> Bool {
+// Each drawn part is a unit of just one part, along with the other gates of its package and
+// nothing else. Units stay in order, and a part is at its first unit's place.
+pub spec fn are_packed(drawn: [board.Part], units: [List<Size>], owners: [Size]) -> Bool {
   owners.size == drawn.size
-    and (every at, owner in owners { owner < pieces.size and pieces[owner].has(at) })
-    and (every owner, each in pieces {
+    and (every at, owner in owners { owner < units.size and units[owner].has(at) })
+    and (every owner, each in units {
       each.size > 0 and every j, at in each {
         owners.get(at) == owner and every i in 0..j { each[i] < at }
       }
@@ -58,8 +58,8 @@ pub spec fn are_packed(drawn: [board.Part], pieces: [List<Size>], owners: [Size]
     and (every j, later in drawn {
       every i in 0..j { (owners[i] == owners[j]) == are_one_package(drawn[i], later) }
     })
-    and every j, later in pieces {
-      every i in 0..j { pieces[i][0] < later[0] }
+    and every j, later in units {
+      every i in 0..j { units[i][0] < later[0] }
     }
 }
 
@@ -69,82 +69,82 @@ pub spec fn are_one_pin(a: board.Pin, b: board.Pin, owners: [Size]) -> Bool {
 }
 
 // Each pin is there once, however many gates show it.
-pub spec fn Packing.has_each_pin_once(self, whole: Board) -> Bool {
-  (every at in @pins { at < whole.pins.size })
+pub spec fn Packing.has_each_pin_once(self, board: Board) -> Bool {
+  (every at in @pins { at < board.pins.size })
     and (every j, at in @pins {
       every i in 0..j {
-        not are_one_pin(whole.pins[@pins[i]], whole.pins[at], @owners)
+        not are_one_pin(board.pins[@pins[i]], board.pins[at], @owners)
       }
     })
-    and every pin in whole.pins {
-      any at in @pins { are_one_pin(whole.pins[at], pin, @owners) }
+    and every pin in board.pins {
+      any at in @pins { are_one_pin(board.pins[at], pin, @owners) }
     }
 }
 
 // A shared pin connects whatever is connected to it on any gate.
-pub spec fn Packing.joins_shared_pins(self, whole: Board) -> Bool {
-  @nets.size == whole.net_limit and every a in whole.pins {
-    every b in whole.pins {
+pub spec fn Packing.joins_shared_pins(self, board: Board) -> Bool {
+  @nets.size == board.net_limit and every a in board.pins {
+    every b in board.pins {
       if are_one_pin(a, b, @owners) { @nets.get(a.net) == @nets.get(b.net) }
     }
   }
 }
 
 // No pin is both on one of these nets and on one of the rest.
-spec fn is_island(side: SpecSet<Int>, whole: Board, owners: [Size]) -> Bool {
-  every a in whole.pins {
-    every b in whole.pins {
+spec fn is_island(side: SpecSet<Int>, board: Board, owners: [Size]) -> Bool {
+  every a in board.pins {
+    every b in board.pins {
       if are_one_pin(a, b, owners) { side.has(a.net) == side.has(b.net) }
     }
   }
 }
 
 // The pin is on two nets that each have another pin or a label.
-pub spec fn is_between_circuits(pin: board.Pin, whole: Board, owners: [Size]) -> Bool {
-  has_company(pin, whole, owners) and any other in whole.pins {
-    are_one_pin(pin, other, owners) and other.net != pin.net and has_company(other, whole, owners)
+pub spec fn is_between_circuits(pin: board.Pin, board: Board, owners: [Size]) -> Bool {
+  has_company(pin, board, owners) and any other in board.pins {
+    are_one_pin(pin, other, owners) and other.net != pin.net and has_company(other, board, owners)
   }
 }
 
-spec fn has_company(pin: board.Pin, whole: Board, owners: [Size]) -> Bool {
-  (any label in whole.labels { label.net == pin.net })
-    or any other in whole.pins { other.net == pin.net and not are_one_pin(pin, other, owners) }
+spec fn has_company(pin: board.Pin, board: Board, owners: [Size]) -> Bool {
+  (any label in board.labels { label.net == pin.net })
+    or any other in board.pins { other.net == pin.net and not are_one_pin(pin, other, owners) }
 }
 
 // Two of the board's nets are circuits, and have become one.
-pub spec fn Packing.joins_circuits(self, one: Size, other: Size, whole: Board) -> Bool {
+pub spec fn Packing.joins_circuits(self, one: Size, other: Size, board: Board) -> Bool {
   one != other
-    and is_circuit(one, whole, @owners)
-    and is_circuit(other, whole, @owners)
+    and is_circuit(one, board, @owners)
+    and is_circuit(other, board, @owners)
     and @nets.get(one) is some(net)
     and @nets.get(other) == net
 }
 
-spec fn is_circuit(net: Size, whole: Board, owners: [Size]) -> Bool {
-  (any label in whole.labels { label.net == net }) or any a in whole.pins {
-    any b in whole.pins {
+spec fn is_circuit(net: Size, board: Board, owners: [Size]) -> Bool {
+  (any label in board.labels { label.net == net }) or any a in board.pins {
+    any b in board.pins {
       a.net == net and b.net == net and not are_one_pin(a, b, owners)
     }
   }
 }
 
-pub spec fn has_among(positions: [Size], pin: board.Pin, whole: Board, owners: [Size]) -> Bool {
+pub spec fn has_among(positions: [Size], pin: board.Pin, board: Board, owners: [Size]) -> Bool {
   any at in positions {
-    at < whole.pins.size and are_one_pin(whole.pins[at], pin, owners)
+    at < board.pins.size and are_one_pin(board.pins[at], pin, owners)
   }
 }
 
-pub fn Packing.of(whole: Board, source: Drawing) -> Packing {
-  proved require board.lists_each_pin_once(whole.pins, whole.parts, source)
-  proved require every pin in whole.pins { pin.net < whole.net_limit }
-  claim if succeeds { are_packed(whole.parts, result.pieces, result.owners) }
-  claim if succeeds { result.has_each_pin_once(whole) }
-  claim if succeeds { result.joins_shared_pins(whole) }
+pub fn Packing.of(board: Board, source: Drawing) -> Packing {
+  proved require lists_each_pin_once(board.pins, board.parts, source)
+  proved require every pin in board.pins { pin.net < board.net_limit }
+  claim if succeeds { are_packed(board.parts, result.units, result.owners) }
+  claim if succeeds { result.has_each_pin_once(board) }
+  claim if succeeds { result.joins_shared_pins(board) }
 
   // Nothing but shared pins joins the board's nets.
   claim if succeeds {
     every side: SpecSet<Int> {
-      if is_island(side, whole, result.owners) {
+      if is_island(side, board, result.owners) {
         every a, net in result.nets {
           every b, other in result.nets {
             if net == other { side.has(a) == side.has(b) }
@@ -155,17 +155,17 @@ pub fn Packing.of(whole: Board, source: Drawing) -> Packing {
   }
 
   claim if succeeds {
-    every pin in whole.pins {
-      if is_between_circuits(pin, whole, result.owners) {
-        has_among(result.joining_pins, pin, whole, result.owners)
+    every pin in board.pins {
+      if is_between_circuits(pin, board, result.owners) {
+        has_among(result.joining_pins, pin, board, result.owners)
       }
     }
   }
 
-  (pieces, owners) = pack_parts(whole.parts)
-  proof plain_parts_repeat_no_pin(whole, source, pieces, owners)
-  firsts = first_positions(whole, owners)
-  check_shared(whole, firsts, source)
+  (units, owners) = pack_parts(board.parts)
+  proof plain_parts_repeat_no_pin(board, source, units, owners)
+  firsts = first_positions(board, owners)
+  check_shared(board, firsts, source)
 
   var pins = List<Size>(), joins = List<Link>()
   for at, first in firsts {
@@ -178,28 +178,28 @@ pub fn Packing.of(whole: Board, source: Drawing) -> Packing {
         pins.has(i)
       } else {
         any link in joins {
-          link.a == whole.pins[firsts[i]].net and link.b == whole.pins[i].net
+          link.a == board.pins[firsts[i]].net and link.b == board.pins[i].net
         }
       }
     }
 
     invariant every link in joins {
       any i in 0..at {
-        link.a == whole.pins[firsts[i]].net and link.b == whole.pins[i].net
+        link.a == board.pins[firsts[i]].net and link.b == board.pins[i].net
       }
     }
 
     if first == at {
       pins.push(at)
     } else {
-      joins.push(Link { a: whole.pins[first].net, b: whole.pins[at].net })
+      joins.push(Link { a: board.pins[first].net, b: board.pins[at].net })
     }
   }
 
-  nets = links.roots(whole.net_limit, joins)
-  joining_pins = if joins.is_empty() { [] } else { pins_between_circuits(whole, firsts) }
-  proof joining_pins_are_found(whole, owners, firsts, joining_pins)
-  Packing { pieces, owners, pins, nets, joining_pins }
+  nets = links.roots(board.net_limit, joins)
+  joining_pins = if joins.is_empty() { [] } else { pins_between_circuits(board, firsts) }
+  proof joining_pins_are_found(board, owners, firsts, joining_pins)
+  Packing { units, owners, pins, nets, joining_pins }
 }
 
 // The copy that a gate's package belongs to. A global one belongs to none.
@@ -210,9 +210,9 @@ pub fn package_path(gate: board.Part) -> Text? {
 fn pack_parts(drawn: [board.Part]) -> (List<List<Size>>, List<Size>) {
   claim are_packed(drawn, result.0, result.1)
 
-  var pieces = List<List<Size>>(), owners = List<Size>(), packages = Map<(Text?, Name), Size>()
+  var units = List<List<Size>>(), owners = List<Size>(), packages = Map<(Text?, Name), Size>()
   for at, part in drawn {
-    invariant are_packed(drawn[..at], pieces, owners)
+    invariant are_packed(drawn[..at], units, owners)
     invariant every i, each in drawn[..at] {
       if each.drawn.package is some(package) {
         packages.get((package_path(each), package)) == owners[i]
@@ -220,34 +220,34 @@ fn pack_parts(drawn: [board.Part]) -> (List<List<Size>>, List<Size>) {
     }
 
     invariant every key, owner in packages {
-      owner < pieces.size
-        and drawn[pieces[owner][0]].drawn.package == key.1
-        and package_path(drawn[pieces[owner][0]]) == key.0
+      owner < units.size
+        and drawn[units[owner][0]].drawn.package == key.1
+        and package_path(drawn[units[owner][0]]) == key.0
     }
 
     owner = if part.drawn.package is some(package) {
-      packages.get_or_insert((package_path(part), package), pieces.size)
+      packages.get_or_insert((package_path(part), package), units.size)
     } else {
-      pieces.size
+      units.size
     }
 
-    if owner == pieces.size { pieces.push([at]) } else { pieces[owner].push(at) }
+    if owner == units.size { units.push([at]) } else { units[owner].push(at) }
     owners.push(owner)
   }
 
-  (pieces, owners)
+  (units, owners)
 }
 
 // For each of the board's pins, the position where its package first shows that number.
-fn first_positions(whole: Board, owners: [Size]) -> List<Size> {
-  proved require only_gates_repeat(whole, owners)
-  claim are_firsts(result, whole.pins, owners)
+fn first_positions(board: Board, owners: [Size]) -> List<Size> {
+  proved require only_gates_repeat(board, owners)
+  claim are_firsts(result, board.pins, owners)
 
   var firsts = List<Size>(), seen = Map<(Size, Text), Size>()
-  for at, pin in whole.pins {
-    invariant are_firsts(firsts, whole.pins[..at], owners)
-    invariant every i, each in whole.pins[..at] {
-      if whole.parts[each.part].drawn.package is not none {
+  for at, pin in board.pins {
+    invariant are_firsts(firsts, board.pins[..at], owners)
+    invariant every i, each in board.pins[..at] {
+      if board.parts[each.part].drawn.package is not none {
         seen.get((owners[each.part], each.number)) == firsts[i]
       }
     }
@@ -255,11 +255,11 @@ fn first_positions(whole: Board, owners: [Size]) -> List<Size> {
     invariant every key, first in seen {
       first < at
         and firsts[first] == first
-        and owners[whole.pins[first].part] == key.0
-        and whole.pins[first].number == key.1
+        and owners[board.pins[first].part] == key.0
+        and board.pins[first].number == key.1
     }
 
-    is_on_gate = whole.parts[pin.part].drawn.package is not none
+    is_on_gate = board.parts[pin.part].drawn.package is not none
     firsts.push(
       if is_on_gate { seen.get_or_insert((owners[pin.part], pin.number), at) } else { at }
     )
@@ -269,7 +269,7 @@ fn first_positions(whole: Board, owners: [Size]) -> List<Size> {
 }
 
 // A number that's on two gates and isn't shared on both is usually one gate drawn twice.
-fn check_shared(whole: Board, firsts: [Size], source: Drawing) {
+fn check_shared(board: Board, firsts: [Size], source: Drawing) {
   shared = Map.of_pairs(source.symbols.map((name, symbol) => {
     (name, Set.of(symbol.shared + symbol.hidden.keys()))
   }))
@@ -278,24 +278,24 @@ fn check_shared(whole: Board, firsts: [Size], source: Drawing) {
     if first == at { continue }
 
     for position in [at, first] {
-      pin = whole.pins[position]
-      gate = whole.parts[pin.part]
+      pin = board.pins[position]
+      gate = board.parts[pin.part]
       if not shared[gate.drawn.symbol].has(pin.number) {
         package = gate.drawn.package else panic("a plain part shows each of its pins once")
-        fail Problem.unshared_pin(package, gate.path, gate.reference, pin.number)
+        fail Problem.unshared_pin(package, gate.path, gate.key, pin.number)
       }
     }
   }
 }
 
 // A net is a circuit if it has a label or two pins. A pin that's on it twice counts once.
-fn pins_between_circuits(whole: Board, firsts: [Size]) -> List<Size> {
-  proved require firsts.size == whole.pins.size
-  claim lists_joining_pins(result, whole, firsts)
+fn pins_between_circuits(board: Board, firsts: [Size]) -> List<Size> {
+  proved require firsts.size == board.pins.size
+  claim lists_joining_pins(result, board, firsts)
 
-  shown = List.filled_by(firsts.size, at => (firsts[at], whole.pins[at].net))
+  shown = List.filled_by(firsts.size, at => (firsts[at], board.pins[at].net))
   var circuits = keys_with_several_values(shown.map(((pin, net)) => (net, pin)))
-  for label in whole.labels { circuits.add(label.net) }
+  for label in board.labels { circuits.add(label.net) }
 
   keys_with_several_values(shown.filter(((_, net)) => circuits.has(net))).into_list()
 }

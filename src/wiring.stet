@@ -118,7 +118,7 @@ pub fn trace(
   runs = geometry.merge_straight_runs(segments)
   var spots = empty_spots(segments, dots, terminals, labels)
   add_runs(edit spots, runs)
-  mark_straddled(edit spots, runs)
+  find_straddled(edit spots, runs)
   prove every point, spot in spots {
     every number: Size {
       is_joined(spot, number)
@@ -314,20 +314,20 @@ fn add_run(edit spots: Map<Point, Spot>, number: Size, run: Segment, points: [Po
 }
 
 // Finds where a line bends just as it crosses a straight one.
-fn mark_straddled(edit spots: Map<Point, Spot>, runs: [Segment]) {
+fn find_straddled(edit spots: Map<Point, Spot>, runs: [Segment]) {
   proved require every point, spot in spots { has_runs(spot, point, runs) }
   claim spots.keys() == (old spots).keys()
   claim every point, spot in spots {
     has_runs(spot, point, runs)
       and spot.has_dot == (old spots)[point].has_dot
-      and is_marked(spot, point, runs)
+      and shows_crossing(spot, point, runs)
   }
 
   for _, edit spot in spots { spot.is_straddled = is_straddled(spot, runs) }
 }
 
 // The spot tells whether the runs that pass through it are crossed there.
-spec fn is_marked(spot: Spot, point: Point, runs: [Segment]) -> Bool {
+spec fn shows_crossing(spot: Spot, point: Point, runs: [Segment]) -> Bool {
   every number, run in runs {
     if spot.passing.has(number) {
       (spot.passing.size >= 2 or spot.is_straddled) == is_crossed_at(run, point, runs)
@@ -338,7 +338,7 @@ spec fn is_marked(spot: Spot, point: Point, runs: [Segment]) -> Bool {
 fn is_straddled(spot: Spot, runs: [Segment]) -> Bool {
   claim every point: Point {
     if has_runs(spot, point, runs) {
-      is_marked(Spot { ..spot, is_straddled: result }, point, runs)
+      shows_crossing(Spot { ..spot, is_straddled: result }, point, runs)
     }
   }
 

@@ -8,9 +8,9 @@ spec fn are_distinct(pins: [Pin]) -> Bool {
   }
 }
 
-spec fn are_named_after(pins: [Pin], whole: Board, packing: Packing, parts: [Part]) -> Bool {
+spec fn are_named_after(pins: [Pin], board: Board, packing: Packing, parts: [Part]) -> Bool {
   pins.size == packing.pins.size and every j, at in packing.pins {
-    whole.pins.get(at) is some(pin) and is_written_as(pin, pins[j], parts, packing)
+    board.pins.get(at) is some(pin) and is_written_as(pin, pins[j], parts, packing)
   }
 }
 
@@ -32,43 +32,43 @@ proof fn usable_names_differ(parts: [Part], max_length: Int) {
   claim have_own_names(parts)
 }
 
-// A listed part has the pins that the board has on any of its pieces.
-proof fn part_has_its_pieces_pins(
+// A listed part has the pins that the board has on any of its units.
+proof fn part_has_its_units_pins(
   parts: [Part],
-  whole: Board,
+  board: Board,
   packing: Packing,
   source: Drawing,
   owner: Int,
   number: Text,
 ) {
-  require board.lists_each_pin_once(whole.pins, whole.parts, source),
-    packages.are_packed(whole.parts, packing.pieces, packing.owners),
-    are_as_drawn(parts, whole.parts, packing.pieces),
+  require lists_each_pin_once(board.pins, board.parts, source),
+    packages.are_packed(board.parts, packing.units, packing.owners),
+    are_as_drawn(parts, board.parts, packing.units),
     0 <= owner < parts.size
-  claim parts[owner].has_pin(number, source) == any pin in whole.pins {
+  claim parts[owner].has_pin(number, source) == any pin in board.pins {
     packing.owners.get(pin.part) == owner and pin.number == number
   }
 
-  prove every at, each in whole.parts {
+  prove every at, each in board.parts {
     shows(each.drawn.symbol, number, source)
-      == any pin in whole.pins { pin.part == at and pin.number == number }
+      == any pin in board.pins { pin.part == at and pin.number == number }
   }
 }
 
 // No two parts share a name, so no two pins are written alike.
 proof fn pins_have_own_names(
   list: Netlist,
-  whole: Board,
+  board: Board,
   packing: Packing,
   source: Drawing,
   pins: [Pin],
 ) {
-  require board.lists_each_pin_once(whole.pins, whole.parts, source),
-    packages.are_packed(whole.parts, packing.pieces, packing.owners),
-    are_as_drawn(list.parts, whole.parts, packing.pieces)
+  require lists_each_pin_once(board.pins, board.parts, source),
+    packages.are_packed(board.parts, packing.units, packing.owners),
+    are_as_drawn(list.parts, board.parts, packing.units)
   require have_own_names(list.parts),
-    packing.has_each_pin_once(whole),
-    are_named_after(pins, whole, packing, list.parts)
+    packing.has_each_pin_once(board),
+    are_named_after(pins, board, packing, list.parts)
   claim are_distinct(pins)
   claim every part: Text {
     every number: Text {
@@ -79,12 +79,12 @@ proof fn pins_have_own_names(
 
   prove every owner, part in list.parts {
     every number: Text {
-      part.has_pin(number, source) == any pin in whole.pins {
+      part.has_pin(number, source) == any pin in board.pins {
         packing.owners.get(pin.part) == owner and pin.number == number
       }
     }
   } by {
-    part_has_its_pieces_pins(list.parts, whole, packing, source, owner, number)
+    part_has_its_units_pins(list.parts, board, packing, source, owner, number)
   }
 }
 
@@ -122,22 +122,22 @@ proof fn net_is_written(
   pins: [Pin],
   nets: [Size],
   parts: [Part],
-  whole: Board,
+  board: Board,
   packing: Packing,
 ) {
   require have_own_names(parts),
-    packing.has_each_pin_once(whole),
-    packing.joins_shared_pins(whole),
-    are_named_after(pins, whole, packing, parts)
+    packing.has_each_pin_once(board),
+    packing.joins_shared_pins(board),
+    are_named_after(pins, board, packing, parts)
   require nets.size == pins.size,
-    every j, at in packing.pins { packing.nets.get(whole.pins[at].net) == nets[j] }
+    every j, at in packing.pins { packing.nets.get(board.pins[at].net) == nets[j] }
   require members.size > 0, members[0] < pins.size
   require groups.is_whole_net(members, nets, nets[members[0]])
   require listed == members.map(pin => pins[pin])
-  claim is_one_net(listed, parts, whole, packing)
+  claim is_one_net(listed, parts, board, packing)
 
-  first = whole.pins[packing.pins[members[0]]]
-  prove every pin in whole.pins {
+  first = board.pins[packing.pins[members[0]]]
+  prove every pin in board.pins {
     is_among(pin, listed, parts, packing)
       == (packing.nets.get(pin.net) == packing.nets.get(first.net))
   }
@@ -149,15 +149,15 @@ proof fn open_pin_is_written(
   grouping: Grouping,
   pins: [Pin],
   nets: [Size],
-  whole: Board,
+  board: Board,
   packing: Packing,
   net: Size,
 ) {
-  require packing.has_each_pin_once(whole),
-    packing.joins_shared_pins(whole),
-    are_named_after(pins, whole, packing, list.parts)
+  require packing.has_each_pin_once(board),
+    packing.joins_shared_pins(board),
+    are_named_after(pins, board, packing, list.parts)
   require nets.size == pins.size,
-    every j, at in packing.pins { packing.nets.get(whole.pins[at].net) == nets[j] }
+    every j, at in packing.pins { packing.nets.get(board.pins[at].net) == nets[j] }
   require groups.is_grouping_of(grouping, nets), list.unconnected.size == grouping.unconnected.size
   require any j, at in grouping.unconnected {
     each = list.unconnected[j]
@@ -167,63 +167,63 @@ proof fn open_pin_is_written(
       and each.pin == pins[at].pin
   }
 
-  claim every pin in whole.pins {
+  claim every pin in board.pins {
     if packing.nets.get(pin.net) == net { list.lists_as_open(pin, packing) }
   }
 }
 
 proof fn member_is_on_the_board(
   list: Netlist,
-  whole: Board,
+  board: Board,
   packing: Packing,
   source: Drawing,
   max_length: Int,
   group: Group,
   part: Part,
 ) {
-  require board.lists_each_pin_once(whole.pins, whole.parts, source),
-    packages.are_packed(whole.parts, packing.pieces, packing.owners),
-    are_as_drawn(list.parts, whole.parts, packing.pieces)
+  require lists_each_pin_once(board.pins, board.parts, source),
+    packages.are_packed(board.parts, packing.units, packing.owners),
+    are_as_drawn(list.parts, board.parts, packing.units)
   require are_usable(list.parts.map(each => each.name), max_length), list.is_in_group(part, group)
-  require every each in whole.parts { each.drawn.scope != :global }
+  require every each in board.parts { each.drawn.scope != :global }
   require every name: Text {
     every number: Text {
       list.has_pin(name, number, source) or list.mentions(name, number) == 0
     }
   }
 
-  claim any pin in whole.pins {
-    is_among(pin, group.pins, list.parts, packing) and whole.parts.get(pin.part)?.path == part.path
+  claim any pin in board.pins {
+    is_among(pin, group.pins, list.parts, packing) and board.parts.get(pin.part)?.path == part.path
   }
 
   usable_names_differ(list.parts, max_length)
   if group.pins.first_where(each => each.part == part.name) is some(listed)
       and list.parts.find(part) is some(owner) {
     prove list.mentions(listed.part, listed.pin) >= 1
-    part_has_its_pieces_pins(list.parts, whole, packing, source, owner, listed.pin)
+    part_has_its_units_pins(list.parts, board, packing, source, owner, listed.pin)
   }
 }
 
 proof fn groups_have_one_path(
   list: Netlist,
-  whole: Board,
+  board: Board,
   packing: Packing,
   source: Drawing,
   max_length: Int,
 ) {
-  require board.lists_each_pin_once(whole.pins, whole.parts, source),
-    packages.are_packed(whole.parts, packing.pieces, packing.owners),
-    are_as_drawn(list.parts, whole.parts, packing.pieces)
+  require lists_each_pin_once(board.pins, board.parts, source),
+    packages.are_packed(board.parts, packing.units, packing.owners),
+    are_as_drawn(list.parts, board.parts, packing.units)
   require are_usable(list.parts.map(each => each.name), max_length)
-  require every each in whole.parts { each.drawn.scope != :global }
+  require every each in board.parts { each.drawn.scope != :global }
   require every name: Text {
     every number: Text {
       list.has_pin(name, number, source) or list.mentions(name, number) == 0
     }
   }
 
-  require every group in list.groups { is_one_net(group.pins, list.parts, whole, packing) }
-  require packing.keeps_copies_apart(whole)
+  require every group in list.groups { is_one_net(group.pins, list.parts, board, packing) }
+  require packing.keeps_copies_apart(board)
   claim list.keeps_copies_apart()
 
   prove every group in list.groups {
@@ -233,7 +233,7 @@ proof fn groups_have_one_path(
       }
     }
   } by {
-    member_is_on_the_board(list, whole, packing, source, max_length, group, a)
-    member_is_on_the_board(list, whole, packing, source, max_length, group, b)
+    member_is_on_the_board(list, board, packing, source, max_length, group, a)
+    member_is_on_the_board(list, board, packing, source, max_length, group, b)
   }
 }

@@ -2,28 +2,28 @@
 
 part of packages
 
-spec fn only_gates_repeat(whole: Board, owners: [Size]) -> Bool {
-  owners.size == whole.parts.size
-    and (every pin in whole.pins { pin.part < owners.size })
-    and every j, later in whole.pins {
-      every earlier in whole.pins[..j] {
+spec fn only_gates_repeat(board: Board, owners: [Size]) -> Bool {
+  owners.size == board.parts.size
+    and (every pin in board.pins { pin.part < owners.size })
+    and every j, later in board.pins {
+      every earlier in board.pins[..j] {
         if are_one_pin(earlier, later, owners) {
-          whole.parts[earlier.part].drawn.package is not none
-            and whole.parts[later.part].drawn.package is not none
+          board.parts[earlier.part].drawn.package is not none
+            and board.parts[later.part].drawn.package is not none
         }
       }
     }
 }
 
 proof fn plain_parts_repeat_no_pin(
-  whole: Board,
+  board: Board,
   source: Drawing,
-  pieces: [List<Size>],
+  units: [List<Size>],
   owners: [Size],
 ) {
-  require board.lists_each_pin_once(whole.pins, whole.parts, source)
-  require are_packed(whole.parts, pieces, owners)
-  claim only_gates_repeat(whole, owners)
+  require lists_each_pin_once(board.pins, board.parts, source)
+  require are_packed(board.parts, units, owners)
+  claim only_gates_repeat(board, owners)
 }
 
 // Equal numbers stand for one pin, and each is a position of that pin.
@@ -35,107 +35,107 @@ spec fn are_firsts(firsts: [Size], pins: [board.Pin], owners: [Size]) -> Bool {
     }
 }
 
-spec fn has_company_at(at: Int, whole: Board, firsts: [Size]) -> Bool {
-  pin = whole.pins.get(at) else return false
-  (any label in whole.labels { label.net == pin.net })
-    or any i, other in whole.pins { other.net == pin.net and firsts.get(i) != firsts.get(at) }
+spec fn has_company_at(at: Int, board: Board, firsts: [Size]) -> Bool {
+  pin = board.pins.get(at) else return false
+  (any label in board.labels { label.net == pin.net })
+    or any i, other in board.pins { other.net == pin.net and firsts.get(i) != firsts.get(at) }
 }
 
-spec fn lists_joining_pins(joining: [Size], whole: Board, firsts: [Size]) -> Bool {
-  firsts.size == whole.pins.size and every i, a in whole.pins {
-    every j, b in whole.pins {
+spec fn lists_joining_pins(joining: [Size], board: Board, firsts: [Size]) -> Bool {
+  firsts.size == board.pins.size and every i, a in board.pins {
+    every j, b in board.pins {
       if firsts[i] == firsts[j]
           and a.net != b.net
-          and has_company_at(i, whole, firsts)
-          and has_company_at(j, whole, firsts) {
+          and has_company_at(i, board, firsts)
+          and has_company_at(j, board, firsts) {
         joining.has(firsts[i])
       }
     }
   }
 }
 
-proof fn joining_pins_are_found(whole: Board, owners: [Size], firsts: [Size], joining: [Size]) {
-  require are_firsts(firsts, whole.pins, owners), lists_joining_pins(joining, whole, firsts)
-  claim every pin in whole.pins {
-    if is_between_circuits(pin, whole, owners) { has_among(joining, pin, whole, owners) }
+proof fn joining_pins_are_found(board: Board, owners: [Size], firsts: [Size], joining: [Size]) {
+  require are_firsts(firsts, board.pins, owners), lists_joining_pins(joining, board, firsts)
+  claim every pin in board.pins {
+    if is_between_circuits(pin, board, owners) { has_among(joining, pin, board, owners) }
   }
 }
 
-pub spec fn Packing.keeps_copies_apart(self, whole: Board) -> Bool {
-  every a in whole.pins {
-    every b in whole.pins {
+pub spec fn Packing.keeps_copies_apart(self, board: Board) -> Bool {
+  every a in board.pins {
+    every b in board.pins {
       if @nets.get(a.net) == @nets.get(b.net) {
-        whole.parts.get(a.part)?.path == whole.parts.get(b.part)?.path
+        board.parts.get(a.part)?.path == board.parts.get(b.part)?.path
       }
     }
   }
 }
 
 // A local package is within one copy, so each copy's nets are an island.
-pub proof fn local_gates_keep_copies_apart(whole: Board, source: Drawing, packing: Packing) {
-  require board.lists_each_pin_once(whole.pins, whole.parts, source)
-  require every pin in whole.pins { pin.net < whole.net_limit }
-  require Packing.of(whole, source) returns made and identical(made, packing)
-  require board.keeps_copies_apart(whole.pins, whole.parts)
-  require every part in whole.parts { part.drawn.scope != :global }
-  claim packing.keeps_copies_apart(whole)
+pub proof fn local_gates_keep_copies_apart(board: Board, source: Drawing, packing: Packing) {
+  require lists_each_pin_once(board.pins, board.parts, source)
+  require every pin in board.pins { pin.net < board.net_limit }
+  require Packing.of(board, source) returns made and identical(made, packing)
+  require keeps_copies_apart(board.pins, board.parts)
+  require every part in board.parts { part.drawn.scope != :global }
+  claim packing.keeps_copies_apart(board)
 
-  prove every a in whole.pins {
-    every b in whole.pins {
+  prove every a in board.pins {
+    every b in board.pins {
       if packing.nets.get(a.net) == packing.nets.get(b.net) {
-        whole.parts[a.part].path == whole.parts[b.part].path
+        board.parts[a.part].path == board.parts[b.part].path
       }
     }
   } by {
-    path = whole.parts[a.part].path
-    side = nets_where(whole, pin => whole.parts.get(pin.part)?.path == path)
-    prove every pin in whole.pins { side.has(pin.net) == (whole.parts[pin.part].path == path) }
-    prove is_island(side, whole, packing.owners)
+    path = board.parts[a.part].path
+    side = nets_where(board, pin => board.parts.get(pin.part)?.path == path)
+    prove every pin in board.pins { side.has(pin.net) == (board.parts[pin.part].path == path) }
+    prove is_island(side, board, packing.owners)
   }
 }
 
-spec fn nets_where(whole: Board, is_wanted: fn(board.Pin) -> Bool) -> SpecSet<Int> {
+spec fn nets_where(board: Board, is_wanted: fn(board.Pin) -> Bool) -> SpecSet<Int> {
   claim every net: Int {
-    result.has(net) == any pin in whole.pins { pin.net == net and is_wanted(pin) }
+    result.has(net) == any pin in board.pins { pin.net == net and is_wanted(pin) }
   }
 
-  SpecSet.of(whole.pins.filter(pin => is_wanted(pin)).map(pin => Int(pin.net)))
+  SpecSet.of(board.pins.filter(pin => is_wanted(pin)).map(pin => Int(pin.net)))
 }
 
 // If no pin on a circuit is between circuits, then its pins' other nets have nothing else on them.
 // With those, it's an island that has no other circuit.
 pub proof fn joined_circuits_have_a_pin_between(
-  whole: Board,
+  board: Board,
   source: Drawing,
   packing: Packing,
   one: Size,
   other: Size,
 ) {
-  require board.lists_each_pin_once(whole.pins, whole.parts, source)
-  require every pin in whole.pins { pin.net < whole.net_limit }
-  require Packing.of(whole, source) returns made and identical(made, packing)
-  require packing.joins_circuits(one, other, whole)
-  claim any pin in whole.pins {
-    pin.net == one and is_between_circuits(pin, whole, packing.owners)
+  require lists_each_pin_once(board.pins, board.parts, source)
+  require every pin in board.pins { pin.net < board.net_limit }
+  require Packing.of(board, source) returns made and identical(made, packing)
+  require packing.joins_circuits(one, other, board)
+  claim any pin in board.pins {
+    pin.net == one and is_between_circuits(pin, board, packing.owners)
   }
 
   owners = packing.owners
-  if every pin in whole.pins {
-    pin.net != one or not is_between_circuits(pin, whole, owners)
+  if every pin in board.pins {
+    pin.net != one or not is_between_circuits(pin, board, owners)
   } {
-    side = nets_where(whole, pin => is_on(pin, one, whole, owners)).with_key(one)
+    side = nets_where(board, pin => is_on(pin, one, board, owners)).with_key(one)
 
     // Both nets are circuits, so each pin on them has company.
-    prove every pin in whole.pins {
-      if pin.net == one or pin.net == other { has_company(pin, whole, owners) }
+    prove every pin in board.pins {
+      if pin.net == one or pin.net == other { has_company(pin, board, owners) }
     }
 
-    prove every pin in whole.pins {
-      if pin.net != one and is_on(pin, one, whole, owners) { not has_company(pin, whole, owners) }
+    prove every pin in board.pins {
+      if pin.net != one and is_on(pin, one, board, owners) { not has_company(pin, board, owners) }
     }
 
-    prove every pin in whole.pins { side.has(pin.net) == is_on(pin, one, whole, owners) }
-    prove is_island(side, whole, owners)
+    prove every pin in board.pins { side.has(pin.net) == is_on(pin, one, board, owners) }
+    prove is_island(side, board, owners)
 
     // So the two nets can't have become one, which rules this case out.
     prove side.has(one) and not side.has(other)
@@ -143,6 +143,6 @@ pub proof fn joined_circuits_have_a_pin_between(
 }
 
 // Some gate has this pin on the net.
-spec fn is_on(pin: board.Pin, net: Size, whole: Board, owners: [Size]) -> Bool {
-  any each in whole.pins { each.net == net and are_one_pin(each, pin, owners) }
+spec fn is_on(pin: board.Pin, net: Size, board: Board, owners: [Size]) -> Bool {
+  any each in board.pins { each.net == net and are_one_pin(each, pin, owners) }
 }
