@@ -6,7 +6,6 @@ import ./circuit { Circuit }
 import ./copies { Copies }
 import ./drawing { Drawing }
 import ./findings { Warning, WarningKind }
-import ./geometry { Point }
 import ./hierarchy { Instance }
 import ./names { Name }
 
@@ -18,7 +17,6 @@ pub data Board {
   namesakes: List<Namesake>,
   net_limit: Size,
   warnings: List<Warning>,
-  joined_taps: List<(Text, Point)>,  // each with its sheet
 }
 
 // `path` is the copy of the sheet that the part is on. A gate is a part of its own here. `key` is
@@ -113,11 +111,7 @@ spec fn has_the_warnings(warnings: [Warning], instances: [Instance], circuits: [
 pub spec fn reports_each_miss(warnings: [Warning], instances: [Instance], source: Drawing) -> Bool {
   every instance in instances {
     source.sheets.entry_list().get(instance.sheet) is some(sheet)
-      and every at in sheet.value.no_connects {
-        if drawing.misses(at, sheet.value, source.symbols) {
-          warnings.has(Warning { kind: :loose_no_connect, sheet: sheet.key, at })
-        }
-      }
+      and circuit.reports_each_miss(warnings, sheet.key, sheet.value, source.symbols)
   }
 }
 
@@ -206,9 +200,8 @@ pub fn Board.of(source: Drawing) -> Board {
 
   labels = ranked_labels(all.instances, circuits, nets)
   namesakes = namesakes_of_globals(source, all, nets, labels)
-  warnings = sheet_warnings(source, all.instances, circuits)
-  joined_taps = joined_taps_in_use(source, all)
-  Board { parts, pins, labels, namesakes, net_limit: nets.size, warnings, joined_taps }
+  warnings = sheet_warnings(source, all)
+  Board { parts, pins, labels, namesakes, net_limit: nets.size, warnings }
 }
 
 // Pins in separate copies are connected only if each is wired, within its own sheet, to a global
@@ -272,40 +265,18 @@ fn namesakes_of_globals(
   })
 }
 
-fn joined_taps_in_use(source: Drawing, all: Copies) -> List<(Text, Point)> {
-  used = Set.of(all.instances.map(instance => instance.sheet))
-  used.keys().flat_map(sheet => {
-    name: Text = source.sheets.key_at(sheet)
-    all.circuits[sheet].joined_taps.map(at => (name, at))
-  })
-}
+fn sheet_warnings(source: Drawing, all: Copies) -> List<Warning> {
+  proved require copies.are_circuits_of(all.circuits, source)
+  claim has_the_warnings(result, all.instances, all.circuits)
+  claim reports_each_miss(result, all.instances, source)
 
-fn sheet_warnings(source: Drawing, instances: [Instance], circuits: [Circuit]) -> List<Warning> {
-  proved require copies.are_circuits_of(circuits, source)
-  proved require every instance in instances { instance.sheet < circuits.size }
-  claim has_the_warnings(result, instances, circuits)
-  claim reports_each_miss(result, instances, source)
-
-  used = Set.of(instances.map(instance => instance.sheet))
   var warnings = List<Warning>()
-  for sheet, each in circuits {
-    invariant every done in 0..sheet {
-      if used.has(done) {
-        every at in circuits[done].loose_marks {
-          warnings.has(Warning { kind: :loose_no_connect, sheet: source.sheets.key_at(done), at })
-        }
-      }
-    }
-
-    name = source.sheets.key_at(sheet)
-    if used.has(sheet) {
+  for sheet, each in all.circuits {
+    if all.is_used(sheet) {
       warnings.extend(each.warnings)
-      warnings.append(unmatched_pins_and_ports(source, sheet, circuits))
-      warnings.append(each.loose_marks.map(at => {
-        Warning { kind: :loose_no_connect, sheet: name, at }
-      }))
+      warnings.append(unmatched_pins_and_ports(source, sheet, all.circuits))
     } else {
-      warnings.push(Warning { kind: :unused_sheet, sheet: name })
+      warnings.push(Warning { kind: :unused_sheet, sheet: source.sheets.key_at(sheet) })
     }
   }
 

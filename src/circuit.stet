@@ -16,8 +16,6 @@ pub type Circuit {
   pub readonly pins: List<Pin>,
   pub readonly signals: Signals,
   pub readonly warnings: List<Warning>,
-  pub readonly loose_marks: List<Point>,  // Their warnings come after those that the board adds.
-  pub readonly joined_taps: List<Point>,  // Theirs come last of all.
 }
   // A higher number would be a node of the next copy.
   claim every pin in @pins { pin.node < @node_count }
@@ -70,9 +68,17 @@ pub spec fn Circuit.has_the_marks_of(self, sheet: Sheet, symbols: Map<Name, Symb
   }
 }
 
-pub spec fn has_each_miss(loose: [Point], sheet: Sheet, symbols: Map<Name, Symbol>) -> Bool {
-  every mark in sheet.no_connects {
-    if drawing.misses(mark, sheet, symbols) { loose.has(mark) }
+// Each mark that misses has a warning that says where it is.
+pub spec fn reports_each_miss(
+  warnings: [Warning],
+  name: Text,
+  sheet: Sheet,
+  symbols: Map<Name, Symbol>,
+) -> Bool {
+  every at in sheet.no_connects {
+    if drawing.misses(at, sheet, symbols) {
+      warnings.has(Warning { kind: :loose_no_connect, sheet: name, at })
+    }
   }
 }
 
@@ -99,12 +105,12 @@ spec fn have_their_tips(pins: [PlacedPin], sheet: Sheet, symbols: Map<Name, Symb
   }
 }
 
-pub fn Circuit.of(name: Str, sheet: Sheet, symbols: Map<Name, Symbol>) -> Circuit {
+pub fn Circuit.of(name: Text, sheet: Sheet, symbols: Map<Name, Symbol>) -> Circuit {
   proved require drawing.hide_no_drawn_pin(symbols)
   claim if succeeds { result.has_the_pins_of(sheet, symbols) }
   claim if succeeds { result.keeps_the_scopes_of(sheet, symbols) }
   claim if succeeds { result.has_the_marks_of(sheet, symbols) }
-  claim if succeeds { has_each_miss(result.loose_marks, sheet, symbols) }
+  claim if succeeds { reports_each_miss(result.warnings, name, sheet, symbols) }
 
   // A sheet never shorts one of its bundles in silence.
   claim if succeeds and result.shorts_a_bundle_of(sheet) {
@@ -128,9 +134,9 @@ pub fn Circuit.of(name: Str, sheet: Sheet, symbols: Map<Name, Symbol>) -> Circui
     + traced.tap_warnings()
     + traced.label_warnings()
     + traced.member_warnings(named)
-  loose_marks = marks_that_miss(sheet, traced.pins)
-  joined_taps = traced.joined_taps(sheet)
-  Circuit { node_count: nodes.size, pins, signals: named, warnings, loose_marks, joined_taps }
+    + traced.warn(:loose_no_connect, marks_that_miss(sheet, traced.pins))
+    + traced.warn(:joined_taps, traced.joined_taps(sheet))
+  Circuit { node_count: nodes.size, pins, signals: named, warnings }
 }
 
 fn trace_sheet(name: Str, sheet: Sheet, symbols: Map<Name, Symbol>) -> Traced {

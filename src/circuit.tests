@@ -5,6 +5,10 @@ fn circuit(sheet: Str) -> Circuit {
   Circuit.of("main", source.sheets["main"], source.symbols)
 }
 
+fn Circuit.joined_taps(self) -> List<Point> {
+  @warnings.filter(warning => warning.kind == :joined_taps).filter_map(warning => warning.at)
+}
+
 fn Circuit.warnings_at(self, point: Point) -> List<Text> {
   @warnings.filter(warning => warning.at == point).map(warning => "{warning.kind.name}")
 }
@@ -190,8 +194,9 @@ test "taps are joined on a bus's end or on buses that cross, and the buses' warn
   middle = Point { x: 0, y: 0 }
   ending = circuit(sheet.replace("BUSES", "[[[0, 0], [0, 2]]]"))
   crossing = circuit(sheet.replace("BUSES", "[[[0, -2], [0, 2]], [[-2, -2], [2, 2]]]"))
-  expect ending.joined_taps == [middle] and ending.warnings_at(middle) == ["dangling_bus"]
-  expect crossing.joined_taps == [middle] and crossing.warnings_at(middle) == []
+  expect ending.warnings_at(middle) == ["dangling_bus", "joined_taps"]
+  expect crossing.warnings_at(middle) == ["joined_taps"]
+  expect ending.joined_taps() == [middle] and crossing.joined_taps() == [middle]
 }
 
 test "taps that go straight on across a third wire get the crossing's warning" {
@@ -200,6 +205,6 @@ test "taps that go straight on across a third wire get the crossing's warning" {
       "buses": [[[0, -2], [0, 2]]],
       "labels": [{"text": "D0", "at": [-2, 0]}, {"text": "D8", "at": [2, 0]}]}
     `)
-  expect result.joined_taps == []
+  expect result.joined_taps() == []
   expect result.warnings_at(Point { x: 0, y: 0 }) == ["doubtful_crossing"]
 }

@@ -15,12 +15,15 @@ import ./signals { Signals }
 pub type Copies {
   pub readonly circuits: List<Circuit>,
   pub readonly instances: List<Instance>,
+  copy_counts: List<Int>,  // for each sheet
   node_count: Size,
 }
   claim hierarchy.have_own_nodes(@instances, @circuits.map(each => each.node_count), @node_count)
   claim every at, each in @instances {
     if each.parent is some(parent) { parent.instance < at }
   }
+  claim @copy_counts.size == @circuits.size
+    and every each in @instances { @copy_counts[each.sheet] > 0 }
 
 pub spec fn are_circuits_of(circuits: [Circuit], source: Drawing) -> Bool {
   circuits.size == source.sheets.size and every at, each in circuits {
@@ -28,7 +31,7 @@ pub spec fn are_circuits_of(circuits: [Circuit], source: Drawing) -> Bool {
     each.has_the_pins_of(sheet, source.symbols)
       and each.keeps_the_scopes_of(sheet, source.symbols)
       and each.has_the_marks_of(sheet, source.symbols)
-      and circuit.has_each_miss(each.loose_marks, sheet, source.symbols)
+      and circuit.reports_each_miss(each.warnings, source.sheets.key_at(at), sheet, source.symbols)
   }
 }
 
@@ -47,8 +50,11 @@ pub fn Copies.of(source: Drawing) -> Copies {
     packages.check_gates(source.sheets.key_at(at), source.sheets.value_at(at), count)
   }
 
-  Copies { circuits, instances: tree.instances, node_count: tree.node_count }
+  Copies { circuits, instances: tree.instances, copy_counts, node_count: tree.node_count }
 }
+
+// Whether the board has a copy of the sheet at this position.
+pub fn Copies.is_used(self, sheet: Size) -> Bool { @copy_counts[sheet] > 0 }
 
 // The node of the board has a global label with this text.
 spec fn Copies.has_global(self, node: Int, text: Text) -> Bool {

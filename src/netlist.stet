@@ -7,10 +7,10 @@ import ./board { Board, has_a_mark, lists_each_pin_once }
 import ./copies { Copies }
 import ./drawing { Drawing }
 import ./findings { Problem, Warning, WarningKind }
-import ./geometry { Point }
 import ./groups { Grouping }
 import ./names { MaxLength, Name, Wish }
 import ./packages { Packing }
+import ./warning_order { follows_the_sheets }
 
 pub data Netlist {
   parts: List<Part>,
@@ -183,10 +183,6 @@ spec fn is_about(warning: Warning, kind: WarningKind, part: Text, number: Text) 
   warning.kind == kind
     and warning.name is some(name)
     and name.bytes == part.bytes + ['/'] + number.bytes
-}
-
-spec fn follows_the_sheets(warning: Warning) -> Bool {
-  warning.sheet is none or warning.kind is :apart_from_global | :joined_taps
 }
 
 spec fn Netlist.is_in_group(self, part: Part, group: Group) -> Bool {
@@ -608,22 +604,15 @@ fn all_warnings(
     .map(pin => named_pin(pin, parts, packing))
 
   by_pin = pin_warnings(:joined_by_pin, joining) + pin_warnings(:connected_no_connect, connected)
-  later = apart_from_globals(board.namesakes, packing.nets)
-    + shorted_parts(source, board, packing, parts)
-    + joined_taps(board.joined_taps)
-
   spec added = by_pin
-  warnings = each_once(board.warnings + joined_globals(board.labels, packing.nets) + by_pin + later)
+  found = board.warnings
+    + joined_globals(board.labels, packing.nets)
+    + by_pin
+    + apart_from_globals(board.namesakes, packing.nets)
+    + shorted_parts(source, board, packing, parts)
+  warnings = warning_order.arrange(found, source)
   prove every warning in added { warnings.has(warning) }
   warnings
-}
-
-// Equal warnings stay at the first one's place.
-fn each_once(warnings: [Warning]) -> List<Warning> {
-  claim findings.has_no_repeats(result) and every warning in warnings { result.has(warning) }
-  claim every warning in result { warnings.has(warning) }
-
-  Set.of(warnings).into_list()
 }
 
 // Two global names on one net are often a short, such as VCC to GND.
@@ -646,8 +635,7 @@ fn pin_warnings(kind: WarningKind, pins: [Pin]) -> List<Warning> {
     any warning in result { is_about(warning, kind, pin.part, pin.pin) }
   }
 
-  texts = pins.map(pin => "{pin.part}/{pin.pin}")
-  texts.sorted().map(name => Warning { kind, sheet: none, name })
+  pins.map(pin => Warning { kind, sheet: none, name: "{pin.part}/{pin.pin}" })
 }
 
 // A local VCC that doesn't reach the global one can leave chips without power.
@@ -656,7 +644,6 @@ fn apart_from_globals(namesakes: [board.Namesake], nets: [Size]) -> List<Warning
 
   namesakes
     .filter(each => nets[each.net] != nets[each.global_net])
-    .sorted_by(each => (each.sheet[..], each.text[..]))
     .map(each => Warning { kind: :apart_from_global, sheet: each.sheet, name: each.text })
 }
 
@@ -675,13 +662,7 @@ fn shorted_parts(source: Drawing, board: Board, packing: Packing, parts: [Part])
     }
   }
 
-  shorted.sorted().map(name => Warning { kind: :shorted_part, sheet: none, name })
-}
-
-fn joined_taps(places: [(Text, Point)]) -> List<Warning> {
-  claim every warning in result { warning.kind == :joined_taps }
-
-  places.sorted().map(((sheet, at)) => Warning { kind: :joined_taps, sheet, at })
+  shorted.map(name => Warning { kind: :shorted_part, sheet: none, name })
 }
 
 // Writes JSON with a line for each entry, so that it can be searched and compared by lines.
