@@ -2,23 +2,26 @@
 
 import json { Json }
 import ./drawing { Drawing }
+import ./entries
 import ./findings { Problem, Warning }
+import ./list_json
 import ./model { Model }
 import ./netlist { Netlist }
 
 // What the layout tool would read back.
 pub data Written is Json {
-  parts: List<netlist.Part>,
-  groups: List<netlist.Group>,
-  unconnected: List<netlist.UnconnectedPin>,
-  renamed: List<netlist.Rename>,
+  parts: List<entries.Part>,
+  groups: List<entries.Group>,
+  unconnected: List<entries.UnconnectedPin>,
+  renamed: List<entries.Rename>,
   warnings: List<Warning>,
 }
 
 pub type Length = Int where 4 <= it <= 16
 
 pub fn Written.of(source: Drawing, max_length: Length) -> Written {
-  json.decode_strict<Written>(Netlist.of(drawing.parse(json.encode(source)), max_length).to_json())
+  list = Netlist.of(drawing.parse(json.encode(source)), max_length)
+  json.decode_strict<Written>(list_json.encode(list))
 }
 
 pub fn Written.model_key(self, name: Str, pin: Str) -> Text {
@@ -40,7 +43,7 @@ pub fn expect_connections(written: Written, expected: Model) {
   for pins in grouped + [alone] { expect pins == expected.pins.filter(pin => pins.has(pin)) }
 }
 
-fn model_labels(labels: [netlist.Label]) -> List<model.Label> {
+fn model_labels(labels: [entries.Label]) -> List<model.Label> {
   labels.map(label => ("{label.text}", label.path))
 }
 

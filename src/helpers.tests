@@ -3,10 +3,11 @@
 import json
 import server/scenarios { CommandResult, run_command }
 import ./drawing { Drawing }
+import ./entries { Label }
 import ./findings { Warning }
 import ./main
 import ./names { MaxLength }
-import ./netlist { Label, Netlist }
+import ./netlist { Netlist }
 
 // R has pin 1 to the left of its origin, and pin 2 to the right.
 const resistor = `"R": {"pins": {"1": [-1, 0], "2": [1, 0]}}`

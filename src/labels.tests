@@ -2,9 +2,9 @@
 
 import server/scenarios
 import ./comparisons { Written, expect_labels }
+import ./entries { Label, UnconnectedPin }
 import ./helpers { convert, expect_list, listed, messages, summary }
 import ./model { Model }
-import ./netlist { Label, UnconnectedPin }
 import ./random_drawings { random_drawing }
 
 const labeled = `

@@ -7,6 +7,7 @@ import scan
 import system
 import ./drawing
 import ./findings
+import ./list_json
 import ./names
 import ./netlist { Netlist }
 
@@ -41,7 +42,7 @@ fn main() -> u8 {
 fn run(options: Options) {
   source = read_drawing(options) catch io.Error(e) { fail Stop.unreadable("{e}") }
   list = convert(source, options.max_name)
-  io.save_or_print(options.out?.path(), add => add(list.to_json())) catch e {
+  io.save_or_print(options.out?.path(), add => add(list_json.encode(list))) catch e {
     fail Stop.unwritable("{e}")
   }
 

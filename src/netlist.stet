@@ -2,10 +2,10 @@
 
 part proofs/netlist
 
-import json { Json }
 import ./board { Board, has_a_mark, lists_each_pin_once }
 import ./copies { Copies }
 import ./drawing { Drawing }
+import ./entries { Gate, Group, Label, Part, Pin, Rename, UnconnectedPin }
 import ./findings { Problem, Warning, WarningKind }
 import ./groups { Grouping }
 import ./names { MaxLength, Name, Wish }
@@ -20,43 +20,6 @@ pub data Netlist {
   warnings: List<Warning>,
 }
 
-// `reference` is what the drawing calls the part, and `path` is the copy of the sheet that it's on.
-// A package has `gates` in place of a `symbol`, and a global one has no path.
-pub data Part is Json {
-  name: Text,
-  path: Text?,
-  reference: Name,
-  symbol: Text?,
-  gates: List<Gate>?,
-  value: Text?,
-  footprint: Text?,
-}
-
-pub data Gate { name: Text, path: Text, symbol: Text }
-
-// The first label is the one that the group is named after.
-pub data Group is Json { name: Text, labels: List<Label>, pins: List<Pin> }
-pub data Pin is Json { part: Text, pin: Text }
-
-pub data UnconnectedPin is Json {
-  part: Text,
-  pin: Text,
-  labels: List<Label>,
-  no_connect: Bool? = none,  // true if it's left open on purpose, and otherwise left out
-}
-
-// A global label has no path, here or in a Rename.
-pub data Label { text: Name, path: Text? }
-pub data Rename is Json { kind: NameKind, path: Text?, from: Text, to: Text }
-pub type NameKind = part | group
-
-pub Rename is Shown {
-  fn text(self) -> LogLine {
-    path = @path else return "renamed {@kind.name} {@from} to {@to}"
-    "renamed {@kind.name} {@from} in {path} to {@to}"
-  }
-}
-
 // How often a pin is listed, in a group or as unconnected.
 spec fn Netlist.mentions(self, part: Text, number: Text) -> Int {
   @groups.sum(group => group.pins.count(each => each.part == part and each.pin == number))
@@ -65,15 +28,6 @@ spec fn Netlist.mentions(self, part: Text, number: Text) -> Int {
 
 spec fn Netlist.has_pin(self, part: Text, number: Text, source: Drawing) -> Bool {
   any each in @parts { each.name == part and each.has_pin(number, source) }
-}
-
-spec fn Part.has_pin(self, number: Text, source: Drawing) -> Bool {
-  (@symbol is some(symbol) and shows(symbol, number, source))
-    or (@gates is some(gates) and any gate in gates { shows(gate.symbol, number, source) })
-}
-
-spec fn shows(symbol: Text, number: Text, source: Drawing) -> Bool {
-  any drawn in drawing.pin_numbers(source.symbols, symbol) { drawn == number }
 }
 
 // The names all fit, and differ even to a tool that ignores case.
@@ -663,26 +617,4 @@ fn shorted_parts(source: Drawing, board: Board, packing: Packing, parts: [Part])
   }
 
   shorted.map(name => Warning { kind: :shorted_part, sheet: none, name })
-}
-
-// Writes JSON with a line for each entry, so that it can be searched and compared by lines.
-pub fn Netlist.to_json(self) -> Text {
-  var out = "\{"
-  add_section(edit out, "parts", @parts, end: ",")
-  add_section(edit out, "groups", @groups, end: ",")
-  add_section(edit out, "unconnected", @unconnected, end: ",")
-  add_section(edit out, "renamed", @renamed, end: ",")
-  add_section(edit out, "warnings", @warnings, end: "\n}\n")
-  out
-}
-
-fn add_section<T: Json>(edit out: Text, name: Str, entries: [T], end: Str) {
-  out.add("\n  \"{name}\": [")
-  for at, entry in entries {
-    out.add(if at == 0 { "\n    " } else { ",\n    " })
-    json.encode_to(entry, edit out)
-  }
-
-  out.add(if entries.is_empty() { "]" } else { "\n  ]" })
-  out.add(end)
 }

@@ -1,9 +1,10 @@
 import json
 import server/scenarios
 import ./comparisons { Written, expect_as_modeled, expect_refusal_as_modeled, refusal }
+import ./entries { Gate }
 import ./helpers { convert, expect_list, messages }
 import ./model
-import ./netlist { Gate, Netlist }
+import ./netlist { Netlist }
 import ./random_drawings { random_drawing }
 
 // A and B are two gates of one package, and C is a plain part. Each has one pin to the left of its
@@ -61,7 +62,7 @@ fn labels(first: Str, second: Str) -> Text {
 test "a package's gates are one part, with the value and the footprint that any of them gives" {
   list = pair(in_u1 + `, "value": "TL072"`, in_u1 + `, "scope": "local", "footprint": "SO-8"`)
   expect list.parts == [
-    netlist.Part {
+    entries.Part {
       name: "U1",
       path: "/",
       reference: "U1",
@@ -245,11 +246,7 @@ test "the parts and their gates are the model's, in its order" (seed: u64) {
     if first.part.package is none {
       expect part.symbol == first.part.symbol and part.gates is none
     } else {
-      gates = drawn.map(each => netlist.Gate {
-        name: each.key,
-        path: each.path,
-        symbol: each.part.symbol,
-      })
+      gates = drawn.map(each => Gate { name: each.key, path: each.path, symbol: each.part.symbol })
 
       expect part.symbol is none and part.gates == gates
     }

@@ -50,7 +50,7 @@ proof fn part_has_its_units_pins(
   }
 
   prove every at, each in board.parts {
-    shows(each.drawn.symbol, number, source)
+    entries.shows(each.drawn.symbol, number, source)
       == any pin in board.pins { pin.part == at and pin.number == number }
   }
 }
