@@ -5,9 +5,10 @@ part proofs/netlist
 import ./board { Board, has_a_mark, lists_each_pin_once }
 import ./copies { Copies }
 import ./drawing { Drawing }
-import ./entries { Gate, Group, Label, Part, Pin, Rename, UnconnectedPin }
-import ./findings { Problem, Warning, WarningKind }
+import ./entries { Group, Label, Part, Pin, Rename, UnconnectedPin }
+import ./findings { Warning, WarningKind }
 import ./groups { Grouping }
+import ./listed_parts { are_as_drawn, unnamed_part }
 import ./names { MaxLength, Name, Wish }
 import ./packages { Packing }
 import ./warning_order { follows_the_sheets }
@@ -57,40 +58,6 @@ spec fn have_no_false_label(named: [Group], max_length: Int) -> Bool {
       }
     }
   }
-}
-
-spec fn are_as_drawn(parts: [Part], drawn: [board.Part], units: [List<Size>]) -> Bool {
-  parts.size == units.size and every at, part in parts { is_made_of(part, drawn, units[at]) }
-}
-
-spec fn is_made_of(part: Part, drawn: [board.Part], units: [Size]) -> Bool {
-  if units.is_empty() or any at in units { at >= drawn.size } { return false }
-
-  first = drawn[units[0]]
-  if first.drawn.package is none {
-    return part.path == first.path
-      and part.reference == first.key
-      and part.symbol == first.drawn.symbol
-      and part.gates is none
-      and (part.value, part.footprint) == (first.drawn.value, first.drawn.footprint)
-  }
-
-  (if first.drawn.scope == :global { part.path is none } else { part.path == first.path })
-    and first.drawn.package == part.reference
-    and part.symbol is none
-    and is_agreed(part.value, units.map(at => drawn[at].drawn.value))
-    and is_agreed(part.footprint, units.map(at => drawn[at].drawn.footprint))
-    and part.gates is some(gates)
-    and gates.size == units.size
-    and every at, gate in gates {
-      each = drawn[units[at]]
-      gate.name == each.key and gate.path == each.path and gate.symbol == each.drawn.symbol
-    }
-}
-
-// One of the gates gives this, and the others give the same or nothing.
-spec fn is_agreed(listed: Text?, given: [Text?]) -> Bool {
-  given.has(listed) and every each in given { each is none or each == listed }
 }
 
 // The board's pin, under the name that its part is listed with, is one of these.
@@ -397,50 +364,6 @@ fn marked_nets(pins: [board.Pin], nets: [Size]) -> Set<Size> {
   }
 
   Set.of(pins.filter(pin => pin.is_marked).map(pin => nets[pin.net]))
-}
-
-fn unnamed_part(drawn: [board.Part], units: [Size]) -> Part {
-  proved require units.size > 0, every at in units { at < drawn.size }
-  claim if succeeds { is_made_of(result, drawn, units) }
-
-  first = drawn[units[0]]
-  if first.drawn.package is some(package) {
-    return unnamed_package(package, units.map(at => drawn[at]))
-  }
-
-  Part {
-    name: "",
-    path: first.path,
-    reference: first.key,
-    symbol: first.drawn.symbol,
-    gates: none,
-    value: first.drawn.value,
-    footprint: first.drawn.footprint,
-  }
-}
-
-fn unnamed_package(reference: Name, gates: [board.Part]) -> Part {
-  value = gates.first_where(gate => gate.drawn.value is not none)?.drawn.value
-  footprint = gates.first_where(gate => gate.drawn.footprint is not none)?.drawn.footprint
-  for gate in gates {
-    if gate.drawn.value is not none and gate.drawn.value != value {
-      fail Problem.different_values(reference, gate.path, gate.key)
-    }
-
-    if gate.drawn.footprint is not none and gate.drawn.footprint != footprint {
-      fail Problem.different_footprints(reference, gate.path, gate.key)
-    }
-  }
-
-  Part {
-    name: "",
-    path: packages.package_path(gates[0]),
-    reference,
-    symbol: none,
-    gates: gates.map(gate => Gate { name: gate.key, path: gate.path, symbol: gate.drawn.symbol }),
-    value,
-    footprint,
-  }
 }
 
 fn name_parts(take unnamed: List<Part>, max_length: MaxLength) -> List<Part> {

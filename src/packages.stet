@@ -207,6 +207,23 @@ pub fn package_path(gate: board.Part) -> Text? {
   if gate.drawn.scope == :global { none } else { gate.path }
 }
 
+// The value and the footprint that any of a package's gates gives. Refuses gates that differ.
+pub fn value_and_footprint(package: Name, gates: [board.Part]) -> (Text?, Text?) {
+  value = gates.first_where(gate => gate.drawn.value is not none)?.drawn.value
+  footprint = gates.first_where(gate => gate.drawn.footprint is not none)?.drawn.footprint
+  for gate in gates {
+    if gate.drawn.value is not none and gate.drawn.value != value {
+      fail Problem.different_values(package, gate.path, gate.key)
+    }
+
+    if gate.drawn.footprint is not none and gate.drawn.footprint != footprint {
+      fail Problem.different_footprints(package, gate.path, gate.key)
+    }
+  }
+
+  (value, footprint)
+}
+
 fn pack_parts(drawn: [board.Part]) -> (List<List<Size>>, List<Size>) {
   claim are_packed(drawn, result.0, result.1)
 
