@@ -9,7 +9,8 @@ import ./entries { Group, Label, Part, Pin, Rename, UnconnectedPin }
 import ./findings { Warning, WarningKind }
 import ./groups { Grouping }
 import ./listed_parts { are_as_drawn, unnamed_part }
-import ./names { MaxLength, Name, Wish }
+import ./names { MaxLength }
+import ./naming { are_usable }
 import ./packages { Packing }
 import ./warning_order { follows_the_sheets }
 
@@ -29,35 +30,6 @@ spec fn Netlist.mentions(self, part: Text, number: Text) -> Int {
 
 spec fn Netlist.has_pin(self, part: Text, number: Text, source: Drawing) -> Bool {
   any each in @parts { each.name == part and each.has_pin(number, source) }
-}
-
-// The names all fit, and differ even to a tool that ignores case.
-spec fn are_usable(given: [Text], max_length: Int) -> Bool {
-  every j, name in given {
-    names.fits_layout_tool(name, max_length)
-      and every i in 0..j { name.lower_ascii() != given[i].lower_ascii() }
-  }
-}
-
-// A part that has some part's reference as its name was drawn with that name.
-spec fn have_no_false_reference(parts: [Part], max_length: Int) -> Bool {
-  every part in parts {
-    every other in parts {
-      if names.passes_for(part.name, other.reference, max_length) { part.name == part.reference }
-    }
-  }
-}
-
-// The same of groups, going by their first labels.
-spec fn have_no_false_label(named: [Group], max_length: Int) -> Bool {
-  every group in named {
-    every other in named {
-      if other.labels.first() is some(label)
-          and names.passes_for(group.name, label.text, max_length) {
-        group.labels.first() is some(own) and group.name == own.text
-      }
-    }
-  }
 }
 
 // The board's pin, under the name that its part is listed with, is one of these.
@@ -200,11 +172,11 @@ pub fn Netlist.of(source: Drawing, max_length: MaxLength) -> Netlist {
   claim if succeeds { are_usable(result.parts.map(part => part.name), max_length) }
 
   // A name that was drawn never goes to something else.
-  claim if succeeds { have_no_false_reference(result.parts, max_length) }
-  claim if succeeds { have_no_false_label(result.groups, max_length) }
+  claim if succeeds { naming.have_no_false_reference(result.parts, max_length) }
+  claim if succeeds { naming.have_no_false_label(result.groups, max_length) }
 
   claim if succeeds {
-    reports_each_change(result.renamed, result.parts, result.groups)
+    naming.reports_each_change(result.renamed, result.parts, result.groups)
   }
 
   // It has the sheets' warnings. The rest are of the kinds that follow them, and none is given
@@ -232,7 +204,8 @@ pub fn Netlist.of(source: Drawing, max_length: MaxLength) -> Netlist {
 
   board = Board.of(source)
   packing = Packing.of(board, source)
-  parts = name_parts(packing.units.map(units => unnamed_part(board.parts, units)), max_length)
+  parts =
+    naming.name_parts(packing.units.map(units => unnamed_part(board.parts, units)), max_length)
   pins = packing.pins.map(at => named_pin(board.pins[at], parts, packing))
   nets = packing.pins.map(at => packing.nets[board.pins[at].net])
 
@@ -246,7 +219,7 @@ pub fn Netlist.of(source: Drawing, max_length: MaxLength) -> Netlist {
     }
   })
 
-  named = name_groups(unnamed, max_length)
+  named = naming.name_groups(unnamed, max_length)
 
   // An unconnected pin is alone on its net, so a mark there is its own, on one of its gates. A mark
   // never takes a pin out of its group.
@@ -263,7 +236,13 @@ pub fn Netlist.of(source: Drawing, max_length: MaxLength) -> Netlist {
   spec drawn = board
   open = grouping.unconnected.map(at => nets[at]).filter(net => marked.has(net))
   warnings = all_warnings(source, board, packing, parts, open)
-  list = Netlist { parts, groups: named, unconnected, renamed: renames(parts, named), warnings }
+  list = Netlist {
+    parts,
+    groups: named,
+    unconnected,
+    renamed: naming.renames(parts, named),
+    warnings,
+  }
 
   prove every at, members in grouping.groups {
     list.groups[at].pins == members.map(pin => pins[pin])
@@ -364,92 +343,6 @@ fn marked_nets(pins: [board.Pin], nets: [Size]) -> Set<Size> {
   }
 
   Set.of(pins.filter(pin => pin.is_marked).map(pin => nets[pin.net]))
-}
-
-fn name_parts(take unnamed: List<Part>, max_length: MaxLength) -> List<Part> {
-  claim if succeeds { are_usable(result.map(part => part.name), max_length) }
-  claim if succeeds { have_no_false_reference(result, max_length) }
-  claim if succeeds {
-    result.size == (old unnamed).size
-      and every at, part in result { part == Part { ..(old unnamed)[at], name: part.name } }
-  }
-
-  uses = count_uses(unnamed.map(part => part.reference))
-  wishes = unnamed.map(part => wish_for(part.reference, part.path, uses))
-  for at, name in take names.assign(wishes, max_length) { unnamed[at].name = name }
-
-  unnamed
-}
-
-fn name_groups(take unnamed: List<Group>, max_length: MaxLength) -> List<Group> {
-  claim if succeeds { are_usable(result.map(group => group.name), max_length) }
-  claim if succeeds { have_no_false_label(result, max_length) }
-  claim if succeeds {
-    result.size == (old unnamed).size
-      and every at, group in result { group.pins == (old unnamed)[at].pins }
-  }
-
-  uses = count_uses(unnamed.filter_map(group => group.labels.first()?.text))
-  wishes = unnamed.map(group => {
-    if group.labels.first() is some(label) {
-      wish_for(label.text, label.path, uses)
-    } else {
-      Wish { name: "N_{group.pins[0].part}_{group.pins[0].pin}", drawn: none }
-    }
-  })
-
-  for at, name in names.assign(wishes, max_length) { unnamed[at].name = name }
-
-  unnamed
-}
-
-fn count_uses(drawn: [Name]) -> Map<Text, Int> {
-  var uses = Map<Text, Int>()
-  for name in drawn { uses.increment(name) }
-
-  uses
-}
-
-// A name that's wanted more than once gets its path too, so R1 in /left/filter becomes
-// R1_left_filter. The path goes last, since shortening cuts from the end.
-fn wish_for(name: Name, path: Str?, uses: Map<Text, Int>) -> Wish {
-  if uses[name] > 1 and path is some(below) and below != "/" {
-    Wish { name: name + below.replace("/", "_"), drawn: name }
-  } else {
-    Wish { name, drawn: name }
-  }
-}
-
-// Every name that isn't the drawn one is reported.
-spec fn reports_each_change(renamed: [Rename], parts: [Part], named: [Group]) -> Bool {
-  (every part in parts {
-    part.name == part.reference
-      or renamed.has(Rename { kind: :part, path: part.path, from: part.reference, to: part.name })
-  })
-    and every group in named {
-      if group.labels.first() is some(label) and group.name != label.text {
-        renamed.has(Rename { kind: :group, path: label.path, from: label.text, to: group.name })
-      }
-    }
-}
-
-fn renames(parts: [Part], named: [Group]) -> List<Rename> {
-  claim reports_each_change(result, parts, named)
-
-  var changed = List<Rename>()
-  for part in parts {
-    if part.name != part.reference {
-      changed.push(Rename { kind: :part, path: part.path, from: part.reference, to: part.name })
-    }
-  }
-
-  for group in named {
-    if group.labels.first() is some(label) and group.name != label.text {
-      changed.push(Rename { kind: :group, path: label.path, from: label.text, to: group.name })
-    }
-  }
-
-  changed
 }
 
 // `open` has the nets of the pins that are listed as open on purpose.
