@@ -3,12 +3,14 @@
 part proofs/netlist
 
 import ./board { Board, has_a_mark, lists_each_pin_once }
+import ./board_warnings { all_warnings, has_warning }
 import ./copies { Copies }
 import ./drawing { Drawing }
 import ./entries { Group, Label, Part, Pin, Rename, UnconnectedPin }
 import ./findings { Warning, WarningKind }
 import ./groups { Grouping }
 import ./listed_parts { are_as_drawn, unnamed_part }
+import ./listed_pins { is_among, listed_as, named_pin }
 import ./names { MaxLength }
 import ./naming { are_usable }
 import ./packages { Packing }
@@ -32,13 +34,6 @@ spec fn Netlist.has_pin(self, part: Text, number: Text, source: Drawing) -> Bool
   any each in @parts { each.name == part and each.has_pin(number, source) }
 }
 
-// The board's pin, under the name that its part is listed with, is one of these.
-spec fn is_among(pin: board.Pin, listed: [Pin], parts: [Part], packing: Packing) -> Bool {
-  packing.owners.get(pin.part) is some(owner)
-    and parts.get(owner) is some(part)
-    and any each in listed { each.part == part.name and each.pin == pin.number }
-}
-
 // These are all the pins of one net, once shared pins have joined the board's, and no others.
 spec fn is_one_net(listed: [Pin], parts: [Part], board: Board, packing: Packing) -> Bool {
   any first in board.pins {
@@ -58,24 +53,6 @@ spec fn Netlist.lists_as_open(self, pin: board.Pin, packing: Packing) -> Bool {
 
 spec fn Netlist.warns_of(self, kind: WarningKind, pin: board.Pin, packing: Packing) -> Bool {
   has_warning(@warnings, kind, pin, @parts, packing)
-}
-
-spec fn has_warning(
-  warnings: [Warning],
-  kind: WarningKind,
-  pin: board.Pin,
-  parts: [Part],
-  packing: Packing,
-) -> Bool {
-  packing.owners.get(pin.part) is some(owner)
-    and parts.get(owner) is some(part)
-    and any warning in warnings { is_about(warning, kind, part.name, pin.number) }
-}
-
-spec fn is_about(warning: Warning, kind: WarningKind, part: Text, number: Text) -> Bool {
-  warning.kind == kind
-    and warning.name is some(name)
-    and name.bytes == part.bytes + ['/'] + number.bytes
 }
 
 spec fn Netlist.is_in_group(self, part: Part, group: Group) -> Bool {
@@ -328,10 +305,6 @@ fn groups_in_order(nets: [Size], labels: Map<Size, List<board.Label>>) -> Groupi
   grouping
 }
 
-fn named_pin(pin: board.Pin, parts: [Part], packing: Packing) -> Pin {
-  Pin { part: parts[packing.owners[pin.part]].name, pin: pin.number }
-}
-
 fn labels_on(net: Size, by_net: Map<Size, List<board.Label>>) -> List<Label> {
   labels = by_net.get(net) else return []
   labels.map(label => Label { text: label.text, path: label.path })
@@ -343,94 +316,4 @@ fn marked_nets(pins: [board.Pin], nets: [Size]) -> Set<Size> {
   }
 
   Set.of(pins.filter(pin => pin.is_marked).map(pin => nets[pin.net]))
-}
-
-// `open` has the nets of the pins that are listed as open on purpose.
-fn all_warnings(
-  source: Drawing,
-  board: Board,
-  packing: Packing,
-  parts: [Part],
-  open: [Size],
-) -> List<Warning> {
-  claim findings.has_no_repeats(result) and every warning in board.warnings { result.has(warning) }
-  claim every warning in result { board.warnings.has(warning) or follows_the_sheets(warning) }
-  claim every at in packing.joining_pins {
-    board.pins.get(at) is some(pin) and has_warning(result, :joined_by_pin, pin, parts, packing)
-  }
-
-  claim every pin in board.pins {
-    if pin.is_marked and packing.nets.get(pin.net) is some(net) and not open.has(net) {
-      has_warning(result, :connected_no_connect, pin, parts, packing)
-    }
-  }
-
-  // A shared pin can short two supplies with no wire to see.
-  joining = packing.joining_pins.map(at => named_pin(board.pins[at], parts, packing))
-
-  open_nets = Set.of(open)
-  connected = board.pins
-    .filter(pin => pin.is_marked and not open_nets.has(packing.nets[pin.net]))
-    .map(pin => named_pin(pin, parts, packing))
-
-  by_pin = pin_warnings(:joined_by_pin, joining) + pin_warnings(:connected_no_connect, connected)
-  spec added = by_pin
-  found = board.warnings
-    + joined_globals(board.labels, packing.nets)
-    + by_pin
-    + apart_from_globals(board.namesakes, packing.nets)
-    + shorted_parts(source, board, packing, parts)
-  warnings = warning_order.arrange(found, source)
-  prove every warning in added { warnings.has(warning) }
-  warnings
-}
-
-// Two global names on one net are often a short, such as VCC to GND.
-fn joined_globals(labels: [board.Label], nets: [Size]) -> List<Warning> {
-  claim every warning in result { warning.sheet is none }
-
-  by_net = labels.filter(label => label.path is none).group_by(label => nets[label.net])
-  by_net.values().filter(globals => globals.size > 1).map(globals => {
-    Warning {
-      kind: :joined_globals,
-      sheet: none,
-      name: globals.map(label => label.text).join(", "),
-    }
-  })
-}
-
-fn pin_warnings(kind: WarningKind, pins: [Pin]) -> List<Warning> {
-  claim every warning in result { warning.sheet is none }
-  claim every pin in pins {
-    any warning in result { is_about(warning, kind, pin.part, pin.pin) }
-  }
-
-  pins.map(pin => Warning { kind, sheet: none, name: "{pin.part}/{pin.pin}" })
-}
-
-// A local VCC that doesn't reach the global one can leave chips without power.
-fn apart_from_globals(namesakes: [board.Namesake], nets: [Size]) -> List<Warning> {
-  claim every warning in result { warning.kind == :apart_from_global }
-
-  namesakes
-    .filter(each => nets[each.net] != nets[each.global_net])
-    .map(each => Warning { kind: :apart_from_global, sheet: each.sheet, name: each.text })
-}
-
-// A part with two pins does nothing if they're connected, as when it's dropped on a wire.
-fn shorted_parts(source: Drawing, board: Board, packing: Packing, parts: [Part]) -> List<Warning> {
-  claim every warning in result { warning.sheet is none }
-
-  var shorted = List<Text>()
-  for pins in board.pins.chunks_by(pin => pin.part) {
-    [one, other, ..] = pins else continue  // Hidden pins come after those with tips.
-    if packing.nets[one.net] != packing.nets[other.net] { continue }
-
-    tips = source.symbols[board.parts[one.part].drawn.symbol].pins
-    if tips.size == 2 and tips[one.number] != tips[other.number] {
-      shorted.push(parts[packing.owners[one.part]].name)
-    }
-  }
-
-  shorted.map(name => Warning { kind: :shorted_part, sheet: none, name })
 }

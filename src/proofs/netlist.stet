@@ -10,15 +10,8 @@ spec fn are_distinct(pins: [Pin]) -> Bool {
 
 spec fn are_named_after(pins: [Pin], board: Board, packing: Packing, parts: [Part]) -> Bool {
   pins.size == packing.pins.size and every j, at in packing.pins {
-    board.pins.get(at) is some(pin) and is_written_as(pin, pins[j], parts, packing)
+    board.pins.get(at) is some(pin) and listed_as(pin, parts, packing) == pins[j]
   }
-}
-
-spec fn is_written_as(pin: board.Pin, written: Pin, parts: [Part], packing: Packing) -> Bool {
-  packing.owners.get(pin.part) is some(owner)
-    and owner < parts.size
-    and written.part == parts[owner].name
-    and written.pin == pin.number
 }
 
 spec fn have_own_names(parts: [Part]) -> Bool {

@@ -1,0 +1,116 @@
+// Finds the warnings that need the whole board, and adds them to the sheets' own.
+
+import ./board { Board }
+import ./drawing { Drawing }
+import ./entries { Part, Pin }
+import ./findings { Warning, WarningKind }
+import ./listed_pins { listed_as, named_pin }
+import ./packages { Packing }
+import ./warning_order { follows_the_sheets }
+
+pub spec fn has_warning(
+  warnings: [Warning],
+  kind: WarningKind,
+  pin: board.Pin,
+  parts: [Part],
+  packing: Packing,
+) -> Bool {
+  listed_as(pin, parts, packing) is some(written)
+    and any warning in warnings { is_about(warning, kind, written) }
+}
+
+spec fn is_about(warning: Warning, kind: WarningKind, pin: Pin) -> Bool {
+  warning.kind == kind
+    and warning.name is some(name)
+    and name.bytes == pin.part.bytes + ['/'] + pin.pin.bytes
+}
+
+// `open` has the nets of the pins that are listed as open on purpose.
+pub fn all_warnings(
+  source: Drawing,
+  board: Board,
+  packing: Packing,
+  parts: [Part],
+  open: [Size],
+) -> List<Warning> {
+  claim findings.has_no_repeats(result) and every warning in board.warnings { result.has(warning) }
+  claim every warning in result { board.warnings.has(warning) or follows_the_sheets(warning) }
+  claim every at in packing.joining_pins {
+    board.pins.get(at) is some(pin) and has_warning(result, :joined_by_pin, pin, parts, packing)
+  }
+
+  claim every pin in board.pins {
+    if pin.is_marked and packing.nets.get(pin.net) is some(net) and not open.has(net) {
+      has_warning(result, :connected_no_connect, pin, parts, packing)
+    }
+  }
+
+  // A shared pin can short two supplies with no wire to see.
+  joining = packing.joining_pins.map(at => named_pin(board.pins[at], parts, packing))
+
+  open_nets = Set.of(open)
+  connected = board.pins
+    .filter(pin => pin.is_marked and not open_nets.has(packing.nets[pin.net]))
+    .map(pin => named_pin(pin, parts, packing))
+
+  by_pin = pin_warnings(:joined_by_pin, joining) + pin_warnings(:connected_no_connect, connected)
+  spec added = by_pin
+  found = board.warnings
+    + joined_globals(board.labels, packing.nets)
+    + by_pin
+    + apart_from_globals(board.namesakes, packing.nets)
+    + shorted_parts(source, board, packing, parts)
+  warnings = warning_order.arrange(found, source)
+  prove every warning in added { warnings.has(warning) }
+  warnings
+}
+
+// Two global names on one net are often a short, such as VCC to GND.
+fn joined_globals(labels: [board.Label], nets: [Size]) -> List<Warning> {
+  claim every warning in result { warning.sheet is none }
+
+  by_net = labels.filter(label => label.path is none).group_by(label => nets[label.net])
+  by_net.values().filter(globals => globals.size > 1).map(globals => {
+    Warning {
+      kind: :joined_globals,
+      sheet: none,
+      name: globals.map(label => label.text).join(", "),
+    }
+  })
+}
+
+fn pin_warnings(kind: WarningKind, pins: [Pin]) -> List<Warning> {
+  claim every warning in result { warning.sheet is none }
+  claim every pin in pins {
+    any warning in result { is_about(warning, kind, pin) }
+  }
+
+  pins.map(pin => Warning { kind, sheet: none, name: "{pin.part}/{pin.pin}" })
+}
+
+// A local VCC that doesn't reach the global one can leave chips without power.
+fn apart_from_globals(namesakes: [board.Namesake], nets: [Size]) -> List<Warning> {
+  claim every warning in result { warning.kind == :apart_from_global }
+
+  namesakes
+    .filter(each => nets[each.net] != nets[each.global_net])
+    .map(each => Warning { kind: :apart_from_global, sheet: each.sheet, name: each.text })
+}
+
+// A part with two pins does nothing if they're connected, as when it's dropped on a wire.
+fn shorted_parts(source: Drawing, board: Board, packing: Packing, parts: [Part]) -> List<Warning> {
+  claim every warning in result { warning.sheet is none }
+
+  var shorted = List<Text>()
+  for pins in board.pins.chunks_by(pin => pin.part) {
+    [one, other, ..] = pins else continue  // Hidden pins come after those with tips.
+    if packing.nets[one.net] != packing.nets[other.net] { continue }
+
+    tips = source.symbols[board.parts[one.part].drawn.symbol].pins
+    if tips.size == 2 and tips[one.number] != tips[other.number] {
+      shorted.push(parts[packing.owners[one.part]].name)
+    }
+  }
+
+  shorted.map(name => Warning { kind: :shorted_part, sheet: none, name })
+}
