@@ -2,7 +2,7 @@
 
 import ./board { Board }
 import ./drawing { Drawing }
-import ./entries { Part, Pin }
+import ./entries { Group, Part, Pin }
 import ./findings { Warning, WarningKind }
 import ./listed_pins { listed_as, named_pin }
 import ./packages { Packing }
@@ -25,13 +25,13 @@ spec fn is_about(warning: Warning, kind: WarningKind, pin: Pin) -> Bool {
     and name.bytes == pin.part.bytes + ['/'] + pin.pin.bytes
 }
 
-// `open` has the nets of the pins that are listed as open on purpose.
 pub fn all_warnings(
   source: Drawing,
   board: Board,
   packing: Packing,
   parts: [Part],
-  open: [Size],
+  groups: [Group],
+  marked: Set<Pin>,
 ) -> List<Warning> {
   claim findings.has_no_repeats(result) and every warning in board.warnings { result.has(warning) }
   claim every warning in result { board.warnings.has(warning) or follows_the_sheets(warning) }
@@ -39,19 +39,17 @@ pub fn all_warnings(
     board.pins.get(at) is some(pin) and has_warning(result, :joined_by_pin, pin, parts, packing)
   }
 
-  claim every pin in board.pins {
-    if pin.is_marked and packing.nets.get(pin.net) is some(net) and not open.has(net) {
-      has_warning(result, :connected_no_connect, pin, parts, packing)
+  claim every group in groups {
+    every pin in group.pins {
+      if marked.has(pin) {
+        any warning in result { is_about(warning, :connected_no_connect, pin) }
+      }
     }
   }
 
   // A shared pin can short two supplies with no wire to see.
   joining = packing.joining_pins.map(at => named_pin(board.pins[at], parts, packing))
-
-  open_nets = Set.of(open)
-  connected = board.pins
-    .filter(pin => pin.is_marked and not open_nets.has(packing.nets[pin.net]))
-    .map(pin => named_pin(pin, parts, packing))
+  connected = groups.flat_map(group => group.pins.filter(pin => marked.has(pin)))
 
   by_pin = pin_warnings(:joined_by_pin, joining) + pin_warnings(:connected_no_connect, connected)
   spec added = by_pin

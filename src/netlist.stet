@@ -198,21 +198,17 @@ pub fn Netlist.of(source: Drawing, max_length: MaxLength) -> Netlist {
 
   named = naming.name_groups(unnamed, max_length)
 
-  // An unconnected pin is alone on its net, so a mark there is its own, on one of its gates. A mark
-  // never takes a pin out of its group.
-  marked = marked_nets(board.pins, packing.nets)
+  marked = listed_pins.marked_pins(board.pins, parts, packing)
   unconnected = grouping.unconnected.map(at => {
     UnconnectedPin {
       part: pins[at].part,
       pin: pins[at].pin,
       labels: labels_on(nets[at], labels),
-      no_connect: if marked.has(nets[at]) { true } else { none },
+      no_connect: if marked.has(pins[at]) { true } else { none },
     }
   })
 
-  spec drawn = board
-  open = grouping.unconnected.map(at => nets[at]).filter(net => marked.has(net))
-  warnings = all_warnings(source, board, packing, parts, open)
+  warnings = all_warnings(source, board, packing, parts, named, marked)
   list = Netlist {
     parts,
     groups: named,
@@ -226,7 +222,7 @@ pub fn Netlist.of(source: Drawing, max_length: MaxLength) -> Netlist {
   }
 
   proof usable_names_differ(list.parts, max_length)
-  proof pins_have_own_names(list, drawn, packing, source, pins)
+  proof pins_have_own_names(list, board, packing, source, pins)
   prove every part: Text {
     every number: Text {
       list.mentions(part, number) == if list.has_pin(part, number, source) { 1 } else { 0 }
@@ -235,12 +231,12 @@ pub fn Netlist.of(source: Drawing, max_length: MaxLength) -> Netlist {
     each_pin_is_written_once(list, grouping, pins, nets, part, number)
   }
 
-  prove every at, group in list.groups { is_one_net(group.pins, list.parts, drawn, packing) } by {
-    net_is_written(group.pins, grouping.groups[at], pins, nets, list.parts, drawn, packing)
+  prove every at, group in list.groups { is_one_net(group.pins, list.parts, board, packing) } by {
+    net_is_written(group.pins, grouping.groups[at], pins, nets, list.parts, board, packing)
   }
 
   prove every at, each in list.unconnected {
-    is_one_net([Pin { part: each.part, pin: each.pin }], list.parts, drawn, packing)
+    is_one_net([Pin { part: each.part, pin: each.pin }], list.parts, board, packing)
   } by {
     net_is_written(
       [Pin { part: each.part, pin: each.pin }],
@@ -248,24 +244,24 @@ pub fn Netlist.of(source: Drawing, max_length: MaxLength) -> Netlist {
       pins,
       nets,
       list.parts,
-      drawn,
+      board,
       packing,
     )
   }
 
-  prove every net in open {
-    every pin in drawn.pins {
-      if packing.nets.get(pin.net) == net { list.lists_as_open(pin, packing) }
+  prove every pin in board.pins {
+    if pin.is_marked {
+      list.lists_as_open(pin, packing) or list.warns_of(:connected_no_connect, pin, packing)
     }
   } by {
-    open_pin_is_written(list, grouping, pins, nets, drawn, packing, net)
+    pin_is_written(list, grouping, pins, nets, board, packing, pin)
   }
 
   prove if drawing.has_only_local_labels(source) and drawing.has_only_local_gates(source) {
     list.keeps_copies_apart()
   } by {
-    packages.local_gates_keep_copies_apart(drawn, source, packing)
-    groups_have_one_path(list, drawn, packing, source, max_length)
+    packages.local_gates_keep_copies_apart(board, source, packing)
+    groups_have_one_path(list, board, packing, source, max_length)
   }
 
   list
@@ -308,12 +304,4 @@ fn groups_in_order(nets: [Size], labels: Map<Size, List<board.Label>>) -> Groupi
 fn labels_on(net: Size, by_net: Map<Size, List<board.Label>>) -> List<Label> {
   labels = by_net.get(net) else return []
   labels.map(label => Label { text: label.text, path: label.path })
-}
-
-fn marked_nets(pins: [board.Pin], nets: [Size]) -> Set<Size> {
-  claim every net: Size {
-    result.has(net) == any pin in pins { pin.is_marked and nets.get(pin.net) == net }
-  }
-
-  Set.of(pins.filter(pin => pin.is_marked).map(pin => nets[pin.net]))
 }

@@ -136,32 +136,37 @@ proof fn net_is_written(
   }
 }
 
-// Each gate that shows an open pin has it on the same net.
-proof fn open_pin_is_written(
+proof fn pin_is_written(
   list: Netlist,
   grouping: Grouping,
   pins: [Pin],
   nets: [Size],
   board: Board,
   packing: Packing,
-  net: Size,
+  pin: board.Pin,
 ) {
-  require packing.has_each_pin_once(board),
-    packing.joins_shared_pins(board),
-    are_named_after(pins, board, packing, list.parts)
-  require nets.size == pins.size,
-    every j, at in packing.pins { packing.nets.get(board.pins[at].net) == nets[j] }
-  require groups.is_grouping_of(grouping, nets), list.unconnected.size == grouping.unconnected.size
-  require any j, at in grouping.unconnected {
-    each = list.unconnected[j]
-    nets[at] == net
-      and each.no_connect == true
-      and each.part == pins[at].part
-      and each.pin == pins[at].pin
+  require packing.has_each_pin_once(board), are_named_after(pins, board, packing, list.parts)
+  require nets.size == pins.size, groups.is_grouping_of(grouping, nets), board.pins.has(pin)
+  require list.groups.size == grouping.groups.size,
+    list.unconnected.size == grouping.unconnected.size
+  require every at, members in grouping.groups {
+    list.groups[at].pins == members.map(each => pins[each])
   }
 
-  claim every pin in board.pins {
-    if packing.nets.get(pin.net) == net { list.lists_as_open(pin, packing) }
+  require every at, each in grouping.unconnected {
+    list.unconnected[at].part == pins[each].part and list.unconnected[at].pin == pins[each].pin
+  }
+
+  claim (any group in list.groups { is_among(pin, group.pins, list.parts, packing) })
+    or any each in list.unconnected {
+      is_among(pin, [Pin { part: each.part, pin: each.pin }], list.parts, packing)
+    }
+
+  if packing.pins.find_where(at => packages.are_one_pin(board.pins[at], pin, packing.owners))
+      is some(j) {
+    prove listed_as(pin, list.parts, packing) == pins[j]
+    prove groups.mentions(grouping.groups, j) + grouping.unconnected.count(each => each == j) == 1
+    prove grouping.unconnected.has(j) or any members in grouping.groups { members.has(j) }
   }
 }
 
