@@ -29,6 +29,8 @@ pub data UnconnectedPin is Json {
   no_connect: Bool? = none,  // true if it's left open on purpose, and otherwise left out
 }
 
+pub spec fn UnconnectedPin.as_pin(self) -> Pin { Pin { part: @part, pin: @pin } }
+
 // A global label has no path, here or in a Rename.
 pub data Label { text: Name, path: Text? }
 pub data Rename is Json { kind: NameKind, path: Text?, from: Text, to: Text }

@@ -39,7 +39,18 @@ spec fn is_agreed(listed: Text?, given: [Text?]) -> Bool {
   given.has(listed) and every each in given { each is none or each == listed }
 }
 
-pub fn unnamed_part(drawn: [board.Part], units: [Size]) -> Part {
+// `units` has the positions in `drawn` of each part's units.
+pub fn unnamed_parts(drawn: [board.Part], units: [List<Size>]) -> List<Part> {
+  proved require every each in units {
+    each.size > 0 and every at in each { at < drawn.size }
+  }
+
+  claim if succeeds { are_as_drawn(result, drawn, units) }
+
+  units.map(each => unnamed_part(drawn, each))
+}
+
+fn unnamed_part(drawn: [board.Part], units: [Size]) -> Part {
   proved require units.size > 0, every at in units { at < drawn.size }
   claim if succeeds { is_made_of(result, drawn, units) }
 

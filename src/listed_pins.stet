@@ -1,7 +1,10 @@
-// Lists the board's pins under their parts' names.
+// Lists the board's pins under their parts' names, each in its group or as unconnected.
 
-import ./board
-import ./entries { Part, Pin }
+part proofs/listed_pins
+
+import ./board { Board }
+import ./entries { Group, Label, Part, Pin, UnconnectedPin }
+import ./groups { Grouping }
 import ./packages { Packing }
 
 // For the claims: how one of the board's pins is written in the list.
@@ -15,8 +18,117 @@ pub spec fn is_among(pin: board.Pin, listed: [Pin], parts: [Part], packing: Pack
   listed_as(pin, parts, packing) is some(written) and listed.has(written)
 }
 
-pub fn named_pin(pin: board.Pin, parts: [Part], packing: Packing) -> Pin {
-  Pin { part: parts[packing.owners[pin.part]].name, pin: pin.number }
+// These are all the pins of one net, once shared pins have joined the board's, and no others.
+pub spec fn is_one_net(listed: [Pin], parts: [Part], board: Board, packing: Packing) -> Bool {
+  any first in board.pins {
+    every pin in board.pins {
+      is_among(pin, listed, parts, packing)
+        == (packing.nets.get(pin.net) == packing.nets.get(first.net))
+    }
+  }
+}
+
+// A group is a whole net of two pins or more, and an unconnected pin has its net to itself.
+pub spec fn are_the_nets(
+  grouped: [Group],
+  unconnected: [UnconnectedPin],
+  parts: [Part],
+  board: Board,
+  packing: Packing,
+) -> Bool {
+  (every group in grouped {
+    group.pins.size >= 2 and is_one_net(group.pins, parts, board, packing)
+  }) and every each in unconnected { is_one_net([each.as_pin()], parts, board, packing) }
+}
+
+// How often a pin is listed, in a group or as unconnected.
+pub spec fn mentions(
+  grouped: [Group],
+  unconnected: [UnconnectedPin],
+  part: Text,
+  number: Text,
+) -> Int {
+  grouped.sum(group => group.pins.count(each => each.part == part and each.pin == number))
+    + unconnected.count(each => each.part == part and each.pin == number)
+}
+
+// Each of the board's pins is listed once, and nothing else is.
+pub spec fn are_listed_once(
+  grouped: [Group],
+  unconnected: [UnconnectedPin],
+  parts: [Part],
+  board: Board,
+  packing: Packing,
+) -> Bool {
+  every part: Text {
+    every number: Text {
+      is_on_the_board = any pin in board.pins {
+        listed_as(pin, parts, packing) == Pin { part, pin: number }
+      }
+
+      mentions(grouped, unconnected, part, number) == if is_on_the_board { 1 } else { 0 }
+    }
+  }
+}
+
+pub spec fn have_own_names(parts: [Part]) -> Bool {
+  every j, part in parts {
+    every i in 0..j { parts[i].name != part.name }
+  }
+}
+
+// Returns the groups, which have no names yet, and the unconnected pins.
+pub fn group_pins(
+  board: Board,
+  packing: Packing,
+  parts: [Part],
+  marked: Set<Pin>,
+) -> (List<Group>, List<UnconnectedPin>) {
+  proved require have_own_names(parts)
+  proved require packing.has_each_pin_once(board), packing.joins_shared_pins(board)
+  claim are_listed_once(result.0, result.1, parts, board, packing)
+  claim are_the_nets(result.0, result.1, parts, board, packing)
+  claim every each in result.1 {
+    if marked.has(each.as_pin()) { each.no_connect == true } else { each.no_connect is none }
+  }
+
+  pins = packing.pins.map(at => named_pin(board.pins[at], parts, packing))
+  nets = packing.pins.map(at => packing.nets[board.pins[at].net])
+  labels = board.labels.group_by(label => packing.nets[label.net])
+  grouping = groups_in_order(nets, labels)
+  grouped = grouping.groups.map(members => {
+    Group {
+      name: "",
+      labels: labels_on(nets[members[0]], labels),
+      pins: members.map(at => pins[at]),
+    }
+  })
+
+  unconnected = grouping.unconnected.map(at => {
+    UnconnectedPin {
+      part: pins[at].part,
+      pin: pins[at].pin,
+      labels: labels_on(nets[at], labels),
+      no_connect: if marked.has(pins[at]) { true } else { none },
+    }
+  })
+
+  proof grouping_is_written(grouped, unconnected, grouping, pins, nets, parts, board, packing)
+  (grouped, unconnected)
+}
+
+// The groups follow their best labels' order, with the unlabeled ones last.
+fn groups_in_order(nets: [Size], labels: Map<Size, List<board.Label>>) -> Grouping {
+  claim groups.is_grouping_of(result, nets)
+
+  var grouping = groups.group_pins(nets)
+  grouping.groups.sort_by(members => labels.position(nets[members[0]]) else labels.size)
+  grouping
+}
+
+fn labels_on(net: Size, by_net: Map<Size, List<board.Label>>) -> List<Label> {
+  labels = by_net.get(net) else return []
+  labels.map(label => Label { text: label.text, path: label.path })
 }
 
 // A pin is marked if it's marked on any of its gates.
@@ -27,4 +139,8 @@ pub fn marked_pins(pins: [board.Pin], parts: [Part], packing: Packing) -> Set<Pi
   }
 
   Set.of(pins.filter(pin => pin.is_marked).map(pin => named_pin(pin, parts, packing)))
+}
+
+pub fn named_pin(pin: board.Pin, parts: [Part], packing: Packing) -> Pin {
+  Pin { part: parts[packing.owners[pin.part]].name, pin: pin.number }
 }

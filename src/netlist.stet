@@ -3,14 +3,13 @@
 part proofs/netlist
 
 import ./board { Board, has_a_mark, lists_each_pin_once }
-import ./board_warnings { all_warnings, has_warning }
+import ./board_warnings { has_warning }
 import ./copies { Copies }
 import ./drawing { Drawing }
-import ./entries { Group, Label, Part, Pin, Rename, UnconnectedPin }
+import ./entries { Group, Part, Rename, UnconnectedPin }
 import ./findings { Warning, WarningKind }
-import ./groups { Grouping }
-import ./listed_parts { are_as_drawn, unnamed_part }
-import ./listed_pins { is_among, listed_as, named_pin }
+import ./listed_parts { are_as_drawn }
+import ./listed_pins { have_own_names, is_among, is_one_net, listed_as }
 import ./names { MaxLength }
 import ./naming { are_usable }
 import ./packages { Packing }
@@ -24,30 +23,17 @@ pub data Netlist {
   warnings: List<Warning>,
 }
 
-// How often a pin is listed, in a group or as unconnected.
 spec fn Netlist.mentions(self, part: Text, number: Text) -> Int {
-  @groups.sum(group => group.pins.count(each => each.part == part and each.pin == number))
-    + @unconnected.count(each => each.part == part and each.pin == number)
+  listed_pins.mentions(@groups, @unconnected, part, number)
 }
 
 spec fn Netlist.has_pin(self, part: Text, number: Text, source: Drawing) -> Bool {
   any each in @parts { each.name == part and each.has_pin(number, source) }
 }
 
-// These are all the pins of one net, once shared pins have joined the board's, and no others.
-spec fn is_one_net(listed: [Pin], parts: [Part], board: Board, packing: Packing) -> Bool {
-  any first in board.pins {
-    every pin in board.pins {
-      is_among(pin, listed, parts, packing)
-        == (packing.nets.get(pin.net) == packing.nets.get(first.net))
-    }
-  }
-}
-
 spec fn Netlist.lists_as_open(self, pin: board.Pin, packing: Packing) -> Bool {
   any each in @unconnected {
-    each.no_connect == true
-      and is_among(pin, [Pin { part: each.part, pin: each.pin }], @parts, packing)
+    each.no_connect == true and is_among(pin, [each.as_pin()], @parts, packing)
   }
 }
 
@@ -92,12 +78,7 @@ pub fn Netlist.of(source: Drawing, max_length: MaxLength) -> Netlist {
   claim if succeeds {
     Board.of(source) returns board
       and Packing.of(board, source) returns packing
-      and (every group in result.groups {
-        group.pins.size >= 2 and is_one_net(group.pins, result.parts, board, packing)
-      })
-      and every each in result.unconnected {
-        is_one_net([Pin { part: each.part, pin: each.pin }], result.parts, board, packing)
-      }
+      and listed_pins.are_the_nets(result.groups, result.unconnected, result.parts, board, packing)
   }
 
   // An unconnected pin is listed as open on purpose just if a mark is on its tip, on any gate.
@@ -107,7 +88,7 @@ pub fn Netlist.of(source: Drawing, max_length: MaxLength) -> Netlist {
       and Packing.of(board, source) returns packing
       and every each in result.unconnected {
         is_marked = any pin in board.pins {
-          is_among(pin, [Pin { part: each.part, pin: each.pin }], result.parts, packing)
+          is_among(pin, [each.as_pin()], result.parts, packing)
             and has_a_mark(pin, board.parts, all.instances, source)
         }
 
@@ -181,89 +162,17 @@ pub fn Netlist.of(source: Drawing, max_length: MaxLength) -> Netlist {
 
   board = Board.of(source)
   packing = Packing.of(board, source)
-  parts =
-    naming.name_parts(packing.units.map(units => unnamed_part(board.parts, units)), max_length)
-  pins = packing.pins.map(at => named_pin(board.pins[at], parts, packing))
-  nets = packing.pins.map(at => packing.nets[board.pins[at].net])
-
-  labels = board.labels.group_by(label => packing.nets[label.net])
-  grouping = groups_in_order(nets, labels)
-  unnamed = grouping.groups.map(members => {
-    Group {
-      name: "",
-      labels: labels_on(nets[members[0]], labels),
-      pins: members.map(pin => pins[pin]),
-    }
-  })
-
-  named = naming.name_groups(unnamed, max_length)
+  parts = naming.name_parts(listed_parts.unnamed_parts(board.parts, packing.units), max_length)
+  proof usable_names_differ(parts, max_length)
 
   marked = listed_pins.marked_pins(board.pins, parts, packing)
-  unconnected = grouping.unconnected.map(at => {
-    UnconnectedPin {
-      part: pins[at].part,
-      pin: pins[at].pin,
-      labels: labels_on(nets[at], labels),
-      no_connect: if marked.has(pins[at]) { true } else { none },
-    }
-  })
+  (unnamed, unconnected) = listed_pins.group_pins(board, packing, parts, marked)
+  groups = naming.name_groups(unnamed, max_length)
+  renamed = naming.renames(parts, groups)
+  warnings = board_warnings.all_warnings(source, board, packing, parts, groups, marked)
+  list = Netlist { parts, groups, unconnected, renamed, warnings }
 
-  warnings = all_warnings(source, board, packing, parts, named, marked)
-  list = Netlist {
-    parts,
-    groups: named,
-    unconnected,
-    renamed: naming.renames(parts, named),
-    warnings,
-  }
-
-  prove every at, members in grouping.groups {
-    list.groups[at].pins == members.map(pin => pins[pin])
-  }
-
-  proof usable_names_differ(list.parts, max_length)
-  proof pins_have_own_names(list, board, packing, source, pins)
-  prove every part: Text {
-    every number: Text {
-      list.mentions(part, number) == if list.has_pin(part, number, source) { 1 } else { 0 }
-    }
-  } by {
-    each_pin_is_written_once(list, grouping, pins, nets, part, number)
-  }
-
-  prove every at, group in list.groups { is_one_net(group.pins, list.parts, board, packing) } by {
-    net_is_written(group.pins, grouping.groups[at], pins, nets, list.parts, board, packing)
-  }
-
-  prove every at, each in list.unconnected {
-    is_one_net([Pin { part: each.part, pin: each.pin }], list.parts, board, packing)
-  } by {
-    net_is_written(
-      [Pin { part: each.part, pin: each.pin }],
-      [grouping.unconnected[at]],
-      pins,
-      nets,
-      list.parts,
-      board,
-      packing,
-    )
-  }
-
-  prove every pin in board.pins {
-    if pin.is_marked {
-      list.lists_as_open(pin, packing) or list.warns_of(:connected_no_connect, pin, packing)
-    }
-  } by {
-    pin_is_written(list, grouping, pins, nets, board, packing, pin)
-  }
-
-  prove if drawing.has_only_local_labels(source) and drawing.has_only_local_gates(source) {
-    list.keeps_copies_apart()
-  } by {
-    packages.local_gates_keep_copies_apart(board, source, packing)
-    groups_have_one_path(list, board, packing, source, max_length)
-  }
-
+  proof pins_are_listed(list, board, packing, source, max_length)
   list
 }
 
@@ -290,18 +199,4 @@ pub proof fn circuits_are_never_joined_in_silence(
       packages.joined_circuits_have_a_pin_between(board, source, packing, one, other)
     }
   }
-}
-
-// The groups follow their best labels' order, with the unlabeled ones last.
-fn groups_in_order(nets: [Size], labels: Map<Size, List<board.Label>>) -> Grouping {
-  claim groups.is_grouping_of(result, nets)
-
-  var grouping = groups.group_pins(nets)
-  grouping.groups.sort_by(members => labels.position(nets[members[0]]) else labels.size)
-  grouping
-}
-
-fn labels_on(net: Size, by_net: Map<Size, List<board.Label>>) -> List<Label> {
-  labels = by_net.get(net) else return []
-  labels.map(label => Label { text: label.text, path: label.path })
 }

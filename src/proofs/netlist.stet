@@ -1,22 +1,82 @@
-// Lemmas that carry the claims on the board and its groups over to the names that are written.
+// Lemmas that carry the claims on the board's pins over to the drawing's.
 
 part of netlist
 
-spec fn are_distinct(pins: [Pin]) -> Bool {
-  every j, pin in pins {
-    every i in 0..j { pins[i] != pin }
+proof fn pins_are_listed(
+  list: Netlist,
+  board: Board,
+  packing: Packing,
+  source: Drawing,
+  max_length: Int,
+) {
+  require Board.of(source) returns made and identical(made, board)
+  require Packing.of(board, source) returns packed and identical(packed, packing)
+  require are_as_drawn(list.parts, board.parts, packing.units),
+    are_usable(list.parts.map(each => each.name), max_length)
+  require listed_pins.are_listed_once(list.groups, list.unconnected, list.parts, board, packing)
+  require listed_pins.are_the_nets(list.groups, list.unconnected, list.parts, board, packing)
+  claim every part: Text {
+    every number: Text {
+      list.mentions(part, number) == if list.has_pin(part, number, source) { 1 } else { 0 }
+    }
+  }
+
+  claim every pin in board.pins { list.has_an_entry_for(pin, packing) }
+  claim if drawing.has_only_local_labels(source) and drawing.has_only_local_gates(source) {
+    list.keeps_copies_apart()
+  }
+
+  parts_have_the_boards_pins(list, board, packing, source)
+  prove every pin in board.pins { list.has_an_entry_for(pin, packing) } by {
+    pin_has_an_entry(list, board, packing, pin)
+  }
+
+  if drawing.has_only_local_labels(source) and drawing.has_only_local_gates(source) {
+    packages.local_gates_keep_copies_apart(board, source, packing)
+    groups_have_one_path(list, board, packing, source, max_length)
   }
 }
 
-spec fn are_named_after(pins: [Pin], board: Board, packing: Packing, parts: [Part]) -> Bool {
-  pins.size == packing.pins.size and every j, at in packing.pins {
-    board.pins.get(at) is some(pin) and listed_as(pin, parts, packing) == pins[j]
+spec fn Netlist.has_an_entry_for(self, pin: board.Pin, packing: Packing) -> Bool {
+  (any group in @groups { is_among(pin, group.pins, @parts, packing) })
+    or any each in @unconnected { is_among(pin, [each.as_pin()], @parts, packing) }
+}
+
+proof fn pin_has_an_entry(list: Netlist, board: Board, packing: Packing, pin: board.Pin) {
+  require listed_pins.are_listed_once(list.groups, list.unconnected, list.parts, board, packing)
+  require board.pins.has(pin), listed_as(pin, list.parts, packing) is not none
+  claim list.has_an_entry_for(pin, packing)
+
+  if listed_as(pin, list.parts, packing) is some(written) {
+    prove list.mentions(written.part, written.pin) == 1
   }
 }
 
-spec fn have_own_names(parts: [Part]) -> Bool {
-  every j, part in parts {
-    every i in 0..j { parts[i].name != part.name }
+proof fn parts_have_the_boards_pins(
+  list: Netlist,
+  board: Board,
+  packing: Packing,
+  source: Drawing,
+) {
+  require lists_each_pin_once(board.pins, board.parts, source),
+    packages.are_packed(board.parts, packing.units, packing.owners),
+    are_as_drawn(list.parts, board.parts, packing.units)
+  claim every part: Text {
+    every number: Text {
+      list.has_pin(part, number, source) == any pin in board.pins {
+        listed_as(pin, list.parts, packing) == entries.Pin { part, pin: number }
+      }
+    }
+  }
+
+  prove every owner, part in list.parts {
+    every number: Text {
+      part.has_pin(number, source) == any pin in board.pins {
+        packing.owners.get(pin.part) == owner and pin.number == number
+      }
+    }
+  } by {
+    part_has_its_units_pins(list.parts, board, packing, source, owner, number)
   }
 }
 
@@ -45,128 +105,6 @@ proof fn part_has_its_units_pins(
   prove every at, each in board.parts {
     entries.shows(each.drawn.symbol, number, source)
       == any pin in board.pins { pin.part == at and pin.number == number }
-  }
-}
-
-// No two parts share a name, so no two pins are written alike.
-proof fn pins_have_own_names(
-  list: Netlist,
-  board: Board,
-  packing: Packing,
-  source: Drawing,
-  pins: [Pin],
-) {
-  require lists_each_pin_once(board.pins, board.parts, source),
-    packages.are_packed(board.parts, packing.units, packing.owners),
-    are_as_drawn(list.parts, board.parts, packing.units)
-  require have_own_names(list.parts),
-    packing.has_each_pin_once(board),
-    are_named_after(pins, board, packing, list.parts)
-  claim are_distinct(pins)
-  claim every part: Text {
-    every number: Text {
-      list.has_pin(part, number, source)
-        == any pin in pins { pin.part == part and pin.pin == number }
-    }
-  }
-
-  prove every owner, part in list.parts {
-    every number: Text {
-      part.has_pin(number, source) == any pin in board.pins {
-        packing.owners.get(pin.part) == owner and pin.number == number
-      }
-    }
-  } by {
-    part_has_its_units_pins(list.parts, board, packing, source, owner, number)
-  }
-}
-
-proof fn each_pin_is_written_once(
-  list: Netlist,
-  grouping: Grouping,
-  pins: [Pin],
-  nets: [Size],
-  part: Text,
-  number: Text,
-) {
-  require are_distinct(pins), pins.size == nets.size, groups.is_grouping_of(grouping, nets)
-  require list.groups.size == grouping.groups.size,
-    list.unconnected.size == grouping.unconnected.size
-  require every at, members in grouping.groups {
-    list.groups[at].pins == members.map(pin => pins[pin])
-  }
-
-  require every at, pin in grouping.unconnected {
-    list.unconnected[at].part == pins[pin].part and list.unconnected[at].pin == pins[pin].pin
-  }
-
-  claim list.mentions(part, number)
-    == if any pin in pins { pin.part == part and pin.pin == number } { 1 } else { 0 }
-
-  wanted = pins.find_where(pin => pin.part == part and pin.pin == number) else -1
-
-  prove list.groups.sum(group => group.pins.count(each => each.part == part and each.pin == number))
-    == groups.mentions(grouping.groups, wanted)
-}
-
-proof fn net_is_written(
-  listed: [Pin],
-  members: [Size],
-  pins: [Pin],
-  nets: [Size],
-  parts: [Part],
-  board: Board,
-  packing: Packing,
-) {
-  require have_own_names(parts),
-    packing.has_each_pin_once(board),
-    packing.joins_shared_pins(board),
-    are_named_after(pins, board, packing, parts)
-  require nets.size == pins.size,
-    every j, at in packing.pins { packing.nets.get(board.pins[at].net) == nets[j] }
-  require members.size > 0, members[0] < pins.size
-  require groups.is_whole_net(members, nets, nets[members[0]])
-  require listed == members.map(pin => pins[pin])
-  claim is_one_net(listed, parts, board, packing)
-
-  first = board.pins[packing.pins[members[0]]]
-  prove every pin in board.pins {
-    is_among(pin, listed, parts, packing)
-      == (packing.nets.get(pin.net) == packing.nets.get(first.net))
-  }
-}
-
-proof fn pin_is_written(
-  list: Netlist,
-  grouping: Grouping,
-  pins: [Pin],
-  nets: [Size],
-  board: Board,
-  packing: Packing,
-  pin: board.Pin,
-) {
-  require packing.has_each_pin_once(board), are_named_after(pins, board, packing, list.parts)
-  require nets.size == pins.size, groups.is_grouping_of(grouping, nets), board.pins.has(pin)
-  require list.groups.size == grouping.groups.size,
-    list.unconnected.size == grouping.unconnected.size
-  require every at, members in grouping.groups {
-    list.groups[at].pins == members.map(each => pins[each])
-  }
-
-  require every at, each in grouping.unconnected {
-    list.unconnected[at].part == pins[each].part and list.unconnected[at].pin == pins[each].pin
-  }
-
-  claim (any group in list.groups { is_among(pin, group.pins, list.parts, packing) })
-    or any each in list.unconnected {
-      is_among(pin, [Pin { part: each.part, pin: each.pin }], list.parts, packing)
-    }
-
-  if packing.pins.find_where(at => packages.are_one_pin(board.pins[at], pin, packing.owners))
-      is some(j) {
-    prove listed_as(pin, list.parts, packing) == pins[j]
-    prove groups.mentions(grouping.groups, j) + grouping.unconnected.count(each => each == j) == 1
-    prove grouping.unconnected.has(j) or any members in grouping.groups { members.has(j) }
   }
 }
 
