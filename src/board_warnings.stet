@@ -25,6 +25,28 @@ spec fn is_about(warning: Warning, kind: WarningKind, pin: Pin) -> Bool {
     and name.bytes == pin.part.bytes + ['/'] + pin.pin.bytes
 }
 
+pub spec fn reports_marks_in(groups: [Group], marked: Set<Pin>, warnings: [Warning]) -> Bool {
+  every group in groups {
+    every pin in group.pins {
+      if marked.has(pin) {
+        any warning in warnings { is_about(warning, :connected_no_connect, pin) }
+      }
+    }
+  }
+}
+
+pub spec fn reports_joining_pins(
+  board: Board,
+  packing: Packing,
+  parts: [Part],
+  warnings: [Warning],
+) -> Bool {
+  every at in packing.joining_pins {
+    board.pins.get(at) is some(pin) and has_warning(warnings, :joined_by_pin, pin, parts, packing)
+  }
+}
+
+// Returns all of the list's warnings, in its order.
 pub fn all_warnings(
   source: Drawing,
   board: Board,
@@ -35,32 +57,16 @@ pub fn all_warnings(
 ) -> List<Warning> {
   claim findings.has_no_repeats(result) and every warning in board.warnings { result.has(warning) }
   claim every warning in result { board.warnings.has(warning) or follows_the_sheets(warning) }
-  claim every at in packing.joining_pins {
-    board.pins.get(at) is some(pin) and has_warning(result, :joined_by_pin, pin, parts, packing)
-  }
+  claim reports_joining_pins(board, packing, parts, result)
+  claim reports_marks_in(groups, marked, result)
 
-  claim every group in groups {
-    every pin in group.pins {
-      if marked.has(pin) {
-        any warning in result { is_about(warning, :connected_no_connect, pin) }
-      }
-    }
-  }
-
-  // A shared pin can short two supplies with no wire to see.
-  joining = packing.joining_pins.map(at => named_pin(board.pins[at], parts, packing))
-  connected = groups.flat_map(group => group.pins.filter(pin => marked.has(pin)))
-
-  by_pin = pin_warnings(:joined_by_pin, joining) + pin_warnings(:connected_no_connect, connected)
-  spec added = by_pin
   found = board.warnings
     + joined_globals(board.labels, packing.nets)
-    + by_pin
+    + joined_by_pins(board, packing, parts)
+    + connected_marks(groups, marked)
     + apart_from_globals(board.namesakes, packing.nets)
     + shorted_parts(source, board, packing, parts)
-  warnings = warning_order.arrange(found, source)
-  prove every warning in added { warnings.has(warning) }
-  warnings
+  warning_order.arrange(found, source)
 }
 
 // Two global names on one net are often a short, such as VCC to GND.
@@ -75,6 +81,24 @@ fn joined_globals(labels: [board.Label], nets: [Size]) -> List<Warning> {
       name: globals.map(label => label.text).join(", "),
     }
   })
+}
+
+// A shared pin can short two supplies with no wire to see.
+fn joined_by_pins(board: Board, packing: Packing, parts: [Part]) -> List<Warning> {
+  claim every warning in result { warning.sheet is none }
+  claim reports_joining_pins(board, packing, parts, result)
+
+  joining = packing.joining_pins.map(at => named_pin(board.pins[at], parts, packing))
+  pin_warnings(:joined_by_pin, joining)
+}
+
+// A mark never takes a pin out of its group, so the drawing contradicts itself.
+fn connected_marks(groups: [Group], marked: Set<Pin>) -> List<Warning> {
+  claim every warning in result { warning.sheet is none }
+  claim reports_marks_in(groups, marked, result)
+
+  connected = groups.flat_map(group => group.pins.filter(pin => marked.has(pin)))
+  pin_warnings(:connected_no_connect, connected)
 }
 
 fn pin_warnings(kind: WarningKind, pins: [Pin]) -> List<Warning> {

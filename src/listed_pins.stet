@@ -71,6 +71,24 @@ pub spec fn are_listed_once(
   }
 }
 
+pub spec fn are_the_marked(
+  marked: Set<Pin>,
+  pins: [board.Pin],
+  parts: [Part],
+  packing: Packing,
+) -> Bool {
+  every written: Pin {
+    marked.has(written)
+      == any pin in pins { pin.is_marked and listed_as(pin, parts, packing) == written }
+  }
+}
+
+pub spec fn are_open_if_marked(unconnected: [UnconnectedPin], marked: Set<Pin>) -> Bool {
+  every each in unconnected {
+    if marked.has(each.as_pin()) { each.no_connect == true } else { each.no_connect is none }
+  }
+}
+
 pub spec fn have_own_names(parts: [Part]) -> Bool {
   every j, part in parts {
     every i in 0..j { parts[i].name != part.name }
@@ -88,9 +106,7 @@ pub fn group_pins(
   proved require packing.has_each_pin_once(board), packing.joins_shared_pins(board)
   claim are_listed_once(result.0, result.1, parts, board, packing)
   claim are_the_nets(result.0, result.1, parts, board, packing)
-  claim every each in result.1 {
-    if marked.has(each.as_pin()) { each.no_connect == true } else { each.no_connect is none }
-  }
+  claim are_open_if_marked(result.1, marked)
 
   pins = packing.pins.map(at => named_pin(board.pins[at], parts, packing))
   nets = packing.pins.map(at => packing.nets[board.pins[at].net])
@@ -133,10 +149,7 @@ fn labels_on(net: Size, by_net: Map<Size, List<board.Label>>) -> List<Label> {
 
 // A pin is marked if it's marked on any of its gates.
 pub fn marked_pins(pins: [board.Pin], parts: [Part], packing: Packing) -> Set<Pin> {
-  claim every written: Pin {
-    result.has(written)
-      == any pin in pins { pin.is_marked and listed_as(pin, parts, packing) == written }
-  }
+  claim are_the_marked(result, pins, parts, packing)
 
   Set.of(pins.filter(pin => pin.is_marked).map(pin => named_pin(pin, parts, packing)))
 }

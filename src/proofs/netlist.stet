@@ -15,12 +15,7 @@ proof fn pins_are_listed(
     are_usable(list.parts.map(each => each.name), max_length)
   require listed_pins.are_listed_once(list.groups, list.unconnected, list.parts, board, packing)
   require listed_pins.are_the_nets(list.groups, list.unconnected, list.parts, board, packing)
-  claim every part: Text {
-    every number: Text {
-      list.mentions(part, number) == if list.has_pin(part, number, source) { 1 } else { 0 }
-    }
-  }
-
+  claim list.has_each_pin_once(source)
   claim every pin in board.pins { list.has_an_entry_for(pin, packing) }
   claim if drawing.has_only_local_labels(source) and drawing.has_only_local_gates(source) {
     list.keeps_copies_apart()
@@ -34,6 +29,32 @@ proof fn pins_are_listed(
   if drawing.has_only_local_labels(source) and drawing.has_only_local_gates(source) {
     packages.local_gates_keep_copies_apart(board, source, packing)
     groups_have_one_path(list, board, packing, source, max_length)
+  }
+}
+
+proof fn marked_pins_are_accounted_for(
+  list: Netlist,
+  board: Board,
+  packing: Packing,
+  marked: Set<entries.Pin>,
+) {
+  require every pin in board.pins { list.has_an_entry_for(pin, packing) }
+  require listed_pins.are_the_marked(marked, board.pins, list.parts, packing)
+  require listed_pins.are_open_if_marked(list.unconnected, marked)
+  require board_warnings.reports_marks_in(list.groups, marked, list.warnings)
+  claim every pin in board.pins {
+    if pin.is_marked {
+      list.lists_as_open(pin, packing) or list.warns_of(:connected_no_connect, pin, packing)
+    }
+  }
+}
+
+proof fn joining_pins_are_reported(list: Netlist, board: Board, packing: Packing) {
+  require board_warnings.reports_joining_pins(board, packing, list.parts, list.warnings)
+  claim every pin in board.pins {
+    if packages.has_among(packing.joining_pins, pin, board, packing.owners) {
+      list.warns_of(:joined_by_pin, pin, packing)
+    }
   }
 }
 
