@@ -1,5 +1,7 @@
 // Chooses names that the layout tool accepts, and can tell apart.
 
+part proofs/names
+
 pub type Name = Text where not it.is_empty(), "can't be empty"
 pub type MaxLength = Int where it >= 1, "must be 1 or more"
 
@@ -107,116 +109,121 @@ pub fn assign(wishes: [Wish], max_length: MaxLength) -> List<Text> {
   // A cut or numbered name never takes a whole one.
   claim if succeeds { keep_whole_names(result, wishes, max_length) }
 
-  // Each name that's spoken for, in lower case, with the position of the wish that has it. A drawn
-  // name that isn't wished for is set aside, also in lower case.
-  var owners = Map<Text, Size>(), set_aside = Set<Text>()
+  var taken = Taken {}
+  var names = give_drawn_names(wishes, max_length, edit taken)
+  give_whole_names(edit names, wishes, max_length, edit taken)
+  name_the_rest(names, wishes, max_length, edit taken)
+}
+
+// Round 1. A drawn name that fits goes to the first that asks for it, and is otherwise set aside.
+// Returns none for each wish that has to wait.
+fn give_drawn_names(wishes: [Wish], max_length: MaxLength, edit taken: Taken) -> List<Text?> {
+  proved require taken.holders.size == 0
+  claim are_sound(result, wishes, taken, max_length)
+  claim have_only_drawn_names(result, wishes, taken, max_length)
+  claim have_first_picks(result, wishes, max_length)
+
+  var names = List<Text?>()
   for at, wish in wishes {
-    invariant every name, owner in owners {
-      owner < at
-        and wishes[owner].drawn == wishes[owner].name
-        and wishes[owner].name.lower_ascii() == name
-    }
+    invariant names.size == at and are_held(names, taken, max_length)
+    invariant are_drawn_names_taken(wishes[..at], taken, max_length)
+    invariant have_only_drawn_names(names, wishes, taken, max_length)
+    invariant have_first_picks(names, wishes, max_length)
 
-    invariant every each in wishes[..at] {
-      if each.drawn is some(drawn) and fits_layout_tool(drawn, max_length) {
-        owners.has(drawn.lower_ascii()) or set_aside.has(drawn.lower_ascii())
-      }
-    }
-
-    invariant every i in 0..at {
-      if has_first_pick(wishes, i, max_length) { owners.get(wishes[i].name.lower_ascii()) == i }
-    }
-
+    names.push(none)
     if wish.drawn is some(drawn) and is_acceptable(drawn, max_length) {
-      if drawn == wish.name {
-        _ = owners.get_or_insert(drawn.lower_ascii(), at)
+      if drawn == wish.name and taken.is_free(drawn, wish) {
+        taken.give(drawn, at)
+        names[at] = drawn
       } else {
-        set_aside.add(drawn.lower_ascii())
+        taken.set_aside(drawn)
       }
-    }
-  }
-
-  // Whole names go next. The rest stay empty for now.
-  var names = List<Text>()
-  for at, wish in wishes {
-    invariant names.size == at
-    invariant every i, each in wishes {
-      if has_first_pick(wishes, i, max_length) {
-        owners.get(each.name.lower_ascii()) == i and (i >= at or names[i] == each.name)
-      }
-    }
-
-    invariant are_owned(names, owners, max_length)
-    invariant spare_drawn_names(names, wishes, owners, set_aside, max_length)
-    invariant keep_whole_names(names, wishes, max_length)
-    invariant every key in set_aside { is_drawn(key, wishes, max_length) }
-    invariant every key, owner in owners {
-      wishes.get(owner) is some(each)
-        and ((each.drawn == each.name and is_drawn(key, wishes, max_length))
-          or (owner < at and is_whole(names[owner], each) and names[owner].lower_ascii() == key))
-    }
-
-    if is_acceptable(wish.name, max_length) and owners.get(wish.name.lower_ascii()) == at {
-      names.push(wish.name)
-      continue
-    }
-
-    whole = with_allowed_characters(wish.name)
-    if wish.drawn is not none
-        and whole.size <= max_length
-        and is_free(whole, wish, owners, set_aside) {
-      owners[whole.lower_ascii()] = at
-      names.push(whole)
-    } else {
-      names.push("")
-    }
-  }
-
-  // Only now may a name be cut or numbered.
-  var counters = Counters()
-  for at, wish in wishes {
-    invariant names.size == wishes.size and every name in names[..at] { not name.is_empty() }
-    invariant every i, each in wishes {
-      if has_first_pick(wishes, i, max_length) { names[i] == each.name }
-    }
-
-    invariant are_owned(names, owners, max_length)
-    invariant spare_drawn_names(names, wishes, owners, set_aside, max_length)
-    invariant keep_whole_names(names, wishes, max_length)
-
-    if names[at].is_empty() {
-      name = free_name(wish, max_length, owners, set_aside, edit counters)
-      owners[name.lower_ascii()] = at
-      names[at] = name
     }
   }
 
   names
 }
 
-// Each name that's been chosen fits, and is spoken for by its own wish.
-spec fn are_owned(names: [Text], owners: Map<Text, Size>, max_length: Int) -> Bool {
-  every at, name in names {
-    name.is_empty() or (fits_layout_tool(name, max_length) and owners.get(name.lower_ascii()) == at)
+// Round 2. The rest of what was drawn gets its whole name, if that's short enough and is free.
+fn give_whole_names(
+  edit names: List<Text?>,
+  wishes: [Wish],
+  max_length: MaxLength,
+  edit taken: Taken,
+) {
+  proved require are_sound(names, wishes, taken, max_length)
+  proved require have_only_drawn_names(names, wishes, taken, max_length)
+  claim are_sound(names, wishes, taken, max_length) and are_kept(old names, names)
+  claim have_whole_names(names, wishes, max_length)
+
+  for at, wish in wishes {
+    invariant are_sound(names, wishes, taken, max_length) and are_kept(old names, names)
+    invariant names[at..] == (old names)[at..]
+    invariant have_whole_names(names[..at], wishes, max_length)
+    invariant every key, _ in taken.holders {
+      is_drawn(key, wishes, max_length) or is_a_whole_name(key, names[..at], wishes)
+    }
+
+    if names[at] is none and wish.drawn is not none {
+      whole = with_allowed_characters(wish.name)
+      if whole.size <= max_length and taken.is_free(whole, wish) {
+        taken.give(whole, at)
+        names[at] = whole
+      }
+    }
   }
 }
 
-// Each drawn name that fits is spoken for or set aside, and has gone to nothing else.
-spec fn spare_drawn_names(
-  names: [Text],
+// Round 3. Only now may a name be cut or numbered. Returns the names of all three rounds.
+fn name_the_rest(
+  take earlier: List<Text?>,
   wishes: [Wish],
-  owners: Map<Text, Size>,
-  set_aside: Set<Text>,
-  max_length: Int,
-) -> Bool {
-  names.size <= wishes.size and every each in wishes {
-    if each.drawn is some(drawn) and fits_layout_tool(drawn, max_length) {
-      (owners.has(drawn.lower_ascii()) or set_aside.has(drawn.lower_ascii()))
-        and every i, name in names {
-          name.lower_ascii() != drawn.lower_ascii() or wishes[i].drawn == name
-        }
+  max_length: MaxLength,
+  edit taken: Taken,
+) -> List<Text> {
+  proved require are_sound(earlier, wishes, taken, max_length)
+  claim if succeeds {
+    are_sound(as_chosen(result), wishes, taken, max_length)
+      and are_kept(old earlier, as_chosen(result))
+  }
+
+  var names = List<Text>(), counters = Counters()
+  for at, chosen in take earlier {
+    invariant names.size == at
+    invariant are_sound(as_chosen(names) + (old earlier)[at..], wishes, taken, max_length)
+    invariant are_kept((old earlier)[..at], as_chosen(names))
+
+    if chosen is some(name) {
+      names.push(name)
+    } else {
+      name = free_name(wishes[at], max_length, taken, edit counters)
+      taken.give(name, at)
+      names.push(name)
     }
   }
+
+  names
+}
+
+// The names that are taken, in lower case, since the layout tool ignores case.
+type Taken { holders: Map<Text, Holder> = Map() }
+
+type Holder =
+  | given_to(Size)  // the wish at this position
+  | set_aside       // A drawn name is kept for what was drawn with it, even if nothing asks for it.
+
+fn Taken.is_free(self, name: Str, wish: Wish) -> Bool {
+  match @holders.get(name.lower_ascii()) {
+    none => true
+    some(:set_aside) => wish.drawn == name
+    some(:given_to(_)) => false
+  }
+}
+
+fn Taken.give(edit self, name: Str, to: Size) { @holders[name.lower_ascii()] = :given_to(to) }
+
+fn Taken.set_aside(edit self, name: Str) {
+  _ = @holders.get_or_insert(name.lower_ascii(), :set_aside)
 }
 
 // The next number to try, for each stem and count of digits. Without it, thousands of names that
@@ -225,24 +232,14 @@ type Counters = Map<(Text, Int), Int>
 
 // Shortens a name to fit. If that's taken, it shortens it further to make room for _2, _3 and so
 // on.
-fn free_name(
-  wish: Wish,
-  max_length: MaxLength,
-  owners: Map<Text, Size>,
-  set_aside: Set<Text>,
-  edit counters: Counters,
-) -> Text {
+fn free_name(wish: Wish, max_length: MaxLength, taken: Taken, edit counters: Counters) -> Text {
   claim if succeeds {
-    is_acceptable(result, max_length) and not owners.has(result.lower_ascii())
-  }
-
-  claim if succeeds {
-    wish.drawn == result or not set_aside.has(result.lower_ascii())
+    is_acceptable(result, max_length) and taken.is_free(result, wish)
   }
 
   cleaned = with_allowed_characters(wish.name)
   shortened = cleaned.first_bytes(max_length)
-  if is_free(shortened, wish, owners, set_aside) { return shortened }
+  if taken.is_free(shortened, wish) { return shortened }
 
   for digits in 1..max_length - 1 {
     stem = cleaned.first_bytes(max_length - 1 - digits)
@@ -250,17 +247,11 @@ fn free_name(
     while "{next}".size == digits {
       name = "{stem}_{next}"
       next += 1
-      if is_free(name, wish, owners, set_aside) { return name }
+      if taken.is_free(name, wish) { return name }
     }
   }
 
   fail OutOfNames { wish: wish.name, max_length }
-}
-
-// A name that's set aside is free only for what was drawn with it.
-fn is_free(name: Str, wish: Wish, owners: Map<Text, Size>, set_aside: Set<Text>) -> Bool {
-  key = name.lower_ascii()
-  not owners.has(key) and (wish.drawn == name or not set_aside.has(key))
 }
 
 // Replaces each character that isn't allowed with an underscore.
