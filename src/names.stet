@@ -128,7 +128,6 @@ fn give_drawn_names(wishes: [Wish], max_length: MaxLength, edit taken: Taken) ->
     invariant names.size == at and are_held(names, taken, max_length)
     invariant are_drawn_names_taken(wishes[..at], taken, max_length)
     invariant have_only_drawn_names(names, wishes, taken, max_length)
-    invariant have_first_picks(names, wishes, max_length)
 
     names.push(none)
     if wish.drawn is some(drawn) and is_acceptable(drawn, max_length) {
@@ -191,7 +190,6 @@ fn name_the_rest(
   for at, chosen in take earlier {
     invariant names.size == at
     invariant are_sound(as_chosen(names) + (old earlier)[at..], wishes, taken, max_length)
-    invariant are_kept((old earlier)[..at], as_chosen(names))
 
     if chosen is some(name) {
       names.push(name)
