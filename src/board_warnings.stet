@@ -2,7 +2,7 @@
 
 import ./board { Board }
 import ./drawing { Drawing }
-import ./entries { Group, Part, Pin }
+import ./entries { Part, Pin }
 import ./findings { Warning, WarningKind }
 import ./listed_pins { listed_as, named_pin }
 import ./packages { Packing }
@@ -25,13 +25,9 @@ spec fn is_about(warning: Warning, kind: WarningKind, pin: Pin) -> Bool {
     and name.bytes == pin.part.bytes + ['/'] + pin.pin.bytes
 }
 
-pub spec fn reports_marks_in(groups: [Group], marked: Set<Pin>, warnings: [Warning]) -> Bool {
-  every group in groups {
-    every pin in group.pins {
-      if marked.has(pin) {
-        any warning in warnings { is_about(warning, :connected_no_connect, pin) }
-      }
-    }
+pub spec fn reports_each(pins: [Pin], kind: WarningKind, warnings: [Warning]) -> Bool {
+  every pin in pins {
+    any warning in warnings { is_about(warning, kind, pin) }
   }
 }
 
@@ -46,27 +42,30 @@ pub spec fn reports_joining_pins(
   }
 }
 
-// Returns all of the list's warnings, in its order.
+// Returns all of the list's warnings, in its order. It takes the board, so as not to copy the
+// sheets' warnings.
 pub fn all_warnings(
   source: Drawing,
-  board: Board,
+  take board: Board,
   packing: Packing,
   parts: [Part],
-  groups: [Group],
-  marked: Set<Pin>,
+  connected_marks: [Pin],
 ) -> List<Warning> {
-  claim findings.has_no_repeats(result) and every warning in board.warnings { result.has(warning) }
-  claim every warning in result { board.warnings.has(warning) or follows_the_sheets(warning) }
-  claim reports_joining_pins(board, packing, parts, result)
-  claim reports_marks_in(groups, marked, result)
+  claim findings.has_no_repeats(result)
+    and every warning in (old board).warnings { result.has(warning) }
+  claim every warning in result {
+    (old board).warnings.has(warning) or follows_the_sheets(warning)
+  }
 
-  found = board.warnings
-    + joined_globals(board.labels, packing.nets)
+  claim reports_joining_pins(old board, packing, parts, result)
+  claim reports_each(connected_marks, :connected_no_connect, result)
+
+  found = joined_globals(board.labels, packing.nets)
     + joined_by_pins(board, packing, parts)
-    + connected_marks(groups, marked)
+    + pin_warnings(:connected_no_connect, connected_marks)
     + apart_from_globals(board.namesakes, packing.nets)
     + shorted_parts(source, board, packing, parts)
-  warning_order.arrange(found, source)
+  warning_order.arrange((take board.warnings) + found, source)
 }
 
 // Two global names on one net are often a short, such as VCC to GND.
@@ -92,20 +91,9 @@ fn joined_by_pins(board: Board, packing: Packing, parts: [Part]) -> List<Warning
   pin_warnings(:joined_by_pin, joining)
 }
 
-// A mark never takes a pin out of its group, so the drawing contradicts itself.
-fn connected_marks(groups: [Group], marked: Set<Pin>) -> List<Warning> {
-  claim every warning in result { warning.sheet is none }
-  claim reports_marks_in(groups, marked, result)
-
-  connected = groups.flat_map(group => group.pins.filter(pin => marked.has(pin)))
-  pin_warnings(:connected_no_connect, connected)
-}
-
 fn pin_warnings(kind: WarningKind, pins: [Pin]) -> List<Warning> {
   claim every warning in result { warning.sheet is none }
-  claim every pin in pins {
-    any warning in result { is_about(warning, kind, pin) }
-  }
+  claim reports_each(pins, kind, result)
 
   pins.map(pin => Warning { kind, sheet: none, name: "{pin.part}/{pin.pin}" })
 }

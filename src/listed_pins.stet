@@ -71,22 +71,31 @@ pub spec fn are_listed_once(
   }
 }
 
-pub spec fn are_the_marked(
-  marked: Set<Pin>,
-  pins: [board.Pin],
-  parts: [Part],
-  packing: Packing,
-) -> Bool {
-  every written: Pin {
-    marked.has(written)
-      == any pin in pins { pin.is_marked and listed_as(pin, parts, packing) == written }
-  }
+spec fn is_marked(written: Pin, parts: [Part], board: Board, packing: Packing) -> Bool {
+  any pin in board.pins { pin.is_marked and listed_as(pin, parts, packing) == written }
 }
 
-pub spec fn are_open_if_marked(unconnected: [UnconnectedPin], marked: Set<Pin>) -> Bool {
-  every each in unconnected {
-    if marked.has(each.as_pin()) { each.no_connect == true } else { each.no_connect is none }
-  }
+// An unconnected pin is open on purpose just if it's marked, and a marked one in a group is noted.
+pub spec fn follow_the_marks(
+  grouped: [Group],
+  unconnected: [UnconnectedPin],
+  connected_marks: [Pin],
+  parts: [Part],
+  board: Board,
+  packing: Packing,
+) -> Bool {
+  (every each in unconnected {
+    if is_marked(each.as_pin(), parts, board, packing) {
+      each.no_connect == true
+    } else {
+      each.no_connect is none
+    }
+  })
+    and every group in grouped {
+      every pin in group.pins {
+        if is_marked(pin, parts, board, packing) { connected_marks.has(pin) }
+      }
+    }
 }
 
 pub spec fn have_own_names(parts: [Part]) -> Bool {
@@ -95,21 +104,22 @@ pub spec fn have_own_names(parts: [Part]) -> Bool {
   }
 }
 
-// Returns the groups, which have no names yet, and the unconnected pins.
+// Returns the groups, which have no names yet, the unconnected pins, and the marked pins that are
+// in groups.
 pub fn group_pins(
   board: Board,
   packing: Packing,
   parts: [Part],
-  marked: Set<Pin>,
-) -> (List<Group>, List<UnconnectedPin>) {
-  proved require have_own_names(parts)
+) -> (List<Group>, List<UnconnectedPin>, List<Pin>) {
+  proved require have_own_names(parts), packing.has_the_marks(board)
   proved require packing.has_each_pin_once(board), packing.joins_shared_pins(board)
   claim are_listed_once(result.0, result.1, parts, board, packing)
   claim are_the_nets(result.0, result.1, parts, board, packing)
-  claim are_open_if_marked(result.1, marked)
+  claim follow_the_marks(result.0, result.1, result.2, parts, board, packing)
 
   pins = packing.pins.map(at => named_pin(board.pins[at], parts, packing))
   nets = packing.pins.map(at => packing.nets[board.pins[at].net])
+  marked = packing.pins.map(at => packing.marked_pins.has(at))
   labels = board.labels.group_by(label => packing.nets[label.net])
   grouping = groups_in_order(nets, labels)
   grouped = grouping.groups.map(members => {
@@ -125,12 +135,15 @@ pub fn group_pins(
       part: pins[at].part,
       pin: pins[at].pin,
       labels: labels_on(nets[at], labels),
-      no_connect: if marked.has(pins[at]) { true } else { none },
+      no_connect: if marked[at] { true } else { none },
     }
   })
 
+  connected_marks = marked_in_groups(grouping, pins, marked)
+
+  proof marks_are_written(marked, pins, parts, board, packing)
   proof grouping_is_written(grouped, unconnected, grouping, pins, nets, parts, board, packing)
-  (grouped, unconnected)
+  (grouped, unconnected, connected_marks)
 }
 
 // The groups follow their best labels' order, with the unlabeled ones last.
@@ -142,16 +155,26 @@ fn groups_in_order(nets: [Size], labels: Map<Size, List<board.Label>>) -> Groupi
   grouping
 }
 
+fn marked_in_groups(grouping: Grouping, pins: [Pin], marked: [Bool]) -> List<Pin> {
+  claim every members in grouping.groups {
+    every at in members {
+      if marked.get(at) == true { pins.get(at) is some(pin) and result.has(pin) }
+    }
+  }
+
+  var found = List<Pin>()
+  for members in grouping.groups {
+    for at in members {
+      if marked[at] { found.push(pins[at]) }
+    }
+  }
+
+  found
+}
+
 fn labels_on(net: Size, by_net: Map<Size, List<board.Label>>) -> List<Label> {
   labels = by_net.get(net) else return []
   labels.map(label => Label { text: label.text, path: label.path })
-}
-
-// A pin is marked if it's marked on any of its gates.
-pub fn marked_pins(pins: [board.Pin], parts: [Part], packing: Packing) -> Set<Pin> {
-  claim are_the_marked(result, pins, parts, packing)
-
-  Set.of(pins.filter(pin => pin.is_marked).map(pin => named_pin(pin, parts, packing)))
 }
 
 pub fn named_pin(pin: board.Pin, parts: [Part], packing: Packing) -> Pin {

@@ -62,15 +62,15 @@ pub fn Netlist.of(source: Drawing, max_length: MaxLength) -> Netlist {
   parts = naming.name_parts(listed_parts.unnamed_parts(board.parts, packing.units), max_length)
   proof usable_names_differ(parts, max_length)
 
-  marked = listed_pins.marked_pins(board.pins, parts, packing)
-  (unnamed, unconnected) = listed_pins.group_pins(board, packing, parts, marked)
+  (unnamed, unconnected, connected_marks) = listed_pins.group_pins(board, packing, parts)
   groups = naming.name_groups(unnamed, max_length)
   renamed = naming.renames(parts, groups)
-  warnings = board_warnings.all_warnings(source, board, packing, parts, groups, marked)
+  spec kept = board  // The next line takes the board, and the lemmas still need it.
+  warnings = board_warnings.all_warnings(source, board, packing, parts, connected_marks)
   list = Netlist { parts, groups, unconnected, renamed, warnings }
 
-  proof pins_are_listed(list, board, packing, source, max_length)
-  proof marked_pins_are_accounted_for(list, board, packing, marked)
-  proof joining_pins_are_reported(list, board, packing)
+  proof pins_are_listed(list, kept, packing, source, max_length)
+  proof marked_pins_are_accounted_for(list, kept, packing, connected_marks)
+  proof joining_pins_are_reported(list, kept, packing)
   list
 }

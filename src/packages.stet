@@ -16,6 +16,7 @@ pub data Packing {
   pins: List<Size>,  // for each pin, its first position in Board.pins
   nets: List<Size>,  // for each of the board's nets, a number that joined ones have in common
   joining_pins: List<Size>,  // those of `pins` that join separate circuits
+  marked_pins: Set<Size>,  // those of `pins` that are marked on any of their gates
 }
 
 // Refuses a sheet whose gates are wrong whatever the other sheets have.
@@ -90,6 +91,14 @@ pub spec fn Packing.joins_shared_pins(self, board: Board) -> Bool {
   }
 }
 
+pub spec fn Packing.has_the_marks(self, board: Board) -> Bool {
+  every at in @pins {
+    board.pins.get(at) is some(first)
+      and @marked_pins.has(at)
+        == any pin in board.pins { pin.is_marked and are_one_pin(first, pin, @owners) }
+  }
+}
+
 // No pin is both on one of these nets and on one of the rest.
 spec fn is_island(side: SpecSet<Int>, board: Board, owners: [Size]) -> Bool {
   every a in board.pins {
@@ -140,6 +149,7 @@ pub fn Packing.of(board: Board, source: Drawing) -> Packing {
   claim if succeeds { are_packed(board.parts, result.units, result.owners) }
   claim if succeeds { result.has_each_pin_once(board) }
   claim if succeeds { result.joins_shared_pins(board) }
+  claim if succeeds { result.has_the_marks(board) }
 
   // Nothing but shared pins joins the board's nets.
   claim if succeeds {
@@ -199,7 +209,14 @@ pub fn Packing.of(board: Board, source: Drawing) -> Packing {
   nets = links.roots(board.net_limit, joins)
   joining_pins = if joins.is_empty() { [] } else { pins_between_circuits(board, firsts) }
   proof joining_pins_are_found(board, owners, firsts, joining_pins)
-  Packing { units, owners, pins, nets, joining_pins }
+  Packing {
+    units,
+    owners,
+    pins,
+    nets,
+    joining_pins,
+    marked_pins: marked_firsts(board.pins, firsts),
+  }
 }
 
 // The copy that a gate's package belongs to. A global one belongs to none.
@@ -283,6 +300,20 @@ fn first_positions(board: Board, owners: [Size]) -> List<Size> {
   }
 
   firsts
+}
+
+fn marked_firsts(pins: [board.Pin], firsts: [Size]) -> Set<Size> {
+  proved require firsts.size == pins.size
+  claim every first: Size {
+    result.has(first) == any at, pin in pins { pin.is_marked and firsts[at] == first }
+  }
+
+  var marked = Set<Size>()
+  for at, pin in pins {
+    if pin.is_marked { marked.add(firsts[at]) }
+  }
+
+  marked
 }
 
 // A number that's on two gates and isn't shared on both is usually one gate drawn twice.

@@ -124,3 +124,17 @@ proof fn net_is_written(
       == (packing.nets.get(pin.net) == packing.nets.get(first.net))
   }
 }
+
+proof fn marks_are_written(
+  marked: [Bool],
+  pins: [Pin],
+  parts: [Part],
+  board: Board,
+  packing: Packing,
+) {
+  require have_own_names(parts),
+    packing.has_the_marks(board),
+    are_named_after(pins, board, packing, parts)
+  require marked == packing.pins.map(at => packing.marked_pins.has(at))
+  claim every j, written in pins { marked[j] == is_marked(written, parts, board, packing) }
+}

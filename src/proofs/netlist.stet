@@ -36,12 +36,13 @@ proof fn marked_pins_are_accounted_for(
   list: Netlist,
   board: Board,
   packing: Packing,
-  marked: Set<entries.Pin>,
+  connected_marks: [entries.Pin],
 ) {
   require every pin in board.pins { list.has_an_entry_for(pin, packing) }
-  require listed_pins.are_the_marked(marked, board.pins, list.parts, packing)
-  require listed_pins.are_open_if_marked(list.unconnected, marked)
-  require board_warnings.reports_marks_in(list.groups, marked, list.warnings)
+  require listed_pins.follow_the_marks(
+    list.groups, list.unconnected, connected_marks, list.parts, board, packing,
+  )
+  require board_warnings.reports_each(connected_marks, :connected_no_connect, list.warnings)
   claim every pin in board.pins {
     if pin.is_marked {
       list.lists_as_open(pin, packing) or list.warns_of(:connected_no_connect, pin, packing)
