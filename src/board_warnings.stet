@@ -6,7 +6,7 @@ import ./entries { Part, Pin }
 import ./findings { Warning, WarningKind }
 import ./listed_pins { listed_as, named_pin }
 import ./packages { Packing }
-import ./warning_order { follows_the_sheets }
+import ./warning_order
 
 pub spec fn has_warning(
   warnings: [Warning],
@@ -42,6 +42,20 @@ pub spec fn reports_joining_pins(
   }
 }
 
+// A warning that names a sheet is that sheet's own, or is about a namesake that the board has
+// there.
+pub spec fn is_accounted_for(warning: Warning, board: Board) -> Bool {
+  warning.sheet is none
+    or board.warnings.has(warning)
+    or is_about_a_namesake(warning, board.namesakes)
+}
+
+spec fn is_about_a_namesake(warning: Warning, namesakes: [board.Namesake]) -> Bool {
+  any each in namesakes {
+    warning == Warning { kind: :apart_from_global, sheet: each.sheet, name: each.text }
+  }
+}
+
 // Returns all of the list's warnings, in its order. It takes the board, so as not to copy the
 // sheets' warnings.
 pub fn all_warnings(
@@ -53,9 +67,7 @@ pub fn all_warnings(
 ) -> List<Warning> {
   claim findings.has_no_repeats(result)
     and every warning in (old board).warnings { result.has(warning) }
-  claim every warning in result {
-    (old board).warnings.has(warning) or follows_the_sheets(warning)
-  }
+  claim every warning in result { is_accounted_for(warning, old board) }
 
   claim reports_joining_pins(old board, packing, parts, result)
   claim reports_each(connected_marks, :connected_no_connect, result)
@@ -100,7 +112,7 @@ fn pin_warnings(kind: WarningKind, pins: [Pin]) -> List<Warning> {
 
 // A local VCC that doesn't reach the global one can leave chips without power.
 fn apart_from_globals(namesakes: [board.Namesake], nets: [Size]) -> List<Warning> {
-  claim every warning in result { warning.kind == :apart_from_global }
+  claim every warning in result { is_about_a_namesake(warning, namesakes) }
 
   namesakes
     .filter(each => nets[each.net] != nets[each.global_net])

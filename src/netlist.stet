@@ -13,7 +13,6 @@ import ./listed_pins { have_own_names, is_among, is_one_net, listed_as }
 import ./names { MaxLength }
 import ./naming { are_usable }
 import ./packages { Packing }
-import ./warning_order { follows_the_sheets }
 
 pub data Netlist {
   parts: List<Part>,

@@ -91,11 +91,11 @@ spec fn Netlist.reports_each_miss(self, source: Drawing) -> Bool {
   Copies.of(source) returns all and board.reports_each_miss(@warnings, all.instances, source)
 }
 
-// It has the sheets' warnings, and the rest are of the kinds that follow them.
+// It has the sheets' warnings, and makes up no others for them.
 spec fn Netlist.has_the_sheets_warnings(self, source: Drawing) -> Bool {
   Board.of(source) returns board
     and (every warning in board.warnings { @warnings.has(warning) })
-    and every warning in @warnings { board.warnings.has(warning) or follows_the_sheets(warning) }
+    and every warning in @warnings { board_warnings.is_accounted_for(warning, board) }
 }
 
 // Each pin that's between two circuits has its warning.

@@ -37,11 +37,6 @@ type TieBreak =
   | by_name   // for a kind that has no sheet
   | by_sheet  // then by name, and then by x and y
 
-// It can't be taken for one of a sheet's own, as it has no sheet or its kind follows them all.
-pub spec fn follows_the_sheets(warning: Warning) -> Bool {
-  warning.sheet is none or place_of(warning.kind) is :after_the_sheets(_, :by_sheet)
-}
-
 // Returns the warnings in order. Equal ones are given once, at the first one's place.
 pub fn arrange(take warnings: List<Warning>, source: Drawing) -> List<Warning> {
   claim findings.has_no_repeats(result)
