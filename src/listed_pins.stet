@@ -7,6 +7,12 @@ import ./entries { Group, Label, Part, Pin, UnconnectedPin }
 import ./groups { Grouping }
 import ./packages { Packing }
 
+pub data Listing {
+  groups: List<Group>,  // They have no names yet.
+  unconnected: List<UnconnectedPin>,
+  connected_marks: List<Pin>,  // the marked pins that are in groups
+}
+
 // For the claims: how one of the board's pins is written in the list.
 pub spec fn listed_as(pin: board.Pin, parts: [Part], packing: Packing) -> Pin? {
   owner = packing.owners.get(pin.part) else return none
@@ -104,22 +110,17 @@ pub spec fn have_own_names(parts: [Part]) -> Bool {
   }
 }
 
-// Returns the groups, which have no names yet, the unconnected pins, and the marked pins that are
-// in groups.
-pub fn group_pins(
-  board: Board,
-  packing: Packing,
-  parts: [Part],
-) -> (List<Group>, List<UnconnectedPin>, List<Pin>) {
+pub fn Listing.of(board: Board, packing: Packing, parts: [Part]) -> Listing {
   proved require have_own_names(parts), packing.has_the_marks(board)
   proved require packing.has_each_pin_once(board), packing.joins_shared_pins(board)
-  claim are_listed_once(result.0, result.1, parts, board, packing)
-  claim are_the_nets(result.0, result.1, parts, board, packing)
-  claim follow_the_marks(result.0, result.1, result.2, parts, board, packing)
+  claim are_listed_once(result.groups, result.unconnected, parts, board, packing)
+  claim are_the_nets(result.groups, result.unconnected, parts, board, packing)
+  claim follow_the_marks(
+    result.groups, result.unconnected, result.connected_marks, parts, board, packing,
+  )
 
   pins = packing.pins.map(at => named_pin(board.pins[at], parts, packing))
   nets = packing.pins.map(at => packing.nets[board.pins[at].net])
-  marked = packing.pins.map(at => packing.marked_pins.has(at))
   labels = board.labels.group_by(label => packing.nets[label.net])
   grouping = groups_in_order(nets, labels)
   grouped = grouping.groups.map(members => {
@@ -135,15 +136,15 @@ pub fn group_pins(
       part: pins[at].part,
       pin: pins[at].pin,
       labels: labels_on(nets[at], labels),
-      no_connect: if marked[at] { true } else { none },
+      no_connect: if packing.is_marked[at] { true } else { none },
     }
   })
 
-  connected_marks = marked_in_groups(grouping, pins, marked)
+  connected_marks = marked_in_groups(grouping, pins, packing.is_marked)
 
-  proof marks_are_written(marked, pins, parts, board, packing)
+  proof marks_are_written(pins, parts, board, packing)
   proof grouping_is_written(grouped, unconnected, grouping, pins, nets, parts, board, packing)
-  (grouped, unconnected, connected_marks)
+  Listing { groups: grouped, unconnected, connected_marks }
 }
 
 // The groups follow their best labels' order, with the unlabeled ones last.

@@ -9,7 +9,7 @@ import ./drawing { Drawing }
 import ./entries { Group, Part, Rename, UnconnectedPin }
 import ./findings { Warning, WarningKind }
 import ./listed_parts { are_as_drawn }
-import ./listed_pins { have_own_names, is_among, is_one_net, listed_as }
+import ./listed_pins { Listing, have_own_names, is_among, is_one_net, listed_as }
 import ./names { MaxLength }
 import ./naming { are_usable }
 import ./packages { Packing }
@@ -61,7 +61,7 @@ pub fn Netlist.of(source: Drawing, max_length: MaxLength) -> Netlist {
   parts = naming.name_parts(listed_parts.unnamed_parts(board.parts, packing.units), max_length)
   proof usable_names_differ(parts, max_length)
 
-  (unnamed, unconnected, connected_marks) = listed_pins.group_pins(board, packing, parts)
+  Listing { groups: unnamed, unconnected, connected_marks } = Listing.of(board, packing, parts)
   groups = naming.name_groups(unnamed, max_length)
   renamed = naming.renames(parts, groups)
   spec kept = board  // The next line takes the board, and the lemmas still need it.

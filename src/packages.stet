@@ -16,7 +16,7 @@ pub data Packing {
   pins: List<Size>,  // for each pin, its first position in Board.pins
   nets: List<Size>,  // for each of the board's nets, a number that joined ones have in common
   joining_pins: List<Size>,  // those of `pins` that join separate circuits
-  marked_pins: Set<Size>,  // those of `pins` that are marked on any of their gates
+  is_marked: List<Bool>,  // for each of `pins`, whether it's marked on any of its gates
 }
 
 // Refuses a sheet whose gates are wrong whatever the other sheets have.
@@ -92,9 +92,9 @@ pub spec fn Packing.joins_shared_pins(self, board: Board) -> Bool {
 }
 
 pub spec fn Packing.has_the_marks(self, board: Board) -> Bool {
-  every at in @pins {
+  @is_marked.size == @pins.size and every j, at in @pins {
     board.pins.get(at) is some(first)
-      and @marked_pins.has(at)
+      and @is_marked[j]
         == any pin in board.pins { pin.is_marked and are_one_pin(first, pin, @owners) }
   }
 }
@@ -209,14 +209,8 @@ pub fn Packing.of(board: Board, source: Drawing) -> Packing {
   nets = links.roots(board.net_limit, joins)
   joining_pins = if joins.is_empty() { [] } else { pins_between_circuits(board, firsts) }
   proof joining_pins_are_found(board, owners, firsts, joining_pins)
-  Packing {
-    units,
-    owners,
-    pins,
-    nets,
-    joining_pins,
-    marked_pins: marked_firsts(board.pins, firsts),
-  }
+  marked = marked_firsts(board.pins, firsts)
+  Packing { units, owners, pins, nets, joining_pins, is_marked: pins.map(at => marked.has(at)) }
 }
 
 // The copy that a gate's package belongs to. A global one belongs to none.

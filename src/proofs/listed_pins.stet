@@ -125,16 +125,11 @@ proof fn net_is_written(
   }
 }
 
-proof fn marks_are_written(
-  marked: [Bool],
-  pins: [Pin],
-  parts: [Part],
-  board: Board,
-  packing: Packing,
-) {
+proof fn marks_are_written(pins: [Pin], parts: [Part], board: Board, packing: Packing) {
   require have_own_names(parts),
     packing.has_the_marks(board),
     are_named_after(pins, board, packing, parts)
-  require marked == packing.pins.map(at => packing.marked_pins.has(at))
-  claim every j, written in pins { marked[j] == is_marked(written, parts, board, packing) }
+  claim every j, written in pins {
+    packing.is_marked[j] == is_marked(written, parts, board, packing)
+  }
 }
