@@ -1,6 +1,6 @@
 // These tests run the real main on a simulated machine.
 import server/scenarios { CommandResult, check_all_or_nothing, read_file, run_command }
-import ./helpers { stopped }
+import ./helpers { run_on, stopped }
 
 const divider = `
   {"top": "main", "symbols": {"R": {"pins": {"1": [-1, 0], "2": [1, 0]}}},
@@ -53,10 +53,21 @@ test "the list goes to standard output, and the report to standard error" with s
   })
 }
 
+const readme: [u8] = embed "../README.md"
+const first_example: [u8] = embed "../examples/two_loads.json"
+
+test "README.md shows its example's drawing, and just what that prints" with scenarios {
+  result = run_on(first_example)
+  expect result.exit_code == 0
+  for shown in [first_example.utf8_lossy(), result.stdout, result.stderr] {
+    expect readme.utf8_lossy().split_text("```").any(block => block.cut('\n').1 == shown)
+  }
+}
+
 const example: [u8] = embed "../examples/stereo.json"
 const example_list: [u8] = embed "../examples/stereo.list.json"
 
-test "the README's example gives the list that's kept beside it" with scenarios {
+test "the larger example gives the list that's kept beside it" with scenarios {
   with_tool(() => {
     result = run_command("- --quiet", input: example)
     expect result.exit_code == 0 and result.stdout.bytes == example_list
