@@ -173,7 +173,6 @@ pub fn Packing.of(board: Board, source: Drawing) -> Packing {
   }
 
   (units, owners) = pack_parts(board.parts)
-  proof plain_parts_repeat_no_pin(board, source, units, owners)
   firsts = first_positions(board, owners)
   check_shared(board, firsts, source)
 

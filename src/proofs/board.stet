@@ -44,9 +44,5 @@ proof fn local_nets_have_one_path(
   require all.nets() returns _, all.nets() == nets, have_own_nets(pins, parts, all, source, nets)
   claim keeps_copies_apart(pins, parts)
 
-  prove every each in all.circuits {
-    each.signals.globals.size == 0 and each.signals.ports.size == 0
-  }
-
   copies.nothing_else_joins(all)
 }

@@ -15,17 +15,6 @@ spec fn only_gates_repeat(board: Board, owners: [Size]) -> Bool {
     }
 }
 
-proof fn plain_parts_repeat_no_pin(
-  board: Board,
-  source: Drawing,
-  units: [List<Size>],
-  owners: [Size],
-) {
-  require lists_each_pin_once(board.pins, board.parts, source)
-  require are_packed(board.parts, units, owners)
-  claim only_gates_repeat(board, owners)
-}
-
 // Equal numbers stand for one pin, and each is a position of that pin.
 spec fn are_firsts(firsts: [Size], pins: [board.Pin], owners: [Size]) -> Bool {
   firsts.size == pins.size
